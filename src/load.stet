@@ -1,0 +1,133 @@
+// Masses and their moments. These are whole numbers, so they add up to the same total in any order.
+import ./space { Axis, Run, Step, steps_per_run }
+
+// A billion tonnes, for all the items together. See `space.max_millimeters`.
+pub const max_kg = 1_000_000_000_000
+
+pub type Kilograms = Int where 0 <= it <= max_kg
+
+// Some of the ship's mass, and where it is.
+//
+// `kg` is what's shown and added up. A divided item's shares are rounded to get it, so centers of
+// gravity use `micrograms`, which isn't rounded. A moment is in micrograms times half picometers.
+pub data Load {
+  kg: Int = 0,
+  micrograms: i128 = 0,
+  moment_x: i128 = 0,
+  moment_y: i128 = 0,
+  moment_z: i128 = 0,
+}
+
+const half_picometers_per_nanometer = 2000
+
+// A position or a movement, in nanometers, since one bolt barely moves a ship.
+pub data Vector { x: Int, y: Int, z: Int }
+
+pub fn Vector.along(self, axis: Axis) -> Int {
+  match axis {
+    :x => @x
+    :y => @y
+    :z => @z
+  }
+}
+
+// Returns the load of an item of `kg` between two steps of its run, with no whole kilograms yet.
+pub fn Load.of_stretch(kg: Kilograms, run: Run, from: Step, to: Step) -> Load {
+  // Each of the billion steps has a microgram for every kilogram of the item.
+  micrograms = i128(kg) * (to - from)
+  Load {
+    micrograms,
+    moment_x: micrograms * (run.picometers_at(from, :x) + run.picometers_at(to, :x)),
+    moment_y: micrograms * (run.picometers_at(from, :y) + run.picometers_at(to, :y)),
+    moment_z: micrograms * (run.picometers_at(from, :z) + run.picometers_at(to, :z)),
+  }
+}
+
+pub fn Load.of(kg: Kilograms, run: Run) -> Load {
+  // An item's center of gravity is midway between its ends.
+  claim result.kg == kg and result.micrograms == kg * 1_000_000_000
+  claim every axis: Axis {
+    is_nearest(
+      500_000 * (run.start.along(axis) + run.end.along(axis)),
+      result.moment(axis),
+      result.micrograms,
+    )
+  }
+
+  Load { ..Load.of_stretch(kg, run, 0, steps_per_run), kg }
+}
+
+pub fn Load.moment(self, axis: Axis) -> i128 {
+  match axis {
+    :x => @moment_x
+    :y => @moment_y
+    :z => @moment_z
+  }
+}
+
+pub fn Load.plus(self, other: Load) -> Load {
+  Load {
+    kg: @kg + other.kg,
+    micrograms: @micrograms + other.micrograms,
+    moment_x: @moment_x + other.moment_x,
+    moment_y: @moment_y + other.moment_y,
+    moment_z: @moment_z + other.moment_z,
+  }
+}
+
+fn Load.minus(self, other: Load) -> Load {
+  Load {
+    kg: @kg - other.kg,
+    micrograms: @micrograms - other.micrograms,
+    moment_x: @moment_x - other.moment_x,
+    moment_y: @moment_y - other.moment_y,
+    moment_z: @moment_z - other.moment_z,
+  }
+}
+
+// A mass with this moment balances within half a nanometer of `nanometers`.
+pub spec fn is_nearest(nanometers: Int, moment: Int, micrograms: Int) -> Bool {
+  -1000 * micrograms <= moment - 2000 * nanometers * micrograms <= 1000 * micrograms
+}
+
+fn balance_point(moment: i128, micrograms: i128) -> Int {
+  require micrograms > 0
+  claim is_nearest(result, moment, micrograms)
+
+  Int(moment.div_round(micrograms * half_picometers_per_nanometer, :half_even) else never)
+}
+
+// Returns the center of gravity, or none if there's no mass.
+pub fn Load.center(self) -> Vector? {
+  claim (result is none) == (@micrograms <= 0)
+  claim if result is some(center) {
+    every axis: Axis { is_nearest(center.along(axis), @moment(axis), @micrograms) }
+  }
+
+  if @micrograms <= 0 { return none }
+  Vector {
+    x: balance_point(@moment_x, @micrograms),
+    y: balance_point(@moment_y, @micrograms),
+    z: balance_point(@moment_z, @micrograms),
+  }
+}
+
+// Returns how the center of gravity moves if `part` is taken away, or none if nothing is left.
+pub fn Load.shift_without(self, part: Load) -> Vector? {
+  claim (result is none) == (@micrograms <= 0 or @micrograms <= part.micrograms)
+
+  // The shift leads from the center of the whole to the point where the rest balances.
+  claim if result is some(shift) and @center() is some(center) {
+    every axis: Axis {
+      is_nearest(
+        center.along(axis) + shift.along(axis),
+        @moment(axis) - part.moment(axis),
+        @micrograms - part.micrograms,
+      )
+    }
+  }
+
+  before = try @center()
+  after = try @minus(part).center()
+  Vector { x: after.x - before.x, y: after.y - before.y, z: after.z - before.z }
+}
