@@ -18,6 +18,19 @@ pub data Load {
   moment_z: i128 = 0,
 }
 
+// Lets one claim say that every field of a Load adds up.
+pub type Measure = kg | micrograms | moment_x | moment_y | moment_z
+
+pub spec fn Load.amount(self, measure: Measure) -> Int {
+  match measure {
+    :kg => @kg
+    :micrograms => @micrograms
+    :moment_x => @moment_x
+    :moment_y => @moment_y
+    :moment_z => @moment_z
+  }
+}
+
 const half_picometers_per_nanometer = 2000
 
 // A position or a movement, in nanometers, since one bolt barely moves a ship.
@@ -40,6 +53,15 @@ pub fn Load.of_stretch(kg: Kilograms, run: Run, from: Step, to: Step) -> Load {
     moment_x: micrograms * (run.picometers_at(from, :x) + run.picometers_at(to, :x)),
     moment_y: micrograms * (run.picometers_at(from, :y) + run.picometers_at(to, :y)),
     moment_z: micrograms * (run.picometers_at(from, :z) + run.picometers_at(to, :z)),
+  }
+}
+
+// Cutting a run anywhere leaves its mass and its moments as they were.
+pub proof fn stretches_join(kg: Kilograms, run: Run, cut: Step, to: Step) {
+  claim every measure: Measure {
+    Load.of_stretch(kg, run, 0, cut).amount(measure)
+        + Load.of_stretch(kg, run, cut, to).amount(measure)
+      == Load.of_stretch(kg, run, 0, to).amount(measure)
   }
 }
 
@@ -66,6 +88,10 @@ pub fn Load.moment(self, axis: Axis) -> i128 {
 }
 
 pub fn Load.plus(self, other: Load) -> Load {
+  claim every measure: Measure {
+    result.amount(measure) == @amount(measure) + other.amount(measure)
+  }
+
   Load {
     kg: @kg + other.kg,
     micrograms: @micrograms + other.micrograms,
