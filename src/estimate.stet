@@ -1,0 +1,117 @@
+// The items of a weight estimate, and which of them count toward the ship's mass.
+import ./layout { Route }
+import ./load { Kilograms }
+import ./space { Run }
+
+pub type Basis = guessed | calculated | weighed
+
+pub data Item {
+  id: Text,
+  name: Text,
+  system: Route,
+  kg: Kilograms,
+  basis: Basis,
+  run: Run,
+  // The position of the assembly that this is a part of.
+  assembly: Size? = none,
+}
+
+// Each assembly comes before its parts, so none can be a part of itself.
+pub data Estimate { items: List<Item> }
+  where every at, item in items {
+    if item.assembly is some(assembly) { assembly < at }
+  }
+
+pub type Standing =
+  | counted
+  // The weighed assembly at this position counts in its place.
+  | replaced(Size)
+  // It's an assembly that hasn't been weighed, so its parts count in its place.
+  | itemized
+
+// The item at `part` is in `assembly`, at any depth.
+pub spec fn Estimate.is_inside(self, part: Int, assembly: Int) -> Bool {
+  decreases part
+  claim if result { 0 <= assembly < part < @items.size }
+
+  if not (0 <= part < @items.size) { return false }
+  parent = @items[part].assembly else return false
+  parent == assembly or @is_inside(parent, assembly)
+}
+
+pub spec fn Estimate.has_parts(self, at: Int) -> Bool {
+  any item in @items { item.assembly is some(assembly) and assembly == at }
+}
+
+// Says whether `standing` is the right one for the item at `at`.
+pub spec fn Estimate.stands(self, at: Int, standing: Standing) -> Bool {
+  if not (0 <= at < @items.size) { return false }
+  is_whole = @items[at].basis == :weighed or not @has_parts(at)
+  match standing {
+    :counted => is_whole and not @is_inside_weighed(at)
+    :itemized => not is_whole and not @is_inside_weighed(at)
+    :replaced(by) =>
+      @is_inside(at, by) and @items[by].basis == :weighed and not @is_inside_weighed(by)
+  }
+}
+
+pub spec fn Estimate.is_inside_weighed(self, at: Int) -> Bool {
+  any assembly, item in @items { item.basis == :weighed and @is_inside(at, assembly) }
+}
+
+// Returns the standing of each item.
+pub fn Estimate.standings(self) -> List<Standing> {
+  claim result.size == @items.size and every at, standing in result { @stands(at, standing) }
+
+  assemblies = @assemblies()
+  var standings = List<Standing>()
+  for at, item in @items {
+    invariant standings.size == at and every done, standing in standings { @stands(done, standing) }
+
+    standings.push(
+      if item.assembly is some(parent) and standings[parent] is :replaced(by) {
+        :replaced(by)
+      } else if item.assembly is some(parent) and @items[parent].basis == :weighed {
+        :replaced(parent)
+      } else if item.basis != :weighed and assemblies.has(at) {
+        :itemized
+      } else {
+        :counted
+      }
+    )
+  }
+
+  standings
+}
+
+// Returns the positions of the items that have parts.
+fn Estimate.assemblies(self) -> Set<Size> {
+  claim every at in 0..@items.size { result.has(at) == @has_parts(at) }
+
+  Set.of(@items.filter_map(item => item.assembly))
+}
+
+// An item and something inside it never both count, whether or not either was weighed.
+pub proof fn nothing_counts_twice(estimate: Estimate, part: Int, assembly: Int) {
+  require estimate.is_inside(part, assembly)
+  claim not (estimate.stands(part, :counted) and estimate.stands(assembly, :counted))
+
+  holder_has_parts(estimate, part, assembly)
+}
+
+proof fn holder_has_parts(estimate: Estimate, part: Int, assembly: Int) {
+  require estimate.is_inside(part, assembly)
+  decreases part
+  claim estimate.has_parts(assembly)
+
+  if estimate.items[part].assembly is some(parent) and parent != assembly {
+    holder_has_parts(estimate, parent, assembly)
+  }
+}
+
+// An item with no parts of its own either counts, or is inside a weighed assembly that does.
+pub proof fn nothing_is_left_out(estimate: Estimate, at: Int, standing: Standing) {
+  require estimate.stands(at, standing), not estimate.has_parts(at)
+  claim standing == :counted
+    or (standing is :replaced(by) and estimate.is_inside(at, by) and estimate.stands(by, :counted))
+}
