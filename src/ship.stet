@@ -1,0 +1,71 @@
+// An estimate laid out in its compartments. Every way of browsing adds up the same list of pieces.
+import ./estimate { Basis, Estimate, Item, Standing }
+import ./layout { Layout, Route }
+import ./load { Load, Measure }
+
+// What a counted item has in one compartment. `item` is its position in the estimate.
+pub data Piece { item: Size, system: Route, compartment: Route, basis: Basis, load: Load }
+
+pub spec fn amount_of(pieces: [Piece], measure: Measure) -> Int {
+  pieces.sum(piece => piece.load.amount(measure))
+}
+
+pub fn add_up(pieces: [Piece]) -> Load {
+  claim every measure: Measure { result.amount(measure) == amount_of(pieces, measure) }
+
+  var total = Load {}
+  for piece in pieces { total = total.plus(piece.load) }
+  total
+}
+
+pub type Ship {
+  pub readonly estimate: Estimate,
+  pub readonly standings: List<Standing>,
+  pub readonly pieces: List<Piece>,
+  pub readonly total: Load,
+}
+  claim every measure: Measure { @total.amount(measure) == amount_of(@pieces, measure) }
+
+// What the item at `at` adds to the ship.
+pub spec fn counted_amount(estimate: Estimate, at: Int, measure: Measure) -> Int {
+  if not estimate.stands(at, :counted) { return 0 }
+  Load.of(estimate.items[at].kg, estimate.items[at].run).amount(measure)
+}
+
+pub fn Ship.new(take estimate: Estimate, layout: Layout) -> Ship {
+  // The ship's mass and moments are those of the items that count, whatever the compartments are.
+  claim every measure: Measure {
+    result.total.amount(measure) == range_list(0, result.estimate.items.size)
+      .sum(at => counted_amount(result.estimate, at, measure))
+  }
+
+  claim identical(result.estimate, old estimate)
+
+  standings = estimate.standings()
+  var pieces = List<Piece>()
+  for at, standing in standings {
+    invariant every measure: Measure {
+      amount_of(pieces, measure)
+        == range_list(0, at).sum(done => counted_amount(estimate, done, measure))
+    }
+
+    if standing == :counted { pieces.append(pieces_of(estimate.items[at], at, layout)) }
+  }
+
+  total = add_up(pieces)
+  Ship { estimate, standings, pieces, total }
+}
+
+fn pieces_of(item: Item, at: Size, layout: Layout) -> List<Piece> {
+  claim every measure: Measure {
+    amount_of(result, measure) == Load.of(item.kg, item.run).amount(measure)
+  }
+
+  layout.divide(item.kg, item.run).map(share => Piece {
+    item: at,
+    system: item.system,
+    compartment: share.compartment,
+    basis: item.basis,
+    load: share.load,
+  })
+}
