@@ -1,0 +1,169 @@
+// The rows that one screen of browsing lists.
+import ./estimate { Basis }
+import ./layout { Route }
+import ./load { Load, Measure, Vector }
+import ./ship { Piece, Ship, add_up, amount_of }
+
+pub type Way = system | compartment
+
+// What to list: the contents of the system or compartment at `route`.
+pub data Query { way: Way = :system, route: Route = [] }
+
+// What a row stands for: a system or compartment one level down, or the item at a position.
+pub type Subject = group(Text) | item(Size)
+
+pub data Row { subject: Subject, load: Load, mix: Mix, shift: Vector? }
+
+// How many of a row's kilograms have each basis.
+pub data Mix { guessed: Int, calculated: Int, weighed: Int }
+
+pub fn Mix.of(pieces: [Piece]) -> Mix {
+  Mix {
+    guessed: kg_with(pieces, :guessed),
+    calculated: kg_with(pieces, :calculated),
+    weighed: kg_with(pieces, :weighed),
+  }
+}
+
+fn kg_with(pieces: [Piece], basis: Basis) -> Int {
+  pieces.sum(piece => if piece.basis == basis { piece.load.kg } else { 0 })
+}
+
+pub fn Query.route_of(self, piece: Piece) -> [Text] {
+  match @way {
+    :system => piece.system
+    :compartment => piece.compartment
+  }
+}
+
+pub fn Query.includes(self, piece: Piece) -> Bool {
+  route = @route_of(piece)
+  @route.size <= route.size and every level, name in @route { route[level] == name }
+}
+
+pub fn Query.subject_of(self, piece: Piece) -> Subject {
+  if @route_of(piece).get(@route.size) is some(name) { :group(name) } else { :item(piece.item) }
+}
+
+pub fn Query.inside(self, group: Text) -> Query { Query { ..self, route: @route + [group] } }
+
+// Returns the pieces that this query lists.
+pub fn Query.pieces(self, ship: Ship) -> List<Piece> {
+  ship.pieces.filter(piece => @includes(piece))
+}
+
+pub spec fn Query.amount(self, ship: Ship, measure: Measure) -> Int {
+  ship.pieces.sum(piece => if @includes(piece) { piece.load.amount(measure) } else { 0 })
+}
+
+pub spec fn Query.amount_for(self, ship: Ship, subject: Subject, measure: Measure) -> Int {
+  ship.pieces.sum(piece => if @includes(piece) and @subject_of(piece) == subject {
+    piece.load.amount(measure)
+  } else {
+    0
+  })
+}
+
+pub spec fn amount_in_rows(rows: [Row], measure: Measure) -> Int {
+  rows.sum(row => row.load.amount(measure))
+}
+
+// Returns the rows, with the one that pulls hardest first.
+pub fn Query.rows(self, ship: Ship) -> List<Row> {
+  claim every measure: Measure { amount_in_rows(result, measure) == @amount(ship, measure) }
+
+  // A row holds just the pieces of its subject, and its shift is the whole ship's.
+  claim every row in result {
+    every measure: Measure {
+      row.load.amount(measure) == @amount_for(ship, row.subject, measure)
+    }
+  }
+
+  claim every row in result { row.shift == ship.total.shift_without(row.load) }
+
+  var rows = List<Row>()
+  groups = @groups(ship)
+  for at, group in groups {
+    invariant every measure: Measure {
+      amount_in_rows(rows, measure) == groups[..at].sum(done => amount_of(done.value, measure))
+    }
+
+    rows.push(Row.of(group.key, group.value, ship))
+  }
+
+  rows.sort_by(row => (-pull(row), -row.load.kg))
+  rows
+}
+
+// Returns the pieces of each row.
+fn Query.groups(self, ship: Ship) -> List<MapEntry<Subject, List<Piece>>> {
+  claim every measure: Measure {
+    result.sum(group => amount_of(group.value, measure)) == @amount(ship, measure)
+  }
+
+  claim every group in result {
+    every measure: Measure {
+      amount_of(group.value, measure) == @amount_for(ship, group.key, measure)
+    }
+  }
+
+  pieces = @pieces(ship)
+  groups = pieces.group_by(piece => @subject_of(piece))
+  prove every measure: Measure {
+    groups.entry_list().sum(group => amount_of(group.value, measure)) == @amount(ship, measure)
+  } by {
+    sum_by_groups(pieces, piece => @subject_of(piece), groups, piece => piece.load.amount(measure))
+    filter_sum(ship.pieces, piece => @includes(piece), piece => piece.load.amount(measure))
+  }
+
+  prove every subject, group in groups {
+    every measure: Measure {
+      amount_of(group, measure) == @amount_for(ship, subject, measure)
+    }
+  } by {
+    amount_after_filters(self, ship, subject)
+  }
+
+  groups.entry_list()
+}
+
+proof fn amount_after_filters(query: Query, ship: Ship, subject: Subject) {
+  claim every measure: Measure {
+    amount_of(
+      ship.pieces
+        .filter(piece => query.includes(piece))
+        .filter(piece => query.subject_of(piece) == subject),
+      measure,
+    ) == query.amount_for(ship, subject, measure)
+  }
+}
+
+fn Row.of(subject: Subject, pieces: [Piece], ship: Ship) -> Row {
+  claim result.subject == subject and result.shift == ship.total.shift_without(result.load)
+  claim every measure: Measure { result.load.amount(measure) == amount_of(pieces, measure) }
+
+  load = add_up(pieces)
+  Row { subject, load, mix: Mix.of(pieces), shift: ship.total.shift_without(load) }
+}
+
+// Grows with the length of the shift. A row that's the whole ship outranks any other.
+fn pull(row: Row) -> i128 {
+  shift = row.shift else return i128.max_value()
+  i128(shift.x) * shift.x + i128(shift.y) * shift.y + i128(shift.z) * shift.z
+}
+
+// By system or by compartment, the top rows add up to the whole ship.
+pub proof fn both_ways_add_up(ship: Ship, way: Way) {
+  claim Query { way }.rows(ship).sum(row => row.load.kg) == ship.total.kg
+}
+
+// The rows inside a group add up to the row that was opened.
+pub proof fn a_group_adds_up(ship: Ship, query: Query, row: Row, group: Text) {
+  require row.load.kg == query.amount_for(ship, :group(group), :kg)
+  claim query.inside(group).rows(ship).sum(inner => inner.load.kg) == row.load.kg
+
+  prove every piece in ship.pieces {
+    query.inside(group).includes(piece)
+      == (query.includes(piece) and query.subject_of(piece) == :group(group))
+  }
+}

@@ -1,0 +1,38 @@
+import ./fixtures { barge }
+
+fn listed(query: Query) -> Text {
+  ship = barge()
+  query.rows(ship)
+    .map(row => match row.subject {
+      :group(name) => "{name}/ {row.load.kg}"
+      :item(at) => "{ship.estimate.items[at].name} {row.load.kg}"
+    })
+    .join(", ")
+}
+
+test "a system that only has replaced parts isn't listed" {
+  expect listed(Query {}) == "Hull/ 7000, Machinery/ 3000"
+}
+
+test "a group lists its own items beside the groups inside it" {
+  expect listed(Query { route: ["Machinery"] }) == "Engine 2000, Fuel/ 1000"
+}
+
+test "rows are ranked by their pull, and not by their mass" {
+  expect listed(Query { way: :compartment })
+    == "Engine room/ 4250, Holds/ 4750, (in no compartment)/ 1000"
+}
+
+test "a compartment lists only its share of a long item" {
+  expect listed(Query { way: :compartment, route: ["Holds", "Aft hold"] })
+    == "Plating 2000, Pipe 500"
+}
+
+test "a row has its own center, its mix and the ship's shift without it" {
+  [engine, fuel] = Query { route: ["Machinery"] }.rows(barge()) else panic("there are two rows")
+  expect fuel.load.center() == Vector { x: 15_000_000_000, y: -3_000_000_000, z: 3_000_000_000 }
+  expect fuel.mix == Mix { guessed: 1000, calculated: 0, weighed: 0 }
+
+  // The other 8,000 kg balance at x = 16.625, y = -0.375 and z = 2.5.
+  expect engine.shift == Vector { x: 2_325_000_000, y: -475_000_000, z: 300_000_000 }
+}
