@@ -1,0 +1,181 @@
+// Reads the two CSV files: the estimate's items, and the compartments.
+import csv
+import unicode
+import ./estimate { Basis, Estimate, Item }
+import ./layout { Layout, Room, Route }
+import ./load { Kilograms, max_kg }
+import ./space { Bounds, Millimeters, Point, Run, max_millimeters }
+
+pub data Mistake { line: Size, message: Text }
+
+// Even those that may be left blank have to be there. Otherwise a misspelled `part_of` would be
+// ignored, and every part would be added to its assembly.
+const item_columns: List<Text> = [
+  "id", "name", "system", "part_of", "kg", "basis", "x", "y", "z", "x2", "y2", "z2",
+]
+
+const room_columns: List<Text> = [
+  "compartment", "x_min", "x_max", "y_min", "y_max", "z_min", "z_max",
+]
+
+type Meters = Decimal(3)
+type WholeNumber = Decimal(0)
+
+// One row of a file.
+type Record { reader: read csv.Reader }
+
+fn for_each_record(text: Str, columns: [Text], handle: fn(Record) fails Mistake) {
+  {
+    var reader = csv.named_reader(text, ',')
+    reader.rename_columns(name => name.trim().lower_ascii())
+    if columns.first_where(column => not reader.names.has(column)) is some(missing) {
+      fail Mistake { line: reader.line, message: "there's no column called {missing}" }
+    }
+
+    while reader.next() {
+      if not reader.row.all(cell => cell.is_blank()) { handle(Record { reader }) }
+    }
+  } catch csv.ParseError(e) {
+    fail Mistake { line: e.line, message: "{e.kind.message()}" }
+  }
+}
+
+fn Record.mistake(self, message: Text) -> Mistake { Mistake { line: @reader.line, message } }
+
+fn Record.cell(self, column: Str) -> Str {
+  unicode.trim(@reader.get(column) else panic("the columns were checked"))
+}
+
+fn Record.misfit(self, column: Str, expected: Str) -> Mistake {
+  cell = @cell(column)
+  found = if cell.is_empty() { "blank" } else { "\"{cell}\"" }
+  @mistake("{column} is {found}, but should be {expected}")
+}
+
+fn Record.text(self, column: Str) -> Str {
+  if @cell(column).is_empty() { fail @mistake("{column} is blank") }
+  @cell(column)
+}
+
+fn Record.route(self, column: Str) -> Route {
+  route: Route = @text(column).split('>').map(name => Text(unicode.trim(name)))
+  if route.any(name => name.is_empty()) { fail @misfit(column, "names with > between them") }
+  route
+}
+
+fn Record.kilograms(self, column: Str) -> Kilograms {
+  number = WholeNumber.read(@cell(column)) else fail @misfit(column, "a whole number")
+  Kilograms.of(number.units) else fail @misfit(column, "from 0 to {max_kg.with_commas()}")
+}
+
+fn Record.coordinate(self, column: Str) -> Millimeters {
+  number = @cell(column).to_float() else fail @misfit(column, "a number of meters")
+  if Meters.from_float(number, :half_even) is some(meters)
+      and Millimeters.of(meters.units) is some(found) {
+    return found
+  }
+
+  fail @misfit(column, "within {(max_millimeters / 1000).with_commas()} meters of the origin")
+}
+
+fn Record.point(self, x: Str, y: Str, z: Str) -> Point {
+  Point { x: @coordinate(x), y: @coordinate(y), z: @coordinate(z) }
+}
+
+pub fn read_layout(text: Str) -> Layout {
+  var rooms = List<Room>()
+  for_each_record(text, room_columns, record => {
+    compartment = record.route("compartment")
+    low = record.point("x_min", "y_min", "z_min")
+    high = record.point("x_max", "y_max", "z_max")
+    if not (low.x < high.x and low.y < high.y and low.z < high.z) {
+      fail record.mistake("each minimum should be less than its maximum")
+    }
+
+    rooms.push(Room { compartment, bounds: Bounds { low, high } })
+  })
+
+  Layout { rooms }
+}
+
+// An item whose assembly is still only an id.
+data Entry { line: Size, item: Item, part_of: Text }
+
+fn Record.entry(self) -> Entry {
+  // A pipe that runs along one axis only needs that coordinate of its far end.
+  end = Point { x: @far("x"), y: @far("y"), z: @far("z") }
+  item = Item {
+    id: @text("id"),
+    name: @text("name"),
+    system: @route("system"),
+    kg: @kilograms("kg"),
+    basis: Basis.from_name(@cell("basis").lower_ascii())
+      else fail @misfit("basis", "guessed, calculated or weighed"),
+    run: Run { start: @point("x", "y", "z"), end },
+  }
+
+  Entry { line: @reader.line, item, part_of: @cell("part_of") }
+}
+
+fn Record.far(self, column: Str) -> Millimeters {
+  if @cell("{column}2").is_empty() { @coordinate(column) } else { @coordinate("{column}2") }
+}
+
+pub fn read_estimate(text: Str) -> Estimate {
+  var entries = Map<Text, Entry>(), kg = 0
+  for_each_record(text, item_columns, record => {
+    entry = record.entry()
+    if entries.get(entry.item.id) is some(earlier) {
+      fail record.mistake("the id {entry.item.id} is already used on line {earlier.line}")
+    }
+
+    kg += entry.item.kg
+    if kg > max_kg {
+      fail record.mistake("the masses add up to more than {max_kg.with_commas()} kg")
+    }
+
+    entries[entry.item.id] = entry
+  })
+
+  link_assemblies(entries)
+}
+
+// Orders the items so that each assembly comes before its parts.
+fn link_assemblies(entries: Map<Text, Entry>) -> Estimate {
+  var items = List<Item>(), waiting = Map<Text, List<Item>>()
+  for _, entry in entries {
+    if entry.part_of.is_empty() {
+      items.push(entry.item)
+    } else if entries.has(entry.part_of) {
+      waiting.get_or_insert(entry.part_of, []).push(entry.item)
+    } else {
+      fail Mistake {
+        line: entry.line,
+        message: "part_of is {entry.part_of}, but no item has that id",
+      }
+    }
+  }
+
+  var at: Size = 0
+  while at < items.size {
+    if waiting.swap_remove(items[at].id) is some(parts) {
+      for part in parts { items.push(Item { ..part, assembly: at }) }
+    }
+
+    at += 1
+  }
+
+  if waiting.keys().first() is some(id) { fail circle_above(id, entries) }
+  Estimate { items }
+}
+
+// Going up from an assembly that was never reached leads round in a circle.
+fn circle_above(start: Str, entries: Map<Text, Entry>) -> Mistake {
+  var seen = Set<Text>(), id = Text(start)
+  while not seen.has(id) {
+    seen.add(id)
+    id = entries[id].part_of
+  }
+
+  Mistake { line: entries[id].line, message: "following part_of from {id} leads back to {id}" }
+}

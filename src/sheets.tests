@@ -1,0 +1,100 @@
+import ./fixtures { point }
+
+const item_header = "id,name,system,part_of,kg,basis,x,y,z,x2,y2,z2\n"
+const room_header = "compartment,x_min,x_max,y_min,y_max,z_min,z_max\n"
+
+fn refusal(rows: Str, header: Str = item_header) -> Text {
+  _ = read_estimate("{header}{rows}") catch e { return "{e.line}: {e.message}" }
+  "accepted"
+}
+
+test "an item is read with its system, its basis and both of its ends" {
+  expect read_estimate(
+    "{item_header}P1,\"Pipe, 50 mm\",Fuel > F/O transfer,,120,guessed,1,-2,3,9,,4\n"
+  ).items
+    == [
+      Item {
+        id: "P1",
+        name: "Pipe, 50 mm",
+        system: ["Fuel", "F/O transfer"],
+        kg: 120,
+        basis: :guessed,
+        run: Run { start: point(1, -2, 3), end: point(9, -2, 4) },
+      },
+    ]
+}
+
+test "a spreadsheet's export is read as it comes" {
+  text = "\u{feff}Z2,Y2,X2,Z,Y,X, Basis ,KG,Part_Of,System,Name,ID,Remark,,\r\n"
+    + ",,,0.0004,-1.23456,1e1, Weighed ,12.0,,Hull,Keel,1,checked,,\r\n,,,,,,,,,,,,,,\r\n"
+  [item] = read_estimate(text).items else panic("there's one item")
+  expect item.kg == 12 and item.basis == :weighed
+  expect item.run == Run.at(Point { x: 10_000, y: -1235, z: 0 })
+}
+
+test "a part may be listed before its assembly" {
+  rows = "C,c,S,B,1,guessed,0,0,0,,,\nB,b,S,A,1,guessed,0,0,0,,,\nA,a,S,,1,weighed,0,0,0,,,\n"
+  expect read_estimate("{item_header}{rows}").items.map(item => (item.id, item.assembly))
+    == [("A", none), ("B", 0), ("C", 1)]
+}
+
+test "a cell that doesn't fit is refused, with its line" {
+  expect refusal("\nA,a,S,,0.4,guessed,0,0,0,,,") == `3: kg is "0.4", but should be a whole number`
+  expect refusal("A,a,S,,,guessed,0,0,0,,,") == "2: kg is blank, but should be a whole number"
+  expect refusal("A,a,S,,-1,guessed,0,0,0,,,")
+    == `2: kg is "-1", but should be from 0 to 1,000,000,000,000`
+  expect refusal("A,a,S,,1,hoped,0,0,0,,,")
+    == `2: basis is "hoped", but should be guessed, calculated or weighed`
+  expect refusal("A,a,S,,1,guessed,0,,0,,,") == "2: y is blank, but should be a number of meters"
+  expect refusal("A,a,S,,1,guessed,0,0,0,,,top")
+    == `2: z2 is "top", but should be a number of meters`
+  expect refusal("A,a,S,,1,guessed,10000.001,0,0,,,")
+    == `2: x is "10000.001", but should be within 10,000 meters of the origin`
+  expect refusal("A,a,S,,1,guessed,{each("nan", "inf", "1e999")},0,0,,,").starts_with("2: x is")
+  expect refusal("A,a,S >,,1,guessed,0,0,0,,,")
+    == `2: system is "S >", but should be names with > between them`
+  expect refusal("A, ,S,,1,guessed,0,0,0,,,") == "2: name is blank"
+  expect refusal("A,a,S,,1,guessed,0,0,0").starts_with("2: ")
+}
+
+test "a misspelled column is refused" {
+  expect refusal("", header: item_header.replace("part_of", "partof"))
+    == "1: there's no column called part_of"
+  expect refusal("", header: "") == "1: there's no column called id"
+}
+
+test "an id that's repeated or unknown is refused" {
+  expect refusal("A,a,S,,1,guessed,0,0,0,,,\nA,a,S,,1,guessed,0,0,0,,,")
+    == "3: the id A is already used on line 2"
+  expect refusal("A,a,S,B,1,guessed,0,0,0,,,") == "2: part_of is B, but no item has that id"
+}
+
+test "an assembly that's inside itself is refused" {
+  expect refusal("A,a,S,A,1,weighed,0,0,0,,,") == "2: following part_of from A leads back to A"
+  rows = ["D,d,S,C", "C,c,S,B", "B,b,S,A", "A,a,S,B"].map(start => "{start},1,guessed,0,0,0,,,\n")
+  expect refusal(rows.join("")) == "4: following part_of from B leads back to B"
+}
+
+test "the masses may add up to the limit and no more" {
+  most = "A,a,S,,1000000000000,guessed,0,0,0,,,\n"
+  expect refusal(most) == "accepted"
+  expect refusal("{most}B,b,S,,1,guessed,0,0,0,,,")
+    == "3: the masses add up to more than 1,000,000,000,000 kg"
+}
+
+test "compartments are read in order, and a box needs a volume" {
+  expect read_layout("{room_header}Holds > No. 1,0,10,-4,4,1,5\n").rooms == [
+    Room {
+      compartment: ["Holds", "No. 1"],
+      bounds: Bounds { low: point(0, -4, 1), high: point(10, 4, 5) },
+    },
+  ]
+  expect read_layout(
+    "{room_header}Hold,{each("9,0,0,1,0,1", "0,1,1,1,0,1", "0,1,0,1,2,1")}\n"
+  ) fails Mistake { line: 2, message: "each minimum should be less than its maximum" }
+}
+
+test "no cells make a reader panic" (cells: [Text; 12]) {
+  _ = refusal(cells.join(","))
+  _ = read_layout("{room_header}{cells[..7].join(",")}") catch _ { return }
+}
