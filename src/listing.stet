@@ -95,6 +95,14 @@ pub fn Query.rows(self, ship: Ship) -> List<Row> {
   rows
 }
 
+// Returns one row for all that's listed.
+pub fn Query.total(self, ship: Ship) -> Row {
+  claim every measure: Measure { result.load.amount(measure) == @amount(ship, measure) }
+  claim result.shift == ship.total.shift_without(result.load)
+
+  Row.of(:group("Total"), @pieces(ship), ship)
+}
+
 // Returns the pieces of each row.
 fn Query.groups(self, ship: Ship) -> List<MapEntry<Subject, List<Piece>>> {
   claim every measure: Measure {

@@ -1,0 +1,56 @@
+// Where the user is in the ship, and how they move about. This knows nothing about the screen.
+import ./layout { Route }
+import ./listing { Query, Row }
+import ./ship { Ship }
+
+// The large fields are Frozen because the whole Browser is copied at each key.
+pub type Browser {
+  pub readonly ship: Frozen<Ship>,
+  pub readonly query: Query,
+  pub readonly rows: Frozen<List<Row>>,
+  // Everything that's listed, as one row.
+  pub readonly total: Row,
+  pub readonly selected: Size = 0,
+  // Where the user was in the other way of browsing.
+  other_route: Route = [],
+}
+  // What's listed is never left over from an earlier query.
+  claim identical(@rows.value, @query.rows(@ship.value))
+  claim identical(@total, @query.total(@ship.value))
+
+pub fn Browser.new(take ship: Ship) -> Browser {
+  query = Query {}
+  rows = Frozen.of(query.rows(ship))
+  total = query.total(ship)
+  Browser { ship: Frozen.of(ship), query, rows, total }
+}
+
+fn Browser.show(edit self, take query: Query) {
+  @rows = Frozen.of(query.rows(@ship.value))
+  @total = query.total(@ship.value)
+  @query = query
+  @selected = 0
+}
+
+pub fn Browser.selected_row(self) -> Row? { @rows.value.get(@selected) }
+
+pub fn Browser.select(edit self, row: Size) { @selected = row }
+
+// Goes into the selected row, if it's a system or a compartment.
+pub fn Browser.descend(edit self) {
+  if @selected_row()?.subject is some(:group(name)) { @show(@query.inside(name)) }
+}
+
+// Goes back up, and selects the group that was left.
+pub fn Browser.ascend(edit self) {
+  var query = copy @query
+  name = query.route.pop() else return
+  @show(query)
+  if @rows.value.find_where(row => row.subject == :group(name)) is some(at) { @selected = at }
+}
+
+pub fn Browser.switch_way(edit self) {
+  route = replace(edit @other_route, @query.route)
+  way: listing.Way = if @query.way == :system { :compartment } else { :system }
+  @show(Query { ..@query, way, route })
+}
