@@ -12,7 +12,7 @@ pub data Query { way: Way = :system, route: Route = [] }
 // What a row stands for: a system or compartment one level down, or the item at a position.
 pub type Subject = group(Text) | item(Size)
 
-pub data Row { subject: Subject, load: Load, mix: Mix, shift: Vector? }
+pub data Row { subject: Subject, load: Load, mix: Mix, center: Vector?, shift: Vector? }
 
 // How many of a row's kilograms have each basis.
 pub data Mix { guessed: Int, calculated: Int, weighed: Int }
@@ -79,7 +79,9 @@ pub fn Query.rows(self, ship: Ship) -> List<Row> {
     }
   }
 
-  claim every row in result { row.shift == ship.total.shift_without(row.load) }
+  claim every row in result {
+    row.center == row.load.center() and row.shift == ship.total.shift_without(row.load)
+  }
 
   var rows = List<Row>()
   groups = @groups(ship)
@@ -147,11 +149,18 @@ proof fn amount_after_filters(query: Query, ship: Ship, subject: Subject) {
 }
 
 fn Row.of(subject: Subject, pieces: [Piece], ship: Ship) -> Row {
-  claim result.subject == subject and result.shift == ship.total.shift_without(result.load)
+  claim result.subject == subject and result.center == result.load.center()
+  claim result.shift == ship.total.shift_without(result.load)
   claim every measure: Measure { result.load.amount(measure) == amount_of(pieces, measure) }
 
   load = add_up(pieces)
-  Row { subject, load, mix: Mix.of(pieces), shift: ship.total.shift_without(load) }
+  Row {
+    subject,
+    load,
+    mix: Mix.of(pieces),
+    center: load.center(),
+    shift: ship.total.shift_without(load),
+  }
 }
 
 // Grows with the length of the shift. A row that's the whole ship outranks any other.
