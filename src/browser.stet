@@ -1,11 +1,12 @@
 // Where the user is in the ship, and how they move about. This knows nothing about the screen.
 import ./layout { Route }
-import ./listing { Query, Row }
+import ./listing { Filter, Mix, Query, Row }
 import ./ship { Ship }
 
 // The large fields are Frozen because the whole Browser is copied at each key.
 pub type Browser {
   pub readonly ship: Frozen<Ship>,
+  pub readonly ship_mix: Mix,
   pub readonly query: Query,
   pub readonly rows: Frozen<List<Row>>,
   // Everything that's listed, as one row.
@@ -22,7 +23,7 @@ pub fn Browser.new(take ship: Ship) -> Browser {
   query = Query {}
   rows = Frozen.of(query.rows(ship))
   total = query.total(ship)
-  Browser { ship: Frozen.of(ship), query, rows, total }
+  Browser { ship_mix: total.mix, ship: Frozen.of(ship), query, rows, total }
 }
 
 fn Browser.show(edit self, take query: Query) {
@@ -54,3 +55,14 @@ pub fn Browser.switch_way(edit self) {
   way: listing.Way = if @query.way == :system { :compartment } else { :system }
   @show(Query { ..@query, way, route })
 }
+
+pub fn Browser.next_filter(edit self) {
+  @show(Query { ..@query, filter: following(Filter.all, Int(@query.filter)) })
+}
+
+// Goes straight to the guesses, or back to everything.
+pub fn Browser.toggle_guesses(edit self) {
+  @show(Query { ..@query, filter: if @query.filter == :guessed { :everything } else { :guessed } })
+}
+
+fn following<T: Plain>(choices: [T], at: Int) -> T { choices[(at + 1) % choices.size] }

@@ -6,8 +6,24 @@ import ./ship { Piece, Ship, add_up, amount_of }
 
 pub type Way = system | compartment
 
+pub table Filter | title: Str {
+  everything     | "everything"
+  guessed        | "guesses only"
+  unweighed      | "guessed or calculated"
+  calculated     | "calculated only"
+  weighed        | "weighed only"
+}
+
+pub table Filter.admits(self, basis: Basis) -> Bool {
+  :everything               | _           => true
+  :guessed or :unweighed    | :guessed    => true
+  :calculated or :unweighed | :calculated => true
+  :weighed                  | :weighed    => true
+  _                         | _           => false
+}
+
 // What to list: the contents of the system or compartment at `route`.
-pub data Query { way: Way = :system, route: Route = [] }
+pub data Query { way: Way = :system, route: Route = [], filter: Filter = :everything }
 
 // What a row stands for: a system or compartment one level down, or the item at a position.
 pub type Subject = group(Text) | item(Size)
@@ -25,6 +41,16 @@ pub fn Mix.of(pieces: [Piece]) -> Mix {
   }
 }
 
+pub fn Mix.kg(self, basis: Basis) -> Int {
+  match basis {
+    :guessed => @guessed
+    :calculated => @calculated
+    :weighed => @weighed
+  }
+}
+
+pub fn Mix.total(self) -> Int { @guessed + @calculated + @weighed }
+
 fn kg_with(pieces: [Piece], basis: Basis) -> Int {
   pieces.sum(piece => if piece.basis == basis { piece.load.kg } else { 0 })
 }
@@ -38,7 +64,9 @@ pub fn Query.route_of(self, piece: Piece) -> [Text] {
 
 pub fn Query.includes(self, piece: Piece) -> Bool {
   route = @route_of(piece)
-  @route.size <= route.size and every level, name in @route { route[level] == name }
+  @filter.admits(piece.basis)
+    and @route.size <= route.size
+    and every level, name in @route { route[level] == name }
 }
 
 pub fn Query.subject_of(self, piece: Piece) -> Subject {
@@ -183,4 +211,10 @@ pub proof fn a_group_adds_up(ship: Ship, query: Query, row: Row, group: Text) {
     query.inside(group).includes(piece)
       == (query.includes(piece) and query.subject_of(piece) == :group(group))
   }
+}
+
+// Filtered to guesses, the top rows add up to the guessed pieces of the ship.
+pub proof fn guesses_are_isolated(ship: Ship, way: Way) {
+  claim Query { way, filter: :guessed }.rows(ship).sum(row => row.load.kg)
+    == ship.pieces.sum(piece => if piece.basis == :guessed { piece.load.kg } else { 0 })
 }

@@ -36,3 +36,19 @@ test "a row has its own center, its mix and the ship's shift without it" {
   // The other 8,000 kg balance at x = 16.625, y = -0.375 and z = 2.5.
   expect engine.shift == Vector { x: 2_325_000_000, y: -475_000_000, z: 300_000_000 }
 }
+
+test "the filter for guesses leaves out those that a weighing has replaced" {
+  expect listed(Query { filter: :guessed }) == "Hull/ 1000, Machinery/ 1000"
+  expect listed(Query { route: ["Machinery"], filter: :guessed }) == "Fuel/ 1000"
+}
+
+test "each filter keeps its own bases" {
+  expect Filter.all.map(filter => Query { way: each(Way.all), filter }.total(barge()).load.kg)
+    == [10_000, 2000, 8000, 6000, 2000]
+}
+
+test "a filtered row's shift is still the whole ship's" {
+  // Without the mast, the other 9,000 kg balance at x = 12.778, y = 0.111 and z = 1.222.
+  expect Query { filter: :guessed }.rows(barge())[0].shift
+    == Vector { x: -1_522_222_222, y: 11_111_111, z: -977_777_778 }
+}

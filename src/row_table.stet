@@ -65,6 +65,7 @@ pub fn show(edit browser: Browser) {
     // The last two columns are for the scroll bar.
     columns = Columns.fitting(browser, width - 2)
     headings(columns)
+    if browser.rows.value.is_empty() { ui.label("  Nothing to show here.", style: muted) }
     selected = ui.list("rows", browser.rows.value.size, browser.selected, at => {
       ui.styled_text(columns.cells(browser.ship.value, browser.rows.value[at]), wraps: false)
     })

@@ -1,8 +1,11 @@
 // What the screen shows, and what each key does.
+import unicode
 import extra/term_ui as ui
 import extra/tui { Run, Style }
 import ./browser { Browser }
+import ./estimate { Basis }
 import ./figures
+import ./listing { Mix }
 import ./load { Vector }
 import ./row_table
 
@@ -10,6 +13,7 @@ const bold = Style { bold: true }
 
 pub fn show(edit browser: Browser) {
   ship_line(browser)
+  mix_line(browser.ship_mix)
   ui.separator()
   place_line(browser)
   row_table.show(edit browser)
@@ -22,6 +26,8 @@ pub fn show(edit browser: Browser) {
   }
 
   if ui.is_pressed(:char('v'), help: "view") { browser.switch_way() }
+  if ui.is_pressed(:char('g'), help: "guesses") { browser.toggle_guesses() }
+  if ui.is_pressed(:char('f'), help: "filter") { browser.next_filter() }
   if ui.is_pressed(:char('q'), help: "quit") { ui.quit() }
 }
 
@@ -35,6 +41,22 @@ fn ship_line(browser: Browser) {
   ui.label("Whole ship  {total.kg.with_commas()} kg   {center_text(total.center())}", style: bold)
 }
 
+fn mix_line(mix: Mix) {
+  runs = Basis.all.map(basis => Run {
+    text: "{figures.percent(mix.kg(basis), mix.total())} {basis.name}   ",
+    style: row_table.basis_style(basis),
+  })
+
+  ui.styled_text([Run { text: " ".repeat(12) }] + runs, wraps: false)
+}
+
+// A long route is cut at its start, so that the filter is never pushed off the screen.
 fn place_line(browser: Browser) {
-  ui.label((["By {browser.query.way.name}"] + browser.query.route).join(" > "), style: bold)
+  query = browser.query
+  filter = if query.filter == :everything { "" } else { " {query.filter.title} " }
+  route = (["By {query.way.name}"] + query.route).join(" > ")
+  ui.with_size(height: :fixed(1), (width, _) => ui.row(gap: 1, () => {
+    ui.label(unicode.truncate_start(route, width - filter.size - 1), style: bold, width: :fill)
+    ui.label(filter, style: Style { color: :yellow, reverse: true })
+  }))
 }

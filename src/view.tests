@@ -40,3 +40,16 @@ test "Enter descends, and Left comes back to the same row" {
 test "a screen of any size can be drawn" (columns: u8, rows: u8) {
   _ = frame_after("v\r", (Int(columns), Int(rows)))
 }
+
+test "g isolates the guesses, and leaves the whole ship's figures alone" {
+  lines = lines_after("g")
+  expect lines[..2] == lines_after("")[..2] and lines[1] == "20% guessed 60% calculated 20% weighed"
+  expect lines.any(line => line.starts_with("By system") and line.contains("guesses only"))
+  expect lines.any(line => line.starts_with("Total 2,000 100%"))
+  expect lines_after("gg") == lines_after("")
+}
+
+test "f goes round the filters, and one may leave nothing to show" {
+  expect lines_after("\rffff").has("Nothing to show here.")
+  expect lines_after("\rffff\r{left}f") == lines_after("")
+}
