@@ -1,6 +1,6 @@
 // Where the user is in the ship, and how they move about. This knows nothing about the screen.
 import ./layout { Route }
-import ./listing { Filter, Mix, Query, Row }
+import ./listing { Filter, Mix, Query, Ranking, Row }
 import ./ship { Ship }
 
 // The large fields are Frozen because the whole Browser is copied at each key.
@@ -64,5 +64,11 @@ pub fn Browser.next_filter(edit self) {
 pub fn Browser.toggle_guesses(edit self) {
   @show(Query { ..@query, filter: if @query.filter == :guessed { :everything } else { :guessed } })
 }
+
+pub fn Browser.next_ranking(edit self) {
+  @show(Query { ..@query, ranking: following(Ranking.all, Int(@query.ranking)) })
+}
+
+pub fn Browser.toggle_flat(edit self) { @show(Query { ..@query, is_flat: not @query.is_flat }) }
 
 fn following<T: Plain>(choices: [T], at: Int) -> T { choices[(at + 1) % choices.size] }

@@ -22,11 +22,34 @@ pub table Filter.admits(self, basis: Basis) -> Bool {
   _                         | _           => false
 }
 
+pub table Ranking | title: Str {
+  pull            | "pull"
+  lengthwise      | "LCG shift"
+  sideways        | "TCG shift"
+  vertical        | "VCG shift"
+  mass            | "mass"
+  by_name         | "name"
+}
+
 // What to list: the contents of the system or compartment at `route`.
-pub data Query { way: Way = :system, route: Route = [], filter: Filter = :everything }
+pub data Query {
+  way: Way = :system,
+  route: Route = [],
+  filter: Filter = :everything,
+  ranking: Ranking = :pull,
+  // List every item at any depth, in place of the groups one level down.
+  is_flat: Bool = false,
+}
 
 // What a row stands for: a system or compartment one level down, or the item at a position.
 pub type Subject = group(Text) | item(Size)
+
+pub fn Subject.name(self, ship: Ship) -> Str {
+  match self {
+    :group(name) => name
+    :item(at) => ship.estimate.items[at].name
+  }
+}
 
 pub data Row { subject: Subject, load: Load, mix: Mix, center: Vector?, shift: Vector? }
 
@@ -70,7 +93,11 @@ pub fn Query.includes(self, piece: Piece) -> Bool {
 }
 
 pub fn Query.subject_of(self, piece: Piece) -> Subject {
-  if @route_of(piece).get(@route.size) is some(name) { :group(name) } else { :item(piece.item) }
+  if not @is_flat and @route_of(piece).get(@route.size) is some(name) {
+    :group(name)
+  } else {
+    :item(piece.item)
+  }
 }
 
 pub fn Query.inside(self, group: Text) -> Query { Query { ..self, route: @route + [group] } }
@@ -96,7 +123,7 @@ pub spec fn amount_in_rows(rows: [Row], measure: Measure) -> Int {
   rows.sum(row => row.load.amount(measure))
 }
 
-// Returns the rows, with the one that pulls hardest first.
+// Returns the rows, with the highest ranked first.
 pub fn Query.rows(self, ship: Ship) -> List<Row> {
   claim every measure: Measure { amount_in_rows(result, measure) == @amount(ship, measure) }
 
@@ -121,7 +148,7 @@ pub fn Query.rows(self, ship: Ship) -> List<Row> {
     rows.push(Row.of(group.key, group.value, ship))
   }
 
-  rows.sort_by(row => (-pull(row), -row.load.kg))
+  rows.sort_by(row => (-@ranking.score(row), row.subject.name(ship)))
   rows
 }
 
@@ -191,20 +218,27 @@ fn Row.of(subject: Subject, pieces: [Piece], ship: Ship) -> Row {
   }
 }
 
-// Grows with the length of the shift. A row that's the whole ship outranks any other.
-fn pull(row: Row) -> i128 {
-  shift = row.shift else return i128.max_value()
-  i128(shift.x) * shift.x + i128(shift.y) * shift.y + i128(shift.z) * shift.z
+// A higher score ranks first. A row that's the whole ship has no shift, and outranks any other.
+fn Ranking.score(self, row: Row) -> i128 {
+  match (self, row.shift) {
+    (:by_name, _) => 0
+    (:mass, _) => row.load.kg
+    (_, none) => i128.max_value()
+    (:pull, some(shift)) => shift.length_squared()
+    (:lengthwise, some(shift)) => shift.x.abs()
+    (:sideways, some(shift)) => shift.y.abs()
+    (:vertical, some(shift)) => shift.z.abs()
+  }
 }
 
 // By system or by compartment, the top rows add up to the whole ship.
-pub proof fn both_ways_add_up(ship: Ship, way: Way) {
-  claim Query { way }.rows(ship).sum(row => row.load.kg) == ship.total.kg
+pub proof fn both_ways_add_up(ship: Ship, way: Way, ranking: Ranking, is_flat: Bool) {
+  claim Query { way, ranking, is_flat }.rows(ship).sum(row => row.load.kg) == ship.total.kg
 }
 
 // The rows inside a group add up to the row that was opened.
 pub proof fn a_group_adds_up(ship: Ship, query: Query, row: Row, group: Text) {
-  require row.load.kg == query.amount_for(ship, :group(group), :kg)
+  require not query.is_flat, row.load.kg == query.amount_for(ship, :group(group), :kg)
   claim query.inside(group).rows(ship).sum(inner => inner.load.kg) == row.load.kg
 
   prove every piece in ship.pieces {
@@ -214,7 +248,7 @@ pub proof fn a_group_adds_up(ship: Ship, query: Query, row: Row, group: Text) {
 }
 
 // Filtered to guesses, the top rows add up to the guessed pieces of the ship.
-pub proof fn guesses_are_isolated(ship: Ship, way: Way) {
-  claim Query { way, filter: :guessed }.rows(ship).sum(row => row.load.kg)
+pub proof fn guesses_are_isolated(ship: Ship, way: Way, ranking: Ranking, is_flat: Bool) {
+  claim Query { way, filter: :guessed, ranking, is_flat }.rows(ship).sum(row => row.load.kg)
     == ship.pieces.sum(piece => if piece.basis == :guessed { piece.load.kg } else { 0 })
 }

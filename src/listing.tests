@@ -52,3 +52,19 @@ test "a filtered row's shift is still the whole ship's" {
   expect Query { filter: :guessed }.rows(barge())[0].shift
     == Vector { x: -1_522_222_222, y: 11_111_111, z: -977_777_778 }
 }
+
+test "a flat list has each counted item once, however it's divided" {
+  expect listed(Query { way: each(Way.all), is_flat: true })
+    == "Engine 2000, Plating 6000, Mast 1000, Pipe 1000"
+  expect listed(Query { way: :compartment, route: ["Holds"], is_flat: true })
+    == "Plating 4000, Pipe 750"
+}
+
+test "each ranking goes by the size of its own figure, whatever its sign" {
+  initials = Ranking.all.map(ranking => {
+    listed(Query { ranking, is_flat: true }).split_text(", ").map(row => Text(row[..2])).join(" ")
+  })
+
+  expect initials
+    == ["En Pl Ma Pi", "En Ma Pl Pi", "En Pi Pl Ma", "Pl Ma En Pi", "Pl En Ma Pi", "En Ma Pi Pl"]
+}

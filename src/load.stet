@@ -44,6 +44,8 @@ pub fn Vector.along(self, axis: Axis) -> Int {
   }
 }
 
+pub fn Vector.length_squared(self) -> i128 { i128(@x) * @x + i128(@y) * @y + i128(@z) * @z }
+
 // Returns the load of an item of `kg` between two steps of its run, with no whole kilograms yet.
 pub fn Load.of_stretch(kg: Kilograms, run: Run, from: Step, to: Step) -> Load {
   // Each of the billion steps has a microgram for every kilogram of the item.

@@ -95,14 +95,10 @@ fn headings(columns: Columns) {
 fn right(text: Str, width: Int) -> Text { " {text.pad_start(width)}" }
 
 fn Columns.cells(self, ship: Ship, row: Row) -> List<Run> {
-  name = match row.subject {
-    :group(group) => "▸ {group}"
-    :item(at) => "  {ship.estimate.items[at].name}"
-  }
-
+  marker = if row.subject is :group(_) { "▸" } else { " " }
   (guessed, basis) = guessed_cell(ship, row)
   [
-    Run { text: unicode.fit(name, @name) },
+    Run { text: unicode.fit("{marker} {row.subject.name(ship)}", @name) },
     Run { text: right(row.load.kg.with_commas(), @kg) },
     Run { text: right(guessed, guessed_width), style: basis },
     Run { text: triple(row.center, @center, length => figures.meters(length, center_places)) },

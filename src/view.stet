@@ -26,6 +26,8 @@ pub fn show(edit browser: Browser) {
   }
 
   if ui.is_pressed(:char('v'), help: "view") { browser.switch_way() }
+  if ui.is_pressed(:char('i'), help: "items") { browser.toggle_flat() }
+  if ui.is_pressed(:char('r'), help: "rank") { browser.next_ranking() }
   if ui.is_pressed(:char('g'), help: "guesses") { browser.toggle_guesses() }
   if ui.is_pressed(:char('f'), help: "filter") { browser.next_filter() }
   if ui.is_pressed(:char('q'), help: "quit") { ui.quit() }
@@ -55,8 +57,15 @@ fn place_line(browser: Browser) {
   query = browser.query
   filter = if query.filter == :everything { "" } else { " {query.filter.title} " }
   route = (["By {query.way.name}"] + query.route).join(" > ")
+  listed = if query.is_flat { browser.rows.value.size.with_noun("item", "items") } else { "ranked" }
+  ranking = "{listed} by {query.ranking.title}"
   ui.with_size(height: :fixed(1), (width, _) => ui.row(gap: 1, () => {
-    ui.label(unicode.truncate_start(route, width - filter.size - 1), style: bold, width: :fill)
+    ui.label(
+      unicode.truncate_start(route, width - filter.size - ranking.size - 2),
+      style: bold,
+      width: :fill,
+    )
     ui.label(filter, style: Style { color: :yellow, reverse: true })
+    ui.label(ranking)
   }))
 }

@@ -53,3 +53,9 @@ test "f goes round the filters, and one may leave nothing to show" {
   expect lines_after("\rffff").has("Nothing to show here.")
   expect lines_after("\rffff\r{left}f") == lines_after("")
 }
+
+test "i lists the items, and r changes what they're ranked by" {
+  expect lines_after("i").has("By system 4 items by pull")
+  expect ui.highlighted_text(frame_after("irrr")).contains("Plating")
+  expect lines_after("girrr").has("By system guesses only 2 items by VCG shift")
+}
