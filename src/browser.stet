@@ -1,7 +1,10 @@
 // Where the user is in the ship, and how they move about. This knows nothing about the screen.
+import ./details
 import ./layout { Route }
 import ./listing { Filter, Mix, Query, Ranking, Row }
 import ./ship { Ship }
+
+pub data Card { title: Text, lines: Frozen<List<Text>> }
 
 // The large fields are Frozen because the whole Browser is copied at each key.
 pub type Browser {
@@ -12,6 +15,8 @@ pub type Browser {
   // Everything that's listed, as one row.
   pub readonly total: Row,
   pub readonly selected: Size = 0,
+  // The item that's open, in front of the rows.
+  pub readonly card: Card? = none,
   // Where the user was in the other way of browsing.
   other_route: Route = [],
 }
@@ -37,10 +42,19 @@ pub fn Browser.selected_row(self) -> Row? { @rows.value.get(@selected) }
 
 pub fn Browser.select(edit self, row: Size) { @selected = row }
 
-// Goes into the selected row, if it's a system or a compartment.
+// Goes into the selected group, or opens the selected item's card.
 pub fn Browser.descend(edit self) {
-  if @selected_row()?.subject is some(:group(name)) { @show(@query.inside(name)) }
+  row = @selected_row() else return
+  match row.subject {
+    :group(name) => @show(@query.inside(name))
+    :item(at) => @card = Card {
+      title: @ship.estimate.items[at].name,
+      lines: Frozen.of(details.card(@ship.value, at)),
+    }
+  }
 }
+
+pub fn Browser.close_card(edit self) { @card = none }
 
 // Goes back up, and selects the group that was left.
 pub fn Browser.ascend(edit self) {

@@ -3,12 +3,14 @@ import unicode
 import extra/term_ui as ui
 import extra/tui { Run, Style }
 import ./browser { Browser }
+import ./details
 import ./estimate { Basis }
 import ./figures
 import ./listing { Mix }
 import ./load { Vector }
 import ./row_table
 
+const max_page_lines = 20
 const bold = Style { bold: true }
 
 pub fn show(edit browser: Browser) {
@@ -18,19 +20,52 @@ pub fn show(edit browser: Browser) {
   place_line(browser)
   row_table.show(edit browser)
   ui.separator()
+  selection_lines(browser)
   ui.key_help()
 
   if ui.is_pressed(:enter, help: "open") or ui.is_pressed(:right) { browser.descend() }
-  if ui.is_pressed(:left, help: "back") or ui.is_pressed(:backspace) or ui.is_pressed(:escape) {
-    browser.ascend()
-  }
-
+  if is_going_back() { browser.ascend() }
   if ui.is_pressed(:char('v'), help: "view") { browser.switch_way() }
   if ui.is_pressed(:char('i'), help: "items") { browser.toggle_flat() }
   if ui.is_pressed(:char('r'), help: "rank") { browser.next_ranking() }
   if ui.is_pressed(:char('g'), help: "guesses") { browser.toggle_guesses() }
   if ui.is_pressed(:char('f'), help: "filter") { browser.next_filter() }
   if ui.is_pressed(:char('q'), help: "quit") { ui.quit() }
+  if browser.card is some(card) and page(card.title, card.lines.value) { browser.close_card() }
+}
+
+fn is_going_back() -> Bool {
+  ui.is_pressed(:left, help: "back") or ui.is_pressed(:backspace) or ui.is_pressed(:escape)
+}
+
+// Shows some lines in front of the table, and returns true when the user has finished with them.
+fn page(title: Str, lines: [Text]) -> Bool {
+  var is_done = false
+  ui.dialog(
+    "page",
+    title,
+    width: :fixed(78),
+    height: :fixed(min(lines.size, max_page_lines) + 2),
+    () => {
+      ui.scroll_list("lines", lines.size, at => ui.label(lines[at]))
+      is_done = is_going_back() or ui.is_pressed(:enter)
+      if ui.is_pressed(:char('q'), help: "quit") { ui.quit() }
+    },
+  )
+
+  is_done
+}
+
+fn selection_lines(browser: Browser) {
+  ui.column(height: :fixed(2), () => {
+    row = browser.selected_row() else return
+    name = Run { text: row.subject.name(browser.ship.value), style: bold }
+    ui.styled_text(
+      [name, Run { text: ": {details.summary(browser.ship.value, row)}" }],
+      wraps: false,
+    )
+    ui.label(details.shift_sentence(row.shift))
+  })
 }
 
 fn center_text(center: Vector?) -> Text {

@@ -59,3 +59,12 @@ test "i lists the items, and r changes what they're ranked by" {
   expect ui.highlighted_text(frame_after("irrr")).contains("Plating")
   expect lines_after("girrr").has("By system guesses only 2 items by VCG shift")
 }
+
+test "the selected row is described below the table" {
+  expect lines_after(down).has("Machinery: 30% of the ship, 33% guessed, 67% weighed")
+}
+
+test "Enter on an item opens its card, and Left closes only that" {
+  expect frame_after("{down}\r\r").text().contains("1,500 kg  Block (BLOCK), guessed")
+  expect lines_after("{down}\r\r{left}") == lines_after("{down}\r")
+}
