@@ -14,8 +14,13 @@ const muted = Style { dim: true }
 const axis_titles = ["LCG", "TCG", "VCG"]
 const center_places = 2
 const guessed_width = 7
+const min_shift_width = 6
 const min_name_width = 10
 const max_name_width = 48
+
+// The bars only appear once the names have this much room.
+const roomy_name_width = 28
+const bar_width = 16
 
 pub table basis_style(basis: Basis) -> Style {
   :guessed    => Style { color: :yellow }
@@ -24,40 +29,55 @@ pub table basis_style(basis: Basis) -> Style {
 }
 
 // The figures get the widths that they need, and the names get what's left.
-data Columns { name: Int, kg: Int, center: List<Int>, shift: List<Int>, shift_places: Places }
+data Columns {
+  name: Int = 0,
+  kg: Int,
+  center: List<Int>,
+  shift: List<Int>,
+  shift_places: Places,
+  // The squared length of the shift that fills a bar, if there's room for bars.
+  full_bar: i128? = none,
+}
 
 fn Columns.fitting(browser: Browser, width: Int) -> Columns {
-  shifts = largest(browser, row => row.shift)
-  centers = largest(browser, row => row.center)
+  var centers = Vector { x: 0, y: 0, z: 0 }, shifts = centers, longest: i128 = 0
+  for row in browser.rows.value {
+    centers = widened(centers, row.center)
+    shifts = widened(shifts, row.shift)
+    if row.shift is some(shift) { longest = max(longest, shift.length_squared()) }
+  }
+
+  // The total's shift can dwarf the rows', so it has no say in how many places they get.
   shift_places = figures.places_for(max(shifts.x, max(shifts.y, shifts.z)))
+  centers = widened(centers, browser.total.center)
+  shifts = widened(shifts, browser.total.shift)
   var columns = Columns {
-    name: 0,
-    kg: max(browser.ship.total.kg.with_commas().size, 2),
+    kg: max(browser.ship.total.kg.with_commas().size, "kg".size),
     center: Axis.all.map(axis => figures.meters(-centers.along(axis), center_places).size),
-    shift: Axis.all.map(
-      axis => max(figures.signed_millimeters(shifts.along(axis), shift_places).size, 6)
-    ),
+    shift: Axis.all.map(axis => {
+      max(figures.signed_millimeters(shifts.along(axis), shift_places).size, min_shift_width)
+    }),
     shift_places,
   }
 
-  spare = width - tui.row_width(columns.cells(browser.ship.value, browser.total))
+  var spare = width - tui.row_width(columns.cells(browser.ship.value, browser.total))
+  if spare >= roomy_name_width + 2 + bar_width {
+    columns.full_bar = longest
+    spare -= 2 + bar_width
+  }
+
   columns.name = spare.clamp(min_name_width, max_name_width)
   columns
 }
 
-// Returns the largest magnitude on each axis.
-fn largest(browser: Browser, vector_of: fn(Row) -> Vector?) -> Vector {
-  var most = Vector { x: 0, y: 0, z: 0 }
-  for at in 0..=browser.rows.value.size {
-    vector = vector_of(browser.rows.value.get(at) else browser.total) else continue
-    most = Vector {
-      x: max(most.x, vector.x.abs()),
-      y: max(most.y, vector.y.abs()),
-      z: max(most.z, vector.z.abs()),
-    }
+// Returns the larger magnitude on each axis.
+fn widened(most: Vector, vector: Vector?) -> Vector {
+  next = vector else return most
+  Vector {
+    x: max(most.x, next.x.abs()),
+    y: max(most.y, next.y.abs()),
+    z: max(most.z, next.z.abs()),
   }
-
-  most
 }
 
 pub fn show(edit browser: Browser) {
@@ -67,7 +87,8 @@ pub fn show(edit browser: Browser) {
     headings(columns)
     if browser.rows.value.is_empty() { ui.label("  Nothing to show here.", style: muted) }
     selected = ui.list("rows", browser.rows.value.size, browser.selected, at => {
-      ui.styled_text(columns.cells(browser.ship.value, browser.rows.value[at]), wraps: false)
+      row = browser.rows.value[at]
+      ui.styled_text(columns.cells(browser.ship.value, row) + [columns.bar(row)], wraps: false)
     })
 
     browser.select(selected)
@@ -89,7 +110,8 @@ fn headings(columns: Columns) {
   captions =
     right("Its own center, m", centers.size - 1) + right("Shift without it, mm", shifts.size - 1)
   ui.label(" ".repeat(left.char_count()) + captions, style: muted)
-  ui.label(left + centers + shifts, style: Style { underline: true })
+  bars = if columns.full_bar is none { "" } else { "  Pull".pad_end(2 + bar_width) }
+  ui.label(left + centers + shifts + bars, style: Style { underline: true })
 }
 
 fn right(text: Str, width: Int) -> Text { " {text.pad_start(width)}" }
@@ -106,6 +128,19 @@ fn Columns.cells(self, ship: Ship, row: Row) -> List<Run> {
       text: triple(row.shift, @shift, length => figures.signed_millimeters(length, @shift_places)),
     },
   ]
+}
+
+// Draws the length of the row's shift beside the longest, in half cells.
+fn Columns.bar(self, row: Row) -> Run {
+  if @full_bar is some(full) and full > 0 and row.shift is some(shift) {
+    halves = Int(shift.length_squared() * (4 * bar_width * bar_width) / full).isqrt()
+    return Run {
+      text: "  {"━".repeat(halves / 2)}{"╸".repeat(halves % 2)}",
+      style: Style { color: :blue },
+    }
+  }
+
+  Run { text: "" }
 }
 
 fn guessed_cell(ship: Ship, row: Row) -> (Text, Style) {

@@ -68,3 +68,10 @@ test "Enter on an item opens its card, and Left closes only that" {
   expect frame_after("{down}\r\r").text().contains("1,500 kg  Block (BLOCK), guessed")
   expect lines_after("{down}\r\r{left}") == lines_after("{down}\r")
 }
+
+test "a wide screen has a bar for each row's pull" {
+  bars =
+    frame_after("i", (120, 24)).text().lines().map(line => line.count("━")).filter(size => size > 0)
+  expect bars == [16, 13, 12, 2]
+  expect not frame_after("i").text().contains("━")
+}
