@@ -75,3 +75,15 @@ test "a wide screen has a bar for each row's pull" {
   expect bars == [16, 13, 12, 2]
   expect not frame_after("i").text().contains("━")
 }
+
+test "whatever is pressed or clicked, the rows add up to the total" (choices: List<u8>) {
+  var browser = Browser.new(barge()), session = ui.Session.new((100, 24))
+  _ = render(edit session, edit browser)
+  for choice in choices.first_items(60) {
+    events = session.active_events()
+    session.send_event(events[choice % events.size])
+    _ = render(edit session, edit browser)
+    expect browser.rows.value.is_empty() or browser.selected_row() is not none
+    expect browser.rows.value.sum(row => row.load.kg) == browser.total.load.kg
+  }
+}
