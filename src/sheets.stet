@@ -52,9 +52,18 @@ fn Record.misfit(self, column: Str, expected: Str) -> Mistake {
   @mistake("{column} is {found}, but should be {expected}")
 }
 
-fn Record.text(self, column: Str) -> Str {
-  if @cell(column).is_empty() { fail @mistake("{column} is blank") }
-  @cell(column)
+// A spreadsheet's cell may hold tabs and line breaks, which would break up the table's columns.
+fn Record.one_line(self, column: Str) -> Text {
+  unicode
+    .split_where(@cell(column), char => char.is_space() or char.is_unsafe_to_print())
+    .filter(word => not word.is_empty())
+    .join(" ")
+}
+
+fn Record.text(self, column: Str) -> Text {
+  text = @one_line(column)
+  if text.is_empty() { fail @mistake("{column} is blank") }
+  text
 }
 
 fn Record.route(self, column: Str) -> Route {
@@ -114,7 +123,7 @@ fn Record.entry(self) -> Entry {
     run: Run { start: @point("x", "y", "z"), end },
   }
 
-  Entry { line: @reader.line, item, part_of: @cell("part_of") }
+  Entry { line: @reader.line, item, part_of: @one_line("part_of") }
 }
 
 fn Record.far(self, column: Str) -> Millimeters {

@@ -32,6 +32,12 @@ test "a spreadsheet's export is read as it comes" {
   expect item.run == Run.at(Point { x: 10_000, y: -1235, z: 0 })
 }
 
+test "tabs, line breaks and escapes in a name become single spaces" {
+  row = "A,\"Fire\r\n  main\t\x1b[31m\",Sea  water,,1,guessed,0,0,0,,,"
+  [item] = read_estimate("{item_header}{row}").items else panic("there's one item")
+  expect item.name == "Fire main [31m" and item.system == ["Sea water"]
+}
+
 test "a part may be listed before its assembly" {
   rows = "C,c,S,B,1,guessed,0,0,0,,,\nB,b,S,A,1,guessed,0,0,0,,,\nA,a,S,,1,weighed,0,0,0,,,\n"
   expect read_estimate("{item_header}{rows}").items.map(item => (item.id, item.assembly))
