@@ -47,7 +47,7 @@ fn page(title: Str, lines: [Text]) -> Bool {
     width: :fixed(78),
     height: :fixed(min(lines.size, max_page_lines) + 2),
     () => {
-      ui.scroll_list("lines", lines.size, at => ui.label(lines[at]))
+      ui.scroll_list("lines", lines.size, at => ui.text(lines[at]))
       is_done = is_going_back() or ui.is_pressed(:enter)
       if ui.is_pressed(:char('q'), help: "quit") { ui.quit() }
     },

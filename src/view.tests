@@ -1,8 +1,12 @@
 // A Session runs the view with no terminal.
 import ./fixtures { barge }
+import ./layout { Layout }
+import ./sheets
+import ./ship { Ship }
 
 const down = "\x1b[B"
 const left = "\x1b[D"
+const end = "\x1b[F"
 
 fn render(edit session: ui.Session, edit browser: Browser) -> tui.Frame {
   session.render((edit provider) => with ui.View = edit provider { show(edit browser) })
@@ -86,4 +90,17 @@ test "whatever is pressed or clicked, the rows add up to the total" (choices: Li
     expect browser.rows.value.is_empty() or browser.selected_row() is not none
     expect browser.rows.value.sum(row => row.load.kg) == browser.total.load.kg
   }
+}
+
+test "all of a long card can be read, even on a small screen" {
+  var items =
+    "id,name,system,part_of,kg,basis,x,y,z,x2,y2,z2\nA,Module,Hull,,900,weighed,0,0,0,,,\n"
+  for part in 1..=40 {
+    items.add("{part},{"Long ".repeat(20)}part,Hull,A,20,guessed,0,0,0,,,\n")
+  }
+
+  ship = Ship.new(sheets.read_estimate(items), Layout { rooms: [] })
+  var browser = Browser.new(ship), session = ui.Session.new(each((80, 24), (60, 12)))
+  session.send_keys("i\r{end}")
+  expect render(edit session, edit browser).text().contains("(40),")
 }
