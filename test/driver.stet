@@ -1,0 +1,45 @@
+// Runs the built program, PROGRAM, on a terminal of its own, for the scripts in this folder.
+import exec
+import net
+import settings
+import tasks
+import extra/tui
+
+const patience = 60s
+
+// Opens items.csv and rooms.csv. Each step has the keys to type, and the text that should then
+// appear.
+pub fn browse(steps: [(Str, Str)]) {
+  program = settings.program("PROGRAM") else panic("PROGRAM isn't set")
+  options = exec.Start {
+    input: :terminal,
+    output: :terminal,
+    rows: 24,
+    columns: 80,
+    input_permit: exec.any_input(),
+  }
+
+  :started(child) =
+    exec.start("{program} items.csv rooms.csv", options) else panic("it didn't start")
+  terminal = Exec.stream(child, :input) else panic("it has no terminal")
+  var screen = tui.Pane.new(80, 24, 0)
+  for (keys, text) in steps {
+    terminal.add(keys.bytes)
+    wait_for(terminal, edit screen, text)
+  }
+
+  terminal.add("q".bytes)
+
+  // Read to the end, since it can't end while the terminal's buffer is full.
+  while tasks.limit_waits(patience, () => terminal.next()) is not none {}
+  if not exec.wait_for_end(child) is :exited(0) { panic("it didn't end cleanly") }
+}
+
+// Plays the program's output on `screen`, which is a terminal emulator, until that shows `text`.
+// A run of spaces or line breaks counts as one space.
+fn wait_for(terminal: net.Conn, edit screen: tui.Pane, text: Str) {
+  while not screen.frame(0).text().words().list().join(" ").contains(text) {
+    output = tasks.limit_waits(patience, () => terminal.next()) catch _ { none }
+    _ = screen.push(output else panic("it didn't show {text}, but {screen.frame(0).text()}"))
+  }
+}

@@ -1,0 +1,60 @@
+// Browses 100,000 items in 1,000 compartments, and checks the totals both ways.
+import io
+import random
+import ./driver
+
+const item_count = 100_000
+const bases = ["guessed", "calculated", "weighed"]
+
+fn save_rooms() {
+  var rooms = "compartment,x_min,x_max,y_min,y_max,z_min,z_max\n"
+  for deck in 0..10 {
+    for zone in 0..25 {
+      for room in 0..4 {
+        (x, y, z) = (zone * 8, room * 8 - 16, deck * 3)
+        rooms.add("Deck {deck} > Zone {zone} > Room {room},{x},{x + 8},{y},{y + 8},{z},{z + 3}\n")
+      }
+    }
+  }
+
+  io.save("rooms.csv", rooms)
+}
+
+// Returns the kilograms that count, and how many of those are guessed.
+fn save_items() -> (Int, Int) {
+  var rng = random.new(1), kg_counted = 0, kg_guessed = 0
+  var items = "id,name,system,part_of,kg,basis,x,y,z,x2,y2,z2\n"
+  for id in 0..item_count {
+    // In each twenty, the first is a weighed assembly of the next three, and the last two are
+    // pipes.
+    place = id % 20
+    basis = if place == 0 { "weighed" } else { bases[rng.below(3)] }
+    part_of: Text = if 1 <= place <= 3 { "{id - place}" } else { "" }
+    far_end: Text = if place >= 18 { "{rng.below(220)},{rng.below(33) - 16}," } else { ",," }
+    kg = rng.below(900)
+    items.add("{id},Item {id},System {id % 9} > Group {id % 61},{part_of},{kg},{basis},")
+    items.add("{rng.below(200)},{rng.below(33) - 16},{rng.below(30)},{far_end}\n")
+    if part_of.is_empty() {
+      kg_counted += kg
+      if basis == "guessed" { kg_guessed += kg }
+    }
+  }
+
+  io.save("items.csv", items)
+  (kg_counted, kg_guessed)
+}
+
+fn main() {
+  save_rooms()
+  (kg_counted, kg_guessed) = save_items()
+  (total, guesses) = ("Total {kg_counted.with_commas()} ", "Total {kg_guessed.with_commas()} ")
+  driver.browse([
+    ("", total),
+    ("g", guesses),
+    ("v", "Deck 0"),
+    ("", guesses),
+    ("g", total),
+    ("i", "85,000 items"),
+    ("\r", "In these compartments"),
+  ])
+}
