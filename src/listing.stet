@@ -232,14 +232,17 @@ fn Ranking.score(self, row: Row) -> i128 {
 }
 
 // By system or by compartment, the top rows add up to the whole ship.
-pub proof fn both_ways_add_up(ship: Ship, way: Way, ranking: Ranking, is_flat: Bool) {
-  claim Query { way, ranking, is_flat }.rows(ship).sum(row => row.load.kg) == ship.total.kg
+pub proof fn both_ways_add_up(ship: Ship, query: Query) {
+  require query.route.is_empty(), query.filter == :everything
+  claim if query.rows(ship) returns rows { rows.sum(row => row.load.kg) == ship.total.kg }
 }
 
 // The rows inside a group add up to the row that was opened.
 pub proof fn a_group_adds_up(ship: Ship, query: Query, row: Row, group: Text) {
   require not query.is_flat, row.load.kg == query.amount_for(ship, :group(group), :kg)
-  claim query.inside(group).rows(ship).sum(inner => inner.load.kg) == row.load.kg
+  claim if query.inside(group).rows(ship) returns rows {
+    rows.sum(inner => inner.load.kg) == row.load.kg
+  }
 
   prove every piece in ship.pieces {
     query.inside(group).includes(piece)
@@ -248,7 +251,10 @@ pub proof fn a_group_adds_up(ship: Ship, query: Query, row: Row, group: Text) {
 }
 
 // Filtered to guesses, the top rows add up to the guessed pieces of the ship.
-pub proof fn guesses_are_isolated(ship: Ship, way: Way, ranking: Ranking, is_flat: Bool) {
-  claim Query { way, filter: :guessed, ranking, is_flat }.rows(ship).sum(row => row.load.kg)
-    == ship.pieces.sum(piece => if piece.basis == :guessed { piece.load.kg } else { 0 })
+pub proof fn guesses_are_isolated(ship: Ship, query: Query) {
+  require query.route.is_empty(), query.filter == :guessed
+  claim if query.rows(ship) returns rows {
+    rows.sum(row => row.load.kg)
+      == ship.pieces.sum(piece => if piece.basis == :guessed { piece.load.kg } else { 0 })
+  }
 }

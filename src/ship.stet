@@ -25,6 +25,14 @@ pub type Ship {
   pub readonly total: Load,
 }
   claim every measure: Measure { @total.amount(measure) == amount_of(@pieces, measure) }
+  claim every piece in @pieces { is_piece_of(@estimate, piece) }
+
+// The piece comes from an item that counts, and has that item's system and basis.
+pub spec fn is_piece_of(estimate: Estimate, piece: Piece) -> Bool {
+  estimate.stands(piece.item, :counted)
+    and piece.system == estimate.items[piece.item].system
+    and piece.basis == estimate.items[piece.item].basis
+}
 
 // What the item at `at` adds to the ship.
 pub spec fn counted_amount(estimate: Estimate, at: Int, measure: Measure) -> Int {
@@ -59,6 +67,10 @@ pub fn Ship.new(take estimate: Estimate, layout: Layout) -> Ship {
 fn pieces_of(item: Item, at: Size, layout: Layout) -> List<Piece> {
   claim every measure: Measure {
     amount_of(result, measure) == Load.of(item.kg, item.run).amount(measure)
+  }
+
+  claim every piece in result {
+    piece.item == at and piece.system == item.system and piece.basis == item.basis
   }
 
   layout.divide(item.kg, item.run).map(share => Piece {
