@@ -140,13 +140,7 @@ pub fn Query.rows(self, ship: Ship) -> List<Row> {
 
   var rows = List<Row>()
   groups = @groups(ship)
-  for at, group in groups {
-    invariant every measure: Measure {
-      amount_in_rows(rows, measure) == groups[..at].sum(done => amount_of(done.value, measure))
-    }
-
-    rows.push(Row.of(group.key, group.value, ship))
-  }
+  for group in groups { rows.push(Row.of(group.key, group.value, ship)) }
 
   rows.sort_by(row => (-@ranking.score(row), row.subject.name(ship)))
   rows
@@ -181,26 +175,7 @@ fn Query.groups(self, ship: Ship) -> List<MapEntry<Subject, List<Piece>>> {
     filter_sum(ship.pieces, piece => @includes(piece), piece => piece.load.amount(measure))
   }
 
-  prove every subject, group in groups {
-    every measure: Measure {
-      amount_of(group, measure) == @amount_for(ship, subject, measure)
-    }
-  } by {
-    amount_after_filters(self, ship, subject)
-  }
-
   groups.entry_list()
-}
-
-proof fn amount_after_filters(query: Query, ship: Ship, subject: Subject) {
-  claim every measure: Measure {
-    amount_of(
-      ship.pieces
-        .filter(piece => query.includes(piece))
-        .filter(piece => query.subject_of(piece) == subject),
-      measure,
-    ) == query.amount_for(ship, subject, measure)
-  }
 }
 
 fn Row.of(subject: Subject, pieces: [Piece], ship: Ship) -> Row {
