@@ -12,3 +12,17 @@
 4. The shift beside a row is how far the whole ship's center of gravity would move without that row, whatever is filtered out.
 5. The filter for guesses shows every guess that still counts, and nothing else.
 6. A file with a mistake in it is refused, with its line. No row is skipped or filled in by guessing.
+
+## Other rules
+- A divided item's shares are rounded to whole kilograms by largest remainder, so a light cable may show 0 kg in a compartment that it crosses. Centers and shifts use the unrounded shares.
+- Positions are rounded to the millimeter as they're read.
+- A position must be within 10 km of the origin, and the masses in a file may add up to 10^12 kg. That's what keeps the arithmetic exact.
+- Ids must be unique. A `part_of` that names no item, or leads round in a circle, is a mistake. Loading stops at the first mistake, and exits with 1. Rows whose cells are all blank are passed over.
+- Names and ids are case-sensitive. Spaces, tabs and line breaks inside them count as one space.
+- Parts that were replaced, and assemblies that gave way to their parts, are never rows. They're on the card of the item that counts instead.
+- A system or a compartment with nothing to show under the current filter isn't listed.
+- Under a filter, a row's mass, center and shift are those of just the matching items. The two lines at the top always describe the whole ship.
+- A row with no mass has no center, and one that's the whole ship has no shift. Both show dashes, and the second ranks first. Ties are ranked by name.
+- A percentage is 0% or 100% only when that's exact. Otherwise it's <1% or >99%.
+- Each view remembers the group that it was in. The filter, the ranking and the list of items carry over from one to the other.
+- The table is laid out for 80 columns or more. From about 110, each row also has a bar for its pull.
