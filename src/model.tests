@@ -1,5 +1,4 @@
 // Checks every screen of generated ships against a plain model in floats, from the files onward.
-import arrays
 import ./listing { Filter, Query, Row, Way }
 import ./estimate { Basis }
 import ./load { Vector }
@@ -47,6 +46,8 @@ fn ship_from_files(parts: [Part], spaces: [Space]) -> Ship {
   Ship.new(sheets.read_estimate(items), sheets.read_layout(rooms))
 }
 
+fn per_axis(figure: fn(Int) -> F64) -> [F64; 3] { [figure(0), figure(1), figure(2)] }
+
 fn floats(spot: Spot) -> [F64; 3] { [F64(spot.0), F64(spot.1), F64(spot.2)] }
 
 // Goes down from an assembly until it meets a weighing, or runs out of parts.
@@ -67,10 +68,7 @@ fn grains_of(parts: [Part], spaces: [Space]) -> List<Grain> {
       part = parts[id]
       (start, end) = (floats(part.start), floats(part.end))
       for twelfth in 0..12 {
-        at = arrays.map(
-          [0, 1, 2],
-          axis => start[axis] + (end[axis] - start[axis]) * (F64(twelfth) + 0.5) / 12.0,
-        )
+        at = per_axis(axis => start[axis] + (end[axis] - start[axis]) * (F64(twelfth) + 0.5) / 12.0)
         found = spaces.first_where(space => [0, 1, 2].all(axis => {
           0.0 <= at[axis] - floats(space.low)[axis] <= floats(space.size)[axis] + 1.0
         }))
@@ -99,7 +97,7 @@ fn grains_of(parts: [Part], spaces: [Space]) -> List<Grain> {
 fn center_of(grains: [Grain]) -> [F64; 3]? {
   kg = grains.sum(grain => grain.kg)
   if kg == 0.0 { return none }
-  arrays.map([0, 1, 2], axis => grains.sum(grain => grain.kg * grain.at[axis]) / kg)
+  per_axis(axis => grains.sum(grain => grain.kg * grain.at[axis]) / kg)
 }
 
 // They agree to a micrometer, which is the finest that's shown.
@@ -161,7 +159,7 @@ fn check_screens(ship: Ship, grains: [Grain], query: Query) {
 
 fn shift_between(whole: [Grain], rest: [Grain]) -> [F64; 3]? {
   (before, after) = (try center_of(whole), try center_of(rest))
-  arrays.map([0, 1, 2], axis => after[axis] - before[axis])
+  per_axis(axis => after[axis] - before[axis])
 }
 
 type Parts = List<Part> where it.size <= 12
