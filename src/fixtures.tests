@@ -1,7 +1,8 @@
-// A barge that's small enough to work out by hand.
+// Ships that are small enough to work out by hand.
 import ./estimate { Basis, Estimate, Item }
 import ./layout { Layout, Room, Route }
 import ./load { Kilograms }
+import ./sheets
 import ./ship { Ship }
 import ./space { Bounds, Point, Run }
 
@@ -44,4 +45,25 @@ pub fn barge() -> Ship {
     room(["Holds", "Fore hold"], 20, 30),
   ]
   Ship.new(Estimate { items }, Layout { rooms })
+}
+
+// Reads the rows of an items file, for a ship with two compartments.
+pub fn ship_of(rows: Str) -> Ship {
+  Ship.new(
+    sheets.read_estimate("id,name,system,part_of,kg,basis,x,y,z,x2,y2,z2\n{rows}"),
+    sheets.read_layout("""
+      compartment,x_min,x_max,y_min,y_max,z_min,z_max
+      Aft,0,10,-5,5,0,5
+      Fore,10,30,-5,5,0,5
+      """),
+  )
+}
+
+// Only one of its engine's parts has been listed so far.
+pub fn tug() -> Ship {
+  ship_of("""
+    H,Hull,Hull,,100000,calculated,10,0,2,,,
+    E,Engine,Propulsion,,8000,calculated,5,0,1,,,
+    S,Starter,Electrical,E,90,weighed,5,0,1,,,
+    """)
 }

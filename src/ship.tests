@@ -1,4 +1,4 @@
-import ./fixtures { barge }
+import ./fixtures { barge, tug }
 import ./load { Vector }
 
 test "the barge weighs what its counted items do" {
@@ -13,4 +13,8 @@ test "long items have a piece in each compartment, and replaced parts have none"
 
 test "the compartments make no difference to the total" {
   expect Ship.new(barge().estimate, Layout { rooms: [] }).total == barge().total
+}
+
+test "listing one part of an engine leaves the ship as heavy as it was" {
+  expect tug().total.kg == 108_000
 }
