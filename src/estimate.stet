@@ -39,6 +39,10 @@ pub spec fn Estimate.is_inside(self, part: Int, assembly: Int) -> Bool {
   parent == assembly or @is_inside(parent, assembly)
 }
 
+pub spec fn Estimate.is_within(self, part: Int, assembly: Int) -> Bool {
+  part == assembly or @is_inside(part, assembly)
+}
+
 pub spec fn Estimate.has_parts(self, at: Int) -> Bool {
   any item in @items { item.assembly is some(assembly) and assembly == at }
 }

@@ -175,3 +175,8 @@ test "every screen agrees with the model" (
   expect F64(ship.total.kg) == grains.sum(grain => grain.kg).round()
   for way in Way.all { check_screens(ship, grains, Query { way, filter, is_flat }) }
 }
+
+test "adding a row never makes the ship lighter" (parts: Parts, spaces: List<Space>) {
+  masses = List.filled_by(parts.size + 1, rows => ship_from_files(parts[..rows], spaces).total.kg)
+  expect masses.is_sorted()
+}

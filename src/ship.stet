@@ -34,6 +34,11 @@ pub spec fn is_piece_of(estimate: Estimate, piece: Piece) -> Bool {
     and piece.basis == estimate.items[piece.item].basis
 }
 
+// The kilograms that these pieces have from the item at `at`, and from everything inside it.
+pub spec fn kg_within(estimate: Estimate, pieces: [Piece], at: Int) -> Int {
+  pieces.sum(piece => if estimate.is_within(piece.item, at) { piece.load.kg } else { 0 })
+}
+
 // What the item at `at` adds to the ship.
 pub spec fn counted_amount(estimate: Estimate, at: Int, measure: Measure) -> Int {
   if not estimate.stands(at, :counted) { return 0 }
@@ -45,6 +50,12 @@ pub fn Ship.new(take estimate: Estimate, layout: Layout) -> Ship {
   claim every measure: Measure {
     result.total.amount(measure) == range_list(0, result.estimate.items.size)
       .sum(at => counted_amount(result.estimate, at, measure))
+  }
+
+  // Only a weighing of something around it can make an item count for less than its own figure.
+  claim every at, item in result.estimate.items {
+    result.estimate.is_inside_weighed(at)
+      or kg_within(result.estimate, result.pieces, at) >= item.kg
   }
 
   claim identical(result.estimate, old estimate)
