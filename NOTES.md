@@ -1,9 +1,7 @@
 # Notes
 
 ## Open questions
-- **What counts when an assembly hasn't been weighed, but has its own estimate and parts too?** The spec only covers weighed ones. Here the parts count and the assembly's figure is set aside, since adding them would count the same steel twice. So a half-finished list of parts makes the ship too light.
-- **May a mass be a fraction, or negative?** The spec asks for whole kilograms, so 0.4 is refused and not rounded away. A deduction, written as a negative mass, is refused too.
-- **Where is a weighed assembly?** At its own position, and in its own system. Those of its parts are set aside along with their masses.
+None.
 
 ## Rules that must always hold
 1. The ship weighs the same whole number of kilograms by system as by compartment, and the rows inside a group add up to that group's row.
@@ -12,14 +10,18 @@
 4. The shift beside a row is how far the whole ship's center of gravity would move without that row, whatever is filtered out.
 5. The filter for guesses shows every guess that still counts, and nothing else.
 6. A file with a mistake in it is refused, with its line. No row is skipped or filled in by guessing.
+7. An assembly that hasn't been weighed never counts for less than its own figure, unless a weighed one around it replaces it. Adding a new row for a part never makes the ship lighter.
 
 ## Other rules
+- A mass that's a fraction or negative is refused.
+- A weighed assembly is at its own position, and in its own system. Those of its parts are set aside along with their masses.
 - A divided item's shares are rounded to whole kilograms by largest remainder, so a light cable may show 0 kg in a compartment that it crosses. Centers and shifts use the unrounded shares.
 - Positions are rounded to the millimeter as they're read.
 - A position must be within 10 km of the origin, and the masses in a file may add up to 10^12 kg. That's what keeps the arithmetic exact.
 - Ids must be unique. A `part_of` that names no item, or leads round in a circle, is a mistake. Loading stops at the first mistake, and exits with 1. Rows whose cells are all blank are passed over.
 - Names and ids are case-sensitive. Spaces, tabs and line breaks inside them count as one space.
-- Parts that were replaced, and assemblies that gave way to their parts, are never rows. They're on the card of the item that counts instead.
+- Parts that were replaced are never rows, and an unweighed assembly with parts is a row only as its rest. They're on the cards of the items that count instead, which say which assemblies have a rest.
+- A rest's card gives its assembly's id, the assembly's own figure, and what its parts came to, which includes the rests of inner assemblies.
 - A system or a compartment with nothing to show under the current filter isn't listed.
 - Under a filter, a row's mass, center and shift are those of just the matching items. The two lines at the top always describe the whole ship.
 - A row with no mass has no center, and one that's the whole ship has no shift. Both show dashes, and the second ranks first. Ties are ranked by name.

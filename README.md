@@ -48,7 +48,9 @@ Both are UTF-8 CSV with commas, and are only read. Positions are in meters from 
     P,Fire main,Piping,,1460,calculated,2,3.7,3.8,39,,
 
 - `kg` is a whole number, and `basis` is `guessed`, `calculated` or `weighed`.
-- `part_of` is blank, or the id of the assembly that the item belongs to. A weighed assembly counts in place of everything inside it. One that isn't weighed gives way to its parts.
+- `part_of` is blank, or the id of the assembly that the item belongs to. A weighed assembly counts in place of everything inside it.
+- An assembly that isn't weighed never counts for less than its own figure. Its parts count, and if all that counts inside it weighs less, the difference counts too, as an item such as `Rest of Main engine`. That has the assembly's system, basis and position, and counts toward any assembly around it.
+- The file can't say whether a parts list is complete. **Once it is, set the assembly's own mass to 0,** and only its parts count.
 - A long item is spread evenly along the straight line from `x,y,z` to `x2,y2,z2`. A blank there means "the same", so leave all three blank for a compact item. Give a bent pipe a row for each leg.
 
 **Compartments:**

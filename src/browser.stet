@@ -48,7 +48,7 @@ pub fn Browser.descend(edit self) {
   match row.subject {
     :group(name) => @show(@query.inside(name))
     :item(at) => @card = Card {
-      title: @ship.estimate.items[at].name,
+      title: @ship.item(at).name,
       lines: Frozen.of(details.card(@ship.value, at)),
     }
   }

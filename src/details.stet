@@ -21,7 +21,7 @@ pub fn summary(ship: Ship, row: Row) -> Text {
 }
 
 fn item_summary(ship: Ship, at: Size, kg_here: Int) -> Text {
-  item = ship.estimate.items[at]
+  item = ship.item(at)
   var text = ", {item.basis.name}"
   if kg_here != item.kg {
     text.add(", {kg_here.with_commas()} of its {item.kg.with_commas()} kg")
@@ -61,12 +61,20 @@ pub fn shift_sentence(shift: Vector?) -> Text {
 
 // Returns the lines of the card for a counted item.
 pub fn card(ship: Ship, at: Size) -> List<Text> {
-  item = ship.estimate.items[at]
+  item = ship.item(at)
   var lines: List<Text> = [
     "Id        {item.id}",
     "System    {item.system.join(" > ")}",
     "Mass      {item.kg.with_commas()} kg, {item.basis.name}",
   ]
+  if ship.rests.has(at) {
+    own_kg = ship.estimate.items[at].kg
+    lines.append([
+      "Assembly  {own_kg.with_commas()} kg, by its own figure",
+      "Parts     {(own_kg - item.kg).with_commas()} kg, counted separately",
+    ])
+  }
+
   if item.run.start == item.run.end {
     lines.push("At        {point_text(item.run.start)}")
   } else {
@@ -86,8 +94,13 @@ pub fn card(ship: Ship, at: Size) -> List<Text> {
   )
   add_section(
     edit lines,
+    "It counts toward these unweighed assemblies, and a rest makes up each one:",
+    assemblies_around(ship, at, with_rest: true),
+  )
+  add_section(
+    edit lines,
     "It's in these unweighed assemblies, whose own figures aren't counted:",
-    assemblies_around(ship, at),
+    assemblies_around(ship, at, with_rest: false),
   )
   lines
 }
@@ -125,10 +138,11 @@ fn replaced_parts(ship: Ship, assembly: Size) -> List<Entry> {
   entries
 }
 
-fn assemblies_around(ship: Ship, part: Size) -> List<Entry> {
+fn assemblies_around(ship: Ship, part: Size, with_rest: Bool) -> List<Entry> {
   var entries = List<Entry>(), at = part
   while ship.estimate.items[at].assembly is some(assembly) {
     at = assembly
+    if ship.rests.has(at) != with_rest { continue }
     entries.push((ship.estimate.items[at].kg, label_of(ship.estimate.items[at])))
   }
 

@@ -1,7 +1,5 @@
-import ./fixtures { barge }
-import ./layout
+import ./fixtures { barge, ship_of, tug }
 import ./listing { Query }
-import ./sheets
 
 fn summaries(query: Query) -> List<Text> { query.rows(barge()).map(row => summary(barge(), row)) }
 
@@ -42,19 +40,48 @@ test "a long item's card shows how it's divided" {
 }
 
 test "a card shows the figures that were set aside, above it and below" {
-  estimate = sheets.read_estimate("""
-    id,name,system,part_of,kg,basis,x,y,z,x2,y2,z2
-    S,Skid,Fuel,,1000,guessed,0,0,0,,,
+  ship = ship_of("""
+    S,Skid,Fuel,,80,guessed,0,0,0,,,
     P,Pump set,Fuel,S,90,weighed,0,0,0,,,
     M,Motor,Fuel,P,50,calculated,0,0,0,,,
     B,Bearing,Fuel,M,2,guessed,0,0,0,,,
     """)
-  expect card(Ship.new(estimate, layout.Layout { rooms: [] }), 1).last_items(6) == [
+  expect card(ship, 1).last_items(6) == [
     "It replaces these parts, which aren't counted:",
     "  50 kg  Motor (M), calculated",
     "   2 kg  Bearing (B), guessed, in M",
     "",
     "It's in these unweighed assemblies, whose own figures aren't counted:",
-    "  1,000 kg  Skid (S), guessed",
+    "  80 kg  Skid (S), guessed",
+  ]
+}
+
+test "a rest's card gives its assembly's id and figure, and what the parts came to" {
+  expect card(tug(), 1) == [
+    "Id        E",
+    "System    Propulsion",
+    "Mass      7,910 kg, calculated",
+    "Assembly  8,000 kg, by its own figure",
+    "Parts     90 kg, counted separately",
+    "At        x 5.000  y 0.000  z 1.000 m",
+    "",
+    "In these compartments:",
+    "  7,910 kg  Aft",
+  ]
+}
+
+test "a card says which of the assemblies around it have a rest" {
+  ship = ship_of("""
+    M,Module,Outfit,,1000,guessed,5,0,1,,,
+    G,Galley,Outfit,M,600,calculated,5,0,1,,,
+    O,Oven,Outfit,G,700,weighed,5,0,1,,,
+    """)
+  expect card(ship, 0).has("Parts     700 kg, counted separately")
+  expect card(ship, 2).last_items(5) == [
+    "It counts toward these unweighed assemblies, and a rest makes up each one:",
+    "  1,000 kg  Module (M), guessed",
+    "",
+    "It's in these unweighed assemblies, whose own figures aren't counted:",
+    "  600 kg  Galley (G), calculated",
   ]
 }

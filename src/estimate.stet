@@ -26,7 +26,7 @@ pub type Standing =
   | counted
   // The weighed assembly at this position counts in its place.
   | replaced(Size)
-  // It's an assembly that hasn't been weighed, so its parts count in its place.
+  // It's an assembly that hasn't been weighed, so its parts count, along with any rest.
   | itemized
 
 // The item at `part` is in `assembly`, at any depth.
@@ -95,7 +95,25 @@ fn Estimate.assemblies(self) -> Set<Size> {
   Set.of(@items.filter_map(item => item.assembly))
 }
 
-// An item and something inside it never both count, whether or not either was weighed.
+// Returns what's left of each itemized assembly whose parts weigh less than its own figure, by the
+// assembly's position.
+pub fn Estimate.rests(self, standings: [Standing]) -> Map<Size, Item> {
+  var rests = Map<Size, Item>(), kg_inside = List.filled(@items.size, 0)
+
+  // Going backward reaches an assembly after everything that's inside it.
+  for at, item in reverse @items {
+    if standings[at] is :replaced(_) { continue }
+    if standings[at] == :itemized and kg_inside[at] < item.kg {
+      rests[at] = Item { ..item, name: "Rest of {item.name}", kg: item.kg - kg_inside[at] }
+    }
+
+    if item.assembly is some(assembly) { kg_inside[assembly] += max(item.kg, kg_inside[at]) }
+  }
+
+  rests
+}
+
+// An item and something inside it never both count in full, whether or not either was weighed.
 pub proof fn nothing_counts_twice(estimate: Estimate, part: Int, assembly: Int) {
   require estimate.is_inside(part, assembly)
   claim not (estimate.stands(part, :counted) and estimate.stands(assembly, :counted))

@@ -31,7 +31,7 @@ test "the outermost weighed assembly replaces everything in it" {
     == [:counted, :replaced(0), :replaced(0), :replaced(0)]
 }
 
-test "an assembly that isn't weighed gives way to its parts" {
+test "an assembly that isn't weighed is itemized" {
   expect standings_of([
     (each(Basis.guessed, Basis.calculated), none),
     (:guessed, 0),

@@ -47,7 +47,7 @@ pub type Subject = group(Text) | item(Size)
 pub fn Subject.name(self, ship: Ship) -> Str {
   match self {
     :group(name) => name
-    :item(at) => ship.estimate.items[at].name
+    :item(at) => ship.item(at).name
   }
 }
 

@@ -1,11 +1,12 @@
-import ./fixtures { barge }
+import ./fixtures { barge, ship_of }
 
-fn listed(query: Query) -> Text {
-  ship = barge()
+fn listed(query: Query) -> Text { listed_in(barge(), query) }
+
+fn listed_in(ship: Ship, query: Query) -> Text {
   query.rows(ship)
     .map(row => match row.subject {
       :group(name) => "{name}/ {row.load.kg}"
-      :item(at) => "{ship.estimate.items[at].name} {row.load.kg}"
+      :item(at) => "{ship.item(at).name} {row.load.kg}"
     })
     .join(", ")
 }
@@ -67,4 +68,49 @@ test "each ranking goes by the size of its own figure, whatever its sign" {
 
   expect initials
     == ["En Pl Ma Pi", "En Ma Pl Pi", "En Pi Pl Ma", "Pl Ma En Pi", "Pl En Ma Pi", "En Ma Pi Pl"]
+}
+
+fn galley_module(basis: Basis, oven_kg: Int, module_kg: Int = 1000) -> Ship {
+  ship_of("""
+    M,Module,Outfit,,{module_kg},{basis.name},5,0,1,,,
+    G,Galley,Outfit,M,600,calculated,5,0,1,,,
+    O,Oven,Outfit,G,{oven_kg},weighed,5,0,1,,,
+    """)
+}
+
+fn items_in(ship: Ship, filter: Filter = :everything) -> Text {
+  listed_in(ship, Query { filter, ranking: :by_name, is_flat: true })
+}
+
+test "an inner assembly's rest counts toward the one around it" {
+  ship = galley_module(:guessed, 250)
+  expect items_in(ship) == "Oven 250, Rest of Galley 350, Rest of Module 400"
+  expect ship.total.kg == 1000 and items_in(ship, :guessed) == "Rest of Module 400"
+}
+
+test "a weighed assembly has no rest, and nor has anything inside it" {
+  expect items_in(galley_module(:weighed, 250)) == "Module 1000"
+}
+
+test "there's no rest once the parts weigh as much as the assembly" {
+  expect items_in(galley_module(:guessed, 700)) == "Oven 700, Rest of Module 300"
+
+  oven_kg = each(1000, 1200)
+  ship = galley_module(:guessed, oven_kg)
+  expect items_in(ship) == "Oven {oven_kg}" and ship.total.kg == oven_kg
+}
+
+test "only the parts count in an assembly whose own mass is 0" {
+  expect items_in(galley_module(:guessed, 250, module_kg: 0)) == "Oven 250, Rest of Galley 350"
+}
+
+test "a long assembly's rest is divided like any other item" {
+  ship = ship_of("""
+    F,Fire main,Piping,,1001,guessed,0,0,1,30,0,1
+    V,Valve,Piping,F,100,weighed,5,0,1,,,
+    """)
+  by_room = Query { way: :compartment, ranking: :by_name }
+  expect listed_in(ship, by_room) == "Aft/ 400, Fore/ 601"
+  expect listed_in(ship, by_room.inside("Aft")) == "Rest of Fire main 300, Valve 100"
+  expect listed_in(ship, Query {}) == "Piping/ 1001" and ship.total.center()?.x == 14_000_999_001
 }

@@ -50,21 +50,27 @@ fn per_axis(figure: fn(Int) -> F64) -> [F64; 3] { [figure(0), figure(1), figure(
 
 fn floats(spot: Spot) -> [F64; 3] { [F64(spot.0), F64(spot.1), F64(spot.2)] }
 
-// Goes down from an assembly until it meets a weighing, or runs out of parts.
-fn counted_in(parts: [Part], assembly: Int) -> List<Int> {
-  var below = List<Int>()
+// Goes down from an assembly until it meets a weighing, or runs out of parts. Returns each part
+// that counts, with the kilograms that it counts for.
+fn counted_in(parts: [Part], assembly: Int) -> List<(Int, Int)> {
+  var below = List<(Int, Int)>()
   for at in 0..parts.size {
     if parent_of(parts, at) == assembly { below.append(counted_in(parts, at)) }
   }
 
-  if below.is_empty() or parts[assembly].basis == :weighed { [assembly] } else { below }
+  own_kg: Int = parts[assembly].kg
+  if below.is_empty() or parts[assembly].basis == :weighed { return [(assembly, own_kg)] }
+
+  rest = own_kg - below.sum(((_, kg)) => kg)
+  if rest > 0 { below.push((assembly, rest)) }
+  below
 }
 
 fn grains_of(parts: [Part], spaces: [Space]) -> List<Grain> {
   var grains = List<Grain>()
   for top in 0..parts.size {
     if parent_of(parts, top) is not none { continue }
-    for id in counted_in(parts, top) {
+    for (id, kg) in counted_in(parts, top) {
       part = parts[id]
       (start, end) = (floats(part.start), floats(part.end))
       for twelfth in 0..12 {
@@ -84,7 +90,7 @@ fn grains_of(parts: [Part], spaces: [Space]) -> List<Grain> {
           basis: part.basis,
           system: names(part.system),
           room,
-          kg: F64(part.kg) / 12.0,
+          kg: F64(kg) / 12.0,
           at,
         })
       }

@@ -145,7 +145,7 @@ fn Columns.bar(self, row: Row) -> Run {
 
 fn guessed_cell(ship: Ship, row: Row) -> (Text, Style) {
   if row.subject is :item(at) {
-    basis = ship.estimate.items[at].basis
+    basis = ship.item(at).basis
     return (if basis == :calculated { "calc." } else { basis.name }, basis_style(basis))
   }
 

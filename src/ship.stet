@@ -3,7 +3,8 @@ import ./estimate { Basis, Estimate, Item, Standing }
 import ./layout { Layout, Route }
 import ./load { Load, Measure }
 
-// What a counted item has in one compartment. `item` is its position in the estimate.
+// What a counted item has in one compartment. `item` is its position in the estimate, and a
+// rest goes by its assembly's.
 pub data Piece { item: Size, system: Route, compartment: Route, basis: Basis, load: Load }
 
 pub spec fn amount_of(pieces: [Piece], measure: Measure) -> Int {
@@ -21,6 +22,7 @@ pub fn add_up(pieces: [Piece]) -> Load {
 pub type Ship {
   pub readonly estimate: Estimate,
   pub readonly standings: List<Standing>,
+  pub readonly rests: Map<Size, Item>,
   pub readonly pieces: List<Piece>,
   pub readonly total: Load,
 }
@@ -61,6 +63,7 @@ pub fn Ship.new(take estimate: Estimate, layout: Layout) -> Ship {
   claim identical(result.estimate, old estimate)
 
   standings = estimate.standings()
+  rests = estimate.rests(standings)
   var pieces = List<Piece>()
   for at, standing in standings {
     invariant every measure: Measure {
@@ -69,11 +72,15 @@ pub fn Ship.new(take estimate: Estimate, layout: Layout) -> Ship {
     }
 
     if standing == :counted { pieces.append(pieces_of(estimate.items[at], at, layout)) }
+    if rests.get(at) is some(rest) { pieces.append(pieces_of(rest, at, layout)) }
   }
 
   total = add_up(pieces)
-  Ship { estimate, standings, pieces, total }
+  Ship { estimate, standings, rests, pieces, total }
 }
+
+// Returns the item that counts at this position, which for an itemized assembly is its rest.
+pub fn Ship.item(self, at: Size) -> read Item { @rests.get(at) else @estimate.items[at] }
 
 fn pieces_of(item: Item, at: Size, layout: Layout) -> List<Piece> {
   claim every measure: Measure {

@@ -1,5 +1,6 @@
 import ./fixtures { barge, tug }
 import ./load { Vector }
+import ./sheets
 
 test "the barge weighs what its counted items do" {
   expect barge().total.kg == 10_000
@@ -17,4 +18,11 @@ test "the compartments make no difference to the total" {
 
 test "listing one part of an engine leaves the ship as heavy as it was" {
   expect tug().total.kg == 108_000
+}
+
+const sample_items: Str = embed "../sample/items.csv"
+
+test "the sample's starboard engine has parts that outweigh it, and so has no rest" {
+  ship = Ship.new(sheets.read_estimate(sample_items), Layout { rooms: [] })
+  expect ship.total.kg == 248_421 and ship.rests.is_empty()
 }

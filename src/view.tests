@@ -1,5 +1,5 @@
 // A Session runs the view with no terminal.
-import ./fixtures { barge }
+import ./fixtures { barge, tug }
 import ./layout { Layout }
 import ./sheets
 import ./ship { Ship }
@@ -12,15 +12,15 @@ fn render(edit session: ui.Session, edit browser: Browser) -> tui.Frame {
   session.render((edit provider) => with ui.View = edit provider { show(edit browser) })
 }
 
-fn frame_after(keys: Str, size: (Int, Int) = (80, 24)) -> tui.Frame {
-  var browser = Browser.new(barge()), session = ui.Session.new(size)
+fn frame_after(keys: Str, size: (Int, Int) = (80, 24), ship: Ship = barge()) -> tui.Frame {
+  var browser = Browser.new(ship), session = ui.Session.new(size)
   session.send_keys(keys)
   render(edit session, edit browser)
 }
 
 // Returns the screen's lines, with single spaces between their words.
-fn lines_after(keys: Str) -> List<Text> {
-  frame_after(keys).text().lines().map(line => line.words().list().join(" "))
+fn lines_after(keys: Str, size: (Int, Int) = (80, 24), ship: Ship = barge()) -> List<Text> {
+  frame_after(keys, size, ship).text().lines().map(line => line.words().list().join(" "))
 }
 
 test "the first screen has the whole ship and its systems" {
@@ -103,4 +103,16 @@ test "all of a long card can be read, even on a small screen" {
   var browser = Browser.new(ship), session = ui.Session.new(each((80, 24), (60, 12)))
   session.send_keys("i\r{end}")
   expect render(edit session, edit browser).text().contains("(40),")
+}
+
+test "the rest of an engine is a row of its own, with a card" {
+  systems = lines_after("", ship: tug())
+  expect systems[0] == "Whole ship 108,000 kg LCG 9.630 TCG 0.000 VCG 1.926 m"
+  expect systems.any(line => line.starts_with("▸ Electrical 90 "))
+
+  lines = lines_after("{down}\r", ship: tug())
+  expect lines[6..8] == ["Rest of Engine 7,910 calc. 5.00 0.00 1.00 +365.9 0.0 +73.2", ""]
+  expect lines.has("Rest of Engine: 7% of the ship, calculated")
+  expect lines.has("Without it the ship balances 365.9 mm forward, 73.17 mm up")
+  expect lines_after("{down}\r\r", ship: tug()).any(line => line.contains("╭ Rest of Engine ─"))
 }
