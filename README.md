@@ -65,16 +65,19 @@ Both are UTF-8 CSV with commas, and are only read. Positions are in meters from 
 
 ## What's proved
 Given the items and compartments as they were read:
-- The rows by system and the rows by compartment both add up to the ship's whole number of kilograms, which is the sum of the items that count. The rows inside a group add up to that group's row.
-- An item and a part inside it never both count. Nothing inside a weighed assembly counts, and an item with no parts either counts or is inside a weighed assembly that does.
+- The rows by system and the rows by compartment both add up to the ship's whole number of kilograms, which is the sum of the items that count and the rests. The rows inside a group add up to that group's row.
+- An item and a part inside it never both count in full. Nothing inside a weighed assembly counts, and an item with no parts either counts or is inside a weighed assembly that does.
+- An assembly never counts for less than its own figure, unless it's inside a weighed one. Its rest makes up the difference and no more, and has its system, basis and position.
+- Adding an item after all the others never makes the ship lighter, whichever assembly it's a part of.
 - A divided item's shares are never negative, and add up to its mass exactly. Dividing it doesn't move the ship's center of gravity.
 - A row's center is where its mass balances, and its shift leads from the whole ship's center to where the rest would balance, under any filter. Both points are right to the nearest nanometer.
-- Filtered to guesses, the rows add up to the shares of the guessed items that count.
+- Filtered to guesses, the rows add up to the shares of the guessed items and rests that count.
 - The rows on hand are always those for the current place, filter and ranking.
 
 These cover calculations that finish. That none overflows is checked at run time, and tested at the largest values that the files allow.
 
 ## What's only tested
 - Which compartment gets how much of an item, which row it's listed under, the other filters, and the order by pull. These are compared with a separate model on generated ships.
-- Reading the files and refusing their mistakes, the other rankings, the percentages, the keys, and how figures are rounded and drawn.
+- That a new row anywhere in the file never makes the ship lighter, since reading puts the items in an order of its own.
+- Reading the files and refusing their mistakes, the other rankings, the percentages, the cards, the keys, and how figures are rounded and drawn.
 - Size: 100,000 items in 1,000 compartments load in about a second and 350 MB, and then take up to a quarter of a second for a key.

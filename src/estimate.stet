@@ -63,6 +63,34 @@ pub spec fn Estimate.is_inside_weighed(self, at: Int) -> Bool {
   any assembly, item in @items { item.basis == :weighed and @is_inside(at, assembly) }
 }
 
+// In claims, an item that's in no assembly is a part of this one.
+pub const whole_ship = -1
+
+pub spec fn Estimate.assembly_of(self, part: Int) -> Int {
+  if 0 <= part < @items.size and @items[part].assembly is some(assembly) {
+    assembly
+  } else {
+    whole_ship
+  }
+}
+
+// What an assembly's parts come to, with all that's inside them, from the position `from` onward.
+pub spec fn Estimate.parts_kg(self, assembly: Int, from: Int) -> Int {
+  decreases @items.size - from
+  claim result >= 0
+
+  if not (0 <= from < @items.size) { return 0 }
+  later = @parts_kg(assembly, from + 1)
+  if @assembly_of(from) != assembly or @is_inside_weighed(from) { return later }
+  later + max(@items[from].kg, @parts_kg(from, from + 1))
+}
+
+// What the item at `at` counts for besides its parts. That's all of it, its rest or nothing.
+pub spec fn Estimate.counted_kg(self, at: Int) -> Kilograms {
+  if not (0 <= at < @items.size) or @is_inside_weighed(at) { return 0 }
+  max(@items[at].kg - @parts_kg(at, at + 1), 0)
+}
+
 // Returns the standing of each item.
 pub fn Estimate.standings(self) -> List<Standing> {
   claim result.size == @items.size and every at, standing in result { @stands(at, standing) }
@@ -98,10 +126,30 @@ fn Estimate.assemblies(self) -> Set<Size> {
 // Returns what's left of each itemized assembly whose parts weigh less than its own figure, by the
 // assembly's position.
 pub fn Estimate.rests(self, standings: [Standing]) -> Map<Size, Item> {
+  proved require standings.size == @items.size
+    and every at, standing in standings { @stands(at, standing) }
+  claim every at in 0..@items.size {
+    result.has(at) == (standings[at] == :itemized and @counted_kg(at) > 0)
+  }
+
+  claim every at, rest in result {
+    at < @items.size
+      and rest.kg == @counted_kg(at)
+      and rest.system == @items[at].system
+      and rest.basis == @items[at].basis
+      and rest.run == @items[at].run
+  }
+
   var rests = Map<Size, Item>(), kg_inside = List.filled(@items.size, 0)
 
   // Going backward reaches an assembly after everything that's inside it.
   for at, item in reverse @items {
+    invariant kg_inside.size == @items.size
+      and every above in 0..at { kg_inside[above] == @parts_kg(above, at) }
+    invariant every done in 0..@items.size {
+      rests.has(done) == (done >= at and standings[done] == :itemized and @counted_kg(done) > 0)
+    }
+
     if standings[at] is :replaced(_) { continue }
     if standings[at] == :itemized and kg_inside[at] < item.kg {
       rests[at] = Item { ..item, name: "Rest of {item.name}", kg: item.kg - kg_inside[at] }

@@ -1,6 +1,7 @@
 // An estimate laid out in its compartments. Every way of browsing adds up the same list of pieces.
-import ./estimate { Basis, Estimate, Item, Standing }
+import ./estimate { Basis, Estimate, Item, Standing, whole_ship }
 import ./layout { Layout, Route }
+import ./lemmas
 import ./load { Load, Measure }
 
 // What a counted item has in one compartment. `item` is its position in the estimate, and a
@@ -27,11 +28,14 @@ pub type Ship {
   pub readonly total: Load,
 }
   claim every measure: Measure { @total.amount(measure) == amount_of(@pieces, measure) }
+  claim @total.kg == @estimate.parts_kg(whole_ship, 0)
   claim every piece in @pieces { is_piece_of(@estimate, piece) }
 
-// The piece comes from an item that counts, and has that item's system and basis.
+// The piece comes from an item that counts or from an assembly's rest, and has its system and
+// basis.
 pub spec fn is_piece_of(estimate: Estimate, piece: Piece) -> Bool {
-  estimate.stands(piece.item, :counted)
+  (estimate.stands(piece.item, :counted)
+      or (estimate.stands(piece.item, :itemized) and estimate.counted_kg(piece.item) > 0))
     and piece.system == estimate.items[piece.item].system
     and piece.basis == estimate.items[piece.item].basis
 }
@@ -41,10 +45,15 @@ pub spec fn kg_within(estimate: Estimate, pieces: [Piece], at: Int) -> Int {
   pieces.sum(piece => if estimate.is_within(piece.item, at) { piece.load.kg } else { 0 })
 }
 
+// The same, without the item's own pieces or those of its rest.
+pub spec fn kg_inside(estimate: Estimate, pieces: [Piece], at: Int) -> Int {
+  pieces.sum(piece => if estimate.is_inside(piece.item, at) { piece.load.kg } else { 0 })
+}
+
 // What the item at `at` adds to the ship.
 pub spec fn counted_amount(estimate: Estimate, at: Int, measure: Measure) -> Int {
-  if not estimate.stands(at, :counted) { return 0 }
-  Load.of(estimate.items[at].kg, estimate.items[at].run).amount(measure)
+  if not (0 <= at < estimate.items.size) { return 0 }
+  Load.of(estimate.counted_kg(at), estimate.items[at].run).amount(measure)
 }
 
 pub fn Ship.new(take estimate: Estimate, layout: Layout) -> Ship {
@@ -60,6 +69,12 @@ pub fn Ship.new(take estimate: Estimate, layout: Layout) -> Ship {
       or kg_within(result.estimate, result.pieces, at) >= item.kg
   }
 
+  // A rest makes up the difference and no more, so nothing is counted twice.
+  claim every at, item in result.estimate.items {
+    kg_within(result.estimate, result.pieces, at)
+      <= max(item.kg, kg_inside(result.estimate, result.pieces, at))
+  }
+
   claim identical(result.estimate, old estimate)
 
   standings = estimate.standings()
@@ -71,10 +86,34 @@ pub fn Ship.new(take estimate: Estimate, layout: Layout) -> Ship {
         == range_list(0, at).sum(done => counted_amount(estimate, done, measure))
     }
 
-    if standing == :counted { pieces.append(pieces_of(estimate.items[at], at, layout)) }
-    if rests.get(at) is some(rest) { pieces.append(pieces_of(rest, at, layout)) }
+    invariant every top in 0..estimate.items.size { has_all_before(estimate, pieces, top, at) }
+
+    added: List<Piece> = if standing == :counted {
+      proof lemmas.counts_in_full(estimate, at)
+      pieces_of(estimate.items[at], at, layout)
+    } else if rests.get(at) is some(rest) {
+      pieces_of(rest, at, layout)
+    } else {
+      []
+    }
+
+    prove every top in 0..estimate.items.size {
+      has_all_before(estimate, pieces + added, top, at + 1)
+    } by {
+      one_more_item(estimate, pieces, added, top, at)
+    }
+
+    pieces.append(added)
   }
 
+  prove every top in 0..estimate.items.size {
+    kg_inside(estimate, pieces, top) == estimate.parts_kg(top, top + 1)
+  } by {
+    lemmas.parts_add_up(estimate, top)
+  }
+
+  proof lemmas.parts_add_up(estimate, whole_ship)
+  prove amount_of(pieces, :kg) == lemmas.counted_inside(estimate, whole_ship, estimate.items.size)
   total = add_up(pieces)
   Ship { estimate, standings, rests, pieces, total }
 }
@@ -98,4 +137,31 @@ fn pieces_of(item: Item, at: Size, layout: Layout) -> List<Piece> {
     basis: item.basis,
     load: share.load,
   })
+}
+
+// The pieces have what the items before `end` add to the assembly at `top`.
+spec fn has_all_before(estimate: Estimate, pieces: [Piece], top: Int, end: Int) -> Bool {
+  own_kg = if top < end { estimate.counted_kg(top) } else { 0 }
+  kg_inside(estimate, pieces, top) == lemmas.counted_inside(estimate, top, end)
+    and kg_within(estimate, pieces, top) == kg_inside(estimate, pieces, top) + own_kg
+}
+
+proof fn one_more_item(estimate: Estimate, pieces: [Piece], added: [Piece], top: Int, at: Int) {
+  require top >= 0, at >= 0, has_all_before(estimate, pieces, top, at)
+  require amount_of(added, :kg) == estimate.counted_kg(at),
+    every piece in added { piece.item == at }
+  claim has_all_before(estimate, pieces + added, top, at + 1)
+
+  prove kg_inside(estimate, added, top)
+    == if estimate.is_inside(at, top) { estimate.counted_kg(at) } else { 0 }
+  prove kg_within(estimate, added, top)
+    == if estimate.is_within(at, top) { estimate.counted_kg(at) } else { 0 }
+}
+
+// Whatever the new row weighs, and whichever assembly it's a part of.
+pub proof fn a_new_row_never_lightens_the_ship(before: Ship, after: Ship) {
+  require lemmas.has_one_more_row(before.estimate, after.estimate)
+  claim after.total.kg >= before.total.kg
+
+  lemmas.a_new_row_takes_nothing(before.estimate, after.estimate, whole_ship, 0)
 }

@@ -1,0 +1,113 @@
+// Facts about how much an estimate counts for, which the claims in ship.stet rest on.
+import ./estimate { Estimate, whole_ship }
+
+pub proof fn counts_in_full(estimate: Estimate, at: Int) {
+  require estimate.stands(at, :counted)
+  claim estimate.counted_kg(at) == estimate.items[at].kg
+
+  prove every from in 0..=estimate.items.size { estimate.parts_kg(at, from) == 0 }
+}
+
+// What the items before `end` that are inside an assembly, at any depth, count for.
+pub spec fn counted_inside(estimate: Estimate, assembly: Int, end: Int) -> Int {
+  range_list(0, end)
+    .sum(at => if holds(estimate, assembly, at) { estimate.counted_kg(at) } else { 0 })
+}
+
+spec fn holds(estimate: Estimate, assembly: Int, part: Int) -> Bool {
+  assembly == whole_ship or estimate.is_inside(part, assembly)
+}
+
+// Adding up what counts, item by item, gives the same as going down through the assemblies.
+pub proof fn parts_add_up(estimate: Estimate, assembly: Int) {
+  require whole_ship <= assembly < estimate.items.size
+  claim counted_inside(estimate, assembly, estimate.items.size)
+    == estimate.parts_kg(assembly, assembly + 1)
+
+  parts_add_up_so_far(estimate, assembly, estimate.items.size)
+}
+
+// What an item inside the assembly counts for, along with its parts from `end` onward.
+spec fn carried(estimate: Estimate, assembly: Int, at: Int, end: Int) -> Int {
+  if holds(estimate, assembly, at) {
+    estimate.counted_kg(at) + estimate.parts_kg(at, end)
+  } else {
+    0
+  }
+}
+
+// Each time `end` moves past an item, its mass is carried by itself and no longer by its parent.
+proof fn parts_add_up_so_far(estimate: Estimate, assembly: Int, end: Int) {
+  require whole_ship <= assembly < end <= estimate.items.size
+  decreases end - assembly
+  claim range_list(0, end).sum(at => carried(estimate, assembly, at, end))
+      + estimate.parts_kg(assembly, end)
+    == estimate.parts_kg(assembly, assembly + 1)
+
+  last = end - 1
+  if last == assembly { return }
+  parts_add_up_so_far(estimate, assembly, last)
+  parent = estimate.assembly_of(last)
+  moved = estimate.counted_kg(last) + estimate.parts_kg(last, end)
+  prove if estimate.is_inside_weighed(last) { estimate.parts_kg(last, end) == 0 } by {
+    nothing_counts_in(estimate, last, end)
+  }
+
+  prove estimate.parts_kg(parent, last) == estimate.parts_kg(parent, end) + moved
+  prove range_list(0, end).sum(at => carried(estimate, assembly, at, end))
+    == range_list(0, last).sum(at => carried(estimate, assembly, at, end))
+      + carried(estimate, assembly, last, end)
+  if parent == whole_ship {
+    sum_same(
+      range_list(0, last),
+      at => carried(estimate, assembly, at, last),
+      at => carried(estimate, assembly, at, end),
+    )
+  } else {
+    sum_differs_at(
+      range_list(0, last),
+      parent,
+      at => carried(estimate, assembly, at, last),
+      at => carried(estimate, assembly, at, end),
+    )
+  }
+}
+
+proof fn nothing_counts_in(estimate: Estimate, assembly: Int, from: Int) {
+  require estimate.is_inside_weighed(assembly)
+  decreases estimate.items.size - from
+  claim estimate.parts_kg(assembly, from) == 0
+
+  if 0 <= from < estimate.items.size { nothing_counts_in(estimate, assembly, from + 1) }
+}
+
+pub spec fn has_one_more_row(before: Estimate, after: Estimate) -> Bool {
+  after.items.size == before.items.size + 1
+    and every at, item in before.items { after.items[at] == item }
+}
+
+pub proof fn a_new_row_takes_nothing(before: Estimate, after: Estimate, assembly: Int, from: Int) {
+  require has_one_more_row(before, after), 0 <= from <= before.items.size
+  decreases before.items.size - from
+  claim after.parts_kg(assembly, from) >= before.parts_kg(assembly, from)
+
+  if from < before.items.size {
+    a_new_row_takes_nothing(before, after, assembly, from + 1)
+    a_new_row_takes_nothing(before, after, from, from + 1)
+    prove every above in 0..after.items.size {
+      after.is_inside(from, above) == before.is_inside(from, above)
+    } by {
+      same_assemblies(before, after, from, above)
+    }
+  }
+}
+
+proof fn same_assemblies(before: Estimate, after: Estimate, part: Int, assembly: Int) {
+  require has_one_more_row(before, after), 0 <= part < before.items.size
+  decreases part
+  claim after.is_inside(part, assembly) == before.is_inside(part, assembly)
+
+  if before.items[part].assembly is some(parent) {
+    same_assemblies(before, after, parent, assembly)
+  }
+}
