@@ -48,15 +48,10 @@ proof fn parts_add_up_so_far(estimate: Estimate, assembly: Int, end: Int) {
   if last == assembly { return }
   parts_add_up_so_far(estimate, assembly, last)
   parent = estimate.assembly_of(last)
-  moved = estimate.counted_kg(last) + estimate.parts_kg(last, end)
   prove if estimate.is_inside_weighed(last) { estimate.parts_kg(last, end) == 0 } by {
     nothing_counts_in(estimate, last, end)
   }
 
-  prove estimate.parts_kg(parent, last) == estimate.parts_kg(parent, end) + moved
-  prove range_list(0, end).sum(at => carried(estimate, assembly, at, end))
-    == range_list(0, last).sum(at => carried(estimate, assembly, at, end))
-      + carried(estimate, assembly, last, end)
   if parent == whole_ship {
     sum_same(
       range_list(0, last),
@@ -94,20 +89,5 @@ pub proof fn a_new_row_takes_nothing(before: Estimate, after: Estimate, assembly
   if from < before.items.size {
     a_new_row_takes_nothing(before, after, assembly, from + 1)
     a_new_row_takes_nothing(before, after, from, from + 1)
-    prove every above in 0..after.items.size {
-      after.is_inside(from, above) == before.is_inside(from, above)
-    } by {
-      same_assemblies(before, after, from, above)
-    }
-  }
-}
-
-proof fn same_assemblies(before: Estimate, after: Estimate, part: Int, assembly: Int) {
-  require has_one_more_row(before, after), 0 <= part < before.items.size
-  decreases part
-  claim after.is_inside(part, assembly) == before.is_inside(part, assembly)
-
-  if before.items[part].assembly is some(parent) {
-    same_assemblies(before, after, parent, assembly)
   }
 }
