@@ -67,3 +67,14 @@ pub fn tug() -> Ship {
     S,Starter,Electrical,E,90,weighed,5,0,1,,,
     """)
 }
+
+// It weighs 15,800 tonnes, and its cabins together pull thousands of times harder than each does.
+pub fn liner() -> Ship {
+  var rows = "H,Hull steel,Hull,,14000000,calculated,0,0,11,220,0,11\n"
+  for cabin in 1..=2000 {
+    y = if cabin % 2 == 1 { 12 } else { -12 }
+    rows.add("{cabin},Cabin {cabin},Accommodation,,900,guessed,30,{y},31,,,\n")
+  }
+
+  ship_of(rows)
+}

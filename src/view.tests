@@ -1,5 +1,5 @@
 // A Session runs the view with no terminal.
-import ./fixtures { barge, tug }
+import ./fixtures { barge, liner, tug }
 import ./layout { Layout }
 import ./sheets
 import ./ship { Ship }
@@ -115,4 +115,15 @@ test "the rest of an engine is a row of its own, with a card" {
   expect lines.has("Rest of Engine: 7% of the ship, calculated")
   expect lines.has("Without it the ship balances 365.9 mm forward, 73.17 mm up")
   expect lines_after("{down}\r\r", ship: tug()).any(line => line.contains("╭ Rest of Engine ─"))
+}
+
+fn cabins_at(width: Int) -> List<Text> { lines_after("{down}\r", (width, 24), liner()) }
+
+test "a large ship's figures, names and headings are whole at 80 columns" {
+  lines = cabins_at(80)
+  expect lines.has("Cabin 1 900 guessed 30.00 12.00 31.00 +4.038 -0.684 -1.010 ┃")
+  expect lines.any(line => line.starts_with("Cabin 1000 900 "))
+  expect lines[4..6]
+    == ["Its own center, m Shift without it, mm", "Name kg Guessed LCG TCG VCG LCG TCG VCG"]
+  expect lines.has("Total 1,800,000 100% 30.00 0.00 31.00 +9,114 0.000 -2,278")
 }
