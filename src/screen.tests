@@ -1,0 +1,128 @@
+// Checks that no number is shown in part, on generated ships and screens of any size.
+import unicode
+import extra/term_ui as ui
+import ./browser { Browser }
+import ./estimate { Basis }
+import ./figures
+import ./fixtures { liner, ship_of }
+import ./ship { Ship }
+import ./space { Axis }
+import ./view
+
+fn lines_of(edit session: ui.Session, edit browser: Browser) -> List<Text> {
+  frame =
+    session.render((edit provider) => with ui.View = edit provider { view.show(edit browser) })
+  frame.text().lines().map(line => Text(line))
+}
+
+// An ellipsis stays with a number that it touches, so that `Cabin 1…` isn't taken for Cabin 1.
+fn numbers_in(line: Str) -> List<Text> {
+  unicode
+    .split_where(line, char => not (char.is_digit() or "+-<>,./%…".contains("{char}")))
+    .filter(word => word.bytes.any(byte => byte.is_digit()))
+    .map(word => Text(word.trim_suffix(",")))
+}
+
+// Returns the numbers that there are to show: those on a screen with room for everything, those in
+// the names and on the card, and the table's figures rounded to any number of places.
+fn whole_numbers(browser: Browser) -> Set<Text> {
+  var uncovered = copy browser, session = ui.Session.new((300, 24))
+  uncovered.close_card()
+  var texts = lines_of(edit session, edit uncovered)
+  if browser.card is some(card) { texts.extend(card.lines.value) }
+  for row in browser.rows.value + [browser.total] {
+    texts.push(row.subject.name(browser.ship.value))
+    for places in 0..=3 {
+      for axis in Axis.all {
+        if row.center is some(center) { texts.push(figures.meters(center.along(axis), places)) }
+        if row.shift is some(shift) {
+          texts.push(figures.signed_millimeters(shift.along(axis), places))
+        }
+      }
+    }
+  }
+
+  Set.of(texts.flat_map(text => numbers_in(text)).filter(number => not number.contains("…")))
+}
+
+fn check_numbers(take ship: Ship, keys: Str, widths: [Int], height: Int) {
+  var browser = Browser.new(ship), session = ui.Session.new((80, 24))
+  session.send_keys(keys)
+  _ = lines_of(edit session, edit browser)
+  whole = whole_numbers(browser)
+  for width in widths {
+    session.resize((width, height))
+    lines = lines_of(edit session, edit browser)
+    expect lines.filter(line => numbers_in(line).any(number => not whole.has(number))) == []
+  }
+}
+
+test "no number is cut short among a large ship's cabins, from 40 to 79 columns" {
+  check_numbers(liner(), "\x1b[B\r", List.filled_by(40, at => 40 + at), 24)
+}
+
+table Name | text: Str {
+  plain    | "Mast"
+  numbered | "Cabin 1000"
+  sized    | "1250.5 mm hose with a 3/4 inch coupling for frames 117-123 on deck 10"
+  unspaced | "Pump(10456)Motor(20567)Bearing(30678)Seal(40789)"
+  wide     | "客室1024号"
+}
+
+table Press | keys: Str {
+  open      | "\r"
+  down      | "\x1b[B"
+  way       | "v"
+  items     | "i"
+  filter    | "f"
+}
+
+// Dividing by a power of ten makes a figure as likely to be short as long.
+type Shortening = Int where 0 <= it <= 10
+type Kilograms = Int where 0 <= it <= 100_000_000_000
+type Millimeters = Int where -10_000_000 <= it <= 10_000_000
+type Position = (Millimeters, Shortening)
+
+data Part {
+  name: Name,
+  system: Name,
+  kg: (Kilograms, Shortening),
+  basis: Basis,
+  at: [Position; 3],
+  is_in_previous: Bool,
+}
+
+type Parts = List<Part> where it.size <= 8
+type Presses = List<Press> where it.size <= 5
+type Width = Int where 0 <= it <= 140
+type Height = Int where 0 <= it <= 26
+
+fn ship_with(parts: [Part]) -> Ship {
+  var rows = ""
+  for at, part in parts {
+    assembly: Text = if at > 0 and part.is_in_previous { "233-{at - 1}" } else { "" }
+    kg = part.kg.0 / 10.pow(part.kg.1)
+    position = part.at.map(((length, power)) => "{length / 10.pow(power / 2)}e-3").join(",")
+    rows.add("233-{at},{part.name.text},{part.system.text},{assembly},{kg},{part.basis.name},")
+    rows.add("{position},,,\n")
+  }
+
+  ship_of(rows)
+}
+
+test "no number is shown in part, whatever the ship, the keys and the screen" (
+  parts: Parts,
+  presses: Presses,
+  widths: [Width; 4],
+  height: Height,
+) {
+  check_numbers(ship_with(parts), presses.map(press => press.keys).join(""), widths, height)
+}
+
+test "no number is shown in part on a card or beside it" (
+  parts: Parts,
+  widths: [Width; 4],
+  height: Height,
+) {
+  check_numbers(ship_with(parts), each("i\r", "i\r\x1b[F"), widths, height)
+}
