@@ -1,10 +1,10 @@
 // The table of rows, with its headings and its total.
-import unicode
 import extra/term_ui as ui
 import extra/tui { Run, Style }
 import ./browser { Browser }
 import ./estimate { Basis }
 import ./figures { Places }
+import ./lines
 import ./listing { Row }
 import ./load { Vector }
 import ./ship { Ship }
@@ -80,38 +80,38 @@ fn widened(most: Vector, vector: Vector?) -> Vector {
   }
 }
 
-pub fn show(edit browser: Browser) {
-  ui.with_size((width, _) => {
+pub fn show(edit browser: Browser, width: Int) {
+  ui.column(height: :fill, () => {
     // The last two columns are for the scroll bar.
     columns = Columns.fitting(browser, width - 2)
-    headings(columns)
-    if browser.rows.value.is_empty() { ui.label("  Nothing to show here.", style: muted) }
+    headings(columns, width)
+    if browser.rows.value.is_empty() { lines.label("  Nothing to show here.", width, muted) }
     selected = ui.list("rows", browser.rows.value.size, browser.selected, at => {
       row = browser.rows.value[at]
-      ui.styled_text(columns.cells(browser.ship.value, row) + [columns.bar(row)], wraps: false)
+      lines.show(columns.cells(browser.ship.value, row) + [columns.bar(row)], width - 2)
     })
 
     browser.select(selected)
 
     var total = columns.cells(browser.ship.value, browser.total)
-    total[0].text = unicode.fit("  Total", columns.name)
+    total[0].text = lines.fit("  Total", columns.name)
     for edit cell in total { cell.style.bold = true }
-    ui.styled_text(total, wraps: false)
+    lines.show(total, width - 2)
   })
 }
 
-fn headings(columns: Columns) {
+fn headings(columns: Columns, width: Int) {
   left =
-    unicode.fit("  Name", columns.name) + right("kg", columns.kg) + right("Guessed", guessed_width)
+    lines.fit("  Name", columns.name) + right("kg", columns.kg) + right("Guessed", guessed_width)
   centers =
     " " + Axis.all.map(axis => right(axis_titles[Int(axis)], columns.center[Int(axis)])).join("")
   shifts =
     " " + Axis.all.map(axis => right(axis_titles[Int(axis)], columns.shift[Int(axis)])).join("")
   captions =
     right("Its own center, m", centers.size - 1) + right("Shift without it, mm", shifts.size - 1)
-  ui.label(" ".repeat(left.char_count()) + captions, style: muted)
+  lines.label(" ".repeat(left.char_count()) + captions, width, muted)
   bars = if columns.full_bar is none { "" } else { "  Pull".pad_end(2 + bar_width) }
-  ui.label(left + centers + shifts + bars, style: Style { underline: true })
+  lines.label(left + centers + shifts + bars, width, Style { underline: true })
 }
 
 fn right(text: Str, width: Int) -> Text { " {text.pad_start(width)}" }
@@ -120,7 +120,7 @@ fn Columns.cells(self, ship: Ship, row: Row) -> List<Run> {
   marker = if row.subject is :group(_) { "▸" } else { " " }
   (guessed, basis) = guessed_cell(ship, row)
   [
-    Run { text: unicode.fit("{marker} {row.subject.name(ship)}", @name) },
+    Run { text: lines.fit("{marker} {row.subject.name(ship)}", @name) },
     Run { text: right(row.load.kg.with_commas(), @kg) },
     Run { text: right(guessed, guessed_width), style: basis },
     Run { text: triple(row.center, @center, length => figures.meters(length, center_places)) },

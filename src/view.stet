@@ -6,6 +6,7 @@ import ./browser { Browser }
 import ./details
 import ./estimate { Basis }
 import ./figures
+import ./lines
 import ./listing { Mix }
 import ./load { Vector }
 import ./row_table
@@ -13,14 +14,16 @@ import ./row_table
 const max_page_lines = 20
 const bold = Style { bold: true }
 
-pub fn show(edit browser: Browser) {
-  ship_line(browser)
-  mix_line(browser.ship_mix)
+pub fn show(edit browser: Browser) { ui.with_size((width, _) => show_within(edit browser, width)) }
+
+fn show_within(edit browser: Browser, width: Size) {
+  ship_line(browser, width)
+  mix_line(browser.ship_mix, width)
   ui.separator()
-  place_line(browser)
-  row_table.show(edit browser)
+  place_line(browser, width)
+  row_table.show(edit browser, width)
   ui.separator()
-  selection_lines(browser)
+  selection_lines(browser, width)
   ui.key_help()
 
   if ui.is_pressed(:enter, help: "open") or ui.is_pressed(:right) { browser.descend() }
@@ -31,7 +34,9 @@ pub fn show(edit browser: Browser) {
   if ui.is_pressed(:char('g'), help: "guesses") { browser.toggle_guesses() }
   if ui.is_pressed(:char('f'), help: "filter") { browser.next_filter() }
   if ui.is_pressed(:char('q'), help: "quit") { ui.quit() }
-  if browser.card is some(card) and page(card.title, card.lines.value) { browser.close_card() }
+  if browser.card is some(card) and page(card.title, card.lines.value, width) {
+    browser.close_card()
+  }
 }
 
 fn is_going_back() -> Bool {
@@ -39,32 +44,24 @@ fn is_going_back() -> Bool {
 }
 
 // Shows some lines in front of the table, and returns true when the user has finished with them.
-fn page(title: Str, lines: [Text]) -> Bool {
+fn page(title: Str, body: [Text], width: Size) -> Bool {
   var is_done = false
-  ui.dialog(
-    "page",
-    title,
-    width: :fixed(78),
-    height: :fixed(min(lines.size, max_page_lines) + 2),
-    () => {
-      ui.scroll_list("lines", lines.size, at => ui.text(lines[at]))
-      is_done = is_going_back() or ui.is_pressed(:enter)
-      if ui.is_pressed(:char('q'), help: "quit") { ui.quit() }
-    },
-  )
+  lines.dialog(title, width, min(body.size, max_page_lines) + 2, inside => {
+    // The last column is for the scroll bar.
+    ui.scroll_list("lines", body.size, at => lines.paragraph(body[at], inside - 1))
+    is_done = is_going_back() or ui.is_pressed(:enter)
+    if ui.is_pressed(:char('q'), help: "quit") { ui.quit() }
+  })
 
   is_done
 }
 
-fn selection_lines(browser: Browser) {
+fn selection_lines(browser: Browser, width: Int) {
   ui.column(height: :fixed(2), () => {
     row = browser.selected_row() else return
     name = Run { text: row.subject.name(browser.ship.value), style: bold }
-    ui.styled_text(
-      [name, Run { text: ": {details.summary(browser.ship.value, row)}" }],
-      wraps: false,
-    )
-    ui.label(details.shift_sentence(row.shift))
+    lines.show([name, Run { text: ": {details.summary(browser.ship.value, row)}" }], width)
+    lines.label(details.shift_sentence(row.shift), width)
   })
 }
 
@@ -73,34 +70,36 @@ fn center_text(center: Vector?) -> Text {
   "LCG {figures.meters(known.x, 3)}  TCG {figures.meters(known.y, 3)}  VCG {figures.meters(known.z, 3)} m"
 }
 
-fn ship_line(browser: Browser) {
+fn ship_line(browser: Browser, width: Int) {
   total = browser.ship.total
-  ui.label("Whole ship  {total.kg.with_commas()} kg   {center_text(total.center())}", style: bold)
+  lines.label(
+    "Whole ship  {total.kg.with_commas()} kg   {center_text(total.center())}",
+    width,
+    bold,
+  )
 }
 
-fn mix_line(mix: Mix) {
+fn mix_line(mix: Mix, width: Int) {
   runs = Basis.all.map(basis => Run {
     text: "{figures.percent(mix.kg(basis), mix.total())} {basis.name}   ",
     style: row_table.basis_style(basis),
   })
 
-  ui.styled_text([Run { text: " ".repeat(12) }] + runs, wraps: false)
+  lines.show([Run { text: " ".repeat(12) }] + runs, width)
 }
 
 // A long route is cut at its start, so that the filter is never pushed off the screen.
-fn place_line(browser: Browser) {
+fn place_line(browser: Browser, width: Int) {
   query = browser.query
   filter = if query.filter == :everything { "" } else { " {query.filter.title} " }
   route = (["By {query.way.name}"] + query.route).join(" > ")
   listed = if query.is_flat { browser.rows.value.size.with_noun("item", "items") } else { "ranked" }
   ranking = "{listed} by {query.ranking.title}"
-  ui.with_size(height: :fixed(1), (width, _) => ui.row(gap: 1, () => {
-    ui.label(
-      unicode.truncate_start(route, width - filter.size - ranking.size - 2),
-      style: bold,
-      width: :fill,
-    )
-    ui.label(filter, style: Style { color: :yellow, reverse: true })
-    ui.label(ranking)
-  }))
+  room = width - filter.size - ranking.size - 2
+  runs = [
+    Run { text: unicode.pad_end(lines.cut_start(route, room), room + 1), style: bold },
+    Run { text: filter, style: Style { color: :yellow, reverse: true } },
+    Run { text: " {ranking}" },
+  ]
+  lines.show(runs, width)
 }
