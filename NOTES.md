@@ -11,6 +11,7 @@ None.
 5. The filter for guesses shows every guess that still counts, and nothing else.
 6. A file with a mistake in it is refused, with its line. No row is skipped or filled in by guessing.
 7. An assembly that hasn't been weighed never counts for less than its own figure, unless a weighed one around it replaces it. Adding a new row for a part never makes the ship lighter.
+8. On a screen of any size, a figure is shown whole or not at all.
 
 ## Other rules
 - A mass that's a fraction or negative is refused.
@@ -27,4 +28,9 @@ None.
 - A row with no mass has no center, and one that's the whole ship has no shift. Both show dashes, and the second ranks first. Ties are ranked by name.
 - A percentage is 0% or 100% only when that's exact. Otherwise it's <1% or >99%.
 - Each view remembers the group that it was in. The filter, the ranking and the list of items carry over from one to the other.
-- The table is laid out for 80 columns or more. From about 110, each row also has a bar for its pull.
+- Text that's too long for its place ends in an ellipsis, and loses the whole of any number that the cut would touch. That includes numbers in names, so Cabin 1000 becomes `Cabin …` and never `Cabin 1…`.
+- A card is as wide as the screen, so that it can't hide part of a figure. Its lines wrap, and a number that's wider than a whole line is left out.
+- The Total row shows as many of the rows' decimals as fit in each column, and gets no extra room for them.
+- Names keep room for at least ten letters. If the figures don't fit beside that, the centers lose decimals, and then the shifts.
+- If that isn't enough, columns are left out with their headings, in this order: the three centers together, Guessed, the shifts in TCG, LCG and VCG, and the mass. Those that remain get back the decimals that then fit.
+- From about 110 columns, each row also has a bar for its pull.

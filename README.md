@@ -37,6 +37,8 @@ Press `i` and then `g`, to see which of the sample's remaining guesses matter mo
 | `f` | Go round all the filters: guessed, guessed or calculated, calculated, weighed, everything |
 | `q` | Quit |
 
+On a narrow screen the table shows fewer decimals, and then fewer columns. The name, the mass and the shifts are the last to go, and no figure is ever shown in part.
+
 ## The two files
 Both are UTF-8 CSV with commas, and are only read. Positions are in meters from any origin: x (LCG) runs forward, y (TCG) to port and z (VCG) up. Every column below has to be there, in any order, and others are ignored. Put `>` between the levels of a system or a compartment.
 
@@ -80,4 +82,5 @@ These cover calculations that finish. That none overflows is checked at run time
 - Which compartment gets how much of an item, which row it's listed under, the other filters, and the order by pull. These are compared with a separate model on generated ships.
 - That a new row anywhere in the file never makes the ship lighter, since reading puts the items in an order of its own.
 - Reading the files and refusing their mistakes, the other rankings, the percentages, the cards, the keys, and how figures are rounded and drawn.
+- That no figure is shown in part. Every number is read back from generated screens of up to 140 columns.
 - Size: 100,000 items in 1,000 compartments load in about a second and 350 MB, and then take up to a quarter of a second for a key.

@@ -126,3 +126,39 @@ test "no number is shown in part on a card or beside it" (
 ) {
   check_numbers(ship_with(parts), each("i\r", "i\r\x1b[F"), widths, height)
 }
+
+fn cells_in(line: Str) -> List<Text> {
+  line.words()
+    .filter(word => not word.chars.any(char => "━╸┃".contains("{char}")))
+    .map(word => Text(word))
+}
+
+// Leaving every figure out would pass the tests above.
+test "each row and the total have a figure under each heading" (
+  parts: Parts,
+  press: Press,
+  width: Width,
+) {
+  var browser = Browser.new(ship_with(parts)), session = ui.Session.new((20 + width, 30))
+  session.send_keys(press.keys)
+  _ = lines_of(edit session, edit browser)
+  browser.close_card()
+  lines = lines_of(edit session, edit browser)
+  headings = cells_in(lines[5]).filter(heading => heading != "Name" and heading != "Pull")
+  expect headings.all(heading => ["kg", "Guessed", "LCG", "TCG", "VCG"].has(heading))
+  if 20 + width >= 80 {
+    expect headings[0] == "kg" and headings.last_items(3) == ["LCG", "TCG", "VCG"]
+  }
+
+  total = lines.first_where(line => line.starts_with("  Total")) else panic("there's a total")
+  for at, row in browser.rows.value + [browser.total] {
+    cells = cells_in(if at < browser.rows.value.size { lines[6 + at] } else { total })
+    for column, cell in cells.last_items(headings.size) {
+      expect match headings[column] {
+        "kg" => cell == row.load.kg.with_commas()
+        "Guessed" => cell.ends_with("%") or ["guessed", "calc.", "weighed"].has(cell)
+        else => cell == "-" or cell.replace(",", "").to_float() is not none
+      }
+    }
+  }
+}

@@ -127,3 +127,32 @@ test "a large ship's figures, names and headings are whole at 80 columns" {
     == ["Its own center, m Shift without it, mm", "Name kg Guessed LCG TCG VCG LCG TCG VCG"]
   expect lines.has("Total 1,800,000 100% 30.00 0.00 31.00 +9,114 0.000 -2,278")
 }
+
+// Returns the headings, the first row and the total.
+fn cabin_table_at(width: Int) -> List<Text> {
+  lines = cabins_at(width)
+  total = lines.first_where(line => line.starts_with("Total")) else panic("there's a total")
+  [lines[5], lines[6].trim_suffix(" ┃"), total]
+}
+
+test "a narrow table gives up decimals before it gives up a column" {
+  expect cabin_table_at(74)[1] == "Cabin 1 900 guessed 30.00 12.00 31.00 +4.038 -0.684 -1.010"
+  expect cabin_table_at(73)[1] == "Cabin 1 900 guessed 30.0 12.0 31.0 +4.038 -0.684 -1.010"
+  expect cabin_table_at(66)[1] == "Cabin 1 900 guessed 30 12 31 +4.04 -0.68 -1.01"
+  expect cabin_table_at(64)[1] == "Cabin 1 900 guessed 30 12 31 +4 -1 -1"
+}
+
+test "columns go with their headings, and the name, the mass and the shifts go last" {
+  expect cabin_table_at(60) == [
+    "Name kg Guessed LCG TCG VCG",
+    "Cabin 1 900 guessed +4.038 -0.684 -1.010",
+    "Total 1,800,000 100% +9,114 0.000 -2,278",
+  ]
+  expect cabin_table_at(46) == [
+    "Name kg LCG TCG VCG",
+    "Cabin 1 900 +4.038 -0.684 -1.010",
+    "Total 1,800,000 +9,114 0.000 -2,278",
+  ]
+  expect cabin_table_at(36) == ["Name kg VCG", "Cabin 1 900 -1.010", "Total 1,800,000 -2,278"]
+  expect cabin_table_at(24) == ["Name kg", "Cabin 1 900", "Total 1,800,000"]
+}

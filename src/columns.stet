@@ -1,0 +1,163 @@
+// Which columns the table has on a screen of some width, how wide they are, and their decimals.
+import ./browser { Browser }
+import ./figures { Places }
+import ./load { Vector }
+import ./space { Axis }
+
+pub type Field = kg | guessed | center(Axis) | shift(Axis)
+
+const fields: List<Field> = [
+  :kg,
+  :guessed,
+  :center(:x),
+  :center(:y),
+  :center(:z),
+  :shift(:x),
+  :shift(:y),
+  :shift(:z),
+]
+
+// The columns that matter least are left out first.
+table Field.importance(self) -> Int {
+  :center(_) => 1
+  :guessed   => 2
+  :shift(:y) => 3
+  :shift(:x) => 4
+  :shift(:z) => 5
+  :kg        => 6
+}
+
+pub table Field.heading(self) -> Str {
+  :kg                       => "kg"
+  :guessed                  => "Guessed"
+  :center(:x) or :shift(:x) => "LCG"
+  :center(:y) or :shift(:y) => "TCG"
+  :center(:z) or :shift(:z) => "VCG"
+}
+
+const center_places = 2
+const roomy_center_width = 5
+const roomy_shift_width = 6
+
+// A marker, a space and ten letters.
+const min_name_width = 12
+const max_name_width = 48
+
+// The bars only appear once the names have this much room.
+const roomy_name_width = 28
+pub const bar_width = 16
+
+// `width` includes the gap before the column. Only the Total row may have fewer than `places`.
+pub data Column { field: Field, width: Int, gap: Int, places: Places }
+
+// The figures get the widths that they need, and the names get what's left.
+pub data Columns {
+  name: Int,
+  figures: List<Column>,
+  // The squared length of the shift that fills a bar, if there's room for bars.
+  full_bar: i128? = none,
+}
+
+// A roomy format has spare space, which keeps the columns from moving between screens.
+data Format { center_places: Places, shift_places: Places, is_roomy: Bool = false }
+
+// The lowest and the highest figure on each axis.
+data Extremes {
+  low: Vector = Vector { x: 0, y: 0, z: 0 },
+  high: Vector = Vector { x: 0, y: 0, z: 0 },
+}
+
+fn Extremes.add(edit self, vector: Vector?) {
+  next = vector else return
+  @low = Vector { x: min(@low.x, next.x), y: min(@low.y, next.y), z: min(@low.z, next.z) }
+  @high = Vector { x: max(@high.x, next.x), y: max(@high.y, next.y), z: max(@high.z, next.z) }
+}
+
+fn Extremes.largest(self, axis: Axis) -> Int { max(-@low.along(axis), @high.along(axis)) }
+
+pub fn Columns.fitting(browser: Browser, width: Int) -> Columns {
+  var centers = Extremes {}, shifts = Extremes {}, longest: i128 = 0
+  for row in browser.rows.value {
+    centers.add(row.center)
+    shifts.add(row.shift)
+    if row.shift is some(shift) { longest = max(longest, shift.length_squared()) }
+  }
+
+  shown = most_that_fit(browser, centers, shifts, width - min_name_width)
+  spare = width - shown.sum(column => column.width)
+  if spare >= roomy_name_width + 2 + bar_width {
+    Columns { name: min(spare - 2 - bar_width, max_name_width), figures: shown, full_bar: longest }
+  } else {
+    Columns { name: min(spare, max_name_width), figures: shown }
+  }
+}
+
+// Gives up spare space, then the centers' decimals, then the shifts', and only then a column.
+fn most_that_fit(browser: Browser, centers: Extremes, shifts: Extremes, room: Int) -> List<Column> {
+  claim result.is_empty() or result.sum(column => column.width) <= room
+
+  // The total's shift can dwarf the rows', so it has no say in how many places they get.
+  most_places =
+    figures.places_for(max(shifts.largest(:x), max(shifts.largest(:y), shifts.largest(:z))))
+  var formats: List<Format> = [Format { center_places, shift_places: most_places, is_roomy: true }]
+  for shift_places in reverse 0..=most_places {
+    for places in reverse 0..=center_places {
+      formats.push(Format { center_places: places, shift_places })
+    }
+  }
+
+  for least in 1..=Field.kg.importance() {
+    kept = fields.filter(field => field.importance() >= least)
+    for format in formats {
+      columns = kept.map(field => column_for(field, format, browser, centers, shifts))
+      if columns.sum(column => column.width) <= room { return columns }
+    }
+  }
+
+  []
+}
+
+fn column_for(
+  field: Field,
+  format: Format,
+  browser: Browser,
+  centers: Extremes,
+  shifts: Extremes,
+) -> Column {
+  var places: Places = 0, width = field.heading().size
+  match field {
+    :kg => {
+      kg = if format.is_roomy { browser.ship.total.kg } else { browser.total.load.kg }
+      width = max(width, kg.with_commas().size)
+    }
+    :guessed => {}
+    :center(axis) => {
+      places = format.center_places
+      width = max(width, centers.width(axis, places, browser.total.center, figures.meters))
+      if format.is_roomy {
+        width = max(roomy_center_width, figures.meters(-centers.largest(axis), places).size)
+      }
+    }
+    :shift(axis) => {
+      places = format.shift_places
+      width =
+        max(width, shifts.width(axis, places, browser.total.shift, figures.signed_millimeters))
+      if format.is_roomy { width = max(width, roomy_shift_width) }
+    }
+  }
+
+  gap = if field is :center(:x) | :shift(:x) { 2 } else { 1 }
+  Column { field, width: gap + width, gap, places }
+}
+
+// The total gets no room for its decimals, which would come out of the names'.
+fn Extremes.width(
+  self,
+  axis: Axis,
+  places: Places,
+  total: Vector?,
+  write: fn(Int, Places) -> Text,
+) -> Int {
+  rows = max(write(@low.along(axis), places).size, write(@high.along(axis), places).size)
+  if total is some(known) { max(rows, write(known.along(axis), 0).size) } else { rows }
+}
