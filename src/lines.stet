@@ -63,7 +63,7 @@ fn break_word(word: Str, width: Int) -> Text {
       broken.add("{ellipsis}\n")
       rest = after
     } else {
-      break  // There's no room for even one letter.
+      return broken + ellipsis  // There's no room for even one letter.
     }
   }
 

@@ -19,3 +19,7 @@ test "a long word is broken around its numbers, and one that can't fit is left o
   expect break_word("Pump(10456)Motor", 8) == "Pump(\n10456)Mo\ntor"
   expect break_word("(1,000,000)", 8) == "(\n…\n)"
 }
+
+test "a word is left out if its letters are wider than the line" {
+  expect break_word("客室1024号", each(0, 1)) == "…"
+}
