@@ -25,18 +25,25 @@ fn save_items() -> (Int, Int) {
   var rng = random.new(1), kg_counted = 0, kg_guessed = 0
   var items = "id,name,system,part_of,kg,basis,x,y,z,x2,y2,z2\n"
   for id in 0..item_count {
-    // In each twenty, the first is a weighed assembly of the next three, and the last two are
-    // pipes.
+    // In each twenty, the first is a weighed assembly of the next three, the fifth is a guessed
+    // assembly that outweighs its one part, and the last two are pipes.
     place = id % 20
-    basis = if place == 0 { "weighed" } else { bases[rng.below(3)] }
-    part_of: Text = if 1 <= place <= 3 { "{id - place}" } else { "" }
+    basis = match place {
+      0 => "weighed"
+      4 => "guessed"
+      else => bases[rng.below(3)]
+    }
+
+    part_of: Text = if 1 <= place <= 3 or place == 5 { "{id - place % 4}" } else { "" }
     far_end: Text = if place >= 18 { "{rng.below(220)},{rng.below(33) - 16}," } else { ",," }
-    kg = rng.below(900)
+    kg = if place == 4 { 900 } else { rng.below(900) }
     items.add("{id},Item {id},System {id % 9} > Group {id % 61},{part_of},{kg},{basis},")
     items.add("{rng.below(200)},{rng.below(33) - 16},{rng.below(30)},{far_end}\n")
     if part_of.is_empty() {
       kg_counted += kg
       if basis == "guessed" { kg_guessed += kg }
+    } else if place == 5 and basis != "guessed" {
+      kg_guessed -= kg  // That much of its assembly is no longer a guess.
     }
   }
 
