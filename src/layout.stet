@@ -1,4 +1,6 @@
 // The ship's compartments, and how an item is divided among them.
+part proofs/layout
+
 import ./load { Kilograms, Load, Measure }
 import ./space { Bounds, Run, Step, Stretch, steps_per_run }
 
@@ -21,6 +23,42 @@ pub spec fn total(shares: [Share], measure: Measure) -> Int {
   shares.sum(share => share.load.amount(measure))
 }
 
+// A step is in the first room that holds it.
+pub spec fn Layout.compartment_at(self, run: Run, step: Int) -> Route {
+  @rooms.first_where(room => room.bounds.holds(run, step))?.compartment else outside
+}
+
+// Walks along the first `steps` of an item, and adds up those that are in the compartment.
+pub spec fn Layout.amount_in(
+  self,
+  compartment: Route,
+  kg: Int,
+  run: Run,
+  measure: Measure,
+  steps: Int,
+) -> Int {
+  decreases steps
+
+  if steps <= 0 { return 0 }
+  is_in = @compartment_at(run, steps - 1) == compartment
+  @amount_in(compartment, kg, run, measure, steps - 1)
+    + if is_in { load.step_amount(kg, run, steps - 1, measure) } else { 0 }
+}
+
+// The load has the mass and the moments of just the part of an item that lies in the compartment,
+// and its whole kilograms are less than one away from that mass.
+pub spec fn Layout.is_share(self, compartment: Route, share: Load, kg: Int, run: Run) -> Bool {
+  (share.kg * 1_000_000_000 - share.micrograms).abs() < 1_000_000_000 and every measure: Measure {
+    measure == :kg
+      or share.amount(measure) == @amount_in(compartment, kg, run, measure, steps_per_run)
+  }
+}
+
+// Some of the run's first `steps` are in the compartment.
+pub spec fn Layout.crosses(self, run: Run, compartment: Route, steps: Int) -> Bool {
+  any step in 0..steps { @compartment_at(run, step) == compartment }
+}
+
 data Crossing { compartment: Route, stretch: Stretch }
 
 type WholeKilograms = Decimal(0)
@@ -33,19 +71,32 @@ pub fn Layout.divide(self, kg: Kilograms, run: Run) -> List<Share> {
   claim every share in result { share.load.kg >= 0 }
   claim every measure: Measure { total(result, measure) == Load.of(kg, run).amount(measure) }
 
-  crossings = @rooms.filter_map(room => {
-    Crossing { compartment: room.compartment, stretch: try room.bounds.clip(run) }
-  })
+  // Each compartment that the run crosses has one share, which is the part that lies in it.
+  claim every share in result { @is_share(share.compartment, share.load, kg, run) }
+  claim result.all_distinct(share => share.compartment)
+  claim every compartment: Route {
+    @crosses(run, compartment, steps_per_run)
+      == any share in result { share.compartment == compartment }
+  }
 
+  crossings = @crossings(run)
   var shares = List<Share>(), lengths = List<Int>(), from: Step = 0
   while from < steps_per_run {
     invariant every measure: Measure {
       total(shares, measure) == Load.of_stretch(kg, run, 0, from).amount(measure)
     }
 
+    invariant @is_divided_up_to(from, kg, run, shares, lengths)
+
     to = next_wall(crossings, from)
     compartment =
       crossings.first_where(crossing => crossing.stretch.has(from))?.compartment else outside
+    prove compartment == compartment_among(crossings, from)
+    prove every step in from..to { @compartment_at(run, step) == compartment } by {
+      same_until_wall(crossings, from, step)
+    }
+
+    proof adds_to_one_compartment(self, kg, run, from, to, compartment)
     stretch = Load.of_stretch(kg, run, from, to)
     proof load.stretches_join(kg, run, from, to)
     if shares.find_where(share => share.compartment == compartment) is some(at) {
@@ -63,12 +114,31 @@ pub fn Layout.divide(self, kg: Kilograms, run: Run) -> List<Share> {
   shares
 }
 
+// Returns the stretch of the run that's in each room, in the rooms' order.
+fn Layout.crossings(self, run: Run) -> List<Crossing> {
+  claim every step in 0..steps_per_run {
+    compartment_among(result, step) == @compartment_at(run, step)
+  }
+
+  @rooms.filter_map(room => {
+    Crossing { compartment: room.compartment, stretch: try room.bounds.clip(run) }
+  })
+}
+
 // Gives out `kg` in proportion to the lengths, by the largest remainder method.
 fn deal_kilograms(edit shares: List<Share>, kg: Kilograms, lengths: [Int]) {
   require shares.size == lengths.size
   claim total(shares, :kg) == kg and every share in shares { share.load.kg >= 0 }
   claim every measure: Measure {
     measure == :kg or total(shares, measure) == total(old shares, measure)
+  }
+
+  claim shares.size == (old shares).size and every at, share in shares {
+    share == Share { ..(old shares)[at], load: Load { ..(old shares)[at].load, kg: share.load.kg } }
+  }
+
+  claim every at, share in shares {
+    (share.load.kg * lengths.sum() - kg * lengths[at]).abs() < lengths.sum()
   }
 
   whole_kg = WholeKilograms.units(kg).split_by_weights(lengths) else panic("a run has steps")
@@ -79,6 +149,9 @@ fn deal_kilograms(edit shares: List<Share>, kg: Kilograms, lengths: [Int]) {
 fn next_wall(crossings: [Crossing], after: Step) -> Step {
   require after < steps_per_run
   claim result > after
+  claim every crossing in crossings {
+    not (after < crossing.stretch.from < result) and not (after < crossing.stretch.to < result)
+  }
 
   var next: Step = steps_per_run
   for crossing in crossings {

@@ -58,6 +58,26 @@ pub fn Load.of_stretch(kg: Kilograms, run: Run, from: Step, to: Step) -> Load {
   }
 }
 
+// One step of an item has a microgram for each of its kilograms, at the step's middle.
+pub spec fn step_amount(kg: Int, run: Run, step: Int, measure: Measure) -> Int {
+  match measure {
+    :kg => 0
+    :micrograms => kg
+    :moment_x => kg * run.middle_of(step, :x)
+    :moment_y => kg * run.middle_of(step, :y)
+    :moment_z => kg * run.middle_of(step, :z)
+  }
+}
+
+pub proof fn one_more_step(kg: Kilograms, run: Run, from: Step, to: Step) {
+  require from < to
+  claim every measure: Measure {
+    Load.of_stretch(kg, run, from, to).amount(measure)
+      == Load.of_stretch(kg, run, from, to - 1).amount(measure)
+        + step_amount(kg, run, to - 1, measure)
+  }
+}
+
 // Cutting a run anywhere leaves its mass and its moments as they were.
 pub proof fn stretches_join(kg: Kilograms, run: Run, cut: Step, to: Step) {
   claim every measure: Measure {
