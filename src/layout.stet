@@ -48,10 +48,11 @@ pub spec fn Layout.amount_in(
 // The load has the mass and the moments of just the part of an item that lies in the compartment,
 // and its whole kilograms are less than one away from that mass.
 pub spec fn Layout.is_share(self, compartment: Route, share: Load, kg: Int, run: Run) -> Bool {
-  (share.kg * 1_000_000_000 - share.micrograms).abs() < 1_000_000_000 and every measure: Measure {
-    measure == :kg
-      or share.amount(measure) == @amount_in(compartment, kg, run, measure, steps_per_run)
-  }
+  (share.kg - 1) * 1_000_000_000 < share.micrograms < (share.kg + 1) * 1_000_000_000
+    and every measure: Measure {
+      measure == :kg
+        or share.amount(measure) == @amount_in(compartment, kg, run, measure, steps_per_run)
+    }
 }
 
 // Some of the run's first `steps` are in the compartment.
@@ -138,7 +139,7 @@ fn deal_kilograms(edit shares: List<Share>, kg: Kilograms, lengths: [Int]) {
   }
 
   claim every at, share in shares {
-    (share.load.kg * lengths.sum() - kg * lengths[at]).abs() < lengths.sum()
+    -lengths.sum() < share.load.kg * lengths.sum() - kg * lengths[at] < lengths.sum()
   }
 
   whole_kg = WholeKilograms.units(kg).split_by_weights(lengths) else panic("a run has steps")

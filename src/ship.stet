@@ -1,8 +1,11 @@
 // An estimate laid out in its compartments. Every way of browsing adds up the same list of pieces.
+part proofs/ship
+
 import ./estimate { Basis, Estimate, Item, Standing, whole_ship }
 import ./layout { Layout, Route }
 import ./lemmas
 import ./load { Load, Measure }
+import ./space { Run, steps_per_run }
 
 // What a counted item has in one compartment. `item` is its position in the estimate, and a
 // rest goes by its assembly's.
@@ -30,14 +33,46 @@ pub type Ship {
   claim every measure: Measure { @total.amount(measure) == amount_of(@pieces, measure) }
   claim @total.kg == @estimate.parts_kg(whole_ship, 0)
   claim every piece in @pieces { is_piece_of(@estimate, piece) }
+  // Whatever counts has a piece, even if it weighs nothing, and its pieces have all of it.
+  claim every at in 0..@estimate.items.size { has_all_of(@estimate, @pieces, at) }
+
+// The item at `at` counts, in full or as its rest.
+pub spec fn counts(estimate: Estimate, at: Int) -> Bool {
+  estimate.stands(at, :counted) or (estimate.stands(at, :itemized) and estimate.counted_kg(at) > 0)
+}
+
+pub spec fn has_all_of(estimate: Estimate, pieces: [Piece], at: Int) -> Bool {
+  kg_from(pieces, at) == estimate.counted_kg(at)
+    and (not counts(estimate, at) or any piece in pieces { piece.item == at })
+}
+
+pub spec fn kg_from(pieces: [Piece], at: Int) -> Int {
+  pieces.sum(piece => if piece.item == at { piece.load.kg } else { 0 })
+}
 
 // The piece comes from an item that counts or from an assembly's rest, and has its system and
 // basis.
 pub spec fn is_piece_of(estimate: Estimate, piece: Piece) -> Bool {
-  (estimate.stands(piece.item, :counted)
-      or (estimate.stands(piece.item, :itemized) and estimate.counted_kg(piece.item) > 0))
+  counts(estimate, piece.item)
     and piece.system == estimate.items[piece.item].system
     and piece.basis == estimate.items[piece.item].basis
+}
+
+// The piece is what its item has in a compartment that it crosses.
+pub spec fn is_in_place(estimate: Estimate, layout: Layout, piece: Piece) -> Bool {
+  item = estimate.items.get(piece.item) else return false
+  layout.crosses(item.run, piece.compartment, steps_per_run)
+    and layout.is_share(piece.compartment, piece.load, estimate.counted_kg(piece.item), item.run)
+}
+
+// The item at `at` has a piece in each compartment that it crosses.
+pub spec fn is_placed(estimate: Estimate, layout: Layout, pieces: [Piece], at: Int) -> Bool {
+  item = estimate.items.get(at) else return false
+  every compartment: Route {
+    if layout.crosses(item.run, compartment, steps_per_run) {
+      any piece in pieces { piece.item == at and piece.compartment == compartment }
+    }
+  }
 }
 
 // The kilograms that these pieces have from the item at `at`, and from everything inside it.
@@ -75,6 +110,13 @@ pub fn Ship.new(take estimate: Estimate, layout: Layout) -> Ship {
       <= max(item.kg, kg_inside(result.estimate, result.pieces, at))
   }
 
+  // Whatever counts has one piece in each compartment that it crosses, and no others.
+  claim every piece in result.pieces { is_in_place(result.estimate, layout, piece) }
+  claim result.pieces.all_distinct(piece => (piece.item, piece.compartment))
+  claim every at in 0..result.estimate.items.size {
+    if counts(result.estimate, at) { is_placed(result.estimate, layout, result.pieces, at) }
+  }
+
   claim identical(result.estimate, old estimate)
 
   standings = estimate.standings()
@@ -87,6 +129,7 @@ pub fn Ship.new(take estimate: Estimate, layout: Layout) -> Ship {
     }
 
     invariant every top in 0..estimate.items.size { has_all_before(estimate, pieces, top, at) }
+    invariant is_laid_out_before(estimate, layout, pieces, at)
 
     added: List<Piece> = if standing == :counted {
       proof lemmas.counts_in_full(estimate, at)
@@ -103,6 +146,7 @@ pub fn Ship.new(take estimate: Estimate, layout: Layout) -> Ship {
       one_more_item(estimate, pieces, added, top, at)
     }
 
+    proof one_more_laid_out(estimate, layout, pieces, added, at)
     pieces.append(added)
   }
 
@@ -129,6 +173,8 @@ fn pieces_of(item: Item, at: Size, layout: Layout) -> List<Piece> {
   claim every piece in result {
     piece.item == at and piece.system == item.system and piece.basis == item.basis
   }
+
+  claim is_division(layout, result, item.kg, item.run)
 
   layout.divide(item.kg, item.run).map(share => Piece {
     item: at,
