@@ -119,6 +119,34 @@ pub spec fn Query.amount_for(self, ship: Ship, subject: Subject, measure: Measur
   })
 }
 
+pub spec fn Query.lists(self, ship: Ship, subject: Subject) -> Bool {
+  any piece in ship.pieces { @includes(piece) and @subject_of(piece) == subject }
+}
+
+// The row with the larger figure comes first, and rows that tie are in the order of their names.
+pub spec fn Ranking.may_precede(self, first: Row, second: Row, ship: Ship) -> Bool {
+  by_name = first.subject.name(ship) <= second.subject.name(ship)
+  match (@figure(first), @figure(second)) {
+    (some(above), some(below)) => above > below or (above == below and by_name)
+    (none, some(_)) => true
+    (some(_), none) => false
+    (none, none) => by_name
+  }
+}
+
+// A pull is squared. A row that's the whole ship has no shift to go by.
+pub spec fn Ranking.figure(self, row: Row) -> Int? {
+  if self == :by_name { return 0 }
+  if self == :mass { return row.load.kg }
+  Vector { x, y, z } = try row.shift
+  match self {
+    :lengthwise => max(x, -x)
+    :sideways => max(y, -y)
+    :vertical => max(z, -z)
+    else => x * x + y * y + z * z
+  }
+}
+
 pub spec fn amount_in_rows(rows: [Row], measure: Measure) -> Int {
   rows.sum(row => row.load.amount(measure))
 }
@@ -138,9 +166,23 @@ pub fn Query.rows(self, ship: Ship) -> List<Row> {
     row.center == row.load.center() and row.shift == ship.total.shift_without(row.load)
   }
 
+  // Each group or item that has something to show has one row, and there are no others.
+  claim result.all_distinct(row => row.subject)
+  claim every subject: Subject {
+    @lists(ship, subject) == any row in result { row.subject == subject }
+  }
+
+  claim every later, row in result {
+    every earlier in 0..later { @ranking.may_precede(result[earlier], row, ship) }
+  }
+
   var rows = List<Row>()
   groups = @groups(ship)
-  for group in groups { rows.push(Row.of(group.key, group.value, ship)) }
+  for at, group in groups {
+    invariant rows.size == at and every done, row in rows { row.subject == groups[done].key }
+
+    rows.push(Row.of(group.key, group.value, ship))
+  }
 
   rows.sort_by(row => (-@ranking.score(row), row.subject.name(ship)))
   rows
@@ -164,6 +206,11 @@ fn Query.groups(self, ship: Ship) -> List<MapEntry<Subject, List<Piece>>> {
     every measure: Measure {
       amount_of(group.value, measure) == @amount_for(ship, group.key, measure)
     }
+  }
+
+  claim result.all_distinct(group => group.key)
+  claim every subject: Subject {
+    @lists(ship, subject) == any group in result { group.key == subject }
   }
 
   pieces = @pieces(ship)
@@ -195,6 +242,12 @@ fn Row.of(subject: Subject, pieces: [Piece], ship: Ship) -> Row {
 
 // A higher score ranks first. A row that's the whole ship has no shift, and outranks any other.
 fn Ranking.score(self, row: Row) -> i128 {
+  claim if @figure(row) is some(figure) {
+    result == figure and result < i128.max_value()
+  } else {
+    result == i128.max_value()
+  }
+
   match (self, row.shift) {
     (:by_name, _) => 0
     (:mass, _) => row.load.kg

@@ -44,7 +44,19 @@ pub fn Vector.along(self, axis: Axis) -> Int {
   }
 }
 
-pub fn Vector.length_squared(self) -> i128 { i128(@x) * @x + i128(@y) * @y + i128(@z) * @z }
+pub fn Vector.length_squared(self) -> i128 {
+  claim result == @x * @x + @y * @y + @z * @z and result < i128.max_value()
+
+  // The largest i128 is 7 more than a multiple of 8, which no sum of three squares is.
+  proof square_in_eighths(@x)
+  proof square_in_eighths(@y)
+  proof square_in_eighths(@z)
+  i128(@x) * @x + i128(@y) * @y + i128(@z) * @z
+}
+
+proof fn square_in_eighths(n: Int) {
+  claim (n * n) % 8 is 0 | 1 | 4 by { cases n.floor_mod(4) }
+}
 
 // Returns the load of an item of `kg` between two steps of its run, with no whole kilograms yet.
 pub fn Load.of_stretch(kg: Kilograms, run: Run, from: Step, to: Step) -> Load {
