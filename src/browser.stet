@@ -23,6 +23,7 @@ pub type Browser {
   // What's listed is never left over from an earlier query.
   claim identical(@rows.value, @query.rows(@ship.value))
   claim identical(@total, @query.total(@ship.value))
+  claim @ship_mix.is_of(@ship.pieces)
 
 pub fn Browser.new(take ship: Ship) -> Browser {
   query = Query {}

@@ -22,6 +22,14 @@ pub table Filter.admits(self, basis: Basis) -> Bool {
   _                         | _           => false
 }
 
+claim every basis: Basis {
+  Filter.everything.admits(basis)
+    and Filter.guessed.admits(basis) == (basis == :guessed)
+    and Filter.unweighed.admits(basis) == (basis != :weighed)
+    and Filter.calculated.admits(basis) == (basis == :calculated)
+    and Filter.weighed.admits(basis) == (basis == :weighed)
+}
+
 pub table Ranking | title: Str {
   pull            | "pull"
   lengthwise      | "LCG shift"
@@ -56,7 +64,18 @@ pub data Row { subject: Subject, load: Load, mix: Mix, center: Vector?, shift: V
 // How many of a row's kilograms have each basis.
 pub data Mix { guessed: Int, calculated: Int, weighed: Int }
 
+// The mix has the kilograms of each basis that these pieces do.
+pub spec fn Mix.is_of(self, pieces: [Piece]) -> Bool {
+  @guessed == pieces.filter(piece => piece.basis == :guessed).sum(piece => piece.load.kg)
+    and @calculated
+      == pieces.filter(piece => piece.basis == :calculated).sum(piece => piece.load.kg)
+    and @weighed == pieces.filter(piece => piece.basis == :weighed).sum(piece => piece.load.kg)
+}
+
 pub fn Mix.of(pieces: [Piece]) -> Mix {
+  claim result.is_of(pieces)
+  claim result.guessed + result.calculated + result.weighed == amount_of(pieces, :kg)
+
   Mix {
     guessed: kg_with(pieces, :guessed),
     calculated: kg_with(pieces, :calculated),
@@ -86,6 +105,10 @@ pub fn Query.route_of(self, piece: Piece) -> [Text] {
 }
 
 pub fn Query.includes(self, piece: Piece) -> Bool {
+  claim result
+    == (@filter.admits(piece.basis)
+      and @route.is_prefix_of(if @way == :system { piece.system } else { piece.compartment }))
+
   route = @route_of(piece)
   @filter.admits(piece.basis)
     and @route.size <= route.size
@@ -117,6 +140,10 @@ pub spec fn Query.amount_for(self, ship: Ship, subject: Subject, measure: Measur
   } else {
     0
   })
+}
+
+pub spec fn Query.pieces_for(self, ship: Ship, subject: Subject) -> List<Piece> {
+  ship.pieces.filter(piece => @includes(piece)).filter(piece => @subject_of(piece) == subject)
 }
 
 pub spec fn Query.lists(self, ship: Ship, subject: Subject) -> Bool {
@@ -166,6 +193,11 @@ pub fn Query.rows(self, ship: Ship) -> List<Row> {
     row.center == row.load.center() and row.shift == ship.total.shift_without(row.load)
   }
 
+  claim every row in result { row.mix.is_of(@pieces_for(ship, row.subject)) }
+  claim every row in result {
+    row.mix.guessed + row.mix.calculated + row.mix.weighed == row.load.kg
+  }
+
   // Each group or item that has something to show has one row, and there are no others.
   claim result.all_distinct(row => row.subject)
   claim every subject: Subject {
@@ -191,7 +223,9 @@ pub fn Query.rows(self, ship: Ship) -> List<Row> {
 // Returns one row for all that's listed.
 pub fn Query.total(self, ship: Ship) -> Row {
   claim every measure: Measure { result.load.amount(measure) == @amount(ship, measure) }
+  claim result.center == result.load.center()
   claim result.shift == ship.total.shift_without(result.load)
+  claim result.mix.is_of(ship.pieces.filter(piece => @includes(piece)))
 
   Row.of(:group("Total"), @pieces(ship), ship)
 }
@@ -208,6 +242,7 @@ fn Query.groups(self, ship: Ship) -> List<MapEntry<Subject, List<Piece>>> {
     }
   }
 
+  claim every group in result { identical(group.value, @pieces_for(ship, group.key)) }
   claim result.all_distinct(group => group.key)
   claim every subject: Subject {
     @lists(ship, subject) == any group in result { group.key == subject }
@@ -229,6 +264,8 @@ fn Row.of(subject: Subject, pieces: [Piece], ship: Ship) -> Row {
   claim result.subject == subject and result.center == result.load.center()
   claim result.shift == ship.total.shift_without(result.load)
   claim every measure: Measure { result.load.amount(measure) == amount_of(pieces, measure) }
+  claim result.mix.is_of(pieces)
+  claim result.mix.guessed + result.mix.calculated + result.mix.weighed == result.load.kg
 
   load = add_up(pieces)
   Row {
