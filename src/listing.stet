@@ -1,8 +1,10 @@
 // The rows that one screen of browsing lists.
+part proofs/listing
+
 import ./estimate { Basis }
 import ./layout { Route }
 import ./load { Load, Measure, Vector }
-import ./ship { Piece, Ship, add_up, amount_of }
+import ./ship { Piece, Ship, add_up, amount_of, counts, is_piece_of, kg_from }
 
 pub type Way = system | compartment
 
@@ -321,5 +323,75 @@ pub proof fn guesses_are_isolated(ship: Ship, query: Query) {
   claim if query.rows(ship) returns rows {
     rows.sum(row => row.load.kg)
       == ship.pieces.sum(piece => if piece.basis == :guessed { piece.load.kg } else { 0 })
+  }
+}
+
+// The item at `at` counts, passes the filter, and belongs in this row of a list by system.
+pub spec fn Query.has_item(self, ship: Ship, subject: Subject, at: Int) -> Bool {
+  item = ship.estimate.items.get(at) else return false
+  if not counts(ship.estimate, at) or not @filter.admits(item.basis) { return false }
+  match subject {
+    :group(name) => not @is_flat and (@route + [name]).is_prefix_of(item.system)
+    :item(listed) => listed == at
+      and if @is_flat { @route.is_prefix_of(item.system) } else { @route == item.system }
+  }
+}
+
+pub spec fn Query.kg_of_items(self, ship: Ship, subject: Subject, basis: Basis) -> Int {
+  range_list(0, ship.estimate.items.size).sum(at => {
+    is_wanted = @has_item(ship, subject, at) and ship.estimate.items.get(at)?.basis == basis
+    if is_wanted { ship.estimate.counted_kg(at) } else { 0 }
+  })
+}
+
+// By system, a row's kilograms of each basis are just what its items with that basis count for.
+pub proof fn a_mix_comes_from_items(ship: Ship, query: Query, basis: Basis) {
+  require query.way == :system
+  claim if query.rows(ship) returns rows {
+    every row in rows {
+      row.mix.kg(basis) == query.kg_of_items(ship, row.subject, basis)
+    }
+  }
+
+  if query.rows(ship) returns rows {
+    prove every row in rows {
+      row.mix.kg(basis) == query.kg_of_items(ship, row.subject, basis)
+    } by {
+      mix_by_items(ship, query, row, basis)
+    }
+  }
+}
+
+// In either view and under any filter, the list of all items has a row for each item or rest that
+// counts and passes the filter, even if it weighs nothing, and for no other.
+pub proof fn a_filter_lists_just_its_items(ship: Ship, query: Query, at: Size) {
+  require query.route.is_empty(), query.is_flat, at < ship.estimate.items.size
+  claim if query.rows(ship) returns rows {
+    (any row in rows { row.subject == :item(at) })
+      == (counts(ship.estimate, at) and query.filter.admits(ship.estimate.items[at].basis))
+  }
+
+  claim if query.rows(ship) returns rows {
+    every row in rows {
+      if row.subject == :item(at) { row.load.kg == ship.estimate.counted_kg(at) }
+    }
+  }
+
+  prove query.lists(ship, :item(at))
+    == (counts(ship.estimate, at) and query.filter.admits(ship.estimate.items[at].basis))
+  prove if query.lists(ship, :item(at)) {
+    query.amount_for(ship, :item(at), :kg) == kg_from(ship.pieces, at)
+  }
+}
+
+// Wherever the user is, no row has a kilogram of a basis that's filtered out.
+pub proof fn a_filter_lets_nothing_else_in(ship: Ship, query: Query, basis: Basis) {
+  require not query.filter.admits(basis)
+  claim if query.rows(ship) returns rows {
+    every row in rows { row.mix.kg(basis) == 0 }
+  }
+
+  if query.rows(ship) returns rows {
+    prove every row in rows { row.mix.kg(basis) == 0 } by { mix_by_pieces(ship, query, row, basis) }
   }
 }

@@ -1,0 +1,58 @@
+// How sums over the ship's pieces turn into sums over its items.
+part of listing
+
+proof fn mix_by_items(ship: Ship, query: Query, row: Row, basis: Basis) {
+  require query.way == :system, row.mix.is_of(query.pieces_for(ship, row.subject))
+  claim row.mix.kg(basis) == query.kg_of_items(ship, row.subject, basis)
+
+  prove every piece in ship.pieces {
+    (query.includes(piece) and query.subject_of(piece) == row.subject)
+      == query.has_item(ship, row.subject, piece.item)
+  } by {
+    goes_with_its_item(ship, query, row.subject, piece)
+  }
+
+  mix_by_pieces(ship, query, row, basis)
+  sum_by_items(
+    ship,
+    at => query.has_item(ship, row.subject, at) and ship.estimate.items.get(at)?.basis == basis,
+  )
+}
+
+proof fn goes_with_its_item(ship: Ship, query: Query, subject: Subject, piece: Piece) {
+  require query.way == :system, is_piece_of(ship.estimate, piece)
+  claim (query.includes(piece) and query.subject_of(piece) == subject)
+    == query.has_item(ship, subject, piece.item)
+}
+
+proof fn mix_by_pieces(ship: Ship, query: Query, row: Row, basis: Basis) {
+  require row.mix.is_of(query.pieces_for(ship, row.subject))
+  claim row.mix.kg(basis) == ship.pieces.sum(piece => {
+    is_wanted =
+      query.includes(piece) and query.subject_of(piece) == row.subject and piece.basis == basis
+    if is_wanted { piece.load.kg } else { 0 }
+  })
+}
+
+proof fn sum_by_items(ship: Ship, is_wanted: fn(Int) -> Bool) {
+  claim ship.pieces.sum(piece => if is_wanted(piece.item) { piece.load.kg } else { 0 })
+    == range_list(0, ship.estimate.items.size)
+      .sum(at => if is_wanted(at) { ship.estimate.counted_kg(at) } else { 0 })
+
+  sum_by_items_before(ship, is_wanted, ship.estimate.items.size)
+}
+
+proof fn sum_by_items_before(ship: Ship, is_wanted: fn(Int) -> Bool, end: Int) {
+  require 0 <= end <= ship.estimate.items.size
+  decreases end
+  claim ship.pieces.sum(piece => if piece.item < end and is_wanted(piece.item) {
+    piece.load.kg
+  } else {
+    0
+  }) == range_list(0, end).sum(at => if is_wanted(at) { ship.estimate.counted_kg(at) } else { 0 })
+
+  if end > 0 {
+    sum_by_items_before(ship, is_wanted, end - 1)
+    prove kg_from(ship.pieces, end - 1) == ship.estimate.counted_kg(end - 1)
+  }
+}
