@@ -85,3 +85,18 @@ test "a card says which of the assemblies around it have a rest" {
     "  600 kg  Galley (G), calculated",
   ]
 }
+
+test "a card lists a compartment where the item's share rounds to nothing" {
+  expect card(ship_of("C,Cable,Electrical,,1,guessed,9,0,1,32,,"), 0).last_items(4)
+    == ["In these compartments:", "  0 kg  Aft", "  1 kg  Fore", "  0 kg  (in no compartment)"]
+}
+
+test "a summary counts the parts that are replaced at any depth" {
+  ship = ship_of("""
+    P,Pump set,Fuel,,90,weighed,0,0,0,,,
+    M,Motor,Fuel,P,50,weighed,0,0,0,,,
+    B,Bearing,Fuel,M,2,guessed,0,0,0,,,
+    """)
+  expect summary(ship, Query { is_flat: true }.rows(ship)[0])
+    == "100% of the ship, weighed, replaces 2 parts"
+}

@@ -44,6 +44,15 @@ test "a part may be listed before its assembly" {
     == [("A", none), ("B", 0), ("C", 1)]
 }
 
+test "spaces inside an id and a part_of count as one, but case matters" {
+  (id, part_of) = (each("A 1", "A \t 1"), each("A 1", "A  1", "\"A\r\n1\""))
+  rows = "{id},a,S,,1,weighed,0,0,0,,,\nB,b,S,{part_of},1,guessed,0,0,0,,,\n"
+  expect read_estimate("{item_header}{rows}").items.map(item => (item.id, item.assembly))
+    == [("A 1", none), ("B", 0)]
+  expect refusal("{rows}A   1,a,S,,1,guessed,0,0,0,,,").ends_with("A 1 is already used on line 2")
+  expect refusal("{rows}C,c,S,a 1,1,guessed,0,0,0,,,").ends_with("no item has that id")
+}
+
 test "a cell that doesn't fit is refused, with its line" {
   expect refusal("\nA,a,S,,0.4,guessed,0,0,0,,,") == `3: kg is "0.4", but should be a whole number`
   expect refusal("A,a,S,,,guessed,0,0,0,,,") == "2: kg is blank, but should be a whole number"
