@@ -21,29 +21,50 @@ const room_columns: List<Text> = [
 type Meters = Decimal(3)
 type WholeNumber = Decimal(0)
 
-// One row of a file.
-type Record { reader: read csv.Reader }
+// One row of a file, with a cell for each name.
+type Record { line: Size, names: [Text], cells: [Text] }
 
+// The header is matched here, since `csv.named_reader` would refuse a blank row of another length.
 fn for_each_record(text: Str, columns: [Text], handle: fn(Record) fails Mistake) {
   {
-    var reader = csv.named_reader(text, ',')
-    reader.rename_columns(name => name.trim().lower_ascii())
-    if columns.first_where(column => not reader.names.has(column)) is some(missing) {
+    var reader = csv.reader(text, ',')
+    header: List<Text> = if next_row(edit reader) { reader.row } else { [] }
+    names = header.map(name => name.trim().lower_ascii())
+    titled = names.filter(name => not name.is_empty())
+    if Set.of(titled).size < titled.size {
+      fail csv.ParseError { line: reader.line, kind: :duplicate_column }
+    }
+
+    if columns.first_where(column => not names.has(column)) is some(missing) {
       fail Mistake { line: reader.line, message: "there's no column called {missing}" }
     }
 
-    while reader.next() {
-      if not reader.row.all(cell => cell.is_blank()) { handle(Record { reader }) }
+    while next_row(edit reader) {
+      if reader.row.size != names.size {
+        fail csv.ParseError { line: reader.line, kind: :wrong_cell_count }
+      }
+
+      handle(Record { line: reader.line, names, cells: reader.row })
     }
   } catch csv.ParseError(e) {
     fail Mistake { line: e.line, message: "{e.kind.message()}" }
   }
 }
 
-fn Record.mistake(self, message: Text) -> Mistake { Mistake { line: @reader.line, message } }
+// Goes to the next row that isn't blank, and returns false if there's none.
+fn next_row(edit reader: csv.Reader) -> Bool {
+  while reader.next() {
+    if not reader.row.all(cell => cell.is_blank()) { return true }
+  }
+
+  false
+}
+
+fn Record.mistake(self, message: Text) -> Mistake { Mistake { line: @line, message } }
 
 fn Record.cell(self, column: Str) -> Str {
-  unicode.trim(@reader.get(column) else panic("the columns were checked"))
+  at = @names.find_where(name => name == column) else panic("the columns were checked")
+  unicode.trim(@cells[at])
 }
 
 fn Record.misfit(self, column: Str, expected: Str) -> Mistake {
@@ -123,7 +144,7 @@ fn Record.entry(self) -> Entry {
     run: Run { start: @point("x", "y", "z"), end },
   }
 
-  Entry { line: @reader.line, item, part_of: @one_line("part_of") }
+  Entry { line: @line, item, part_of: @one_line("part_of") }
 }
 
 fn Record.far(self, column: Str) -> Millimeters {

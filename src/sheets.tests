@@ -78,6 +78,20 @@ test "a misspelled column is refused" {
   expect refusal("", header: "") == "1: there's no column called id"
 }
 
+test "a blank row is passed over, however many cells it has" {
+  blank = each("", "  ", ", ,", ",".repeat(20))
+  text = "{blank}\n{item_header}{blank}\nA,a,S,,1,guessed,0,0,0,,,\n{blank}"
+  expect read_estimate(text).items.size == 1
+  expect refusal("{blank}\nA,a,S,,,guessed,0,0,0,,,").starts_with("3: kg is blank")
+}
+
+test "a repeated column is refused, and so is a row with too few cells or too many" {
+  expect refusal("", header: item_header.replace("\n", each(",kg\n", ", KG\n")))
+    == "1: two columns have the same name"
+  expect refusal("A,a,S,,1,guessed,0,0,0{each(",,", ",,,,")}")
+    == "2: a row has a different number of cells than the header"
+}
+
 test "an id that's repeated or unknown is refused" {
   expect refusal("A,a,S,,1,guessed,0,0,0,,,\nA,a,S,,1,guessed,0,0,0,,,")
     == "3: the id A is already used on line 2"
