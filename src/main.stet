@@ -26,11 +26,11 @@ type Failure { message: LogLine }
 const time_to_stop = 5s
 
 fn read_sheet<T: Owned>(file: cli.File, parse: fn(Str) -> T fails Mistake) -> T {
-  text = io.read_text(file.path()) catch e {
+  bytes = io.read(file.path()) catch e {
     fail Failure { message: system.unquoted_line(e.unquoted()) }
   }
 
-  parse(text) catch e {
+  parse(sheets.text_of(bytes)) catch e {
     fail Failure { message: system.unquoted_line("{file.text()}:{e.line}: {e.message}") }
   }
 }

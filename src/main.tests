@@ -58,6 +58,18 @@ test "a mistake is reported with its file and line" {
   expect Log.lines == [`balance: rooms.csv:3: x_max is "bow", but should be a number of meters`]
 }
 
+test "a byte that isn't UTF-8 is reported with its line" {
+  run_as_written()
+
+  // Windows-1252 has the degree sign as one byte.
+  Fs.files["items.csv"].extend(concat([
+    "2,90° bend,Piping,,5,guessed,0,0,0,,,\n3,45",
+    [0xb0],
+    " bend\n",
+  ]))
+  expect main() == 1 and Log.lines == ["balance: items.csv:4: it isn't UTF-8 text"]
+}
+
 test "a missing file is reported" {
   run_as_written()
   _ = Fs.files.swap_remove("items.csv")

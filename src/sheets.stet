@@ -21,6 +21,13 @@ const room_columns: List<Text> = [
 type Meters = Decimal(3)
 type WholeNumber = Decimal(0)
 
+pub fn text_of(file: [u8]) -> Str {
+  if file.utf8() is some(text) { return text }
+  at = file.split('\n').list().find_where(line => line.utf8() is none)
+    else panic("no character has a line break inside it")
+  fail Mistake { line: at + 1, message: "it isn't UTF-8 text" }
+}
+
 // One row of a file, with a cell for each name.
 type Record { line: Size, names: [Text], cells: [Text] }
 
