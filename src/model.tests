@@ -1,188 +1,270 @@
-// Checks every screen of generated ships against a plain model in floats, from the files onward.
-import ./listing { Filter, Query, Row, Way }
+// A plain model of a ship in floats, for the model_*.tests files to compare the program with. It
+// shares no calculation with the program, which gets the same ship as two files.
 import ./estimate { Basis }
-import ./load { Vector }
+import ./listing { Query, Ranking }
 import ./sheets
 import ./ship { Ship }
 
-type Cell = Int where 0 <= it <= 4
-type Spot = (Cell, Cell, Cell)
+// Whole meters, and some millimeters that are ignored on the grid.
+type Cell = Int where -2 <= it <= 2
+type Extra = Int where 0 <= it < 1000
+pub type Spot = [(Cell, Extra); 3]
+
 type Mass = Int where 0 <= it <= 5000
-type Name = a | b
+pub type Name = a | b
 
-// `parent` picks an earlier part, by counting round them.
-data Part { system: (Name, Name?), kg: Mass, basis: Basis, start: Spot, end: Spot, parent: u8? }
-data Space { route: (Name, Name?), low: Spot, size: Spot }
+// `parent` picks an earlier part, by counting round them. A compact part has no `end`.
+pub data Part {
+  system: (Name, Name?),
+  kg: Mass,
+  basis: Basis,
+  start: Spot,
+  end: Spot?,
+  parent: u8?,
+}
 
-// A twelfth of a part. On this grid, no wall cuts one.
-data Grain { part: Int, basis: Basis, system: List<Text>, room: List<Text>, kg: F64, at: [F64; 3] }
+// The corners may come in either order, and the box reaches a meter beyond the higher.
+pub data Space { route: (Name, Name?), corners: (Spot, Spot) }
 
-fn names(route: (Name, Name?)) -> List<Text> {
+type Parts = List<Part> where it.size <= 12
+
+// On the grid, parts often lie in walls and pass through corners.
+pub data Sketch { parts: Parts, spaces: List<Space>, is_on_grid: Bool }
+
+pub type Triple = [F64; 3]
+
+pub fn per_axis(figure: fn(Int) -> F64) -> Triple { [figure(0), figure(1), figure(2)] }
+
+pub fn Sketch.millimeters(self, spot: Spot) -> Triple {
+  per_axis(axis => F64(spot[axis].0 * 1000 + if @is_on_grid { 0 } else { spot[axis].1 }))
+}
+
+pub fn Sketch.ends(self, part: Part) -> (Triple, Triple) {
+  (@millimeters(part.start), @millimeters(part.end else part.start))
+}
+
+fn Sketch.box(self, space: Space) -> (Triple, Triple) {
+  (one, other) = (@millimeters(space.corners.0), @millimeters(space.corners.1))
+  (
+    per_axis(axis => min(one[axis], other[axis])),
+    per_axis(axis => max(one[axis], other[axis]) + 1000.0),
+  )
+}
+
+pub fn names(route: (Name, Name?)) -> List<Text> {
   if route.1 is some(second) { [route.0.name, second.name] } else { [route.0.name] }
 }
 
-fn parent_of(parts: [Part], at: Int) -> Int? {
-  if at == 0 { none } else { parts[at].parent.map(choice => Int(choice) % at) }
+// The names are in a different order from the ids.
+pub fn name_of(part: Int) -> Text { "P{Char("qwertyuiopas"[part])}" }
+
+pub fn Sketch.parent_of(self, part: Int) -> Int? {
+  if part == 0 { none } else { @parts[part].parent.map(choice => Int(choice) % part) }
 }
 
-fn ship_from_files(parts: [Part], spaces: [Space]) -> Ship {
-  var items = "id,name,system,part_of,kg,basis,x,y,z,x2,y2,z2\n"
-  for at, part in reverse parts {
-    parent: Text = if parent_of(parts, at) is some(id) { "{id}" } else { "" }
-    items.add("{at},part,{names(part.system).join(">")},{parent},{part.kg},{part.basis.name},")
-    items.add(
-      "{part.start.0},{part.start.1},{part.start.2},{part.end.0},{part.end.1},{part.end.2}\n"
-    )
-  }
+// Returns each part's row of the items file.
+pub fn Sketch.item_rows(self) -> List<Text> {
+  List.filled_by(@parts.size, id => {
+    part = @parts[id]
+    parent: Text = if @parent_of(id) is some(assembly) { "{assembly}" } else { "" }
+    (start, end) = @ends(part)
+    "{id},{name_of(id)},{names(part.system).join(">")},{parent},{part.kg},{part.basis.name},"
+      + [start, end].flat_map(point => point.map(length => "{length / 1000.0}")).join(",")
+  })
+}
 
+pub fn Sketch.ship_from(self, item_rows: [Text]) -> Ship {
   var rooms = "compartment,x_min,x_max,y_min,y_max,z_min,z_max\n"
-  for space in spaces {
-    (low, size) = (floats(space.low), floats(space.size))
+  for space in @spaces {
+    (low, high) = @box(space)
     rooms.add(names(space.route).join(">"))
-    for axis in 0..3 { rooms.add(",{low[axis]},{low[axis] + size[axis] + 1.0}") }
+    for axis in 0..3 { rooms.add(",{low[axis] / 1000.0},{high[axis] / 1000.0}") }
     rooms.add("\n")
   }
 
+  items = "id,name,system,part_of,kg,basis,x,y,z,x2,y2,z2\n{item_rows.join("\n")}"
   Ship.new(sheets.read_estimate(items), sheets.read_layout(rooms))
 }
 
-fn per_axis(figure: fn(Int) -> F64) -> [F64; 3] { [figure(0), figure(1), figure(2)] }
+// Parts come before their assemblies in the file.
+pub fn Sketch.ship(self) -> Ship { @ship_from(@item_rows().reversed()) }
 
-fn floats(spot: Spot) -> [F64; 3] { [F64(spot.0), F64(spot.1), F64(spot.2)] }
+// A part that counts, in full or as its rest.
+pub data Counted { id: Int, name: Text, kg: Int, is_rest: Bool = false }
 
-// Goes down from an assembly until it meets a weighing, or runs out of parts. Returns each part
-// that counts, with the kilograms that it counts for.
-fn counted_in(parts: [Part], assembly: Int) -> List<(Int, Int)> {
-  var below = List<(Int, Int)>()
-  for at in 0..parts.size {
-    if parent_of(parts, at) == assembly { below.append(counted_in(parts, at)) }
+// Goes down from an assembly until it meets a weighing, or runs out of parts.
+pub fn Sketch.counted_in(self, assembly: Int) -> List<Counted> {
+  var below = List<Counted>()
+  for at in 0..@parts.size {
+    if @parent_of(at) == assembly { below.append(@counted_in(at)) }
   }
 
-  own_kg: Int = parts[assembly].kg
-  if below.is_empty() or parts[assembly].basis == :weighed { return [(assembly, own_kg)] }
+  (name, part) = (name_of(assembly), @parts[assembly])
+  if below.is_empty() or part.basis == :weighed {
+    return [Counted { id: assembly, name, kg: part.kg }]
+  }
 
-  rest = own_kg - below.sum(((_, kg)) => kg)
-  if rest > 0 { below.push((assembly, rest)) }
+  kg = part.kg - below.sum(counted => counted.kg)
+  if kg > 0 {
+    below.push(Counted { id: assembly, name: "Rest of {name}", kg, is_rest: true })
+  }
+
   below
 }
 
-fn grains_of(parts: [Part], spaces: [Space]) -> List<Grain> {
-  var grains = List<Grain>()
-  for top in 0..parts.size {
-    if parent_of(parts, top) is not none { continue }
-    for (id, kg) in counted_in(parts, top) {
-      part = parts[id]
-      (start, end) = (floats(part.start), floats(part.end))
-      for twelfth in 0..12 {
-        at = per_axis(axis => start[axis] + (end[axis] - start[axis]) * (F64(twelfth) + 0.5) / 12.0)
-        found = spaces.first_where(space => [0, 1, 2].all(axis => {
-          0.0 <= at[axis] - floats(space.low)[axis] <= floats(space.size)[axis] + 1.0
-        }))
+pub fn Sketch.counted(self) -> List<Counted> {
+  var counted = List<Counted>()
+  for top in 0..@parts.size {
+    if @parent_of(top) is none { counted.append(@counted_in(top)) }
+  }
 
-        room: List<Text> = if found is some(space) {
-          names(space.route)
-        } else {
-          ["(in no compartment)"]
-        }
+  counted
+}
 
-        grains.push(Grain {
-          part: id,
-          basis: part.basis,
-          system: names(part.system),
-          room,
-          kg: F64(kg) / 12.0,
-          at,
-        })
+// What a part has in one compartment. `moment` is in kilograms times meters.
+pub data Share {
+  of: Counted,
+  basis: Basis,
+  system: List<Text>,
+  room: List<Text>,
+  billionths: Int = 0,
+  whole_kg: Int = 0,
+  moment: Triple = [0.0, 0.0, 0.0],
+}
+
+fn Sketch.room_at(self, point: Triple) -> List<Text> {
+  for space in @spaces {
+    (low, high) = @box(space)
+    if [0, 1, 2].all(axis => low[axis] <= point[axis] <= high[axis]) { return names(space.route) }
+  }
+
+  ["(in no compartment)"]
+}
+
+// Cuts a line at the plane of every wall, to the nearest billionth of its length.
+fn Sketch.cuts(self, start: Triple, end: Triple) -> List<Int> {
+  var cuts = Set.of([0, 1_000_000_000])
+  for space in @spaces {
+    (low, high) = @box(space)
+    for axis in 0..3 {
+      for plane in [low[axis], high[axis]] {
+        cut = (plane - start[axis]) * 1e9 / (end[axis] - start[axis])
+        if 0.0 < cut < 1e9 { cuts.add(cut.round().to_int() else panic("it's in range")) }
       }
     }
   }
 
-  grains
+  cuts.keys().sorted()
 }
 
-fn center_of(grains: [Grain]) -> [F64; 3]? {
-  kg = grains.sum(grain => grain.kg)
+// Looks where the middle of each length between two cuts is.
+pub fn Sketch.shares_of(self, counted: Counted) -> List<Share> {
+  part = @parts[counted.id]
+  (start, end) = @ends(part)
+  cuts = @cuts(start, end)
+  var by_room = Map<List<Text>, Share>()
+  for at in 1..cuts.size {
+    (length, middle) = (cuts[at] - cuts[at - 1], F64(cuts[at] + cuts[at - 1]) / 2e9)
+    point = per_axis(axis => start[axis] + (end[axis] - start[axis]) * middle)
+    room = @room_at(point)
+    edit share = by_room.get_or_insert(room, Share {
+      of: counted,
+      basis: part.basis,
+      system: names(part.system),
+      room,
+    })
+
+    share.billionths += length
+    for axis in 0..3 {
+      share.moment[axis] += F64(counted.kg * length) / 1e9 * point[axis] / 1000.0
+    }
+  }
+
+  // Each kilogram that's left after rounding down goes to the share that's owed the most.
+  var shares = by_room.values()
+  for edit share in shares {
+    share.whole_kg = counted.kg * share.billionths / 1_000_000_000
+  }
+
+  while whole_kg(shares) < counted.kg {
+    at = shares.find_min_by(share => share.whole_kg * 1_000_000_000 - counted.kg * share.billionths)
+    shares[at else panic("a part is somewhere")].whole_kg += 1
+  }
+
+  shares
+}
+
+pub fn Sketch.shares(self) -> List<Share> { @counted().flat_map(counted => @shares_of(counted)) }
+
+pub fn whole_kg(shares: [Share]) -> Int { shares.sum(share => share.whole_kg) }
+
+pub fn kg_with(shares: [Share], basis: Basis) -> Int {
+  whole_kg(shares.filter(share => share.basis == basis))
+}
+
+pub fn center_of(shares: [Share]) -> Triple? {
+  kg = shares.sum(share => F64(share.of.kg * share.billionths) / 1e9)
   if kg == 0.0 { return none }
-  per_axis(axis => grains.sum(grain => grain.kg * grain.at[axis]) / kg)
+  per_axis(axis => shares.sum(share => share.moment[axis]) / kg)
 }
 
-// They agree to a micrometer, which is the finest that's shown.
-fn agree(found: Vector?, expected: [F64; 3]?) -> Bool {
-  (some(vector), some(meters)) = (found, expected) else return found is none and expected is none
-  [0, 1, 2].all(
-    axis => (F64([vector.x, vector.y, vector.z][axis]) / 1e9 - meters[axis]).abs() < 1e-6
-  )
+// What a row should say. Its center and its shift are in meters.
+pub data Line { name: Text, is_group: Bool, shares: List<Share>, center: Triple?, shift: Triple? }
+
+fn line_of(name: Str, is_group: Bool, ship: [Share], has: fn(Share) -> Bool) -> Line {
+  shares = ship.filter(share => has(share))
+  var shift: Triple? = none
+  if center_of(ship) is some(before)
+      and center_of(ship.filter(share => not has(share))) is some(after) {
+    shift = per_axis(axis => after[axis] - before[axis])
+  }
+
+  Line { name, is_group, shares, center: center_of(shares), shift }
 }
 
-// Returns the name of the row that a grain is in, or none if this screen leaves it out.
-fn row_name(grain: Grain, query: Query) -> Text? {
+// Returns the name of the row that a share is in and whether that's a group, or none if this screen
+// leaves it out.
+fn row_of(share: Share, query: Query) -> (Text, Bool)? {
   is_wanted = match query.filter {
     :everything => true
-    :unweighed => grain.basis != :weighed
-    else => grain.basis.name == query.filter.name
+    :unweighed => share.basis != :weighed
+    else => share.basis.name == query.filter.name
   }
 
-  route = if query.way == :system { grain.system } else { grain.room }
+  route = if query.way == :system { share.system } else { share.room }
   if not is_wanted or route.first_items(query.route.size) != query.route { return none }
-  if query.is_flat or route == query.route { "{grain.part}" } else { route[query.route.size] }
+  if query.is_flat or route == query.route {
+    (share.of.name, false)
+  } else {
+    (route[query.route.size], true)
+  }
 }
 
-fn check_screens(ship: Ship, grains: [Grain], query: Query) {
-  var listed = List<Text>(), last_pull = F64.infinity()
-  for row in query.rows(ship) {
-    name: Text = match row.subject {
-      :group(group) => group
-      :item(at) => ship.estimate.items[at].id
-    }
+// Returns a screen's rows, in no special order.
+pub fn lines_of(ship: [Share], query: Query) -> List<Line> {
+  Set.of(ship.filter_map(share => row_of(share, query)))
+    .keys()
+    .map(row => line_of(row.0, row.1, ship, share => row_of(share, query) == row))
+}
 
-    listed.push(name)
-    inside = grains.filter(grain => row_name(grain, query) == name)
-    expect agree(row.center, center_of(inside))
+pub fn total_of(ship: [Share], query: Query) -> Line {
+  line_of("Total", true, ship, share => row_of(share, query) is not none)
+}
 
-    // Each share of a divided part may be rounded by less than a kilogram.
-    shares = Set.of(inside.map(grain => (grain.part, grain.room))).size
-    expect (F64(row.load.kg) - inside.sum(grain => grain.kg)).abs()
-      < if query.way == :system { 1e-6 } else { F64(shares) }
-    expect row.mix.total() == row.load.kg
+pub fn Line.pull(self) -> F64? {
+  @shift.map(shift => shift.sum(length => length * length).sqrt())
+}
 
-    shift = shift_between(grains, grains.filter(grain => row_name(grain, query) != name))
-    expect agree(row.shift, shift)
-    pull = if shift is some(meters) {
-      meters.sum(length => length * length).sqrt()
-    } else {
-      F64.infinity()
-    }
-
-    expect pull <= last_pull + 1e-6
-    last_pull = pull
-
-    if row.subject is :group(group) { check_screens(ship, grains, query.inside(group)) }
+// Shifts within a micrometer, which is the finest that's shown, may come in either order.
+pub fn Line.may_precede(self, next: Line, ranking: Ranking) -> Bool {
+  (above, below) = match ranking {
+    :by_name => return @name < next.name
+    :mass => return (-whole_kg(@shares), @name[..]) < (-whole_kg(next.shares), next.name[..])
+    :pull => (@pull(), next.pull())
+    :lengthwise => (@shift.map(shift => shift[0].abs()), next.shift.map(shift => shift[0].abs()))
+    :sideways => (@shift.map(shift => shift[1].abs()), next.shift.map(shift => shift[1].abs()))
+    :vertical => (@shift.map(shift => shift[2].abs()), next.shift.map(shift => shift[2].abs()))
   }
 
-  expect listed.sorted()
-    == Set.of(grains.filter_map(grain => row_name(grain, query))).keys().sorted()
-}
-
-fn shift_between(whole: [Grain], rest: [Grain]) -> [F64; 3]? {
-  (before, after) = (try center_of(whole), try center_of(rest))
-  per_axis(axis => after[axis] - before[axis])
-}
-
-type Parts = List<Part> where it.size <= 12
-
-test "every screen agrees with the model" (
-  parts: Parts,
-  spaces: List<Space>,
-  filter: Filter,
-  is_flat: Bool,
-) {
-  ship = ship_from_files(parts, spaces)
-  grains = grains_of(parts, spaces)
-  expect F64(ship.total.kg) == grains.sum(grain => grain.kg).round()
-  for way in Way.all { check_screens(ship, grains, Query { way, filter, is_flat }) }
-}
-
-test "adding a row never makes the ship lighter" (parts: Parts, spaces: List<Space>) {
-  masses = List.filled_by(parts.size + 1, rows => ship_from_files(parts[..rows], spaces).total.kg)
-  expect masses.is_sorted()
+  (below else F64.infinity()) <= (above else F64.infinity()) + 1e-6
 }

@@ -1,0 +1,60 @@
+// Checks the rows of every screen of generated ships against the model.
+import ./listing { Filter, Query, Ranking, Row, Way }
+import ./load { Vector }
+import ./model { Line, Share, Sketch, Triple, kg_with, whole_kg }
+import ./ship { Ship }
+
+// They agree to a micrometer, which is the finest that's shown.
+fn agree(found: Vector?, expected: Triple?) -> Bool {
+  (some(vector), some(meters)) = (found, expected) else return found is none and expected is none
+  [0, 1, 2].all(
+    axis => (F64([vector.x, vector.y, vector.z][axis]) / 1e9 - meters[axis]).abs() < 1e-6
+  )
+}
+
+fn check_row(row: Row, line: Line) {
+  expect agree(row.center, line.center) and agree(row.shift, line.shift)
+  expect row.load.kg == whole_kg(line.shares) and (row.subject is :group(_)) == line.is_group
+  expect row.mix.guessed == kg_with(line.shares, :guessed)
+  expect row.mix.calculated == kg_with(line.shares, :calculated)
+  expect row.mix.weighed == kg_with(line.shares, :weighed)
+}
+
+fn check_screens(ship: Ship, shares: [Share], query: Query) {
+  (rows, lines) = (query.rows(ship), model.lines_of(shares, query))
+  names = rows.map(row => Text(row.subject.name(ship)))
+  expect names.sorted() == lines.map(line => line.name).sorted()
+
+  ranked = names.filter_map(name => lines.first_where(line => line.name == name))
+  for at, row in rows {
+    check_row(row, ranked[at])
+    expect at == 0 or ranked[at - 1].may_precede(ranked[at], query.ranking)
+    if row.subject is :group(group) { check_screens(ship, shares, query.inside(group)) }
+  }
+
+  check_row(query.total(ship), model.total_of(shares, query))
+}
+
+test "every screen agrees with the model" (sketch: Sketch, filter: Filter, is_flat: Bool) {
+  (ship, shares) = (sketch.ship(), sketch.shares())
+  expect ship.total.kg == whole_kg(shares)
+  for way in Way.all {
+    for ranking in Ranking.all {
+      check_screens(ship, shares, Query { way, filter, ranking, is_flat })
+    }
+  }
+}
+
+test "adding a row anywhere in the file never makes the ship lighter" (
+  sketch: Sketch,
+  places: [u8; 12],
+) {
+  var rows = List<Text>(), kg = 0
+  for at, row in sketch.item_rows() {
+    rows.insert(Int(places[at]) % (at + 1), row)
+    before = replace(edit kg, sketch.ship_from(rows).total.kg)
+    expect kg >= before
+  }
+
+  expect kg == whole_kg(sketch.shares())
+}
