@@ -62,6 +62,16 @@ pub fn Sketch.parent_of(self, part: Int) -> Int? {
   if part == 0 { none } else { @parts[part].parent.map(choice => Int(choice) % part) }
 }
 
+// Returns the parts in an assembly, at any depth.
+pub fn Sketch.parts_in(self, assembly: Int) -> List<Int> {
+  var parts = List<Int>()
+  for at in 0..@parts.size {
+    if @parent_of(at) == assembly { parts.append([at] + @parts_in(at)) }
+  }
+
+  parts
+}
+
 // Returns each part's row of the items file.
 pub fn Sketch.item_rows(self) -> List<Text> {
   List.filled_by(@parts.size, id => {

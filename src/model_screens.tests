@@ -1,0 +1,205 @@
+// Presses keys on generated ships, and checks all that's drawn against the model. Nothing is read
+// from the Browser, so a figure has to be right for the name and the heading that a user sees.
+import extra/term_ui as ui
+import extra/tui
+import ./browser { Browser }
+import ./estimate { Basis }
+import ./listing { Query }
+import ./model { Line, Share, Sketch, Triple, kg_with, whole_kg }
+import ./view
+
+const axes: List<Text> = ["LCG", "TCG", "VCG"]
+const first_row = 6
+
+// It has room for the most rows that a sketch can have, even if the help for keys wraps.
+const height = 32
+
+fn render(edit session: ui.Session, edit browser: Browser) -> tui.Frame {
+  session.render((edit provider) => with ui.View = edit provider { view.show(edit browser) })
+}
+
+// `end` is the column after its last letter.
+data Word { text: Text, end: Int }
+
+fn words_in(line: Str) -> List<Word> {
+  var words = List<Word>(), end = -1
+  for text in line.split(' ') {
+    end += 1 + text.char_count()
+    if not text.is_empty() { words.push(Word { text, end }) }
+  }
+
+  words
+}
+
+fn squeezed(line: Str) -> Text { line.words().list().join(" ") }
+
+// The figure is `exact`, rounded to as many places as it has.
+fn is_rounded(figure: Str, exact: F64) -> Bool {
+  shown = figure.replace(",", "").to_float() else return false
+  places = figure.cut('.').1?.size else 0
+  (shown - exact).abs() <= 0.5 / F64(10.pow(places)) + 2e-6
+}
+
+fn percent(part: Int, whole: Int) -> Text {
+  if part == 0 { return "0%" }
+  if part == whole { return "100%" }
+  if 200 * part < whole { return "<1%" }
+  if 200 * part >= 199 * whole { ">99%" } else { "{(200 * part + whole) / (2 * whole)}%" }
+}
+
+fn check_top_lines(screen: [Str], ship: [Share]) {
+  kg = whole_kg(ship)
+  words = screen[0].words().list()
+  expect words[..4].join(" ") == "Whole ship {kg.with_commas()} kg"
+  if model.center_of(ship) is some(center) {
+    for axis in 0..3 {
+      (heading, figure) = (words[4 + 2 * axis], words[5 + 2 * axis])
+      expect heading == axes[axis]
+        and is_rounded(figure, center[axis])
+        and figure.cut('.').1?.size == 3
+    }
+  } else {
+    expect words[4..].join(" ") == "no center of gravity"
+  }
+
+  expect squeezed(screen[1])
+    == Basis.all.map(basis => "{percent(kg_with(ship, basis), kg)} {basis.name}").join(" ")
+}
+
+// Figures end in the same column as their headings, and the first caption from there on says
+// whether they're meters of a center or millimeters of a shift.
+fn check_cells(screen: [Str], drawn: Str, line: Line) {
+  cells = words_in(drawn)
+  units = words_in(screen[4]).filter(word => word.text == "m" or word.text == "mm")
+  for heading in words_in(screen[5]).filter(word => word.text != "Name" and word.text != "Pull") {
+    cell: Text = cells.first_where(word => word.end == heading.end)?.text else ""
+    if axes.find(heading.text) is some(axis) {
+      is_shift = units.first_where(unit => unit.end >= heading.end)?.text == "mm"
+      check_length(cell, if is_shift { line.shift } else { line.center }, axis, is_shift)
+    } else if heading.text == "kg" {
+      expect cell == whole_kg(line.shares).with_commas()
+    } else if line.is_group {
+      expect cell == percent(kg_with(line.shares, :guessed), whole_kg(line.shares))
+    } else {
+      expect cell == line.shares[0].basis.name.replace("calculated", "calc.")
+    }
+  }
+}
+
+fn check_length(cell: Str, meters: Triple?, axis: Int, is_shift: Bool) {
+  if meters is some(known) {
+    expect is_rounded(cell, known[axis] * if is_shift { 1000.0 } else { 1.0 })
+    expect cell.starts_with("+") == (is_shift and (cell.replace(",", "").to_float() else 0.0) > 0.0)
+  } else {
+    expect cell == "-"
+  }
+}
+
+// A bar is 32 half cells long for the hardest pull.
+fn check_bar(drawn: Str, line: Line, lines: [Line]) {
+  halves = F64(2 * drawn.count("━") + drawn.count("╸"))
+  hardest = lines.filter_map(other => other.pull()).max_by(pull => pull) else 0.0
+  pull = line.pull() else 0.0
+  expect (halves * hardest - 1e-6) <= 32.0 * pull <= (halves + 1.0) * hardest + 1e-6
+}
+
+// Returns the model's rows, in the order that they're drawn.
+fn check_table(screen: [Str], ship: [Share], query: Query) -> List<Line> {
+  lines = model.lines_of(ship, query)
+  var ranked = List<Line>()
+  for drawn in screen[first_row..first_row + lines.size] {
+    // Only "(in no compartment)" is too long for the ten letters that every name gets.
+    name = "{drawn.trim_prefix("▸").trim_start()} "
+    line = lines.first_where(each => name.starts_with("{each.name} ".trim_suffix("mpartment) ")))
+      else panic("the model has no row for {drawn}")
+    expect drawn.starts_with("▸") == line.is_group
+    expect ranked.all(above => above.name != line.name and above.may_precede(line, query.ranking))
+    check_cells(screen, drawn, line)
+    if screen[5].contains("Pull") { check_bar(drawn, line, lines) }
+    ranked.push(line)
+  }
+
+  below = squeezed(screen[first_row + lines.size])
+  expect if lines.is_empty() { below.starts_with("Nothing to show") } else { below == "" }
+  total = screen.first_where(drawn => drawn.starts_with("  Total")) else panic("there's a total")
+  check_cells(screen, total, model.total_of(ship, query))
+  ranked
+}
+
+fn summary_of(sketch: Sketch, line: Line) -> Text {
+  kg = whole_kg(line.shares)
+  var parts: List<Text> = ["{line.name}: {percent(kg, whole_kg(sketch.shares()))} of the ship"]
+  if line.is_group {
+    for basis in Basis.all.filter(basis => kg_with(line.shares, basis) > 0) {
+      parts.push("{percent(kg_with(line.shares, basis), kg)} {basis.name}")
+    }
+  } else {
+    Share { of, basis, .. } = line.shares[0]
+    parts.push(basis.name)
+    if kg < of.kg {
+      parts.push("{kg.with_commas()} of its {of.kg.with_commas()} kg")
+    }
+
+    replaced = if basis == :weighed { sketch.parts_in(of.id).size } else { 0 }
+    if replaced > 0 { parts.push("replaces {replaced.with_noun("part", "parts")}") }
+  }
+
+  parts.join(", ")
+}
+
+fn check_sentence(sentence: Str, shift: Triple?) {
+  expect sentence.contains("no mass left") == (shift is none)
+  meters = shift else return
+  words = sentence.replace(",", "").words().map(word => Text(word))
+  for axis, (ahead, back) in [("forward", "aft"), ("port", "starboard"), ("up", "down")] {
+    millimeters = meters[axis] * 1000.0
+    if words.find_where(word => word == ahead or word == back) is some(at) {
+      expect words[at - 1] == "mm"
+      expect is_rounded(words[at - 2], if words[at] == ahead { millimeters } else { -millimeters })
+    } else {
+      expect is_rounded("0.000", millimeters)
+    }
+  }
+}
+
+// Where the user should be.
+data Place { query: Query = Query {}, other_route: List<Text> = [], selected: Int = 0 }
+
+fn check_screen(frame: tui.Frame, sketch: Sketch, place: Place) -> List<Line> {
+  (text, ship, query) = (frame.text(), sketch.shares(), place.query)
+  screen = text.split('\n').list()
+  ranked = check_table(screen, ship, query)
+
+  // On a narrower screen, the lines around the table may be cut.
+  if frame.columns < 100 { return ranked }
+  check_top_lines(screen, ship)
+  filter = if query.filter == :everything { "" } else { query.filter.title }
+  listed = if query.is_flat { ranked.size.with_noun("item", "items") } else { "ranked" }
+  route = (["By {query.way.name}"] + query.route).join(" > ")
+  expect squeezed(screen[3]) == squeezed("{route} {filter} {listed} by {query.ranking.title}")
+  if ranked.get(place.selected) is some(line) {
+    expect squeezed(screen[height - 3]) == summary_of(sketch, line)
+    check_sentence(screen[height - 2], line.shift)
+  }
+
+  ranked
+}
+
+type Width = Int where 20 <= it <= 140
+
+test "every figure that's drawn is the one for its row and its heading" (
+  sketch: Sketch,
+  width: Width,
+) {
+  var browser = Browser.new(sketch.ship()), session = ui.Session.new((each(width, 120), height))
+  _ = check_screen(render(edit session, edit browser), sketch, Place {})
+  session.send_keys("i")
+  _ = check_screen(render(edit session, edit browser), sketch, Place {
+    query: Query { is_flat: true },
+  })
+
+  session.send_keys("iv")
+  _ = check_screen(render(edit session, edit browser), sketch, Place {
+    query: Query { way: :compartment },
+  })
+}
