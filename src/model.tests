@@ -278,3 +278,46 @@ pub fn Line.may_precede(self, next: Line, ranking: Ranking) -> Bool {
 
   (below else F64.infinity()) <= (above else F64.infinity()) + 1e-6
 }
+
+// It has every kind of row, for the tests that mustn't depend on what's generated. The parts are a
+// long assembly with a rest, its part with a rest, a weighing inside that with parts at two depths,
+// a light cable, an assembly that its part outweighs, a part with no mass, and a heavy mast.
+pub fn crowded() -> Sketch {
+  Sketch {
+    parts: [
+      part((:a, none), 4321, :calculated, spot(-1900, -700, 130), spot(2875, 1210, 940)),
+      part((:a, :b), 1500, :guessed, spot(-250, 1333, 2100), none, parent: 0),
+      part((:b, :a), 700, :weighed, spot(420, -1100, -600), spot(420, 2047, -600), parent: 1),
+      part((:b, :b), 900, :weighed, spot(0, 0, 0), none, parent: 2),
+      part((:a, :a), 30, :guessed, spot(10, 20, 30), none, parent: 3),
+      part((:b, none), 1, :guessed, spot(2900, 250, 300), spot(-1800, 250, 450)),
+      part((:a, :a), 100, :guessed, spot(0, 0, 0), none),
+      part((:a, :a), 1250, :calculated, spot(1500, -1750, 800), none, parent: 6),
+      part((:b, :b), 0, :guessed, spot(-1000, 0, 500), none),
+      part((:b, :a), 2600, :guessed, spot(2250, 300, 2950), none),
+    ],
+    spaces: [
+      Space { route: (:a, :a), corners: (spot(-500, -300, 0), spot(-400, 0, 0)) },
+      Space { route: (:a, :b), corners: (spot(-1500, -1250, -1000), spot(250, 700, 125)) },
+      Space { route: (:b, none), corners: (spot(1250, -2000, -1000), spot(1600, 1000, 500)) },
+    ],
+    is_on_grid: false,
+  }
+}
+
+fn part(
+  system: (Name, Name?),
+  kg: Mass,
+  basis: Basis,
+  start: Spot,
+  end: Spot?,
+  parent: u8? = none,
+) -> Part {
+  Part { system, kg, basis, start, end, parent }
+}
+
+fn spot(x: Int, y: Int, z: Int) -> Spot { [coordinate(x), coordinate(y), coordinate(z)] }
+
+fn coordinate(millimeters: Int) -> (Cell, Extra) {
+  (millimeters.floor_div(1000), millimeters.floor_mod(1000))
+}
