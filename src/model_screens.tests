@@ -4,7 +4,7 @@ import extra/term_ui as ui
 import extra/tui
 import ./browser { Browser }
 import ./estimate { Basis }
-import ./listing { Query }
+import ./listing { Filter, Query, Ranking }
 import ./model { Line, Share, Sketch, Triple, kg_with, whole_kg }
 import ./view
 
@@ -163,7 +163,12 @@ fn check_sentence(sentence: Str, shift: Triple?) {
 }
 
 // Where the user should be.
-data Place { query: Query = Query {}, other_route: List<Text> = [], selected: Int = 0 }
+data Place {
+  query: Query = Query {},
+  other_route: List<Text> = [],
+  selected: Int = 0,
+  is_on_card: Bool = false,
+}
 
 fn check_screen(frame: tui.Frame, sketch: Sketch, place: Place) -> List<Line> {
   (text, ship, query) = (frame.text(), sketch.shares(), place.query)
@@ -202,4 +207,136 @@ test "every figure that's drawn is the one for its row and its heading" (
   _ = check_screen(render(edit session, edit browser), sketch, Place {
     query: Query { way: :compartment },
   })
+}
+
+table Press | key: tui.Key {
+  enter     | :enter
+  right     | :right
+  left      | :left
+  backspace | :backspace
+  escape    | :escape
+  down      | :down
+  up        | :up
+  home      | :home
+  end       | :end
+  way       | :char('v')
+  items     | :char('i')
+  rank      | :char('r')
+  guesses   | :char('g')
+  filter    | :char('f')
+}
+
+// These are in the order that README.md gives, and come back to the first.
+const filters: List<Filter> = [
+  :everything,
+  :guessed,
+  :unweighed,
+  :calculated,
+  :weighed,
+  :everything,
+]
+
+const rankings: List<Ranking> = [:pull, :lengthwise, :sideways, :vertical, :mass, :by_name, :pull]
+
+fn after<T: Plain + Equal>(choices: [T], choice: T) -> T {
+  choices[(choices.find(choice) else panic("it's listed")) + 1]
+}
+
+fn Place.show(edit self, take query: Query) { (@query, @selected) = (query, 0) }
+
+// `ranked` is what was on the screen. Returns the name of the group that was left, if any.
+fn Place.press(edit self, press: Press, ranked: [Line]) -> Text? {
+  if @is_on_card {
+    @is_on_card = press is not (:enter | :left | :backspace | :escape)
+    return none
+  }
+
+  query = copy @query
+  match press {
+    :enter | :right => if ranked.get(@selected) is some(line) {
+      if line.is_group { @show(Query { ..query, route: query.route + [line.name] }) }
+      @is_on_card = not line.is_group
+    }
+    :left | :backspace | :escape => if query.route.last() is some(name) {
+      @show(Query { ..query, route: query.route[..query.route.size - 1] })
+      return name
+    }
+    :down => @selected = max(min(@selected + 1, ranked.size - 1), 0)
+    :up => @selected = max(@selected - 1, 0)
+    :home => @selected = 0
+    :end => @selected = max(ranked.size - 1, 0)
+    :way => {
+      route = replace(edit @other_route, query.route)
+      @show(Query {
+        ..query,
+        way: if query.way == :system { :compartment } else { :system },
+        route,
+      })
+    }
+    :items => @show(Query { ..query, is_flat: not query.is_flat })
+    :rank => @show(Query { ..query, ranking: after(rankings, query.ranking) })
+    :guesses => @show(Query {
+      ..query,
+      filter: if query.filter == :guessed { :everything } else { :guessed },
+    })
+    :filter => @show(Query { ..query, filter: after(filters, query.filter) })
+  }
+
+  none
+}
+
+// model_cards.tests checks the rest of a card. Unless it's new, its id may have been scrolled away.
+fn check_card(frame: tui.Frame, line: Line, is_new: Bool) {
+  text = squeezed(frame.text())
+  expect text.contains("╭ {line.name} ─")
+  if is_new { expect text.contains("│ Id {line.shares[0].of.id} ") }
+}
+
+fn check_presses(sketch: Sketch, presses: [Press], width: Width) {
+  var browser = Browser.new(sketch.ship()), session = ui.Session.new((width, height))
+  var place = Place {}
+  var ranked = check_screen(render(edit session, edit browser), sketch, place)
+  for press in presses {
+    session.send_event(:key(press.key, :plain))
+    frame = render(edit session, edit browser)
+    was_on_card = place.is_on_card
+    if place.press(press, ranked) is some(left) {
+      above = check_table(frame.text().split('\n').list(), sketch.shares(), place.query)
+      place.selected = above.find_where(line => line.name == left) else 0
+    }
+
+    if place.is_on_card {
+      check_card(frame, ranked[place.selected], is_new: not was_on_card)
+    } else {
+      ranked = check_screen(frame, sketch, place)
+    }
+  }
+}
+
+type Presses = List<Press> where it.size <= 20
+
+test "whatever is pressed, the screen is the model's" (
+  sketch: Sketch,
+  presses: Presses,
+  width: Width,
+) {
+  check_presses(each(sketch, model.crowded()), presses, each(width, 120))
+}
+
+test "a tour of a crowded ship, under every filter and ranking" {
+  descent: List<Press> = [:enter, :down, :right, :enter, :left, :escape, :backspace]
+
+  // The r is pressed on a card, where it does nothing.
+  items: List<Press> = [:items, :end, :up, :enter, :rank, :enter, :home, :items]
+  var presses = List<Press>()
+  for _ in Ranking.all {
+    presses.append(descent + items + [:down, :enter, :way] + descent + items)
+    presses.append([:way, :left, :filter, :rank])
+  }
+
+  check_presses(
+    model.crowded(),
+    presses + [:guesses, :filter, :guesses, :guesses],
+    each(120, 80, 48),
+  )
 }
