@@ -1,0 +1,98 @@
+// Writes generated ships as untidy files, and checks that each row is read, or else refused.
+import random
+import ./model { Sketch }
+import ./sheets { Mistake }
+import ./space { Point }
+
+const columns: List<Text> = [
+  "id", "name", "system", "part_of", "kg", "basis", "x", "y", "z", "x2", "y2", "z2",
+]
+
+// `lines` has the line that each row starts on.
+data File { text: Text, lines: List<Int> }
+
+// Shuffles the rows and the columns, and adds blank rows, spaces and remarks with line breaks.
+fn untidy(header: [Text], rows: [List<Text>], seed: u64) -> File {
+  var rng = random.new(seed)
+  var row_order = List.filled_by(rows.size, at => at), order = List.filled_by(header.size, at => at)
+  rng.shuffle(edit row_order)
+  rng.shuffle(edit order)
+  newline = ["\n", "\r\n"][rng.below(2)]
+  var text = "{order.map(at => header[at]).join(",")},remark{newline}"
+  var lines = List.filled(rows.size, 0)
+  for row in row_order {
+    if rng.below(3) == 0 { text.add(",".repeat(rng.below(16)) + newline) }
+    lines[row] = text.count("\n") + 1
+    for at in order {
+      text.add("{" ".repeat(rng.below(2))}{rows[row][at]}{" ".repeat(rng.below(2))},")
+    }
+
+    text.add("\"{"see, below{newline}".repeat(rng.below(3))}\"{newline}")
+  }
+
+  File { text, lines }
+}
+
+fn cells_of(rows: [Text]) -> List<List<Text>> {
+  rows.map(row => row.split(',').map(cell => Text(cell)))
+}
+
+fn millimeters(point: Point) -> model.Triple { [F64(point.x), F64(point.y), F64(point.z)] }
+
+test "every row is read as it was written, whatever the order" (sketch: Sketch, seed: u64) {
+  items = sheets.read_estimate(untidy(columns, cells_of(sketch.item_rows()), seed).text).items
+  expect items.size == sketch.parts.size
+  for id, part in sketch.parts {
+    item = items.first_where(found => found.id == "{id}") else panic("part {id} is missing")
+    expect item.name == model.name_of(id) and item.system == model.names(part.system)
+    expect item.kg == part.kg and item.basis == part.basis
+    expect (millimeters(item.run.start), millimeters(item.run.end)) == sketch.ends(part)
+    expect item.assembly.map(at => items[at].id) == sketch.parent_of(id).map(parent => "{parent}")
+  }
+}
+
+fn mistakes_for(column: Str) -> List<Text> {
+  match column {
+    "id" | "name" => [""]
+    "system" | "compartment" => ["", ">", "a >", "> a", "a >> b"]
+    "part_of" => ["nothing"]
+    "kg" => ["", "-1", "0.5", "1 000", "12 kg", "1000000000001"]
+    "basis" => ["", "guess", "weighed?"]
+    "x2" | "y2" | "z2" => ["1 m", "-", "nan", "-10000.001", "10000.001"]
+    else => ["", "1 m", "-", "nan", "-10000.001", "10000.001"]
+  }
+}
+
+test "a mistake in any cell of an item is refused, with its line and its column" (seed: u64) {
+  var rows = cells_of(model.crowded().item_rows())
+  row = random.new(seed).below(rows.size)
+  for at, column in columns {
+    for mistake in mistakes_for(column) {
+      right = replace(edit rows[row][at], mistake)
+      file = untidy(columns, rows, seed)
+      expect refusal(() => _ = sheets.read_estimate(file.text))
+        .starts_with("{file.lines[row]}: {column} is ")
+      rows[row][at] = right
+    }
+  }
+}
+
+test "a mistake in any cell of a compartment is refused, with its line and its column" (seed: u64) {
+  header: List<Text> = ["compartment", "x_min", "x_max", "y_min", "y_max", "z_min", "z_max"]
+  var rows = cells_of(["Aft,0,9,-4,4,0,5", "Hold,9,20,-4,4,0,5", "Peak,20,30,-2,2,1,5"])
+  row = random.new(seed).below(rows.size)
+  for at, column in header {
+    for mistake in mistakes_for(column) {
+      right = replace(edit rows[row][at], mistake)
+      file = untidy(header, rows, seed)
+      expect refusal(() => _ = sheets.read_layout(file.text))
+        .starts_with("{file.lines[row]}: {column} is ")
+      rows[row][at] = right
+    }
+  }
+}
+
+fn refusal(read: fn() fails Mistake) -> Text {
+  read() catch e { return "{e.line}: {e.message}" }
+  "accepted"
+}
