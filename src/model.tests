@@ -28,15 +28,20 @@ pub data Space { route: (Name, Name?), corners: (Spot, Spot) }
 
 type Parts = List<Part> where it.size <= 12
 
+// Every length is multiplied by this power of ten, for figures that are wider than their headings.
+pub type Zoom = Int where 0 <= it <= 3
+
 // On the grid, parts often lie in walls and pass through corners.
-pub data Sketch { parts: Parts, spaces: List<Space>, is_on_grid: Bool }
+pub data Sketch { parts: Parts, spaces: List<Space>, is_on_grid: Bool, zoom: Zoom }
 
 pub type Triple = [F64; 3]
 
 pub fn per_axis(figure: fn(Int) -> F64) -> Triple { [figure(0), figure(1), figure(2)] }
 
 pub fn Sketch.millimeters(self, spot: Spot) -> Triple {
-  per_axis(axis => F64(spot[axis].0 * 1000 + if @is_on_grid { 0 } else { spot[axis].1 }))
+  per_axis(axis => {
+    F64((spot[axis].0 * 1000 + if @is_on_grid { 0 } else { spot[axis].1 }) * 10.pow(@zoom))
+  })
 }
 
 pub fn Sketch.ends(self, part: Part) -> (Triple, Triple) {
@@ -47,7 +52,7 @@ fn Sketch.box(self, space: Space) -> (Triple, Triple) {
   (one, other) = (@millimeters(space.corners.0), @millimeters(space.corners.1))
   (
     per_axis(axis => min(one[axis], other[axis])),
-    per_axis(axis => max(one[axis], other[axis]) + 1000.0),
+    per_axis(axis => max(one[axis], other[axis]) + F64(1000 * 10.pow(@zoom))),
   )
 }
 
@@ -282,7 +287,7 @@ pub fn Line.may_precede(self, next: Line, ranking: Ranking) -> Bool {
 // It has every kind of row, for the tests that mustn't depend on what's generated. The parts are a
 // long assembly with a rest, its part with a rest, a weighing inside that with parts at two depths,
 // a light cable, an assembly that its part outweighs, a part with no mass, and a heavy mast.
-pub fn crowded() -> Sketch {
+pub fn crowded(zoom: Zoom = 0) -> Sketch {
   Sketch {
     parts: [
       part((:a, none), 4321, :calculated, spot(-1900, -700, 130), spot(2875, 1210, 940)),
@@ -302,6 +307,7 @@ pub fn crowded() -> Sketch {
       Space { route: (:b, none), corners: (spot(1250, -2000, -1000), spot(1600, 1000, 500)) },
     ],
     is_on_grid: false,
+    zoom,
   }
 }
 

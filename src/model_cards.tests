@@ -2,9 +2,13 @@
 import ./details
 import ./model { Counted, Sketch, Triple }
 
-fn point_text(millimeters: Triple) -> Text {
-  [x, y, z] = millimeters.map(length => (length / 1000.0).to_fixed(3)) else panic("it has three")
-  "x {x} y {y} z {z} m"
+fn meters_text(millimeters: F64) -> Text {
+  size = millimeters.abs().to_int() else panic("it's in range")
+  "{if millimeters < 0.0 { "-" } else { "" }}{(size / 1000).with_commas()}.{(size % 1000).zero_pad(3)}"
+}
+
+fn point_text(point: Triple) -> Text {
+  "x {meters_text(point[0])} y {meters_text(point[1])} z {meters_text(point[2])} m"
 }
 
 fn entry_for(sketch: Sketch, id: Int) -> Text {

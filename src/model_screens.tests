@@ -95,6 +95,15 @@ fn check_length(cell: Str, meters: Triple?, axis: Int, is_shift: Bool) {
   }
 }
 
+// Only the total may have fewer decimals than the rest of its column.
+fn check_places(screen: [Str], rows: Int) {
+  cells = screen[first_row..first_row + rows].flat_map(drawn => words_in(drawn))
+  for heading in words_in(screen[5]).filter(word => axes.has(word.text)) {
+    column = cells.filter(cell => cell.end == heading.end and cell.text != "-")
+    expect Set.of(column.map(cell => cell.text.cut('.').1?.size else 0)).size <= 1
+  }
+}
+
 // A bar is 32 half cells long for the hardest pull.
 fn check_bar(drawn: Str, line: Line, lines: [Line]) {
   halves = F64(2 * drawn.count("━") + drawn.count("╸"))
@@ -119,6 +128,7 @@ fn check_table(screen: [Str], ship: [Share], query: Query) -> List<Line> {
     ranked.push(line)
   }
 
+  check_places(screen, lines.size)
   below = squeezed(screen[first_row + lines.size])
   expect if lines.is_empty() { below.starts_with("Nothing to show") } else { below == "" }
   total = screen.first_where(drawn => drawn.starts_with("  Total")) else panic("there's a total")
@@ -207,6 +217,18 @@ test "every figure that's drawn is the one for its row and its heading" (
   _ = check_screen(render(edit session, edit browser), sketch, Place {
     query: Query { way: :compartment },
   })
+}
+
+test "a crowded ship's figures are right at every width, however long they are" {
+  sketch = model.crowded(zoom: each(0..=3))
+  var browser = Browser.new(sketch.ship()), session = ui.Session.new((80, height))
+  session.send_keys("i")
+  for width in 20..=140 {
+    session.resize((width, height))
+    _ = check_screen(render(edit session, edit browser), sketch, Place {
+      query: Query { is_flat: true },
+    })
+  }
 }
 
 table Press | key: tui.Key {
