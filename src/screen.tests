@@ -69,6 +69,12 @@ table Name | text: Str {
   wide     | "客室1024号"
 }
 
+test "no number is cut on a card or in its title, at any width" {
+  name = each(Name.all).text
+  ship = ship_of("1234567,{name},{name},,987654321,guessed,-1234.567,0,1,,,")
+  check_numbers(ship, "i\r", List.filled_by(81, width => width), 40)
+}
+
 table Press | keys: Str {
   open      | "\r"
   down      | "\x1b[B"

@@ -111,6 +111,11 @@ test "the masses may add up to the limit and no more" {
     == "3: the masses add up to more than 1,000,000,000,000 kg"
 }
 
+// On each axis, one is flat and one is inside out.
+const empty_boxes = [
+  "9,9,0,1,0,1", "9,0,0,1,0,1", "0,1,1,1,0,1", "0,1,2,1,0,1", "0,1,0,1,1,1", "0,1,0,1,2,1",
+]
+
 test "compartments are read in order, and a box needs a volume" {
   expect read_layout("{room_header}Holds > No. 1,0,10,-4,4,1,5\n").rooms == [
     Room {
@@ -118,9 +123,10 @@ test "compartments are read in order, and a box needs a volume" {
       bounds: Bounds { low: point(0, -4, 1), high: point(10, 4, 5) },
     },
   ]
-  expect read_layout(
-    "{room_header}Hold,{each("9,0,0,1,0,1", "0,1,1,1,0,1", "0,1,0,1,2,1")}\n"
-  ) fails Mistake { line: 2, message: "each minimum should be less than its maximum" }
+  expect read_layout("{room_header}Hold,{each(empty_boxes)}\n") fails Mistake {
+    line: 2,
+    message: "each minimum should be less than its maximum",
+  }
 }
 
 test "no cells make a reader panic" (cells: [Text; 12]) {

@@ -73,6 +73,13 @@ test "Enter on an item opens its card, and Left closes only that" {
   expect lines_after("{down}\r\r{left}") == lines_after("{down}\r")
 }
 
+test "q quits from a card too" {
+  var browser = Browser.new(barge()), session = ui.Session.new((80, 24))
+  session.send_keys("i\rq")
+  _ = render(edit session, edit browser)
+  expect browser.card is not none and session.has_quit()
+}
+
 test "a wide screen has a bar for each row's pull" {
   bars =
     frame_after("i", (120, 24)).text().lines().map(line => line.count("━")).filter(size => size > 0)
@@ -153,6 +160,7 @@ test "columns go with their headings, and the name, the mass and the shifts go l
     "Cabin 1 900 +4.038 -0.684 -1.010",
     "Total 1,800,000 +9,114 0.000 -2,278",
   ]
+  expect cabin_table_at(40)[0] == "Name kg LCG VCG"
   expect cabin_table_at(36) == ["Name kg VCG", "Cabin 1 900 -1.010", "Total 1,800,000 -2,278"]
   expect cabin_table_at(24) == ["Name kg", "Cabin 1 900", "Total 1,800,000"]
 }
