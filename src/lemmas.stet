@@ -76,18 +76,59 @@ proof fn nothing_counts_in(estimate: Estimate, assembly: Int, from: Int) {
   if 0 <= from < estimate.items.size { nothing_counts_in(estimate, assembly, from + 1) }
 }
 
-pub spec fn has_one_more_row(before: Estimate, after: Estimate) -> Bool {
-  after.items.size == before.items.size + 1
-    and every at, item in before.items { after.items[at] == item }
+// Where the item at `at` is, once a row has been put in at `new`.
+pub spec fn moved(at: Int, new: Int) -> Int {
+  if at < new { at } else { at + 1 }
 }
 
-pub proof fn a_new_row_takes_nothing(before: Estimate, after: Estimate, assembly: Int, from: Int) {
-  require has_one_more_row(before, after), 0 <= from <= before.items.size
+// `after` has a row at `new`, and the others have the same masses, bases and assemblies as before.
+pub spec fn has_one_more_row(before: Estimate, after: Estimate, new: Int) -> Bool {
+  0 <= new <= before.items.size
+    and after.items.size == before.items.size + 1
+    and every at, item in before.items {
+      after.items[moved(at, new)].kg == item.kg
+        and after.items[moved(at, new)].basis == item.basis
+        and after.assembly_of(moved(at, new)) == moved(before.assembly_of(at), new)
+    }
+}
+
+pub proof fn a_new_row_takes_nothing(
+  before: Estimate,
+  after: Estimate,
+  new: Int,
+  assembly: Int,
+  from: Int,
+) {
+  require has_one_more_row(before, after, new), 0 <= from <= before.items.size
   decreases before.items.size - from
-  claim after.parts_kg(assembly, from) >= before.parts_kg(assembly, from)
+  claim after.parts_kg(moved(assembly, new), moved(from - 1, new) + 1)
+    >= before.parts_kg(assembly, from)
+
+  prove after.parts_kg(moved(assembly, new), moved(from - 1, new) + 1)
+    >= after.parts_kg(moved(assembly, new), moved(from, new))
 
   if from < before.items.size {
-    a_new_row_takes_nothing(before, after, assembly, from + 1)
-    a_new_row_takes_nothing(before, after, from, from + 1)
+    a_new_row_takes_nothing(before, after, new, assembly, from + 1)
+    a_new_row_takes_nothing(before, after, new, from, from + 1)
+    prove every holder in 0..after.items.size {
+      if after.is_inside(moved(from, new), holder) {
+        holder != new and before.is_inside(from, if holder < new { holder } else { holder - 1 })
+      }
+    } by {
+      was_inside_before(before, after, new, from, holder)
+    }
+
+    prove if after.is_inside_weighed(moved(from, new)) { before.is_inside_weighed(from) }
+  }
+}
+
+proof fn was_inside_before(before: Estimate, after: Estimate, new: Int, part: Int, holder: Int) {
+  require has_one_more_row(before, after, new), 0 <= part < before.items.size
+  require after.is_inside(moved(part, new), holder)
+  decreases part
+  claim holder != new and before.is_inside(part, if holder < new { holder } else { holder - 1 })
+
+  if before.items[part].assembly is some(parent) and moved(parent, new) != holder {
+    was_inside_before(before, after, new, parent, holder)
   }
 }

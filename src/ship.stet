@@ -204,10 +204,10 @@ proof fn one_more_item(estimate: Estimate, pieces: [Piece], added: [Piece], top:
     == if estimate.is_within(at, top) { estimate.counted_kg(at) } else { 0 }
 }
 
-// Whatever the new row weighs, and whichever assembly it's a part of.
-pub proof fn a_new_row_never_lightens_the_ship(before: Ship, after: Ship) {
-  require lemmas.has_one_more_row(before.estimate, after.estimate)
+// Whatever the new row weighs, wherever it goes, and whichever assembly it's a part of.
+pub proof fn a_new_row_never_lightens_the_ship(before: Ship, after: Ship, new: Int) {
+  require lemmas.has_one_more_row(before.estimate, after.estimate, new)
   claim after.total.kg >= before.total.kg
 
-  lemmas.a_new_row_takes_nothing(before.estimate, after.estimate, whole_ship, 0)
+  lemmas.a_new_row_takes_nothing(before.estimate, after.estimate, new, whole_ship, 0)
 }
