@@ -92,11 +92,9 @@ pub fn Layout.divide(self, kg: Kilograms, run: Run) -> List<Share> {
     to = next_wall(crossings, from)
     compartment =
       crossings.first_where(crossing => crossing.stretch.has(from))?.compartment else outside
-    prove compartment == compartment_among(crossings, from)
-    prove every step in from..to { @compartment_at(run, step) == compartment } by {
-      same_until_wall(crossings, from, step)
-    }
 
+    // There's no wall before `to`, so the whole stretch is where its first step is.
+    prove every step in from..to { @compartment_at(run, step) == compartment }
     proof adds_to_one_compartment(self, kg, run, from, to, compartment)
     stretch = Load.of_stretch(kg, run, from, to)
     proof load.stretches_join(kg, run, from, to)

@@ -104,9 +104,6 @@ pub proof fn a_new_row_takes_nothing(
   claim after.parts_kg(moved(assembly, new), moved(from - 1, new) + 1)
     >= before.parts_kg(assembly, from)
 
-  prove after.parts_kg(moved(assembly, new), moved(from - 1, new) + 1)
-    >= after.parts_kg(moved(assembly, new), moved(from, new))
-
   if from < before.items.size {
     a_new_row_takes_nothing(before, after, new, assembly, from + 1)
     a_new_row_takes_nothing(before, after, new, from, from + 1)

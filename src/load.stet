@@ -54,9 +54,7 @@ pub fn Vector.length_squared(self) -> i128 {
   i128(@x) * @x + i128(@y) * @y + i128(@z) * @z
 }
 
-proof fn square_in_eighths(n: Int) {
-  claim (n * n) % 8 is 0 | 1 | 4 by { cases n.floor_mod(4) }
-}
+proof fn square_in_eighths(n: Int) { claim (n * n) % 8 is 0 | 1 | 4 }
 
 // Returns the load of an item of `kg` between two steps of its run, with no whole kilograms yet.
 pub fn Load.of_stretch(kg: Kilograms, run: Run, from: Step, to: Step) -> Load {

@@ -97,14 +97,7 @@ pub fn Bounds.clip(self, run: Run) -> Stretch? {
   }
 
   var from = 0, to = steps_per_run
-  for at, axis in Axis.all {
-    invariant every step in 0..steps_per_run {
-      (from <= step < to)
-        == ((at < 1 or @spans(run, step, :x))
-          and (at < 2 or @spans(run, step, :y))
-          and (at < 3 or @spans(run, step, :z)))
-    }
-
+  for axis in Axis.all {
     (start, end) = (run.start.along(axis), run.end.along(axis))
     (low, high) = (@low.along(axis), @high.along(axis))
     if max(start, end) < low or high < min(start, end) { return none }

@@ -5,11 +5,6 @@ spec fn compartment_among(crossings: [Crossing], step: Step) -> Route {
   crossings.first_where(crossing => crossing.stretch.has(step))?.compartment else outside
 }
 
-proof fn same_until_wall(crossings: [Crossing], from: Step, step: Step) {
-  require every crossing in crossings { crossing.stretch.has(from) == crossing.stretch.has(step) }
-  claim compartment_among(crossings, from) == compartment_among(crossings, step)
-}
-
 // The shares and their lengths are those of the run's first `steps`.
 spec fn Layout.is_divided_up_to(
   self,

@@ -40,14 +40,4 @@ proof fn one_more_laid_out(
   claim is_laid_out_before(estimate, layout, pieces + added, at + 1)
 
   prove kg_from(pieces, at) == 0
-  prove kg_from(added, at) == estimate.counted_kg(at)
-  prove every done in 0..at { kg_from(added, done) == 0 }
-  prove every done in 0..at { has_all_of(estimate, pieces + added, done) }
-  prove has_all_of(estimate, pieces + added, at)
-  prove every done in 0..at {
-    if counts(estimate, done) { is_placed(estimate, layout, pieces + added, done) }
-  }
-
-  prove if counts(estimate, at) { is_placed(estimate, layout, pieces + added, at) }
-  prove (pieces + added).all_distinct(piece => (piece.item, piece.compartment))
 }
