@@ -118,6 +118,15 @@ pub fn Query.includes(self, piece: Piece) -> Bool {
 }
 
 pub fn Query.subject_of(self, piece: Piece) -> Subject {
+  // A piece is in the next group on its way, and is only listed as its item if there's none.
+  spec route = if @way == :system { piece.system } else { piece.compartment }
+  claim if @includes(piece) {
+    match result {
+      :group(name) => not @is_flat and (@route + [name]).is_prefix_of(route)
+      :item(at) => at == piece.item and (@is_flat or @route == route)
+    }
+  }
+
   if not @is_flat and @route_of(piece).get(@route.size) is some(name) {
     :group(name)
   } else {

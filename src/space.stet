@@ -17,6 +17,10 @@ pub fn Point.along(self, axis: Axis) -> Millimeters {
   }
 }
 
+claim every point: Point {
+  point.along(:x) == point.x and point.along(:y) == point.y and point.along(:z) == point.z
+}
+
 // The straight line that an item's mass is spread evenly along. A compact item's ends are equal.
 pub data Run { start: Point, end: Point }
 
