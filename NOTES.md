@@ -16,17 +16,19 @@ None.
 ## Other rules
 - A mass that's a fraction or negative is refused.
 - A weighed assembly is at its own position, and in its own system. Those of its parts are set aside along with their masses.
-- A divided item's shares are rounded to whole kilograms by largest remainder, so a light cable may show 0 kg in a compartment that it crosses. Centers and shifts use the unrounded shares.
+- A long item is cut at a wall to the nearest billionth of its length.
+- A divided item's shares are rounded to whole kilograms by largest remainder, with a tie going to the compartment that it reaches first, so a light cable may show 0 kg in a compartment that it crosses. Centers and shifts use the unrounded shares.
 - Positions are rounded to the millimeter as they're read.
 - A position must be within 10 km of the origin, and the masses in a file may add up to 10^12 kg. That's what keeps the arithmetic exact.
-- Ids must be unique. A `part_of` that names no item, or leads round in a circle, is a mistake. Loading stops at the first mistake, and exits with 1. Rows whose cells are all blank are passed over.
+- Ids must be unique. A `part_of` that names no item, or leads round in a circle, is a mistake. Loading stops at the first mistake, and exits with 1. Rows whose cells are all blank are passed over, however many cells they have. Any other row needs as many cells as the header, which can't repeat a name.
 - Names and ids are case-sensitive. Spaces, tabs and line breaks inside them count as one space.
 - Parts that were replaced are never rows, and an unweighed assembly with parts is a row only as its rest. They're on the cards of the items that count instead, which say which assemblies have a rest.
 - A rest's card gives its assembly's id, the assembly's own figure, and what its parts came to, which includes the rests of inner assemblies.
 - A system or a compartment with nothing to show under the current filter isn't listed.
 - Under a filter, a row's mass, center and shift are those of just the matching items. The two lines at the top always describe the whole ship.
-- A row with no mass has no center, and one that's the whole ship has no shift. Both show dashes, and the second ranks first. Ties are ranked by name.
+- A row with no mass has no center, and one that's the whole ship has no shift. Both show dashes, and the second ranks first by pull or by any shift. Ties are ranked by name.
 - A percentage is 0% or 100% only when that's exact. Otherwise it's <1% or >99%.
+- While a card is open, the keys only scroll it, close it or quit.
 - Each view remembers the group that it was in. The filter, the ranking and the list of items carry over from one to the other.
 - Text that's too long for its place ends in an ellipsis, and loses the whole of any number that the cut would touch. That includes numbers in names, so Cabin 1000 becomes `Cabin …` and never `Cabin 1…`.
 - A card is as wide as the screen, so that it can't hide part of a figure. Its lines wrap, and a number that's wider than a whole line is left out.

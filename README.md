@@ -70,17 +70,25 @@ Given the items and compartments as they were read:
 - The rows by system and the rows by compartment both add up to the ship's whole number of kilograms, which is the sum of the items that count and the rests. The rows inside a group add up to that group's row.
 - An item and a part inside it never both count in full. Nothing inside a weighed assembly counts, and an item with no parts either counts or is inside a weighed assembly that does.
 - An assembly never counts for less than its own figure, unless it's inside a weighed one. Its rest makes up the difference and no more, and has its system, basis and position.
-- Adding an item after all the others never makes the ship lighter, whichever assembly it's a part of.
+- Adding an item never makes the ship lighter, wherever it goes among the others and whichever assembly it's a part of.
 - A divided item's shares are never negative, and add up to its mass exactly. Dividing it doesn't move the ship's center of gravity.
+- Whatever counts has one share in each compartment that it crosses, and none in any other. A share has the mass and the center of just the part that lies there, and its whole kilograms are less than 1 kg from that mass. For this an item is cut into a billion equal steps, and each is in the first box that holds its middle.
+- Each group or item with something to show has exactly one row, which holds just its own shares, and there are no other rows.
+- The rows are in the order of their ranking, and those that tie are in the order of their names.
+- A row's guessed, calculated and weighed kilograms are those of its shares, each of which has its item's basis, and they add up to its mass. By system, each is exactly what the row's items of that basis count for. The mixes of the Total row and of the whole ship are those of their shares too.
 - A row's center is where its mass balances, and its shift leads from the whole ship's center to where the rest would balance, under any filter. Both points are right to the nearest nanometer.
-- Filtered to guesses, the rows add up to the shares of the guessed items and rests that count.
+- Under any filter, the list of all items has just the items and rests that count and have a matching basis, each with all that it counts for, even if that's 0 kg. No row anywhere has a kilogram that's filtered out. Filtered to guesses, the top rows add up to the shares of the guessed items and rests that count.
 - The rows on hand are always those for the current place, filter and ranking.
 
-These cover calculations that finish. That none overflows is checked at run time, and tested at the largest values that the files allow.
+The proofs start after the files are read, and stop at the rows, before anything is drawn. They cover calculations that finish. That none overflows is checked at run time, and tested at the largest values that the files allow.
 
 ## What's only tested
-- Which compartment gets how much of an item, which row it's listed under, the other filters, and the order by pull. These are compared with a separate model on generated ships.
-- That a new row anywhere in the file never makes the ship lighter, since reading puts the items in an order of its own.
-- Reading the files and refusing their mistakes, the other rankings, the percentages, the cards, the keys, and how figures are rounded and drawn.
+Most of this is compared with a separate model, on generated ships of up to 12 items, with positions to the millimeter.
+- Reading the files. Ships are written with their rows and columns shuffled, and a mistake is put in each column. Repeated ids, circles and faults in the CSV itself have only examples.
+- That a new row in the file leaves the other items in the same order, which the proof that it never lightens the ship relies on. The test is that the ship gets no lighter.
+- Which shares get the odd kilograms.
+- All that's drawn: the names, each figure under its heading, its rounding, the percentages, the bars, the lines above and below the table, and the cards. These are read back from screens of 20 to 140 columns, except that the lines around the table are only compared from 100 columns, and a card's lines before they're wrapped.
+- What each key does, in generated sequences. Page Up and Page Down aren't tested, and nor are the colors.
+- Which decimals and columns a narrow table gives up, on examples.
 - That no figure is shown in part. Every number is read back from generated screens of up to 140 columns.
 - Size: 100,000 items in 1,000 compartments load in about a second and 350 MB, and then take up to a quarter of a second for a key.
