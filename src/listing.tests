@@ -114,3 +114,9 @@ test "a long assembly's rest is divided like any other item" {
   expect listed_in(ship, by_room.inside("Aft")) == "Rest of Fire main 300, Valve 100"
   expect listed_in(ship, Query {}) == "Piping/ 1001" and ship.total.center()?.x == 14_000_999_001
 }
+
+test "a compartment gets its part of many light cables" {
+  cables = List.filled_by(3000, id => "{id},Cable,Electrical,,1,guessed,0,0,1,30,,")
+  expect listed_in(ship_of(cables.join("\n")), Query { way: :compartment, ranking: :by_name })
+    == "Aft/ 1000, Fore/ 2000"
+}
