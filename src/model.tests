@@ -78,12 +78,13 @@ pub fn Sketch.parts_in(self, assembly: Int) -> List<Int> {
 }
 
 // Returns each part's row of the items file.
-pub fn Sketch.item_rows(self) -> List<Text> {
+pub fn Sketch.item_rows(self, id_prefix: Str = "") -> List<Text> {
   List.filled_by(@parts.size, id => {
     part = @parts[id]
-    parent: Text = if @parent_of(id) is some(assembly) { "{assembly}" } else { "" }
+    parent: Text = if @parent_of(id) is some(assembly) { "{id_prefix}{assembly}" } else { "" }
     (start, end) = @ends(part)
-    "{id},{name_of(id)},{names(part.system).join(">")},{parent},{part.kg},{part.basis.name},"
+    "{id_prefix}{id},{name_of(id)},{names(part.system).join(">")},{parent},"
+      + "{part.kg},{part.basis.name},"
       + [start, end].flat_map(point => point.map(length => "{length / 1000.0}")).join(",")
   })
 }
@@ -212,6 +213,9 @@ pub fn Sketch.shares_of(self, counted: Counted) -> List<Share> {
 pub fn Sketch.shares(self) -> List<Share> { @counted().flat_map(counted => @shares_of(counted)) }
 
 pub fn whole_kg(shares: [Share]) -> Int { shares.sum(share => share.whole_kg) }
+
+// The mass before it's rounded.
+pub fn micrograms(shares: [Share]) -> Int { shares.sum(share => share.of.kg * share.billionths) }
 
 pub fn kg_with(shares: [Share], basis: Basis) -> Int {
   whole_kg(shares.filter(share => share.basis == basis))

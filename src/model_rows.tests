@@ -58,3 +58,31 @@ test "adding a row anywhere in the file never makes the ship lighter" (
 
   expect kg == whole_kg(sketch.shares())
 }
+
+// A row that has k of the ship's n compartments may be out by k × (n - k) / 2 kg, which has nothing
+// to do with how many items there are.
+fn check_rounding(ship: Ship, shares: [Share], copies: Int, query: Query) {
+  rooms = Set.of(shares.map(share => share.room)).keys()
+  rows = query.rows(ship)
+  for line in model.lines_of(shares, query).filter(line => line.is_group) {
+    row = rows.first_where(row => row.subject == :group(line.name)) else panic("it has no row")
+    inner = query.inside(line.name)
+    inside = rooms.count(room => room.first_items(inner.route.size) == inner.route)
+    error = row.load.kg * 1_000_000_000 - copies * model.micrograms(line.shares)
+    expect error.abs() <= inside * (rooms.size - inside) * 500_000_000
+    check_rounding(ship, shares, copies, inner)
+  }
+}
+
+type Copies = Int where 1 <= it <= 60
+
+test "a compartment has the mass of each basis that lies in it, however many items are divided" (
+  drawn: Sketch,
+  copies: Copies,
+) {
+  sketch = each(drawn, model.crowded())
+  ship = sketch.ship_from(List.filled_by(copies, at => sketch.item_rows("{at}-")).join([]))
+  for filter in [Filter.guessed, :calculated, :weighed] {
+    check_rounding(ship, sketch.shares(), copies, Query { way: :compartment, filter })
+  }
+}
