@@ -6,7 +6,7 @@ None.
 ## Rules that must always hold
 1. The ship weighs the same whole number of kilograms by system as by compartment, and the rows inside a group add up to that group's row.
 2. A weighed assembly replaces the estimates for its parts. Nothing is counted twice, and nothing is left out.
-3. Dividing a long item among compartments neither loses nor adds a kilogram, and doesn't move the ship's center of gravity.
+3. Dividing a long item among compartments neither loses nor adds a kilogram, and doesn't move the ship's center of gravity. What a compartment gains or loses by rounding doesn't grow with the number of items.
 4. The shift beside a row is how far the whole ship's center of gravity would move without that row, whatever is filtered out.
 5. The filter for guesses shows every guess that still counts, and nothing else.
 6. A file with a mistake in it is refused, with its line. No row is skipped or filled in by guessing.
@@ -17,7 +17,8 @@ None.
 - A mass that's a fraction or negative is refused.
 - A weighed assembly is at its own position, and in its own system. Those of its parts are set aside along with their masses.
 - A long item is cut at a wall to the nearest billionth of its length.
-- A divided item's shares are rounded to whole kilograms by largest remainder, with a tie going to the compartment that it reaches first, so a light cable may show 0 kg in a compartment that it crosses. Centers and shifts use the unrounded shares.
+- A divided item's shares are rounded down to whole kilograms, and its odd kilograms go to the compartments that rounding has cost the most so far, for each basis separately. A tie goes to the one that it reaches first. So a light cable may show 0 kg in a compartment that it crosses, and two alike may be divided differently. Centers and shifts use the unrounded shares.
+- Items in no assembly are rounded first, then their parts, and so on, each in the order of the file. So adding or sorting rows can move a few kilograms between compartments.
 - Positions are rounded to the millimeter as they're read.
 - A position must be within 10 km of the origin, and the masses in a file may add up to 10^12 kg. That's what keeps the arithmetic exact.
 - Ids must be unique. A `part_of` that names no item, or leads round in a circle, is a mistake. Loading stops at the first mistake, and exits with 1. Rows whose cells are all blank are passed over, however many cells they have. Any other row needs as many cells as the header, which can't repeat a name.

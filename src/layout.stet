@@ -1,7 +1,7 @@
 // The ship's compartments, and how an item is divided among them.
 part proofs/layout
 
-import ./load { Kilograms, Load, Measure }
+import ./load { Kilograms, Load, Measure, micrograms_per_kg }
 import ./space { Bounds, Run, Step, Stretch, steps_per_run }
 
 // The names that lead from the whole ship down to a system or a compartment.
@@ -48,11 +48,10 @@ pub spec fn Layout.amount_in(
 // The load has the mass and the moments of just the part of an item that lies in the compartment,
 // and its whole kilograms are less than one away from that mass.
 pub spec fn Layout.is_share(self, compartment: Route, share: Load, kg: Int, run: Run) -> Bool {
-  (share.kg - 1) * 1_000_000_000 < share.micrograms < (share.kg + 1) * 1_000_000_000
-    and every measure: Measure {
-      measure == :kg
-        or share.amount(measure) == @amount_in(compartment, kg, run, measure, steps_per_run)
-    }
+  share.is_rounded() and every measure: Measure {
+    measure == :kg
+      or share.amount(measure) == @amount_in(compartment, kg, run, measure, steps_per_run)
+  }
 }
 
 // Some of the run's first `steps` are in the compartment.
@@ -62,11 +61,12 @@ pub spec fn Layout.crosses(self, run: Run, compartment: Route, steps: Int) -> Bo
 
 data Crossing { compartment: Route, stretch: Stretch }
 
-type WholeKilograms = Decimal(0)
+// The micrograms that each compartment has lost to rounding so far, less those that it has gained.
+pub type Owed = Map<Route, i128>
 
 // Returns a share for each compartment that the run passes through, in the order that it gets
 // there.
-pub fn Layout.divide(self, kg: Kilograms, run: Run) -> List<Share> {
+pub fn Layout.divide(self, kg: Kilograms, run: Run, edit owed: Owed) -> List<Share> {
   // The shares add up to the item exactly, in mass and in moment.
   claim result.sum(share => share.load.kg) == kg
   claim every share in result { share.load.kg >= 0 }
@@ -81,13 +81,13 @@ pub fn Layout.divide(self, kg: Kilograms, run: Run) -> List<Share> {
   }
 
   crossings = @crossings(run)
-  var shares = List<Share>(), lengths = List<Int>(), from: Step = 0
+  var shares = List<Share>(), from: Step = 0
   while from < steps_per_run {
     invariant every measure: Measure {
       total(shares, measure) == Load.of_stretch(kg, run, 0, from).amount(measure)
     }
 
-    invariant @is_divided_up_to(from, kg, run, shares, lengths)
+    invariant @is_divided_up_to(from, kg, run, shares)
 
     to = next_wall(crossings, from)
     compartment =
@@ -100,16 +100,14 @@ pub fn Layout.divide(self, kg: Kilograms, run: Run) -> List<Share> {
     proof load.stretches_join(kg, run, from, to)
     if shares.find_where(share => share.compartment == compartment) is some(at) {
       shares[at].load = shares[at].load.plus(stretch)
-      lengths[at] += to - from
     } else {
       shares.push(Share { compartment, load: stretch })
-      lengths.push(to - from)
     }
 
     from = to
   }
 
-  deal_kilograms(edit shares, kg, lengths)
+  deal_kilograms(edit shares, kg, edit owed)
   shares
 }
 
@@ -124,9 +122,11 @@ fn Layout.crossings(self, run: Run) -> List<Crossing> {
   })
 }
 
-// Gives out `kg` in proportion to the lengths, by the largest remainder method.
-fn deal_kilograms(edit shares: List<Share>, kg: Kilograms, lengths: [Int]) {
-  require shares.size == lengths.size
+// Rounds each share down, and then up again in the compartments that are owed the most. If each
+// item were rounded by itself, a thousand cables on one route would all round the same way.
+fn deal_kilograms(edit shares: List<Share>, kg: Kilograms, edit owed: Owed) {
+  proved require every share in shares { share.load.micrograms >= 0 }
+  proved require total(shares, :micrograms) == kg * 1_000_000_000
   claim total(shares, :kg) == kg and every share in shares { share.load.kg >= 0 }
   claim every measure: Measure {
     measure == :kg or total(shares, measure) == total(old shares, measure)
@@ -136,12 +136,31 @@ fn deal_kilograms(edit shares: List<Share>, kg: Kilograms, lengths: [Int]) {
     share == Share { ..(old shares)[at], load: Load { ..(old shares)[at].load, kg: share.load.kg } }
   }
 
-  claim every at, share in shares {
-    -lengths.sum() < share.load.kg * lengths.sum() - kg * lengths[at] < lengths.sum()
+  claim every share in shares { share.load.is_rounded() }
+
+  var takers = List<Size>()
+  for at in 0..shares.size {
+    invariant every done in 0..at { shares[done].load.is_rounded() }
+    invariant takers.all_distinct(taker => taker)
+      and every taker in takers { taker < at and shares[taker].load.is_short() }
+
+    shares[at].load.kg = Int(shares[at].load.micrograms / micrograms_per_kg)
+    if shares[at].load.is_short() { takers.push(at) }
   }
 
-  whole_kg = WholeKilograms.units(kg).split_by_weights(lengths) else panic("a run has steps")
-  for at in 0..shares.size { shares[at].load.kg = whole_kg[at].units }
+  debts = shares.map(share => (owed.get(share.compartment) else 0) + share.load.lost_to_rounding())
+  takers.sort_by(at => -debts[at])
+  odd_kg = kg - shares.sum(share => share.load.kg)
+  for turn in 0..odd_kg {
+    invariant every share in shares { share.load.is_rounded() }
+    invariant every later in turn..takers.size { shares[takers[later]].load.is_short() }
+
+    shares[takers[turn]].load.kg += 1
+  }
+
+  for share in shares {
+    owed.get_or_insert(share.compartment, 0) += share.load.lost_to_rounding()
+  }
 }
 
 // Returns the next step at which the run enters a room, leaves one or ends.

@@ -18,6 +18,18 @@ pub data Load {
   moment_z: i128 = 0,
 }
 
+pub const micrograms_per_kg = 1_000_000_000
+
+// Its whole kilograms are less than one away from its mass.
+pub spec fn Load.is_rounded(self) -> Bool {
+  (@kg - 1) * 1_000_000_000 < @micrograms < (@kg + 1) * 1_000_000_000
+}
+
+// In micrograms. It's negative if the mass was rounded up.
+pub fn Load.lost_to_rounding(self) -> i128 { @micrograms - i128(@kg) * micrograms_per_kg }
+
+pub fn Load.is_short(self) -> Bool { @lost_to_rounding() > 0 }
+
 // Lets one claim say that every field of a Load adds up.
 pub type Measure = kg | micrograms | moment_x | moment_y | moment_z
 

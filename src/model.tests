@@ -174,7 +174,7 @@ fn Sketch.cuts(self, start: Triple, end: Triple) -> List<Int> {
 }
 
 // Looks where the middle of each length between two cuts is.
-pub fn Sketch.shares_of(self, counted: Counted) -> List<Share> {
+fn Sketch.shares_of(self, counted: Counted) -> List<Share> {
   part = @parts[counted.id]
   (start, end) = @ends(part)
   cuts = @cuts(start, end)
@@ -196,21 +196,44 @@ pub fn Sketch.shares_of(self, counted: Counted) -> List<Share> {
     }
   }
 
-  // Each kilogram that's left after rounding down goes to the share that's owed the most.
-  var shares = by_room.values()
-  for edit share in shares {
-    share.whole_kg = counted.kg * share.billionths / 1_000_000_000
-  }
-
-  while whole_kg(shares) < counted.kg {
-    at = shares.find_min_by(share => share.whole_kg * 1_000_000_000 - counted.kg * share.billionths)
-    shares[at else panic("a part is somewhere")].whole_kg += 1
-  }
-
-  shares
+  by_room.values()
 }
 
-pub fn Sketch.shares(self) -> List<Share> { @counted().flat_map(counted => @shares_of(counted)) }
+// Those in no assembly come first, then their parts, and so on, each in the order of the file.
+fn Sketch.rounding_order(self) -> List<Int> {
+  in_file = List.filled_by(@parts.size, id => id).reversed()
+  var order = in_file.filter(id => @parent_of(id) is none)
+  for done in 0..@parts.size {
+    assembly = order[done]
+    order.append(in_file.filter(id => @parent_of(id) == assembly))
+  }
+
+  order
+}
+
+// Each kilogram that's left after rounding down goes to the room that's owed the most of its basis.
+pub fn Sketch.shares(self) -> List<Share> {
+  order = @rounding_order()
+  var done = List<Share>()
+  for counted in @counted().sorted_by(counted => order.find(counted.id) else panic("it's listed")) {
+    var shares = @shares_of(counted)
+    for edit share in shares { share.whole_kg = micrograms([share]) / 1_000_000_000 }
+    while whole_kg(shares) < counted.kg {
+      at = shares.find_min_by(share => {
+        earlier = done.filter(other => other.room == share.room and other.basis == share.basis)
+        (excess([share]) >= 0, excess(earlier + [share]))
+      })
+
+      shares[at else panic("a part is somewhere")].whole_kg += 1
+    }
+
+    done.append(shares)
+  }
+
+  done
+}
+
+fn excess(shares: [Share]) -> Int { whole_kg(shares) * 1_000_000_000 - micrograms(shares) }
 
 pub fn whole_kg(shares: [Share]) -> Int { shares.sum(share => share.whole_kg) }
 

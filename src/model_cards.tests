@@ -70,8 +70,10 @@ fn check_cards(sketch: Sketch) {
     card = details.card(ship, at).map(line => line.words().list().join(" ")).join("\n")
     sections = card.split_text("\n\n").map(text => text.lines().map(line => Text(line)))
     expect sections[0] == top_of_card(sketch, counted)
-    expect section(sections, "In these compartments") == sketch.shares_of(counted)
-      .map(share => "{share.whole_kg.with_commas()} kg {share.room.join(" > ")}")
+    expect section(sections, "In these compartments")
+      == sketch.shares()
+        .filter(share => share.of.id == id)
+        .map(share => "{share.whole_kg.with_commas()} kg {share.room.join(" > ")}")
     expect section(sections, "It replaces").sorted() == replaced_by(sketch, id).sorted()
     expect section(sections, "It counts toward") == assemblies_around(sketch, id, with_rest: true)
     expect section(sections, "It's in these") == assemblies_around(sketch, id, with_rest: false)

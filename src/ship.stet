@@ -2,7 +2,7 @@
 part proofs/ship
 
 import ./estimate { Basis, Estimate, Item, Standing, whole_ship }
-import ./layout { Layout, Route }
+import ./layout { Layout, Owed, Route }
 import ./lemmas
 import ./load { Load, Measure }
 import ./space { Run, steps_per_run }
@@ -121,7 +121,7 @@ pub fn Ship.new(take estimate: Estimate, layout: Layout) -> Ship {
 
   standings = estimate.standings()
   rests = estimate.rests(standings)
-  var pieces = List<Piece>()
+  var pieces = List<Piece>(), owed = Map<Basis, Owed>()
   for at, standing in standings {
     invariant every measure: Measure {
       amount_of(pieces, measure)
@@ -133,9 +133,9 @@ pub fn Ship.new(take estimate: Estimate, layout: Layout) -> Ship {
 
     added: List<Piece> = if standing == :counted {
       proof lemmas.counts_in_full(estimate, at)
-      pieces_of(estimate.items[at], at, layout)
+      pieces_of(estimate.items[at], at, layout, edit owed)
     } else if rests.get(at) is some(rest) {
-      pieces_of(rest, at, layout)
+      pieces_of(rest, at, layout, edit owed)
     } else {
       []
     }
@@ -165,7 +165,8 @@ pub fn Ship.new(take estimate: Estimate, layout: Layout) -> Ship {
 // Returns the item that counts at this position, which for an itemized assembly is its rest.
 pub fn Ship.item(self, at: Size) -> read Item { @rests.get(at) else @estimate.items[at] }
 
-fn pieces_of(item: Item, at: Size, layout: Layout) -> List<Piece> {
+// Each basis is rounded by itself, so that a compartment's mass is right under any filter.
+fn pieces_of(item: Item, at: Size, layout: Layout, edit owed: Map<Basis, Owed>) -> List<Piece> {
   claim every measure: Measure {
     amount_of(result, measure) == Load.of(item.kg, item.run).amount(measure)
   }
@@ -176,7 +177,8 @@ fn pieces_of(item: Item, at: Size, layout: Layout) -> List<Piece> {
 
   claim is_division(layout, result, item.kg, item.run)
 
-  layout.divide(item.kg, item.run).map(share => Piece {
+  edit owed_of_basis = owed.get_or_insert(item.basis, Map())
+  layout.divide(item.kg, item.run, edit owed_of_basis).map(share => Piece {
     item: at,
     system: item.system,
     compartment: share.compartment,

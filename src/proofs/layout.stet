@@ -5,19 +5,10 @@ spec fn compartment_among(crossings: [Crossing], step: Step) -> Route {
   crossings.first_where(crossing => crossing.stretch.has(step))?.compartment else outside
 }
 
-// The shares and their lengths are those of the run's first `steps`.
-spec fn Layout.is_divided_up_to(
-  self,
-  steps: Int,
-  kg: Int,
-  run: Run,
-  shares: [Share],
-  lengths: [Int],
-) -> Bool {
-  lengths.size == shares.size
-    and lengths.sum() == steps
-    and shares.all_distinct(share => share.compartment)
-    and (every at, share in shares { share.load.micrograms == kg * lengths[at] })
+// The shares are those of the run's first `steps`.
+spec fn Layout.is_divided_up_to(self, steps: Int, kg: Int, run: Run, shares: [Share]) -> Bool {
+  shares.all_distinct(share => share.compartment)
+    and (every share in shares { share.load.micrograms >= 0 })
     and (every share in shares {
       every measure: Measure {
         share.load.amount(measure) == @amount_in(share.compartment, kg, run, measure, steps)
