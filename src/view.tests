@@ -1,5 +1,5 @@
 // A Session runs the view with no terminal.
-import ./fixtures { barge, liner, tug }
+import ./fixtures { barge, liner, ship_of, tug }
 import ./layout { Layout }
 import ./sheets
 import ./ship { Ship }
@@ -163,4 +163,18 @@ test "columns go with their headings, and the name, the mass and the shifts go l
   expect cabin_table_at(40)[0] == "Name kg LCG VCG"
   expect cabin_table_at(36) == ["Name kg VCG", "Cabin 1 900 -1.010", "Total 1,800,000 -2,278"]
   expect cabin_table_at(24) == ["Name kg", "Cabin 1 900", "Total 1,800,000"]
+}
+
+test "a guess whose share rounds to 0 kg still shows in the percentages" {
+  ship = ship_of("""
+    T,Tank,Hull,,1000,weighed,5,0,1,,,
+    C,Cable,Electrical,,1,guessed,0,0,1,30,,
+    """)
+  everything = lines_after("v", ship: ship)
+  expect everything.any(line => line.starts_with("▸ Aft 1,000 <1% "))
+  expect everything.has("Aft: >99% of the ship, <1% guessed, >99% weighed")
+
+  guesses = lines_after("vg{down}", ship: ship)
+  expect guesses.any(line => line.starts_with("▸ Aft 0 100% "))
+  expect guesses.has("Aft: <1% of the ship, 100% guessed")
 }
