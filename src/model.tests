@@ -244,6 +244,10 @@ pub fn kg_with(shares: [Share], basis: Basis) -> Int {
   whole_kg(shares.filter(share => share.basis == basis))
 }
 
+pub fn micrograms_with(shares: [Share], basis: Basis) -> Int {
+  micrograms(shares.filter(share => share.basis == basis))
+}
+
 pub fn center_of(shares: [Share]) -> Triple? {
   kg = shares.sum(share => F64(share.of.kg * share.billionths) / 1e9)
   if kg == 0.0 { return none }

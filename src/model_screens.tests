@@ -5,7 +5,7 @@ import extra/tui
 import ./browser { Browser }
 import ./estimate { Basis }
 import ./listing { Filter, Query, Ranking }
-import ./model { Line, Share, Sketch, Triple, kg_with, whole_kg }
+import ./model { Line, Share, Sketch, Triple, micrograms, micrograms_with, whole_kg }
 import ./view
 
 const axes: List<Text> = ["LCG", "TCG", "VCG"]
@@ -47,6 +47,11 @@ fn percent(part: Int, whole: Int) -> Text {
   if 200 * part >= 199 * whole { ">99%" } else { "{(200 * part + whole) / (2 * whole)}%" }
 }
 
+// A percentage is of the mass that's really there, however little.
+fn percent_with(shares: [Share], basis: Basis) -> Text {
+  percent(micrograms_with(shares, basis), micrograms(shares))
+}
+
 fn check_top_lines(screen: [Str], ship: [Share]) {
   kg = whole_kg(ship)
   words = screen[0].words().list()
@@ -63,7 +68,7 @@ fn check_top_lines(screen: [Str], ship: [Share]) {
   }
 
   expect squeezed(screen[1])
-    == Basis.all.map(basis => "{percent(kg_with(ship, basis), kg)} {basis.name}").join(" ")
+    == Basis.all.map(basis => "{percent_with(ship, basis)} {basis.name}").join(" ")
 }
 
 // Figures end in the same column as their headings, and the first caption from there on says
@@ -79,7 +84,7 @@ fn check_cells(screen: [Str], drawn: Str, line: Line) {
     } else if heading.text == "kg" {
       expect cell == whole_kg(line.shares).with_commas()
     } else if line.is_group {
-      expect cell == percent(kg_with(line.shares, :guessed), whole_kg(line.shares))
+      expect cell == percent_with(line.shares, :guessed)
     } else {
       expect cell == line.shares[0].basis.name.replace("calculated", "calc.")
     }
@@ -138,10 +143,11 @@ fn check_table(screen: [Str], ship: [Share], query: Query) -> List<Line> {
 
 fn summary_of(sketch: Sketch, line: Line) -> Text {
   kg = whole_kg(line.shares)
-  var parts: List<Text> = ["{line.name}: {percent(kg, whole_kg(sketch.shares()))} of the ship"]
+  of_ship = percent(micrograms(line.shares), micrograms(sketch.shares()))
+  var parts: List<Text> = ["{line.name}: {of_ship} of the ship"]
   if line.is_group {
-    for basis in Basis.all.filter(basis => kg_with(line.shares, basis) > 0) {
-      parts.push("{percent(kg_with(line.shares, basis), kg)} {basis.name}")
+    for basis in Basis.all.filter(basis => micrograms_with(line.shares, basis) > 0) {
+      parts.push("{percent_with(line.shares, basis)} {basis.name}")
     }
   } else {
     Share { of, basis, .. } = line.shares[0]
