@@ -17,7 +17,7 @@ None.
 - A mass that's a fraction or negative is refused.
 - A weighed assembly is at its own position, and in its own system. Those of its parts are set aside along with their masses.
 - A long item is cut at a wall to the nearest billionth of its length.
-- A divided item's shares are rounded down to whole kilograms, and its odd kilograms go to the compartments that rounding has cost the most so far, for each basis separately. A tie goes to the one that it reaches first. So a light cable may show 0 kg in a compartment that it crosses, and two alike may be divided differently. Centers and shifts use the unrounded shares.
+- A divided item's shares are rounded down to whole kilograms, and its odd kilograms go to the compartments that rounding has cost the most so far, for each basis separately. A tie goes to the one that it reaches first. So a light cable may show 0 kg in a compartment that it crosses, and two alike may be divided differently. Centers, shifts and percentages use the unrounded shares.
 - Items in no assembly are rounded first, then their parts, and so on, each in the order of the file. So adding or sorting rows can move a few kilograms between compartments.
 - Positions are rounded to the millimeter as they're read.
 - A position must be within 10 km of the origin, and the masses in a file may add up to 10^12 kg. That's what keeps the arithmetic exact.

@@ -75,9 +75,9 @@ Given the items and compartments as they were read:
 - Whatever counts has one share in each compartment that it crosses, and none in any other. A share has the mass and the center of just the part that lies there, and its whole kilograms are less than 1 kg from that mass. For this an item is cut into a billion equal steps, and each is in the first box that holds its middle.
 - Each group or item with something to show has exactly one row, which holds just its own shares, and there are no other rows.
 - The rows are in the order of their ranking, and those that tie are in the order of their names.
-- A row's guessed, calculated and weighed kilograms are those of its shares, each of which has its item's basis, and they add up to its mass. By system, each is exactly what the row's items of that basis count for. The mixes of the Total row and of the whole ship are those of their shares too.
+- A row's guessed, calculated and weighed masses are those of its shares before rounding, each of which has its item's basis, and they add up to its mass. By system, each is exactly what the row's items of that basis count for. The mixes of the Total row and of the whole ship are those of their shares too.
 - A row's center is where its mass balances, and its shift leads from the whole ship's center to where the rest would balance, under any filter. Both points are right to the nearest nanometer.
-- Under any filter, the list of all items has just the items and rests that count and have a matching basis, each with all that it counts for, even if that's 0 kg. No row anywhere has a kilogram that's filtered out. Filtered to guesses, the top rows add up to the shares of the guessed items and rests that count.
+- Under any filter, the list of all items has just the items and rests that count and have a matching basis, each with all that it counts for, even if that's 0 kg. No row anywhere has any mass that's filtered out. Filtered to guesses, the top rows add up to the shares of the guessed items and rests that count.
 - The rows on hand are always those for the current place, filter and ranking.
 
 The proofs start after the files are read, and stop at the rows, before anything is drawn. They cover calculations that finish. That none overflows is checked at run time, and tested at the largest values that the files allow.

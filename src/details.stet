@@ -8,11 +8,11 @@ import ./space { Axis, Point }
 
 // Says how much of the ship a row is, and how well that's known.
 pub fn summary(ship: Ship, row: Row) -> Text {
-  share = figures.percent(row.load.kg, ship.total.kg)
+  share = figures.percent(row.load.micrograms, ship.total.micrograms)
   known: Text = match row.subject {
     :group(_) => Basis.all
-      .filter(basis => row.mix.kg(basis) > 0)
-      .map(basis => ", {figures.percent(row.mix.kg(basis), row.load.kg)} {basis.name}")
+      .filter(basis => row.mix.micrograms(basis) > 0)
+      .map(basis => ", {figures.percent(row.mix.micrograms(basis), row.mix.total())} {basis.name}")
       .join("")
     :item(at) => item_summary(ship, at, row.load.kg)
   }

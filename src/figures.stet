@@ -35,12 +35,12 @@ pub fn places_for(nanometers: Int) -> Places {
 }
 
 // Only none is 0% and only all is 100%, so that the last few guesses aren't rounded out of sight.
-pub fn percent(part: Int, whole: Int) -> Text {
+pub fn percent(part: i128, whole: i128) -> Text {
   require 0 <= part <= whole
 
   if part == 0 { return "0%" }
   if part == whole { return "100%" }
-  match part.mul_div(100, whole, :half_up) else never {
+  match (part * 100).div_round(whole, :half_up) else never {
     0 => "<1%"
     100 => ">99%"
     rounded => "{rounded}%"

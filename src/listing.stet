@@ -4,7 +4,7 @@ part proofs/listing
 import ./estimate { Basis }
 import ./layout { Route }
 import ./load { Load, Measure, Vector }
-import ./ship { Piece, Ship, add_up, amount_of, counts, is_piece_of, kg_from }
+import ./ship { Piece, Ship, add_up, amount_of, counts, is_piece_of, kg_from, micrograms_from }
 
 pub type Way = system | compartment
 
@@ -63,29 +63,30 @@ pub fn Subject.name(self, ship: Ship) -> Str {
 
 pub data Row { subject: Subject, load: Load, mix: Mix, center: Vector?, shift: Vector? }
 
-// How many of a row's kilograms have each basis.
-pub data Mix { guessed: Int, calculated: Int, weighed: Int }
+// How many of a row's micrograms have each basis. Whole kilograms would hide a light guess.
+pub data Mix { guessed: i128, calculated: i128, weighed: i128 }
 
-// The mix has the kilograms of each basis that these pieces do.
+// The mix has the mass of each basis that these pieces do.
 pub spec fn Mix.is_of(self, pieces: [Piece]) -> Bool {
-  @guessed == pieces.filter(piece => piece.basis == :guessed).sum(piece => piece.load.kg)
+  @guessed == pieces.filter(piece => piece.basis == :guessed).sum(piece => piece.load.micrograms)
     and @calculated
-      == pieces.filter(piece => piece.basis == :calculated).sum(piece => piece.load.kg)
-    and @weighed == pieces.filter(piece => piece.basis == :weighed).sum(piece => piece.load.kg)
+      == pieces.filter(piece => piece.basis == :calculated).sum(piece => piece.load.micrograms)
+    and @weighed
+      == pieces.filter(piece => piece.basis == :weighed).sum(piece => piece.load.micrograms)
 }
 
 pub fn Mix.of(pieces: [Piece]) -> Mix {
   claim result.is_of(pieces)
-  claim result.guessed + result.calculated + result.weighed == amount_of(pieces, :kg)
+  claim result.guessed + result.calculated + result.weighed == amount_of(pieces, :micrograms)
 
   Mix {
-    guessed: kg_with(pieces, :guessed),
-    calculated: kg_with(pieces, :calculated),
-    weighed: kg_with(pieces, :weighed),
+    guessed: micrograms_with(pieces, :guessed),
+    calculated: micrograms_with(pieces, :calculated),
+    weighed: micrograms_with(pieces, :weighed),
   }
 }
 
-pub fn Mix.kg(self, basis: Basis) -> Int {
+pub fn Mix.micrograms(self, basis: Basis) -> i128 {
   match basis {
     :guessed => @guessed
     :calculated => @calculated
@@ -93,10 +94,10 @@ pub fn Mix.kg(self, basis: Basis) -> Int {
   }
 }
 
-pub fn Mix.total(self) -> Int { @guessed + @calculated + @weighed }
+pub fn Mix.total(self) -> i128 { @guessed + @calculated + @weighed }
 
-fn kg_with(pieces: [Piece], basis: Basis) -> Int {
-  pieces.sum(piece => if piece.basis == basis { piece.load.kg } else { 0 })
+fn micrograms_with(pieces: [Piece], basis: Basis) -> i128 {
+  pieces.sum(piece => if piece.basis == basis { piece.load.micrograms } else { 0 })
 }
 
 pub fn Query.route_of(self, piece: Piece) -> [Text] {
@@ -206,7 +207,7 @@ pub fn Query.rows(self, ship: Ship) -> List<Row> {
 
   claim every row in result { row.mix.is_of(@pieces_for(ship, row.subject)) }
   claim every row in result {
-    row.mix.guessed + row.mix.calculated + row.mix.weighed == row.load.kg
+    row.mix.guessed + row.mix.calculated + row.mix.weighed == row.load.micrograms
   }
 
   // Each group or item that has something to show has one row, and there are no others.
@@ -276,7 +277,7 @@ fn Row.of(subject: Subject, pieces: [Piece], ship: Ship) -> Row {
   claim result.shift == ship.total.shift_without(result.load)
   claim every measure: Measure { result.load.amount(measure) == amount_of(pieces, measure) }
   claim result.mix.is_of(pieces)
-  claim result.mix.guessed + result.mix.calculated + result.mix.weighed == result.load.kg
+  claim result.mix.guessed + result.mix.calculated + result.mix.weighed == result.load.micrograms
 
   load = add_up(pieces)
   Row {
@@ -353,18 +354,18 @@ pub spec fn Query.kg_of_items(self, ship: Ship, subject: Subject, basis: Basis) 
   })
 }
 
-// By system, a row's kilograms of each basis are just what its items with that basis count for.
+// By system, a row's mass of each basis is just what its items with that basis count for.
 pub proof fn a_mix_comes_from_items(ship: Ship, query: Query, basis: Basis) {
   require query.way == :system
   claim if query.rows(ship) returns rows {
     every row in rows {
-      row.mix.kg(basis) == query.kg_of_items(ship, row.subject, basis)
+      row.mix.micrograms(basis) == query.kg_of_items(ship, row.subject, basis) * 1_000_000_000
     }
   }
 
   if query.rows(ship) returns rows {
     prove every row in rows {
-      row.mix.kg(basis) == query.kg_of_items(ship, row.subject, basis)
+      row.mix.micrograms(basis) == query.kg_of_items(ship, row.subject, basis) * 1_000_000_000
     } by {
       mix_by_items(ship, query, row, basis)
     }
@@ -393,14 +394,16 @@ pub proof fn a_filter_lists_just_its_items(ship: Ship, query: Query, at: Size) {
   }
 }
 
-// Wherever the user is, no row has a kilogram of a basis that's filtered out.
+// Wherever the user is, no row has any mass of a basis that's filtered out.
 pub proof fn a_filter_lets_nothing_else_in(ship: Ship, query: Query, basis: Basis) {
   require not query.filter.admits(basis)
   claim if query.rows(ship) returns rows {
-    every row in rows { row.mix.kg(basis) == 0 }
+    every row in rows { row.mix.micrograms(basis) == 0 }
   }
 
   if query.rows(ship) returns rows {
-    prove every row in rows { row.mix.kg(basis) == 0 } by { mix_by_pieces(ship, query, row, basis) }
+    prove every row in rows { row.mix.micrograms(basis) == 0 } by {
+      mix_by_pieces(ship, query, row, basis)
+    }
   }
 }

@@ -32,7 +32,7 @@ test "a compartment lists only its share of a long item" {
 test "a row has its own center, its mix and the ship's shift without it" {
   [engine, fuel] = Query { route: ["Machinery"] }.rows(barge()) else panic("there are two rows")
   expect fuel.load.center() == Vector { x: 15_000_000_000, y: -3_000_000_000, z: 3_000_000_000 }
-  expect fuel.mix == Mix { guessed: 1000, calculated: 0, weighed: 0 }
+  expect fuel.mix == Mix { guessed: 1_000_000_000_000, calculated: 0, weighed: 0 }
 
   // The other 8,000 kg balance at x = 16.625, y = -0.375 and z = 2.5.
   expect engine.shift == Vector { x: 2_325_000_000, y: -475_000_000, z: 300_000_000 }

@@ -240,10 +240,6 @@ pub fn whole_kg(shares: [Share]) -> Int { shares.sum(share => share.whole_kg) }
 // The mass before it's rounded.
 pub fn micrograms(shares: [Share]) -> Int { shares.sum(share => share.of.kg * share.billionths) }
 
-pub fn kg_with(shares: [Share], basis: Basis) -> Int {
-  whole_kg(shares.filter(share => share.basis == basis))
-}
-
 pub fn micrograms_with(shares: [Share], basis: Basis) -> Int {
   micrograms(shares.filter(share => share.basis == basis))
 }

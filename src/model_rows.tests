@@ -1,7 +1,7 @@
 // Checks the rows of every screen of generated ships against the model.
 import ./listing { Filter, Query, Ranking, Row, Way }
 import ./load { Vector }
-import ./model { Line, Share, Sketch, Triple, kg_with, whole_kg }
+import ./model { Line, Share, Sketch, Triple, micrograms_with, whole_kg }
 import ./ship { Ship }
 
 // They agree to a micrometer, which is the finest that's shown.
@@ -15,9 +15,9 @@ fn agree(found: Vector?, expected: Triple?) -> Bool {
 fn check_row(row: Row, line: Line) {
   expect agree(row.center, line.center) and agree(row.shift, line.shift)
   expect row.load.kg == whole_kg(line.shares) and (row.subject is :group(_)) == line.is_group
-  expect row.mix.guessed == kg_with(line.shares, :guessed)
-  expect row.mix.calculated == kg_with(line.shares, :calculated)
-  expect row.mix.weighed == kg_with(line.shares, :weighed)
+  expect row.mix.guessed == micrograms_with(line.shares, :guessed)
+  expect row.mix.calculated == micrograms_with(line.shares, :calculated)
+  expect row.mix.weighed == micrograms_with(line.shares, :weighed)
 }
 
 fn check_screens(ship: Ship, shares: [Share], query: Query) {

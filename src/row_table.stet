@@ -99,7 +99,7 @@ fn guessed_cell(ship: Ship, row: Row) -> Run {
   }
 
   style = if row.mix.guessed > 0 { basis_style(:guessed) } else { muted }
-  Run { text: figures.percent(row.mix.guessed, row.load.kg), style }
+  Run { text: figures.percent(row.mix.guessed, row.mix.total()), style }
 }
 
 // The column is sized for its rows, so only the total ever has to give up decimals here.

@@ -43,11 +43,16 @@ pub spec fn counts(estimate: Estimate, at: Int) -> Bool {
 
 pub spec fn has_all_of(estimate: Estimate, pieces: [Piece], at: Int) -> Bool {
   kg_from(pieces, at) == estimate.counted_kg(at)
+    and micrograms_from(pieces, at) == estimate.counted_kg(at) * 1_000_000_000
     and (not counts(estimate, at) or any piece in pieces { piece.item == at })
 }
 
 pub spec fn kg_from(pieces: [Piece], at: Int) -> Int {
   pieces.sum(piece => if piece.item == at { piece.load.kg } else { 0 })
+}
+
+pub spec fn micrograms_from(pieces: [Piece], at: Int) -> Int {
+  pieces.sum(piece => if piece.item == at { piece.load.micrograms } else { 0 })
 }
 
 // The piece comes from an item that counts or from an assembly's rest, and has its system and

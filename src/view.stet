@@ -81,7 +81,7 @@ fn ship_line(browser: Browser, width: Int) {
 
 fn mix_line(mix: Mix, width: Int) {
   runs = Basis.all.map(basis => Run {
-    text: "{figures.percent(mix.kg(basis), mix.total())} {basis.name}   ",
+    text: "{figures.percent(mix.micrograms(basis), mix.total())} {basis.name}   ",
     style: row_table.basis_style(basis),
   })
 

@@ -3,7 +3,7 @@ part of listing
 
 proof fn mix_by_items(ship: Ship, query: Query, row: Row, basis: Basis) {
   require query.way == :system, row.mix.is_of(query.pieces_for(ship, row.subject))
-  claim row.mix.kg(basis) == query.kg_of_items(ship, row.subject, basis)
+  claim row.mix.micrograms(basis) == query.kg_of_items(ship, row.subject, basis) * 1_000_000_000
 
   prove every piece in ship.pieces {
     (query.includes(piece) and query.subject_of(piece) == row.subject)
@@ -27,17 +27,18 @@ proof fn goes_with_its_item(ship: Ship, query: Query, subject: Subject, piece: P
 
 proof fn mix_by_pieces(ship: Ship, query: Query, row: Row, basis: Basis) {
   require row.mix.is_of(query.pieces_for(ship, row.subject))
-  claim row.mix.kg(basis) == ship.pieces.sum(piece => {
+  claim row.mix.micrograms(basis) == ship.pieces.sum(piece => {
     is_wanted =
       query.includes(piece) and query.subject_of(piece) == row.subject and piece.basis == basis
-    if is_wanted { piece.load.kg } else { 0 }
+    if is_wanted { piece.load.micrograms } else { 0 }
   })
 }
 
 proof fn sum_by_items(ship: Ship, is_wanted: fn(Int) -> Bool) {
-  claim ship.pieces.sum(piece => if is_wanted(piece.item) { piece.load.kg } else { 0 })
+  claim ship.pieces.sum(piece => if is_wanted(piece.item) { piece.load.micrograms } else { 0 })
     == range_list(0, ship.estimate.items.size)
-      .sum(at => if is_wanted(at) { ship.estimate.counted_kg(at) } else { 0 })
+        .sum(at => if is_wanted(at) { ship.estimate.counted_kg(at) } else { 0 })
+      * 1_000_000_000
 
   sum_by_items_before(ship, is_wanted, ship.estimate.items.size)
 }
@@ -46,13 +47,15 @@ proof fn sum_by_items_before(ship: Ship, is_wanted: fn(Int) -> Bool, end: Int) {
   require 0 <= end <= ship.estimate.items.size
   decreases end
   claim ship.pieces.sum(piece => if piece.item < end and is_wanted(piece.item) {
-    piece.load.kg
+    piece.load.micrograms
   } else {
     0
-  }) == range_list(0, end).sum(at => if is_wanted(at) { ship.estimate.counted_kg(at) } else { 0 })
+  })
+    == range_list(0, end).sum(at => if is_wanted(at) { ship.estimate.counted_kg(at) } else { 0 })
+      * 1_000_000_000
 
   if end > 0 {
     sum_by_items_before(ship, is_wanted, end - 1)
-    prove kg_from(ship.pieces, end - 1) == ship.estimate.counted_kg(end - 1)
+    prove micrograms_from(ship.pieces, end - 1) == ship.estimate.counted_kg(end - 1) * 1_000_000_000
   }
 }

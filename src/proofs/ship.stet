@@ -31,6 +31,7 @@ proof fn one_more_laid_out(
   require 0 <= at < estimate.items.size, is_laid_out_before(estimate, layout, pieces, at)
   require amount_of(added, :kg) == estimate.counted_kg(at),
     every piece in added { piece.item == at }
+  require amount_of(added, :micrograms) == estimate.counted_kg(at) * 1_000_000_000
   require if counts(estimate, at) {
     is_division(layout, added, estimate.counted_kg(at), estimate.items[at].run)
   } else {
@@ -39,5 +40,5 @@ proof fn one_more_laid_out(
 
   claim is_laid_out_before(estimate, layout, pieces + added, at + 1)
 
-  prove kg_from(pieces, at) == 0
+  prove kg_from(pieces, at) == 0 and micrograms_from(pieces, at) == 0
 }
