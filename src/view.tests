@@ -178,3 +178,9 @@ test "a guess whose share rounds to 0 kg still shows in the percentages" {
   expect guesses.any(line => line.starts_with("▸ Aft 0 100% "))
   expect guesses.has("Aft: <1% of the ship, 100% guessed")
 }
+
+test "millimeters aren't cut down to meters" {
+  expect lines_after("{down}\r", (41, 24), tug()).has("Without it the ship balances 365.9 mm fo…")
+  expect lines_after("{down}\r", (38, 24), tug()).has("Without it the ship balances 365.9 mm…")
+  expect lines_after("{down}\r", (37, 24), tug()).has("Without it the ship balances 365.9 …")
+}
