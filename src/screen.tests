@@ -1,4 +1,4 @@
-// Checks that no number is shown in part, on generated ships and screens of any size.
+// Checks that no number or unit is shown in part, on generated ships and screens of any size.
 import unicode
 import extra/term_ui as ui
 import ./browser { Browser }
@@ -23,9 +23,25 @@ fn numbers_in(line: Str) -> List<Text> {
     .map(word => Text(word.trim_suffix(",")))
 }
 
-// Returns the numbers that there are to show: those on a screen with room for everything, those in
+// Returns each number that's followed by a unit, or by the start of one, along with that.
+fn quantities_in(line: Str) -> List<Text> {
+  words = line.words().list()
+  var quantities = List<Text>()
+  for at in 1..words.size {
+    unit = unicode.split_prefix_where(words[at], char => unicode.is_letter(char)).0
+    if unit is "m" | "mm" | "k" | "kg" and numbers_in(words[at - 1]).last() is some(number) {
+      quantities.push("{number} {unit}")
+    }
+  }
+
+  quantities
+}
+
+fn figures_in(line: Str) -> List<Text> { numbers_in(line) + quantities_in(line) }
+
+// Returns the figures that there are to show: those on a screen with room for everything, those in
 // the names and on the card, and the table's figures rounded to any number of places.
-fn whole_numbers(browser: Browser) -> Set<Text> {
+fn whole_figures(browser: Browser) -> Set<Text> {
   var uncovered = copy browser, session = ui.Session.new((300, 24))
   uncovered.close_card()
   var texts = lines_of(edit session, edit uncovered)
@@ -42,18 +58,18 @@ fn whole_numbers(browser: Browser) -> Set<Text> {
     }
   }
 
-  Set.of(texts.flat_map(text => numbers_in(text)).filter(number => not number.contains("…")))
+  Set.of(texts.flat_map(text => figures_in(text)).filter(figure => not figure.contains("…")))
 }
 
 fn check_numbers(take ship: Ship, keys: Str, widths: [Int], height: Int) {
   var browser = Browser.new(ship), session = ui.Session.new((80, 24))
   session.send_keys(keys)
   _ = lines_of(edit session, edit browser)
-  whole = whole_numbers(browser)
+  whole = whole_figures(browser)
   for width in widths {
     session.resize((width, height))
     lines = lines_of(edit session, edit browser)
-    expect lines.filter(line => numbers_in(line).any(number => not whole.has(number))) == []
+    expect lines.filter(line => figures_in(line).any(figure => not whole.has(figure))) == []
   }
 }
 
