@@ -31,7 +31,7 @@ None.
 - A percentage is 0% or 100% only when that's exact. Otherwise it's <1% or >99%.
 - While a card is open, the keys only scroll it, close it or quit.
 - Each view remembers the group that it was in. The filter, the ranking and the list of items carry over from one to the other.
-- Text that's too long for its place ends in an ellipsis, and loses the whole of any number that the cut would touch. That includes numbers in names, so Cabin 1000 becomes `Cabin …` and never `Cabin 1…`.
+- Text that's too long for its place ends in an ellipsis, and loses the whole of any number that the cut would touch. That includes numbers in names, so Cabin 1000 becomes `Cabin …` and never `Cabin 1…`. A word of two letters after a number isn't cut either, so 137.4 mm never becomes `137.4 m…`.
 - A card is as wide as the screen, so that it can't hide part of a figure. Its lines wrap, and a number that's wider than a whole line is left out.
 - The Total row shows as many of the rows' decimals as fit in each column, and gets no extra room for them.
 - Names keep room for at least ten letters. If the figures don't fit beside that, the centers lose decimals, and then the shifts.

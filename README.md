@@ -90,5 +90,5 @@ Most of this is compared with a separate model, on generated ships of up to 12 i
 - All that's drawn: the names, each figure under its heading, its rounding, the percentages, the bars, the lines above and below the table, and the cards. These are read back from screens of 20 to 140 columns, except that the lines around the table are only compared from 100 columns, and a card's lines before they're wrapped.
 - What each key does, in generated sequences. Page Up and Page Down aren't tested, and nor are the colors.
 - Which decimals and columns a narrow table gives up, on examples.
-- That no figure is shown in part. Every number is read back from generated screens of up to 140 columns.
+- That no figure is shown in part. Every number, with any unit, is read back from generated screens of up to 140 columns.
 - Size: 100,000 items in 1,000 compartments load in about a second and 350 MB, and then take up to a quarter of a second for a key.

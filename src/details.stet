@@ -44,7 +44,7 @@ table direction(axis: Axis, is_positive: Bool) -> Str {
 // Half of the last place that's shown.
 const least_shown_nanometers = 500
 
-// At its longest this just fits in 80 columns.
+// This just fits in 80 columns if no figure has more than four digits.
 pub fn shift_sentence(shift: Vector?) -> Text {
   known = shift else return "Without it there would be no mass left to balance"
   moves = Axis.all.filter(axis => known.along(axis).abs() >= least_shown_nanometers).map(axis => {

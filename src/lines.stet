@@ -1,5 +1,5 @@
-// Puts text on the screen without cutting a number in two, even one in a name. The widgets cut text
-// wherever it runs out of room, so package.stet lets only this module draw it.
+// Puts text on the screen without cutting a number or its unit in two, even in a name. The widgets
+// cut text wherever it runs out of room, so package.stet lets only this module draw it.
 import unicode
 import extra/term_ui as ui
 import extra/tui { Run, Style, StyledRange }
@@ -17,9 +17,23 @@ fn start_within(text: Str, width: Int) -> Text {
   unicode.split_suffix_where(start, char => is_in_number(char)).0
 }
 
+// A word of two letters after a number may be its unit, and half of "mm" would read as meters.
+fn splits_unit(kept: Str, lost: Str) -> Bool {
+  (before, kept_letters) = unicode.split_suffix_where(kept, char => unicode.is_letter(char))
+  lost_letters = unicode.split_prefix_where(lost, char => unicode.is_letter(char)).0
+  digits = unicode.split_suffix_where(before.trim_end(), char => unicode.is_digit(char)).1
+  not digits.is_empty() and kept_letters.char_count() == 1 and lost_letters.char_count() == 1
+}
+
 pub fn cut_end(text: Str, width: Int) -> Text {
   if unicode.display_width(text) <= width { return text }
-  if width <= 0 { "" } else { start_within(text, width - 1) + ellipsis }
+  if width <= 0 { return "" }
+  start = start_within(text, width - 1)
+  if splits_unit(start, text[start.size..]) {
+    return start_within(text, unicode.display_width(start) - 1) + ellipsis
+  }
+
+  start + ellipsis
 }
 
 pub fn cut_start(text: Str, width: Int) -> Text {

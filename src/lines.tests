@@ -10,6 +10,12 @@ test "words are cut anywhere, but a number goes whole" {
   expect cut_start("Deck 1024 > Hold", each(8..=12)) == "… > Hold"
 }
 
+test "a unit goes whole, but other words after a number are cut anywhere" {
+  expect cut_end("137.4 mm down", 8) == "137.4 …" and cut_end("137.4 mm down", 9) == "137.4 mm…"
+  expect cut_end("Hose 50mm long", 9) == "Hose …"
+  expect cut_end("Tank 1 aft", 9) == "Tank 1 a…" and cut_end("Tank to aft", 7) == "Tank t…"
+}
+
 test "cut text is never wider than its room" (text: Text, width: u8) {
   expect unicode.display_width(cut_end(text, width)) <= width
   expect unicode.display_width(cut_start(text, width)) <= width
