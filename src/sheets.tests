@@ -78,6 +78,13 @@ test "a misspelled column is refused" {
   expect refusal("", header: "") == "1: there's no column called id"
 }
 
+test "a no-break space around a heading is ignored, as it is around a cell" {
+  row = "A,a,S,,1\u{a0},guessed,0,0,0,,,"
+  expect refusal(row, header: item_header.replace("kg", "kg\u{a0}")) == "accepted"
+  expect refusal("{row},7", header: item_header.replace("\n", ",kg\u{a0}\n"))
+    == "1: two columns have the same name"
+}
+
 test "a blank row is passed over, however many cells it has" {
   blank = each("", "  ", ", ,", ",".repeat(20))
   text = "{blank}\n{item_header}{blank}\nA,a,S,,1,guessed,0,0,0,,,\n{blank}"
