@@ -36,7 +36,7 @@ fn for_each_record(text: Str, columns: [Text], handle: fn(Record) fails Mistake)
   {
     var reader = csv.reader(text, ',')
     header: List<Text> = if next_row(edit reader) { reader.row } else { [] }
-    names = header.map(name => name.trim().lower_ascii())
+    names = header.map(name => unicode.trim(name).lower_ascii())
     titled = names.filter(name => not name.is_empty())
     if Set.of(titled).size < titled.size {
       fail csv.ParseError { line: reader.line, kind: :duplicate_column }
