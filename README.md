@@ -88,7 +88,7 @@ Most of this is compared with a separate model, on generated ships of up to 12 i
 - That a new row in the file leaves the other items in the same order, which the proof that it never lightens the ship relies on. The test is that the ship gets no lighter.
 - Which shares get the odd kilograms, and that rounding doesn't pile up in a compartment, with up to 60 copies of each item. The proofs only keep each share within 1 kg. A row can still be a little out: with 10,000 cables through 1,000 compartments, a deck of 100 was out by up to 6 kg.
 - All that's drawn: the names, each figure under its heading, its rounding, the percentages, the bars, the lines above and below the table, and the cards. These are read back from screens of 20 to 140 columns, except that the lines around the table are only compared from 100 columns, and a card's lines before they're wrapped.
-- What each key does, in generated sequences. Page Up and Page Down aren't tested, and nor are the colors.
+- What each key does, in generated sequences. Page Up, Page Down and the color of each basis have only examples, and the other colors aren't tested.
 - Which decimals and columns a narrow table gives up, on examples.
 - That no figure is shown in part. Every number, with any unit, is read back from generated screens of up to 140 columns.
 - Size: 100,000 items in 1,000 compartments load in about a second and 350 MB, and then take up to a quarter of a second for a key.

@@ -184,3 +184,46 @@ test "millimeters aren't cut down to meters" {
   expect lines_after("{down}\r", (38, 24), tug()).has("Without it the ship balances 365.9 mm…")
   expect lines_after("{down}\r", (37, 24), tug()).has("Without it the ship balances 365.9 …")
 }
+
+const page_up = "\x1b[5~"
+const page_down = "\x1b[6~"
+
+// A page is as long as the last frame's list, so this draws one after each key.
+fn pages_after(keys: [Str], take ship: Ship) -> List<Text> {
+  var browser = Browser.new(ship), session = ui.Session.new((80, 24))
+  var pages = List<Text>()
+  for key in keys {
+    session.send_keys(key)
+    pages.push(render(edit session, edit browser).text())
+  }
+
+  pages
+}
+
+fn module_with_parts(basis: Basis) -> Ship {
+  parts = List.filled_by(40, id => "{id},Part {id} of 40,Hull,M,20,guessed,0,0,0,,,")
+  ship_of("M,Module,Hull,,0,{basis.name},0,0,0,,,\n{parts.join("\n")}")
+}
+
+test "Page Down and Page Up pass every row, and every line of a card" {
+  (basis, opening) = each((Basis.guessed, "i"), (Basis.weighed, "i\r"))
+  keys: List<Str> = [opening] + List.filled(4, page_down) + List.filled(4, page_up)
+  pages = pages_after(keys, module_with_parts(basis))
+  for id in 0..40 {
+    expect pages[..5].any(page => page.contains("Part {id} of"))
+    expect pages[4..].any(page => page.contains("Part {id} of"))
+  }
+
+  expect pages[8] == pages[0]
+}
+
+test "each basis has its own color, at the top and in the table" {
+  lines = frame_after("i").runs()
+  (basis, cell, color) = each(
+    ("guessed", "guessed", tui.Color.yellow),
+    ("calculated", "calc.", tui.Color.cyan),
+    ("weighed", "weighed", tui.Color.green),
+  )
+  expect lines[1].first_where(run => run.text.contains(basis))?.style.color == color
+  expect lines[6..10].join([]).first_where(run => run.text.contains(cell))?.style.color == color
+}
