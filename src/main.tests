@@ -75,3 +75,16 @@ test "a missing file is reported" {
   _ = Fs.files.swap_remove("items.csv")
   expect main() == 1 and Log.lines == ["balance: items.csv: no such file or folder"]
 }
+
+const sample_items: [u8] = embed "../sample/items.csv"
+const sample_rooms: [u8] = embed "../sample/compartments.csv"
+
+test "the sample vessel is loaded from both of its files" {
+  run_as_written()
+  Fs.files["items.csv"] = copy sample_items
+  Fs.files["rooms.csv"] = copy sample_rooms
+  Stdin.after(1s, "v")
+  Stdin.after(2s, "q")
+  expect main() == 0
+  expect Stdout.out.contains("248,421") and Stdout.out.contains("Machinery spaces")
+}

@@ -92,6 +92,37 @@ test "a mistake in any cell of a compartment is refused, with its line and its c
   }
 }
 
+test "an id that's repeated anywhere is refused on its later line" (seed: u64, one: u8, other: u8) {
+  var rows = cells_of(model.crowded().item_rows())
+  original = Int(one) % rows.size
+  var repeat = copy rows[Int(other) % rows.size]
+  repeat[0] = rows[original][0]
+  rows.push(repeat)
+  file = untidy(columns, rows, seed)
+  (first, second) = (file.lines[original], file.lines[rows.size - 1])
+  expect refusal(() => _ = sheets.read_estimate(file.text))
+    == "{max(first, second)}: the id {original} is already used on line {min(first, second)}"
+}
+
+test "an assembly that's put inside any of its own parts is refused, on a line of the circle" (
+  sketch: Sketch,
+  seed: u64,
+) {
+  for assembly in 0..sketch.parts.size {
+    for part in [assembly] + sketch.parts_in(assembly) {
+      var rows = cells_of(sketch.item_rows())
+      rows[assembly][3] = "{part}"
+      file = untidy(columns, rows, seed)
+      circle = ([assembly] + sketch.parts_in(assembly)).filter(
+        id => id == part or sketch.parts_in(id).has(part)
+      )
+      expect circle
+        .map(id => "{file.lines[id]}: following part_of from {id} leads back to {id}")
+        .has(refusal(() => _ = sheets.read_estimate(file.text)))
+    }
+  }
+}
+
 fn refusal(read: fn() fails Mistake) -> Text {
   read() catch e { return "{e.line}: {e.message}" }
   "accepted"
