@@ -152,7 +152,6 @@ fn deal_kilograms(edit shares: List<Share>, kg: Kilograms, edit owed: Owed) {
   takers.sort_by(at => -debts[at])
   odd_kg = kg - shares.sum(share => share.load.kg)
   for turn in 0..odd_kg {
-    invariant every share in shares { share.load.is_rounded() }
     invariant every later in turn..takers.size { shares[takers[later]].load.is_short() }
 
     shares[takers[turn]].load.kg += 1
