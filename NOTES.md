@@ -1,7 +1,10 @@
 # Notes
 
 ## Open questions
-None.
+- **Should an assembly that's weighed at 0 kg, or at less than its weighed parts, be refused?** Today it replaces its parts like any other, so an engine marked `weighed` with 0 kg takes its 7,000 kg block off the ship, and only its card shows that. Refusing it would catch the slip, but also an assembly that was really lightened after its parts were weighed.
+- **Should a deck or a bulkhead that lies exactly between two compartments be shared by them?** Today the one that's listed first gets all of it. Each could get half.
+- **Should ranking by name follow a dictionary?** Today it goes by character codes, so Cabin 10 comes before Cabin 2, and Zinc before hull.
+- **Should every mistake in a file be listed at once?** Today only one is, and it isn't always on the earliest line (see below).
 
 ## Rules that must always hold
 1. The ship weighs the same whole number of kilograms by system as by compartment, and the rows inside a group add up to that group's row.
@@ -21,14 +24,14 @@ None.
 - Items in no assembly are rounded first, then their parts, and so on, each in the order of the file. So adding or sorting rows can move a few kilograms between compartments.
 - Positions are rounded to the millimeter as they're read.
 - A position must be within 10 km of the origin, and the masses in a file may add up to 10^12 kg. That's what keeps the arithmetic exact.
-- Ids must be unique. A `part_of` that names no item, or leads round in a circle, is a mistake. Loading stops at the first mistake, and exits with 1. Rows whose cells are all blank are passed over, however many cells they have. Any other row needs as many cells as the header, which can't repeat a name.
+- Ids must be unique. A `part_of` that names no item, or leads round in a circle, is a mistake. Loading stops at the first mistake that it finds, and exits with 1. It looks for bytes that aren't UTF-8, then at each row in turn, then for an unknown `part_of`, and last for a circle. Rows whose cells are all blank are passed over, however many cells they have. Any other row needs as many cells as the header, which can't repeat a name.
 - Names and ids are case-sensitive. Spaces, tabs and line breaks inside them count as one space.
 - Parts that were replaced are never rows, and an unweighed assembly with parts is a row only as its rest. They're on the cards of the items that count instead, which say which assemblies have a rest.
 - A rest's card gives its assembly's id, the assembly's own figure, and what its parts came to, which includes the rests of inner assemblies.
 - A system or a compartment with nothing to show under the current filter isn't listed.
 - Under a filter, a row's mass, center and shift are those of just the matching items. The two lines at the top always describe the whole ship.
 - A row with no mass has no center, and one that's the whole ship has no shift. Both show dashes, and the second ranks first by pull or by any shift. Ties are ranked by name.
-- A percentage is 0% or 100% only when that's exact. Otherwise it's <1% or >99%.
+- A percentage is 0% or 100% only when that's exact. Otherwise it's <1% or >99%. A group with no mass at all is 0% guessed.
 - While a card is open, the keys only scroll it, close it or quit.
 - Each view remembers the group that it was in. The filter, the ranking and the list of items carry over from one to the other.
 - Text that's too long for its place ends in an ellipsis, and loses the whole of any number that the cut would touch. That includes numbers in names, so Cabin 1000 becomes `Cabin …` and never `Cabin 1…`. A word of two letters after a number isn't cut either, so 137.4 mm never becomes `137.4 m…`.

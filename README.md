@@ -52,7 +52,7 @@ Both are UTF-8 CSV with commas, and are only read. Positions are in meters from 
 - `kg` is a whole number, and `basis` is `guessed`, `calculated` or `weighed`.
 - `part_of` is blank, or the id of the assembly that the item belongs to. A weighed assembly counts in place of everything inside it.
 - An assembly that isn't weighed never counts for less than its own figure. Its parts count, and if all that counts inside it weighs less, the difference counts too, as an item such as `Rest of Main engine`. That has the assembly's system, basis and position, and counts toward any assembly around it.
-- The file can't say whether a parts list is complete. **Once it is, set the assembly's own mass to 0,** and only its parts count.
+- The file can't say whether a parts list is complete. **Once it is, set the assembly's own mass to 0,** and only its parts count. Keep its basis `guessed` or `calculated`, since a `weighed` 0 would replace them.
 - A long item is spread evenly along the straight line from `x,y,z` to `x2,y2,z2`. A blank there means "the same", so leave all three blank for a compact item. Give a bent pipe a row for each leg.
 
 **Compartments:**
@@ -91,4 +91,4 @@ Most of this is compared with a separate model, on generated ships of up to 12 i
 - What each key does, in generated sequences. Page Up, Page Down and the color of each basis have only examples, and the other colors aren't tested.
 - Which decimals and columns a narrow table gives up, on examples.
 - That no figure is shown in part. Every number, with any unit, is read back from generated screens of up to 140 columns.
-- Size: 100,000 items in 1,000 compartments load in about a second and 350 MB, and then take up to a quarter of a second for a key.
+- Size: 100,000 items in 1,000 compartments, a tenth of them long, load in about a second and 350 MB, and then take up to a quarter of a second for a key. If all of them run between random points of the ship, that's 6 seconds, 1.7 GB and 1.6 seconds.
