@@ -1,7 +1,7 @@
 # Notes
 
 ## Open questions
-- **Should an assembly that's weighed at 0 kg, or at less than its weighed parts, be refused?** Today it replaces its parts like any other, so an engine marked `weighed` with 0 kg takes its 7,000 kg block off the ship, and only its card shows that. Refusing it would catch the slip, but also an assembly that was really lightened after its parts were weighed.
+- **Should an assembly that's weighed at 0 kg, or at less than its weighed parts, be refused?** Today it replaces its parts like any other, so an engine marked `weighed` with 0 kg takes its 7,000 kg block off the ship, with no warning. Refusing it would catch the slip, but also an assembly that was really lightened after its parts were weighed.
 - **Should a deck or a bulkhead that lies exactly between two compartments be shared by them?** Today the one that's listed first gets all of it. Each could get half.
 - **Should ranking by name follow a dictionary?** Today it goes by character codes, so Cabin 10 comes before Cabin 2, and Zinc before hull.
 - **Should every mistake in a file be listed at once?** Today only one is, and it isn't always on the earliest line (see below).
