@@ -2,9 +2,6 @@
 
 ## Open questions
 - **Should an assembly that's weighed at 0 kg, or at less than its weighed parts, be refused?** Today it replaces its parts like any other, so an engine marked `weighed` with 0 kg takes its 7,000 kg block off the ship, with no warning. Refusing it would catch the slip, but also an assembly that was really lightened after its parts were weighed.
-- **Should a deck or a bulkhead that lies exactly between two compartments be shared by them?** Today the one that's listed first gets all of it. Each could get half.
-- **Should ranking by name follow a dictionary?** Today it goes by character codes, so Cabin 10 comes before Cabin 2, and Zinc before hull.
-- **Should every mistake in a file be listed at once?** Today only one is, and it isn't always on the earliest line (see below).
 
 ## Rules that must always hold
 1. The ship weighs the same whole number of kilograms by system as by compartment, and the rows inside a group add up to that group's row.
@@ -19,6 +16,7 @@
 ## Other rules
 - A mass that's a fraction or negative is refused.
 - A weighed assembly is at its own position, and in its own system. Those of its parts are set aside along with their masses.
+- A deck or a bulkhead that lies exactly between two compartments goes to the first one listed.
 - A long item is cut at a wall to the nearest billionth of its length.
 - A divided item's shares are rounded down to whole kilograms, and its odd kilograms go to the compartments that rounding has cost the most so far, for each basis separately. A tie goes to the one that it reaches first. So a light cable may show 0 kg in a compartment that it crosses, and two alike may be divided differently. Centers, shifts and percentages use the unrounded shares.
 - Items in no assembly are rounded first, then their parts, and so on, each in the order of the file. So adding or sorting rows can move a few kilograms between compartments.
@@ -31,6 +29,7 @@
 - A system or a compartment with nothing to show under the current filter isn't listed.
 - Under a filter, a row's mass, center and shift are those of just the matching items. The two lines at the top always describe the whole ship.
 - A row with no mass has no center, and one that's the whole ship has no shift. Both show dashes, and the second ranks first by pull or by any shift. Ties are ranked by name.
+- Names rank as in a dictionary. They're compared from the left, with A to Z as small letters. Where both have a run of the digits 0 to 9, the runs compare as whole numbers, however long. All else goes by character codes, and a name that ends first comes first. Names that still tie go by character codes alone, so Hull comes before hull, and Cabin 02 before Cabin 2.
 - A percentage is 0% or 100% only when that's exact. Otherwise it's <1% or >99%. A group with no mass at all is 0% guessed.
 - While a card is open, the keys only scroll it, close it or quit.
 - Each view remembers the group that it was in. The filter, the ranking and the list of items carry over from one to the other.
