@@ -58,6 +58,16 @@ test "a mistake is reported with its file and line" {
   expect Log.lines == [`balance: rooms.csv:3: x_max is "bow", but should be a number of meters`]
 }
 
+test "ditto marks are reported like any other mistake" {
+  run_as_written()
+  Fs.files["items.csv"].extend("2,Stem,\",,90,guessed,0,0,0,,,\n3,Skeg,\",,70,guessed,0,0,0,,,\n")
+  Stdin.after(1s, "q")
+  expect main() == 1
+  expect Log.lines == [
+    "balance: items.csv:3: a stray quote or a ditto mark may have joined rows, starting with this one",
+  ]
+}
+
 test "a byte that isn't UTF-8 is reported with its line" {
   run_as_written()
 

@@ -1,4 +1,4 @@
-import ./fixtures { point }
+import ./fixtures { point, ship_of }
 
 const item_header = "id,name,system,part_of,kg,basis,x,y,z,x2,y2,z2\n"
 const room_header = "compartment,x_min,x_max,y_min,y_max,z_min,z_max\n"
@@ -139,4 +139,53 @@ test "compartments are read in order, and a box needs a volume" {
 test "no cells make a reader panic" (cells: [Text; 12]) {
   _ = refusal(cells.join(","))
   _ = read_layout("{room_header}{cells[..7].join(",")}") catch _ { return }
+}
+
+const hull = "H,Hull,Hull,,100000,calculated,10,0,2,,,"
+const joined = "a stray quote or a ditto mark may have joined rows, starting with this one"
+
+fn pumps_and_winches(second_system: Str, last_system: Str) -> List<Text> {
+  [
+    hull,
+    "P1,Pump 1,Piping,,400,guessed,5,0,1,,,",
+    "P2,Pump 2,{second_system},,500,guessed,6,0,1,,,",
+    "W,Winch,Deck,,3000,weighed,7,0,4,,,",
+    "C,Capstan,{last_system},,600,guessed,7,0,4,,,",
+  ]
+}
+
+test "rows that two ditto marks have joined are refused, on the line of the first" {
+  var rows = pumps_and_winches(`"`, `"`)
+  if each(false, true) { _ = rows.remove(3) }
+  newline = each("\n", "\r\n")
+  expect refusal(rows.join(newline), header: item_header.replace("\n", newline)) == "4: {joined}"
+  expect ship_of(pumps_and_winches("Piping", "Deck").join(newline)).total.kg == 104_500
+}
+
+// Three pumps, on lines 3 to 5, each with more cells after its position.
+fn pumps_with(headings: Str, notes: [Str; 3]) -> Text {
+  var text = "{item_header.trim()},{headings}\n{hull}{",".repeat(headings.count(",") + 1)}\n"
+  for at, note in notes {
+    text.add("P{at},Pump,Piping,,{400 + 100 * at},guessed,5,0,1,,,,{note}\n")
+  }
+
+  text
+}
+
+fn kg_in(text: Str) -> Int { read_estimate(text).items.sum(item => item.kg) }
+
+test "ditto marks are refused in a column that's ignored" {
+  expect refusal(pumps_with("note", ["new", `"`, `"`]), header: "") == "4: {joined}"
+}
+
+test "a note with a line break may have fewer commas than the header, and any other may have more" {
+  (eleven, twenty) = ("so,".repeat(11), "so,".repeat(20))
+  expect kg_in(pumps_with("note", ["\"{eleven}\non\"", "\"{twenty}\"", ""])) == 101_500
+  expect refusal(pumps_with("note", ["\"{eleven}\non,\"", "\"{twenty}\"", ""]), header: "")
+    == "3: {joined}"
+}
+
+test "ditto marks are refused among the compartments" {
+  rows = "Aft,0,10,-5,5,0,5\nFore,10,30,-5,5,0,5\n\",30,40,-5,5,0,5\n\",40,50,-5,5,0,5\n"
+  expect read_layout("{room_header}{rows}") fails Mistake { line: 4, message: joined }
 }
