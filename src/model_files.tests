@@ -127,3 +127,99 @@ fn refusal(read: fn() fails Mistake) -> Text {
   read() catch e { return "{e.line}: {e.message}" }
   "accepted"
 }
+
+type Sheet = items | compartments
+
+// The header, and then five rows.
+fn Sheet.cells(self) -> List<List<Text>> {
+  if self == :items {
+    return [columns] + cells_of(model.crowded().item_rows()[..5])
+  }
+
+  cells_of(
+    ["compartment,x_min,x_max,y_min,y_max,z_min,z_max"]
+      + List.filled_by(5, at => "Hold {at},{at},{at + 1},-4,4,0,5")
+  )
+}
+
+// Puts three ignored columns side by side, anywhere among the others. Returns the first of them.
+fn add_notes(edit rows: List<List<Text>>, place: u8) -> Int {
+  first = Int(place) % (rows[0].size + 1)
+  for edit row in rows {
+    for note in 0..3 { row.insert(first, "note {note}") }
+  }
+
+  first
+}
+
+table Newline | text: Str {
+  lf          | "\n"
+  crlf        | "\r\n"
+}
+
+// Returns how many rows were read, or else the mistake.
+fn Sheet.outcome(self, rows: [List<Text>], newline: Newline) -> Text {
+  text = rows.map(row => row.join(",") + newline.text).join("")
+  {
+    size = match self {
+      :items => sheets.read_estimate(text).items.size
+      :compartments => sheets.read_layout(text).rooms.size
+    }
+
+    "{size} rows"
+  } catch e {
+    "{e.line}: {e.message}"
+  }
+}
+
+fn joined_at(line: Int) -> Text {
+  "{line}: a stray quote or a ditto mark may have joined rows, starting with this one"
+}
+
+test "no row is swallowed by quotes in any column of any two lines, the header's too" (
+  sheet: Sheet,
+  place: u8,
+  newline: Newline,
+  are_dittos: Bool,
+) {
+  var rows = sheet.cells()
+  _ = add_notes(edit rows, place)
+  for column in 0..rows[0].size {
+    for last in 1..rows.size {
+      for first in 0..last {
+        var marked = copy rows
+        marked[first][column] = if are_dittos { `"` } else { `"` + rows[first][column] }
+        marked[last][column] = if are_dittos { `"` } else { rows[last][column] + `"` }
+        expect sheet.outcome(marked, newline) == joined_at(first + 1)
+      }
+    }
+  }
+}
+
+type Commas = Int where 0 <= it <= 16
+type Breaks = Int where 0 <= it <= 2
+
+fn note_with(commas: Commas, breaks: Breaks, newline: Newline, edit rng: random.Rng) -> Text {
+  var pieces = List.filled(commas, Text(",")) + List.filled(breaks, Text(newline.text))
+  pieces.append(["and", `""`])
+  rng.shuffle(edit pieces)
+  "\"see{pieces.join("")}\""
+}
+
+test "real notes load unless one of them has a line break and as many commas as the header" (
+  sheet: Sheet,
+  place: u8,
+  newline: Newline,
+  notes: [(Commas, Breaks); 3],
+  seed: u64,
+) {
+  var rows = sheet.cells(), rng = random.new(seed)
+  (first, row) = (add_notes(edit rows, place), 1 + rng.below(5))
+  for at, (commas, breaks) in notes {
+    rows[row][first + at] = note_with(commas, breaks, newline, edit rng)
+  }
+
+  header_commas = rows[0].join(",").count(",")
+  is_mistake = notes.any(((commas, breaks)) => breaks > 0 and commas >= header_commas)
+  expect sheet.outcome(rows, newline) == if is_mistake { joined_at(row + 1) } else { "5 rows" }
+}
