@@ -36,6 +36,7 @@ fn for_each_record(text: Str, columns: [Text], handle: fn(Record) fails Mistake)
   {
     var reader = csv.reader(text, ',')
     header: List<Text> = if next_row(edit reader) { reader.row } else { [] }
+    refuse_joined_rows(reader, header.size)
     names = header.map(name => unicode.trim(name).lower_ascii())
     titled = names.filter(name => not name.is_empty())
     if Set.of(titled).size < titled.size {
@@ -47,6 +48,7 @@ fn for_each_record(text: Str, columns: [Text], handle: fn(Record) fails Mistake)
     }
 
     while next_row(edit reader) {
+      refuse_joined_rows(reader, header.size)
       if reader.row.size != names.size {
         fail csv.ParseError { line: reader.line, kind: :wrong_cell_count }
       }
@@ -65,6 +67,21 @@ fn next_row(edit reader: csv.Reader) -> Bool {
   }
 
   false
+}
+
+const line_breaks = ascii_set("\r\n")
+
+// A quote in the same column of two rows makes one valid cell of all that's between them, which has
+// the end of one row and the start of another. `width` is the number of cells in the header.
+fn refuse_joined_rows(reader: csv.Reader, width: Int) {
+  if reader.row.any(
+    cell => cell.find_in(line_breaks) is not none and cell.count(",") >= width - 1
+  ) {
+    fail Mistake {
+      line: reader.line,
+      message: "a stray quote or a ditto mark may have joined rows, starting with this one",
+    }
+  }
 }
 
 fn Record.mistake(self, message: Text) -> Mistake { Mistake { line: @line, message } }

@@ -189,3 +189,7 @@ test "ditto marks are refused among the compartments" {
   rows = "Aft,0,10,-5,5,0,5\nFore,10,30,-5,5,0,5\n\",30,40,-5,5,0,5\n\",40,50,-5,5,0,5\n"
   expect read_layout("{room_header}{rows}") fails Mistake { line: 4, message: joined }
 }
+
+test "a CR by itself is a line break too" {
+  expect refusal(pumps_and_winches(`"`, `"`)[2..].join("\r")) == "2: {joined}"
+}
