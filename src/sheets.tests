@@ -193,3 +193,9 @@ test "ditto marks are refused among the compartments" {
 test "a CR by itself is a line break too" {
   expect refusal(pumps_and_winches(`"`, `"`)[2..].join("\r")) == "2: {joined}"
 }
+
+// The first two marks make a cell of one comma, so the cell with the line break is two short.
+test "ditto marks are refused in three columns at once" {
+  notes = ["yard,Ann,May", `",","`, `",","`]
+  expect refusal(pumps_with("source,by,date", notes), header: "") == "4: {joined}"
+}
