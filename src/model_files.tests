@@ -196,6 +196,29 @@ test "no row is swallowed by quotes in any column of any two lines, the header's
   }
 }
 
+// Bit 0 is the first of the three ignored columns.
+fn add_dittos(edit row: List<Text>, first: Int, bits: Int) {
+  for at in 0..3 {
+    if (bits >> at) % 2 == 1 { row[first + at] = `"` }
+  }
+}
+
+test "no row is swallowed, however many ditto marks each of three rows has" (
+  sheet: Sheet,
+  place: u8,
+  newline: Newline,
+  has_quoted_name: Bool,
+) {
+  var rows = sheet.cells()
+  if has_quoted_name { rows[2][0] = `"Pipe, 50 mm"` }
+  first = add_notes(edit rows, place)
+  for bits in 1..512 {
+    var marked = copy rows
+    for row in 0..3 { add_dittos(edit marked[2 + row], first, bits >> (3 * row)) }
+    expect not sheet.outcome(marked, newline).ends_with(" rows")
+  }
+}
+
 type Commas = Int where 0 <= it <= 16
 type Breaks = Int where 0 <= it <= 2
 
