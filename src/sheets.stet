@@ -70,18 +70,32 @@ fn next_row(edit reader: csv.Reader) -> Bool {
 }
 
 const line_breaks = ascii_set("\r\n")
+const cell_edges = ascii_set(",\r\n")
 
 // A quote in the same column of two rows makes one valid cell of all that's between them, which has
 // the end of one row and the start of another. `width` is the number of cells in the header.
 fn refuse_joined_rows(reader: csv.Reader, width: Int) {
-  if reader.row.any(
-    cell => cell.find_in(line_breaks) is not none and cell.count(",") >= width - 1
-  ) {
+  broken = reader.row.filter(cell => cell.find_in(line_breaks) is not none)
+  if broken.is_empty() { return }
+  if broken.any(cell => cell.count(",") >= width - 1) or complete_rows_in(reader.row, width) > 1 {
     fail Mistake {
       line: reader.line,
       message: "a stray quote or a ditto mark may have joined rows, starting with this one",
     }
   }
+}
+
+// Several ditto marks in a row spread its commas over several cells. This puts back the commas and
+// line breaks that stood between two marks, and counts the lines that then have `width` cells.
+fn complete_rows_in(cells: [Text], width: Int) -> Int {
+  typed = cells.map(cell => if is_between_dittos(cell) { cell } else { "" }).join(",")
+  typed.split_in(line_breaks).filter(line => line.count(",") == width - 1).size
+}
+
+// A ditto mark is alone in its cell, so it has a comma or a line break on each side.
+fn is_between_dittos(cell: Str) -> Bool {
+  inside = cell.trim_chars(" ")
+  not inside.is_empty() and cell_edges.has(inside[0]) and cell_edges.has(inside[inside.size - 1])
 }
 
 fn Record.mistake(self, message: Text) -> Mistake { Mistake { line: @line, message } }

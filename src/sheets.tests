@@ -199,3 +199,8 @@ test "ditto marks are refused in three columns at once" {
   notes = ["yard,Ann,May", `",","`, `",","`]
   expect refusal(pumps_with("source,by,date", notes), header: "") == "4: {joined}"
 }
+
+test "real notes load even if their row has two lines with as many commas as the header" {
+  note = "\"first\n{"so,".repeat(13)}on\""
+  expect kg_in(pumps_with("source,by,date", ["\"yard, aft\",{note},", ",,", ",,"])) == 101_500
+}
