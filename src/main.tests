@@ -68,6 +68,28 @@ test "ditto marks are reported like any other mistake" {
   ]
 }
 
+const weightless_engine =
+  "E,Engine,Drive,,0,weighed,5,0,1,,,\nB,Block,Drive,E,7000,guessed,5,0,1,,,\n"
+
+test "an assembly that's weighed at 0 kg is reported with both ways out" {
+  run_as_written()
+  Fs.files["items.csv"].extend(weightless_engine)
+  Stdin.after(1s, "q")
+  expect main() == 1
+  expect Log.lines == [
+    "balance: items.csv:3: E is weighed at 0 kg, which would take its parts off the ship. "
+      + "Enter the mass that was weighed, or change its basis so that its parts count",
+  ]
+}
+
+test "a mistake among the compartments is reported before an assembly that's weighed at 0 kg" {
+  run_as_written()
+  Fs.files["items.csv"].extend(weightless_engine)
+  Fs.files["rooms.csv"].extend("Peak,20,bow,-4,4,0,5\n")
+  expect main() == 1
+  expect Log.lines == [`balance: rooms.csv:3: x_max is "bow", but should be a number of meters`]
+}
+
 test "a byte that isn't UTF-8 is reported with its line" {
   run_as_written()
 

@@ -204,3 +204,36 @@ test "real notes load even if their row has two lines with as many commas as the
   note = "\"first\n{"so,".repeat(13)}on\""
   expect kg_in(pumps_with("source,by,date", ["\"yard, aft\",{note},", ",,", ",,"])) == 101_500
 }
+
+const engine = "E,Engine,Propulsion,,0,weighed,5,0,1,,,"
+const block = "B,Block,Propulsion,E,7000,calculated,5,0,1,,,"
+
+const weightless = "E is weighed at 0 kg, which would take its parts off the ship. "
+  + "Enter the mass that was weighed, or change its basis so that its parts count"
+
+test "an assembly that's weighed at 0 kg is refused, on its own line" {
+  part = block.replace("7000", each("7000", "0"))
+  expect refusal("{hull}\n{engine}\n{part}") == "3: {weightless}"
+  expect refusal("{hull}\n{part}\n{engine}") == "4: {weightless}"
+}
+
+test "an assembly that's weighed at 0 kg is refused inside another weighed one" {
+  module = "M,Module,Propulsion,,9000,weighed,5,0,1,,,"
+  expect refusal("{hull}\n{engine.replace(",,0,", ",M,0,")}\n{block}\n{module}")
+    == "3: {weightless}"
+}
+
+test "an assembly may be 0 kg unless it's weighed, and a weighed item if it has no parts" {
+  expect ship_of("{hull}\n{engine.replace("weighed", "calculated")}\n{block}").total.kg == 107_000
+  expect ship_of("{hull}\n{engine}").total.kg == 100_000
+}
+
+test "a weighed assembly still replaces weighed parts that come to more" {
+  rows = [hull, engine.replace(",,0,", ",,6990,"), block.replace("calculated", "weighed")]
+  expect ship_of(rows.join("\n")).total.kg == 106_990
+}
+
+test "any other mistake is reported before an assembly that's weighed at 0 kg" {
+  cells = each("nothing,1", "X,1", ",heavy")
+  expect refusal("{hull}\n{engine}\n{block}\nX,x,S,{cells},guessed,0,0,0,,,").starts_with("5: ")
+}
