@@ -16,10 +16,13 @@ pub data Item {
   assembly: Size? = none,
 }
 
-// Each assembly comes before its parts, so none can be a part of itself.
+// Each assembly comes before its parts, so none can be a part of itself. None is weighed at 0 kg,
+// since that would take its parts off the ship.
 pub data Estimate { items: List<Item> }
   where every at, item in items {
-    if item.assembly is some(assembly) { assembly < at }
+    if item.assembly is some(assembly) {
+      assembly < at and (items[assembly].basis != :weighed or items[assembly].kg > 0)
+    }
   }
 
 pub type Standing =
@@ -169,7 +172,7 @@ pub proof fn nothing_counts_twice(estimate: Estimate, part: Int, assembly: Int) 
   holder_has_parts(estimate, part, assembly)
 }
 
-proof fn holder_has_parts(estimate: Estimate, part: Int, assembly: Int) {
+pub proof fn holder_has_parts(estimate: Estimate, part: Int, assembly: Int) {
   require estimate.is_inside(part, assembly)
   decreases part
   claim estimate.has_parts(assembly)

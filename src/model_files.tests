@@ -123,6 +123,25 @@ test "an assembly that's put inside any of its own parts is refused, on a line o
   }
 }
 
+test "of the items that are weighed at 0 kg, the first in the file that has parts is refused" (
+  drawn: Sketch,
+  are_emptied: [Bool; 12],
+  seed: u64,
+) {
+  sketch = each(drawn, model.crowded())
+  var rows = cells_of(sketch.item_rows())
+  emptied = List.filled_by(rows.size, id => id).filter(id => are_emptied[id])
+  for id in emptied { (rows[id][4], rows[id][5]) = ("0", "weighed") }
+  file = untidy(columns, rows, seed)
+  outcome = refusal(() => _ = sheets.read_estimate(file.text))
+  assemblies = emptied.filter(id => not sketch.parts_in(id).is_empty())
+  if assemblies.min_by(id => file.lines[id]) is some(first) {
+    expect outcome.starts_with("{file.lines[first]}: {first} is weighed at 0 kg")
+  } else {
+    expect outcome == "accepted"
+  }
+}
+
 fn refusal(read: fn() fails Mistake) -> Text {
   read() catch e { return "{e.line}: {e.message}" }
   "accepted"

@@ -1,7 +1,7 @@
 // An estimate laid out in its compartments. Every way of browsing adds up the same list of pieces.
 part proofs/ship
 
-import ./estimate { Basis, Estimate, Item, Standing, whole_ship }
+import ./estimate { Basis, Estimate, Item, Standing, holder_has_parts, whole_ship }
 import ./layout { Layout, Owed, Route }
 import ./lemmas
 import ./load { Load, Measure }
@@ -217,4 +217,13 @@ pub proof fn a_new_row_never_lightens_the_ship(before: Ship, after: Ship, new: I
   claim after.total.kg >= before.total.kg
 
   lemmas.a_new_row_takes_nothing(before.estimate, after.estimate, new, whole_ship, 0)
+}
+
+// Whatever takes the place of a part puts some mass of its own on the ship.
+pub proof fn no_part_is_replaced_by_nothing(ship: Ship, part: Int, assembly: Size) {
+  require ship.estimate.stands(part, :replaced(assembly))
+  claim kg_from(ship.pieces, assembly) > 0
+
+  holder_has_parts(ship.estimate, part, assembly)
+  lemmas.counts_in_full(ship.estimate, assembly)
 }
