@@ -1,11 +1,11 @@
 # Notes
 
 ## Open questions
-- **Should an assembly that's weighed at 0 kg, or at less than its weighed parts, be refused?** Today it replaces its parts like any other, so an engine marked `weighed` with 0 kg takes its 7,000 kg block off the ship, with no warning. Refusing it would catch the slip, but also an assembly that was really lightened after its parts were weighed.
+None.
 
 ## Rules that must always hold
 1. The ship weighs the same whole number of kilograms by system as by compartment, and the rows inside a group add up to that group's row.
-2. A weighed assembly replaces the estimates for its parts. Nothing is counted twice, and nothing is left out.
+2. A weighed assembly replaces the estimates for its parts. Nothing is counted twice, nothing is left out, and parts are never replaced by 0 kg.
 3. Dividing a long item among compartments neither loses nor adds a kilogram, and doesn't move the ship's center of gravity. What a compartment gains or loses by rounding doesn't grow with the number of items.
 4. The shift beside a row is how far the whole ship's center of gravity would move without that row, whatever is filtered out.
 5. The filter for guesses shows every guess that still counts, and nothing else.
@@ -15,6 +15,7 @@
 
 ## Other rules
 - A mass that's a fraction or negative is refused.
+- An item that's weighed at 0 kg and has any part is a mistake, whatever the parts weigh, and even inside another weighed assembly. With no parts it loads. An assembly that's weighed above 0 replaces its parts, even weighed ones that come to more.
 - A weighed assembly is at its own position, and in its own system. Those of its parts are set aside along with their masses.
 - A deck or a bulkhead that lies exactly between two compartments goes to the first one listed.
 - A long item is cut at a wall to the nearest billionth of its length.
@@ -22,7 +23,7 @@
 - Items in no assembly are rounded first, then their parts, and so on, each in the order of the file. So adding or sorting rows can move a few kilograms between compartments.
 - Positions are rounded to the millimeter as they're read.
 - A position must be within 10 km of the origin, and the masses in a file may add up to 10^12 kg. That's what keeps the arithmetic exact.
-- Ids must be unique. A `part_of` that names no item, or leads round in a circle, is a mistake. Loading stops at the first mistake that it finds, and exits with 1. It looks for bytes that aren't UTF-8, then at each row in turn, then for an unknown `part_of`, and last for a circle. Rows whose cells are all blank are passed over, however many cells they have. Any other row needs as many cells as the header, which can't repeat a name.
+- Ids must be unique. A `part_of` that names no item, or leads round in a circle, is a mistake. Loading stops at the first mistake that it finds, and exits with 1. In the items and then in the compartments, it looks for bytes that aren't UTF-8, then at each row in turn, then for an unknown `part_of`, and then for a circle. Last of all, it looks for the earliest line with an assembly that's weighed at 0 kg. Rows whose cells are all blank are passed over, however many cells they have. Any other row needs as many cells as the header, which can't repeat a name.
 - A cell that may have joined rows is reported before any other mistake in its row's cells, on the line where that row begins. The header's own cells are held to the same rule, and a CR by itself counts as a line break.
 - Ditto marks in three columns of a row can join it to the next with too few commas in any one cell. So a row is also a mistake if it comes apart into two or more complete rows, when each quoted cell that begins and ends with a comma or a line break is read as two ditto marks.
 - Names and ids are case-sensitive. Spaces, tabs and line breaks inside them count as one space.

@@ -54,7 +54,7 @@ Don't type a ditto mark ("), since CSV reads all that's between two of them as o
 - `kg` is a whole number, and `basis` is `guessed`, `calculated` or `weighed`.
 - `part_of` is blank, or the id of the assembly that the item belongs to. A weighed assembly counts in place of everything inside it.
 - An assembly that isn't weighed never counts for less than its own figure. Its parts count, and if all that counts inside it weighs less, the difference counts too, as an item such as `Rest of Main engine`. That has the assembly's system, basis and position, and counts toward any assembly around it.
-- The file can't say whether a parts list is complete. **Once it is, set the assembly's own mass to 0,** and only its parts count. Keep its basis `guessed` or `calculated`, since a `weighed` 0 would replace them.
+- The file can't say whether a parts list is complete. **Once it is, set the assembly's own mass to 0,** and only its parts count. Keep its basis `guessed` or `calculated`. An item that's `weighed` at 0 kg and has any part is refused, since it would take its parts off the ship.
 - A long item is spread evenly along the straight line from `x,y,z` to `x2,y2,z2`. A blank there means "the same", so leave all three blank for a compact item. Give a bent pipe a row for each leg.
 
 **Compartments:**
@@ -71,6 +71,7 @@ Don't type a ditto mark ("), since CSV reads all that's between two of them as o
 Given the items and compartments as they were read:
 - The rows by system and the rows by compartment both add up to the ship's whole number of kilograms, which is the sum of the items that count and the rests. The rows inside a group add up to that group's row.
 - An item and a part inside it never both count in full. Nothing inside a weighed assembly counts, and an item with no parts either counts or is inside a weighed assembly that does.
+- A weighed assembly that replaces parts puts more than 0 kg on the ship. This rests on there being no assembly that's weighed at 0 kg, which is checked whenever an estimate is made.
 - An assembly never counts for less than its own figure, unless it's inside a weighed one. Its rest makes up the difference and no more, and has its system, basis and position.
 - Adding an item never makes the ship lighter, wherever it goes among the others and whichever assembly it's a part of.
 - A divided item's shares are never negative, and add up to its mass exactly. Dividing it doesn't move the ship's center of gravity.
@@ -86,7 +87,7 @@ The proofs start after the files are read, and stop at the rows, before anything
 
 ## What's only tested
 Most of this is compared with a separate model, on generated ships of up to 12 items, with positions to the millimeter.
-- Reading the files. Ships are written with their rows and columns shuffled, a mistake is put in each column, ids are repeated and assemblies are put inside their own parts. Ditto marks and stray quotes are put in each column of any two lines, ditto marks in every pattern over three rows and three columns, and notes get up to 16 commas and two line breaks. Other faults in the CSV itself have only examples.
+- Reading the files. Ships are written with their rows and columns shuffled, a mistake is put in each column, ids are repeated, assemblies are put inside their own parts, and items are weighed at 0 kg. Ditto marks and stray quotes are put in each column of any two lines, ditto marks in every pattern over three rows and three columns, and notes get up to 16 commas and two line breaks. Other faults in the CSV itself have only examples.
 - That a new row in the file leaves the other items in the same order, which the proof that it never lightens the ship relies on. The test is that the ship gets no lighter.
 - Which shares get the odd kilograms, and that rounding doesn't pile up in a compartment, with up to 60 copies of each item. The proofs only keep each share within 1 kg. A row can still be a little out: with 10,000 cables through 1,000 compartments, a deck of 100 was out by up to 6 kg.
 - All that's drawn: the names, each figure under its heading, its rounding, the percentages, the bars, the lines above and below the table, and the cards. These are read back from screens of 20 to 140 columns, except that the lines around the table are only compared from 100 columns, and a card's lines before they're wrapped.

@@ -50,7 +50,7 @@ pub fn barge() -> Ship {
 // Reads the rows of an items file, for a ship with two compartments.
 pub fn ship_of(rows: Str) -> Ship {
   Ship.new(
-    sheets.read_estimate("id,name,system,part_of,kg,basis,x,y,z,x2,y2,z2\n{rows}"),
+    sheets.read_draft("id,name,system,part_of,kg,basis,x,y,z,x2,y2,z2\n{rows}").estimate(),
     sheets.read_layout("""
       compartment,x_min,x_max,y_min,y_max,z_min,z_max
       Aft,0,10,-5,5,0,5

@@ -30,14 +30,18 @@ fn read_sheet<T: Owned>(file: cli.File, parse: fn(Str) -> T fails Mistake) -> T 
     fail Failure { message: system.unquoted_line(e.unquoted()) }
   }
 
-  parse(sheets.text_of(bytes)) catch e {
-    fail Failure { message: system.unquoted_line("{file.text()}:{e.line}: {e.message}") }
-  }
+  parse(sheets.text_of(bytes)) catch e { fail failure_in(file, e) }
+}
+
+fn failure_in(file: cli.File, mistake: Mistake) -> Failure {
+  Failure { message: system.unquoted_line("{file.text()}:{mistake.line}: {mistake.message}") }
 }
 
 fn load_ship(options: Options) -> Ship {
-  estimate = read_sheet(options.items, sheets.read_estimate)
-  Ship.new(estimate, read_sheet(options.compartments, sheets.read_layout))
+  draft = read_sheet(options.items, sheets.read_draft)
+  layout = read_sheet(options.compartments, sheets.read_layout)
+  estimate = draft.estimate() catch e { fail failure_in(options.items, e) }
+  Ship.new(estimate, layout)
 }
 
 // Takes over the terminal, runs the view until it ends, and then puts the terminal back.

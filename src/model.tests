@@ -26,7 +26,16 @@ pub data Part {
 // The corners may come in either order, and the box reaches a meter beyond the higher.
 pub data Space { route: (Name, Name?), corners: (Spot, Spot) }
 
-type Parts = List<Part> where it.size <= 12
+type Parts = List<Part> where it.size <= 12 and not has_weightless_assembly(it)
+
+// Such a ship is refused, which model_files.tests checks.
+fn has_weightless_assembly(parts: [Part]) -> Bool {
+  any at in 1..parts.size {
+    parts[at].parent is some(choice)
+      and parts[Int(choice) % at].basis == :weighed
+      and parts[Int(choice) % at].kg == 0
+  }
+}
 
 // Every length is multiplied by this power of ten, for figures that are wider than their headings.
 pub type Zoom = Int where 0 <= it <= 3
@@ -99,7 +108,7 @@ pub fn Sketch.ship_from(self, item_rows: [Text]) -> Ship {
   }
 
   items = "id,name,system,part_of,kg,basis,x,y,z,x2,y2,z2\n{item_rows.join("\n")}"
-  Ship.new(sheets.read_estimate(items), sheets.read_layout(rooms))
+  Ship.new(sheets.read_draft(items).estimate(), sheets.read_layout(rooms))
 }
 
 // Parts come before their assemblies in the file.

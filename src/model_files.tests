@@ -40,7 +40,8 @@ fn cells_of(rows: [Text]) -> List<List<Text>> {
 fn millimeters(point: Point) -> model.Triple { [F64(point.x), F64(point.y), F64(point.z)] }
 
 test "every row is read as it was written, whatever the order" (sketch: Sketch, seed: u64) {
-  items = sheets.read_estimate(untidy(columns, cells_of(sketch.item_rows()), seed).text).items
+  items =
+    sheets.read_draft(untidy(columns, cells_of(sketch.item_rows()), seed).text).estimate().items
   expect items.size == sketch.parts.size
   for id, part in sketch.parts {
     item = items.first_where(found => found.id == "{id}") else panic("part {id} is missing")
@@ -70,7 +71,7 @@ test "a mistake in any cell of an item is refused, with its line and its column"
     for mistake in mistakes_for(column) {
       right = replace(edit rows[row][at], mistake)
       file = untidy(columns, rows, seed)
-      expect refusal(() => _ = sheets.read_estimate(file.text))
+      expect refusal(() => _ = sheets.read_draft(file.text).estimate())
         .starts_with("{file.lines[row]}: {column} is ")
       rows[row][at] = right
     }
@@ -100,7 +101,7 @@ test "an id that's repeated anywhere is refused on its later line" (seed: u64, o
   rows.push(repeat)
   file = untidy(columns, rows, seed)
   (first, second) = (file.lines[original], file.lines[rows.size - 1])
-  expect refusal(() => _ = sheets.read_estimate(file.text))
+  expect refusal(() => _ = sheets.read_draft(file.text).estimate())
     == "{max(first, second)}: the id {original} is already used on line {min(first, second)}"
 }
 
@@ -118,7 +119,7 @@ test "an assembly that's put inside any of its own parts is refused, on a line o
       )
       expect circle
         .map(id => "{file.lines[id]}: following part_of from {id} leads back to {id}")
-        .has(refusal(() => _ = sheets.read_estimate(file.text)))
+        .has(refusal(() => _ = sheets.read_draft(file.text).estimate()))
     }
   }
 }
@@ -133,7 +134,7 @@ test "of the items that are weighed at 0 kg, the first in the file that has part
   emptied = List.filled_by(rows.size, id => id).filter(id => are_emptied[id])
   for id in emptied { (rows[id][4], rows[id][5]) = ("0", "weighed") }
   file = untidy(columns, rows, seed)
-  outcome = refusal(() => _ = sheets.read_estimate(file.text))
+  outcome = refusal(() => _ = sheets.read_draft(file.text).estimate())
   assemblies = emptied.filter(id => not sketch.parts_in(id).is_empty())
   if assemblies.min_by(id => file.lines[id]) is some(first) {
     expect outcome.starts_with("{file.lines[first]}: {first} is weighed at 0 kg")
@@ -181,7 +182,7 @@ fn Sheet.outcome(self, rows: [List<Text>], newline: Newline) -> Text {
   text = rows.map(row => row.join(",") + newline.text).join("")
   {
     size = match self {
-      :items => sheets.read_estimate(text).items.size
+      :items => sheets.read_draft(text).estimate().items.size
       :compartments => sheets.read_layout(text).rooms.size
     }
 

@@ -120,13 +120,16 @@ type Width = Int where 0 <= it <= 140
 type Height = Int where 0 <= it <= 26
 
 fn ship_with(parts: [Part]) -> Ship {
-  var rows = ""
+  var rows = "", may_be_in_previous = false
   for at, part in parts {
-    assembly: Text = if at > 0 and part.is_in_previous { "233-{at - 1}" } else { "" }
+    assembly: Text = if may_be_in_previous and part.is_in_previous { "233-{at - 1}" } else { "" }
     kg = part.kg.0 / 10.pow(part.kg.1)
     position = part.at.map(((length, power)) => "{length / 10.pow(power / 2)}e-3").join(",")
     rows.add("233-{at},{part.name.text},{part.system.text},{assembly},{kg},{part.basis.name},")
     rows.add("{position},,,\n")
+
+    // An assembly that's weighed at 0 kg would be refused.
+    may_be_in_previous = part.basis != :weighed or kg > 0
   }
 
   ship_of(rows)

@@ -189,7 +189,10 @@ fn Record.far(self, column: Str) -> Millimeters {
   if @cell("{column}2").is_empty() { @coordinate(column) } else { @coordinate("{column}2") }
 }
 
-pub fn read_estimate(text: Str) -> Estimate {
+// The items that were read, with each assembly before its parts, and the rows that they came from.
+pub type Draft { items: List<Item>, entries: Map<Text, Entry> }
+
+pub fn read_draft(text: Str) -> Draft {
   var entries = Map<Text, Entry>(), kg = 0
   for_each_record(text, item_columns, record => {
     entry = record.entry()
@@ -205,11 +208,29 @@ pub fn read_estimate(text: Str) -> Estimate {
     entries[entry.item.id] = entry
   })
 
-  link_assemblies(entries)
+  Draft { items: link_assemblies(entries), entries }
+}
+
+// Refuses an assembly that's weighed at 0 kg. That's a step of its own, since it's looked for after
+// every other mistake in both files.
+pub fn Draft.estimate(take self) -> Estimate {
+  weightless = @items
+    .filter_map(item => item.assembly)
+    .filter(at => @items[at].basis == :weighed and @items[at].kg == 0)
+  if weightless.min_by(at => @entries[@items[at].id].line) is some(first) {
+    id = @items[first].id
+    fail Mistake {
+      line: @entries[id].line,
+      message: "{id} is weighed at 0 kg, which would take its parts off the ship. "
+        + "Enter the mass that was weighed, or change its basis so that its parts count",
+    }
+  }
+
+  Estimate { items: take @items }
 }
 
 // Orders the items so that each assembly comes before its parts.
-fn link_assemblies(entries: Map<Text, Entry>) -> Estimate {
+fn link_assemblies(entries: Map<Text, Entry>) -> List<Item> {
   var items = List<Item>(), waiting = Map<Text, List<Item>>()
   for _, entry in entries {
     if entry.part_of.is_empty() {
@@ -234,7 +255,7 @@ fn link_assemblies(entries: Map<Text, Entry>) -> Estimate {
   }
 
   if waiting.keys().first() is some(id) { fail circle_above(id, entries) }
-  Estimate { items }
+  items
 }
 
 // Going up from an assembly that was never reached leads round in a circle.

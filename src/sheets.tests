@@ -4,14 +4,14 @@ const item_header = "id,name,system,part_of,kg,basis,x,y,z,x2,y2,z2\n"
 const room_header = "compartment,x_min,x_max,y_min,y_max,z_min,z_max\n"
 
 fn refusal(rows: Str, header: Str = item_header) -> Text {
-  _ = read_estimate("{header}{rows}") catch e { return "{e.line}: {e.message}" }
+  _ = read_draft("{header}{rows}").estimate() catch e { return "{e.line}: {e.message}" }
   "accepted"
 }
 
 test "an item is read with its system, its basis and both of its ends" {
-  expect read_estimate(
+  expect read_draft(
     "{item_header}P1,\"Pipe, 50 mm\",Fuel > F/O transfer,,120,guessed,1,-2,3,9,,4\n"
-  ).items
+  ).estimate().items
     == [
       Item {
         id: "P1",
@@ -27,27 +27,27 @@ test "an item is read with its system, its basis and both of its ends" {
 test "a spreadsheet's export is read as it comes" {
   text = "\u{feff}Z2,Y2,X2,Z,Y,X, Basis ,KG,Part_Of,System,Name,ID,Remark,,\r\n"
     + ",,,0.0004,-1.23456,1e1, Weighed ,12.0,,Hull,Keel,1,checked,,\r\n,,,,,,,,,,,,,,\r\n"
-  [item] = read_estimate(text).items else panic("there's one item")
+  [item] = read_draft(text).estimate().items else panic("there's one item")
   expect item.kg == 12 and item.basis == :weighed
   expect item.run == Run.at(Point { x: 10_000, y: -1235, z: 0 })
 }
 
 test "tabs, line breaks and escapes in a name become single spaces" {
   row = "A,\"Fire\r\n  main\t\x1b[31m\",Sea  water,,1,guessed,0,0,0,,,"
-  [item] = read_estimate("{item_header}{row}").items else panic("there's one item")
+  [item] = read_draft("{item_header}{row}").estimate().items else panic("there's one item")
   expect item.name == "Fire main [31m" and item.system == ["Sea water"]
 }
 
 test "a part may be listed before its assembly" {
   rows = "C,c,S,B,1,guessed,0,0,0,,,\nB,b,S,A,1,guessed,0,0,0,,,\nA,a,S,,1,weighed,0,0,0,,,\n"
-  expect read_estimate("{item_header}{rows}").items.map(item => (item.id, item.assembly))
+  expect read_draft("{item_header}{rows}").estimate().items.map(item => (item.id, item.assembly))
     == [("A", none), ("B", 0), ("C", 1)]
 }
 
 test "spaces inside an id and a part_of count as one, but case matters" {
   (id, part_of) = (each("A 1", "A \t 1"), each("A 1", "A  1", "\"A\r\n1\""))
   rows = "{id},a,S,,1,weighed,0,0,0,,,\nB,b,S,{part_of},1,guessed,0,0,0,,,\n"
-  expect read_estimate("{item_header}{rows}").items.map(item => (item.id, item.assembly))
+  expect read_draft("{item_header}{rows}").estimate().items.map(item => (item.id, item.assembly))
     == [("A 1", none), ("B", 0)]
   expect refusal("{rows}A   1,a,S,,1,guessed,0,0,0,,,").ends_with("A 1 is already used on line 2")
   expect refusal("{rows}C,c,S,a 1,1,guessed,0,0,0,,,").ends_with("no item has that id")
@@ -88,7 +88,7 @@ test "a no-break space around a heading is ignored, as it is around a cell" {
 test "a blank row is passed over, however many cells it has" {
   blank = each("", "  ", ", ,", ",".repeat(20))
   text = "{blank}\n{item_header}{blank}\nA,a,S,,1,guessed,0,0,0,,,\n{blank}"
-  expect read_estimate(text).items.size == 1
+  expect read_draft(text).estimate().items.size == 1
   expect refusal("{blank}\nA,a,S,,,guessed,0,0,0,,,").starts_with("3: kg is blank")
 }
 
@@ -172,7 +172,7 @@ fn pumps_with(headings: Str, notes: [Str; 3]) -> Text {
   text
 }
 
-fn kg_in(text: Str) -> Int { read_estimate(text).items.sum(item => item.kg) }
+fn kg_in(text: Str) -> Int { read_draft(text).estimate().items.sum(item => item.kg) }
 
 test "ditto marks are refused in a column that's ignored" {
   expect refusal(pumps_with("note", ["new", `"`, `"`]), header: "") == "4: {joined}"

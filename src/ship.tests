@@ -23,6 +23,6 @@ test "listing one part of an engine leaves the ship as heavy as it was" {
 const sample_items: Str = embed "../sample/items.csv"
 
 test "the sample's starboard engine has parts that outweigh it, and so has no rest" {
-  ship = Ship.new(sheets.read_estimate(sample_items), Layout { rooms: [] })
+  ship = Ship.new(sheets.read_draft(sample_items).estimate(), Layout { rooms: [] })
   expect ship.total.kg == 248_421 and ship.rests.is_empty()
 }

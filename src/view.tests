@@ -106,7 +106,7 @@ test "all of a long card can be read, even on a small screen" {
     items.add("{part},{"Long ".repeat(20)}part,Hull,A,20,guessed,0,0,0,,,\n")
   }
 
-  ship = Ship.new(sheets.read_estimate(items), Layout { rooms: [] })
+  ship = Ship.new(sheets.read_draft(items).estimate(), Layout { rooms: [] })
   var browser = Browser.new(ship), session = ui.Session.new(each((80, 24), (60, 12)))
   session.send_keys("i\r{end}")
   expect render(edit session, edit browser).text().contains("(40),")
@@ -202,7 +202,7 @@ fn pages_after(keys: [Str], take ship: Ship) -> List<Text> {
 
 fn module_with_parts(basis: Basis) -> Ship {
   parts = List.filled_by(40, id => "{id},Part {id} of 40,Hull,M,20,guessed,0,0,0,,,")
-  ship_of("M,Module,Hull,,0,{basis.name},0,0,0,,,\n{parts.join("\n")}")
+  ship_of("M,Module,Hull,,800,{basis.name},0,0,0,,,\n{parts.join("\n")}")
 }
 
 test "Page Down and Page Up pass every row, and every line of a card" {
