@@ -37,6 +37,8 @@ Press `i` and then `g`, to see which of the sample's remaining guesses matter mo
 | `f` | Go round all the filters: guessed, guessed or calculated, calculated, weighed, everything |
 | `q` | Quit |
 
+Names rank as in a dictionary, with numbers in order: anchor, Deck 2, Deck 10, Zinc. Rows that tie under another ranking go by name too.
+
 On a narrow screen the table shows fewer decimals, and then fewer columns. The name, the mass and the shifts are the last to go, and no figure is ever shown in part.
 
 ## The two files

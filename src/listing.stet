@@ -4,6 +4,7 @@ part proofs/listing
 import ./estimate { Basis }
 import ./layout { Route }
 import ./load { Load, Measure, Vector }
+import ./names
 import ./ship { Piece, Ship, add_up, amount_of, counts, is_piece_of, kg_from, micrograms_from }
 
 pub type Way = system | compartment
@@ -164,7 +165,7 @@ pub spec fn Query.lists(self, ship: Ship, subject: Subject) -> Bool {
 
 // The row with the larger figure comes first, and rows that tie are in the order of their names.
 pub spec fn Ranking.may_precede(self, first: Row, second: Row, ship: Ship) -> Bool {
-  by_name = first.subject.name(ship) <= second.subject.name(ship)
+  by_name = names.may_precede(first.subject.name(ship), second.subject.name(ship))
   match (@figure(first), @figure(second)) {
     (some(above), some(below)) => above > below or (above == below and by_name)
     (none, some(_)) => true
@@ -228,7 +229,11 @@ pub fn Query.rows(self, ship: Ship) -> List<Row> {
     rows.push(Row.of(group.key, group.value, ship))
   }
 
-  rows.sort_by(row => (-@ranking.score(row), row.subject.name(ship)))
+  rows.sort_by(row => {
+    name = row.subject.name(ship)
+    (-@ranking.score(row), names.key_of(name), name)
+  })
+
   rows
 }
 

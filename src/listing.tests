@@ -1,4 +1,6 @@
+import random
 import ./fixtures { barge, ship_of }
+import ./sheets
 
 fn listed(query: Query) -> Text { listed_in(barge(), query) }
 
@@ -119,4 +121,57 @@ test "a compartment gets its part of many light cables" {
   cables = List.filled_by(3000, id => "{id},Cable,Electrical,,1,guessed,0,0,1,30,,")
   expect listed_in(ship_of(cables.join("\n")), Query { way: :compartment, ranking: :by_name })
     == "Aft/ 1000, Fore/ 2000"
+}
+
+// The items are alike but for their names, so they tie under every ranking.
+fn ranked(item_names: [Text], ranking: Ranking) -> List<Text> {
+  rows = List.filled_by(item_names.size, id => "{id},{item_names[id]},S,,10,guessed,1,0,1,,,")
+  ship = ship_of(rows.join("\n"))
+  Query { ranking, is_flat: true }.rows(ship).map(row => Text(row.subject.name(ship)))
+}
+
+test "names rank as in a dictionary, whatever their order in the file" (seed: u64) {
+  in_order: List<Text> = [
+    "anchor", "Cabin", "Cabin 02", "Cabin 2", "Cabin 2a", "Cabin 02b", "Cabin 10", "Hull", "hull",
+    "Zinc",
+  ]
+  var shuffled = copy in_order, rng = random.new(seed)
+  rng.shuffle(edit shuffled)
+  expect ranked(shuffled, each(Ranking.all)) == in_order
+}
+
+test "numbers in names compare as whole numbers, however long they are" {
+  length = each(20, 255, 70_000)
+  (less, more) = ("Part {"9".repeat(length)}", "Part 1{"0".repeat(length)}")
+  expect ranked([more, less], :by_name) == [less, more]
+}
+
+test "numbered decks are listed in order" {
+  ship = Ship.new(
+    sheets.read_draft("""
+      id,name,system,part_of,kg,basis,x,y,z,x2,y2,z2
+      A,Mast,S,,30,guessed,1,0,10.5,,,
+      B,Bunk,S,,20,guessed,1,0,2.5,,,
+      C,Pump,S,,10,guessed,1,0,1.5,,,
+      """)
+      .estimate(),
+    sheets.read_layout("""
+      compartment,x_min,x_max,y_min,y_max,z_min,z_max
+      Deck 10,0,30,-5,5,10,11
+      Deck 2,0,30,-5,5,2,3
+      Deck 1,0,30,-5,5,1,2
+      """),
+  )
+  expect listed_in(ship, Query { way: :compartment, ranking: :by_name })
+    == "Deck 1/ 10, Deck 2/ 20, Deck 10/ 30"
+}
+
+test "systems whose names differ only in their capitals or their zeros stay apart" {
+  ship = ship_of("""
+    A,a,hull,,1,guessed,1,0,1,,,
+    B,b,Hull,,2,guessed,1,0,1,,,
+    C,c,Bay 1,,3,guessed,1,0,1,,,
+    D,d,Bay 01,,4,guessed,1,0,1,,,
+    """)
+  expect listed_in(ship, Query { ranking: :by_name }) == "Bay 01/ 4, Bay 1/ 3, Hull/ 2, hull/ 1"
 }

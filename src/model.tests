@@ -69,8 +69,36 @@ pub fn names(route: (Name, Name?)) -> List<Text> {
   if route.1 is some(second) { [route.0.name, second.name] } else { [route.0.name] }
 }
 
-// The names are in a different order from the ids.
-pub fn name_of(part: Int) -> Text { "P{Char("qwertyuiopas"[part])}" }
+// The names are in a different order from the ids, and from their character codes.
+const part_names: List<Text> = ["pq", "10", "Z", "9", "Pq", "09", "9a", "_1", "b2", "8B", "B", "p"]
+
+pub fn name_of(part: Int) -> Text { part_names[part] }
+
+// Splits a name into runs of digits, and single characters.
+fn tokens_in(name: Str) -> List<Text> {
+  var tokens = List<Text>()
+  for char in name.chars {
+    if not (char.is_digit() and tokens.last() is some(last) and last[0].is_digit()) {
+      tokens.push("")
+    }
+
+    tokens[tokens.size - 1].push_char(char.lower_ascii())
+  }
+
+  tokens
+}
+
+pub fn is_earlier_name(one: Str, other: Str) -> Bool {
+  (ones, others) = (tokens_in(one), tokens_in(other))
+  for at in 0..min(ones.size, others.size) {
+    are_numbers = ones[at][0].is_digit() and others[at][0].is_digit()
+    width = if are_numbers { max(ones[at].size, others[at].size) } else { 0 }
+    (left, right) = (ones[at].pad_start(width, '0'), others[at].pad_start(width, '0'))
+    if left != right { return left < right }
+  }
+
+  if ones.size != others.size { ones.size < others.size } else { one < other }
+}
 
 pub fn Sketch.parent_of(self, part: Int) -> Int? {
   if part == 0 { none } else { @parts[part].parent.map(choice => Int(choice) % part) }
@@ -309,8 +337,11 @@ pub fn Line.pull(self) -> F64? {
 // Shifts within a micrometer, which is the finest that's shown, may come in either order.
 pub fn Line.may_precede(self, next: Line, ranking: Ranking) -> Bool {
   (above, below) = match ranking {
-    :by_name => return @name < next.name
-    :mass => return (-whole_kg(@shares), @name[..]) < (-whole_kg(next.shares), next.name[..])
+    :by_name => return is_earlier_name(@name, next.name)
+    :mass => {
+      (kg, next_kg) = (whole_kg(@shares), whole_kg(next.shares))
+      return kg > next_kg or (kg == next_kg and is_earlier_name(@name, next.name))
+    }
     :pull => (@pull(), next.pull())
     :lengthwise => (@shift.map(shift => shift[0].abs()), next.shift.map(shift => shift[0].abs()))
     :sideways => (@shift.map(shift => shift[1].abs()), next.shift.map(shift => shift[1].abs()))

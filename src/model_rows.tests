@@ -1,4 +1,5 @@
 // Checks the rows of every screen of generated ships against the model.
+import ./fixtures
 import ./listing { Filter, Query, Ranking, Row, Way }
 import ./load { Vector }
 import ./model { Line, Share, Sketch, Triple, micrograms_with, whole_kg }
@@ -85,4 +86,48 @@ test "a compartment has the mass of each basis that lies in it, however many ite
   for filter in [Filter.guessed, :calculated, :weighed] {
     check_rounding(ship, sketch.shares(), copies, Query { way: :compartment, filter })
   }
+}
+
+// These have the characters on each side of the digits and the letters, and some that aren't ASCII.
+const scraps: List<Text> = [
+  "0",
+  "00",
+  "1",
+  "2",
+  "9",
+  "10",
+  "99999999999999999999",
+  "a",
+  "A",
+  "z",
+  "Z",
+  " x",
+  "-",
+  ".",
+  "/",
+  ":",
+  "@",
+  "[",
+  "_",
+  "`",
+  "\{",
+  "é",
+  "É",
+  "٣",
+]
+
+type Scrap = Int where 0 <= it < 24
+type Scraps = List<Scrap> where it.size <= 4
+
+test "rows that tie are in the model's order of names, under any ranking" (
+  spellings: List<Scraps>,
+  ranking: Ranking,
+) {
+  written = spellings.map(spelling => "n" + spelling.map(at => scraps[at]).join(""))
+  rows = List.filled_by(written.size, id => "{id},{written[id]},S,,9,guessed,1,0,1,,,")
+  ship = fixtures.ship_of(rows.join("\n"))
+  listed = Query { ranking, is_flat: true }.rows(ship).map(row => Text(row.subject.name(ship)))
+  var expected = copy written
+  expected.sort_with((one, other) => model.is_earlier_name(one, other))
+  expect listed == expected
 }

@@ -74,7 +74,8 @@ fn check_numbers(take ship: Ship, keys: Str, widths: [Int], height: Int) {
 }
 
 test "no number is cut short among a large ship's cabins, from 40 to 79 columns" {
-  check_numbers(liner(), "\x1b[B\r", List.filled_by(40, at => 40 + at), 24)
+  // The cabins with the longest numbers are at the end.
+  check_numbers(liner(), each("\x1b[B\r", "\x1b[B\r\x1b[F"), List.filled_by(40, at => 40 + at), 24)
 }
 
 table Name | text: Str {

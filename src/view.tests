@@ -129,7 +129,8 @@ fn cabins_at(width: Int) -> List<Text> { lines_after("{down}\r", (width, 24), li
 test "a large ship's figures, names and headings are whole at 80 columns" {
   lines = cabins_at(80)
   expect lines.has("Cabin 1 900 guessed 30.00 12.00 31.00 +4.038 -0.684 -1.010 ┃")
-  expect lines.any(line => line.starts_with("Cabin 1000 900 "))
+  expect lines_after("{down}\r\x1b[F", ship: liner())
+    .any(line => line.starts_with("Cabin 2000 900 "))
   expect lines[4..6]
     == ["Its own center, m Shift without it, mm", "Name kg Guessed LCG TCG VCG LCG TCG VCG"]
   expect lines.has("Total 1,800,000 100% 30.00 0.00 31.00 +9,114 0.000 -2,278")

@@ -36,7 +36,12 @@ fn save_items() -> (Int, Int) {
 
     part_of: Text = if 1 <= place <= 3 or place == 5 { "{id - place % 4}" } else { "" }
     far_end: Text = if place >= 18 { "{rng.below(220)},{rng.below(33) - 16}," } else { ",," }
-    kg = if place == 4 { 900 } else { rng.below(900) }
+    kg = match place {
+      0 => 1 + rng.below(900)  // At 0 kg it would be refused.
+      4 => 900
+      else => rng.below(900)
+    }
+
     items.add("{id},Item {id},System {id % 9} > Group {id % 61},{part_of},{kg},{basis},")
     items.add("{rng.below(200)},{rng.below(33) - 16},{rng.below(30)},{far_end}\n")
     if part_of.is_empty() {
@@ -62,6 +67,8 @@ fn main() {
     ("", guesses),
     ("g", total),
     ("i", "85,000 items"),
+    ("rrrrr", "85,000 items by name"),
+    ("\x1b[F", "Rest of Item 99984:"),
     ("\r", "In these compartments"),
   ])
 }
