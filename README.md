@@ -79,7 +79,7 @@ Given the items and compartments as they were read:
 - A divided item's shares are never negative, and add up to its mass exactly. Dividing it doesn't move the ship's center of gravity.
 - Whatever counts has one share in each compartment that it crosses, and none in any other. A share has the mass and the center of just the part that lies there, and its whole kilograms are less than 1 kg from that mass. For this an item is cut into a billion equal steps, and each is in the first box that holds its middle.
 - Each group or item with something to show has exactly one row, which holds just its own shares, and there are no other rows.
-- The rows are in the order of their ranking, and those that tie are in the order of their names.
+- The rows are in the order of their ranking, and those that tie are in the dictionary order of their names, with numbers of any length compared by value.
 - A row's guessed, calculated and weighed masses are those of its shares before rounding, each of which has its item's basis, and they add up to its mass. By system, each is exactly what the row's items of that basis count for. The mixes of the Total row and of the whole ship are those of their shares too.
 - A row's center is where its mass balances, and its shift leads from the whole ship's center to where the rest would balance, under any filter. Both points are right to the nearest nanometer.
 - Under any filter, the list of all items has just the items and rests that count and have a matching basis, each with all that it counts for, even if that's 0 kg. No row anywhere has any mass that's filtered out. Filtered to guesses, the top rows add up to the shares of the guessed items and rests that count.

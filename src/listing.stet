@@ -234,6 +234,12 @@ pub fn Query.rows(self, ship: Ship) -> List<Row> {
     (-@ranking.score(row), names.key_of(name), name)
   })
 
+  prove every later, row in rows {
+    every earlier in 0..later { @ranking.may_precede(rows[earlier], row, ship) }
+  } by {
+    names.keys_sort_as_names(rows[earlier].subject.name(ship), row.subject.name(ship))
+  }
+
   rows
 }
 
