@@ -41,4 +41,10 @@ proof fn one_more_laid_out(
   claim is_laid_out_before(estimate, layout, pieces + added, at + 1)
 
   prove kg_from(pieces, at) == 0 and micrograms_from(pieces, at) == 0
+
+  // The new item has all of its pieces, and the earlier ones are as they were.
+  prove has_all_of(estimate, pieces + added, at)
+  prove every done in 0..at { has_all_of(estimate, pieces + added, done) } by {
+    prove kg_from(added, done) == 0 and micrograms_from(added, done) == 0
+  }
 }
