@@ -41,24 +41,7 @@ proof fn equal_lengths_sort(one: [u8], other: [u8]) {
   if one.size == 0 { return }
   last = one.size - 1
   equal_lengths_sort(one[..last], other[..last])
-  if one[..last] == other[..last] {
-    less_past(one, other, last)
-  } else {
-    less_before(one, other, last)
-  }
-}
-
-proof fn joined_order(one: [u8], other: [u8], rest: [u8], other_rest: [u8]) {
-  require one.size == other.size
-  claim (one + rest).less(other + other_rest)
-    == if one == other { rest.less(other_rest) } else { one.less(other) }
-  claim (one + rest == other + other_rest) == (one == other and rest == other_rest)
-
-  if one == other {
-    less_past(one + rest, other + other_rest, one.size)
-  } else {
-    less_before(one + rest, other + other_rest, one.size)
-  }
+  if one[..last] != other[..last] { less_before(one, other, last) }
 }
 
 proof fn numbers_sort(one: [u8], other: [u8], rest: [u8], other_rest: [u8]) {
@@ -72,13 +55,6 @@ proof fn numbers_sort(one: [u8], other: [u8], rest: [u8], other_rest: [u8]) {
 
   if one.size == other.size {
     equal_lengths_sort(one, other)
-    joined_order(
-      repeated_byte('1', one.size) + ['0'],
-      repeated_byte('1', one.size) + ['0'],
-      one,
-      other,
-    )
-    joined_order(number_key(one), number_key(other), rest, other_rest)
   } else {
     if one.size < other.size { shorter_is_less(one, other) } else { shorter_is_less(other, one) }
     less_past(key, other_key, min(one.size, other.size))
