@@ -36,7 +36,7 @@ fn for_each_record(text: Str, columns: [Text], handle: fn(Record) fails Mistake)
   {
     var reader = csv.reader(text, ',')
     header: List<Text> = if next_row(edit reader) { reader.row } else { [] }
-    refuse_joined_rows(reader, header.size)
+    refuse_joined_rows(header, reader.line, header.size)
     names = header.map(name => unicode.trim(name).lower_ascii())
     titled = names.filter(name => not name.is_empty())
     if Set.of(titled).size < titled.size {
@@ -48,7 +48,7 @@ fn for_each_record(text: Str, columns: [Text], handle: fn(Record) fails Mistake)
     }
 
     while next_row(edit reader) {
-      refuse_joined_rows(reader, header.size)
+      refuse_joined_rows(reader.row, reader.line, header.size)
       if reader.row.size != names.size {
         fail csv.ParseError { line: reader.line, kind: :wrong_cell_count }
       }
@@ -74,12 +74,12 @@ const cell_edges = ascii_set(",\r\n")
 
 // A quote in the same column of two rows makes one valid cell of all that's between them, which has
 // the end of one row and the start of another. `width` is the number of cells in the header.
-fn refuse_joined_rows(reader: csv.Reader, width: Int) {
-  broken = reader.row.filter(cell => cell.find_in(line_breaks) is not none)
+fn refuse_joined_rows(cells: [Text], line: Size, width: Int) {
+  broken = cells.filter(cell => cell.find_in(line_breaks) is not none)
   if broken.is_empty() { return }
-  if broken.any(cell => cell.count(",") >= width - 1) or complete_rows_in(reader.row, width) > 1 {
+  if broken.any(cell => cell.count(",") >= width - 1) or complete_rows_in(cells, width) > 1 {
     fail Mistake {
-      line: reader.line,
+      line,
       message: "a stray quote or a ditto mark may have joined rows, starting with this one",
     }
   }

@@ -75,7 +75,7 @@ test "a cell that doesn't fit is refused, with its line" {
 test "a misspelled column is refused" {
   expect refusal("", header: item_header.replace("part_of", "partof"))
     == "1: there's no column called part_of"
-  expect refusal("", header: "") == "1: there's no column called id"
+  expect refusal("", header: each("", "\"\n\"")) == "1: there's no column called id"
 }
 
 test "a no-break space around a heading is ignored, as it is around a cell" {
