@@ -226,6 +226,7 @@ pub fn Draft.estimate(take self) -> Estimate {
     }
   }
 
+  // allow(slow-guard): it runs once, as the ship is loaded
   Estimate { items: take @items }
 }
 
