@@ -1,4 +1,5 @@
 // Ships that are small enough to work out by hand.
+import ./comparison { Comparison }
 import ./estimate { Basis, Estimate, Item }
 import ./layout { Layout, Room, Route }
 import ./load { Kilograms }
@@ -77,4 +78,36 @@ pub fn liner() -> Ship {
   }
 
   ship_of(rows)
+}
+
+// An earlier revision, of 100,000 kg at x = 11.6 m, y = 0 and z = 1.96 m.
+pub const trawler = """
+  H,Hull,Hull,,90000,calculated,12,0,2,,,
+  W,Winch,Deck,,2000,guessed,20,0,4,,,
+  E,Engine,Propulsion,,8000,guessed,5,0,1,,,
+  B,Block,Propulsion,E,7000,calculated,5,0,1,,,
+  S,Starter,Electrical,E,100,guessed,5,0,1,,,
+  """
+
+// Each new row takes the place of the one with its id, or else goes at the end. An id by itself
+// deletes its row.
+pub fn revised(rows: Str, new_rows: [Text]) -> Text {
+  var lines = rows.lines().map(line => Text(line))
+  for row in new_rows {
+    if lines.find_where(line => line.cut(',').0 == row.cut(',').0) is some(at) {
+      lines[at] = row
+    } else {
+      lines.push(row)
+    }
+  }
+
+  lines.filter(line => line.contains(",")).join("\n")
+}
+
+pub const crane_for_winch = revised(trawler, ["W", "C,Crane,Deck,,3000,guessed,25,2,5,,,"])
+pub const winch_moved = revised(trawler, ["W,Winch,Mooring,,2000,guessed,5,0,4,,,"])
+pub const engine_weighed = revised(trawler, ["E,Engine,Propulsion,,8300,weighed,5,0,1,,,"])
+
+pub fn comparison_of(earlier: Str, today: Str) -> Comparison {
+  Comparison.new(Frozen.of(ship_of(earlier)), Frozen.of(ship_of(today)))
 }

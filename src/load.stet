@@ -145,7 +145,7 @@ pub fn Load.plus(self, other: Load) -> Load {
   }
 }
 
-fn Load.minus(self, other: Load) -> Load {
+pub fn Load.minus(self, other: Load) -> Load {
   Load {
     kg: @kg - other.kg,
     micrograms: @micrograms - other.micrograms,
