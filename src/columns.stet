@@ -73,7 +73,7 @@ fn Extremes.add(edit self, vector: Vector?) {
   @high = Vector { x: max(@high.x, next.x), y: max(@high.y, next.y), z: max(@high.z, next.z) }
 }
 
-fn Extremes.largest(self, axis: Axis) -> Int { max(-@low.along(axis), @high.along(axis)) }
+fn Extremes.largest(self, axis: Axis) -> i128 { max(-@low.along(axis), @high.along(axis)) }
 
 pub fn Columns.fitting(browser: Browser, width: Int) -> Columns {
   var centers = Extremes {}, shifts = Extremes {}, longest: i128 = 0
@@ -156,7 +156,7 @@ fn Extremes.width(
   axis: Axis,
   places: Places,
   total: Vector?,
-  write: fn(Int, Places) -> Text,
+  write: fn(i128, Places) -> Text,
 ) -> Int {
   rows = max(write(@low.along(axis), places).size, write(@high.along(axis), places).size)
   if total is some(known) { max(rows, write(known.along(axis), 0).size) } else { rows }

@@ -4,28 +4,33 @@
 pub type Places = Int where 0 <= it <= 3
 
 // `unit` is in nanometers. A figure that rounds to zero has no sign.
-fn decimal(nanometers: Int, unit: Int, places: Places, plus_sign: Str) -> Text {
+fn decimal(nanometers: i128, unit: Int, places: Places, plus_sign: Str) -> Text {
   scale = 10.pow(places)
   rounded = nanometers.mul_div(scale, unit, :half_up) else panic("the unit is above the scale")
   sign = if rounded < 0 { "-" } else if rounded > 0 { plus_sign } else { "" }
-  fraction = if places == 0 { "" } else { ".{(rounded.abs() % scale).zero_pad(places)}" }
-  "{sign}{(rounded.abs() / scale).with_commas()}{fraction}"
+  fraction = if places == 0 { "" } else { ".{Int(rounded.abs() % scale).zero_pad(places)}" }
+  "{sign}{with_commas(rounded.abs() / scale)}{fraction}"
 }
 
-pub fn meters(nanometers: Int, places: Places) -> Text {
+fn with_commas(whole: i128) -> Text {
+  if whole < 1000 { return "{whole}" }
+  "{with_commas(whole / 1000)},{Int(whole % 1000).zero_pad(3)}"
+}
+
+pub fn meters(nanometers: i128, places: Places) -> Text {
   decimal(nanometers, 1_000_000_000, places, "")
 }
 
-pub fn millimeters(nanometers: Int, places: Places) -> Text {
+pub fn millimeters(nanometers: i128, places: Places) -> Text {
   decimal(nanometers, 1_000_000, places, "")
 }
 
-pub fn signed_millimeters(nanometers: Int, places: Places) -> Text {
+pub fn signed_millimeters(nanometers: i128, places: Places) -> Text {
   decimal(nanometers, 1_000_000, places, "+")
 }
 
 // Returns the places that give a number of millimeters about four digits.
-pub fn places_for(nanometers: Int) -> Places {
+pub fn places_for(nanometers: i128) -> Places {
   match nanometers.abs() / 1_000_000 {
     0..=9 => 3
     10..=99 => 2
@@ -50,6 +55,10 @@ pub fn percent(part: i128, whole: i128) -> Text {
 test "lengths are rounded to their places" {
   expect meters(14_305_000_000, 2) == "14.31" and meters(-50_000_000, 3) == "-0.050"
   expect signed_millimeters(1_234_567_000, 0) == "+1,235" and millimeters(4500, 3) == "0.005"
+}
+
+test "a length can have more millimeters than an Int holds" {
+  expect signed_millimeters(-20_000_000_000_000_000_007_000_000, 0) == "-20,000,000,000,000,000,007"
 }
 
 test "a figure that rounds to zero has no sign" {

@@ -45,10 +45,11 @@ pub spec fn Load.amount(self, measure: Measure) -> Int {
 
 const half_picometers_per_nanometer = 2000
 
-// A position or a movement, in nanometers, since one bolt barely moves a ship.
-pub data Vector { x: Int, y: Int, z: Int }
+// A position or a movement, in nanometers, since one bolt barely moves a ship. An effect can be too
+// long for an Int, if today's ship is far lighter than the earlier one.
+pub data Vector { x: i128, y: i128, z: i128 }
 
-pub fn Vector.along(self, axis: Axis) -> Int {
+pub fn Vector.along(self, axis: Axis) -> i128 {
   match axis {
     :x => @x
     :y => @y
@@ -63,10 +64,27 @@ pub fn Vector.length_squared(self) -> i128 {
   proof square_in_eighths(@x)
   proof square_in_eighths(@y)
   proof square_in_eighths(@z)
-  i128(@x) * @x + i128(@y) * @y + i128(@z) * @z
+  @x * @x + @y * @y + @z * @z
 }
 
 proof fn square_in_eighths(n: Int) { claim (n * n) % 8 is 0 | 1 | 4 }
+
+// The longest effect is 2e25 nanometers, which is two digits in this base.
+pub const wide_base = 1 << 43
+
+// Returns the squared length of a vector that may be too long for `length_squared`, as its quotient
+// and remainder by the square of `wide_base`.
+pub fn Vector.wide_length_squared(self) -> (i128, i128) {
+  var high: i128 = 0, low: i128 = 0
+  for length in [@x.abs(), @y.abs(), @z.abs()] {
+    (first, second) = (length / wide_base, length % wide_base)
+    middle = 2 * first * second
+    high += first * first + middle / wide_base
+    low += middle % wide_base * wide_base + second * second
+  }
+
+  (high + low / wide_base / wide_base, low % (i128(wide_base) * wide_base))
+}
 
 // Returns the load of an item of `kg` between two steps of its run, with no whole kilograms yet.
 pub fn Load.of_stretch(kg: Kilograms, run: Run, from: Step, to: Step) -> Load {
@@ -160,11 +178,11 @@ pub spec fn is_nearest(nanometers: Int, moment: Int, micrograms: Int) -> Bool {
   -1000 * micrograms <= moment - 2000 * nanometers * micrograms <= 1000 * micrograms
 }
 
-fn balance_point(moment: i128, micrograms: i128) -> Int {
+fn balance_point(moment: i128, micrograms: i128) -> i128 {
   require micrograms > 0
   claim is_nearest(result, moment, micrograms)
 
-  Int(moment.div_round(micrograms * half_picometers_per_nanometer, :half_even) else never)
+  moment.div_round(micrograms * half_picometers_per_nanometer, :half_even) else never
 }
 
 // Returns the center of gravity, or none if there's no mass.
@@ -200,4 +218,23 @@ pub fn Load.shift_without(self, part: Load) -> Vector? {
   before = try @center()
   after = try @minus(part).center()
   Vector { x: after.x - before.x, y: after.y - before.y, z: after.z - before.z }
+}
+
+// Returns how far this change moves the center of a ship that was `earlier` and is now `today`, or
+// none if either has no mass.
+pub fn Load.effect(self, earlier: Load, today: Load) -> Vector? {
+  if earlier.micrograms <= 0 or today.micrograms <= 0 { return none }
+  Vector {
+    x: balance_point(@moment_about(earlier, :x), today.micrograms),
+    y: balance_point(@moment_about(earlier, :y), today.micrograms),
+    z: balance_point(@moment_about(earlier, :z), today.micrograms),
+  }
+}
+
+// Returns the moment about the center of `whole`. That center isn't rounded first, since a large
+// change to a light ship would multiply the error.
+fn Load.moment_about(self, whole: Load, axis: Axis) -> i128 {
+  at_center = @micrograms.mul_div(whole.moment(axis), whole.micrograms, :half_even)
+    else panic("no change weighs more than a ship may")
+  @moment(axis) - at_center
 }

@@ -1,3 +1,4 @@
+import big { Integer }
 import ./space { Point, max_millimeters }
 
 const meter = 1_000_000_000
@@ -42,4 +43,29 @@ test "the largest mass at the farthest point doesn't overflow" {
   gap = 2 * far * meter - 20
   expect heavy.plus(at(1, -far, far, -far)).shift_without(heavy)
     == Vector { x: -gap, y: gap, z: -gap }
+}
+
+test "an effect is a change's moment about the earlier center, over today's mass" {
+  (hull, mast) = (at(300, 10, 2, 1), at(100, 50, -2, 9))
+  expect mast.effect(hull, hull.plus(mast)) == Vector { x: 10 * meter, y: -meter, z: 2 * meter }
+  expect hull.effect(Load {}, hull) is none and Load {}.minus(hull).effect(hull, Load {}) is none
+}
+
+test "the largest loss from the lightest ship has an exact effect" {
+  far = max_millimeters / 1000
+  (aft, fore) = (at(333_333_333_333, -far, 0, 0), at(666_666_666_666, far, 0, 0))
+
+  // The earlier center is a third of the way forward, which is no whole number of nanometers.
+  expect Load {}.minus(aft).effect(aft.plus(fore), at(1, 0, 0, 0))
+    == Vector { x: i128(444_444_444_444) * far * meter, y: 0, z: 0 }
+}
+
+test "a wide squared length is exact" (digits: [(Int, u16); 3]) {
+  lengths = digits.map(((length, factor)) => i128(length) * factor * each(1, 33))
+  (high, low) = Vector { x: lengths[0], y: lengths[1], z: lengths[2] }.wide_length_squared()
+  var exact = Integer.from_int(0)
+  for length in lengths { exact = exact.add(Integer.from_i128(length).pow(2)) }
+  expect 0 <= low < i128(wide_base) * wide_base
+  expect Integer.from_i128(high).mul_int(wide_base).mul_int(wide_base).add(Integer.from_i128(low))
+    == exact
 }

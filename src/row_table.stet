@@ -103,7 +103,12 @@ fn guessed_cell(ship: Ship, row: Row) -> Run {
 }
 
 // The column is sized for its rows, so only the total ever has to give up decimals here.
-fn length_cell(column: Column, vector: Vector?, axis: Axis, write: fn(Int, Places) -> Text) -> Run {
+fn length_cell(
+  column: Column,
+  vector: Vector?,
+  axis: Axis,
+  write: fn(i128, Places) -> Text,
+) -> Run {
   length = vector?.along(axis) else return Run { text: "-" }
   var places = column.places
   while places > 0 and write(length, places).size > column.width - column.gap { places -= 1 }
