@@ -1,6 +1,6 @@
 // What has changed between an earlier revision of a ship and today's.
 import ./estimate { Item }
-import ./load { Load }
+import ./load { Load, Vector }
 import ./ship { Piece, Ship }
 
 // A ship whose items can be found by their ids.
@@ -71,6 +71,10 @@ fn row_for_loss(earlier: Revision, today: Revision, at: Size) -> Size? {
   } else {
     now
   }
+}
+
+pub fn Comparison.effect(self, change: Load) -> Vector? {
+  change.effect(@earlier.ship.total, @today.ship.total)
 }
 
 pub fn Comparison.id(self, number: Size) -> Str {
