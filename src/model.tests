@@ -10,7 +10,7 @@ type Cell = Int where -2 <= it <= 2
 type Extra = Int where 0 <= it < 1000
 pub type Spot = [(Cell, Extra); 3]
 
-type Mass = Int where 0 <= it <= 5000
+pub type Mass = Int where 0 <= it <= 5000
 pub type Name = a | b
 
 // `parent` picks an earlier part, by counting round them. A compact part has no `end`.
@@ -29,7 +29,7 @@ pub data Space { route: (Name, Name?), corners: (Spot, Spot) }
 type Parts = List<Part> where it.size <= 12 and not has_weightless_assembly(it)
 
 // Such a ship is refused, which model_files.tests checks.
-fn has_weightless_assembly(parts: [Part]) -> Bool {
+pub fn has_weightless_assembly(parts: [Part]) -> Bool {
   any at in 1..parts.size {
     parts[at].parent is some(choice)
       and parts[Int(choice) % at].basis == :weighed
@@ -339,7 +339,7 @@ pub fn Line.may_precede(self, next: Line, ranking: Ranking) -> Bool {
   (above, below) = match ranking {
     :by_name => return is_earlier_name(@name, next.name)
     :mass => {
-      (kg, next_kg) = (whole_kg(@shares), whole_kg(next.shares))
+      (kg, next_kg) = (whole_kg(@shares).abs(), whole_kg(next.shares).abs())
       return kg > next_kg or (kg == next_kg and is_earlier_name(@name, next.name))
     }
     :pull => (@pull(), next.pull())
@@ -389,7 +389,7 @@ fn part(
   Part { system, kg, basis, start, end, parent }
 }
 
-fn spot(x: Int, y: Int, z: Int) -> Spot { [coordinate(x), coordinate(y), coordinate(z)] }
+pub fn spot(x: Int, y: Int, z: Int) -> Spot { [coordinate(x), coordinate(y), coordinate(z)] }
 
 fn coordinate(millimeters: Int) -> (Cell, Extra) {
   (millimeters.floor_div(1000), millimeters.floor_mod(1000))

@@ -6,7 +6,7 @@ import ./model { Line, Share, Sketch, Triple, micrograms_with, whole_kg }
 import ./ship { Ship }
 
 // They agree to a micrometer, which is the finest that's shown.
-fn agree(found: Vector?, expected: Triple?) -> Bool {
+pub fn agree(found: Vector?, expected: Triple?) -> Bool {
   (some(vector), some(meters)) = (found, expected) else return found is none and expected is none
   [0, 1, 2].all(
     axis => (F64([vector.x, vector.y, vector.z][axis]) / 1e9 - meters[axis]).abs() < 1e-6
