@@ -1,12 +1,13 @@
 // Which columns the table has on a screen of some width, how wide they are, and their decimals.
-import ./browser { Browser }
 import ./figures { Places }
+import ./listing { Row }
 import ./load { Vector }
+import ./ship { Ship }
 import ./space { Axis }
 
 pub type Field = kg | guessed | center(Axis) | shift(Axis)
 
-const fields: List<Field> = [
+const ordinary_fields: List<Field> = [
   :kg,
   :guessed,
   :center(:x),
@@ -54,18 +55,17 @@ pub data Column { field: Field, width: Int, gap: Int, places: Places }
 pub data Columns {
   name: Int,
   figures: List<Column>,
-  // The squared length of the shift that fills a bar, if there's room for bars.
-  full_bar: i128? = none,
+  // The shift that fills a bar, if there's room for bars.
+  full_bar: Vector? = none,
 }
 
 // A roomy format has spare space, which keeps the columns from moving between screens.
 data Format { center_places: Places, shift_places: Places, is_roomy: Bool = false }
 
+const zero = Vector { x: 0, y: 0, z: 0 }
+
 // The lowest and the highest figure on each axis.
-data Extremes {
-  low: Vector = Vector { x: 0, y: 0, z: 0 },
-  high: Vector = Vector { x: 0, y: 0, z: 0 },
-}
+data Extremes { low: Vector = zero, high: Vector = zero }
 
 fn Extremes.add(edit self, vector: Vector?) {
   next = vector else return
@@ -75,28 +75,60 @@ fn Extremes.add(edit self, vector: Vector?) {
 
 fn Extremes.largest(self, axis: Axis) -> i128 { max(-@low.along(axis), @high.along(axis)) }
 
-pub fn Columns.fitting(browser: Browser, width: Int) -> Columns {
-  var centers = Extremes {}, shifts = Extremes {}, longest: i128 = 0
-  for row in browser.rows.value {
+// What a table needs room for.
+pub type Contents {
+  fields: List<Field>,
+  kg_width: Int,
+  roomy_kg_width: Int,
+  centers: Extremes,
+  shifts: Extremes,
+  longest_shift: Vector,
+  total_center: Vector?,
+  total_shift: Vector?,
+}
+
+pub fn Contents.of_rows(rows: [Row], total: Row, ship: Ship) -> Contents {
+  var centers = Extremes {}, shifts = Extremes {}, longest_shift = zero, longest: i128 = 0
+  for row in rows {
     centers.add(row.center)
     shifts.add(row.shift)
-    if row.shift is some(shift) { longest = max(longest, shift.length_squared()) }
+    if row.shift is some(shift) and shift.length_squared() > longest {
+      (longest_shift, longest) = (shift, shift.length_squared())
+    }
   }
 
-  shown = most_that_fit(browser, centers, shifts, width - min_name_width)
+  Contents {
+    fields: ordinary_fields,
+    kg_width: total.load.kg.with_commas().size,
+    roomy_kg_width: ship.total.kg.with_commas().size,
+    centers,
+    shifts,
+    longest_shift,
+    total_center: total.center,
+    total_shift: total.shift,
+  }
+}
+
+pub fn Columns.fitting(contents: Contents, width: Int) -> Columns {
+  shown = most_that_fit(contents, width - min_name_width)
   spare = width - shown.sum(column => column.width)
   if spare >= roomy_name_width + 2 + bar_width {
-    Columns { name: min(spare - 2 - bar_width, max_name_width), figures: shown, full_bar: longest }
+    Columns {
+      name: min(spare - 2 - bar_width, max_name_width),
+      figures: shown,
+      full_bar: contents.longest_shift,
+    }
   } else {
     Columns { name: min(spare, max_name_width), figures: shown }
   }
 }
 
 // Gives up spare space, then the centers' decimals, then the shifts', and only then a column.
-fn most_that_fit(browser: Browser, centers: Extremes, shifts: Extremes, room: Int) -> List<Column> {
+fn most_that_fit(contents: Contents, room: Int) -> List<Column> {
   claim result.is_empty() or result.sum(column => column.width) <= room
 
   // The total's shift can dwarf the rows', so it has no say in how many places they get.
+  shifts = contents.shifts
   most_places =
     figures.places_for(max(shifts.largest(:x), max(shifts.largest(:y), shifts.largest(:z))))
   var formats: List<Format> = [Format { center_places, shift_places: most_places, is_roomy: true }]
@@ -107,9 +139,9 @@ fn most_that_fit(browser: Browser, centers: Extremes, shifts: Extremes, room: In
   }
 
   for least in 1..=Field.kg.importance() {
-    kept = fields.filter(field => field.importance() >= least)
+    kept = contents.fields.filter(field => field.importance() >= least)
     for format in formats {
-      columns = kept.map(field => column_for(field, format, browser, centers, shifts))
+      columns = kept.map(field => column_for(field, format, contents))
       if columns.sum(column => column.width) <= room { return columns }
     }
   }
@@ -117,23 +149,16 @@ fn most_that_fit(browser: Browser, centers: Extremes, shifts: Extremes, room: In
   []
 }
 
-fn column_for(
-  field: Field,
-  format: Format,
-  browser: Browser,
-  centers: Extremes,
-  shifts: Extremes,
-) -> Column {
+fn column_for(field: Field, format: Format, contents: Contents) -> Column {
+  Contents { centers, shifts, .. } = contents
   var places: Places = 0, width = field.heading().size
   match field {
-    :kg => {
-      kg = if format.is_roomy { browser.ship.total.kg } else { browser.total.load.kg }
-      width = max(width, kg.with_commas().size)
-    }
+    :kg => width =
+      max(width, if format.is_roomy { contents.roomy_kg_width } else { contents.kg_width })
     :guessed => {}
     :center(axis) => {
       places = format.center_places
-      width = max(width, centers.width(axis, places, browser.total.center, figures.meters))
+      width = max(width, centers.width(axis, places, contents.total_center, figures.meters))
       if format.is_roomy {
         width = max(roomy_center_width, figures.meters(-centers.largest(axis), places).size)
       }
@@ -141,7 +166,7 @@ fn column_for(
     :shift(axis) => {
       places = format.shift_places
       width =
-        max(width, shifts.width(axis, places, browser.total.shift, figures.signed_millimeters))
+        max(width, shifts.width(axis, places, contents.total_shift, figures.signed_millimeters))
       if format.is_roomy { width = max(width, roomy_shift_width) }
     }
   }

@@ -2,7 +2,7 @@
 import extra/term_ui as ui
 import extra/tui { Run, Style }
 import ./browser { Browser }
-import ./columns { Column, Columns, bar_width }
+import ./columns { Column, Columns, Contents, bar_width }
 import ./estimate { Basis }
 import ./figures { Places }
 import ./lines
@@ -23,21 +23,36 @@ pub table basis_style(basis: Basis) -> Style {
   :weighed    => Style { color: :green }
 }
 
+// One line of the table, before it's fitted to the columns.
+data Line { name: Text, is_group: Bool, kg: Text, word: Run, center: Vector?, shift: Vector? }
+
+fn Line.of_row(row: Row, ship: Ship) -> Line {
+  Line {
+    name: row.subject.name(ship),
+    is_group: row.subject is :group(_),
+    kg: row.load.kg.with_commas(),
+    word: guessed_cell(ship, row),
+    center: row.center,
+    shift: row.shift,
+  }
+}
+
 pub fn show(edit browser: Browser, screen_width: Int) {
   // The last two columns are for the scroll bar.
   width = max(screen_width - 2, 0)
-  columns = Columns.fitting(browser, width)
+  columns =
+    Columns.fitting(Contents.of_rows(browser.rows.value, browser.total, browser.ship.value), width)
   ui.column(height: :fill, () => {
     headings(columns, width)
     if browser.rows.value.is_empty() { lines.label("  Nothing to show here.", width, muted) }
     selected = ui.list("rows", browser.rows.value.size, browser.selected, at => {
-      row = browser.rows.value[at]
-      lines.show(cells(columns, browser.ship.value, row) + [bar(columns, row)], width)
+      line = Line.of_row(browser.rows.value[at], browser.ship.value)
+      lines.show(cells(columns, line) + [bar(columns, line)], width)
     })
 
     browser.select(selected)
 
-    var total = cells(columns, browser.ship.value, browser.total)
+    var total = cells(columns, Line.of_row(browser.total, browser.ship.value))
     total[0].text = lines.fit("  Total", columns.name)
     for edit cell in total { cell.style.bold = true }
     lines.show(total, width)
@@ -59,15 +74,15 @@ fn caption(choices: [Text], width: Int) -> Text {
   (choices.first_where(choice => choice.size < width) else "").pad_start(width)
 }
 
-fn cells(columns: Columns, ship: Ship, row: Row) -> List<Run> {
-  marker = if row.subject is :group(_) { "▸" } else { " " }
-  var runs: List<Run> = [Run { text: lines.fit("{marker} {row.subject.name(ship)}", columns.name) }]
+fn cells(columns: Columns, line: Line) -> List<Run> {
+  marker = if line.is_group { "▸" } else { " " }
+  var runs: List<Run> = [Run { text: lines.fit("{marker} {line.name}", columns.name) }]
   for column in columns.figures {
     run = match column.field {
-      :kg => Run { text: row.load.kg.with_commas() }
-      :guessed => guessed_cell(ship, row)
-      :center(axis) => length_cell(column, row.center, axis, figures.meters)
-      :shift(axis) => length_cell(column, row.shift, axis, figures.signed_millimeters)
+      :kg => Run { text: line.kg }
+      :guessed => line.word
+      :center(axis) => length_cell(column, line.center, axis, figures.meters)
+      :shift(axis) => length_cell(column, line.shift, axis, figures.signed_millimeters)
     }
 
     runs.push(Run { text: run.text.pad_start(column.width), style: run.style })
@@ -77,9 +92,10 @@ fn cells(columns: Columns, ship: Ship, row: Row) -> List<Run> {
 }
 
 // Draws the length of the row's shift beside the longest, in half cells.
-fn bar(columns: Columns, row: Row) -> Run {
-  if columns.full_bar is some(full) and full > 0 and row.shift is some(shift) {
-    halves = Int(shift.length_squared() * (4 * bar_width * bar_width) / full).isqrt()
+fn bar(columns: Columns, line: Line) -> Run {
+  if columns.full_bar is some(full) and full.length_squared() > 0 and line.shift is some(shift) {
+    halves =
+      Int(shift.length_squared() * (4 * bar_width * bar_width) / full.length_squared()).isqrt()
     return Run {
       text: "  {"━".repeat(halves / 2)}{"╸".repeat(halves % 2)}",
       style: Style { color: :blue },
