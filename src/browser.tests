@@ -1,10 +1,10 @@
-import ./fixtures { barge }
+import ./fixtures { barge, total_in }
 
 test "descending and coming back up selects the group that was left" {
   var browser = Browser.new(barge())
   browser.select(1)
   browser.descend()
-  expect browser.query.route == ["Machinery"] and browser.total.load.kg == 3000
+  expect browser.query.route == ["Machinery"] and total_in(browser).load.kg == 3000
   expect browser.selected == 0
 
   browser.ascend()
@@ -26,7 +26,7 @@ test "each way of browsing remembers where it was" {
   var browser = Browser.new(barge())
   browser.descend()
   browser.switch_way()
-  expect browser.query == Query { way: :compartment } and browser.total.load.kg == 10_000
+  expect browser.query == Query { way: :compartment } and total_in(browser).load.kg == 10_000
 
   browser.descend()
   browser.switch_way()

@@ -14,6 +14,8 @@ pub fn Change.name(self, compared: Comparison) -> Str {
   }
 }
 
+pub fn Change.items_text(self) -> Text { @items.with_noun("item", "items") }
+
 // Pieces are added up where they are, since there can be twice as many as a ship has.
 data Tally { load: Load = Load {}, items: Set<Size> = Set() }
 

@@ -1,11 +1,14 @@
 // Which columns the table has on a screen of some width, how wide they are, and their decimals.
+import ./changes { Change }
+import ./comparison { Comparison }
 import ./figures { Places }
 import ./listing { Row }
 import ./load { Vector }
 import ./ship { Ship }
 import ./space { Axis }
 
-pub type Field = kg | guessed | center(Axis) | shift(Axis)
+// The status of a change is a word for an item, and a count for a group.
+pub type Field = kg | guessed | status | center(Axis) | shift(Axis)
 
 const ordinary_fields: List<Field> = [
   :kg,
@@ -18,19 +21,22 @@ const ordinary_fields: List<Field> = [
   :shift(:z),
 ]
 
+const change_fields: List<Field> = [:kg, :status, :shift(:x), :shift(:y), :shift(:z)]
+
 // The columns that matter least are left out first.
 table Field.importance(self) -> Int {
-  :center(_) => 1
-  :guessed   => 2
-  :shift(:y) => 3
-  :shift(:x) => 4
-  :shift(:z) => 5
-  :kg        => 6
+  :center(_)          => 1
+  :guessed or :status => 2
+  :shift(:y)          => 3
+  :shift(:x)          => 4
+  :shift(:z)          => 5
+  :kg                 => 6
 }
 
 pub table Field.heading(self) -> Str {
   :kg                       => "kg"
   :guessed                  => "Guessed"
+  :status                   => "Status"
   :center(:x) or :shift(:x) => "LCG"
   :center(:y) or :shift(:y) => "TCG"
   :center(:z) or :shift(:z) => "VCG"
@@ -39,6 +45,9 @@ pub table Field.heading(self) -> Str {
 const center_places = 2
 const roomy_center_width = 5
 const roomy_shift_width = 6
+
+// The three centers and their gaps.
+const roomy_centers_width = 3 * roomy_center_width + 4
 
 // A marker, a space and ten letters.
 const min_name_width = 12
@@ -80,6 +89,7 @@ pub type Contents {
   fields: List<Field>,
   kg_width: Int,
   roomy_kg_width: Int,
+  status_width: Int = 0,
   centers: Extremes,
   shifts: Extremes,
   longest_shift: Vector,
@@ -109,21 +119,50 @@ pub fn Contents.of_rows(rows: [Row], total: Row, ship: Ship) -> Contents {
   }
 }
 
+pub fn Contents.of_changes(rows: [Change], total: Change, compared: Comparison) -> Contents {
+  var effects = Extremes {}, longest_shift = zero, longest = zero.wide_length_squared()
+  var largest_kg = total.load.kg.abs()
+  for row in rows {
+    effects.add(row.effect)
+    largest_kg = max(largest_kg, row.load.kg.abs())
+    if row.effect is some(effect) and effect.wide_length_squared() > longest {
+      (longest_shift, longest) = (effect, effect.wide_length_squared())
+    }
+  }
+
+  heavier_kg = max(compared.earlier.ship.total.kg, compared.today.ship.total.kg)
+  Contents {
+    fields: change_fields,
+    kg_width: figures.signed_kilograms(largest_kg).size,
+    roomy_kg_width: figures.signed_kilograms(heavier_kg).size,
+    status_width: max("changed".size, total.items_text().size),
+    centers: Extremes {},
+    shifts: effects,
+    longest_shift,
+    total_center: none,
+    total_shift: total.effect,
+  }
+}
+
 pub fn Columns.fitting(contents: Contents, width: Int) -> Columns {
   shown = most_that_fit(contents, width - min_name_width)
   spare = width - shown.sum(column => column.width)
-  if spare >= roomy_name_width + 2 + bar_width {
+
+  // If a table has no centers, their room is for the names and not for the bars.
+  extra = if contents.fields.has(:center(:x)) { 0 } else { roomy_centers_width }
+  if spare >= roomy_name_width + extra + 2 + bar_width {
     Columns {
-      name: min(spare - 2 - bar_width, max_name_width),
+      name: min(spare - 2 - bar_width, max_name_width + extra),
       figures: shown,
       full_bar: contents.longest_shift,
     }
   } else {
-    Columns { name: min(spare, max_name_width), figures: shown }
+    Columns { name: min(spare, max_name_width + extra), figures: shown }
   }
 }
 
 // Gives up spare space, then the centers' decimals, then the shifts', and only then a column.
+// But a change's status goes before any decimals.
 fn most_that_fit(contents: Contents, room: Int) -> List<Column> {
   claim result.is_empty() or result.sum(column => column.width) <= room
 
@@ -141,6 +180,7 @@ fn most_that_fit(contents: Contents, room: Int) -> List<Column> {
   for least in 1..=Field.kg.importance() {
     kept = contents.fields.filter(field => field.importance() >= least)
     for format in formats {
+      if kept.has(:status) and format.shift_places < most_places { break }
       columns = kept.map(field => column_for(field, format, contents))
       if columns.sum(column => column.width) <= room { return columns }
     }
@@ -156,6 +196,7 @@ fn column_for(field: Field, format: Format, contents: Contents) -> Column {
     :kg => width =
       max(width, if format.is_roomy { contents.roomy_kg_width } else { contents.kg_width })
     :guessed => {}
+    :status => width = max(width, contents.status_width)
     :center(axis) => {
       places = format.center_places
       width = max(width, centers.width(axis, places, contents.total_center, figures.meters))
@@ -171,7 +212,7 @@ fn column_for(field: Field, format: Format, contents: Contents) -> Column {
     }
   }
 
-  gap = if field is :center(:x) | :shift(:x) { 2 } else { 1 }
+  gap = if field is :status | :center(:x) | :shift(:x) { 2 } else { 1 }
   Column { field, width: gap + width, gap, places }
 }
 

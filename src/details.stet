@@ -47,16 +47,18 @@ const least_shown_nanometers = 500
 // This just fits in 80 columns if no figure has more than four digits.
 pub fn shift_sentence(shift: Vector?) -> Text {
   known = shift else return "Without it there would be no mass left to balance"
-  moves = Axis.all.filter(axis => known.along(axis).abs() >= least_shown_nanometers).map(axis => {
-    length = known.along(axis)
+  moves = movement(known) else return "Without it the ship's center moves less than 0.001 mm"
+  "Without it the ship balances {moves}"
+}
+
+// Puts a movement into a sailor's words, or returns none if it's too small to show.
+pub fn movement(shift: Vector) -> Text? {
+  moves = Axis.all.filter(axis => shift.along(axis).abs() >= least_shown_nanometers).map(axis => {
+    length = shift.along(axis)
     "{figures.millimeters(length.abs(), figures.places_for(length))} mm {direction(axis, length > 0)}"
   })
 
-  if moves.is_empty() {
-    return "Without it the ship's center moves less than 0.001 mm"
-  }
-
-  "Without it the ship balances {moves.join(", ")}"
+  if moves.is_empty() { none } else { moves.join(", ") }
 }
 
 // Returns the lines of the card for a counted item.

@@ -29,6 +29,8 @@ pub fn signed_millimeters(nanometers: i128, places: Places) -> Text {
   decimal(nanometers, 1_000_000, places, "+")
 }
 
+pub fn signed_kilograms(kg: Int) -> Text { "{if kg > 0 { "+" } else { "" }}{kg.with_commas()}" }
+
 // Returns the places that give a number of millimeters about four digits.
 pub fn places_for(nanometers: i128) -> Places {
   match nanometers.abs() / 1_000_000 {

@@ -1,7 +1,9 @@
 // Ships that are small enough to work out by hand.
+import ./browser { Browser }
 import ./comparison { Comparison }
 import ./estimate { Basis, Estimate, Item }
 import ./layout { Layout, Room, Route }
+import ./listing { Row }
 import ./load { Kilograms }
 import ./sheets
 import ./ship { Ship }
@@ -110,4 +112,14 @@ pub const engine_weighed = revised(trawler, ["E,Engine,Propulsion,,8300,weighed,
 
 pub fn comparison_of(earlier: Str, today: Str) -> Comparison {
   Comparison.new(Frozen.of(ship_of(earlier)), Frozen.of(ship_of(today)))
+}
+
+pub fn rows_in(browser: Browser) -> List<Row> {
+  :ordinary(rows, _) = browser.shown else panic("it shows the changes")
+  rows.value
+}
+
+pub fn total_in(browser: Browser) -> Row {
+  :ordinary(_, total) = browser.shown else panic("it shows the changes")
+  total
 }

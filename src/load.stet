@@ -57,6 +57,10 @@ pub fn Vector.along(self, axis: Axis) -> i128 {
   }
 }
 
+pub fn Vector.divided_by(self, divisor: i128) -> Vector {
+  Vector { x: @x / divisor, y: @y / divisor, z: @z / divisor }
+}
+
 pub fn Vector.length_squared(self) -> i128 {
   claim result == @x * @x + @y * @y + @z * @z and result < i128.max_value()
 

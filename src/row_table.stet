@@ -2,7 +2,9 @@
 import extra/term_ui as ui
 import extra/tui { Run, Style }
 import ./browser { Browser }
+import ./changes { Change }
 import ./columns { Column, Columns, Contents, bar_width }
+import ./comparison { Comparison }
 import ./estimate { Basis }
 import ./figures { Places }
 import ./lines
@@ -16,6 +18,7 @@ const muted = Style { dim: true }
 // The first of each that fits is used.
 const center_captions: List<Text> = ["Its own center, m", "Center, m"]
 const shift_captions: List<Text> = ["Shift without it, mm", "Shift, mm", "mm"]
+const effect_captions: List<Text> = ["Effect on ship, mm", "Effect, mm", "mm"]
 
 pub table basis_style(basis: Basis) -> Style {
   :guessed    => Style { color: :yellow }
@@ -37,34 +40,79 @@ fn Line.of_row(row: Row, ship: Ship) -> Line {
   }
 }
 
+fn Line.of_change(row: Change, compared: Comparison) -> Line {
+  Line {
+    name: row.name(compared),
+    is_group: row.subject is :group(_),
+    kg: figures.signed_kilograms(row.load.kg),
+    word: match row.subject {
+      :group(_) => Run { text: row.items_text() }
+      :item(number) => Run { text: compared.status(number).name }
+    },
+    center: none,
+    shift: row.effect,
+  }
+}
+
 pub fn show(edit browser: Browser, screen_width: Int) {
   // The last two columns are for the scroll bar.
   width = max(screen_width - 2, 0)
-  columns =
-    Columns.fitting(Contents.of_rows(browser.rows.value, browser.total, browser.ship.value), width)
-  ui.column(height: :fill, () => {
-    headings(columns, width)
-    if browser.rows.value.is_empty() { lines.label("  Nothing to show here.", width, muted) }
-    selected = ui.list("rows", browser.rows.value.size, browser.selected, at => {
-      line = Line.of_row(browser.rows.value[at], browser.ship.value)
-      lines.show(cells(columns, line) + [bar(columns, line)], width)
-    })
+  ship = browser.ship.value
+  selected = match browser.shown {
+    :ordinary(rows, total) => {
+      columns = Columns.fitting(Contents.of_rows(rows.value, total, ship), width)
+      headings(columns, shift_captions, width)
+      body(
+        browser,
+        columns,
+        Line.of_row(total, ship),
+        width,
+        at => Line.of_row(rows.value[at], ship),
+      )
+    }
+    :changes(rows, total, compared) => {
+      columns = Columns.fitting(Contents.of_changes(rows.value, total, compared.value), width)
+      headings(columns, effect_captions, width)
+      body(
+        browser,
+        columns,
+        Line.of_change(total, compared.value),
+        width,
+        at => Line.of_change(rows.value[at], compared.value),
+      )
+    }
+  }
 
-    browser.select(selected)
-
-    var total = cells(columns, Line.of_row(browser.total, browser.ship.value))
-    total[0].text = lines.fit("  Total", columns.name)
-    for edit cell in total { cell.style.bold = true }
-    lines.show(total, width)
-  })
+  browser.select(selected)
 }
 
-fn headings(columns: Columns, width: Int) {
+// Returns the row that's selected.
+fn body(
+  browser: Browser,
+  columns: Columns,
+  total: Line,
+  width: Int,
+  line_at: fn(Size) -> Line,
+) -> Size {
+  if browser.shown.size() == 0 { lines.label("  Nothing to show here.", width, muted) }
+  selected = ui.list("rows", browser.shown.size(), browser.selected, at => {
+    line = line_at(at)
+    lines.show(cells(columns, line) + [bar(columns, line)], width)
+  })
+
+  var runs = cells(columns, total)
+  runs[0].text = lines.fit("  Total", columns.name)
+  for edit cell in runs { cell.style.bold = true }
+  lines.show(runs, width)
+  selected
+}
+
+fn headings(columns: Columns, shift_titles: [Text], width: Int) {
   centers = columns.figures.filter(column => column.field is :center(_)).sum(column => column.width)
   shifts = columns.figures.filter(column => column.field is :shift(_)).sum(column => column.width)
   titles = lines.fit("  Name", columns.name)
     + columns.figures.map(column => column.field.heading().pad_start(column.width)).join("")
-  captions = caption(center_captions, centers) + caption(shift_captions, shifts)
+  captions = caption(center_captions, centers) + caption(shift_titles, shifts)
   lines.label(captions.pad_start(titles.char_count()), width, muted)
   bars = if columns.full_bar is none { "" } else { "  Pull".pad_end(2 + bar_width) }
   lines.label(titles + bars, width, Style { underline: true })
@@ -80,7 +128,7 @@ fn cells(columns: Columns, line: Line) -> List<Run> {
   for column in columns.figures {
     run = match column.field {
       :kg => Run { text: line.kg }
-      :guessed => line.word
+      :guessed | :status => line.word
       :center(axis) => length_cell(column, line.center, axis, figures.meters)
       :shift(axis) => length_cell(column, line.shift, axis, figures.signed_millimeters)
     }
@@ -93,16 +141,14 @@ fn cells(columns: Columns, line: Line) -> List<Run> {
 
 // Draws the length of the row's shift beside the longest, in half cells.
 fn bar(columns: Columns, line: Line) -> Run {
-  if columns.full_bar is some(full) and full.length_squared() > 0 and line.shift is some(shift) {
-    halves =
-      Int(shift.length_squared() * (4 * bar_width * bar_width) / full.length_squared()).isqrt()
-    return Run {
-      text: "  {"━".repeat(halves / 2)}{"╸".repeat(halves % 2)}",
-      style: Style { color: :blue },
-    }
-  }
+  (some(longest), some(shift)) = (columns.full_bar, line.shift) else return Run { text: "" }
 
-  Run { text: "" }
+  // The unit is a nanometer, unless an effect is too long to square.
+  unit = 1 + Axis.all.sum(axis => longest.along(axis).abs()) / (1 << 56)
+  full = longest.divided_by(unit).length_squared()
+  if full == 0 { return Run { text: "" } }
+  halves = Int(shift.divided_by(unit).length_squared() * (4 * bar_width * bar_width) / full).isqrt()
+  Run { text: "  {"━".repeat(halves / 2)}{"╸".repeat(halves % 2)}", style: Style { color: :blue } }
 }
 
 fn guessed_cell(ship: Ship, row: Row) -> Run {

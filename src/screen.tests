@@ -4,7 +4,7 @@ import extra/term_ui as ui
 import ./browser { Browser }
 import ./estimate { Basis }
 import ./figures
-import ./fixtures { liner, ship_of }
+import ./fixtures { liner, rows_in, ship_of, total_in }
 import ./ship { Ship }
 import ./space { Axis }
 import ./view
@@ -46,7 +46,7 @@ fn whole_figures(browser: Browser) -> Set<Text> {
   uncovered.close_card()
   var texts = lines_of(edit session, edit uncovered)
   if browser.card is some(card) { texts.extend(card.lines.value) }
-  for row in browser.rows.value + [browser.total] {
+  for row in rows_in(browser) + [total_in(browser)] {
     texts.push(row.subject.name(browser.ship.value))
     for places in 0..=3 {
       for axis in Axis.all {
@@ -177,8 +177,8 @@ test "each row and the total have a figure under each heading" (
   }
 
   total = lines.first_where(line => line.starts_with("  Total")) else panic("there's a total")
-  for at, row in browser.rows.value + [browser.total] {
-    cells = cells_in(if at < browser.rows.value.size { lines[6 + at] } else { total })
+  for at, row in rows_in(browser) + [total_in(browser)] {
+    cells = cells_in(if at < rows_in(browser).size { lines[6 + at] } else { total })
     for column, cell in cells.last_items(headings.size) {
       expect match headings[column] {
         "kg" => cell == row.load.kg.with_commas()

@@ -1,8 +1,11 @@
 // What the screen shows, and what each key does.
+import arrays
 import unicode
 import extra/term_ui as ui
 import extra/tui { Run, Style }
 import ./browser { Browser }
+import ./change_details
+import ./comparison { Comparison }
 import ./details
 import ./estimate { Basis }
 import ./figures
@@ -10,29 +13,45 @@ import ./lines
 import ./listing { Mix }
 import ./load { Vector }
 import ./row_table
+import ./space { Axis }
 
 const max_page_lines = 20
+
+// The help for every key needs this many columns, unless its words are shortened.
+const full_help_width = 86
 const bold = Style { bold: true }
 
 pub fn show(edit browser: Browser) { ui.with_size((width, _) => show_within(edit browser, width)) }
 
 fn show_within(edit browser: Browser, width: Size) {
   ship_line(browser, width)
-  mix_line(browser.ship_mix, width)
+  match browser.shown {
+    :ordinary(_, _) => mix_line(browser.ship_mix, width)
+    :changes(_, _, compared) => change_line(compared.value, width)
+  }
+
   ui.separator()
   place_line(browser, width)
-  row_table.show(edit browser, width)
+  ui.column(height: :fill, () => row_table.show(edit browser, width))
   ui.separator()
   selection_lines(browser, width)
   ui.key_help()
 
+  can_compare = browser.comparison is not none
+  (items, guesses, changes) = if can_compare and width < full_help_width {
+    ("list", "guess", "diff")
+  } else {
+    ("items", "guesses", "changes")
+  }
+
   if ui.is_pressed(:enter, help: "open") or ui.is_pressed(:right) { browser.descend() }
   if is_going_back() { browser.ascend() }
   if ui.is_pressed(:char('v'), help: "view") { browser.switch_way() }
-  if ui.is_pressed(:char('i'), help: "items") { browser.toggle_flat() }
+  if ui.is_pressed(:char('i'), help: items) { browser.toggle_flat() }
   if ui.is_pressed(:char('r'), help: "rank") { browser.next_ranking() }
-  if ui.is_pressed(:char('g'), help: "guesses") { browser.toggle_guesses() }
+  if ui.is_pressed(:char('g'), help: guesses) { browser.toggle_guesses() }
   if ui.is_pressed(:char('f'), help: "filter") { browser.next_filter() }
+  if can_compare and ui.is_pressed(:char('c'), help: changes) { browser.switch_table() }
   if ui.is_pressed(:char('q'), help: "quit") { ui.quit() }
   if browser.card is some(card) and page(card.title, card.lines.value, width) {
     browser.close_card()
@@ -57,12 +76,21 @@ fn page(title: Str, body: [Text], width: Size) -> Bool {
 }
 
 fn selection_lines(browser: Browser, width: Int) {
-  ui.column(height: :fixed(2), () => {
-    row = browser.selected_row() else return
-    name = Run { text: row.subject.name(browser.ship.value), style: bold }
-    lines.show([name, Run { text: ": {details.summary(browser.ship.value, row)}" }], width)
-    lines.label(details.shift_sentence(row.shift), width)
+  ui.column(height: :fixed(2), () => match browser.shown {
+    :ordinary(rows, _) => if rows.value.get(browser.selected) is some(row) {
+      ship = browser.ship.value
+      summary_line(row.subject.name(ship), details.summary(ship, row), width)
+      lines.label(details.shift_sentence(row.shift), width)
+    }
+    :changes(rows, _, compared) => if rows.value.get(browser.selected) is some(row) {
+      summary_line(row.name(compared.value), change_details.summary(compared.value, row), width)
+      lines.label(change_details.effect_sentence(row.effect), width)
+    }
   })
+}
+
+fn summary_line(name: Str, summary: Str, width: Int) {
+  lines.show([Run { text: name, style: bold }, Run { text: ": {summary}" }], width)
 }
 
 fn center_text(center: Vector?) -> Text {
@@ -88,12 +116,27 @@ fn mix_line(mix: Mix, width: Int) {
   lines.show([Run { text: " ".repeat(12) }] + runs, width)
 }
 
+fn change_line(compared: Comparison, width: Int) {
+  change = compared.today.ship.total.minus(compared.earlier.ship.total)
+  [x, y, z] = arrays.map(Axis.all, axis => {
+    length = compared.effect(change)?.along(axis) else return Text("-")
+    figures.signed_millimeters(length, figures.places_for(length))
+  })
+
+  lines.label(
+    "Change      {figures.signed_kilograms(change.kg)} kg   LCG {x}  TCG {y}  VCG {z} mm",
+    width,
+    Style { color: :magenta, bold: true },
+  )
+}
+
 // A long route is cut at its start, so that the filter is never pushed off the screen.
 fn place_line(browser: Browser, width: Int) {
   query = browser.query
   filter = if query.filter == :everything { "" } else { " {query.filter.title} " }
-  route = (["By {query.way.name}"] + query.route).join(" > ")
-  listed = if query.is_flat { browser.rows.value.size.with_noun("item", "items") } else { "ranked" }
+  heading = if browser.shown is :changes(_, _, _) { "Changes by" } else { "By" }
+  route = (["{heading} {query.way.name}"] + query.route).join(" > ")
+  listed = if query.is_flat { browser.shown.size().with_noun("item", "items") } else { "ranked" }
   ranking = "{listed} by {query.ranking.title}"
   room = width - filter.size - ranking.size - 2
   runs = [

@@ -1,5 +1,5 @@
 // A Session runs the view with no terminal.
-import ./fixtures { barge, liner, ship_of, tug }
+import ./fixtures { barge, liner, rows_in, ship_of, total_in, tug }
 import ./layout { Layout }
 import ./sheets
 import ./ship { Ship }
@@ -94,8 +94,8 @@ test "whatever is pressed or clicked, the rows add up to the total" (choices: Li
     events = session.active_events()
     session.send_event(events[choice % events.size])
     _ = render(edit session, edit browser)
-    expect browser.rows.value.is_empty() or browser.selected_row() is not none
-    expect browser.rows.value.sum(row => row.load.kg) == browser.total.load.kg
+    expect rows_in(browser).is_empty() or browser.selected < rows_in(browser).size
+    expect rows_in(browser).sum(row => row.load.kg) == total_in(browser).load.kg
   }
 }
 
