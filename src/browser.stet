@@ -1,4 +1,5 @@
 // Where the user is in the ship, and how they move about. This knows nothing about the screen.
+import ./change_details
 import ./changes { Change }
 import ./comparison { Comparison }
 import ./details
@@ -98,8 +99,15 @@ pub fn Browser.descend(edit self) {
   subject = @shown.subject(@selected) else return
   match subject {
     :group(name) => @show(@query.inside(name))
-    :item(at) => if @shown is :ordinary(_, _) {
-      @card = Card { title: @ship.item(at).name, lines: Frozen.of(details.card(@ship.value, at)) }
+    :item(at) => @card = match @shown {
+      :ordinary(_, _) => Card {
+        title: @ship.item(at).name,
+        lines: Frozen.of(details.card(@ship.value, at)),
+      }
+      :changes(_, _, compared) => Card {
+        title: compared.name(at),
+        lines: Frozen.of(change_details.card(compared.value, at)),
+      }
     }
   }
 }

@@ -1,6 +1,6 @@
 // What there is to say about one change, in words.
 import ./changes { Change }
-import ./comparison { Comparison }
+import ./comparison { Comparison, Revision }
 import ./details
 import ./estimate { Item }
 import ./load { Vector }
@@ -50,4 +50,35 @@ fn differences(before: Item, after: Item) -> Text {
 pub fn effect_sentence(effect: Vector?) -> Text {
   known = effect else return "There's no effect to give, since one revision has no mass"
   "It moves the ship's center {details.movement(known) else "less than 0.001 mm"}"
+}
+
+// Returns the lines of the card for an item that has changed.
+pub fn card(compared: Comparison, number: Size) -> List<Text> {
+  id = compared.id(number)
+  var lines: List<Text> = ["Id        {id}"]
+  lines.append(revision_lines("Earlier", compared.earlier, id))
+  lines.append(revision_lines("Today", compared.today, id))
+  parts: List<details.Entry> = compared.newly_replaced(number).map(at => {
+    part = compared.earlier.ship.item(at)
+    (part.kg, details.label_of(part))
+  })
+
+  details.add_section(edit lines, "It newly replaces these parts, which counted for:", parts)
+  lines
+}
+
+fn revision_lines(heading: Str, revision: Revision, id: Str) -> List<Text> {
+  ship = revision.ship.value
+  at = revision.position(id) else return ["", "{heading}: not in the file"]
+  if ship.standings[at] is :replaced(by) {
+    return ["", "{heading}: replaced by {details.label_of(ship.item(by))}"]
+  }
+
+  item = revision.counted(id) else return ["", "{heading}: counted only through its parts"]
+  var lines = ["", "{heading}: {item.name}"] + details.facts(ship, at)
+  for index, share in details.aligned(details.shares(ship, at)) {
+    lines.push("{if index == 0 { "Shares    " } else { "          " }}{share}")
+  }
+
+  lines
 }

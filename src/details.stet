@@ -63,32 +63,8 @@ pub fn movement(shift: Vector) -> Text? {
 
 // Returns the lines of the card for a counted item.
 pub fn card(ship: Ship, at: Size) -> List<Text> {
-  item = ship.item(at)
-  var lines: List<Text> = [
-    "Id        {item.id}",
-    "System    {item.system.join(" > ")}",
-    "Mass      {item.kg.with_commas()} kg, {item.basis.name}",
-  ]
-  if ship.rests.has(at) {
-    own_kg = ship.estimate.items[at].kg
-    lines.append([
-      "Assembly  {own_kg.with_commas()} kg, by its own figure",
-      "Parts     {(own_kg - item.kg).with_commas()} kg, counted separately",
-    ])
-  }
-
-  if item.run.start == item.run.end {
-    lines.push("At        {point_text(item.run.start)}")
-  } else {
-    lines.append(["From      {point_text(item.run.start)}", "To        {point_text(item.run.end)}"])
-  }
-
-  shares = ship.pieces.filter(piece => piece.item == at)
-  add_section(
-    edit lines,
-    "In these compartments:",
-    shares.map(piece => (piece.load.kg, piece.compartment.join(" > "))),
-  )
+  var lines = ["Id        {ship.item(at).id}"] + facts(ship, at)
+  add_section(edit lines, "In these compartments:", shares(ship, at))
   add_section(
     edit lines,
     "It replaces these parts, which aren't counted:",
@@ -107,23 +83,56 @@ pub fn card(ship: Ship, at: Size) -> List<Text> {
   lines
 }
 
+// Returns the lines that give a counted item's system, mass, basis and position.
+pub fn facts(ship: Ship, at: Size) -> List<Text> {
+  item = ship.item(at)
+  var lines: List<Text> = [
+    "System    {item.system.join(" > ")}",
+    "Mass      {item.kg.with_commas()} kg, {item.basis.name}",
+  ]
+  if ship.rests.has(at) {
+    own_kg = ship.estimate.items[at].kg
+    lines.append([
+      "Assembly  {own_kg.with_commas()} kg, by its own figure",
+      "Parts     {(own_kg - item.kg).with_commas()} kg, counted separately",
+    ])
+  }
+
+  if item.run.start == item.run.end {
+    lines.push("At        {point_text(item.run.start)}")
+  } else {
+    lines.append(["From      {point_text(item.run.start)}", "To        {point_text(item.run.end)}"])
+  }
+
+  lines
+}
+
+pub fn shares(ship: Ship, at: Size) -> List<Entry> {
+  ship.pieces
+    .filter(piece => piece.item == at)
+    .map(piece => (piece.load.kg, piece.compartment.join(" > ")))
+}
+
 fn point_text(point: Point) -> Text {
   Axis.all.map(axis => "{axis.name} {figures.meters(point.along(axis) * 1_000_000, 3)}").join("  ")
     + " m"
 }
 
 // A mass, and what has it.
-type Entry = (Int, Text)
+pub type Entry = (Int, Text)
 
-fn add_section(edit lines: List<Text>, heading: Str, entries: [Entry]) {
-  width = entries.map(((kg, _)) => kg.with_commas().size).max() else return
+pub fn add_section(edit lines: List<Text>, heading: Str, entries: [Entry]) {
+  if entries.is_empty() { return }
   lines.append(["", heading])
-  for (kg, label) in entries {
-    lines.push("  {kg.with_commas().pad_start(width)} kg  {label}")
-  }
+  for line in aligned(entries) { lines.push("  {line}") }
 }
 
-fn label_of(item: Item) -> Text { "{item.name} ({item.id}), {item.basis.name}" }
+pub fn aligned(entries: [Entry]) -> List<Text> {
+  width = entries.map(((kg, _)) => kg.with_commas().size).max() else return []
+  entries.map(((kg, label)) => "{kg.with_commas().pad_start(width)} kg  {label}")
+}
+
+pub fn label_of(item: Item) -> Text { "{item.name} ({item.id}), {item.basis.name}" }
 
 fn replaced_parts(ship: Ship, assembly: Size) -> List<Entry> {
   var entries = List<Entry>()

@@ -93,6 +93,14 @@ test "the line below the table says how an item has changed" {
   ]
 }
 
+test "Enter opens a change's card, which fits on the screen, and c does nothing there" {
+  screen = screen_after("ci\r", engine_weighed)
+  expect ["╭ Engine ─", "900 kg, guessed", "7,000 kg  Block", "100 kg  Starter"].all(
+    text => screen.contains(text)
+  )
+  expect lines_after("ci\rc{left}", engine_weighed) == lines_after("ci", engine_weighed)
+}
+
 test "without an earlier revision, c does nothing and isn't offered" {
   lines = lines_after("{down}c", trawler, earlier: none)
   expect lines == lines_after(down, trawler, earlier: none)
