@@ -1,4 +1,4 @@
-// balance ITEMS COMPARTMENTS
+// balance ITEMS COMPARTMENTS [--since EARLIER]
 //
 // Loads a ship's weight estimate, and browses it on the terminal until the user quits.
 import cli
@@ -8,17 +8,21 @@ import system
 import terminal
 import extra/term_ui as ui
 import ./browser { Browser }
-import ./sheets { Mistake }
+import ./layout { Layout }
+import ./sheets { Draft, Mistake }
 import ./ship { Ship }
 import ./view
 
 // Drills into a ship's weight estimate by system or by compartment.
 data Options {
-  items: cli.File,         // CSV of id,name,system,part_of,kg,basis,x,y,z,x2,y2,z2
+  items: cli.File,  // CSV of id,name,system,part_of,kg,basis,x,y,z,x2,y2,z2
   compartments: cli.File,  // CSV of compartment,x_min,x_max,y_min,y_max,z_min,z_max
+  since: cli.File?,  // an earlier CSV of items, in the same compartments, to show changes from
 }
 
-Options is cli.Cli { items as "ITEMS", compartments as "COMPARTMENTS" }
+Options is cli.Cli {
+  items as "ITEMS", compartments as "COMPARTMENTS", since as "--since EARLIER"
+}
 
 type Failure { message: LogLine }
 
@@ -37,11 +41,17 @@ fn failure_in(file: cli.File, mistake: Mistake) -> Failure {
   Failure { message: system.unquoted_line("{file.text()}:{mistake.line}: {mistake.message}") }
 }
 
-fn load_ship(options: Options) -> Ship {
+fn ship_from(file: cli.File, take draft: Draft, layout: Layout) -> Ship {
+  estimate = draft.estimate() catch e { fail failure_in(file, e) }
+  Ship.new(estimate, layout)
+}
+
+fn load_browser(options: Options) -> Browser {
   draft = read_sheet(options.items, sheets.read_draft)
   layout = read_sheet(options.compartments, sheets.read_layout)
-  estimate = draft.estimate() catch e { fail failure_in(options.items, e) }
-  Ship.new(estimate, layout)
+  today = ship_from(options.items, draft, layout)
+  earlier = options.since else return Browser.new(today)
+  Browser.new(today, ship_from(earlier, read_sheet(earlier, sheets.read_draft), layout))
 }
 
 // Takes over the terminal, runs the view until it ends, and then puts the terminal back.
@@ -59,8 +69,7 @@ fn run_on_screen(edit browser: Browser) -> ui.Ending {
 
 fn main() -> u8 {
   options = cli.read<Options>("balance") catch e { return cli.report(e) }
-  ship = load_ship(options) catch e { return io.report(1, "balance: {e.message}") }
-  var browser = Browser.new(ship)
+  var browser = load_browser(options) catch e { return io.report(1, "balance: {e.message}") }
   ending = run_on_screen(edit browser) catch e {
     return io.report(1, "balance: can't use the terminal: {e}")
   }

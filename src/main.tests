@@ -108,6 +108,41 @@ test "a missing file is reported" {
   expect main() == 1 and Log.lines == ["balance: items.csv: no such file or folder"]
 }
 
+const with_earlier: List<Text> = ["items.csv", "rooms.csv", "--since", "earlier.csv"]
+const heavy_winch = "W,Winch,Deck,,heavy,guessed,20,0,4,,,\n"
+
+// The earlier file has today's rows, and then these.
+fn add_earlier(rows: Str) {
+  Env.arguments = with_earlier
+  Fs.files["earlier.csv"] = concat([Fs.files["items.csv"], rows])
+}
+
+test "a mistake in the earlier file is reported with that file and its line" {
+  run_as_written()
+  (rows, message) = each(
+    (heavy_winch, `kg is "heavy", but should be a whole number`),
+    (weightless_engine, "E is weighed at 0 kg"),
+  )
+  add_earlier(rows)
+  expect main() == 1 and Log.lines.size == 1
+  expect Log.lines[0].starts_with("balance: earlier.csv:3: {message}")
+}
+
+test "any mistake in the other two files is reported before one in the earlier file" {
+  run_as_written()
+  add_earlier(heavy_winch)
+  (file, rows) = each(("rooms.csv", "Peak,20,bow,-4,4,0,5\n"), ("items.csv", weightless_engine))
+  Fs.files[file].extend(rows)
+  expect main() == 1 and Log.lines.size == 1 and Log.lines[0].starts_with("balance: {file}:3: ")
+}
+
+test "a missing earlier file is reported" {
+  run_as_written()
+  Env.arguments = with_earlier
+  expect main() == 1 and Log.lines == ["balance: earlier.csv: no such file or folder"]
+}
+
+const sample_earlier: [u8] = embed "../sample/earlier.csv"
 const sample_items: [u8] = embed "../sample/items.csv"
 const sample_rooms: [u8] = embed "../sample/compartments.csv"
 
@@ -119,4 +154,18 @@ test "the sample vessel is loaded from both of its files" {
   Stdin.after(2s, "q")
   expect main() == 0
   expect Stdout.out.contains("248,421") and Stdout.out.contains("Machinery spaces")
+}
+
+test "the sample's earlier revision is compared with today's" {
+  run_as_written()
+  Env.arguments = with_earlier
+  Fs.files["items.csv"] = copy sample_items
+  Fs.files["rooms.csv"] = copy sample_rooms
+  Fs.files["earlier.csv"] = copy sample_earlier
+  Stdin.after(1s, "c")
+  Stdin.after(2s, "q")
+
+  // The crane less the davit, the winch, the wheelhouse, the mast and the port engine.
+  kg = 3450 + 780 + 440 + 350 + 330
+  expect main() == 0 and Stdout.out.contains("+{kg.with_commas()} kg")
 }

@@ -1,5 +1,7 @@
 // Runs the built program, PROGRAM, on a terminal of its own, for the scripts in this folder.
 import exec
+import file_details
+import io
 import net
 import settings
 import tasks
@@ -8,9 +10,11 @@ import extra/tui
 const patience = 60s
 
 // Opens items.csv and rooms.csv. Each step has the keys to type, and the text that should then
-// appear.
-pub fn browse(steps: [(Str, Str)]) {
-  program = settings.program("PROGRAM") else panic("PROGRAM isn't set")
+// appear. With `has_earlier`, they're compared with earlier.csv.
+pub fn browse(steps: [(Str, Str)], has_earlier: Bool = false) {
+  // A command that has an option has to be written out whole, so the program gets a fixed name.
+  program = settings.path("PROGRAM") else panic("PROGRAM isn't set")
+  if not io.exists("balance") { file_details.make_symlink(program, "balance") }
   options = exec.Start {
     input: :terminal,
     output: :terminal,
@@ -19,8 +23,13 @@ pub fn browse(steps: [(Str, Str)]) {
     input_permit: exec.any_input(),
   }
 
-  :started(child) =
-    exec.start("{program} items.csv rooms.csv", options) else panic("it didn't start")
+  start = if has_earlier {
+    exec.start("./balance items.csv rooms.csv --since earlier.csv", options)
+  } else {
+    exec.start("./balance items.csv rooms.csv", options)
+  }
+
+  :started(child) = start else panic("it didn't start")
   terminal = Exec.stream(child, :input) else panic("it has no terminal")
   var screen = tui.Pane.new(80, 24, 0)
   for (keys, text) in steps {

@@ -1,4 +1,5 @@
-// Browses 100,000 items in 1,000 compartments, and checks the totals both ways.
+// Browses 100,000 items in 1,000 compartments, and checks the totals both ways. Then it
+// compares them with an earlier revision, in which nearly all of them differ.
 import io
 import random
 import ./driver
@@ -21,8 +22,8 @@ fn save_rooms() {
 }
 
 // Returns the kilograms that count, and how many of those are guessed.
-fn save_items() -> (Int, Int) {
-  var rng = random.new(1), kg_counted = 0, kg_guessed = 0
+fn save_items(file: Path, seed: u64) -> (Int, Int) {
+  var rng = random.new(seed), kg_counted = 0, kg_guessed = 0
   var items = "id,name,system,part_of,kg,basis,x,y,z,x2,y2,z2\n"
   for id in 0..item_count {
     // In each twenty, the first is a weighed assembly of the next three, the fifth is a guessed
@@ -52,13 +53,17 @@ fn save_items() -> (Int, Int) {
     }
   }
 
-  io.save("items.csv", items)
+  io.save(file, items)
   (kg_counted, kg_guessed)
+}
+
+fn total_of(change: Int) -> Text {
+  "Total {if change > 0 { "+" } else { "" }}{change.with_commas()} "
 }
 
 fn main() {
   save_rooms()
-  (kg_counted, kg_guessed) = save_items()
+  (kg_counted, kg_guessed) = save_items("items.csv", 1)
   (total, guesses) = ("Total {kg_counted.with_commas()} ", "Total {kg_guessed.with_commas()} ")
   driver.browse([
     ("", total),
@@ -71,4 +76,23 @@ fn main() {
     ("\x1b[F", "Rest of Item 99984:"),
     ("\r", "In these compartments"),
   ])
+
+  (kg_before, kg_guessed_before) = save_items("earlier.csv", 2)
+  (change, guessed_change) =
+    (total_of(kg_counted - kg_before), total_of(kg_guessed - kg_guessed_before))
+  driver.browse(
+    steps: [
+      ("", total),
+      ("c", "{change}85,000 items"),
+      ("g", guessed_change),
+      ("v", "Changes by compartment"),
+      ("", guessed_change),
+      ("g", change),
+      ("i", "85,000 items by pull"),
+      ("rrrrr", "85,000 items by name"),
+      ("\x1b[F", "Rest of Item 99984:"),
+      ("\r", "Today: Rest of Item 99984"),
+    ],
+    has_earlier: true,
+  )
 }
