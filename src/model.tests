@@ -287,8 +287,15 @@ pub fn center_of(shares: [Share]) -> Triple? {
   per_axis(axis => shares.sum(share => share.moment[axis]) / kg)
 }
 
-// What a row should say. Its center and its shift are in meters.
-pub data Line { name: Text, is_group: Bool, shares: List<Share>, center: Triple?, shift: Triple? }
+// What a row should say. Its center and its shift are in meters. Only a change has a status.
+pub data Line {
+  name: Text,
+  is_group: Bool,
+  shares: List<Share>,
+  center: Triple?,
+  shift: Triple?,
+  status: Text? = none,
+}
 
 fn line_of(name: Str, is_group: Bool, ship: [Share], has: fn(Share) -> Bool) -> Line {
   shares = ship.filter(share => has(share))

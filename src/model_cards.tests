@@ -16,7 +16,7 @@ fn entry_for(sketch: Sketch, id: Int) -> Text {
   "{part.kg.with_commas()} kg {model.name_of(id)} ({id}), {part.basis.name}"
 }
 
-fn top_of_card(sketch: Sketch, counted: Counted) -> List<Text> {
+pub fn top_of_card(sketch: Sketch, counted: Counted) -> List<Text> {
   part = sketch.parts[counted.id]
   var lines: List<Text> = [
     "Id {counted.id}",

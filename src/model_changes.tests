@@ -9,9 +9,9 @@ import ./model_history { History, Plan, refitted, tidied }
 import ./model_rows { agree }
 import ./space { Axis }
 
-fn check_row(row: Change, compared: Comparison, line: Line, history: History) {
+fn check_row(row: Change, compared: Comparison, line: Line) {
   expect row.load.kg == whole_kg(line.shares) and agree(row.effect, line.shift)
-  expect history.word_for(line) == match row.subject {
+  expect line.status == match row.subject {
     :group(_) => row.items.with_noun("item", "items")
     :item(number) => compared.status(number).name
   }
@@ -30,10 +30,10 @@ fn check_tables(compared: Comparison, history: History, query: Query) {
       expect ranked[at - 1].may_precede(ranked[at], if is_tie { :by_name } else { ranking })
     }
 
-    for at, row in rows { check_row(row, compared, ranked[at], history) }
+    for at, row in rows { check_row(row, compared, ranked[at]) }
   }
 
-  check_row(changes.total(query, compared), compared, history.total(query), history)
+  check_row(changes.total(query, compared), compared, history.total(query))
   for line in lines.filter(line => line.is_group) {
     check_tables(compared, history, query.inside(line.name))
   }

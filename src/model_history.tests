@@ -19,7 +19,7 @@ pub type Edit =
 // Each edit picks a part, by counting round them.
 pub data Plan { sketch: Sketch, edits: List<(u8, Edit)>, is_backward: Bool }
 
-// A part has the same number in both sketches, and its id and name are marked if they're new today.
+// A part has the same number in both sketches, and its id and name may be different today.
 pub data History { earlier: Sketch, today: Sketch, new_ids: Set<Int>, new_names: Set<Int> }
 
 pub fn Plan.history(self) -> History {
@@ -54,7 +54,7 @@ pub fn History.id_today(self, part: Int) -> Text {
 }
 
 pub fn History.name_today(self, part: Int, name: Str) -> Text {
-  if @new_names.has(part) { "{name}'" } else { name }
+  if @new_names.has(part) { "{name.trim_suffix(model.name_of(part))}n{part.hex(1)}" } else { name }
 }
 
 pub fn History.today_rows(self) -> List<Text> {
@@ -132,7 +132,7 @@ fn History.effect_of(self, shares: [Share]) -> Triple? {
 
 // A row of changes has its effect for a shift.
 fn History.as_change(self, line: Line) -> Line {
-  Line { ..line, center: none, shift: @effect_of(line.shares) }
+  Line { ..line, center: none, shift: @effect_of(line.shares), status: @status_of(line) }
 }
 
 pub fn History.lines(self, query: Query) -> List<Line> {
@@ -141,7 +141,7 @@ pub fn History.lines(self, query: Query) -> List<Line> {
 
 pub fn History.total(self, query: Query) -> Line { @as_change(model.total_of(@changes(), query)) }
 
-pub fn History.word_for(self, line: Line) -> Text {
+fn History.status_of(self, line: Line) -> Text {
   if line.is_group {
     return Set.of(line.shares.map(share => share.of.name)).size.with_noun("item", "items")
   }

@@ -14,7 +14,7 @@ const first_row = 6
 // It has room for the most rows that a sketch can have, even if the help for keys wraps.
 const height = 32
 
-fn render(edit session: ui.Session, edit browser: Browser) -> tui.Frame {
+pub fn render(edit session: ui.Session, edit browser: Browser) -> tui.Frame {
   session.render((edit provider) => with ui.View = edit provider { view.show(edit browser) })
 }
 
@@ -31,7 +31,7 @@ fn words_in(line: Str) -> List<Word> {
   words
 }
 
-fn squeezed(line: Str) -> Text { line.words().list().join(" ") }
+pub fn squeezed(line: Str) -> Text { line.words().list().join(" ") }
 
 // The figure is `exact`, rounded to as many places as it has.
 fn is_rounded(figure: Str, exact: F64) -> Bool {
@@ -82,7 +82,11 @@ fn check_cells(screen: [Str], drawn: Str, line: Line) {
       is_shift = units.first_where(unit => unit.end >= heading.end)?.text == "mm"
       check_length(cell, if is_shift { line.shift } else { line.center }, axis, is_shift)
     } else if heading.text == "kg" {
-      expect cell == whole_kg(line.shares).with_commas()
+      kg = whole_kg(line.shares)
+      expect cell == "{if line.status is not none and kg > 0 { "+" } else { "" }}{kg.with_commas()}"
+    } else if line.status is some(status) {
+      before = cells.filter(word => word.end <= heading.end).map(word => word.text).join(" ")
+      expect heading.text == "Status" and not cell.is_empty() and before.ends_with(" {status}")
     } else if line.is_group {
       expect cell == percent_with(line.shares, :guessed)
     } else {
@@ -91,7 +95,7 @@ fn check_cells(screen: [Str], drawn: Str, line: Line) {
   }
 }
 
-fn check_length(cell: Str, meters: Triple?, axis: Int, is_shift: Bool) {
+pub fn check_length(cell: Str, meters: Triple?, axis: Int, is_shift: Bool) {
   if meters is some(known) {
     expect is_rounded(cell, known[axis] * if is_shift { 1000.0 } else { 1.0 })
     expect cell.starts_with("+") == (is_shift and (cell.replace(",", "").to_float() else 0.0) > 0.0)
@@ -117,9 +121,12 @@ fn check_bar(drawn: Str, line: Line, lines: [Line]) {
   expect (halves * hardest - 1e-6) <= 32.0 * pull <= (halves + 1.0) * hardest + 1e-6
 }
 
+pub fn check_table(screen: [Str], ship: [Share], query: Query) -> List<Line> {
+  check_rows(screen, model.lines_of(ship, query), model.total_of(ship, query), query.ranking)
+}
+
 // Returns the model's rows, in the order that they're drawn.
-fn check_table(screen: [Str], ship: [Share], query: Query) -> List<Line> {
-  lines = model.lines_of(ship, query)
+pub fn check_rows(screen: [Str], lines: [Line], total: Line, ranking: Ranking) -> List<Line> {
   var ranked = List<Line>()
   for drawn in screen[first_row..first_row + lines.size] {
     // Only "(in no compartment)" is too long for the ten letters that every name gets.
@@ -127,7 +134,7 @@ fn check_table(screen: [Str], ship: [Share], query: Query) -> List<Line> {
     line = lines.first_where(each => name.starts_with("{each.name} ".trim_suffix("mpartment) ")))
       else panic("the model has no row for {drawn}")
     expect drawn.starts_with("▸") == line.is_group
-    expect ranked.all(above => above.name != line.name and above.may_precede(line, query.ranking))
+    expect ranked.all(above => above.name != line.name and above.may_precede(line, ranking))
     check_cells(screen, drawn, line)
     if screen[5].contains("Pull") { check_bar(drawn, line, lines) }
     ranked.push(line)
@@ -136,8 +143,8 @@ fn check_table(screen: [Str], ship: [Share], query: Query) -> List<Line> {
   check_places(screen, lines.size)
   below = squeezed(screen[first_row + lines.size])
   expect if lines.is_empty() { below.starts_with("Nothing to show") } else { below == "" }
-  total = screen.first_where(drawn => drawn.starts_with("  Total")) else panic("there's a total")
-  check_cells(screen, total, model.total_of(ship, query))
+  last = screen.first_where(drawn => drawn.starts_with("  Total")) else panic("there's a total")
+  check_cells(screen, last, total)
   ranked
 }
 
@@ -163,8 +170,8 @@ fn summary_of(sketch: Sketch, line: Line) -> Text {
   parts.join(", ")
 }
 
-fn check_sentence(sentence: Str, shift: Triple?) {
-  expect sentence.contains("no mass left") == (shift is none)
+pub fn check_sentence(sentence: Str, shift: Triple?, no_mass: Str = "no mass left") {
+  expect sentence.contains(no_mass) == (shift is none)
   meters = shift else return
   words = sentence.replace(",", "").words().map(word => Text(word))
   for axis, (ahead, back) in [("forward", "aft"), ("port", "starboard"), ("up", "down")] {
@@ -179,11 +186,22 @@ fn check_sentence(sentence: Str, shift: Triple?) {
 }
 
 // Where the user should be.
-data Place {
+pub data Place {
   query: Query = Query {},
   other_route: List<Text> = [],
   selected: Int = 0,
   is_on_card: Bool = false,
+  can_compare: Bool = false,
+  is_on_changes: Bool = false,
+}
+
+pub fn check_place_line(drawn: Str, place: Place, rows: Int) {
+  query = place.query
+  filter = if query.filter == :everything { "" } else { query.filter.title }
+  listed = if query.is_flat { rows.with_noun("item", "items") } else { "ranked" }
+  heading = if place.is_on_changes { "Changes by" } else { "By" }
+  route = (["{heading} {query.way.name}"] + query.route).join(" > ")
+  expect squeezed(drawn) == squeezed("{route} {filter} {listed} by {query.ranking.title}")
 }
 
 fn check_screen(frame: tui.Frame, sketch: Sketch, place: Place) -> List<Line> {
@@ -194,10 +212,7 @@ fn check_screen(frame: tui.Frame, sketch: Sketch, place: Place) -> List<Line> {
   // On a narrower screen, the lines around the table may be cut.
   if frame.columns < 100 { return ranked }
   check_top_lines(screen, ship)
-  filter = if query.filter == :everything { "" } else { query.filter.title }
-  listed = if query.is_flat { ranked.size.with_noun("item", "items") } else { "ranked" }
-  route = (["By {query.way.name}"] + query.route).join(" > ")
-  expect squeezed(screen[3]) == squeezed("{route} {filter} {listed} by {query.ranking.title}")
+  check_place_line(screen[3], place, ranked.size)
   if ranked.get(place.selected) is some(line) {
     expect squeezed(screen[height - 3]) == summary_of(sketch, line)
     check_sentence(screen[height - 2], line.shift)
@@ -206,7 +221,7 @@ fn check_screen(frame: tui.Frame, sketch: Sketch, place: Place) -> List<Line> {
   ranked
 }
 
-type Width = Int where 20 <= it <= 140
+pub type Width = Int where 20 <= it <= 140
 
 test "every figure that's drawn is the one for its row and its heading" (
   sketch: Sketch,
@@ -237,21 +252,22 @@ test "a crowded ship's figures are right at every width, however long they are" 
   }
 }
 
-table Press | key: tui.Key {
-  enter     | :enter
-  right     | :right
-  left      | :left
-  backspace | :backspace
-  escape    | :escape
-  down      | :down
-  up        | :up
-  home      | :home
-  end       | :end
-  way       | :char('v')
-  items     | :char('i')
-  rank      | :char('r')
-  guesses   | :char('g')
-  filter    | :char('f')
+pub table Press | key: tui.Key {
+  enter         | :enter
+  right         | :right
+  left          | :left
+  backspace     | :backspace
+  escape        | :escape
+  down          | :down
+  up            | :up
+  home          | :home
+  end           | :end
+  way           | :char('v')
+  items         | :char('i')
+  rank          | :char('r')
+  guesses       | :char('g')
+  filter        | :char('f')
+  changes       | :char('c')
 }
 
 // These are in the order that README.md gives, and come back to the first.
@@ -273,7 +289,7 @@ fn after<T: Plain + Equal>(choices: [T], choice: T) -> T {
 fn Place.show(edit self, take query: Query) { (@query, @selected) = (query, 0) }
 
 // `ranked` is what was on the screen. Returns the name of the group that was left, if any.
-fn Place.press(edit self, press: Press, ranked: [Line]) -> Text? {
+pub fn Place.press(edit self, press: Press, ranked: [Line]) -> Text? {
   if @is_on_card {
     @is_on_card = press is not (:enter | :left | :backspace | :escape)
     return none
@@ -308,6 +324,7 @@ fn Place.press(edit self, press: Press, ranked: [Line]) -> Text? {
       filter: if query.filter == :guessed { :everything } else { :guessed },
     })
     :filter => @show(Query { ..query, filter: after(filters, query.filter) })
+    :changes => if @can_compare { (@is_on_changes, @selected) = (not @is_on_changes, 0) }
   }
 
   none
@@ -341,7 +358,7 @@ fn check_presses(sketch: Sketch, presses: [Press], width: Width) {
   }
 }
 
-type Presses = List<Press> where it.size <= 20
+pub type Presses = List<Press> where it.size <= 20
 
 test "whatever is pressed, the screen is the model's" (
   sketch: Sketch,

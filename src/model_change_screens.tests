@@ -1,0 +1,161 @@
+// Presses keys on generated revisions, and checks both tables and the cards of changes against the
+// model.
+import extra/term_ui as ui
+import ./browser { Browser }
+import ./change_details
+import ./changes
+import ./comparison { Comparison }
+import ./listing { Query, Ranking }
+import ./model { Line, Sketch, whole_kg }
+import ./model_cards { top_of_card }
+import ./model_history { History, Plan, counted_of, refitted, tidied }
+import ./model_screens { Place, Press, Presses, Width, render, squeezed }
+
+// It has room for every part to be both gone and new, even if the help for keys wraps.
+const height = 44
+
+// This goes by the two ships' centers, and not by any effect.
+fn check_second_line(drawn: Str, history: History) {
+  (earlier, today) = (history.earlier.shares(), history.today.shares())
+  kg = whole_kg(today) - whole_kg(earlier)
+  words = drawn.words().list()
+  expect words[..3].join(" ") == "Change {if kg > 0 { "+" } else { "" }}{kg.with_commas()} kg"
+  var moved: model.Triple? = none
+  if (model.center_of(earlier), model.center_of(today)) is (some(before), some(after)) {
+    moved = model.per_axis(axis => after[axis] - before[axis])
+  }
+
+  for axis, heading in ["LCG", "TCG", "VCG"] {
+    expect words[3 + 2 * axis] == heading
+    model_screens.check_length(words[4 + 2 * axis], moved, axis, is_shift: true)
+  }
+}
+
+fn check_summary(drawn: Str, line: Line) {
+  kg = whole_kg(line.shares)
+  verb = if kg > 0 { "adds" } else { "takes away" }
+  mass: Text = if kg == 0 { "no net change in mass" } else { "{verb} {kg.abs().with_commas()} kg" }
+  expect drawn.starts_with("{line.name}: {mass}, ")
+  if line.is_group {
+    expect drawn.trim_end().ends_with(", from {line.status else ""}")
+  }
+}
+
+fn check_rows(screen: [Str], history: History, place: Place) -> List<Line> {
+  query = place.query
+  if not place.is_on_changes {
+    return model_screens.check_table(screen, history.today_shares(), query)
+  }
+
+  model_screens.check_rows(screen, history.lines(query), history.total(query), query.ranking)
+}
+
+fn check_presses(history: History, presses: [Press], width: Width) {
+  var browser = Browser.new(history.today_ship(), history.earlier.ship())
+  var session = ui.Session.new((width, height)), place = Place { can_compare: true }
+  var ranked = List<Line>()
+  for press in [Press.changes] + presses {
+    session.send_event(:key(press.key, :plain))
+    text = render(edit session, edit browser).text()
+    left = place.press(press, ranked)
+    if place.is_on_card {
+      expect squeezed(text).contains("╭ {ranked[place.selected].name} ─")
+      continue
+    }
+
+    screen = text.split('\n').list()
+    ranked = check_rows(screen, history, place)
+    if left is some(name) {
+      place.selected = ranked.find_where(line => line.name == name) else 0
+    }
+
+    // On a narrower screen, the lines around the table may be cut.
+    if width < 100 { continue }
+    model_screens.check_place_line(screen[3], place, ranked.size)
+    if not place.is_on_changes { continue }
+    check_second_line(screen[1], history)
+    if ranked.get(place.selected) is some(line) {
+      check_summary(screen[height - 3], line)
+      model_screens.check_sentence(screen[height - 2], line.shift, no_mass: "has no mass")
+    }
+  }
+}
+
+test "whatever is pressed, both tables are the model's" (
+  plan: Plan,
+  presses: Presses,
+  width: Width,
+) {
+  check_presses(each(plan, refitted()).history(), presses, each(width, 120))
+}
+
+test "a crowded ship's changes are right at every width, however long they are" {
+  history = refitted(zoom: each(0, 3)).history()
+  for width in 20..=140 { check_presses(history, [:items], width) }
+}
+
+test "a tour of a crowded ship's changes, under every filter and ranking" {
+  descent: List<Press> = [
+    :enter,
+    :down,
+    :changes,
+    :changes,
+    :right,
+    :enter,
+    :left,
+    :escape,
+    :backspace,
+  ]
+  items: List<Press> = [:items, :end, :up, :enter, :changes, :enter, :home, :items]
+  var presses = List<Press>()
+  for _ in Ranking.all {
+    presses.append(descent + items + [:down, :enter, :way] + descent + items)
+    presses.append([:way, :left, :filter, :rank])
+  }
+
+  check_presses(refitted().history(), presses, each(120, 48))
+}
+
+// Returns what a card says of a part in one revision, below its heading.
+fn revision_lines(sketch: Sketch, part: Int, is_in_file: Bool) -> List<Text> {
+  counted = counted_of(sketch, part) else return []
+  if not is_in_file { return [] }
+  var shares = sketch.shares()
+    .filter(share => share.of.id == part)
+    .map(share => "{share.whole_kg.with_commas()} kg {share.room.join(" > ")}")
+  shares[0] = "Shares {shares[0]}"
+  top_of_card(sketch, counted)[1..] + shares
+}
+
+fn check_card(card: [Text], line: Line, history: History) {
+  text = card.map(drawn => squeezed(drawn)).join("\n")
+  sections = text.split_text("\n\n").map(section => section.lines().map(drawn => Text(drawn)))
+  part = line.shares[0].of.id
+  expect sections[0]
+    == ["Id {if line.status == "gone" { "{part}" } else { history.id_today(part) }}"]
+  expect sections[1][0].starts_with("Earlier: ") and sections[2][0].starts_with("Today: ")
+  expect sections[1][1..] == revision_lines(history.earlier, part, line.status != "new")
+  expect sections[2][1..] == revision_lines(history.today, part, line.status != "gone")
+
+  replaced = history.earlier.counted()
+    .filter(counted => counted.id != part and history.heir_of(counted.id)?.name == line.name)
+    .map(counted => {
+      basis = history.earlier.parts[counted.id].basis
+      "{counted.kg.with_commas()} kg {counted.name} ({counted.id}), {basis.name}"
+    })
+
+  expect sections[3..].flat_map(section => copy section[1..]).sorted() == replaced.sorted()
+}
+
+test "every card of a change agrees with the model" (plan: Plan, is_backward: Bool) {
+  history = Plan { ..each(plan, refitted(), tidied()), is_backward }.history()
+  compared = Comparison.new(Frozen.of(history.earlier.ship()), Frozen.of(history.today_ship()))
+  query = Query { is_flat: true }
+  lines = history.lines(query)
+  for row in changes.rows(query, compared) {
+    :item(number) = row.subject else panic("the list only has items")
+    line =
+      lines.first_where(each => each.name == row.name(compared)) else panic("it's in the model")
+    check_card(change_details.card(compared, number), line, history)
+  }
+}
