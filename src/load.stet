@@ -45,9 +45,15 @@ pub spec fn Load.amount(self, measure: Measure) -> Int {
 
 const half_picometers_per_nanometer = 2000
 
-// A position or a movement, in nanometers, since one bolt barely moves a ship. An effect can be too
-// long for an Int, if today's ship is far lighter than the earlier one.
-pub data Vector { x: i128, y: i128, z: i128 }
+// If the heaviest ship loses all but a kilogram, an effect can be 2e25 nanometers. That's too long
+// for an Int, and is two digits in this base.
+const wide_base = 1 << 43
+pub const wide_base_squared: i128 = i128(wide_base) * wide_base
+
+type Nanometers = i128 where -wide_base_squared < it < wide_base_squared
+
+// A position or a movement, in nanometers, since one bolt barely moves a ship.
+pub data Vector { x: Nanometers, y: Nanometers, z: Nanometers }
 
 pub fn Vector.along(self, axis: Axis) -> i128 {
   match axis {
@@ -73,12 +79,12 @@ pub fn Vector.length_squared(self) -> i128 {
 
 proof fn square_in_eighths(n: Int) { claim (n * n) % 8 is 0 | 1 | 4 }
 
-// The longest effect is 2e25 nanometers, which is two digits in this base.
-pub const wide_base = 1 << 43
-
 // Returns the squared length of a vector that may be too long for `length_squared`, as its quotient
-// and remainder by the square of `wide_base`.
+// and remainder by `wide_base_squared`.
 pub fn Vector.wide_length_squared(self) -> (i128, i128) {
+  claim result.0 * wide_base_squared + result.1 == @x * @x + @y * @y + @z * @z
+  claim result.0 >= 0 and 0 <= result.1 < wide_base_squared
+
   var high: i128 = 0, low: i128 = 0
   for length in [@x.abs(), @y.abs(), @z.abs()] {
     (first, second) = (length / wide_base, length % wide_base)
@@ -87,7 +93,7 @@ pub fn Vector.wide_length_squared(self) -> (i128, i128) {
     low += middle % wide_base * wide_base + second * second
   }
 
-  (high + low / wide_base / wide_base, low % (i128(wide_base) * wide_base))
+  (high + low / wide_base_squared, low % wide_base_squared)
 }
 
 // Returns the load of an item of `kg` between two steps of its run, with no whole kilograms yet.
@@ -168,6 +174,10 @@ pub fn Load.plus(self, other: Load) -> Load {
 }
 
 pub fn Load.minus(self, other: Load) -> Load {
+  claim every measure: Measure {
+    result.amount(measure) == @amount(measure) - other.amount(measure)
+  }
+
   Load {
     kg: @kg - other.kg,
     micrograms: @micrograms - other.micrograms,
@@ -224,9 +234,25 @@ pub fn Load.shift_without(self, part: Load) -> Vector? {
   Vector { x: after.x - before.x, y: after.y - before.y, z: after.z - before.z }
 }
 
+// The sum of mass times distance from the center of `whole`, multiplied by that one's micrograms so
+// that it's exact.
+pub spec fn Load.leverage(self, whole: Load, axis: Axis) -> Int {
+  @moment(axis) * whole.micrograms - @micrograms * whole.moment(axis)
+}
+
 // Returns how far this change moves the center of a ship that was `earlier` and is now `today`, or
 // none if either has no mass.
 pub fn Load.effect(self, earlier: Load, today: Load) -> Vector? {
+  claim (result is none) == (earlier.micrograms <= 0 or today.micrograms <= 0)
+
+  // It's less than a nanometer from the exact quotient.
+  spec divisor = 2000 * earlier.micrograms * today.micrograms
+  claim if result is some(effect) {
+    every axis: Axis {
+      -divisor < effect.along(axis) * divisor - @leverage(earlier, axis) < divisor
+    }
+  }
+
   if earlier.micrograms <= 0 or today.micrograms <= 0 { return none }
   Vector {
     x: balance_point(@moment_about(earlier, :x), today.micrograms),
@@ -238,6 +264,11 @@ pub fn Load.effect(self, earlier: Load, today: Load) -> Vector? {
 // Returns the moment about the center of `whole`. That center isn't rounded first, since a large
 // change to a light ship would multiply the error.
 fn Load.moment_about(self, whole: Load, axis: Axis) -> i128 {
+  require whole.micrograms > 0
+  claim -whole.micrograms
+    <= 2 * (result * whole.micrograms - @leverage(whole, axis))
+    <= whole.micrograms
+
   at_center = @micrograms.mul_div(whole.moment(axis), whole.micrograms, :half_even)
     else panic("no change weighs more than a ship may")
   @moment(axis) - at_center

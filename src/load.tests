@@ -65,7 +65,7 @@ test "a wide squared length is exact" (digits: [(Int, u16); 3]) {
   (high, low) = Vector { x: lengths[0], y: lengths[1], z: lengths[2] }.wide_length_squared()
   var exact = Integer.from_int(0)
   for length in lengths { exact = exact.add(Integer.from_i128(length).pow(2)) }
-  expect 0 <= low < i128(wide_base) * wide_base
+  expect 0 <= low < wide_base_squared
   expect Integer.from_i128(high).mul_int(wide_base).mul_int(wide_base).add(Integer.from_i128(low))
     == exact
 }
