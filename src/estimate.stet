@@ -94,9 +94,27 @@ pub spec fn Estimate.counted_kg(self, at: Int) -> Kilograms {
   max(@items[at].kg - @parts_kg(at, at + 1), 0)
 }
 
+pub spec fn Estimate.has_standings(self, standings: [Standing]) -> Bool {
+  standings.size == @items.size and every at, standing in standings { @stands(at, standing) }
+}
+
+// Each itemized assembly with something left has a rest, which is otherwise like the assembly.
+pub spec fn Estimate.has_rests(self, rests: Map<Size, Item>) -> Bool {
+  (every at in 0..@items.size {
+    rests.has(at) == (@stands(at, :itemized) and @counted_kg(at) > 0)
+  })
+    and every at, rest in rests {
+      at < @items.size
+        and rest.kg == @counted_kg(at)
+        and rest.system == @items[at].system
+        and rest.basis == @items[at].basis
+        and rest.run == @items[at].run
+    }
+}
+
 // Returns the standing of each item.
 pub fn Estimate.standings(self) -> List<Standing> {
-  claim result.size == @items.size and every at, standing in result { @stands(at, standing) }
+  claim @has_standings(result)
 
   assemblies = @assemblies()
   var standings = List<Standing>()
@@ -129,19 +147,8 @@ fn Estimate.assemblies(self) -> Set<Size> {
 // Returns what's left of each itemized assembly whose parts weigh less than its own figure, by the
 // assembly's position.
 pub fn Estimate.rests(self, standings: [Standing]) -> Map<Size, Item> {
-  proved require standings.size == @items.size
-    and every at, standing in standings { @stands(at, standing) }
-  claim every at in 0..@items.size {
-    result.has(at) == (standings[at] == :itemized and @counted_kg(at) > 0)
-  }
-
-  claim every at, rest in result {
-    at < @items.size
-      and rest.kg == @counted_kg(at)
-      and rest.system == @items[at].system
-      and rest.basis == @items[at].basis
-      and rest.run == @items[at].run
-  }
+  proved require @has_standings(standings)
+  claim @has_rests(result)
 
   var rests = Map<Size, Item>(), kg_inside = List.filled(@items.size, 0)
 

@@ -35,6 +35,7 @@ pub type Ship {
   claim every piece in @pieces { is_piece_of(@estimate, piece) }
   // Whatever counts has a piece, even if it weighs nothing, and its pieces have all of it.
   claim every at in 0..@estimate.items.size { has_all_of(@estimate, @pieces, at) }
+  claim @estimate.has_standings(@standings) and @estimate.has_rests(@rests)
 
 // The item at `at` counts, in full or as its rest.
 pub spec fn counts(estimate: Estimate, at: Int) -> Bool {
@@ -44,7 +45,14 @@ pub spec fn counts(estimate: Estimate, at: Int) -> Bool {
 pub spec fn has_all_of(estimate: Estimate, pieces: [Piece], at: Int) -> Bool {
   kg_from(pieces, at) == estimate.counted_kg(at)
     and micrograms_from(pieces, at) == estimate.counted_kg(at) * 1_000_000_000
+    and (every measure: Measure {
+      amount_from(pieces, at, measure) == counted_amount(estimate, at, measure)
+    })
     and (not counts(estimate, at) or any piece in pieces { piece.item == at })
+}
+
+pub spec fn amount_from(pieces: [Piece], at: Int, measure: Measure) -> Int {
+  pieces.sum(piece => if piece.item == at { piece.load.amount(measure) } else { 0 })
 }
 
 pub spec fn kg_from(pieces: [Piece], at: Int) -> Int {

@@ -32,6 +32,10 @@ proof fn one_more_laid_out(
   require amount_of(added, :kg) == estimate.counted_kg(at),
     every piece in added { piece.item == at }
   require amount_of(added, :micrograms) == estimate.counted_kg(at) * 1_000_000_000
+  require every measure: Measure {
+    amount_of(added, measure) == counted_amount(estimate, at, measure)
+  }
+
   require if counts(estimate, at) {
     is_division(layout, added, estimate.counted_kg(at), estimate.items[at].run)
   } else {
@@ -41,10 +45,12 @@ proof fn one_more_laid_out(
   claim is_laid_out_before(estimate, layout, pieces + added, at + 1)
 
   prove kg_from(pieces, at) == 0 and micrograms_from(pieces, at) == 0
+  prove every measure: Measure { amount_from(pieces, at, measure) == 0 }
 
   // The new item has all of its pieces, and the earlier ones are as they were.
   prove has_all_of(estimate, pieces + added, at)
   prove every done in 0..at { has_all_of(estimate, pieces + added, done) } by {
     prove kg_from(added, done) == 0 and micrograms_from(added, done) == 0
+    prove every measure: Measure { amount_from(added, done, measure) == 0 }
   }
 }
