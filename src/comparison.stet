@@ -1,12 +1,50 @@
 // What has changed between an earlier revision of a ship and today's.
-import ./estimate { Item }
-import ./load { Load, Vector }
-import ./ship { Piece, Ship }
+part proofs/comparison
+
+import ./estimate { Estimate, Item, Standing }
+import ./lemmas
+import ./load { Load, Measure, Vector }
+import ./ship { Piece, Ship, amount_from, amount_of, counted_amount, counts }
+
+// The same id counts in both estimates, with the same mass, basis, system and ends.
+pub spec fn is_same(one: Estimate, at: Int, other: Estimate, other_at: Int) -> Bool {
+  counts(one, at)
+    and counts(other, other_at)
+    and one.items[at].id == other.items[other_at].id
+    and one.counted_kg(at) == other.counted_kg(other_at)
+    and one.items[at].basis == other.items[other_at].basis
+    and one.items[at].system == other.items[other_at].system
+    and one.items[at].run == other.items[other_at].run
+}
+
+pub spec fn is_unchanged(one: Estimate, at: Int, other: Estimate) -> Bool {
+  any other_at in 0..other.items.size { is_same(one, at, other, other_at) }
+}
+
+// The earlier item at `at` is taken away in the row with this number. That's its own, unless it's
+// now replaced by an assembly that has changed.
+pub spec fn is_lost_in(earlier: Estimate, at: Int, today: Estimate, number: Int) -> Bool {
+  id = earlier.items.get(at)?.id else return false
+  now = today.items.find_where(item => item.id == id) else return number == today.items.size + at
+  if number != now {
+    return 0 <= number < today.items.size
+      and today.stands(now, :replaced(number))
+      and not is_unchanged(today, number, earlier)
+  }
+
+  every by in 0..today.items.size {
+    if today.stands(now, :replaced(by)) { is_unchanged(today, by, earlier) }
+  }
+}
 
 // A ship whose items can be found by their ids.
 pub type Revision { pub readonly ship: Frozen<Ship>, positions: Map<Text, Size> }
+  claim every at, item in @ship.estimate.items { @positions.get(item.id) == at }
+  claim every id, at in @positions { @ship.estimate.items.get(at)?.id == id }
 
 fn Revision.new(take ship: Frozen<Ship>) -> Revision {
+  claim identical(result.ship, old ship)
+
   var positions = Map<Text, Size>()
   for at, item in ship.estimate.items {
     if positions.put(item.id, at) is not none { panic("a file that repeats an id is refused") }
@@ -19,11 +57,34 @@ pub fn Revision.position(self, id: Str) -> Size? { @positions.get(id) }
 
 // Returns what counts under this id, which is the item or its rest.
 pub fn Revision.counted(self, id: Str) -> read Item? {
+  spec estimate = @ship.estimate
+  claim (result is not none) == (@position(id) is some(at) and counts(estimate, at))
+  claim if result is some(item) and @position(id) is some(at) {
+    item.kg == estimate.counted_kg(at)
+      and item.basis == estimate.items[at].basis
+      and item.system == estimate.items[at].system
+      and item.run == estimate.items[at].run
+  }
+
   at = try @position(id)
+  if @ship.standings[at] == :counted {
+    proof lemmas.counts_in_full(estimate, at)
+  }
+
   if @ship.standings[at] == :counted { @ship.estimate.items[at] } else { @ship.rests.get(at) }
 }
 
 fn has_changed(earlier: Revision, today: Revision, id: Str) -> Bool {
+  spec one = earlier.ship.estimate
+  spec other = today.ship.estimate
+  claim if earlier.position(id) is some(at) and counts(one, at) {
+    result == not is_unchanged(one, at, other)
+  }
+
+  claim if today.position(id) is some(at) and counts(other, at) {
+    result == not is_unchanged(other, at, one)
+  }
+
   before = earlier.counted(id) else return today.counted(id) is not none
   after = today.counted(id) else return true
   before.kg != after.kg
@@ -43,28 +104,113 @@ pub type Comparison {
   // The row that takes away each earlier item, if any does.
   losses: List<Size?>,
 }
+  claim every measure: Measure {
+    amount_of(@pieces, measure)
+      == @today.ship.total.amount(measure) - @earlier.ship.total.amount(measure)
+  }
+  claim @losses.size == @earlier.ship.estimate.items.size and every at, loss in @losses {
+    is_loss(@earlier.ship.estimate, at, @today.ship.estimate, loss)
+  }
+  claim are_changes(
+    @pieces,
+    lost(@earlier.ship.pieces, @losses),
+    @losses,
+    added(@today.ship.value, @earlier.ship.estimate),
+  )
+
+// An earlier item is taken away just if it counted and has changed.
+spec fn is_loss(earlier: Estimate, at: Int, today: Estimate, row: Size?) -> Bool {
+  (row is not none) == (counts(earlier, at) and not is_unchanged(earlier, at, today))
+    and if row is some(number) { is_lost_in(earlier, at, today, number) }
+}
+
+// The pieces undo each of `before` in turn, and then come those of `after`.
+spec fn are_changes(pieces: [Piece], before: [Piece], losses: [Size?], after: [Piece]) -> Bool {
+  pieces.size >= before.size
+    and (every at, piece in before { undoes(pieces[at], piece, losses) })
+    and identical(pieces[before.size..], after)
+}
+
+spec fn undoes(loss: Piece, piece: Piece, losses: [Size?]) -> Bool {
+  piece.item < losses.size
+    and losses[piece.item] == loss.item
+    and loss.system == piece.system
+    and loss.compartment == piece.compartment
+    and loss.basis == piece.basis
+    and every measure: Measure { loss.load.amount(measure) == -piece.load.amount(measure) }
+}
+
+spec fn lost(pieces: [Piece], losses: [Size?]) -> List<Piece> {
+  pieces.filter(piece => piece.item < losses.size and losses[piece.item] is not none)
+}
+
+spec fn added(today: Ship, earlier: Estimate) -> List<Piece> {
+  today.pieces.filter(piece => not is_unchanged(today.estimate, piece.item, earlier))
+}
 
 pub fn Comparison.new(
   take earlier_ship: Frozen<Ship>,
   take today_ship: Frozen<Ship>,
 ) -> Comparison {
+  claim identical(result.earlier.ship, old earlier_ship)
+    and identical(result.today.ship, old today_ship)
+
   (earlier, today) = (Revision.new(earlier_ship), Revision.new(today_ship))
   losses = List.filled_by(earlier.ship.estimate.items.size, at => row_for_loss(earlier, today, at))
-  is_changed = today.ship.estimate.items.map(item => has_changed(earlier, today, item.id))
-  var pieces = earlier.ship.pieces.filter_map(piece => {
-    Piece { ..piece, item: try losses[piece.item], load: Load {}.minus(piece.load) }
-  })
+  is_changed = changed_today(earlier, today)
+  var pieces = take_away(earlier.ship.pieces, losses)
+  gains = today.ship.pieces.filter(piece => is_changed[piece.item])
+  prove identical(gains, added(today.ship.value, earlier.ship.estimate)) by {
+    gains_are_added(earlier, today, is_changed)
+  }
 
-  pieces.append(today.ship.pieces.filter(piece => is_changed[piece.item]))
+  proof changes_add_up(earlier, today, losses)
+  pieces.append(gains)
   Comparison { earlier, today, pieces, losses }
+}
+
+fn changed_today(earlier: Revision, today: Revision) -> List<Bool> {
+  spec estimate = today.ship.estimate
+  claim result.size == estimate.items.size and every at, is_changed in result {
+    if counts(estimate, at) {
+      is_changed == not is_unchanged(estimate, at, earlier.ship.estimate)
+    }
+  }
+
+  today.ship.estimate.items.map(item => has_changed(earlier, today, item.id))
+}
+
+fn take_away(pieces: [Piece], losses: [Size?]) -> List<Piece> {
+  claim result.size == lost(pieces, losses).size
+    and every at, piece in lost(pieces, losses) { undoes(result[at], piece, losses) }
+  claim every measure: Measure {
+    amount_of(result, measure) == -amount_of(lost(pieces, losses), measure)
+  }
+
+  var negated = List<Piece>()
+  for done, piece in pieces {
+    spec so_far = lost(pieces[..done], losses)
+
+    invariant negated.size == so_far.size
+      and every at, undone in so_far { undoes(negated[at], undone, losses) }
+    invariant every measure: Measure { amount_of(negated, measure) == -amount_of(so_far, measure) }
+
+    item = losses[piece.item] else continue
+    negated.push(Piece { ..piece, item, load: Load {}.minus(piece.load) })
+  }
+
+  negated
 }
 
 // A part that's now replaced goes in its assembly's row, unless that would blame an assembly that
 // hasn't changed.
 fn row_for_loss(earlier: Revision, today: Revision, at: Size) -> Size? {
+  claim is_loss(earlier.ship.estimate, at, today.ship.estimate, result)
+
   id = earlier.ship.estimate.items[at].id
   if earlier.counted(id) is none or not has_changed(earlier, today, id) { return none }
   now = today.position(id) else return today.ship.estimate.items.size + at
+  proof one_item_replaces(today.ship.estimate, now, today.ship.standings[now])
   if today.ship.standings[now] is :replaced(by)
       and has_changed(earlier, today, today.ship.estimate.items[by].id) {
     by
@@ -108,4 +254,39 @@ pub fn Comparison.newly_replaced(self, assembly: Size) -> List<Size> {
   }
 
   parts
+}
+
+// Every piece of an item that has changed is taken away in the right row, or added in its own.
+pub proof fn every_change_is_accounted_for(compared: Comparison) {
+  spec earlier = compared.earlier.ship.estimate
+  spec today = compared.today.ship.estimate
+  claim every piece in compared.today.ship.pieces {
+    is_unchanged(today, piece.item, earlier) or compared.pieces.has(piece)
+  }
+
+  claim every piece in compared.earlier.ship.pieces {
+    is_unchanged(earlier, piece.item, today) or any loss in compared.pieces {
+      undoes(loss, piece, compared.losses) and is_lost_in(earlier, piece.item, today, loss.item)
+    }
+  }
+}
+
+// No row belongs to an unchanged item, or to one that counts in neither revision.
+pub proof fn nothing_unchanged_is_blamed(compared: Comparison, piece: Piece) {
+  require compared.pieces.has(piece)
+
+  spec earlier = compared.earlier.ship.estimate
+  spec today = compared.today.ship.estimate
+  spec id = if piece.item < today.items.size {
+    today.items.get(piece.item)?.id
+  } else {
+    earlier.items.get(piece.item - today.items.size)?.id
+  }
+
+  claim every at, item in earlier.items {
+    if item.id == id { not is_unchanged(earlier, at, today) }
+  }
+
+  claim (any at, item in earlier.items { item.id == id and counts(earlier, at) })
+    or counts(today, piece.item)
 }
