@@ -195,10 +195,6 @@ pub proof fn a_group_adds_up(compared: Comparison, query: Query, row: Change, gr
   claim if rows(query.inside(group), compared) returns listed {
     listed.sum(inner => inner.load.kg) == row.load.kg
   }
-
-  prove every piece in compared.pieces {
-    query.inside(group).includes(piece) == is_in(query, piece, :group(group))
-  }
 }
 
 // Unrounded, the effects add up to today's center less the earlier one. Both sides are multiplied

@@ -84,6 +84,7 @@ proof fn pairs_add_up(earlier: Revision, today: Revision, measure: Measure) {
     kept(one, row, other, measure)
       == columns.sum(column => matched(one, row, other, column, measure))
   } by {
+    // Ids are unique, so only one of today's items can match.
     one_match(one, row, today, measure, other.items.size)
   }
 
@@ -128,19 +129,6 @@ proof fn one_item_replaces(estimate: Estimate, part: Int, standing: Standing) {
   claim if standing is :replaced(by) { counts(estimate, by) }
   claim every by in 0..estimate.items.size {
     if estimate.stands(part, :replaced(by)) { standing == :replaced(by) }
-  } by {
-    if standing is :replaced(other) { holders_nest(estimate, part, by, other) }
-  }
-}
-
-proof fn holders_nest(estimate: Estimate, part: Int, one: Int, other: Int) {
-  decreases part
-  claim if estimate.is_inside(part, one) and estimate.is_inside(part, other) {
-    estimate.is_within(one, other) or estimate.is_inside(other, one)
-  }
-
-  if 0 <= part < estimate.items.size and estimate.items[part].assembly is some(parent) {
-    holders_nest(estimate, parent, one, other)
   }
 }
 
