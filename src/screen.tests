@@ -3,8 +3,9 @@ import unicode
 import extra/term_ui as ui
 import ./browser { Browser }
 import ./estimate { Basis }
-import ./figures
+import ./figures { Places }
 import ./fixtures { liner, rows_in, ship_of, total_in }
+import ./load { Vector }
 import ./ship { Ship }
 import ./space { Axis }
 import ./view
@@ -39,6 +40,11 @@ fn quantities_in(line: Str) -> List<Text> {
 
 fn figures_in(line: Str) -> List<Text> { numbers_in(line) + quantities_in(line) }
 
+fn roundings(vector: Vector?, write: fn(i128, Places) -> Text) -> List<Text> {
+  known = vector else return []
+  Axis.all.flat_map(axis => List.filled_by(4, places => write(known.along(axis), places)))
+}
+
 // Returns the figures that there are to show: those on a screen with room for everything, those in
 // the names and on the card, and the table's figures rounded to any number of places.
 fn whole_figures(browser: Browser) -> Set<Text> {
@@ -46,23 +52,29 @@ fn whole_figures(browser: Browser) -> Set<Text> {
   uncovered.close_card()
   var texts = lines_of(edit session, edit uncovered)
   if browser.card is some(card) { texts.extend(card.lines.value) }
-  for row in rows_in(browser) + [total_in(browser)] {
-    texts.push(row.subject.name(browser.ship.value))
-    for places in 0..=3 {
-      for axis in Axis.all {
-        if row.center is some(center) { texts.push(figures.meters(center.along(axis), places)) }
-        if row.shift is some(shift) {
-          texts.push(figures.signed_millimeters(shift.along(axis), places))
-        }
-      }
+  match browser.shown {
+    :ordinary(rows, total) => for row in rows.value + [total] {
+      texts.push(row.subject.name(browser.ship.value))
+      texts.append(roundings(row.center, figures.meters))
+      texts.append(roundings(row.shift, figures.signed_millimeters))
+    }
+    :changes(rows, total, compared) => for row in rows.value + [total] {
+      texts.push(row.name(compared.value))
+      texts.append(roundings(row.effect, figures.signed_millimeters))
     }
   }
 
   Set.of(texts.flat_map(text => figures_in(text)).filter(figure => not figure.contains("…")))
 }
 
-fn check_numbers(take ship: Ship, keys: Str, widths: [Int], height: Int) {
-  var browser = Browser.new(ship), session = ui.Session.new((80, 24))
+fn check_numbers(
+  take ship: Ship,
+  keys: Str,
+  widths: [Int],
+  height: Int,
+  take earlier: Ship? = none,
+) {
+  var browser = Browser.new(ship, earlier), session = ui.Session.new((80, 24))
   session.send_keys(keys)
   _ = lines_of(edit session, edit browser)
   whole = whole_figures(browser)
@@ -151,6 +163,16 @@ test "no number is shown in part on a card or beside it" (
   height: Height,
 ) {
   check_numbers(ship_with(parts), each("i\r", "i\r\x1b[F"), widths, height)
+}
+
+test "no number is shown in part among the changes, or on their cards" (
+  revisions: (Parts, Parts),
+  presses: Presses,
+  widths: [Width; 4],
+  height: Height,
+) {
+  keys = each(presses.map(press => press.keys).join(""), "i\r")
+  check_numbers(ship_with(revisions.0), "c{keys}", widths, height, ship_with(revisions.1))
 }
 
 fn cells_in(line: Str) -> List<Text> {
