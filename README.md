@@ -35,11 +35,44 @@ Press `i` and then `g`, to see which of the sample's remaining guesses matter mo
 | `r` | Rank by pull (the length of the shift), by the shift in LCG, TCG or VCG, by mass, or by name |
 | `g` | Show only the guesses, or everything |
 | `f` | Go round all the filters: guessed, guessed or calculated, calculated, weighed, everything |
+| `c` | With `--since`, show the table of changes, or the ordinary one |
 | `q` | Quit |
 
 Names rank as in a dictionary, with numbers in order: anchor, Deck 2, Deck 10, Zinc. Rows that tie under another ranking go by name too.
 
 On a narrow screen the table shows fewer decimals, and then fewer columns. The name, the mass and the shifts are the last to go, and no figure is ever shown in part.
+
+## What has changed since an earlier revision
+`--since` names an earlier file of items. It's checked like today's, and laid out in the same compartments.
+
+    tmp/main sample/items.csv sample/compartments.csv --since sample/earlier.csv
+
+Press `c` and then `i`, to see why the sample got heavier and its center rose:
+
+    Whole ship  248,421 kg   LCG 20.146  TCG -0.031  VCG 3.187 m
+    Change      +5,350 kg   LCG -71.56  TCG +51.38  VCG +96.55 mm
+    ────────────────────────────────────────────────────────────────────────────────
+    Changes by system                                                7 items by pull
+                                                                Effect on ship, mm
+      Name                                       kg   Status     LCG    TCG    VCG
+      Deck crane                             +4,400      new  -127.8  +61.7  +76.3
+      Battery bank                                0  changed   +58.0    0.0    0.0
+      Stores davit                             -950     gone   +27.6  -13.3  -11.9
+      Trawl winch                              +780  changed   -28.9   +0.3   +6.3
+      Mast                                     +350  changed    +7.5   +0.1  +16.7
+      Wheelhouse module                        +440  changed    +1.8   +0.1  +10.0
+      Main engine port                         +330  changed    -9.7   +2.5   -0.9
+      Total                                  +5,350  7 items   -71.6  +51.4  +96.5
+    ────────────────────────────────────────────────────────────────────────────────
+    Deck crane: adds 4,400 kg, new in this revision
+    It moves the ship's center 127.8 mm aft, 61.69 mm port, 76.34 mm up
+    enter open  left back  v view  i list  r rank  g guess  f filter  c diff  q quit
+
+- Items are matched by id. One has changed if it counts in only one revision, or if what counts of it differs in mass, basis, system or the position of either end. A new name or a new order of rows is no change.
+- A changed item takes away its earlier shares and adds today's. A filter takes each by the basis that it had in its own revision, so under guesses, one that has since been weighed is a loss.
+- A weighing is one net figure, like the wheelhouse's. The parts that it newly replaces are taken away in its row, though under their own systems and compartments. A part that's moved into an assembly which hasn't changed keeps its own row.
+- A row's effect is its signed mass times its distance from the earlier ship's center, divided by today's whole mass. So the effects add up to the movement on the second line. They're dashes if either ship has no mass.
+- Every key works here too. Rows rank by the size of their change, whether it's a gain or a loss, and a card shows an item as it was and as it is.
 
 ## The two files
 Both are UTF-8 CSV with commas, and are only read. Positions are in meters from any origin: x (LCG) runs forward, y (TCG) to port and z (VCG) up. Every column below has to be there, in any order, and others are ignored. Put `>` between the levels of a system or a compartment.
@@ -85,6 +118,12 @@ Given the items and compartments as they were read:
 - Under any filter, the list of all items has just the items and rests that count and have a matching basis, each with all that it counts for, even if that's 0 kg. No row anywhere has any mass that's filtered out. Filtered to guesses, the top rows add up to the shares of the guessed items and rests that count.
 - The rows on hand are always those for the current place, filter and ranking.
 
+And between two revisions, whose ids are checked to be unique whenever they're compared:
+- Unfiltered, by system or by compartment, the changes add up to today's whole kilograms less the earlier ship's. The rows inside a group add up to that group's row.
+- Before they're rounded, the unfiltered effects add up to how far the ship's center moved. Each row's effect is less than a nanometer from its exact value.
+- Each earlier share of a changed item is taken away once, and each of today's is added once, with its own system, compartment and basis. There are no other shares. They go in the item's own row, or in that of the changed assembly that now replaces it, and no unchanged item has a row.
+- Each group or item with such a share has exactly one row, which holds just its own shares, and there are no other rows. They're in the order of their ranking, and those that tie are in the dictionary order of their names.
+
 The proofs start after the files are read, and stop at the rows, before anything is drawn. They cover calculations that finish. That none overflows is checked at run time, and tested at the largest values that the files allow.
 
 ## What's only tested
@@ -93,7 +132,8 @@ Most of this is compared with a separate model, on generated ships of up to 12 i
 - That a new row in the file leaves the other items in the same order, which the proof that it never lightens the ship relies on. The test is that the ship gets no lighter.
 - Which shares get the odd kilograms, and that rounding doesn't pile up in a compartment, with up to 60 copies of each item. The proofs only keep each share within 1 kg. A row can still be a little out: with 10,000 cables through 1,000 compartments, a deck of 100 was out by up to 6 kg.
 - All that's drawn: the names, each figure under its heading, its rounding, the percentages, the bars, the lines above and below the table, and the cards. These are read back from screens of 20 to 140 columns, except that the lines around the table are only compared from 100 columns, and a card's lines before they're wrapped.
+- For changes, which name a row has, whether it says `new`, `gone` or `changed`, a group's count of items, the second line and the cards. Revisions are generated by editing a ship's masses, bases, systems, ends, assemblies, names and ids, and dropping rows. The words on why an item has changed have only examples.
 - What each key does, in generated sequences. Page Up, Page Down and the color of each basis have only examples, and the other colors aren't tested.
 - Which decimals and columns a narrow table gives up, on examples.
 - That no figure is shown in part. Every number, with any unit, is read back from generated screens of up to 140 columns.
-- Size: 100,000 items in 1,000 compartments, a tenth of them long, load in about a second and 350 MB, and then take up to a quarter of a second for a key. If all of them run between random points of the ship, that's 6 seconds, 1.7 GB and 1.6 seconds.
+- Size: 100,000 items in 1,000 compartments, a tenth of them long, load in about a second and 350 MB, and then take up to a quarter of a second for a key. If all of them run between random points of the ship, that's 6 seconds, 1.7 GB and 1.6 seconds. With an earlier revision of the same size in which everything differs, loading takes about twice as long, and 500 MB or 2.8 GB. Keys take no longer, unless the list of changes has more rows than the ship has items: with 200,000 it's 0.4 seconds.
