@@ -1,5 +1,4 @@
 // What the screen shows, and what each key does.
-import arrays
 import unicode
 import extra/term_ui as ui
 import extra/tui { Run, Style }
@@ -13,7 +12,6 @@ import ./lines
 import ./listing { Mix }
 import ./load { Vector }
 import ./row_table
-import ./space { Axis }
 
 const max_page_lines = 20
 
@@ -116,13 +114,15 @@ fn mix_line(mix: Mix, width: Int) {
   lines.show([Run { text: " ".repeat(12) }] + runs, width)
 }
 
+fn effect_text(nanometers: i128?) -> Text {
+  length = nanometers else return "-"
+  figures.signed_millimeters(length, figures.places_for(length))
+}
+
 fn change_line(compared: Comparison, width: Int) {
   change = compared.today.ship.total.minus(compared.earlier.ship.total)
-  [x, y, z] = arrays.map(Axis.all, axis => {
-    length = compared.effect(change)?.along(axis) else return Text("-")
-    figures.signed_millimeters(length, figures.places_for(length))
-  })
-
+  effect = compared.effect(change)
+  (x, y, z) = (effect_text(effect?.x), effect_text(effect?.y), effect_text(effect?.z))
   lines.label(
     "Change      {figures.signed_kilograms(change.kg)} kg   LCG {x}  TCG {y}  VCG {z} mm",
     width,
