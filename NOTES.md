@@ -1,8 +1,8 @@
 # Notes
 
 ## Open questions
-- Whose change is it when an item is moved into a weighed assembly that itself hasn't changed? The ticket puts a newly replaced part in its assembly's row, but also says that an unchanged item is never listed or blamed. The second wins for now: the part keeps a row of its own, which says what replaces it.
-- Has a long item changed if its two ends are only written the other way round? For now it has, since each end's position differs. It's listed with 0 kg and no effect.
+- Should a margin go on a guessed assembly's own figure, or only on its rest? The ticket makes every guess that counts heavier by the percentage, but for a rest that would break rule 7. At 10%, an engine that's guessed at 8,000 kg is 8,800, and listing its calculated block of 7,000 would bring it down to 8,100. The rule wins for now: the margin goes on the engine's figure, and its rest is 1,800 kg and not 1,100. In the sample, that gives the starboard engine a rest of 261 kg, though it has none without a margin.
+- Should a margin on a guessed part make a calculated assembly heavier? For now it only does once the parts outweigh the assembly, since a rest is still just the difference. With a guessed part of 100 kg in a calculated 8,000, they're 110 and 7,890. If the rest stayed at 7,900, listing a calculated part inside that guess could make the ship lighter, against rule 7.
 
 ## Rules that must always hold
 1. The ship weighs the same whole number of kilograms by system as by compartment, and the rows inside a group add up to that group's row.
@@ -16,6 +16,7 @@
 9. Unfiltered, by system or by compartment, the changes since an earlier revision add up to exactly today's whole kilograms less the earlier ship's, and a group's rows add up to its row.
 10. Before they're rounded, the unfiltered effects add up to how far the ship's center really moved.
 11. Every changed item is accounted for, and no unchanged one is blamed.
+12. A margin never makes the ship lighter, and never alters a weighed mass.
 
 ## Other rules
 - A mass that's a fraction or negative is refused.
@@ -27,7 +28,7 @@
 - Items in no assembly are rounded first, then their parts, and so on, each in the order of the file. So adding or sorting rows can move a few kilograms between compartments.
 - Positions are rounded to the millimeter as they're read.
 - A position must be within 10 km of the origin, and the masses in a file may add up to 10^12 kg. That's what keeps the arithmetic exact.
-- Ids must be unique. A `part_of` that names no item, or leads round in a circle, is a mistake. Loading stops at the first mistake that it finds, and exits with 1. In the items and then in the compartments, it looks for bytes that aren't UTF-8, then at each row in turn, then for an unknown `part_of`, and then for a circle. Then it looks for the earliest line with an assembly that's weighed at 0 kg. Last of all, an earlier revision is checked in the same way. Rows whose cells are all blank are passed over, however many cells they have. Any other row needs as many cells as the header, which can't repeat a name.
+- Ids must be unique. A `part_of` that names no item, or leads round in a circle, is a mistake. Loading stops at the first mistake that it finds, and exits with 1. In the items and then in the compartments, it looks for bytes that aren't UTF-8, then at each row in turn, then for an unknown `part_of`, and then for a circle. Then it looks for the earliest line with an assembly that's weighed at 0 kg, and then at whether a margin takes the items past the limit. Last of all, an earlier revision is checked in the same way. Rows whose cells are all blank are passed over, however many cells they have. Any other row needs as many cells as the header, which can't repeat a name.
 - A cell that may have joined rows is reported before any other mistake in its row's cells, on the line where that row begins. The header's own cells are held to the same rule, and a CR by itself counts as a line break.
 - Ditto marks in three columns of a row can join it to the next with too few commas in any one cell. So a row is also a mistake if it comes apart into two or more complete rows, when each quoted cell that begins and ends with a comma or a line break is read as two ditto marks.
 - Names and ids are case-sensitive. Spaces, tabs and line breaks inside them count as one space.
@@ -46,9 +47,9 @@
 - Names keep room for at least ten letters. If the figures don't fit beside that, the centers lose decimals, and then the shifts.
 - If that isn't enough, columns are left out with their headings, in this order: the three centers together, Guessed, the shifts in TCG, LCG and VCG, and the mass. Those that remain get back the decimals that then fit.
 - From about 110 columns, each row also has a bar for its pull.
-- Items are matched with an earlier revision's by id, and a rest by its assembly's. One has changed if it counts in only one revision, or if what counts of it differs in mass, basis, system or the position of either end. Its name, its `part_of` and its place in the file make no difference by themselves.
+- Items are matched with an earlier revision's by id, and a rest by its assembly's. One has changed if it counts in only one revision, or if what counts of it differs in mass, basis, system or the position of either end, even if the ends are only swapped. Its name, its `part_of` and its place in the file make no difference by themselves.
 - A changed item takes away its earlier shares and adds today's, each under the system, compartment and basis that it had in its own revision. An unchanged item adds nothing, even if its odd kilograms now fall differently. So a compartment's change can be a few kilograms from the difference between its two ordinary rows.
-- What a newly replaced part takes away goes in the row of the weighed assembly that now counts for it, unless that assembly is unchanged.
+- What a newly replaced part takes away goes in the row of the weighed assembly that now counts for it, unless that assembly is unchanged. Then the part keeps a row of its own, which says what replaces it.
 - The table of changes lists a group or an item wherever it has such a share, even if its figures come to zero. A group, and Total, say how many rows their list of items would have.
 - There an item has the name that it counts under today, or else the one that it counted under earlier. It's `new` or `gone` if its id is in only one file, and otherwise `changed`.
 - An effect is the sum, over a row's unrounded shares, of signed mass times distance from the earlier ship's center, divided by today's whole mass. If either ship has no mass, effects are dashes, and rank by name.
@@ -56,3 +57,7 @@
 - `c` keeps the view, the place, the filter, the ranking and the list of items, even if the other table has nothing to show there. It selects the first row.
 - The table of changes gives the centers' room to the names. On a narrow screen it leaves out the word or count before any decimals, and then goes on as the ordinary table does.
 - With an earlier revision, the help has shorter words below 86 columns, so that it's still one line at 80.
+- A margin is added to each guessed figure in the file, and rounded, before rests are worked out and long items are divided. Revisions are compared after that, so a rest has changed if the margin on its parts has.
+- A guess that doesn't count gets no margin, on a card or toward the limit on a file's masses. That's one inside a weighed assembly, or an assembly whose parts come to at least its figure with the margin.
+- The margin is named in the rule below the two lines at the top.
+- With a margin, a guess's card gives the mass in the file, even if the margin rounds to nothing. So does each revision on the card of a change. For a rest, that's its assembly's mass.
