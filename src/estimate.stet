@@ -14,11 +14,17 @@ pub data Item {
   run: Run,
   // The position of the assembly that this is a part of.
   assembly: Size? = none,
+  // The mass in its row of the file, if a margin has been added to that.
+  bare_kg: Kilograms? = none,
 }
 
+pub fn Item.written_kg(self) -> Kilograms { @bare_kg else @kg }
+
+pub type Percent = Int where 0 <= it <= 100
+
 // Each assembly comes before its parts, so none can be a part of itself. None is weighed at 0 kg,
-// since that would take its parts off the ship.
-pub data Estimate { items: List<Item> }
+// since that would take its parts off the ship. The guesses already have their `margin`.
+pub data Estimate { items: List<Item>, margin: Percent = 0 }
   where every at, item in items {
     if item.assembly is some(assembly) {
       assembly < at and (items[assembly].basis != :weighed or items[assembly].kg > 0)

@@ -1,10 +1,11 @@
 // Ships that are small enough to work out by hand.
 import ./browser { Browser }
 import ./comparison { Comparison }
-import ./estimate { Basis, Estimate, Item }
+import ./estimate { Basis, Estimate, Item, Percent }
 import ./layout { Layout, Room, Route }
 import ./listing { Row }
 import ./load { Kilograms }
+import ./margin
 import ./sheets
 import ./ship { Ship }
 import ./space { Bounds, Point, Run }
@@ -50,10 +51,14 @@ pub fn barge() -> Ship {
   Ship.new(Estimate { items }, Layout { rooms })
 }
 
+pub fn estimate_of(rows: Str) -> Estimate {
+  sheets.read_draft("id,name,system,part_of,kg,basis,x,y,z,x2,y2,z2\n{rows}").estimate()
+}
+
 // Reads the rows of an items file, for a ship with two compartments.
-pub fn ship_of(rows: Str) -> Ship {
+pub fn ship_of(rows: Str, percent: Percent = 0) -> Ship {
   Ship.new(
-    sheets.read_draft("id,name,system,part_of,kg,basis,x,y,z,x2,y2,z2\n{rows}").estimate(),
+    margin.add(estimate_of(rows), percent) else panic("it's within the limit"),
     sheets.read_layout("""
       compartment,x_min,x_max,y_min,y_max,z_min,z_max
       Aft,0,10,-5,5,0,5
@@ -88,6 +93,14 @@ pub const trawler = """
   W,Winch,Deck,,2000,guessed,20,0,4,,,
   E,Engine,Propulsion,,8000,guessed,5,0,1,,,
   B,Block,Propulsion,E,7000,calculated,5,0,1,,,
+  S,Starter,Electrical,E,100,guessed,5,0,1,,,
+  """
+
+// It has the trawler's mass and center, and the only guess that counts is its winch.
+pub const drifter = """
+  H,Hull,Hull,,90000,calculated,12,0,2,,,
+  W,Winch,Deck,,2000,guessed,20,0,4,,,
+  E,Engine,Propulsion,,8000,weighed,5,0,1,,,
   S,Starter,Electrical,E,100,guessed,5,0,1,,,
   """
 
