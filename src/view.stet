@@ -6,7 +6,7 @@ import ./browser { Browser }
 import ./change_details
 import ./comparison { Comparison }
 import ./details
-import ./estimate { Basis }
+import ./estimate { Basis, Percent }
 import ./figures
 import ./lines
 import ./listing { Mix }
@@ -18,6 +18,7 @@ const max_page_lines = 20
 // The help for every key needs this many columns, unless its words are shortened.
 const full_help_width = 86
 const bold = Style { bold: true }
+const flagged = Style { color: :yellow, reverse: true }
 
 pub fn show(edit browser: Browser) { ui.with_size((width, _) => show_within(edit browser, width)) }
 
@@ -28,7 +29,7 @@ fn show_within(edit browser: Browser, width: Size) {
     :changes(_, _, compared) => change_line(compared.value, width)
   }
 
-  ui.separator()
+  margin_rule(browser.ship.estimate.margin, width)
   place_line(browser, width)
   ui.column(height: :fill, () => row_table.show(edit browser, width))
   ui.separator()
@@ -130,6 +131,17 @@ fn change_line(compared: Comparison, width: Int) {
   )
 }
 
+// The margin is named in the rule, since long figures or names can fill any other line.
+fn margin_rule(margin: Percent, width: Int) {
+  if margin == 0 { return ui.separator() }
+  label = " margin {margin}% "
+  lines.show([rule(2), Run { text: label, style: flagged }, rule(width - 2 - label.size)], width)
+}
+
+fn rule(length: Int) -> Run {
+  Run { text: "─".repeat(max(length, 0)), style: Style { dim: true } }
+}
+
 // A long route is cut at its start, so that the filter is never pushed off the screen.
 fn place_line(browser: Browser, width: Int) {
   query = browser.query
@@ -141,7 +153,7 @@ fn place_line(browser: Browser, width: Int) {
   room = width - filter.size - ranking.size - 2
   runs = [
     Run { text: unicode.pad_end(lines.cut_start(route, room), room + 1), style: bold },
-    Run { text: filter, style: Style { color: :yellow, reverse: true } },
+    Run { text: filter, style: flagged },
     Run { text: " {ranking}" },
   ]
   lines.show(runs, width)
