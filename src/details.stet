@@ -90,12 +90,17 @@ pub fn facts(ship: Ship, at: Size) -> List<Text> {
     "System    {item.system.join(" > ")}",
     "Mass      {item.kg.with_commas()} kg, {item.basis.name}",
   ]
+  own_kg = ship.estimate.items[at].kg
   if ship.rests.has(at) {
-    own_kg = ship.estimate.items[at].kg
-    lines.append([
-      "Assembly  {own_kg.with_commas()} kg, by its own figure",
-      "Parts     {(own_kg - item.kg).with_commas()} kg, counted separately",
-    ])
+    lines.push("Assembly  {own_kg.with_commas()} kg, by its own figure")
+  }
+
+  if item.bare_kg is some(kg) {
+    lines.push("In file   {kg.with_commas()} kg, before the margin of {ship.estimate.margin}%")
+  }
+
+  if ship.rests.has(at) {
+    lines.push("Parts     {(own_kg - item.kg).with_commas()} kg, counted separately")
   }
 
   if item.run.start == item.run.end {
@@ -154,7 +159,10 @@ fn assemblies_around(ship: Ship, part: Size, with_rest: Bool) -> List<Entry> {
   while ship.estimate.items[at].assembly is some(assembly) {
     at = assembly
     if ship.rests.has(at) != with_rest { continue }
-    entries.push((ship.estimate.items[at].kg, label_of(ship.estimate.items[at])))
+
+    // A figure that isn't counted has no margin.
+    item = ship.estimate.items[at]
+    entries.push((if with_rest { item.kg } else { item.written_kg() }, label_of(item)))
   }
 
   entries

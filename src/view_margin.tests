@@ -68,3 +68,48 @@ test "the margin is shown whole or not at all" {
   rule = lines_after("", margin: 100, width: each(1..80))[2]
   expect rule.contains("margin 100%") or not rule.contains("1")
 }
+
+// Returns the lines of the card that these keys open.
+fn card_after(keys: Str, today: Str = drifter, earlier: Str? = none) -> List<Text> {
+  lines_after("{keys}\r", today, earlier)
+    .filter(line => line.starts_with("│"))
+    .map(line => Text(line.trim_prefix("│").trim_suffix("│").trim()))
+}
+
+test "a guess's card gives the mass in the file too" {
+  expect card_after("gi")[2..4]
+    == ["Mass 2,200 kg, guessed", "In file 2,000 kg, before the margin of 10%"]
+  expect card_after("gi", "L,Lamp,Lights,,4,guessed,5,0,1,,,")[2..4]
+    == ["Mass 4 kg, guessed", "In file 4 kg, before the margin of 10%"]
+}
+
+test "a rest's card gives its assembly's mass in the file" {
+  expect card_after(
+    "gi",
+    "E,Engine,D,,8000,guessed,5,0,1,,,\nB,Block,D,E,7000,weighed,5,0,1,,,",
+  )[2..6]
+    == [
+      "Mass 1,800 kg, guessed",
+      "Assembly 8,800 kg, by its own figure",
+      "In file 8,000 kg, before the margin of 10%",
+      "Parts 7,000 kg, counted separately",
+    ]
+}
+
+test "a guess that doesn't count is on a card as it was written" {
+  engine = card_after("iffff")
+  expect engine.has("100 kg Starter (S), guessed") and not engine.any(line => line.contains("file"))
+  expect card_after("i", "E,Engine,D,,8000,guessed,5,0,1,,,\nB,Block,D,E,9000,weighed,5,0,1,,,")
+      .last()
+    == "8,000 kg Engine (E), guessed"
+}
+
+test "a change's card gives the mass in each revision's file" {
+  card = card_after("ci", revised(drifter, ["W,Winch,Deck,,3000,guessed,20,0,4,,,"]), drifter)
+  expect card.filter(line => line.starts_with("Mass") or line.starts_with("In file")) == [
+    "Mass 2,200 kg, guessed",
+    "In file 2,000 kg, before the margin of 10%",
+    "Mass 3,300 kg, guessed",
+    "In file 3,000 kg, before the margin of 10%",
+  ]
+}
