@@ -1,4 +1,4 @@
-// balance ITEMS COMPARTMENTS [--since EARLIER]
+// balance ITEMS COMPARTMENTS [--since EARLIER] [--margin PERCENT]
 //
 // Loads a ship's weight estimate, and browses it on the terminal until the user quits.
 import cli
@@ -8,7 +8,10 @@ import system
 import terminal
 import extra/term_ui as ui
 import ./browser { Browser }
+import ./estimate { Percent }
 import ./layout { Layout }
+import ./load { max_kg }
+import ./margin
 import ./sheets { Draft, Mistake }
 import ./ship { Ship }
 import ./view
@@ -18,10 +21,14 @@ data Options {
   items: cli.File,  // CSV of id,name,system,part_of,kg,basis,x,y,z,x2,y2,z2
   compartments: cli.File,  // CSV of compartment,x_min,x_max,y_min,y_max,z_min,z_max
   since: cli.File?,  // an earlier CSV of items, in the same compartments, to show changes from
+  margin: Percent = 0,  // make every guess heavier by this percentage
 }
 
 Options is cli.Cli {
-  items as "ITEMS", compartments as "COMPARTMENTS", since as "--since EARLIER"
+  items as "ITEMS",
+  compartments as "COMPARTMENTS",
+  since as "--since EARLIER",
+  margin as "--margin PERCENT"
 }
 
 type Failure { message: LogLine }
@@ -41,17 +48,23 @@ fn failure_in(file: cli.File, mistake: Mistake) -> Failure {
   Failure { message: system.unquoted_line("{file.text()}:{mistake.line}: {mistake.message}") }
 }
 
-fn ship_from(file: cli.File, take draft: Draft, layout: Layout) -> Ship {
-  estimate = draft.estimate() catch e { fail failure_in(file, e) }
+fn ship_from(file: cli.File, take draft: Draft, layout: Layout, percent: Percent) -> Ship {
+  bare = draft.estimate() catch e { fail failure_in(file, e) }
+  estimate = margin.add(bare, percent) else {
+    reason = "the margin of {percent}% takes its masses past {max_kg.with_commas()} kg"
+    fail Failure { message: system.unquoted_line("{file.text()}: {reason}") }
+  }
+
   Ship.new(estimate, layout)
 }
 
 fn load_browser(options: Options) -> Browser {
   draft = read_sheet(options.items, sheets.read_draft)
   layout = read_sheet(options.compartments, sheets.read_layout)
-  today = ship_from(options.items, draft, layout)
+  today = ship_from(options.items, draft, layout, options.margin)
   earlier = options.since else return Browser.new(today)
-  Browser.new(today, ship_from(earlier, read_sheet(earlier, sheets.read_draft), layout))
+  earlier_draft = read_sheet(earlier, sheets.read_draft)
+  Browser.new(today, ship_from(earlier, earlier_draft, layout, options.margin))
 }
 
 // Takes over the terminal, runs the view until it ends, and then puts the terminal back.

@@ -169,3 +169,72 @@ test "the sample's earlier revision is compared with today's" {
   kg = 3450 + 780 + 440 + 350 + 330
   expect main() == 0 and Stdout.out.contains("+{kg.with_commas()} kg")
 }
+
+test "both revisions get the margin" {
+  run_as_written()
+  add_earlier("W,Winch,Deck,,2000,guessed,20,0,4,,,\n")
+  Env.arguments.append(["--margin", "10"])
+  Stdin.after(1s, "c")
+  Stdin.after(2s, "q")
+  expect main() == 0
+  expect ["margin 10%", "1,320 kg", "-2,200 kg"].all(text => Stdout.out.contains(text))
+}
+
+test "any other margin is refused before a file is read" {
+  run_as_written()
+  value = each("101", "2.5", "10%", "ten", "-1", "", "1e1", "99999999999999999999")
+  Env.arguments = ["missing.csv", "rooms.csv", "--margin", value]
+  expect main() == 2 and Log.lines[0].contains("--margin")
+}
+
+// Returns all that's drawn on a tour of the sample.
+fn sample_tour(options: [Text]) -> List<u8> {
+  Env.arguments = with_earlier + options
+  for at, keys in ["v", "gi", "\r", "\r", "c", "\r", "q"] { Stdin.after(1s * (at + 1), keys) }
+  expect main() == 0
+  replace(edit Stdout.out, [])
+}
+
+test "with a margin of 0, the sample's screens are as they are without one" {
+  run_as_written()
+  Fs.files["items.csv"] = copy sample_items
+  Fs.files["rooms.csv"] = copy sample_rooms
+  Fs.files["earlier.csv"] = copy sample_earlier
+  bare = sample_tour([])
+  expect sample_tour(["--margin", "0"]) == bare and not bare.contains("margin")
+}
+
+fn only_guess(kg: Int) -> List<u8> {
+  concat(["id,name,system,part_of,kg,basis,x,y,z,x2,y2,z2\nG,Guess,Hull,,{kg},guessed,0,0,0,,,\n"])
+}
+
+test "the heaviest guesses load, with the margin that they have room for" {
+  run_as_written()
+  (kg, options, total) = each(
+    (500_000_000_000, "--margin 100", "1,000,000,000,000 kg"),
+    (500_000_000_001, "", "500,000,000,001 kg"),
+  )
+  Fs.files["items.csv"] = only_guess(kg)
+  Env.arguments.append(options.words().map(word => Text(word)))
+  Stdin.after(1s, "q")
+  expect main() == 0 and Stdout.out.contains(total)
+}
+
+test "a margin that takes either file past the limit is refused, with that file's name" {
+  run_as_written()
+  add_earlier("")
+  file = each("items.csv", "earlier.csv")
+  Fs.files[file] = only_guess(500_000_000_001)
+  Env.arguments.append(["--margin", "100"])
+  expect main() == 1
+  expect Log.lines
+    == ["balance: {file}: the margin of 100% takes its masses past 1,000,000,000,000 kg"]
+}
+
+test "the margin isn't blamed for a file that's past the limit without it" {
+  run_as_written()
+  Fs.files["items.csv"].extend("G,Guess,Hull,,1000000000000,guessed,0,0,0,,,\n")
+  Env.arguments.append(["--margin", "10"])
+  expect main() == 1
+  expect Log.lines == ["balance: items.csv:3: the masses add up to more than 1,000,000,000,000 kg"]
+}

@@ -10,8 +10,9 @@ import extra/tui
 const patience = 60s
 
 // Opens items.csv and rooms.csv. Each step has the keys to type, and the text that should then
-// appear. With `has_earlier`, they're compared with earlier.csv.
-pub fn browse(steps: [(Str, Str)], has_earlier: Bool = false) {
+// appear. With `has_earlier`, they're compared with earlier.csv, and with `has_margin` too,
+// both get a margin of 10%.
+pub fn browse(steps: [(Str, Str)], has_earlier: Bool = false, has_margin: Bool = false) {
   // A command that has an option has to be written out whole, so the program gets a fixed name.
   program = settings.path("PROGRAM") else panic("PROGRAM isn't set")
   if not io.exists("balance") { file_details.make_symlink(program, "balance") }
@@ -23,7 +24,9 @@ pub fn browse(steps: [(Str, Str)], has_earlier: Bool = false) {
     input_permit: exec.any_input(),
   }
 
-  start = if has_earlier {
+  start = if has_earlier and has_margin {
+    exec.start("./balance items.csv rooms.csv --since earlier.csv --margin 10", options)
+  } else if has_earlier {
     exec.start("./balance items.csv rooms.csv --since earlier.csv", options)
   } else {
     exec.start("./balance items.csv rooms.csv", options)

@@ -1,5 +1,6 @@
 // Browses 100,000 items in 1,000 compartments, and checks the totals both ways. Then it
-// compares them with an earlier revision, in which nearly all of them differ.
+// compares them with an earlier revision, in which nearly all of them differ, with and without a
+// margin.
 import io
 import random
 import ./driver
@@ -21,9 +22,9 @@ fn save_rooms() {
   io.save("rooms.csv", rooms)
 }
 
-// Returns the kilograms that count, and how many of those are guessed.
-fn save_items(file: Path, seed: u64) -> (Int, Int) {
-  var rng = random.new(seed), kg_counted = 0, kg_guessed = 0
+// Returns the kilograms that count, how many of those are guessed, and what a margin of 10% adds.
+fn save_items(file: Path, seed: u64) -> (Int, Int, Int) {
+  var rng = random.new(seed), kg_counted = 0, kg_guessed = 0, kg_margin = 0
   var items = "id,name,system,part_of,kg,basis,x,y,z,x2,y2,z2\n"
   for id in 0..item_count {
     // In each twenty, the first is a weighed assembly of the next three, the fifth is a guessed
@@ -47,14 +48,17 @@ fn save_items(file: Path, seed: u64) -> (Int, Int) {
     items.add("{rng.below(200)},{rng.below(33) - 16},{rng.below(30)},{far_end}\n")
     if part_of.is_empty() {
       kg_counted += kg
-      if basis == "guessed" { kg_guessed += kg }
+      if basis == "guessed" {
+        kg_guessed += kg
+        kg_margin += (kg + 5) / 10
+      }
     } else if place == 5 and basis != "guessed" {
       kg_guessed -= kg  // That much of its assembly is no longer a guess.
     }
   }
 
   io.save(file, items)
-  (kg_counted, kg_guessed)
+  (kg_counted, kg_guessed, kg_margin)
 }
 
 fn total_of(change: Int) -> Text {
@@ -63,7 +67,7 @@ fn total_of(change: Int) -> Text {
 
 fn main() {
   save_rooms()
-  (kg_counted, kg_guessed) = save_items("items.csv", 1)
+  (kg_counted, kg_guessed, kg_margin) = save_items("items.csv", 1)
   (total, guesses) = ("Total {kg_counted.with_commas()} ", "Total {kg_guessed.with_commas()} ")
   driver.browse([
     ("", total),
@@ -77,7 +81,7 @@ fn main() {
     ("\r", "In these compartments"),
   ])
 
-  (kg_before, kg_guessed_before) = save_items("earlier.csv", 2)
+  (kg_before, kg_guessed_before, kg_margin_before) = save_items("earlier.csv", 2)
   (change, guessed_change) =
     (total_of(kg_counted - kg_before), total_of(kg_guessed - kg_guessed_before))
   driver.browse(
@@ -94,5 +98,16 @@ fn main() {
       ("\r", "Today: Rest of Item 99984"),
     ],
     has_earlier: true,
+  )
+
+  driver.browse(
+    steps: [
+      ("", "Total {(kg_counted + kg_margin).with_commas()} "),
+      ("g", "Total {(kg_guessed + kg_margin).with_commas()} "),
+      ("gc", total_of(kg_counted + kg_margin - kg_before - kg_margin_before)),
+      ("", "margin 10%"),
+    ],
+    has_earlier: true,
+    has_margin: true,
   )
 }
