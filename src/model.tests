@@ -1,7 +1,8 @@
 // A plain model of a ship in floats, for the model_*.tests files to compare the program with. It
 // shares no calculation with the program, which gets the same ship as two files.
-import ./estimate { Basis }
+import ./estimate { Basis, Percent }
 import ./listing { Query, Ranking }
+import ./margin
 import ./sheets
 import ./ship { Ship }
 
@@ -40,8 +41,24 @@ pub fn has_weightless_assembly(parts: [Part]) -> Bool {
 // Every length is multiplied by this power of ten, for figures that are wider than their headings.
 pub type Zoom = Int where 0 <= it <= 3
 
-// On the grid, parts often lie in walls and pass through corners.
-pub data Sketch { parts: Parts, spaces: List<Space>, is_on_grid: Bool, zoom: Zoom }
+// On the grid, parts often lie in walls and pass through corners. The margin is optional so that
+// plenty of ships are drawn without one.
+pub data Sketch {
+  parts: Parts,
+  spaces: List<Space>,
+  is_on_grid: Bool,
+  zoom: Zoom,
+  margin: Percent? = none,
+}
+
+pub fn Sketch.percent(self) -> Percent { @margin else 0 }
+
+// A part's own figure, with any margin. `round` takes a half up.
+pub fn Sketch.figure(self, id: Int) -> Int {
+  part = @parts[id]
+  if part.basis != :guessed { return part.kg }
+  part.kg + ((F64(part.kg * @percent()) / 100.0).round().to_int() else panic("it's in range"))
+}
 
 pub type Triple = [F64; 3]
 
@@ -136,7 +153,8 @@ pub fn Sketch.ship_from(self, item_rows: [Text]) -> Ship {
   }
 
   items = "id,name,system,part_of,kg,basis,x,y,z,x2,y2,z2\n{item_rows.join("\n")}"
-  Ship.new(sheets.read_draft(items).estimate(), sheets.read_layout(rooms))
+  estimate = margin.add(sheets.read_draft(items).estimate(), @percent()) else panic("it's light")
+  Ship.new(estimate, sheets.read_layout(rooms))
 }
 
 // Parts come before their assemblies in the file.
@@ -154,10 +172,10 @@ pub fn Sketch.counted_in(self, assembly: Int) -> List<Counted> {
 
   (name, part) = (name_of(assembly), @parts[assembly])
   if below.is_empty() or part.basis == :weighed {
-    return [Counted { id: assembly, name, kg: part.kg }]
+    return [Counted { id: assembly, name, kg: @figure(assembly) }]
   }
 
-  kg = part.kg - below.sum(counted => counted.kg)
+  kg = @figure(assembly) - below.sum(counted => counted.kg)
   if kg > 0 {
     below.push(Counted { id: assembly, name: "Rest of {name}", kg, is_rest: true })
   }
@@ -361,7 +379,7 @@ pub fn Line.may_precede(self, next: Line, ranking: Ranking) -> Bool {
 // It has every kind of row, for the tests that mustn't depend on what's generated. The parts are a
 // long assembly with a rest, its part with a rest, a weighing inside that with parts at two depths,
 // a light cable, an assembly that its part outweighs, a part with no mass, and a heavy mast.
-pub fn crowded(zoom: Zoom = 0) -> Sketch {
+pub fn crowded(zoom: Zoom = 0, percent: Percent? = none) -> Sketch {
   Sketch {
     parts: [
       part((:a, none), 4321, :calculated, spot(-1900, -700, 130), spot(2875, 1210, 940)),
@@ -382,6 +400,7 @@ pub fn crowded(zoom: Zoom = 0) -> Sketch {
     ],
     is_on_grid: false,
     zoom,
+    margin: percent,
   }
 }
 

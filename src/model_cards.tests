@@ -11,9 +11,11 @@ fn point_text(point: Triple) -> Text {
   "x {meters_text(point[0])} y {meters_text(point[1])} z {meters_text(point[2])} m"
 }
 
+// Only a figure that counts has a margin.
 fn entry_for(sketch: Sketch, id: Int) -> Text {
   part = sketch.parts[id]
-  "{part.kg.with_commas()} kg {model.name_of(id)} ({id}), {part.basis.name}"
+  kg = if sketch.counted().any(counted => counted.id == id) { sketch.figure(id) } else { part.kg }
+  "{kg.with_commas()} kg {model.name_of(id)} ({id}), {part.basis.name}"
 }
 
 pub fn top_of_card(sketch: Sketch, counted: Counted) -> List<Text> {
@@ -24,8 +26,15 @@ pub fn top_of_card(sketch: Sketch, counted: Counted) -> List<Text> {
     "Mass {counted.kg.with_commas()} kg, {part.basis.name}",
   ]
   if counted.is_rest {
+    lines.push("Assembly {sketch.figure(counted.id).with_commas()} kg, by its own figure")
+  }
+
+  if part.basis == :guessed and sketch.percent() > 0 {
+    lines.push("In file {part.kg.with_commas()} kg, before the margin of {sketch.percent()}%")
+  }
+
+  if counted.is_rest {
     inside = sketch.counted_in(counted.id).filter(inner => inner.id != counted.id)
-    lines.push("Assembly {part.kg.with_commas()} kg, by its own figure")
     lines.push("Parts {inside.sum(inner => inner.kg).with_commas()} kg, counted separately")
   }
 
@@ -82,4 +91,6 @@ fn check_cards(sketch: Sketch) {
 
 test "every card agrees with the model" (sketch: Sketch) { check_cards(sketch) }
 
-test "the cards of a crowded ship agree with the model" { check_cards(model.crowded()) }
+test "the cards of a crowded ship agree with the model" {
+  check_cards(model.crowded(percent: each(0, 10)))
+}

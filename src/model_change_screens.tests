@@ -65,6 +65,7 @@ fn check_presses(history: History, presses: [Press], width: Width) {
 
     screen = text.split('\n').list()
     ranked = check_rows(screen, history, place)
+    model_screens.check_margin(screen, history.today)
     if left is some(name) {
       place.selected = ranked.find_where(line => line.name == name) else 0
     }

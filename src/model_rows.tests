@@ -1,9 +1,10 @@
 // Checks the rows of every screen of generated ships against the model.
+import ./estimate { Percent }
 import ./fixtures
 import ./listing { Filter, Query, Ranking, Row, Way }
 import ./load { Vector }
 import ./model { Line, Share, Sketch, Triple, micrograms_with, whole_kg }
-import ./ship { Ship }
+import ./ship { Piece, Ship }
 
 // They agree to a micrometer, which is the finest that's shown.
 pub fn agree(found: Vector?, expected: Triple?) -> Bool {
@@ -58,6 +59,20 @@ test "adding a row anywhere in the file never makes the ship lighter" (
   }
 
   expect kg == whole_kg(sketch.shares())
+}
+
+fn weighed_pieces(ship: Ship) -> List<Piece> {
+  ship.pieces.filter(piece => piece.basis == :weighed)
+}
+
+// This only asks the two ships, and not the model.
+test "a larger margin never makes the ship lighter, or alters a weighed share" (
+  sketch: Sketch,
+  other: Percent,
+) {
+  less = Sketch { ..sketch, margin: min(sketch.percent(), other) }.ship()
+  more = Sketch { ..sketch, margin: max(sketch.percent(), other) }.ship()
+  expect more.total.kg >= less.total.kg and weighed_pieces(more) == weighed_pieces(less)
 }
 
 // A row that has k of the ship's n compartments may be out by k × (n - k) / 2 kg, which has nothing

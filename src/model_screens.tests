@@ -204,10 +204,16 @@ pub fn check_place_line(drawn: Str, place: Place, rows: Int) {
   expect squeezed(drawn) == squeezed("{route} {filter} {listed} by {query.ranking.title}")
 }
 
+pub fn check_margin(screen: [Str], sketch: Sketch) {
+  expect screen[2].replace("─", "").trim()
+    == if sketch.percent() == 0 { "" } else { "margin {sketch.percent()}%" }
+}
+
 fn check_screen(frame: tui.Frame, sketch: Sketch, place: Place) -> List<Line> {
   (text, ship, query) = (frame.text(), sketch.shares(), place.query)
   screen = text.split('\n').list()
   ranked = check_table(screen, ship, query)
+  check_margin(screen, sketch)
 
   // On a narrower screen, the lines around the table may be cut.
   if frame.columns < 100 { return ranked }

@@ -2,7 +2,7 @@
 import unicode
 import extra/term_ui as ui
 import ./browser { Browser }
-import ./estimate { Basis }
+import ./estimate { Basis, Percent }
 import ./figures { Places }
 import ./fixtures { liner, rows_in, ship_of, total_in }
 import ./load { Vector }
@@ -132,7 +132,7 @@ type Presses = List<Press> where it.size <= 5
 type Width = Int where 0 <= it <= 140
 type Height = Int where 0 <= it <= 26
 
-fn ship_with(parts: [Part]) -> Ship {
+fn ship_with(parts: [Part], margin: Percent = 0) -> Ship {
   var rows = "", may_be_in_previous = false
   for at, part in parts {
     assembly: Text = if may_be_in_previous and part.is_in_previous { "233-{at - 1}" } else { "" }
@@ -145,7 +145,7 @@ fn ship_with(parts: [Part]) -> Ship {
     may_be_in_previous = part.basis != :weighed or kg > 0
   }
 
-  ship_of(rows)
+  ship_of(rows, margin)
 }
 
 test "no number is shown in part, whatever the ship, the keys and the screen" (
@@ -173,6 +173,16 @@ test "no number is shown in part among the changes, or on their cards" (
 ) {
   keys = each(presses.map(press => press.keys).join(""), "i\r")
   check_numbers(ship_with(revisions.0), "c{keys}", widths, height, ship_with(revisions.1))
+}
+
+// Five parts stay within the limit on a file's masses, even if they're all doubled.
+test "no number is shown in part with a margin" (
+  parts: Parts,
+  margin: Percent,
+  widths: [Width; 4],
+  height: Height,
+) {
+  check_numbers(ship_with(parts.first_items(5), margin), each("", "gi\r"), widths, height)
 }
 
 fn cells_in(line: Str) -> List<Text> {
