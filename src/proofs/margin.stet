@@ -1,20 +1,11 @@
 // Neither a margin nor a new row changes what's replaced.
 part of margin
 
-proof fn replaced_through_parent(estimate: Estimate, at: Int) {
-  require 0 <= at < estimate.items.size
-  claim estimate.is_inside_weighed(at)
-    == (estimate.items[at].assembly is some(parent)
-      and (estimate.items[parent].basis == :weighed or estimate.is_inside_weighed(parent)))
-}
-
 proof fn the_same_are_replaced(one: Estimate, other: Estimate, at: Int) {
   require has_same_assemblies(one, other), 0 <= at < one.items.size
   decreases at
   claim one.is_inside_weighed(at) == other.is_inside_weighed(at)
 
-  replaced_through_parent(one, at)
-  replaced_through_parent(other, at)
   if one.items[at].assembly is some(parent) { the_same_are_replaced(one, other, parent) }
 }
 
@@ -23,8 +14,6 @@ proof fn a_new_row_replaces_nothing(before: Estimate, after: Estimate, new: Int,
   decreases at
   claim after.is_inside_weighed(lemmas.moved(at, new)) == before.is_inside_weighed(at)
 
-  replaced_through_parent(before, at)
-  replaced_through_parent(after, lemmas.moved(at, new))
   if before.items[at].assembly is some(parent) {
     a_new_row_replaces_nothing(before, after, new, parent)
   }
@@ -52,7 +41,6 @@ proof fn weighed_counts_the_same(estimate: Estimate, bare: Estimate, margin: Per
   require bare.items[at].basis == :weighed
   claim estimate.counted_kg(at) == bare.counted_kg(at)
 
-  the_same_are_replaced(estimate, bare, at)
   if not bare.is_inside_weighed(at) {
     lemmas.counts_in_full(estimate, at)
     lemmas.counts_in_full(bare, at)
