@@ -74,6 +74,22 @@ Press `c` and then `i`, to see why the sample got heavier and its center rose:
 - A row's effect is its signed mass times its distance from the earlier ship's center, divided by today's whole mass. So the effects add up to the movement on the second line. They're dashes if either ship has no mass.
 - Every key works here too. Rows rank by the size of their change, whether it's a gain or a loss, and a card shows an item as it was and as it is.
 
+## A margin on the guesses
+`--margin` takes a whole percentage from 0 to 100, and makes every guess that counts that much heavier.
+
+    tmp/main sample/items.csv sample/compartments.csv --margin 10
+
+Every figure, percentage and ranking then goes by the heavier masses, and both tables say so:
+
+    Whole ship  253,160 kg   LCG 20.084  TCG -0.038  VCG 3.218 m
+                20% guessed   62% calculated   18% weighed
+    ── margin 10% ──────────────────────────────────────────────────────────────────
+
+- Each guess is rounded to the nearest kilogram, with a half going up. It keeps its position, system and basis, and its card also gives the mass in the file. What's calculated or weighed gets no margin.
+- **A rest is worked out after the margin,** so that listing a part never makes the ship lighter. At 10%, an engine that's guessed at 8,000 kg counts for at least 8,800, and with a calculated block of 7,000 its rest is 1,800. In a calculated assembly, the margin on a guessed part comes out of the rest for as long as there is one.
+- With `--since`, both revisions get the same margin.
+- Any other value is refused with exit code 2. A margin that would take a file's masses past 10^12 kg is refused with exit code 1.
+
 ## The two files
 Both are UTF-8 CSV with commas, and are only read. Positions are in meters from any origin: x (LCG) runs forward, y (TCG) to port and z (VCG) up. Every column below has to be there, in any order, and others are ignored. Put `>` between the levels of a system or a compartment.
 
@@ -124,16 +140,22 @@ And between two revisions, whose ids are checked to be unique whenever they're c
 - Each earlier share of a changed item is taken away once, and each of today's is added once, with its own system, compartment and basis. There are no other shares. They go in the item's own row, or in that of the changed assembly that now replaces it, and no unchanged item has a row.
 - Each group or item with such a share has exactly one row, which holds just its own shares, and there are no other rows. They're in the order of their ranking, and those that tie are in the dictionary order of their names.
 
+And with a margin, whenever it's accepted:
+- Each guessed figure outside a weighed assembly is heavier by the percentage, to the nearest kilogram with a half going up. No other figure in the file changes, and nor does any position, system or basis. All of the above then holds of the heavier figures.
+- The ship is no lighter than without it, and each weighed item counts for just what it did.
+- Adding an item still never makes the ship lighter.
+
 The proofs start after the files are read, and stop at the rows, before anything is drawn. They cover calculations that finish. That none overflows is checked at run time, and tested at the largest values that the files allow.
 
 ## What's only tested
-Most of this is compared with a separate model, on generated ships of up to 12 items, with positions to the millimeter.
+Most of this is compared with a separate model, on generated ships of up to 12 items, with positions to the millimeter, and with and without a margin.
 - Reading the files. Ships are written with their rows and columns shuffled, a mistake is put in each column, ids are repeated, assemblies are put inside their own parts, and items are weighed at 0 kg. Ditto marks and stray quotes are put in each column of any two lines, ditto marks in every pattern over three rows and three columns, and notes get up to 16 commas and two line breaks. Other faults in the CSV itself have only examples.
 - That a new row in the file leaves the other items in the same order, which the proof that it never lightens the ship relies on. The test is that the ship gets no lighter.
 - Which shares get the odd kilograms, and that rounding doesn't pile up in a compartment, with up to 60 copies of each item. The proofs only keep each share within 1 kg. A row can still be a little out: with 10,000 cables through 1,000 compartments, a deck of 100 was out by up to 6 kg.
 - All that's drawn: the names, each figure under its heading, its rounding, the percentages, the bars, the lines above and below the table, and the cards. These are read back from screens of 20 to 140 columns, except that the lines around the table are only compared from 100 columns, and a card's lines before they're wrapped.
 - For changes, which name a row has, whether it says `new`, `gone` or `changed`, a group's count of items, the second line and the cards. Revisions are generated by editing a ship's masses, bases, systems, ends, assemblies, names and ids, and dropping rows. The words on why an item has changed have only examples.
+- For a margin, that it leaves each weighed item's whole kilograms in the same compartments, its label and the mass in the file on a card. Which margins are refused, and that both revisions get the same one, have only examples.
 - What each key does, in generated sequences. Page Up, Page Down and the color of each basis have only examples, and the other colors aren't tested.
 - Which decimals and columns a narrow table gives up, on examples.
 - That no figure is shown in part. Every number, with any unit, is read back from generated screens of up to 140 columns.
-- Size: 100,000 items in 1,000 compartments, a tenth of them long, load in about a second and 350 MB, and then take up to a quarter of a second for a key. If all of them run between random points of the ship, that's 6 seconds, 1.7 GB and 1.6 seconds. With an earlier revision of the same size in which everything differs, loading takes about twice as long, and 500 MB or 2.8 GB. Keys take no longer, unless the list of changes has more rows than the ship has items: with 200,000 it's 0.4 seconds.
+- Size: 100,000 items in 1,000 compartments, a tenth of them long, load in about a second and 350 MB, and then take up to a quarter of a second for a key. If all of them run between random points of the ship, that's 6 seconds, 1.7 GB and 1.6 seconds. With an earlier revision of the same size in which everything differs, loading takes about twice as long, and 500 MB or 2.8 GB. Keys take no longer, unless the list of changes has more rows than the ship has items: with 200,000 it's 0.4 seconds. A margin adds nothing noticeable.
