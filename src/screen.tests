@@ -175,6 +175,10 @@ test "no number is shown in part among the changes, or on their cards" (
   check_numbers(ship_with(revisions.0), "c{keys}", widths, height, ship_with(revisions.1))
 }
 
+test "the ellipsis that ends a short screen doesn't touch the margin" {
+  check_numbers(ship_with([], each(1, 10, 100)), "", List.filled_by(20, width => width), 3)
+}
+
 // Five parts stay within the limit on a file's masses, even if they're all doubled.
 test "no number is shown in part with a margin" (
   parts: Parts,

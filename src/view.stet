@@ -135,12 +135,13 @@ fn change_line(compared: Comparison, width: Int) {
 fn margin_rule(margin: Percent, width: Int) {
   if margin == 0 { return ui.separator() }
   label = " margin {margin}% "
-  lines.show([rule(2), Run { text: label, style: flagged }, rule(width - 2 - label.size)], width)
+
+  // The label never ends the line, since a screen that's too short ends in an ellipsis.
+  after = max(width - 2 - label.size, 1)
+  lines.show([rule(2), Run { text: label, style: flagged }, rule(after)], width)
 }
 
-fn rule(length: Int) -> Run {
-  Run { text: "─".repeat(max(length, 0)), style: Style { dim: true } }
-}
+fn rule(length: Int) -> Run { Run { text: "─".repeat(length), style: Style { dim: true } } }
 
 // A long route is cut at its start, so that the filter is never pushed off the screen.
 fn place_line(browser: Browser, width: Int) {
