@@ -119,43 +119,52 @@ Don't type a ditto mark ("), since CSV reads all that's between two of them as o
 - Whatever is in no box is listed as `(in no compartment)`.
 
 ## What's proved
-Given the items and compartments as they were read:
-- The rows by system and the rows by compartment both add up to the ship's whole number of kilograms, which is the sum of the items that count and the rests. The rows inside a group add up to that group's row.
-- An item and a part inside it never both count in full. Nothing inside a weighed assembly counts, and an item with no parts either counts or is inside a weighed assembly that does.
-- A weighed assembly that replaces parts puts more than 0 kg on the ship. This rests on there being no assembly that's weighed at 0 kg, which is checked whenever an estimate is made.
-- An assembly never counts for less than its own figure, unless it's inside a weighed one. Its rest makes up the difference and no more, and has its system, basis and position.
-- Adding an item never makes the ship lighter, wherever it goes among the others and whichever assembly it's a part of.
-- A divided item's shares are never negative, and add up to its mass exactly. Dividing it doesn't move the ship's center of gravity.
-- Whatever counts has one share in each compartment that it crosses, and none in any other. A share has the mass and the center of just the part that lies there, and its whole kilograms are less than 1 kg from that mass. For this an item is cut into a billion equal steps, and each is in the first box that holds its middle.
-- Each group or item with something to show has exactly one row, which holds just its own shares, and there are no other rows.
-- The rows are in the order of their ranking, and those that tie are in the dictionary order of their names, with numbers of any length compared by value.
-- A row's guessed, calculated and weighed masses are those of its shares before rounding, each of which has its item's basis, and they add up to its mass. By system, each is exactly what the row's items of that basis count for. The mixes of the Total row and of the whole ship are those of their shares too.
-- A row's center is where its mass balances, and its shift leads from the whole ship's center to where the rest would balance, under any filter. Both points are right to the nearest nanometer.
-- Under any filter, the list of all items has just the items and rests that count and have a matching basis, each with all that it counts for, even if that's 0 kg. No row anywhere has any mass that's filtered out. Filtered to guesses, the top rows add up to the shares of the guessed items and rests that count.
-- The rows on hand are always those for the current place, filter and ranking.
+The proofs start after the files are read, and stop at the rows, before anything is drawn. They cover calculations that finish. That none overflows is checked at run time, and tested at the largest values that the files allow.
 
-And between two revisions, whose ids are checked to be unique whenever they're compared:
+Below, a *share* is what an item or a rest has in one compartment.
+
+**What counts**
+- The ship's whole number of kilograms is the sum of the items that count and the rests. The rows by system add up to it, and so do the rows by compartment. The rows inside a group add up to that group's row.
+- An item and a part inside it never both count in full. Nothing inside a weighed assembly counts. An item with no parts either counts, or is inside a weighed assembly that does.
+- A weighed assembly that replaces parts counts for its own mass, even if they came to more. That this mass isn't 0 kg is checked on every load.
+- An assembly never counts for less than its own figure, unless it's inside a weighed one. Its rest makes up the difference and no more, and has its system, basis and position.
+- Adding a new item never makes the ship lighter, whichever assembly it's a part of. That doesn't cover putting existing items inside the new one.
+
+**Long items**
+- An item's shares are never negative, and add up to its mass exactly. Dividing it doesn't move the ship's center of gravity.
+- Whatever counts has one share in each compartment that it crosses, and none in any other. A share has the mass and the center of just the part that lies there, with the item cut to the nearest billionth of its length.
+- Rounding changes each share by less than 1 kg. **It isn't proved that this stays small over a whole compartment.** That's only tested in the ordinary table, and in the table of changes it can reach hundreds of kilograms (see REVIEWS.md). Centers, shifts and effects use the unrounded shares.
+
+**The rows**
+- The rows are always those for the current place, filter and ranking. Each group or item with something to show has exactly one row, which holds just its own shares, and there are no other rows.
+- The rows are in the order of their ranking. Those that tie go by name, as in a dictionary, with numbers in order.
+- A row's guessed, calculated and weighed masses are those of its unrounded shares with that basis, and add up to its unrounded mass. By system, each is exactly what the row's items of that basis count for. The Total row and the whole ship get theirs from their shares in the same way.
+- A row's center is where its mass balances. Its shift leads from the whole ship's center to where the ship would balance without that row, under any filter. Both points are right to the nearest nanometer.
+- A filter lets no mass of another basis into any row. The whole ship's list of items has every item and rest that counts and passes the filter, with all that it counts for, even if that's 0 kg. Under guesses, the top rows add up to all the guesses that count.
+
+**Changes since an earlier revision**
+
+That each revision's ids are unique is checked whenever two are compared.
 - Unfiltered, by system or by compartment, the changes add up to today's whole kilograms less the earlier ship's. The rows inside a group add up to that group's row.
 - Before they're rounded, the unfiltered effects add up to how far the ship's center moved. Each row's effect is less than a nanometer from its exact value.
-- Each earlier share of a changed item is taken away once, and each of today's is added once, with its own system, compartment and basis. There are no other shares. They go in the item's own row, or in that of the changed assembly that now replaces it, and no unchanged item has a row.
-- Each group or item with such a share has exactly one row, which holds just its own shares, and there are no other rows. They're in the order of their ranking, and those that tie are in the dictionary order of their names.
+- Each earlier share of a changed item is taken away once, and each of today's is added once, with its own system, compartment and basis. Nothing else is taken away or added.
+- Those shares go in the item's own row, or in that of the changed assembly that now replaces it. No unchanged item has a row.
+- As in the ordinary table, each group or item with something to show has one row of just its own shares, there are no others, and they're in order.
 
-And with a margin, whenever it's accepted:
-- Each guessed figure outside a weighed assembly is heavier by the percentage, to the nearest kilogram with a half going up. No other figure in the file changes, and nor does any position, system or basis. All of the above then holds of the heavier figures.
-- The ship is no lighter than without it, and each weighed item counts for just what it did.
-- Adding an item still never makes the ship lighter.
-
-The proofs start after the files are read, and stop at the rows, before anything is drawn. They cover calculations that finish. That none overflows is checked at run time, and tested at the largest values that the files allow.
+**With a margin that's accepted**
+- Each guessed mass in the file is heavier by the percentage, to the nearest kilogram with a half going up, unless it's inside a weighed assembly. No other mass in the file changes, and nor does any position, system or basis.
+- All of the above then holds of the heavier masses, so adding a new item still never makes the ship lighter. Rests are worked out from those masses, so a guessed rest can grow by more than the percentage, and a calculated rest can shrink.
+- The ship is no lighter than without the margin, though it may be no heavier. Each weighed item counts for just what it did.
 
 ## What's only tested
 Most of this is compared with a separate model, on generated ships of up to 12 items, with positions to the millimeter, and with and without a margin.
 - Reading the files. Ships are written with their rows and columns shuffled, a mistake is put in each column, ids are repeated, assemblies are put inside their own parts, and items are weighed at 0 kg. Ditto marks and stray quotes are put in each column of any two lines, ditto marks in every pattern over three rows and three columns, and notes get up to 16 commas and two line breaks. Other faults in the CSV itself have only examples.
 - That a new row in the file leaves the other items in the same order, which the proof that it never lightens the ship relies on. The test is that the ship gets no lighter.
-- Which shares get the odd kilograms, and that rounding doesn't pile up in a compartment, with up to 60 copies of each item. The proofs only keep each share within 1 kg. A row can still be a little out: with 10,000 cables through 1,000 compartments, a deck of 100 was out by up to 6 kg.
+- Which shares get the odd kilograms, and that rounding doesn't pile up in a compartment of the ordinary table, with up to 60 copies of each item. A row can still be a little out: with 10,000 cables through 1,000 compartments, a deck of 100 was out by up to 6 kg.
 - All that's drawn: the names, each figure under its heading, its rounding, the percentages, the bars, the lines above and below the table, and the cards. These are read back from screens of 20 to 140 columns, except that the lines around the table are only compared from 100 columns, and a card's lines before they're wrapped.
 - For changes, which name a row has, whether it says `new`, `gone` or `changed`, a group's count of items, the second line and the cards. Revisions are generated by editing a ship's masses, bases, systems, ends, assemblies, names and ids, and dropping rows. The words on why an item has changed have only examples.
 - For a margin, that it leaves each weighed item's whole kilograms in the same compartments, its label and the mass in the file on a card. Which margins are refused, and that both revisions get the same one, have only examples.
 - What each key does, in generated sequences. Page Up, Page Down and the color of each basis have only examples, and the other colors aren't tested.
 - Which decimals and columns a narrow table gives up, on examples.
-- That no figure is shown in part. Every number, with any unit, is read back from generated screens of up to 140 columns.
+- That no figure is shown in part. Every number, with any unit, is read back from generated screens of up to 140 columns. A screen of only a few rows can still cut one in its last cell (see REVIEWS.md).
 - Size: 100,000 items in 1,000 compartments, a tenth of them long, load in about a second and 350 MB, and then take up to a quarter of a second for a key. If all of them run between random points of the ship, that's 6 seconds, 1.7 GB and 1.6 seconds. With an earlier revision of the same size in which everything differs, loading takes about twice as long, and 500 MB or 2.8 GB. Keys take no longer, unless the list of changes has more rows than the ship has items: with 200,000 it's 0.4 seconds. A margin adds nothing noticeable.
