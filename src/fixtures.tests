@@ -104,6 +104,14 @@ pub const drifter = """
   S,Starter,Electrical,E,100,guessed,5,0,1,,,
   """
 
+// A whole file, with three ditto marks and an inch mark.
+pub const valves = """
+  id,name,system,maker,part_of,kg,basis,x,y,z,x2,y2,z2
+  V1,Sea chest,Piping,Acme,,300,weighed,4,0,1,,,
+  V2,Strainer,",Brown,,500,weighed,6,0,1,,,
+  V3,Gate valve 6",",",,700,weighed,20,0,1,,,
+  """
+
 // Each new row takes the place of the one with its id, or else goes at the end. An id by itself
 // deletes its row.
 pub fn revised(rows: Str, new_rows: [Text]) -> Text {

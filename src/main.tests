@@ -2,6 +2,7 @@
 import sockets { FakeSignals }
 import system { FakeDisk, FakeEnv, FakeLog, FakeStdin, FakeStdout }
 import unix { FakeTerminal }
+import ./fixtures
 
 fn disk_with_ship() -> FakeDisk {
   var disk = FakeDisk.new()
@@ -126,6 +127,16 @@ test "a mistake in the earlier file is reported with that file and its line" {
   add_earlier(rows)
   expect main() == 1 and Log.lines.size == 1
   expect Log.lines[0].starts_with("balance: earlier.csv:3: {message}")
+}
+
+test "a ditto mark that an inch mark closes is refused in either revision" {
+  run_as_written()
+  add_earlier("")
+  file = each("items.csv", "earlier.csv")
+  Fs.files[file] = concat([fixtures.valves])
+  Stdin.after(1s, "q")
+  expect main() == 1 and Log.lines.size == 1
+  expect Log.lines[0].starts_with("balance: {file}:3: a stray quote or a ditto mark")
 }
 
 test "any mistake in the other two files is reported before one in the earlier file" {

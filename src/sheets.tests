@@ -1,4 +1,5 @@
-import ./fixtures { point, ship_of }
+import ./fixtures { point, ship_of, valves }
+import ./ship { Ship }
 
 const item_header = "id,name,system,part_of,kg,basis,x,y,z,x2,y2,z2\n"
 const room_header = "compartment,x_min,x_max,y_min,y_max,z_min,z_max\n"
@@ -203,6 +204,28 @@ test "ditto marks are refused in three columns at once" {
 test "real notes load even if their row has two lines with as many commas as the header" {
   note = "\"first\n{"so,".repeat(13)}on\""
   expect kg_in(pumps_with("source,by,date", ["\"yard, aft\",{note},", ",,", ",,"])) == 101_500
+}
+
+test "the valves load once their ditto marks are spelled out" {
+  text = valves
+    .replace(`Strainer,"`, "Strainer,Piping")
+    .replace(`Gate valve 6",","`, `"Gate valve 6""",Piping,Brown`)
+  total = Ship.new(read_draft(text).estimate(), Layout { rooms: [] }).total
+  expect total.kg == 1500 and total.center()?.x == 12_133_333_333
+}
+
+test "a ditto mark is refused in a row that's short of cells" {
+  rows = "A,\"{each("", " ")},Piping,,500,guessed,1,0,4\nB,\",Piping,,700,guessed,1,0,4,,,"
+  expect refusal(rows) == "2: {joined}"
+}
+
+fn hull_with_note(note: Str) -> Text {
+  "{item_header.trim()},note\nH,Hull,Hull,,90000,calculated,12,0,2,,,,\"{note}\"\n"
+}
+
+test "a note may have a line break or begin with a comma, but can't begin with a line break" {
+  expect kg_in(hull_with_note(each("Dry, unpainted\nSee drawing 4", ", see drawing 4"))) == 90_000
+  expect refusal(hull_with_note("\nSee drawing 4"), header: "") == "2: {joined}"
 }
 
 const engine = "E,Engine,Propulsion,,0,weighed,5,0,1,,,"
