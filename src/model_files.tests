@@ -239,30 +239,76 @@ test "no row is swallowed, however many ditto marks each of three rows has" (
   }
 }
 
+// What may happen to a cell of a file that's typed by hand.
+type Slip = ditto(Padding) | inch_mark | quoted | left_out
+
+table Padding | text: Str {
+  nothing     | ""
+  spaces      | "  "
+  tab         | "\t"
+  no_break    | "\u{a0}"
+}
+
+// This doesn't ask which cells are mistakes, only that a file which loads has every row.
+test "no row is lost to a ditto mark, whatever else is wrong with the rows" (
+  sheet: Sheet,
+  place: u8,
+  newline: Newline,
+  padding: Padding,
+  slips: [Slip?; 6],
+) {
+  var rows = sheet.cells()
+  first = add_notes(edit rows, place)
+  for at, slip in reverse slips {
+    edit row = rows[2 + at / 3]
+    column = first + at % 3
+    match slip else continue {
+      :ditto(after) => row[column] = `"` + after.text
+      :inch_mark => row[column].add(`"`)
+      :quoted => row[column] = `"Pipe, 50 mm"`
+      :left_out => _ = row.remove(column)
+    }
+  }
+
+  closing_mark = each(`"`, `6"`)
+  for column in 0..rows[2].size {
+    for closing in 0..rows[3].size {
+      var marked = copy rows
+      marked[2][column] = `"` + padding.text
+      marked[3][closing] = closing_mark
+      outcome = sheet.outcome(marked, newline)
+      expect outcome == "5 rows" or not outcome.ends_with(" rows")
+    }
+  }
+}
+
 type Commas = Int where 0 <= it <= 16
 type Breaks = Int where 0 <= it <= 2
 
 fn note_with(commas: Commas, breaks: Breaks, newline: Newline, edit rng: random.Rng) -> Text {
   var pieces = List.filled(commas, Text(",")) + List.filled(breaks, Text(newline.text))
-  pieces.append(["and", `""`])
+  pieces.append(["and", `""`, " "])
   rng.shuffle(edit pieces)
-  "\"see{pieces.join("")}\""
+  pieces.join("")
 }
 
-test "real notes load unless one of them has a line break and as many commas as the header" (
+test "a note with a line break loads unless it begins like a ditto mark or has too many commas" (
   sheet: Sheet,
   place: u8,
   newline: Newline,
   notes: [(Commas, Breaks); 3],
   seed: u64,
 ) {
-  var rows = sheet.cells(), rng = random.new(seed)
+  var rows = sheet.cells(), rng = random.new(seed), is_mistake = false
   (first, row) = (add_notes(edit rows, place), 1 + rng.below(5))
+  header_commas = rows[0].join(",").count(",")
+  start = each("see", "")
   for at, (commas, breaks) in notes {
-    rows[row][first + at] = note_with(commas, breaks, newline, edit rng)
+    note = start + note_with(commas, breaks, newline, edit rng)
+    rows[row][first + at] = "\"{note}\""
+    is_ditto = [",", newline.text].any(edge => note.trim_prefix(" ").starts_with(edge))
+    if breaks > 0 and (is_ditto or commas >= header_commas) { is_mistake = true }
   }
 
-  header_commas = rows[0].join(",").count(",")
-  is_mistake = notes.any(((commas, breaks)) => breaks > 0 and commas >= header_commas)
   expect sheet.outcome(rows, newline) == if is_mistake { joined_at(row + 1) } else { "5 rows" }
 }
