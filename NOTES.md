@@ -10,7 +10,7 @@
 3. Dividing a long item among compartments neither loses nor adds a kilogram, and doesn't move the ship's center of gravity. What a compartment gains or loses by rounding doesn't grow with the number of items.
 4. The shift beside a row is how far the whole ship's center of gravity would move without that row, whatever is filtered out.
 5. The filter for guesses shows every guess that still counts, and nothing else.
-6. A file with a mistake in it is refused, with its line. No row is skipped or filled in by guessing, and one complete row never silently swallows another.
+6. A file with a mistake in it is refused, with its line. No row is skipped or filled in by guessing, and a ditto mark never loses a row unnoticed. A stray quote before a word can still pass for the start of a note.
 7. An assembly that hasn't been weighed never counts for less than its own figure, unless a weighed one around it replaces it. Adding a new row for a part never makes the ship lighter.
 8. On a screen of any size, a figure is shown whole or not at all.
 9. Unfiltered, by system or by compartment, the changes since an earlier revision add up to exactly today's whole kilograms less the earlier ship's, and a group's rows add up to its row.
@@ -29,8 +29,7 @@
 - Positions are rounded to the millimeter as they're read.
 - A position must be within 10 km of the origin, and the masses in a file may add up to 10^12 kg. That's what keeps the arithmetic exact.
 - Ids must be unique. A `part_of` that names no item, or leads round in a circle, is a mistake. Loading stops at the first mistake that it finds, and exits with 1. In the items and then in the compartments, it looks for bytes that aren't UTF-8, then at each row in turn, then for an unknown `part_of`, and then for a circle. Then it looks for the earliest line with an assembly that's weighed at 0 kg, and then at whether a margin takes the items past the limit. Last of all, an earlier revision is checked in the same way. Rows whose cells are all blank are passed over, however many cells they have. Any other row needs as many cells as the header, which can't repeat a name.
-- A cell that may have joined rows is reported before any other mistake in its row's cells, on the line where that row begins. The header's own cells are held to the same rule, and a CR by itself counts as a line break.
-- Ditto marks in three columns of a row can join it to the next with too few commas in any one cell. So a row is also a mistake if it comes apart into two or more complete rows, when each quoted cell that begins and ends with a comma or a line break is read as two ditto marks.
+- A cell that may have joined rows is reported before any other mistake in its row's cells, on the line where that row begins. The header's own cells are held to the same rules, and so is a row that's blank but for a line break in a cell. A CR by itself counts as a line break, and a tab or a no-break space as a space.
 - Names and ids are case-sensitive. Spaces, tabs and line breaks inside them count as one space.
 - Parts that were replaced are never rows, and an unweighed assembly with parts is a row only as its rest. They're on the cards of the items that count instead, which say which assemblies have a rest.
 - A rest's card gives its assembly's id, the assembly's own figure, and what its parts came to, which includes the rests of inner assemblies.

@@ -93,7 +93,11 @@ Every figure, percentage and ranking then goes by the heavier masses, and both t
 ## The two files
 Both are UTF-8 CSV with commas, and are only read. Positions are in meters from any origin: x (LCG) runs forward, y (TCG) to port and z (VCG) up. Every column below has to be there, in any order, and others are ignored. Put `>` between the levels of a system or a compartment.
 
-Don't type a ditto mark ("), since CSV reads all that's between two of them as one cell. So in any column of either file, **a cell is a mistake if it has a line break, and at least as many commas as stand between the header's cells.** A real note like that has to lose its line breaks or some commas. Complete rows that are joined by several ditto marks each are refused too, though no one cell has that many commas. A ditto mark in a row that's also short of cells can still pass for the start of a note.
+Don't type a ditto mark ("), since CSV reads all that's between two of them as one cell. So in any column of either file, **a cell that holds a line break is a mistake** if either of these is true:
+- It begins, after any spaces, with a comma or a line break. So a real note of several lines can't begin that way.
+- It has at least as many commas as stand between the header's cells. A real note like that has to lose its line breaks or some commas.
+
+A stray quote before a word can still pass for the start of a note, and then the rows up to the next quote are read as one.
 
 **Items:**
 
@@ -158,7 +162,7 @@ That each revision's ids are unique is checked whenever two are compared.
 
 ## What's only tested
 Most of this is compared with a separate model, on generated ships of up to 12 items, with positions to the millimeter, and with and without a margin.
-- Reading the files. Ships are written with their rows and columns shuffled, a mistake is put in each column, ids are repeated, assemblies are put inside their own parts, and items are weighed at 0 kg. Ditto marks and stray quotes are put in each column of any two lines, ditto marks in every pattern over three rows and three columns, and notes get up to 16 commas and two line breaks. Other faults in the CSV itself have only examples.
+- Reading the files. Ships are written with their rows and columns shuffled, a mistake is put in each column, ids are repeated, assemblies are put inside their own parts, and items are weighed at 0 kg. Ditto marks and stray quotes are put in each column of any two lines, ditto marks in every pattern over three rows and three columns and among inch marks and missing cells, and notes get up to 16 commas and two line breaks. Other faults in the CSV itself have only examples.
 - That a new row in the file leaves the other items in the same order, which the proof that it never lightens the ship relies on. The test is that the ship gets no lighter.
 - Which shares get the odd kilograms, and that rounding doesn't pile up in a compartment of the ordinary table, with up to 60 copies of each item. A row can still be a little out: with 10,000 cables through 1,000 compartments, a deck of 100 was out by up to 6 kg.
 - All that's drawn: the names, each figure under its heading, its rounding, the percentages, the bars, the lines above and below the table, and the cards. These are read back from screens of 20 to 140 columns, except that the lines around the table are only compared from 100 columns, and a card's lines before they're wrapped.

@@ -60,24 +60,24 @@ fn for_each_record(text: Str, columns: [Text], handle: fn(Record) fails Mistake)
   }
 }
 
+const line_breaks = ascii_set("\r\n")
+
+fn has_line_break(cell: Str) -> Bool { cell.find_in(line_breaks) is not none }
+
 // Goes to the next row that isn't blank, and returns false if there's none.
 fn next_row(edit reader: csv.Reader) -> Bool {
   while reader.next() {
-    if not reader.row.all(cell => cell.is_blank()) { return true }
+    if reader.row.any(cell => not cell.is_blank() or has_line_break(cell)) { return true }
   }
 
   false
 }
 
-const line_breaks = ascii_set("\r\n")
-const cell_edges = ascii_set(",\r\n")
-
-// A quote in the same column of two rows makes one valid cell of all that's between them, which has
-// the end of one row and the start of another. `width` is the number of cells in the header.
+// Quotes in two rows make one valid cell of all that's between them, which has the end of one row
+// and the start of another. `width` is the number of cells in the header.
 fn refuse_joined_rows(cells: [Text], line: Size, width: Int) {
-  broken = cells.filter(cell => cell.find_in(line_breaks) is not none)
-  if broken.is_empty() { return }
-  if broken.any(cell => cell.count(",") >= width - 1) or complete_rows_in(cells, width) > 1 {
+  broken = cells.filter(cell => has_line_break(cell))
+  if broken.any(cell => may_follow_ditto(cell) or cell.count(",") >= width - 1) {
     fail Mistake {
       line,
       message: "a stray quote or a ditto mark may have joined rows, starting with this one",
@@ -85,17 +85,10 @@ fn refuse_joined_rows(cells: [Text], line: Size, width: Int) {
   }
 }
 
-// Several ditto marks in a row spread its commas over several cells. This puts back the commas and
-// line breaks that stood between two marks, and counts the lines that then have `width` cells.
-fn complete_rows_in(cells: [Text], width: Int) -> Int {
-  typed = cells.map(cell => if is_between_dittos(cell) { cell } else { "" }).join(",")
-  typed.split_in(line_breaks).filter(line => line.count(",") == width - 1).size
-}
-
-// A ditto mark is alone in its cell, so it has a comma or a line break on each side.
-fn is_between_dittos(cell: Str) -> Bool {
-  inside = cell.trim_chars(" ")
-  not inside.is_empty() and cell_edges.has(inside[0]) and cell_edges.has(inside[inside.size - 1])
+// A ditto mark is alone in its cell, so after any spaces comes a comma or the end of its line.
+fn may_follow_ditto(text: Str) -> Bool {
+  (spaces, rest) = unicode.split_prefix_where(text, char => char.is_space())
+  has_line_break(spaces) or rest.starts_with(",")
 }
 
 fn Record.mistake(self, message: Text) -> Mistake { Mistake { line: @line, message } }

@@ -76,7 +76,7 @@ test "a cell that doesn't fit is refused, with its line" {
 test "a misspelled column is refused" {
   expect refusal("", header: item_header.replace("part_of", "partof"))
     == "1: there's no column called part_of"
-  expect refusal("", header: each("", "\"\n\"")) == "1: there's no column called id"
+  expect refusal("", header: "") == "1: there's no column called id"
 }
 
 test "a no-break space around a heading is ignored, as it is around a cell" {
@@ -226,6 +226,11 @@ fn hull_with_note(note: Str) -> Text {
 test "a note may have a line break or begin with a comma, but can't begin with a line break" {
   expect kg_in(hull_with_note(each("Dry, unpainted\nSee drawing 4", ", see drawing 4"))) == 90_000
   expect refusal(hull_with_note("\nSee drawing 4"), header: "") == "2: {joined}"
+}
+
+test "two ditto marks are refused even if their rows have nothing else" {
+  expect refusal("{hull}\n,,\"\n\",,") == "3: {joined}"
+  expect refusal("", header: "\"\n\"") == "1: {joined}"
 }
 
 const engine = "E,Engine,Propulsion,,0,weighed,5,0,1,,,"
