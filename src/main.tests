@@ -69,6 +69,32 @@ test "ditto marks are reported like any other mistake" {
   ]
 }
 
+fn hull_and_engine(kg: Str) -> List<u8> {
+  concat([
+    "id,name,system,part_of,kg,basis,x,y,z,x2,y2,z2\nH,Hull,Hull,,90000,calculated,12,0,2,,,\n",
+    "E,Engine,Propulsion,,{kg},weighed,5.000,0,1,,,\n",
+  ])
+}
+
+test "a mass whose point may mark the thousands is refused, and the message says what to write" {
+  run_as_written()
+  kg = each("8.000", "8.720")
+  Fs.files["items.csv"] = hull_and_engine(kg)
+  Stdin.after(1s, "q")
+  expect main() == 1
+  expect Log.lines == [
+    "balance: items.csv:3: kg is \"{kg}\", whose point may mark decimals or thousands. "
+      + "Write the kilograms without a point",
+  ]
+}
+
+test "a mass may have any other point, and a position may have three decimals" {
+  run_as_written()
+  Fs.files["items.csv"] = hull_and_engine(each("8000", "8000.0", "8000.00", "8.000e3"))
+  Stdin.after(1s, "q")
+  expect main() == 0 and Stdout.out.contains("98,000 kg")
+}
+
 const weightless_engine =
   "E,Engine,Drive,,0,weighed,5,0,1,,,\nB,Block,Drive,E,7000,guessed,5,0,1,,,\n"
 
