@@ -78,6 +78,29 @@ test "a mistake in any cell of an item is refused, with its line and its column"
   }
 }
 
+type Thousands = Int where 0 <= it <= 999
+type Zeros = Int where 0 <= it <= 6
+
+// Returns the mass that's read, or none if the file is refused.
+fn mass_from(cell: Str) -> Int? {
+  text = "{columns.join(",")}\nE,Engine,Drive,,\"{cell}\",weighed,5,0,1,,,"
+  sheets.read_draft(text).estimate().items[0].kg catch _ { none }
+}
+
+test "a mass is never misread, however its thousands are marked" (groups: [Thousands; 3]) {
+  kg = (groups[0] * 1000 + each(0, groups[1])) * 1000 + each(0, groups[2])
+  for mass in [kg, kg / 1000] {
+    for mark in [".", ",", " ", "'", "\u{a0}"] {
+      read = mass_from(" {mass.with_commas().replace(",", mark)} ")
+      expect read is none or read == mass
+    }
+  }
+}
+
+test "a mass may end in a point and any number of zeros but three" (kg: u32, zeros: Zeros) {
+  expect mass_from("{kg}.{"0".repeat(zeros)}") == if zeros == 3 { none } else { some(Int(kg)) }
+}
+
 test "a mistake in any cell of a compartment is refused, with its line and its column" (seed: u64) {
   header: List<Text> = ["compartment", "x_min", "x_max", "y_min", "y_max", "z_min", "z_max"]
   var rows = cells_of(["Aft,0,9,-4,4,0,5", "Hold,9,20,-4,4,0,5", "Peak,20,30,-2,2,1,5"])
