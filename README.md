@@ -107,6 +107,7 @@ A stray quote before a word can still pass for the start of a note, and then the
     P,Fire main,Piping,,1460,calculated,2,3.7,3.8,39,,
 
 - `kg` is a whole number, and `basis` is `guessed`, `calculated` or `weighed`.
+- **A mass can't end in a point and exactly three digits,** since `8.000` is 8 in some countries and 8,000 in others. Write the kilograms without a point. In a position, a point always marks the decimals.
 - `part_of` is blank, or the id of the assembly that the item belongs to. A weighed assembly counts in place of everything inside it.
 - An assembly that isn't weighed never counts for less than its own figure. Its parts count, and if all that counts inside it weighs less, the difference counts too, as an item such as `Rest of Main engine`. That has the assembly's system, basis and position, and counts toward any assembly around it.
 - The file can't say whether a parts list is complete. **Once it is, set the assembly's own mass to 0,** and only its parts count. Keep its basis `guessed` or `calculated`. An item that's `weighed` at 0 kg and has any part is refused, since it would take its parts off the ship.
@@ -162,7 +163,7 @@ That each revision's ids are unique is checked whenever two are compared.
 
 ## What's only tested
 Most of this is compared with a separate model, on generated ships of up to 12 items, with positions to the millimeter, and with and without a margin.
-- Reading the files. Ships are written with their rows and columns shuffled, a mistake is put in each column, ids are repeated, assemblies are put inside their own parts, and items are weighed at 0 kg. Ditto marks and stray quotes are put in each column of any two lines, ditto marks in every pattern over three rows and three columns and among inch marks and missing cells, and notes get up to 16 commas and two line breaks. Other faults in the CSV itself have only examples.
+- Reading the files. Ships are written with their rows and columns shuffled, a mistake is put in each column, thousands are marked in five ways, ids are repeated, assemblies are put inside their own parts, and items are weighed at 0 kg. Ditto marks and stray quotes are put in each column of any two lines, ditto marks in every pattern over three rows and three columns and among inch marks and missing cells, and notes get up to 16 commas and two line breaks. Other faults in the CSV itself have only examples.
 - That a new row in the file leaves the other items in the same order, which the proof that it never lightens the ship relies on. The test is that the ship gets no lighter.
 - Which shares get the odd kilograms, and that rounding doesn't pile up in a compartment of the ordinary table, with up to 60 copies of each item. A row can still be a little out: with 10,000 cables through 1,000 compartments, a deck of 100 was out by up to 6 kg.
 - All that's drawn: the names, each figure under its heading, its rounding, the percentages, the bars, the lines above and below the table, and the cards. These are read back from screens of 20 to 140 columns, except that the lines around the table are only compared from 100 columns, and a card's lines before they're wrapped.

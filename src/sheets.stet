@@ -125,7 +125,17 @@ fn Record.route(self, column: Str) -> Route {
 }
 
 fn Record.kilograms(self, column: Str) -> Kilograms {
-  number = WholeNumber.read(@cell(column)) else fail @misfit(column, "a whole number")
+  cell = @cell(column)
+  if cell.cut_last('.').1 is some(end)
+      and end.size == 3
+      and end.bytes.all(byte => byte.is_digit()) {
+    fail @mistake(
+      "{column} is \"{cell}\", whose point may mark decimals or thousands. "
+        + "Write the kilograms without a point"
+    )
+  }
+
+  number = WholeNumber.read(cell) else fail @misfit(column, "a whole number")
   Kilograms.of(number.units) else fail @misfit(column, "from 0 to {max_kg.with_commas()}")
 }
 
