@@ -6,6 +6,7 @@ import ./estimate { Basis, Percent }
 import ./figures { Places }
 import ./fixtures { liner, rows_in, ship_of, total_in }
 import ./load { Vector }
+import ./sheets
 import ./ship { Ship }
 import ./space { Axis }
 import ./view
@@ -177,6 +178,38 @@ test "no number is shown in part among the changes, or on their cards" (
 
 test "the ellipsis that ends a short screen doesn't touch the margin" {
   check_numbers(ship_with([], each(1, 10, 100)), "", List.filled_by(20, width => width), 3)
+}
+
+const sample_earlier: Str = embed "../sample/earlier.csv"
+const sample_items: Str = embed "../sample/items.csv"
+const sample_rooms: Str = embed "../sample/compartments.csv"
+
+fn sample(items: Str) -> Ship {
+  Ship.new(sheets.read_draft(items).estimate(), sheets.read_layout(sample_rooms))
+}
+
+fn last_line(take today: Ship, take earlier: Ship, keys: Str, width: Int, height: Int) -> Text {
+  var browser = Browser.new(today, earlier), session = ui.Session.new((width, height))
+  session.send_keys(keys)
+  lines_of(edit session, edit browser)[height - 1]
+}
+
+test "the ellipsis that ends a short screen doesn't cut a unit" {
+  expect last_line(sample(sample_items), sample(sample_earlier), "c", 61, 2)
+    == "Change      +5,350 kg   LCG -71.56  TCG +51.38  VCG +96.55  …"
+}
+
+const loose_pump = """
+  H,Hull,Hull,,90000,calculated,12,0,2,,,
+  M,Module 150,Hull,,500,weighed,1,0,1,,,
+  P,Pump,Hull,,90,guessed,1,0,1,,,
+  """
+
+const fitted_pump = loose_pump.replace("Pump,Hull,", "Pump,Hull,M")
+
+test "the ellipsis that ends a short screen doesn't cut a number in a name" {
+  expect last_line(ship_of(fitted_pump), ship_of(loose_pump), "ci", 50, 7)
+    == "Pump: takes away 90 kg, now replaced by Module   …"
 }
 
 // Five parts stay within the limit on a file's masses, even if they're all doubled.
