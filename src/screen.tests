@@ -212,6 +212,24 @@ test "the ellipsis that ends a short screen doesn't cut a number in a name" {
     == "Pump: takes away 90 kg, now replaced by Module   …"
 }
 
+// A figure only meets the last cell at one or two widths, so these try them all.
+const every_width = List.filled_by(101, width => width)
+
+test "no number is shown in part on any short screen of the sample" {
+  (keys, height) = (each("", "gi", "v\r", "c", "ci", "ci\r"), each(1..=13))
+  check_numbers(sample(sample_items), keys, every_width, height, sample(sample_earlier))
+}
+
+test "no number is shown in part on a short screen, whichever line is its last" (
+  revisions: (Parts, Parts),
+  margin: Percent,
+  presses: Presses,
+) {
+  (keys, height) = (each("", "c") + presses.map(press => press.keys).join(""), each(1..=8))
+  (today, earlier) = (revisions.0.first_items(5), revisions.1.first_items(5))
+  check_numbers(ship_with(today, margin), keys, every_width, height, ship_with(earlier, margin))
+}
+
 // Five parts stay within the limit on a file's masses, even if they're all doubled.
 test "no number is shown in part with a margin" (
   parts: Parts,
