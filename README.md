@@ -171,5 +171,5 @@ Most of this is compared with a separate model, on generated ships of up to 12 i
 - For a margin, that it leaves each weighed item's whole kilograms in the same compartments, its label and the mass in the file on a card. Which margins are refused, and that both revisions get the same one, have only examples.
 - What each key does, in generated sequences. Page Up, Page Down and the color of each basis have only examples, and the other colors aren't tested.
 - Which decimals and columns a narrow table gives up, on examples.
-- That no figure is shown in part. Every number, with any unit, is read back from generated screens of up to 140 columns. A screen of only a few rows can still cut one in its last cell (see REVIEWS.md).
+- That no figure is shown in part. Every number, with any unit, is read back from generated screens of up to 140 columns. Screens of only a few rows are also read at the widths that their last line just fills, and the sample's at every width up to 100.
 - Size: 100,000 items in 1,000 compartments, a tenth of them long, load in about a second and 350 MB, and then take up to a quarter of a second for a key. If all of them run between random points of the ship, that's 6 seconds, 1.7 GB and 1.6 seconds. With an earlier revision of the same size in which everything differs, loading takes about twice as long, and 500 MB or 2.8 GB. Keys take no longer, unless the list of changes has more rows than the ship has items: with 200,000 it's 0.4 seconds. A margin adds nothing noticeable.

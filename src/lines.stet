@@ -46,18 +46,22 @@ pub fn cut_start(text: Str, width: Int) -> Text {
 // Cuts or pads the text to exactly this width.
 pub fn fit(text: Str, width: Int) -> Text { unicode.pad_end(cut_end(text, width), width) }
 
-// Draws one line, which ends in an ellipsis if it doesn't fit.
-pub fn show(runs: [Run], width: Int) {
+// Draws one line, which ends in an ellipsis if it doesn't fit. With `is_last`, it's the last that a
+// short screen has room for. The widgets write an ellipsis over its last cell, so it's cut there.
+pub fn show(runs: [Run], width: Int, is_last: Bool = false) {
   var text = "", styles = List<StyledRange>()
   for run in runs {
     styles.push(StyledRange { start: text.size, end: text.size + run.text.size, style: run.style })
     text.add(run.text)
   }
 
+  if is_last { text = unicode.pad_end(text, width + 1) }
   ui.styled_text(tui.styled_runs(cut_end(text, width), styles), wraps: false)
 }
 
-pub fn label(text: Str, width: Int, style: Style = Style {}) { show([Run { text, style }], width) }
+pub fn label(text: Str, width: Int, style: Style = Style {}, is_last: Bool = false) {
+  show([Run { text, style }], width, is_last)
+}
 
 // Draws text that wraps.
 pub fn paragraph(text: Str, width: Int) {

@@ -196,7 +196,7 @@ fn last_line(take today: Ship, take earlier: Ship, keys: Str, width: Int, height
 
 test "the ellipsis that ends a short screen doesn't cut a unit" {
   expect last_line(sample(sample_items), sample(sample_earlier), "c", 61, 2)
-    == "Change      +5,350 kg   LCG -71.56  TCG +51.38  VCG +96.55  …"
+    == "Change      +5,350 kg   LCG -71.56  TCG +51.38  VCG +96.55 ……"
 }
 
 const loose_pump = """
@@ -209,25 +209,27 @@ const fitted_pump = loose_pump.replace("Pump,Hull,", "Pump,Hull,M")
 
 test "the ellipsis that ends a short screen doesn't cut a number in a name" {
   expect last_line(ship_of(fitted_pump), ship_of(loose_pump), "ci", 50, 7)
-    == "Pump: takes away 90 kg, now replaced by Module   …"
+    == "Pump: takes away 90 kg, now replaced by Module … …"
 }
 
-// A figure only meets the last cell at one or two widths, so these try them all.
-const every_width = List.filled_by(101, width => width)
-
+// A figure only meets the last cell at one or two widths, so this tries them all.
 test "no number is shown in part on any short screen of the sample" {
   (keys, height) = (each("", "gi", "v\r", "c", "ci", "ci\r"), each(1..=13))
-  check_numbers(sample(sample_items), keys, every_width, height, sample(sample_earlier))
+  widths = List.filled_by(101, width => width)
+  check_numbers(sample(sample_items), keys, widths, height, sample(sample_earlier))
 }
 
-test "no number is shown in part on a short screen, whichever line is its last" (
+test "no number is shown in part on a short screen whose last line just fills it" (
   revisions: (Parts, Parts),
   margin: Percent,
   presses: Presses,
 ) {
   (keys, height) = (each("", "c") + presses.map(press => press.keys).join(""), each(1..=8))
-  (today, earlier) = (revisions.0.first_items(5), revisions.1.first_items(5))
-  check_numbers(ship_with(today, margin), keys, every_width, height, ship_with(earlier, margin))
+  today = ship_with(revisions.0.first_items(5), margin)
+  earlier = ship_with(revisions.1.first_items(5), margin)
+  full =
+    unicode.display_width(last_line(today, earlier, keys, 300, height).trim_suffix("…").trim_end())
+  check_numbers(today, keys, [max(full - 1, 0), full, full + 1], height, earlier)
 }
 
 // Five parts stay within the limit on a file's masses, even if they're all doubled.

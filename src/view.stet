@@ -20,20 +20,23 @@ const full_help_width = 86
 const bold = Style { bold: true }
 const flagged = Style { color: :yellow, reverse: true }
 
-pub fn show(edit browser: Browser) { ui.with_size((width, _) => show_within(edit browser, width)) }
+pub fn show(edit browser: Browser) {
+  ui.with_size((width, height) => show_within(edit browser, width, height))
+}
 
-fn show_within(edit browser: Browser, width: Size) {
-  ship_line(browser, width)
+// A screen that's too short for everything gives the table one row, and ends where it runs out.
+fn show_within(edit browser: Browser, width: Size, height: Size) {
+  ship_line(browser, width, is_last: height == 1)
   match browser.shown {
-    :ordinary(_, _) => mix_line(browser.ship_mix, width)
-    :changes(_, _, compared) => change_line(compared.value, width)
+    :ordinary(_, _) => mix_line(browser.ship_mix, width, is_last: height == 2)
+    :changes(_, _, compared) => change_line(compared.value, width, is_last: height == 2)
   }
 
-  margin_rule(browser.ship.estimate.margin, width)
-  place_line(browser, width)
+  margin_rule(browser.ship.estimate.margin, width, is_last: height == 3)
+  place_line(browser, width, is_last: height == 4)
   ui.column(height: :fill, () => row_table.show(edit browser, width))
   ui.separator()
-  selection_lines(browser, width)
+  selection_lines(browser, width, rows_left: height - 6)
   ui.key_help()
 
   can_compare = browser.comparison is not none
@@ -74,22 +77,30 @@ fn page(title: Str, body: [Text], width: Size) -> Bool {
   is_done
 }
 
-fn selection_lines(browser: Browser, width: Int) {
-  ui.column(height: :fixed(2), () => match browser.shown {
-    :ordinary(rows, _) => if rows.value.get(browser.selected) is some(row) {
-      ship = browser.ship.value
-      summary_line(row.subject.name(ship), details.summary(ship, row), width)
-      lines.label(details.shift_sentence(row.shift), width)
-    }
-    :changes(rows, _, compared) => if rows.value.get(browser.selected) is some(row) {
-      summary_line(row.name(compared.value), change_details.summary(compared.value, row), width)
-      lines.label(change_details.effect_sentence(row.effect), width)
-    }
-  })
+fn selection_lines(browser: Browser, width: Int, rows_left: Int) {
+  ui.column(
+    height: :fixed(2),
+    () => if describe_selection(browser) is some((name, summary, sentence)) {
+      runs = [Run { text: name, style: bold }, Run { text: ": {summary}" }]
+      lines.show(runs, width, is_last: rows_left == 1)
+      lines.label(sentence, width, is_last: rows_left == 2)
+    },
+  )
 }
 
-fn summary_line(name: Str, summary: Str, width: Int) {
-  lines.show([Run { text: name, style: bold }, Run { text: ": {summary}" }], width)
+// Returns the selected row's name, its summary and the sentence on how it moves the ship.
+fn describe_selection(browser: Browser) -> (Text, Text, Text)? {
+  match browser.shown {
+    :ordinary(rows, _) => {
+      (row, ship) = (try rows.value.get(browser.selected), browser.ship.value)
+      (row.subject.name(ship), details.summary(ship, row), details.shift_sentence(row.shift))
+    }
+    :changes(rows, _, compared) => {
+      row = try rows.value.get(browser.selected)
+      summary = change_details.summary(compared.value, row)
+      (row.name(compared.value), summary, change_details.effect_sentence(row.effect))
+    }
+  }
 }
 
 fn center_text(center: Vector?) -> Text {
@@ -97,22 +108,23 @@ fn center_text(center: Vector?) -> Text {
   "LCG {figures.meters(known.x, 3)}  TCG {figures.meters(known.y, 3)}  VCG {figures.meters(known.z, 3)} m"
 }
 
-fn ship_line(browser: Browser, width: Int) {
+fn ship_line(browser: Browser, width: Int, is_last: Bool) {
   total = browser.ship.total
   lines.label(
     "Whole ship  {total.kg.with_commas()} kg   {center_text(total.center())}",
     width,
     bold,
+    is_last,
   )
 }
 
-fn mix_line(mix: Mix, width: Int) {
+fn mix_line(mix: Mix, width: Int, is_last: Bool) {
   runs = Basis.all.map(basis => Run {
     text: "{figures.percent(mix.micrograms(basis), mix.total())} {basis.name}   ",
     style: row_table.basis_style(basis),
   })
 
-  lines.show([Run { text: " ".repeat(12) }] + runs, width)
+  lines.show([Run { text: " ".repeat(12) }] + runs, width, is_last)
 }
 
 fn effect_text(nanometers: i128?) -> Text {
@@ -120,7 +132,7 @@ fn effect_text(nanometers: i128?) -> Text {
   figures.signed_millimeters(length, figures.places_for(length))
 }
 
-fn change_line(compared: Comparison, width: Int) {
+fn change_line(compared: Comparison, width: Int, is_last: Bool) {
   change = compared.today.ship.total.minus(compared.earlier.ship.total)
   effect = compared.effect(change)
   (x, y, z) = (effect_text(effect?.x), effect_text(effect?.y), effect_text(effect?.z))
@@ -128,23 +140,22 @@ fn change_line(compared: Comparison, width: Int) {
     "Change      {figures.signed_kilograms(change.kg)} kg   LCG {x}  TCG {y}  VCG {z} mm",
     width,
     Style { color: :magenta, bold: true },
+    is_last,
   )
 }
 
 // The margin is named in the rule, since long figures or names can fill any other line.
-fn margin_rule(margin: Percent, width: Int) {
+fn margin_rule(margin: Percent, width: Int, is_last: Bool) {
   if margin == 0 { return ui.separator() }
   label = " margin {margin}% "
-
-  // The label never ends the line, since a screen that's too short ends in an ellipsis.
-  after = max(width - 2 - label.size, 1)
-  lines.show([rule(2), Run { text: label, style: flagged }, rule(after)], width)
+  after = max(width - 2 - label.size, 0)
+  lines.show([rule(2), Run { text: label, style: flagged }, rule(after)], width, is_last)
 }
 
 fn rule(length: Int) -> Run { Run { text: "─".repeat(length), style: Style { dim: true } } }
 
 // A long route is cut at its start, so that the filter is never pushed off the screen.
-fn place_line(browser: Browser, width: Int) {
+fn place_line(browser: Browser, width: Int, is_last: Bool) {
   query = browser.query
   filter = if query.filter == :everything { "" } else { " {query.filter.title} " }
   heading = if browser.shown is :changes(_, _, _) { "Changes by" } else { "By" }
@@ -157,5 +168,5 @@ fn place_line(browser: Browser, width: Int) {
     Run { text: filter, style: flagged },
     Run { text: " {ranking}" },
   ]
-  lines.show(runs, width)
+  lines.show(runs, width, is_last)
 }
