@@ -55,15 +55,13 @@ pub fn estimate_of(rows: Str) -> Estimate {
   sheets.read_draft("id,name,system,part_of,kg,basis,x,y,z,x2,y2,z2\n{rows}").estimate()
 }
 
-// Reads the rows of an items file, for a ship with two compartments.
-pub fn ship_of(rows: Str, percent: Percent = 0) -> Ship {
+const aft_and_fore = "Aft,0,10,-5,5,0,5\nFore,10,30,-5,5,0,5"
+
+// Reads the rows of an items file, for a ship with two compartments unless others are given.
+pub fn ship_of(rows: Str, percent: Percent = 0, rooms: Str = aft_and_fore) -> Ship {
   Ship.new(
     margin.add(estimate_of(rows), percent) else panic("it's within the limit"),
-    sheets.read_layout("""
-      compartment,x_min,x_max,y_min,y_max,z_min,z_max
-      Aft,0,10,-5,5,0,5
-      Fore,10,30,-5,5,0,5
-      """),
+    sheets.read_layout("compartment,x_min,x_max,y_min,y_max,z_min,z_max\n{rooms}"),
   )
 }
 
