@@ -75,18 +75,13 @@ test "a larger margin never makes the ship lighter, or alters a weighed share" (
   expect more.total.kg >= less.total.kg and weighed_pieces(more) == weighed_pieces(less)
 }
 
-// A row that has k of the ship's n compartments may be out by k × (n - k) / 2 kg, which has nothing
-// to do with how many items there are.
 fn check_rounding(ship: Ship, shares: [Share], copies: Int, query: Query) {
-  rooms = Set.of(shares.map(share => share.room)).keys()
   rows = query.rows(ship)
   for line in model.lines_of(shares, query).filter(line => line.is_group) {
     row = rows.first_where(row => row.subject == :group(line.name)) else panic("it has no row")
-    inner = query.inside(line.name)
-    inside = rooms.count(room => room.first_items(inner.route.size) == inner.route)
     error = row.load.kg * 1_000_000_000 - copies * model.micrograms(line.shares)
-    expect error.abs() <= inside * (rooms.size - inside) * 500_000_000
-    check_rounding(ship, shares, copies, inner)
+    expect error.abs() < 1_000_000_000
+    check_rounding(ship, shares, copies, query.inside(line.name))
   }
 }
 

@@ -5,6 +5,7 @@ import ./estimate { Basis, Estimate, Item, Standing, holder_has_parts, whole_shi
 import ./layout { Layout, Owed, Route }
 import ./lemmas
 import ./load { Load, Measure }
+import ./rounding
 import ./space { Run, steps_per_run }
 
 // What a counted item has in one compartment. `item` is its position in the estimate, and a
@@ -36,6 +37,7 @@ pub type Ship {
   // Whatever counts has a piece, even if it weighs nothing, and its pieces have all of it.
   claim every at in 0..@estimate.items.size { has_all_of(@estimate, @pieces, at) }
   claim @estimate.has_standings(@standings) and @estimate.has_rests(@rests)
+  claim rounding.is_even(@pieces)
 
 // The item at `at` counts, in full or as its rest.
 pub spec fn counts(estimate: Estimate, at: Int) -> Bool {
