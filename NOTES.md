@@ -7,7 +7,7 @@
 ## Rules that must always hold
 1. The ship weighs the same whole number of kilograms by system as by compartment, and the rows inside a group add up to that group's row.
 2. A weighed assembly replaces the estimates for its parts. Nothing is counted twice, nothing is left out, and parts are never replaced by 0 kg.
-3. Dividing a long item among compartments neither loses nor adds a kilogram, and doesn't move the ship's center of gravity. What a compartment gains or loses by rounding doesn't grow with the number of items.
+3. Dividing a long item among compartments neither loses nor adds a kilogram, and doesn't move the ship's center of gravity. What any compartment gains or loses by rounding, at any level, doesn't grow with the number of items.
 4. The shift beside a row is how far the whole ship's center of gravity would move without that row, whatever is filtered out.
 5. The filter for guesses shows every guess that still counts, and nothing else.
 6. A file with a mistake in it is refused, with its line. No row is skipped or filled in by guessing, and a ditto mark never loses a row unnoticed. A stray quote before a word can still pass for the start of a note.
@@ -24,8 +24,8 @@
 - A weighed assembly is at its own position, and in its own system. Those of its parts are set aside along with their masses.
 - A deck or a bulkhead that lies exactly between two compartments goes to the first one listed.
 - A long item is cut at a wall to the nearest billionth of its length.
-- A divided item's shares are rounded down to whole kilograms, and its odd kilograms go to the compartments that rounding has cost the most so far, for each basis separately. A tie goes to the one that it reaches first. So a light cable may show 0 kg in a compartment that it crosses, and two alike may be divided differently. Centers, shifts and percentages use the unrounded shares.
-- Items in no assembly are rounded first, then their parts, and so on, each in the order of the file. So adding or sorting rows can move a few kilograms between compartments.
+- A divided item's shares are rounded up or down to whole kilograms, along with those of all the other items of its basis. At every level of compartment, an item's part is out by less than 1 kg, and so is the mass of each basis. So a compartment's row is out by less than 3 kg. Centers, shifts and percentages use the unrounded shares.
+- Within those limits, the odd kilograms may fall anywhere. So a light cable may show 0 kg in a compartment that it crosses, two alike may be divided differently, and adding or sorting rows can move a few kilograms between compartments.
 - Positions are rounded to the millimeter as they're read.
 - A position must be within 10 km of the origin, and the masses in a file may add up to 10^12 kg. That's what keeps the arithmetic exact.
 - Ids must be unique. A `part_of` that names no item, or leads round in a circle, is a mistake. Loading stops at the first mistake that it finds, and exits with 1. In the items and then in the compartments, it looks for bytes that aren't UTF-8, then at each row in turn, then for an unknown `part_of`, and then for a circle. Then it looks for the earliest line with an assembly that's weighed at 0 kg, and then at whether a margin takes the items past the limit. Last of all, an earlier revision is checked in the same way. Rows whose cells are all blank are passed over, however many cells they have. Any other row needs as many cells as the header, which can't repeat a name.

@@ -61,12 +61,9 @@ pub spec fn Layout.crosses(self, run: Run, compartment: Route, steps: Int) -> Bo
 
 data Crossing { compartment: Route, stretch: Stretch }
 
-// The micrograms that each compartment has lost to rounding so far, less those that it has gained.
-pub type Owed = Map<Route, i128>
-
 // Returns a share for each compartment that the run passes through, in the order that it gets
 // there.
-pub fn Layout.divide(self, kg: Kilograms, run: Run, edit owed: Owed) -> List<Share> {
+pub fn Layout.divide(self, kg: Kilograms, run: Run) -> List<Share> {
   // The shares add up to the item exactly, in mass and in moment.
   claim result.sum(share => share.load.kg) == kg
   claim every share in result { share.load.kg >= 0 }
@@ -107,7 +104,7 @@ pub fn Layout.divide(self, kg: Kilograms, run: Run, edit owed: Owed) -> List<Sha
     from = to
   }
 
-  deal_kilograms(edit shares, kg, edit owed)
+  deal_kilograms(edit shares, kg)
   shares
 }
 
@@ -122,9 +119,9 @@ fn Layout.crossings(self, run: Run) -> List<Crossing> {
   })
 }
 
-// Rounds each share down, and then up again in the compartments that are owed the most. If each
-// item were rounded by itself, a thousand cables on one route would all round the same way.
-fn deal_kilograms(edit shares: List<Share>, kg: Kilograms, edit owed: Owed) {
+// Rounds each share down, and then up again in those that lost the most. This only suits an item by
+// itself, so `rounding.even_out` moves the odd kilograms once it has every item's shares.
+fn deal_kilograms(edit shares: List<Share>, kg: Kilograms) {
   proved require every share in shares { share.load.micrograms >= 0 }
   proved require total(shares, :micrograms) == kg * 1_000_000_000
   claim total(shares, :kg) == kg and every share in shares { share.load.kg >= 0 }
@@ -148,17 +145,12 @@ fn deal_kilograms(edit shares: List<Share>, kg: Kilograms, edit owed: Owed) {
     if shares[at].load.is_short() { takers.push(at) }
   }
 
-  debts = shares.map(share => (owed.get(share.compartment) else 0) + share.load.lost_to_rounding())
-  takers.sort_by(at => -debts[at])
+  takers.sort_by(at => -shares[at].load.lost_to_rounding())
   odd_kg = kg - shares.sum(share => share.load.kg)
   for turn in 0..odd_kg {
     invariant every later in turn..takers.size { shares[takers[later]].load.is_short() }
 
     shares[takers[turn]].load.kg += 1
-  }
-
-  for share in shares {
-    owed.get_or_insert(share.compartment, 0) += share.load.lost_to_rounding()
   }
 }
 

@@ -17,14 +17,8 @@ fn holds() -> Layout {
   }
 }
 
-// Divides a ship's only item.
-fn Layout.divide_alone(self, kg: Kilograms, run: Run) -> List<Share> {
-  var owed: Owed = Map()
-  @divide(kg, run, edit owed)
-}
-
 fn divided(layout: Layout, kg: Kilograms, start: Point, end: Point) -> Text {
-  layout.divide_alone(kg, Run { start, end })
+  layout.divide(kg, Run { start, end })
     .map(share => "{share.compartment[0]} {share.load.kg}")
     .join(", ")
 }
@@ -39,19 +33,8 @@ test "the odd kilograms go to the shares that rounding cost the most" {
   expect divided(holds(), 10, point(7, 0, 1), point(24, 0, 1)) == "aft 2, mid 6, fore 2"
 }
 
-test "a compartment that rounding has cost is first in line, unless its share is whole already" {
-  var owed: Owed = Map.of_pairs([(["aft"], 900_000_000), (["fore"], 800_000_000)])
-  shares = holds().divide(4, Run { start: point(5, 0, 1), end: point(25, 0, 1) }, edit owed)
-  expect shares.map(share => share.load.kg) == [1, 2, 1]
-
-  // Half of this is in mid, and half in fore.
-  run = Run { start: point(15, 0, 1), end: point(25, 0, 1) }
-  expect holds().divide(1, run, edit owed).map(share => share.load.kg) == [0, 1]
-  expect holds().divide(1, run, edit owed).map(share => share.load.kg) == [1, 0]
-}
-
 test "each share balances inside its own compartment, however light it is" {
-  shares = holds().divide_alone(1, Run { start: point(5, 0, 1), end: point(25, 0, 1) })
+  shares = holds().divide(1, Run { start: point(5, 0, 1), end: point(25, 0, 1) })
   expect shares.map(share => share.load.center()?.x else 0)
     == [7_500_000_000, 15_000_000_000, 22_500_000_000]
 }
@@ -114,7 +97,7 @@ test "shares agree with walking along the run" (
     twelfths.increment(found?.compartment else outside)
   }
 
-  shares = Layout { rooms }.divide_alone(kg, run)
+  shares = Layout { rooms }.divide(kg, run)
   expect shares.map(share => share.compartment) == twelfths.keys()
   for share in shares {
     expect (12 * share.load.kg - kg * twelfths[share.compartment]).abs() < 12

@@ -1,5 +1,6 @@
 // A plain model of a ship in floats, for the model_*.tests files to compare the program with. It
-// shares no calculation with the program, which gets the same ship as two files.
+// shares no calculation with the program, which gets the same ship as two files. Where the rules
+// leave a choice, as they do for odd kilograms, it checks the program's choice and then follows it.
 import ./estimate { Basis, Percent }
 import ./listing { Query, Ranking }
 import ./margin
@@ -254,41 +255,41 @@ fn Sketch.shares_of(self, counted: Counted) -> List<Share> {
   by_room.values()
 }
 
-// Those in no assembly come first, then their parts, and so on, each in the order of the file.
-fn Sketch.rounding_order(self) -> List<Int> {
-  in_file = List.filled_by(@parts.size, id => id).reversed()
-  var order = in_file.filter(id => @parent_of(id) is none)
-  for done in 0..@parts.size {
-    assembly = order[done]
-    order.append(in_file.filter(id => @parent_of(id) == assembly))
-  }
-
-  order
+// These have no whole kilograms yet.
+pub fn Sketch.unrounded_shares(self) -> List<Share> {
+  @counted().flat_map(counted => @shares_of(counted))
 }
 
-// Each kilogram that's left after rounding down goes to the room that's owed the most of its basis.
 pub fn Sketch.shares(self) -> List<Share> {
-  order = @rounding_order()
-  var done = List<Share>()
-  for counted in @counted().sorted_by(counted => order.find(counted.id) else panic("it's listed")) {
-    var shares = @shares_of(counted)
-    for edit share in shares { share.whole_kg = micrograms([share]) / 1_000_000_000 }
-    while whole_kg(shares) < counted.kg {
-      at = shares.find_min_by(share => {
-        earlier = done.filter(other => other.room == share.room and other.basis == share.basis)
-        (excess([share]) >= 0, excess(earlier + [share]))
-      })
-
-      shares[at else panic("a part is somewhere")].whole_kg += 1
-    }
-
-    done.append(shares)
+  ship = @ship()
+  var shares = @unrounded_shares()
+  for edit share in shares {
+    share.whole_kg = ship.pieces
+      .filter(
+        piece => ship.item(piece.item).id == "{share.of.id}" and piece.compartment == share.room
+      )
+      .sum(piece => piece.load.kg)
   }
 
-  done
+  check_rounding(shares, share => share.of.id)
+  check_rounding(shares, share => Int(share.basis))
+  shares
 }
 
-fn excess(shares: [Share]) -> Int { whole_kg(shares) * 1_000_000_000 - micrograms(shares) }
+// The shares that have the same key are within a kilogram, in the whole ship and at each level of
+// compartment.
+pub fn check_rounding(shares: [Share], key: fn(Share) -> Int) {
+  var excess = Map<(Int, List<Text>), Int>()
+  for share in shares {
+    for level in 0..=share.room.size {
+      excess.get_or_insert((key(share), copy share.room[..level]), 0) += share.whole_kg
+          * 1_000_000_000
+        - micrograms([share])
+    }
+  }
+
+  expect excess.all((_, amount) => amount.abs() < 1_000_000_000)
+}
 
 pub fn whole_kg(shares: [Share]) -> Int { shares.sum(share => share.whole_kg) }
 

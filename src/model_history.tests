@@ -123,8 +123,8 @@ pub fn History.changes(self) -> List<Share> {
 
 // In meters.
 fn History.effect_of(self, shares: [Share]) -> Triple? {
-  center = try model.center_of(@earlier.shares())
-  kg_today = F64(model.whole_kg(@today.shares()))
+  center = try model.center_of(@earlier.unrounded_shares())
+  kg_today = F64(@today.counted().sum(counted => counted.kg))
   if kg_today == 0.0 { return none }
   kg = F64(model.micrograms(shares)) / 1e9
   per_axis(axis => (shares.sum(share => share.moment[axis]) - kg * center[axis]) / kg_today)

@@ -46,6 +46,33 @@ test "so is each of two such cables" {
     == ["Cable 1 25", "Cable 2 25", "Total 50"]
 }
 
+test "a lone cable's shares are still at their nearest kilograms" {
+  rooms = "Aft,0,10,-5,5,0,5\nMid,10,20,-5,5,0,5\nPeak,20,30,-5,5,0,5"
+  expect masses(ship_of("C,Cable,S,,1,guessed,7,0,1,23,,", rooms: rooms))
+    == ["Aft 0", "Mid 1", "Peak 0", "Total 1"]
+  expect masses(ship_of("C,Cable,S,,10,guessed,7,0,1,24,,", rooms: rooms))
+    == ["Aft 2", "Mid 6", "Peak 2", "Total 10"]
+
+  // These shares would be whole, but for the cut to a billionth of the length.
+  expect masses(ship_of("C,Cable,S,,170,guessed,22,0,1,5,,", rooms: rooms))
+    == ["Aft 50", "Mid 100", "Peak 20", "Total 170"]
+}
+
+test "the check refuses a kilogram too many of one basis, in a cabin or only in its deck" {
+  var pieces = copy risers("2", "4").pieces
+  expect check_even(pieces)
+  for edit piece in pieces {
+    piece.load.kg = if piece.compartment[0] == "Deck 1" { 2 } else { 1 }
+  }
+
+  expect not check_even(pieces)
+
+  var hull =
+    copy ship_of("H,Hull,Hull,,90,weighed,1,0,1,,,\nM,Mast,Hull,,9,guessed,1,0,1,,,").pieces
+  (hull[0].load.kg, hull[1].load.kg) = (91, 8)
+  expect not check_even(hull)
+}
+
 // Three decks of four zones of three rooms. A zone also has some space that's in none of its rooms.
 fn decks() -> Text {
   numbered(12, n => {

@@ -2,7 +2,7 @@
 part proofs/ship
 
 import ./estimate { Basis, Estimate, Item, Standing, holder_has_parts, whole_ship }
-import ./layout { Layout, Owed, Route }
+import ./layout { Layout, Route }
 import ./lemmas
 import ./load { Load, Measure }
 import ./rounding
@@ -136,7 +136,7 @@ pub fn Ship.new(take estimate: Estimate, layout: Layout) -> Ship {
 
   standings = estimate.standings()
   rests = estimate.rests(standings)
-  var pieces = List<Piece>(), owed = Map<Basis, Owed>()
+  var pieces = List<Piece>()
   for at, standing in standings {
     invariant every measure: Measure {
       amount_of(pieces, measure)
@@ -148,9 +148,9 @@ pub fn Ship.new(take estimate: Estimate, layout: Layout) -> Ship {
 
     added: List<Piece> = if standing == :counted {
       proof lemmas.counts_in_full(estimate, at)
-      pieces_of(estimate.items[at], at, layout, edit owed)
+      pieces_of(estimate.items[at], at, layout)
     } else if rests.get(at) is some(rest) {
-      pieces_of(rest, at, layout, edit owed)
+      pieces_of(rest, at, layout)
     } else {
       []
     }
@@ -173,6 +173,7 @@ pub fn Ship.new(take estimate: Estimate, layout: Layout) -> Ship {
 
   proof lemmas.parts_add_up(estimate, whole_ship)
   prove amount_of(pieces, :kg) == lemmas.counted_inside(estimate, whole_ship, estimate.items.size)
+  rounding.even_out(edit pieces)
   total = add_up(pieces)
   Ship { estimate, standings, rests, pieces, total }
 }
@@ -180,8 +181,7 @@ pub fn Ship.new(take estimate: Estimate, layout: Layout) -> Ship {
 // Returns the item that counts at this position, which for an itemized assembly is its rest.
 pub fn Ship.item(self, at: Size) -> read Item { @rests.get(at) else @estimate.items[at] }
 
-// Each basis is rounded by itself, so that a compartment's mass is right under any filter.
-fn pieces_of(item: Item, at: Size, layout: Layout, edit owed: Map<Basis, Owed>) -> List<Piece> {
+fn pieces_of(item: Item, at: Size, layout: Layout) -> List<Piece> {
   claim every measure: Measure {
     amount_of(result, measure) == Load.of(item.kg, item.run).amount(measure)
   }
@@ -192,8 +192,7 @@ fn pieces_of(item: Item, at: Size, layout: Layout, edit owed: Map<Basis, Owed>) 
 
   claim is_division(layout, result, item.kg, item.run)
 
-  edit owed_of_basis = owed.get_or_insert(item.basis, Map())
-  layout.divide(item.kg, item.run, edit owed_of_basis).map(share => Piece {
+  layout.divide(item.kg, item.run).map(share => Piece {
     item: at,
     system: item.system,
     compartment: share.compartment,
