@@ -1,5 +1,7 @@
 import random
-import ./fixtures { ship_of }
+import ./changes
+import ./comparison { Comparison }
+import ./fixtures { comparison_of, ship_of }
 import ./listing { Filter, Query }
 import ./load { Load }
 import ./ship { Ship }
@@ -71,6 +73,31 @@ test "the check refuses a kilogram too many of one basis, in a cabin or only in 
     copy ship_of("H,Hull,Hull,,90,weighed,1,0,1,,,\nM,Mast,Hull,,9,guessed,1,0,1,,,").pieces
   (hull[0].load.kg, hull[1].load.kg) = (91, 8)
   expect not check_even(hull)
+}
+
+fn changed_masses(compared: Comparison, query: Query = by_room) -> List<Text> {
+  (changes.rows(query, compared) + [changes.total(query, compared)]).map(
+    row => "{row.name(compared)} {row.load.kg}"
+  )
+}
+
+fn power_cable(n: Int) -> Text { "P{n},Power {n},Electrical,,3,guessed,5,0,3,15,," }
+
+fn cables(data_basis: Str) -> Text {
+  numbered(1000, n => "{power_cable(n)}\nD{n},Data {n},Electrical,,3,{data_basis},5,0,3,15,,")
+}
+
+test "a new basis for a thousand cables moves no mass" {
+  compared = comparison_of(cables("guessed"), cables("calculated"))
+  expect changed_masses(compared) == ["Aft 0", "Fore 0", "Total 0"]
+  expect changed_masses(compared, Query { ..by_room, filter: :guessed })
+    == ["Aft -1500", "Fore -1500", "Total -3000"]
+}
+
+test "a thousand new cables add as much to each compartment" {
+  compared = comparison_of(numbered(1000, n => power_cable(n)), cables("guessed"))
+  expect changed_masses(compared) == ["Aft 1500", "Fore 1500", "Total 3000"]
+  expect changes.total(by_room, compared).items == 1000
 }
 
 // Three decks of four zones of three rooms. A zone also has some space that's in none of its rooms.
