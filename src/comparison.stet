@@ -4,6 +4,7 @@ part proofs/comparison
 import ./estimate { Estimate, Item, Standing }
 import ./lemmas
 import ./load { Load, Measure, Vector }
+import ./rounding
 import ./ship { Piece, Ship, amount_from, amount_of, counted_amount, counts }
 
 // The same id counts in both estimates, with the same mass, basis, system and ends.
@@ -117,6 +118,7 @@ pub type Comparison {
     @losses,
     added(@today.ship.value, @earlier.ship.estimate),
   )
+  claim rounding.is_even(@pieces)
 
 // An earlier item is taken away just if it counted and has changed.
 spec fn is_loss(earlier: Estimate, at: Int, today: Estimate, row: Size?) -> Bool {

@@ -146,3 +146,54 @@ test "at every level, each item and each basis is within a kilogram" (
   ship = ship_of(cable_rows(count, edit rng).join("\n"), rooms: decks())
   check_compartments(ship, Query { ..by_room, filter })
 }
+
+type Revise = keep | drop | kg | basis | deck | into_assembly
+
+// Each cable is revised by one of these, going round them. The assembly is new, and is weighed.
+fn revised_cables(rows: [Text], revisions: [Revise]) -> Text {
+  var revised: List<Text> = ["A,Assembly,System 0,,5,weighed,1,1,1,30,9,8"]
+  for at, row in rows {
+    var cells = row.split(',').map(cell => Text(cell))
+    match revisions[at % revisions.size] {
+      :keep => {}
+      :drop => continue
+      :kg => cells[4].add("1")
+      :basis => cells[5] = if cells[5] == "guessed" { "calculated" } else { "guessed" }
+      :deck => cells[8] = "4"
+      :into_assembly => cells[3] = "A"
+    }
+
+    revised.push(cells.join(","))
+  }
+
+  revised.join("\n")
+}
+
+fn compared_in_decks(earlier: Str, today: Str) -> Comparison {
+  Comparison.new(
+    Frozen.of(ship_of(earlier, rooms: decks())),
+    Frozen.of(ship_of(today, rooms: decks())),
+  )
+}
+
+// An item has a row here only in the compartments that its shares are directly in.
+fn check_changes(compared: Comparison, query: Query) {
+  for row in changes.rows(query, compared) {
+    expect is_within(row.load, bases_in(query.filter))
+    if row.subject is :group(name) { check_changes(compared, query.inside(name)) }
+  }
+}
+
+test "at every level, a change is within a kilogram of each basis, whichever items have changed" (
+  count: u8,
+  revisions: [Revise; 5],
+  filter: Filter,
+  seed: u64,
+) {
+  var rng = random.new(seed)
+  rows = cable_rows(count, edit rng)
+  (before, after) = (rows.join("\n"), revised_cables(rows, revisions))
+  compared = each(compared_in_decks(before, after), compared_in_decks(after, before))
+  check_changes(compared, Query { ..by_room, filter })
+  expect changes.rows(Query { filter }, compared).all(row => row.load.lost_to_rounding() == 0)
+}
