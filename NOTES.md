@@ -7,7 +7,7 @@
 ## Rules that must always hold
 1. The ship weighs the same whole number of kilograms by system as by compartment, and the rows inside a group add up to that group's row.
 2. A weighed assembly replaces the estimates for its parts. Nothing is counted twice, nothing is left out, and parts are never replaced by 0 kg.
-3. Dividing a long item among compartments neither loses nor adds a kilogram, and doesn't move the ship's center of gravity. What any compartment gains or loses by rounding, at any level, doesn't grow with the number of items.
+3. Dividing a long item among compartments neither loses nor adds a kilogram, and doesn't move the ship's center of gravity. What any compartment gains or loses by rounding, at any level and in either table, doesn't grow with the number of items.
 4. The shift beside a row is how far the whole ship's center of gravity would move without that row, whatever is filtered out.
 5. The filter for guesses shows every guess that still counts, and nothing else.
 6. A file with a mistake in it is refused, with its line. No row is skipped or filled in by guessing, and a ditto mark never loses a row unnoticed. A stray quote before a word can still pass for the start of a note.
@@ -47,7 +47,8 @@
 - If that isn't enough, columns are left out with their headings, in this order: the three centers together, Guessed, the shifts in TCG, LCG and VCG, and the mass. Those that remain get back the decimals that then fit.
 - From about 110 columns, each row also has a bar for its pull.
 - Items are matched with an earlier revision's by id, and a rest by its assembly's. One has changed if it counts in only one revision, or if what counts of it differs in mass, basis, system or the position of either end, even if the ends are only swapped. Its name, its `part_of` and its place in the file make no difference by themselves.
-- A changed item takes away its earlier shares and adds today's, each under the system, compartment and basis that it had in its own revision. An unchanged item adds nothing, even if its odd kilograms now fall differently. So a compartment's change can be a few kilograms from the difference between its two ordinary rows.
+- A changed item takes away its earlier shares and adds today's, each under the system, compartment and basis that it had in its own revision. An unchanged item adds nothing, even if its odd kilograms now fall differently.
+- The shares that are taken away and added are rounded afresh, all together, and within the same limits. So a compartment's change is less than 3 kg from what its unrounded shares come to, and can be a few kilograms from the difference between its two ordinary rows. The card of a change has the same shares as its table, which can be a kilogram from those on the ordinary card.
 - What a newly replaced part takes away goes in the row of the weighed assembly that now counts for it, unless that assembly is unchanged. Then the part keeps a row of its own, which says what replaces it.
 - The table of changes lists a group or an item wherever it has such a share, even if its figures come to zero. A group, and Total, say how many rows their list of items would have.
 - There an item has the name that it counts under today, or else the one that it counted under earlier. It's `new` or `gone` if its id is in only one file, and otherwise `changed`.

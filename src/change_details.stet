@@ -4,6 +4,7 @@ import ./comparison { Comparison, Revision }
 import ./details
 import ./estimate { Item }
 import ./load { Vector }
+import ./ship { Piece }
 
 // Says what a row does to the ship's mass, and why.
 pub fn summary(compared: Comparison, row: Change) -> Text {
@@ -56,8 +57,8 @@ pub fn effect_sentence(effect: Vector?) -> Text {
 pub fn card(compared: Comparison, number: Size) -> List<Text> {
   id = compared.id(number)
   var lines: List<Text> = ["Id        {id}"]
-  lines.append(revision_lines("Earlier", compared.earlier, id))
-  lines.append(revision_lines("Today", compared.today, id))
+  lines.append(revision_lines("Earlier", compared.earlier, id, at => compared.lost_by(at)))
+  lines.append(revision_lines("Today", compared.today, id, at => compared.gained_by(at)))
   parts: List<details.Entry> = compared.newly_replaced(number).map(at => {
     part = compared.earlier.ship.item(at)
     (part.kg, details.label_of(part))
@@ -67,7 +68,13 @@ pub fn card(compared: Comparison, number: Size) -> List<Text> {
   lines
 }
 
-fn revision_lines(heading: Str, revision: Revision, id: Str) -> List<Text> {
+// The shares are those of the table of changes, whose odd kilograms may not be the ship's.
+fn revision_lines(
+  heading: Str,
+  revision: Revision,
+  id: Str,
+  pieces_of: fn(Size) -> List<Piece>,
+) -> List<Text> {
   ship = revision.ship.value
   at = revision.position(id) else return ["", "{heading}: not in the file"]
   if ship.standings[at] is :replaced(by) {
@@ -76,7 +83,7 @@ fn revision_lines(heading: Str, revision: Revision, id: Str) -> List<Text> {
 
   item = revision.counted(id) else return ["", "{heading}: counted only through its parts"]
   var lines = ["", "{heading}: {item.name}"] + details.facts(ship, at)
-  for index, share in details.aligned(details.shares(ship, at)) {
+  for index, share in details.aligned(details.shares(pieces_of(at))) {
     lines.push("{if index == 0 { "Shares    " } else { "          " }}{share}")
   }
 

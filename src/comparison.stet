@@ -100,7 +100,8 @@ pub type Comparison {
   pub readonly earlier: Revision,
   pub readonly today: Revision,
   // The earlier pieces of whatever has changed, with their loads negated, and then today's. A
-  // piece's `item` is the number of the id whose row it's in.
+  // piece's `item` is the number of the id whose row it's in. Its `source` is its item's position
+  // today, or if it's taken away, its earlier position counted on from the end of today's.
   pub readonly pieces: List<Piece>,
   // The row that takes away each earlier item, if any does.
   losses: List<Size?>,
@@ -160,7 +161,7 @@ pub fn Comparison.new(
   (earlier, today) = (Revision.new(earlier_ship), Revision.new(today_ship))
   losses = List.filled_by(earlier.ship.estimate.items.size, at => row_for_loss(earlier, today, at))
   is_changed = changed_today(earlier, today)
-  var pieces = take_away(earlier.ship.pieces, losses)
+  var pieces = take_away(earlier.ship.pieces, losses, today.ship.estimate.items.size)
   gains = today.ship.pieces.filter(piece => is_changed[piece.item])
   prove identical(gains, added(today.ship.value, earlier.ship.estimate)) by {
     gains_are_added(earlier, today, is_changed)
@@ -168,6 +169,9 @@ pub fn Comparison.new(
 
   proof changes_add_up(earlier, today, losses)
   pieces.append(gains)
+
+  // In their own ships, these were only even along with the pieces that haven't changed.
+  rounding.even_out(edit pieces)
   Comparison { earlier, today, pieces, losses }
 }
 
@@ -182,7 +186,7 @@ fn changed_today(earlier: Revision, today: Revision) -> List<Bool> {
   today.ship.estimate.items.map(item => has_changed(earlier, today, item.id))
 }
 
-fn take_away(pieces: [Piece], losses: [Size?]) -> List<Piece> {
+fn take_away(pieces: [Piece], losses: [Size?], first_source: Size) -> List<Piece> {
   claim result.size == lost(pieces, losses).size
     and every at, piece in lost(pieces, losses) { undoes(result[at], piece, losses) }
   claim every measure: Measure {
@@ -198,7 +202,12 @@ fn take_away(pieces: [Piece], losses: [Size?]) -> List<Piece> {
     invariant every measure: Measure { amount_of(negated, measure) == -amount_of(so_far, measure) }
 
     item = losses[piece.item] else continue
-    negated.push(Piece { ..piece, item, load: Load {}.minus(piece.load) })
+    negated.push(Piece {
+      ..piece,
+      item,
+      source: first_source + piece.item,
+      load: Load {}.minus(piece.load),
+    })
   }
 
   negated
@@ -237,6 +246,18 @@ pub fn Comparison.id(self, number: Size) -> Str {
 pub fn Comparison.name(self, number: Size) -> Str {
   id = @id(number)
   (@today.counted(id) else @earlier.counted(id) else panic("what has a row counts somewhere")).name
+}
+
+// Returns the pieces that are taken away for the earlier item at this position, as they were then.
+pub fn Comparison.lost_by(self, at: Size) -> List<Piece> {
+  @pieces
+    .filter(piece => piece.source == @today.ship.estimate.items.size + at)
+    .map(piece => Piece { ..piece, load: Load {}.minus(piece.load) })
+}
+
+// Returns the pieces that are added for today's item at this position.
+pub fn Comparison.gained_by(self, at: Size) -> List<Piece> {
+  @pieces.filter(piece => piece.source == at)
 }
 
 pub type Status = new | gone | changed

@@ -3,7 +3,7 @@ import ./estimate { Basis, Item }
 import ./figures
 import ./listing { Row }
 import ./load { Vector }
-import ./ship { Ship }
+import ./ship { Piece, Ship }
 import ./space { Axis, Point }
 
 // Says how much of the ship a row is, and how well that's known.
@@ -64,7 +64,11 @@ pub fn movement(shift: Vector) -> Text? {
 // Returns the lines of the card for a counted item.
 pub fn card(ship: Ship, at: Size) -> List<Text> {
   var lines = ["Id        {ship.item(at).id}"] + facts(ship, at)
-  add_section(edit lines, "In these compartments:", shares(ship, at))
+  add_section(
+    edit lines,
+    "In these compartments:",
+    shares(ship.pieces.filter(piece => piece.item == at)),
+  )
   add_section(
     edit lines,
     "It replaces these parts, which aren't counted:",
@@ -112,10 +116,8 @@ pub fn facts(ship: Ship, at: Size) -> List<Text> {
   lines
 }
 
-pub fn shares(ship: Ship, at: Size) -> List<Entry> {
-  ship.pieces
-    .filter(piece => piece.item == at)
-    .map(piece => (piece.load.kg, piece.compartment.join(" > ")))
+pub fn shares(pieces: [Piece]) -> List<Entry> {
+  pieces.map(piece => (piece.load.kg, piece.compartment.join(" > ")))
 }
 
 fn point_text(point: Point) -> Text {

@@ -12,6 +12,8 @@ type Fraction = Int where 0 <= it <= micrograms_per_kg
 // It's `fraction` micrograms more than `kg`.
 data Flow { from: Size, to: Size, kg: Int, fraction: Fraction }
 
+fn Flow.micrograms(self) -> Int { @kg * micrograms_per_kg + @fraction }
+
 fn Flow.is_whole(self) -> Bool { @fraction == 0 or @fraction == micrograms_per_kg }
 
 // Groups and flows are numbered in the order that they're added.
@@ -35,7 +37,7 @@ pub fn Network.rounded(take self) -> List<Int> {
   count = @flows.size
   @balance_groups()
   @make_whole()
-  @flows[..count].map(flow => flow.kg + flow.fraction / micrograms_per_kg)
+  @flows[..count].map(flow => flow.micrograms() / micrograms_per_kg)
 }
 
 // Adds a flow from each group to the one around it. A group with only one flow would just pass that
@@ -43,8 +45,8 @@ pub fn Network.rounded(take self) -> List<Int> {
 fn Network.balance_groups(edit self) {
   var net = List.filled(@parents.size, 0), flow_counts = List.filled(@parents.size, 0)
   for flow in @flows {
-    net[flow.from] -= flow.fraction
-    net[flow.to] += flow.fraction
+    net[flow.from] -= flow.micrograms()
+    net[flow.to] += flow.micrograms()
     flow_counts[flow.from] += 1
     flow_counts[flow.to] += 1
   }
@@ -124,7 +126,9 @@ fn Network.move_round(edit self, circle: [Step]) {
     backward = min(backward, behind)
   }
 
-  moved = if forward <= backward { forward } else { -backward }
+  // A tie goes by sign, so that shares which are taken away round like the same ones added.
+  is_forward = forward < backward or (forward == backward and @flows[circle[0].flow].kg < 0)
+  moved = if is_forward { forward } else { -backward }
   for step in circle {
     @flows[step.flow].fraction += if step.is_along { moved } else { -moved }
   }

@@ -4,9 +4,8 @@ import extra/term_ui as ui
 import ./browser { Browser }
 import ./change_details
 import ./changes
-import ./comparison { Comparison }
 import ./listing { Query, Ranking }
-import ./model { Line, Sketch, whole_kg }
+import ./model { Line, Share, Sketch, whole_kg }
 import ./model_cards { top_of_card }
 import ./model_history { History, Plan, counted_of, refitted, tidied }
 import ./model_screens { Place, Press, Presses, Width, render, squeezed }
@@ -118,12 +117,12 @@ test "a tour of a crowded ship's changes, under every filter and ranking" {
 }
 
 // Returns what a card says of a part in one revision, below its heading.
-fn revision_lines(sketch: Sketch, part: Int, is_in_file: Bool) -> List<Text> {
+fn revision_lines(sketch: Sketch, changed: [Share], part: Int, is_in_file: Bool) -> List<Text> {
   counted = counted_of(sketch, part) else return []
   if not is_in_file { return [] }
-  var shares = sketch.shares()
+  var shares = changed
     .filter(share => share.of.id == part)
-    .map(share => "{share.whole_kg.with_commas()} kg {share.room.join(" > ")}")
+    .map(share => "{share.whole_kg.abs().with_commas()} kg {share.room.join(" > ")}")
   shares[0] = "Shares {shares[0]}"
   top_of_card(sketch, counted)[1..] + shares
 }
@@ -135,8 +134,10 @@ fn check_card(card: [Text], line: Line, history: History) {
   expect sections[0]
     == ["Id {if line.status == "gone" { "{part}" } else { history.id_today(part) }}"]
   expect sections[1][0].starts_with("Earlier: ") and sections[2][0].starts_with("Today: ")
-  expect sections[1][1..] == revision_lines(history.earlier, part, line.status != "new")
-  expect sections[2][1..] == revision_lines(history.today, part, line.status != "gone")
+  expect sections[1][1..]
+    == revision_lines(history.earlier, history.losses, part, line.status != "new")
+  expect sections[2][1..]
+    == revision_lines(history.today, history.gains, part, line.status != "gone")
 
   replaced = history.earlier.counted()
     .filter(counted => counted.id != part and history.heir_of(counted.id)?.name == line.name)
@@ -150,7 +151,7 @@ fn check_card(card: [Text], line: Line, history: History) {
 
 test "every card of a change agrees with the model" (plan: Plan, is_backward: Bool) {
   history = Plan { ..each(plan, refitted(), tidied()), is_backward }.history()
-  compared = Comparison.new(Frozen.of(history.earlier.ship()), Frozen.of(history.today_ship()))
+  compared = history.comparison()
   query = Query { is_flat: true }
   lines = history.lines(query)
   for row in changes.rows(query, compared) {

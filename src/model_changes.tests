@@ -40,7 +40,7 @@ fn check_tables(compared: Comparison, history: History, query: Query) {
 }
 
 fn check_history(history: History, filter: Filter) {
-  compared = Comparison.new(Frozen.of(history.earlier.ship()), Frozen.of(history.today_ship()))
+  compared = history.comparison()
   for way in Way.all {
     for is_flat in [false, true] {
       check_tables(compared, history, Query { way, filter, is_flat })

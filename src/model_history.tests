@@ -1,8 +1,9 @@
 // The model of two revisions of a ship, and of what has changed between them.
+import ./comparison { Comparison }
 import ./estimate { Basis }
 import ./listing { Query }
 import ./model { Counted, Line, Mass, Name, Share, Sketch, Spot, Triple, per_axis, spot }
-import ./ship { Ship }
+import ./ship { Piece, Ship }
 
 // With another id, a part is gone and a new one has taken its place.
 pub type Edit =
@@ -20,7 +21,16 @@ pub type Edit =
 pub data Plan { sketch: Sketch, edits: List<(u8, Edit)>, is_backward: Bool }
 
 // A part has the same number in both sketches, and its id and name may be different today.
-pub data History { earlier: Sketch, today: Sketch, new_ids: Set<Int>, new_names: Set<Int> }
+// `losses` are the shares that are taken away, which are negative, and `gains` those that are
+// added.
+pub data History {
+  earlier: Sketch,
+  today: Sketch,
+  new_ids: Set<Int>,
+  new_names: Set<Int>,
+  losses: List<Share> = [],
+  gains: List<Share> = [],
+}
 
 pub fn Plan.history(self) -> History {
   var edited = copy @sketch, new_ids = Set<Int>(), new_names = Set<Int>()
@@ -46,7 +56,41 @@ pub fn Plan.history(self) -> History {
   }
 
   (earlier, today) = if @is_backward { (edited, @sketch) } else { (@sketch, edited) }
-  History { earlier, today, new_ids, new_names }
+  var history = History { earlier, today, new_ids, new_names }
+  history.find_changes()
+  history
+}
+
+pub fn History.comparison(self) -> Comparison {
+  Comparison.new(Frozen.of(@earlier.ship()), Frozen.of(@today_ship()))
+}
+
+fn kg_in(pieces: [Piece], room: [Text]) -> Int {
+  pieces.filter(piece => piece.compartment == room).sum(piece => piece.load.kg)
+}
+
+// The odd kilograms are where the program put them, once that's checked.
+fn History.find_changes(edit self) {
+  compared = @comparison()
+  @losses = @earlier.unrounded_shares()
+    .filter(share => not @is_unchanged(share.of.id))
+    .map(share => {
+      at = compared.earlier.position("{share.of.id}") else panic("it's in the file")
+      Share {
+        ..share,
+        of: Counted { ..share.of, kg: -share.of.kg },
+        whole_kg: -kg_in(compared.lost_by(at), share.room),
+        moment: per_axis(axis => -share.moment[axis]),
+      }
+    })
+
+  @gains = @today_shares().filter(share => not @is_unchanged(share.of.id)).map(share => {
+    at = compared.today.position(@id_today(share.of.id)) else panic("it's in the file")
+    Share { ..share, whole_kg: kg_in(compared.gained_by(at), share.room) }
+  })
+
+  for shares in [@losses, @gains] { model.check_rounding(shares, share => share.of.id) }
+  model.check_rounding(@losses + @gains, share => Int(share.basis))
 }
 
 pub fn History.id_today(self, part: Int) -> Text {
@@ -108,17 +152,13 @@ pub fn History.heir_of(self, part: Int) -> Counted? {
   Counted { ..heir, name: @name_today(heir.id, heir.name) }
 }
 
-// Returns the shares that are taken away, which are negative, and those that are added. Each has
-// the number and the name of the row that it's in.
+// Each share has the number and the name of the row that it's in.
 pub fn History.changes(self) -> List<Share> {
-  lost = @earlier.shares().filter(share => not @is_unchanged(share.of.id)).map(share => Share {
-    ..share,
-    of: Counted { ..(@heir_of(share.of.id) else share.of), kg: -share.of.kg },
-    whole_kg: -share.whole_kg,
-    moment: per_axis(axis => -share.moment[axis]),
+  lost = @losses.map(share => {
+    Share { ..share, of: Counted { ..(@heir_of(share.of.id) else share.of), kg: share.of.kg } }
   })
 
-  lost + @today_shares().filter(share => not @is_unchanged(share.of.id))
+  lost + @gains
 }
 
 // In meters.

@@ -36,7 +36,7 @@ pub fn even_out(edit pieces: List<Piece>) {
 }
 
 fn move_kilogram(edit pieces: List<Piece>, giver: Size, taker: Size) {
-  require pieces[giver].item == pieces[taker].item
+  require pieces[giver].source == pieces[taker].source
   require pieces[giver].load.lost_to_rounding() < 0, pieces[taker].load.is_short()
 
   pieces[giver].load.kg -= 1
@@ -67,6 +67,7 @@ fn moves(pieces: [Piece], basis: Basis) -> List<(Size, Size)> {
     if piece.basis == basis and piece.load.lost_to_rounding() != 0 { odd.push(at) }
   }
 
+  odd.sort_by_int(at => pieces[at].item)
   var givers = List<Size>(), takers = List<Size>()
   for turn, odd_kg in network_of(pieces, odd).rounded() {
     share = pieces[odd[turn]].load
@@ -80,15 +81,21 @@ fn moves(pieces: [Piece], basis: Basis) -> List<(Size, Size)> {
 }
 
 // What's beyond the whole kilograms of each share flows from its item to its compartment. An item
-// has a group for each level of compartment too, so that its part of a whole deck is right.
+// has a group for each level of compartment too, so that its part of a whole deck is right. And a
+// compartment has a group for each row, so that what a change takes away there and adds is right
+// together.
 fn network_of(pieces: [Piece], positions: [Size]) -> Network {
   var network = Network.new(), compartments = Map<Route, Size>()
-  for shares in positions.chunks_by(at => pieces[at].item) {
-    var of_item = Map<Size, Size>()
-    for at in shares {
-      to = group_for(pieces[at].compartment, edit compartments, edit network)
-      from = twin_of(to, edit of_item, edit network)
-      network.add_flow(from, to, Int(pieces[at].load.micrograms % micrograms_per_kg))
+  for row in positions.chunks_by(at => pieces[at].item) {
+    var of_row = Map<Size, Size>()
+    for shares in row.chunks_by(at => pieces[at].source) {
+      var of_item = Map<Size, Size>()
+      for at in shares {
+        compartment = group_for(pieces[at].compartment, edit compartments, edit network)
+        from = twin_of(compartment, edit of_item, edit network)
+        to = of_row.get_or_insert_by(compartment, () => network.add_group(compartment))
+        network.add_flow(from, to, Int(pieces[at].load.micrograms % micrograms_per_kg))
+      }
     }
   }
 

@@ -197,3 +197,18 @@ test "at every level, a change is within a kilogram of each basis, whichever ite
   check_changes(compared, Query { ..by_room, filter })
   expect changes.rows(Query { filter }, compared).all(row => row.load.lost_to_rounding() == 0)
 }
+
+fn check_no_change(compared: Comparison, query: Query) {
+  for row in changes.rows(query, compared) {
+    expect row.load.kg == 0
+    if row.subject is :group(name) { check_no_change(compared, query.inside(name)) }
+  }
+}
+
+test "when some guesses are only calculated now, no row shows any mass" (count: u8, seed: u64) {
+  var rng = random.new(seed)
+  rows = cable_rows(count, edit rng)
+  today =
+    rows.map(row => if rng.below(2) == 0 { row.replace("guessed", "calculated") } else { row })
+  check_no_change(compared_in_decks(rows.join("\n"), today.join("\n")), by_room)
+}

@@ -9,8 +9,16 @@ import ./rounding
 import ./space { Run, steps_per_run }
 
 // What a counted item has in one compartment. `item` is its position in the estimate, and a
-// rest goes by its assembly's.
-pub data Piece { item: Size, system: Route, compartment: Route, basis: Basis, load: Load }
+// rest goes by its assembly's. `source` is the same in a ship. Among changes, where a row can have
+// several items' pieces, it says which are the shares of one item.
+pub data Piece {
+  item: Size,
+  source: Size,
+  system: Route,
+  compartment: Route,
+  basis: Basis,
+  load: Load,
+}
 
 pub spec fn amount_of(pieces: [Piece], measure: Measure) -> Int {
   pieces.sum(piece => piece.load.amount(measure))
@@ -194,6 +202,7 @@ fn pieces_of(item: Item, at: Size, layout: Layout) -> List<Piece> {
 
   layout.divide(item.kg, item.run).map(share => Piece {
     item: at,
+    source: at,
     system: item.system,
     compartment: share.compartment,
     basis: item.basis,
