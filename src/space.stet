@@ -100,11 +100,16 @@ pub fn Bounds.clip(self, run: Run) -> Stretch? {
     @holds(run, step) == (result is some(stretch) and stretch.has(step))
   }
 
+  // Most boxes are nowhere near, and that's much quicker to see than where a run would cross them.
+  for axis in Axis.all {
+    (start, end) = (run.start.along(axis), run.end.along(axis))
+    if max(start, end) < @low.along(axis) or @high.along(axis) < min(start, end) { return none }
+  }
+
   var from = 0, to = steps_per_run
   for axis in Axis.all {
     (start, end) = (run.start.along(axis), run.end.along(axis))
     (low, high) = (@low.along(axis), @high.along(axis))
-    if max(start, end) < low or high < min(start, end) { return none }
     if start == end { continue }
 
     // Two boxes that share a face get the same step for it, so no gap opens between them.
