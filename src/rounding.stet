@@ -28,9 +28,9 @@ pub spec fn is_even(pieces: [Piece]) -> Bool {
 pub fn even_out(edit pieces: List<Piece>) {
   claim is_even(pieces)
 
-  for basis in Basis.all {
-    for (giver, taker) in moves(pieces, basis) { move_kilogram(edit pieces, giver, taker) }
-  }
+  var plans = List.filled(Basis.all.size, List<(Size, Size)>())
+  plans.parallel_each((at, edit plan) => plan = moves(pieces, Basis.all[at]))
+  for (giver, taker) in plans.join([]) { move_kilogram(edit pieces, giver, taker) }
 
   if not check_even(pieces) { panic("the flows were rounded at every level") }
 }
