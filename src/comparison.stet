@@ -117,9 +117,10 @@ pub type Comparison {
     @pieces,
     lost(@earlier.ship.pieces, @losses),
     @losses,
+    @today.ship.estimate.items.size,
     added(@today.ship.value, @earlier.ship.estimate),
   )
-  claim rounding.is_even(@pieces)
+  claim rounding.keeps_items_whole(@pieces) and rounding.is_even(@pieces)
 
 // An earlier item is taken away just if it counted and has changed.
 spec fn is_loss(earlier: Estimate, at: Int, today: Estimate, row: Size?) -> Bool {
@@ -127,20 +128,30 @@ spec fn is_loss(earlier: Estimate, at: Int, today: Estimate, row: Size?) -> Bool
     and if row is some(number) { is_lost_in(earlier, at, today, number) }
 }
 
-// The pieces undo each of `before` in turn, and then come those of `after`.
-spec fn are_changes(pieces: [Piece], before: [Piece], losses: [Size?], after: [Piece]) -> Bool {
-  pieces.size >= before.size
-    and (every at, piece in before { undoes(pieces[at], piece, losses) })
-    and identical(pieces[before.size..], after)
+// The pieces undo each of `before` in turn, and then come those of `after`, but for which of an
+// item's shares have its odd kilograms.
+spec fn are_changes(
+  pieces: [Piece],
+  before: [Piece],
+  losses: [Size?],
+  first_source: Int,
+  after: [Piece],
+) -> Bool {
+  pieces.size == before.size + after.size
+    and (every at, piece in before { undoes(pieces[at], piece, losses, first_source) })
+    and every at, piece in after { rounding.is_same_but_for_kg(pieces[before.size + at], piece) }
 }
 
-spec fn undoes(loss: Piece, piece: Piece, losses: [Size?]) -> Bool {
+spec fn undoes(loss: Piece, piece: Piece, losses: [Size?], first_source: Int) -> Bool {
   piece.item < losses.size
     and losses[piece.item] == loss.item
+    and loss.source == first_source + piece.item
     and loss.system == piece.system
     and loss.compartment == piece.compartment
     and loss.basis == piece.basis
-    and every measure: Measure { loss.load.amount(measure) == -piece.load.amount(measure) }
+    and every measure: Measure {
+      measure == :kg or loss.load.amount(measure) == -piece.load.amount(measure)
+    }
 }
 
 spec fn lost(pieces: [Piece], losses: [Size?]) -> List<Piece> {
@@ -168,6 +179,7 @@ pub fn Comparison.new(
   }
 
   proof changes_add_up(earlier, today, losses)
+  proof changed_items_are_whole(earlier, today, losses)
   pieces.append(gains)
 
   // In their own ships, these were only even along with the pieces that haven't changed.
@@ -187,8 +199,15 @@ fn changed_today(earlier: Revision, today: Revision) -> List<Bool> {
 }
 
 fn take_away(pieces: [Piece], losses: [Size?], first_source: Size) -> List<Piece> {
+  proved require every piece in pieces { piece.source == piece.item and piece.load.is_rounded() }
+  claim every loss in result { loss.load.is_rounded() }
+  claim every source: Int {
+    rounding.lost_by(result, source)
+      == -rounding.lost_by(lost(pieces, losses), source - first_source)
+  }
+
   claim result.size == lost(pieces, losses).size
-    and every at, piece in lost(pieces, losses) { undoes(result[at], piece, losses) }
+    and every at, piece in lost(pieces, losses) { undoes(result[at], piece, losses, first_source) }
   claim every measure: Measure {
     amount_of(result, measure) == -amount_of(lost(pieces, losses), measure)
   }
@@ -197,8 +216,13 @@ fn take_away(pieces: [Piece], losses: [Size?], first_source: Size) -> List<Piece
   for done, piece in pieces {
     spec so_far = lost(pieces[..done], losses)
 
+    invariant every loss in negated { loss.load.is_rounded() }
+    invariant every source: Int {
+      rounding.lost_by(negated, source) == -rounding.lost_by(so_far, source - first_source)
+    }
+
     invariant negated.size == so_far.size
-      and every at, undone in so_far { undoes(negated[at], undone, losses) }
+      and every at, undone in so_far { undoes(negated[at], undone, losses, first_source) }
     invariant every measure: Measure { amount_of(negated, measure) == -amount_of(so_far, measure) }
 
     item = losses[piece.item] else continue
@@ -284,12 +308,14 @@ pub proof fn every_change_is_accounted_for(compared: Comparison) {
   spec earlier = compared.earlier.ship.estimate
   spec today = compared.today.ship.estimate
   claim every piece in compared.today.ship.pieces {
-    is_unchanged(today, piece.item, earlier) or compared.pieces.has(piece)
+    is_unchanged(today, piece.item, earlier)
+      or any gain in compared.pieces { rounding.is_same_but_for_kg(gain, piece) }
   }
 
   claim every piece in compared.earlier.ship.pieces {
     is_unchanged(earlier, piece.item, today) or any loss in compared.pieces {
-      undoes(loss, piece, compared.losses) and is_lost_in(earlier, piece.item, today, loss.item)
+      undoes(loss, piece, compared.losses, today.items.size)
+        and is_lost_in(earlier, piece.item, today, loss.item)
     }
   }
 }

@@ -28,6 +28,9 @@ pub spec fn Load.is_rounded(self) -> Bool {
 // In micrograms. It's negative if the mass was rounded up.
 pub fn Load.lost_to_rounding(self) -> i128 { @micrograms - i128(@kg) * micrograms_per_kg }
 
+// The same, for claims about any load.
+pub spec fn Load.lost(self) -> Int { @micrograms - @kg * 1_000_000_000 }
+
 pub fn Load.is_short(self) -> Bool { @lost_to_rounding() > 0 }
 
 // Lets one claim say that every field of a Load adds up.

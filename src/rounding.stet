@@ -1,14 +1,27 @@
 // Which shares get the odd kilograms of the items that are divided.
+part proofs/rounding
+
 import ./estimate { Basis }
 import ./flows { Network }
 import ./layout { Route }
-import ./load { micrograms_per_kg }
-import ./ship { Piece }
+import ./load { Load, Measure, micrograms_per_kg }
+import ./ship { Piece, amount_of }
+
+// The micrograms that rounding has cost the shares of one item.
+pub spec fn lost_by(pieces: [Piece], source: Int) -> Int {
+  pieces.sum(piece => if piece.source == source { piece.load.lost() } else { 0 })
+}
+
+// Each share is within a kilogram, and those of each item add up to it exactly.
+pub spec fn keeps_items_whole(pieces: [Piece]) -> Bool {
+  (every piece in pieces { piece.load.is_rounded() })
+    and every source: Int { lost_by(pieces, source) == 0 }
+}
 
 // The micrograms of one basis that rounding has cost a compartment, with all those inside it.
 pub spec fn lost_in(pieces: [Piece], basis: Basis, compartment: Route) -> Int {
   pieces.sum(piece => if piece.basis == basis and compartment.is_prefix_of(piece.compartment) {
-    piece.load.micrograms - piece.load.kg * 1_000_000_000
+    piece.load.lost()
   } else {
     0
   })
@@ -23,14 +36,31 @@ pub spec fn is_even(pieces: [Piece]) -> Bool {
   }
 }
 
+pub spec fn is_same_but_for_kg(one: Piece, other: Piece) -> Bool {
+  one == Piece { ..other, load: Load { ..other.load, kg: one.load.kg } }
+}
+
+pub spec fn are_same_but_for_kg(pieces: [Piece], others: [Piece]) -> Bool {
+  pieces.size == others.size and every at, piece in pieces { is_same_but_for_kg(piece, others[at]) }
+}
+
 // Moves odd kilograms between the shares of each item. If items were only rounded by themselves, a
 // thousand cables on one route would all round the same way.
 pub fn even_out(edit pieces: List<Piece>) {
-  claim is_even(pieces)
+  proved require keeps_items_whole(pieces)
+  claim keeps_items_whole(pieces) and is_even(pieces) and are_same_but_for_kg(pieces, old pieces)
+  claim every measure: Measure { amount_of(pieces, measure) == amount_of(old pieces, measure) }
 
   var plans = List.filled(Basis.all.size, List<(Size, Size)>())
   plans.parallel_each((at, edit plan) => plan = moves(pieces, Basis.all[at]))
-  for (giver, taker) in plans.join([]) { move_kilogram(edit pieces, giver, taker) }
+  for (giver, taker) in plans.join([]) {
+    invariant keeps_items_whole(pieces) and are_same_but_for_kg(pieces, old pieces)
+    invariant every measure: Measure {
+      amount_of(pieces, measure) == amount_of(old pieces, measure)
+    }
+
+    move_kilogram(edit pieces, giver, taker)
+  }
 
   if not check_even(pieces) { panic("the flows were rounded at every level") }
 }
@@ -38,6 +68,9 @@ pub fn even_out(edit pieces: List<Piece>) {
 fn move_kilogram(edit pieces: List<Piece>, giver: Size, taker: Size) {
   require pieces[giver].source == pieces[taker].source
   require pieces[giver].load.lost_to_rounding() < 0, pieces[taker].load.is_short()
+  proved require keeps_items_whole(pieces)
+  claim keeps_items_whole(pieces) and are_same_but_for_kg(pieces, old pieces)
+  claim every measure: Measure { amount_of(pieces, measure) == amount_of(old pieces, measure) }
 
   pieces[giver].load.kg -= 1
   pieces[taker].load.kg += 1
@@ -46,17 +79,43 @@ fn move_kilogram(edit pieces: List<Piece>, giver: Size, taker: Size) {
 fn check_even(pieces: [Piece]) -> Bool {
   claim if result { is_even(pieces) }
 
-  Basis.all.all(basis => {
-    var lost = Map<Route, i128>()
-    for piece in pieces {
-      if piece.basis != basis or piece.load.lost_to_rounding() == 0 { continue }
-      for depth in 0..=piece.compartment.size {
-        lost.get_or_insert(piece.compartment[..depth], 0) += piece.load.lost_to_rounding()
-      }
+  Basis.all.all(basis => losses(pieces, basis).all((_, lost) => lost.abs() < micrograms_per_kg))
+}
+
+fn losses(pieces: [Piece], basis: Basis) -> Map<Route, i128> {
+  claim every compartment: Route {
+    (result.get(compartment) else 0) == lost_in(pieces, basis, compartment)
+  }
+
+  var lost = Map<Route, i128>()
+  for at, piece in pieces {
+    invariant every compartment: Route {
+      (lost.get(compartment) else 0) == lost_in(pieces[..at], basis, compartment)
     }
 
-    lost.all((_, micrograms) => micrograms.abs() < micrograms_per_kg)
-  })
+    if piece.basis == basis and piece.load.lost_to_rounding() != 0 {
+      add_at_every_level(edit lost, piece.compartment, piece.load.lost_to_rounding())
+    }
+  }
+
+  lost
+}
+
+fn add_at_every_level(edit sums: Map<Route, i128>, route: Route, amount: i128) {
+  claim every outer: Route {
+    (sums.get(outer) else 0)
+      == ((old sums).get(outer) else 0) + if outer.is_prefix_of(route) { amount } else { 0 }
+  }
+
+  for depth in 0..route.size + 1 {
+    invariant every outer: Route {
+      (sums.get(outer) else 0)
+        == ((old sums).get(outer) else 0)
+          + if outer.is_prefix_of(route) and outer.size < depth { amount } else { 0 }
+    }
+
+    sums.get_or_insert(route[..depth], 0) += amount
+  }
 }
 
 // Returns the positions of the pieces that should each give up a kilogram, with those that get it.

@@ -45,7 +45,7 @@ pub type Ship {
   // Whatever counts has a piece, even if it weighs nothing, and its pieces have all of it.
   claim every at in 0..@estimate.items.size { has_all_of(@estimate, @pieces, at) }
   claim @estimate.has_standings(@standings) and @estimate.has_rests(@rests)
-  claim rounding.is_even(@pieces)
+  claim rounding.keeps_items_whole(@pieces) and rounding.is_even(@pieces)
 
 // The item at `at` counts, in full or as its rest.
 pub spec fn counts(estimate: Estimate, at: Int) -> Bool {
@@ -77,6 +77,7 @@ pub spec fn micrograms_from(pieces: [Piece], at: Int) -> Int {
 // basis.
 pub spec fn is_piece_of(estimate: Estimate, piece: Piece) -> Bool {
   counts(estimate, piece.item)
+    and piece.source == piece.item
     and piece.system == estimate.items[piece.item].system
     and piece.basis == estimate.items[piece.item].basis
 }
@@ -153,6 +154,7 @@ pub fn Ship.new(take estimate: Estimate, layout: Layout) -> Ship {
 
     invariant every top in 0..estimate.items.size { has_all_before(estimate, pieces, top, at) }
     invariant is_laid_out_before(estimate, layout, pieces, at)
+    invariant every piece in pieces { is_piece_of(estimate, piece) }
 
     added: List<Piece> = if standing == :counted {
       proof lemmas.counts_in_full(estimate, at)
@@ -173,6 +175,16 @@ pub fn Ship.new(take estimate: Estimate, layout: Layout) -> Ship {
     pieces.append(added)
   }
 
+  spec uneven = pieces
+  proof items_are_whole(estimate, layout, pieces)
+  rounding.even_out(edit pieces)
+  proof still_laid_out(estimate, layout, pieces, uneven)
+  prove every top in 0..estimate.items.size {
+    has_all_before(estimate, pieces, top, estimate.items.size)
+  } by {
+    assemblies_are_the_same(estimate, pieces, uneven, top)
+  }
+
   prove every top in 0..estimate.items.size {
     kg_inside(estimate, pieces, top) == estimate.parts_kg(top, top + 1)
   } by {
@@ -181,7 +193,6 @@ pub fn Ship.new(take estimate: Estimate, layout: Layout) -> Ship {
 
   proof lemmas.parts_add_up(estimate, whole_ship)
   prove amount_of(pieces, :kg) == lemmas.counted_inside(estimate, whole_ship, estimate.items.size)
-  rounding.even_out(edit pieces)
   total = add_up(pieces)
   Ship { estimate, standings, rests, pieces, total }
 }
@@ -195,7 +206,10 @@ fn pieces_of(item: Item, at: Size, layout: Layout) -> List<Piece> {
   }
 
   claim every piece in result {
-    piece.item == at and piece.system == item.system and piece.basis == item.basis
+    piece.item == at
+      and piece.source == at
+      and piece.system == item.system
+      and piece.basis == item.basis
   }
 
   claim is_division(layout, result, item.kg, item.run)

@@ -152,3 +152,20 @@ proof fn gains_are_added(earlier: Revision, today: Revision, is_changed: [Bool])
     piece => not is_unchanged(estimate, piece.item, earlier.ship.estimate),
   )
 }
+
+// An item's pieces are all in the changes or all left out.
+proof fn changed_items_are_whole(earlier: Revision, today: Revision, losses: [Size?]) {
+  claim every source: Int {
+    rounding.lost_by(lost(earlier.ship.pieces, losses), source) == 0
+  } by {
+    prove rounding.lost_by(earlier.ship.pieces, source) == 0
+    cases 0 <= source < losses.size and losses[source] is not none
+  }
+
+  claim every source: Int {
+    rounding.lost_by(added(today.ship.value, earlier.ship.estimate), source) == 0
+  } by {
+    prove rounding.lost_by(today.ship.pieces, source) == 0
+    cases is_unchanged(today.ship.estimate, source, earlier.ship.estimate)
+  }
+}

@@ -54,3 +54,63 @@ proof fn one_more_laid_out(
     prove every measure: Measure { amount_from(added, done, measure) == 0 }
   }
 }
+
+proof fn items_are_whole(estimate: Estimate, layout: Layout, pieces: [Piece]) {
+  require is_laid_out_before(estimate, layout, pieces, estimate.items.size)
+  require every piece in pieces { is_piece_of(estimate, piece) }
+  claim rounding.keeps_items_whole(pieces)
+
+  prove every source: Int { rounding.lost_by(pieces, source) == 0 } by {
+    prove rounding.lost_by(pieces, source)
+      == micrograms_from(pieces, source) - kg_from(pieces, source) * 1_000_000_000
+    cases 0 <= source < estimate.items.size
+  }
+}
+
+// The pieces of a ship are these others, but for which of an item's shares have its odd kilograms.
+spec fn is_redealt(estimate: Estimate, pieces: [Piece], uneven: [Piece]) -> Bool {
+  rounding.are_same_but_for_kg(pieces, uneven)
+    and rounding.keeps_items_whole(pieces)
+    and rounding.keeps_items_whole(uneven)
+    and every piece in uneven { is_piece_of(estimate, piece) }
+}
+
+proof fn still_laid_out(estimate: Estimate, layout: Layout, pieces: [Piece], uneven: [Piece]) {
+  require is_redealt(estimate, pieces, uneven),
+    is_laid_out_before(estimate, layout, uneven, estimate.items.size)
+  claim is_laid_out_before(estimate, layout, pieces, estimate.items.size)
+  claim every piece in pieces { is_piece_of(estimate, piece) }
+
+  prove every piece in pieces { is_piece_of(estimate, piece) }
+  prove every at in 0..estimate.items.size { has_all_of(estimate, pieces, at) } by {
+    prove has_all_of(estimate, uneven, at)
+    item_is_the_same(estimate, pieces, uneven, at)
+  }
+}
+
+proof fn item_is_the_same(estimate: Estimate, pieces: [Piece], uneven: [Piece], at: Int) {
+  require is_redealt(estimate, pieces, uneven)
+  claim every measure: Measure {
+    amount_from(pieces, at, measure) == amount_from(uneven, at, measure)
+  }
+
+  claim kg_from(pieces, at) == kg_from(uneven, at)
+    and micrograms_from(pieces, at) == micrograms_from(uneven, at)
+
+  prove every piece in pieces { piece.source == piece.item }
+
+  rounding.whole_items_are_the_same(pieces, uneven, source => source == at)
+  prove amount_from(pieces, at, :kg) == amount_from(uneven, at, :kg)
+  prove amount_from(pieces, at, :micrograms) == amount_from(uneven, at, :micrograms)
+}
+
+proof fn assemblies_are_the_same(estimate: Estimate, pieces: [Piece], uneven: [Piece], top: Int) {
+  require is_redealt(estimate, pieces, uneven)
+  claim kg_inside(estimate, pieces, top) == kg_inside(estimate, uneven, top)
+  claim kg_within(estimate, pieces, top) == kg_within(estimate, uneven, top)
+
+  prove every piece in pieces { piece.source == piece.item }
+
+  rounding.whole_items_are_the_same(pieces, uneven, source => estimate.is_inside(source, top))
+  rounding.whole_items_are_the_same(pieces, uneven, source => estimate.is_within(source, top))
+}
