@@ -197,6 +197,27 @@ pub proof fn a_group_adds_up(compared: Comparison, query: Query, row: Change, gr
   }
 }
 
+// At any level and under any filter, a compartment's change is less than 3 kg from what its
+// unrounded shares come to.
+pub proof fn rounding_never_piles_up(compared: Comparison, query: Query) {
+  require query.way == :compartment
+  claim if rows(query, compared) returns listed {
+    every row in listed {
+      if row.subject is :group(_) { row.load.is_near() }
+    }
+  }
+
+  if rows(query, compared) returns listed {
+    prove every row in listed {
+      if row.subject is :group(_) { row.load.is_near() }
+    } by {
+      if row.subject is :group(name) {
+        listing.a_group_is_near(compared.pieces, query, name, row.load)
+      }
+    }
+  }
+}
+
 // Unrounded, the effects add up to today's center less the earlier one. Both sides are multiplied
 // here by the two ships' masses.
 pub proof fn effects_add_up(compared: Comparison, query: Query, axis: Axis) {

@@ -5,6 +5,7 @@ import ./estimate { Basis }
 import ./layout { Route }
 import ./load { Load, Measure, Vector }
 import ./names
+import ./rounding
 import ./ship { Piece, Ship, add_up, amount_of, counts, is_piece_of, kg_from, micrograms_from }
 
 pub type Way = system | compartment
@@ -335,6 +336,24 @@ pub proof fn a_group_adds_up(ship: Ship, query: Query, row: Row, group: Text) {
   prove every piece in ship.pieces {
     query.inside(group).includes(piece)
       == (query.includes(piece) and query.subject_of(piece) == :group(group))
+  }
+}
+
+// At any level and under any filter, a compartment's row is less than 3 kg from its unrounded mass.
+pub proof fn rounding_never_piles_up(ship: Ship, query: Query) {
+  require query.way == :compartment
+  claim if query.rows(ship) returns rows {
+    every row in rows {
+      if row.subject is :group(_) { row.load.is_near() }
+    }
+  }
+
+  if query.rows(ship) returns rows {
+    prove every row in rows {
+      if row.subject is :group(_) { row.load.is_near() }
+    } by {
+      if row.subject is :group(name) { a_group_is_near(ship.pieces, query, name, row.load) }
+    }
   }
 }
 

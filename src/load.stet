@@ -31,6 +31,9 @@ pub fn Load.lost_to_rounding(self) -> i128 { @micrograms - i128(@kg) * microgram
 // The same, for claims about any load.
 pub spec fn Load.lost(self) -> Int { @micrograms - @kg * 1_000_000_000 }
 
+// It's less than a kilogram away for each of the three bases.
+pub spec fn Load.is_near(self) -> Bool { -3_000_000_000 < @lost() < 3_000_000_000 }
+
 pub fn Load.is_short(self) -> Bool { @lost_to_rounding() > 0 }
 
 // Lets one claim say that every field of a Load adds up.

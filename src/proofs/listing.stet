@@ -59,3 +59,59 @@ proof fn sum_by_items_before(ship: Ship, is_wanted: fn(Int) -> Bool, end: Int) {
     prove micrograms_from(ship.pieces, end - 1) == ship.estimate.counted_kg(end - 1) * 1_000_000_000
   }
 }
+
+spec fn Query.is_in_group(self, piece: Piece, name: Text) -> Bool {
+  @includes(piece) and @subject_of(piece) == :group(name)
+}
+
+spec fn Query.lost_with(self, pieces: [Piece], name: Text, basis: Basis) -> Int {
+  pieces.sum(piece => if @is_in_group(piece, name) and piece.basis == basis {
+    piece.load.lost()
+  } else {
+    0
+  })
+}
+
+// A compartment's row has all of its pieces of some bases, and none of the others.
+pub proof fn a_group_is_near(pieces: [Piece], query: Query, name: Text, row: Load) {
+  require query.way == :compartment, rounding.is_even(pieces)
+  require every measure: Measure {
+    row.amount(measure) == pieces.sum(piece => if query.is_in_group(piece, name) {
+      piece.load.amount(measure)
+    } else {
+      0
+    })
+  }
+
+  claim row.is_near()
+
+  prove row.kg
+    == pieces.sum(piece => if query.is_in_group(piece, name) { piece.load.kg } else { 0 })
+  prove row.micrograms
+    == pieces.sum(piece => if query.is_in_group(piece, name) { piece.load.micrograms } else { 0 })
+  prove row.lost()
+    == query.lost_with(pieces, name, :guessed)
+      + query.lost_with(pieces, name, :calculated)
+      + query.lost_with(pieces, name, :weighed)
+
+  one_basis_is_near(pieces, query, name, :guessed)
+  one_basis_is_near(pieces, query, name, :calculated)
+  one_basis_is_near(pieces, query, name, :weighed)
+}
+
+proof fn one_basis_is_near(pieces: [Piece], query: Query, name: Text, basis: Basis) {
+  require query.way == :compartment, rounding.is_even(pieces)
+  claim -1_000_000_000 < query.lost_with(pieces, name, basis) < 1_000_000_000
+
+  if query.is_flat or not query.filter.admits(basis) {
+    prove query.lost_with(pieces, name, basis) == 0
+  } else {
+    prove every piece in pieces {
+      (query.is_in_group(piece, name) and piece.basis == basis)
+        == (piece.basis == basis and query.inside(name).route.is_prefix_of(piece.compartment))
+    }
+
+    prove query.lost_with(pieces, name, basis)
+      == rounding.lost_in(pieces, basis, query.inside(name).route)
+  }
+}
