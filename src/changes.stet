@@ -3,7 +3,7 @@ import ./comparison { Comparison }
 import ./listing { Query, Ranking, Subject }
 import ./load { Load, Measure, Vector }
 import ./names
-import ./ship { Piece }
+import ./ship { Piece, amount_of }
 import ./space { Axis }
 
 // An item's subject has the number of its id. `items` is how many rows its list of items has.
@@ -187,6 +187,9 @@ pub proof fn changes_add_up(compared: Comparison, query: Query) {
   claim if rows(query, compared) returns listed {
     listed.sum(row => row.load.kg) == compared.today.ship.total.kg - compared.earlier.ship.total.kg
   }
+
+  // No piece is left out.
+  prove amount(query, compared.pieces, :kg) == amount_of(compared.pieces, :kg)
 }
 
 // The rows inside a group add up to the row that was opened.

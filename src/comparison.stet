@@ -216,7 +216,6 @@ fn take_away(pieces: [Piece], losses: [Size?], first_source: Size) -> List<Piece
   for done, piece in pieces {
     spec so_far = lost(pieces[..done], losses)
 
-    invariant every loss in negated { loss.load.is_rounded() }
     invariant every source: Int {
       rounding.lost_by(negated, source) == -rounding.lost_by(so_far, source - first_source)
     }

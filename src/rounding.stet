@@ -53,14 +53,7 @@ pub fn even_out(edit pieces: List<Piece>) {
 
   var plans = List.filled(Basis.all.size, List<(Size, Size)>())
   plans.parallel_each((at, edit plan) => plan = moves(pieces, Basis.all[at]))
-  for (giver, taker) in plans.join([]) {
-    invariant keeps_items_whole(pieces) and are_same_but_for_kg(pieces, old pieces)
-    invariant every measure: Measure {
-      amount_of(pieces, measure) == amount_of(old pieces, measure)
-    }
-
-    move_kilogram(edit pieces, giver, taker)
-  }
+  for (giver, taker) in plans.join([]) { move_kilogram(edit pieces, giver, taker) }
 
   if not check_even(pieces) { panic("the flows were rounded at every level") }
 }
@@ -88,11 +81,7 @@ fn losses(pieces: [Piece], basis: Basis) -> Map<Route, i128> {
   }
 
   var lost = Map<Route, i128>()
-  for at, piece in pieces {
-    invariant every compartment: Route {
-      (lost.get(compartment) else 0) == lost_in(pieces[..at], basis, compartment)
-    }
-
+  for piece in pieces {
     if piece.basis == basis and piece.load.lost_to_rounding() != 0 {
       add_at_every_level(edit lost, piece.compartment, piece.load.lost_to_rounding())
     }

@@ -158,7 +158,6 @@ proof fn changed_items_are_whole(earlier: Revision, today: Revision, losses: [Si
   claim every source: Int {
     rounding.lost_by(lost(earlier.ship.pieces, losses), source) == 0
   } by {
-    prove rounding.lost_by(earlier.ship.pieces, source) == 0
     cases 0 <= source < losses.size and losses[source] is not none
   }
 

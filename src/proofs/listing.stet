@@ -85,10 +85,6 @@ pub proof fn a_group_is_near(pieces: [Piece], query: Query, name: Text, row: Loa
 
   claim row.is_near()
 
-  prove row.kg
-    == pieces.sum(piece => if query.is_in_group(piece, name) { piece.load.kg } else { 0 })
-  prove row.micrograms
-    == pieces.sum(piece => if query.is_in_group(piece, name) { piece.load.micrograms } else { 0 })
   prove row.lost()
     == query.lost_with(pieces, name, :guessed)
       + query.lost_with(pieces, name, :calculated)
@@ -103,9 +99,7 @@ proof fn one_basis_is_near(pieces: [Piece], query: Query, name: Text, basis: Bas
   require query.way == :compartment, rounding.is_even(pieces)
   claim -1_000_000_000 < query.lost_with(pieces, name, basis) < 1_000_000_000
 
-  if query.is_flat or not query.filter.admits(basis) {
-    prove query.lost_with(pieces, name, basis) == 0
-  } else {
+  if not query.is_flat and query.filter.admits(basis) {
     prove every piece in pieces {
       (query.is_in_group(piece, name) and piece.basis == basis)
         == (piece.basis == basis and query.inside(name).route.is_prefix_of(piece.compartment))

@@ -16,6 +16,8 @@ pub proof fn whole_items_are_the_same(
   }
 
   unrounded_amounts_are_the_same(pieces, others, is_wanted)
+
+  // In both, the kilograms follow from the micrograms.
   whole_items_lose_nothing(pieces, is_wanted)
   whole_items_lose_nothing(others, is_wanted)
 }

@@ -63,7 +63,6 @@ proof fn items_are_whole(estimate: Estimate, layout: Layout, pieces: [Piece]) {
   prove every source: Int { rounding.lost_by(pieces, source) == 0 } by {
     prove rounding.lost_by(pieces, source)
       == micrograms_from(pieces, source) - kg_from(pieces, source) * 1_000_000_000
-    cases 0 <= source < estimate.items.size
   }
 }
 
@@ -81,7 +80,6 @@ proof fn still_laid_out(estimate: Estimate, layout: Layout, pieces: [Piece], une
   claim is_laid_out_before(estimate, layout, pieces, estimate.items.size)
   claim every piece in pieces { is_piece_of(estimate, piece) }
 
-  prove every piece in pieces { is_piece_of(estimate, piece) }
   prove every at in 0..estimate.items.size { has_all_of(estimate, pieces, at) } by {
     prove has_all_of(estimate, uneven, at)
     item_is_the_same(estimate, pieces, uneven, at)
