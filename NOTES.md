@@ -1,8 +1,7 @@
 # Notes
 
 ## Open questions
-- Should a margin go on a guessed assembly's own figure, or only on its rest? The ticket makes every guess that counts heavier by the percentage, but for a rest that would break rule 7. At 10%, an engine that's guessed at 8,000 kg is 8,800, and listing its calculated block of 7,000 would bring it down to 8,100. The rule wins for now: the margin goes on the engine's figure, and its rest is 1,800 kg and not 1,100. In the sample, that gives the starboard engine a rest of 261 kg, though it has none without a margin.
-- Should a margin on a guessed part make a calculated assembly heavier? For now it only does once the parts outweigh the assembly, since a rest is still just the difference. With a guessed part of 100 kg in a calculated 8,000, they're 110 and 7,890. If the rest stayed at 7,900, listing a calculated part inside that guess could make the ship lighter, against rule 7.
+None.
 
 ## Rules that must always hold
 1. The ship weighs the same whole number of kilograms by system as by compartment, and the rows inside a group add up to that group's row.
@@ -41,6 +40,7 @@
 - While a card is open, the keys only scroll it, close it or quit.
 - Each view remembers the group that it was in. The filter, the ranking and the list of items carry over from one to the other.
 - Text that's too long for its place ends in an ellipsis, and loses the whole of any number that the cut would touch. That includes numbers in names, so Cabin 1000 becomes `Cabin …` and never `Cabin 1…`. A word of two letters after a number isn't cut either, so 137.4 mm never becomes `137.4 m…`.
+- A screen that's too short ends in an ellipsis, and its last line is cut before that in the same way.
 - A card is as wide as the screen, so that it can't hide part of a figure. Its lines wrap, and a number that's wider than a whole line is left out.
 - The Total row shows as many of the rows' decimals as fit in each column, and gets no extra room for them.
 - Names keep room for at least ten letters. If the figures don't fit beside that, the centers lose decimals, and then the shifts.
@@ -49,6 +49,7 @@
 - Items are matched with an earlier revision's by id, and a rest by its assembly's. One has changed if it counts in only one revision, or if what counts of it differs in mass, basis, system or the position of either end, even if the ends are only swapped. Its name, its `part_of` and its place in the file make no difference by themselves.
 - A changed item takes away its earlier shares and adds today's, each under the system, compartment and basis that it had in its own revision. An unchanged item adds nothing, even if its odd kilograms now fall differently.
 - The shares that are taken away and added are rounded afresh, all together, and within the same limits. So a compartment's change is less than 3 kg from what its unrounded shares come to, and can be a few kilograms from the difference between its two ordinary rows. The card of a change has the same shares as its table, which can be a kilogram from those on the ordinary card.
+- A row of the changes can have the shares of many parts, if it's an assembly's. In the compartment that they're directly in, it's out by less than a kilogram of each basis. In the list of items for a whole deck, those errors can add up, though the deck's Total is right.
 - What a newly replaced part takes away goes in the row of the weighed assembly that now counts for it, unless that assembly is unchanged. Then the part keeps a row of its own, which says what replaces it.
 - The table of changes lists a group or an item wherever it has such a share, even if its figures come to zero. A group, and Total, say how many rows their list of items would have.
 - There an item has the name that it counts under today, or else the one that it counted under earlier. It's `new` or `gone` if its id is in only one file, and otherwise `changed`.
@@ -57,7 +58,7 @@
 - `c` keeps the view, the place, the filter, the ranking and the list of items, even if the other table has nothing to show there. It selects the first row.
 - The table of changes gives the centers' room to the names. On a narrow screen it leaves out the word or count before any decimals, and then goes on as the ordinary table does.
 - With an earlier revision, the help has shorter words below 86 columns, so that it's still one line at 80.
-- A margin is added to each guessed figure in the file, and rounded, before rests are worked out and long items are divided. Revisions are compared after that, so a rest has changed if the margin on its parts has.
+- A margin is added to each guessed figure in the file, an assembly's own too, and rounded, before rests are worked out and long items are divided. Revisions are compared after that, so a rest has changed if the margin on its parts has.
 - A guess that doesn't count gets no margin, on a card or toward the limit on a file's masses. That's one inside a weighed assembly, or an assembly whose parts come to at least its figure with the margin.
-- The margin is named in the rule below the two lines at the top.
+- The margin is named in the rule below the two lines at the top. A tall card may cover it.
 - With a margin, a guess's card gives the mass in the file, even if the margin rounds to nothing. So does each revision on the card of a change. For a rest, that's its assembly's mass.

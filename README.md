@@ -136,9 +136,10 @@ Below, a *share* is what an item or a rest has in one compartment.
 - Adding a new item never makes the ship lighter, whichever assembly it's a part of. That doesn't cover putting existing items inside the new one.
 
 **Long items**
-- An item's shares are never negative, and add up to its mass exactly. Dividing it doesn't move the ship's center of gravity.
+- Dividing an item doesn't move the ship's center of gravity. Centers, shifts and effects use the unrounded shares.
 - Whatever counts has one share in each compartment that it crosses, and none in any other. A share has the mass and the center of just the part that lies there, with the item cut to the nearest billionth of its length.
-- Rounding changes each share by less than 1 kg. **It isn't proved that this stays small over a whole compartment.** That's only tested in the ordinary table, and in the table of changes it can reach hundreds of kilograms (see REVIEWS.md). Centers, shifts and effects use the unrounded shares.
+- An item's shares are never negative, add up to its mass exactly, and are each changed by less than 1 kg by rounding. Odd kilograms are then moved between shares, and that each move keeps this true is checked on every load.
+- At every level, rounding changes a compartment's mass of each basis by less than 1 kg. **That's checked on every load,** and the program stops if it fails. It's proved from this that under any filter, a compartment's row is out by less than 3 kg.
 
 **The rows**
 - The rows are always those for the current place, filter and ranking. Each group or item with something to show has exactly one row, which holds just its own shares, and there are no other rows.
@@ -153,6 +154,7 @@ That each revision's ids are unique is checked whenever two are compared.
 - Unfiltered, by system or by compartment, the changes add up to today's whole kilograms less the earlier ship's. The rows inside a group add up to that group's row.
 - Before they're rounded, the unfiltered effects add up to how far the ship's center moved. Each row's effect is less than a nanometer from its exact value.
 - Each earlier share of a changed item is taken away once, and each of today's is added once, with its own system, compartment and basis. Nothing else is taken away or added.
+- Their odd kilograms are moved afresh, with the same checks on every load. So each item is taken away or added for exactly its mass, and at any level and under any filter, a compartment's change is less than 3 kg from what its unrounded shares come to.
 - Those shares go in the item's own row, or in that of the changed assembly that now replaces it. No unchanged item has a row.
 - As in the ordinary table, each group or item with something to show has one row of just its own shares, there are no others, and they're in order.
 
@@ -165,11 +167,11 @@ That each revision's ids are unique is checked whenever two are compared.
 Most of this is compared with a separate model, on generated ships of up to 12 items, with positions to the millimeter, and with and without a margin.
 - Reading the files. Ships are written with their rows and columns shuffled, a mistake is put in each column, thousands are marked in five ways, ids are repeated, assemblies are put inside their own parts, and items are weighed at 0 kg. Ditto marks and stray quotes are put in each column of any two lines, ditto marks in every pattern over three rows and three columns and among inch marks and missing cells, and notes get up to 16 commas and two line breaks. Other faults in the CSV itself have only examples.
 - That a new row in the file leaves the other items in the same order, which the proof that it never lightens the ship relies on. The test is that the ship gets no lighter.
-- Which shares get the odd kilograms, and that rounding doesn't pile up in a compartment of the ordinary table, with up to 60 copies of each item. A row can still be a little out: with 10,000 cables through 1,000 compartments, a deck of 100 was out by up to 6 kg.
+- That the odd kilograms always pass those checks, and that an item's part of a whole deck is within a kilogram too. The ships have up to 255 cables in three levels of compartments, or 60 copies of each of the model's items, and the large ones below pass too. The model takes the odd kilograms from the program, after checking them against the rule.
 - All that's drawn: the names, each figure under its heading, its rounding, the percentages, the bars, the lines above and below the table, and the cards. These are read back from screens of 20 to 140 columns, except that the lines around the table are only compared from 100 columns, and a card's lines before they're wrapped.
 - For changes, which name a row has, whether it says `new`, `gone` or `changed`, a group's count of items, the second line and the cards. Revisions are generated by editing a ship's masses, bases, systems, ends, assemblies, names and ids, and dropping rows. The words on why an item has changed have only examples.
 - For a margin, that it leaves each weighed item's whole kilograms in the same compartments, its label and the mass in the file on a card. Which margins are refused, and that both revisions get the same one, have only examples.
 - What each key does, in generated sequences. Page Up, Page Down and the color of each basis have only examples, and the other colors aren't tested.
 - Which decimals and columns a narrow table gives up, on examples.
 - That no figure is shown in part. Every number, with any unit, is read back from generated screens of up to 140 columns. Screens of only a few rows are also read at the widths that their last line just fills, and the sample's at every width up to 100.
-- Size: 100,000 items in 1,000 compartments, a tenth of them long, load in about a second and 350 MB, and then take up to a quarter of a second for a key. If all of them run between random points of the ship, that's 6 seconds, 1.7 GB and 1.6 seconds. With an earlier revision of the same size in which everything differs, loading takes about twice as long, and 500 MB or 2.8 GB. Keys take no longer, unless the list of changes has more rows than the ship has items: with 200,000 it's 0.4 seconds. A margin adds nothing noticeable.
+- Size: 100,000 items in 1,000 compartments, a tenth of them long, load in about a second and 350 MB, and then take up to a quarter of a second for a key. If all of them run between random points of the ship, that's 6 seconds, 1.7 GB and 1.6 seconds. With an earlier revision of the same size in which everything differs, loading takes about twice as long, and 600 MB or 3 GB. Keys take no longer, unless the list of changes has more rows than the ship has items: with 200,000 it's 0.4 seconds. A margin adds nothing noticeable.
