@@ -1,4 +1,4 @@
-// Ships that are small enough to work out by hand.
+// The ships that the tests share. Most are small enough to work out by hand.
 import ./browser { Browser }
 import ./comparison { Comparison }
 import ./estimate { Basis, Estimate, Item, Percent }
@@ -51,9 +51,10 @@ pub fn barge() -> Ship {
   Ship.new(Estimate { items }, Layout { rooms })
 }
 
-pub fn estimate_of(rows: Str) -> Estimate {
-  sheets.read_draft("id,name,system,part_of,kg,basis,x,y,z,x2,y2,z2\n{rows}").estimate()
-}
+pub const item_header = "id,name,system,part_of,kg,basis,x,y,z,x2,y2,z2\n"
+pub const room_header = "compartment,x_min,x_max,y_min,y_max,z_min,z_max\n"
+
+pub fn estimate_of(rows: Str) -> Estimate { sheets.read_draft("{item_header}{rows}").estimate() }
 
 const aft_and_fore = "Aft,0,10,-5,5,0,5\nFore,10,30,-5,5,0,5"
 
@@ -61,8 +62,17 @@ const aft_and_fore = "Aft,0,10,-5,5,0,5\nFore,10,30,-5,5,0,5"
 pub fn ship_of(rows: Str, percent: Percent = 0, rooms: Str = aft_and_fore) -> Ship {
   Ship.new(
     margin.add(estimate_of(rows), percent) else panic("it's within the limit"),
-    sheets.read_layout("compartment,x_min,x_max,y_min,y_max,z_min,z_max\n{rooms}"),
+    sheets.read_layout("{room_header}{rooms}"),
   )
+}
+
+// The whole files in sample/.
+pub const sample_earlier: Str = embed "../sample/earlier.csv"
+pub const sample_items: Str = embed "../sample/items.csv"
+pub const sample_rooms: Str = embed "../sample/compartments.csv"
+
+pub fn sample(items: Str = sample_items, percent: Percent = 0) -> Ship {
+  ship_of(items.trim_prefix(item_header), percent, sample_rooms.trim_prefix(room_header))
 }
 
 // Only one of its engine's parts has been listed so far.

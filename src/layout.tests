@@ -1,6 +1,5 @@
+import ./fixtures { point }
 import ./space { Axis, Point }
-
-fn point(x: Int, y: Int, z: Int) -> Point { Point { x: x * 1000, y: y * 1000, z: z * 1000 } }
 
 fn room(name: Str, low: Point, high: Point) -> Room {
   Room { compartment: [name], bounds: Bounds { low, high } }

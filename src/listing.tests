@@ -1,6 +1,5 @@
 import random
 import ./fixtures { barge, ship_of }
-import ./sheets
 
 fn listed(query: Query) -> Text { listed_in(barge(), query) }
 
@@ -147,21 +146,17 @@ test "numbers in names compare as whole numbers, however long they are" {
 }
 
 test "numbered decks are listed in order" {
-  ship = Ship.new(
-    sheets.read_draft("""
-      id,name,system,part_of,kg,basis,x,y,z,x2,y2,z2
-      A,Mast,S,,30,guessed,1,0,10.5,,,
-      B,Bunk,S,,20,guessed,1,0,2.5,,,
-      C,Pump,S,,10,guessed,1,0,1.5,,,
-      """)
-      .estimate(),
-    sheets.read_layout("""
-      compartment,x_min,x_max,y_min,y_max,z_min,z_max
-      Deck 10,0,30,-5,5,10,11
-      Deck 2,0,30,-5,5,2,3
-      Deck 1,0,30,-5,5,1,2
-      """),
-  )
+  items = """
+    A,Mast,S,,30,guessed,1,0,10.5,,,
+    B,Bunk,S,,20,guessed,1,0,2.5,,,
+    C,Pump,S,,10,guessed,1,0,1.5,,,
+    """
+  rooms = """
+    Deck 10,0,30,-5,5,10,11
+    Deck 2,0,30,-5,5,2,3
+    Deck 1,0,30,-5,5,1,2
+    """
+  ship = ship_of(items, rooms: rooms)
   expect listed_in(ship, Query { way: :compartment, ranking: :by_name })
     == "Deck 1/ 10, Deck 2/ 20, Deck 10/ 30"
 }

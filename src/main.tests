@@ -2,18 +2,12 @@
 import sockets { FakeSignals }
 import system { FakeDisk, FakeEnv, FakeLog, FakeStdin, FakeStdout }
 import unix { FakeTerminal }
-import ./fixtures
+import ./fixtures { item_header, room_header, sample_earlier, sample_items, sample_rooms }
 
 fn disk_with_ship() -> FakeDisk {
   var disk = FakeDisk.new()
-  disk.files["items.csv"] = concat([
-    "id,name,system,part_of,kg,basis,x,y,z,x2,y2,z2\n",
-    "1,Keel,Hull,,1200,guessed,0,0,0,30,,\n",
-  ])
-  disk.files["rooms.csv"] = concat([
-    "compartment,x_min,x_max,y_min,y_max,z_min,z_max\n",
-    "Hold,0,20,-4,4,0,5\n",
-  ])
+  disk.files["items.csv"] = concat([item_header, "1,Keel,Hull,,1200,guessed,0,0,0,30,,\n"])
+  disk.files["rooms.csv"] = concat([room_header, "Hold,0,20,-4,4,0,5\n"])
   disk
 }
 
@@ -71,7 +65,8 @@ test "ditto marks are reported like any other mistake" {
 
 fn hull_and_engine(kg: Str) -> List<u8> {
   concat([
-    "id,name,system,part_of,kg,basis,x,y,z,x2,y2,z2\nH,Hull,Hull,,90000,calculated,12,0,2,,,\n",
+    item_header,
+    "H,Hull,Hull,,90000,calculated,12,0,2,,,\n",
     "E,Engine,Propulsion,,{kg},weighed,5.000,0,1,,,\n",
   ])
 }
@@ -179,14 +174,15 @@ test "a missing earlier file is reported" {
   expect main() == 1 and Log.lines == ["balance: earlier.csv: no such file or folder"]
 }
 
-const sample_earlier: [u8] = embed "../sample/earlier.csv"
-const sample_items: [u8] = embed "../sample/items.csv"
-const sample_rooms: [u8] = embed "../sample/compartments.csv"
+fn add_sample() {
+  Fs.files["items.csv"] = concat([sample_items])
+  Fs.files["rooms.csv"] = concat([sample_rooms])
+  Fs.files["earlier.csv"] = concat([sample_earlier])
+}
 
 test "the sample vessel is loaded from both of its files" {
   run_as_written()
-  Fs.files["items.csv"] = copy sample_items
-  Fs.files["rooms.csv"] = copy sample_rooms
+  add_sample()
   Stdin.after(1s, "v")
   Stdin.after(2s, "q")
   expect main() == 0
@@ -196,9 +192,7 @@ test "the sample vessel is loaded from both of its files" {
 test "the sample's earlier revision is compared with today's" {
   run_as_written()
   Env.arguments = with_earlier
-  Fs.files["items.csv"] = copy sample_items
-  Fs.files["rooms.csv"] = copy sample_rooms
-  Fs.files["earlier.csv"] = copy sample_earlier
+  add_sample()
   Stdin.after(1s, "c")
   Stdin.after(2s, "q")
 
@@ -234,15 +228,13 @@ fn sample_tour(options: [Text]) -> List<u8> {
 
 test "with a margin of 0, the sample's screens are as they are without one" {
   run_as_written()
-  Fs.files["items.csv"] = copy sample_items
-  Fs.files["rooms.csv"] = copy sample_rooms
-  Fs.files["earlier.csv"] = copy sample_earlier
+  add_sample()
   bare = sample_tour([])
   expect sample_tour(["--margin", "0"]) == bare and not bare.contains("margin")
 }
 
 fn only_guess(kg: Int) -> List<u8> {
-  concat(["id,name,system,part_of,kg,basis,x,y,z,x2,y2,z2\nG,Guess,Hull,,{kg},guessed,0,0,0,,,\n"])
+  concat([item_header, "G,Guess,Hull,,{kg},guessed,0,0,0,,,\n"])
 }
 
 test "the heaviest guesses load, with the margin that they have room for" {

@@ -2,9 +2,8 @@
 // shares no calculation with the program, which gets the same ship as two files. Where the rules
 // leave a choice, as they do for odd kilograms, it checks the program's choice and then follows it.
 import ./estimate { Basis, Percent }
+import ./fixtures
 import ./listing { Query, Ranking }
-import ./margin
-import ./sheets
 import ./ship { Ship }
 
 // Whole meters, and some millimeters that are ignored on the grid.
@@ -145,7 +144,7 @@ pub fn Sketch.item_rows(self, id_prefix: Str = "") -> List<Text> {
 }
 
 pub fn Sketch.ship_from(self, item_rows: [Text]) -> Ship {
-  var rooms = "compartment,x_min,x_max,y_min,y_max,z_min,z_max\n"
+  var rooms = ""
   for space in @spaces {
     (low, high) = @box(space)
     rooms.add(names(space.route).join(">"))
@@ -153,9 +152,7 @@ pub fn Sketch.ship_from(self, item_rows: [Text]) -> Ship {
     rooms.add("\n")
   }
 
-  items = "id,name,system,part_of,kg,basis,x,y,z,x2,y2,z2\n{item_rows.join("\n")}"
-  estimate = margin.add(sheets.read_draft(items).estimate(), @percent()) else panic("it's light")
-  Ship.new(estimate, sheets.read_layout(rooms))
+  fixtures.ship_of(item_rows.join("\n"), @percent(), rooms)
 }
 
 // Parts come before their assemblies in the file.

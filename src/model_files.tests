@@ -1,12 +1,14 @@
 // Writes generated ships as untidy files, and checks that each row is read, or else refused.
 import random
+import ./fixtures { item_header, room_header }
 import ./model { Sketch }
 import ./sheets { Mistake }
 import ./space { Point }
 
-const columns: List<Text> = [
-  "id", "name", "system", "part_of", "kg", "basis", "x", "y", "z", "x2", "y2", "z2",
-]
+const columns = headings_in(item_header)
+const room_columns = headings_in(room_header)
+
+fn headings_in(header: Str) -> List<Text> { header.trim().split(',').map(cell => Text(cell)) }
 
 // `lines` has the line that each row starts on.
 data File { text: Text, lines: List<Int> }
@@ -102,13 +104,12 @@ test "a mass may end in a point and any number of zeros but three" (kg: u32, zer
 }
 
 test "a mistake in any cell of a compartment is refused, with its line and its column" (seed: u64) {
-  header: List<Text> = ["compartment", "x_min", "x_max", "y_min", "y_max", "z_min", "z_max"]
   var rows = cells_of(["Aft,0,9,-4,4,0,5", "Hold,9,20,-4,4,0,5", "Peak,20,30,-2,2,1,5"])
   row = random.new(seed).below(rows.size)
-  for at, column in header {
+  for at, column in room_columns {
     for mistake in mistakes_for(column) {
       right = replace(edit rows[row][at], mistake)
-      file = untidy(header, rows, seed)
+      file = untidy(room_columns, rows, seed)
       expect refusal(() => _ = sheets.read_layout(file.text))
         .starts_with("{file.lines[row]}: {column} is ")
       rows[row][at] = right
@@ -179,10 +180,7 @@ fn Sheet.cells(self) -> List<List<Text>> {
     return [columns] + cells_of(model.crowded().item_rows()[..5])
   }
 
-  cells_of(
-    ["compartment,x_min,x_max,y_min,y_max,z_min,z_max"]
-      + List.filled_by(5, at => "Hold {at},{at},{at + 1},-4,4,0,5")
-  )
+  [room_columns] + cells_of(List.filled_by(5, at => "Hold {at},{at},{at + 1},-4,4,0,5"))
 }
 
 // Puts three ignored columns side by side, anywhere among the others. Returns the first of them.

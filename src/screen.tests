@@ -4,9 +4,8 @@ import extra/term_ui as ui
 import ./browser { Browser }
 import ./estimate { Basis, Percent }
 import ./figures { Places }
-import ./fixtures { liner, rows_in, ship_of, total_in }
+import ./fixtures { liner, rows_in, sample, sample_earlier, ship_of, total_in }
 import ./load { Vector }
-import ./sheets
 import ./ship { Ship }
 import ./space { Axis }
 import ./view
@@ -180,14 +179,6 @@ test "the ellipsis that ends a short screen doesn't touch the margin" {
   check_numbers(ship_with([], each(1, 10, 100)), "", List.filled_by(20, width => width), 3)
 }
 
-const sample_earlier: Str = embed "../sample/earlier.csv"
-const sample_items: Str = embed "../sample/items.csv"
-const sample_rooms: Str = embed "../sample/compartments.csv"
-
-fn sample(items: Str) -> Ship {
-  Ship.new(sheets.read_draft(items).estimate(), sheets.read_layout(sample_rooms))
-}
-
 fn last_line(take today: Ship, take earlier: Ship, keys: Str, width: Int, height: Int) -> Text {
   var browser = Browser.new(today, earlier), session = ui.Session.new((width, height))
   session.send_keys(keys)
@@ -195,7 +186,7 @@ fn last_line(take today: Ship, take earlier: Ship, keys: Str, width: Int, height
 }
 
 test "the ellipsis that ends a short screen doesn't cut a unit" {
-  expect last_line(sample(sample_items), sample(sample_earlier), "c", 61, 2)
+  expect last_line(sample(), sample(sample_earlier), "c", 61, 2)
     == "Change      +5,350 kg   LCG -71.56  TCG +51.38  VCG +96.55 ……"
 }
 
@@ -216,7 +207,7 @@ test "the ellipsis that ends a short screen doesn't cut a number in a name" {
 test "no number is shown in part on any short screen of the sample" {
   (keys, height) = (each("", "gi", "v\r", "c", "ci", "ci\r"), each(1..=13))
   widths = List.filled_by(101, width => width)
-  check_numbers(sample(sample_items), keys, widths, height, sample(sample_earlier))
+  check_numbers(sample(), keys, widths, height, sample(sample_earlier))
 }
 
 test "no number is shown in part on a short screen whose last line just fills it" (

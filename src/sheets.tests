@@ -1,8 +1,5 @@
-import ./fixtures { point, ship_of, valves }
+import ./fixtures { item_header, point, room_header, ship_of, valves }
 import ./ship { Ship }
-
-const item_header = "id,name,system,part_of,kg,basis,x,y,z,x2,y2,z2\n"
-const room_header = "compartment,x_min,x_max,y_min,y_max,z_min,z_max\n"
 
 fn refusal(rows: Str, header: Str = item_header) -> Text {
   _ = read_draft("{header}{rows}").estimate() catch e { return "{e.line}: {e.message}" }

@@ -1,6 +1,5 @@
-import ./fixtures { barge, tug }
+import ./fixtures { barge, sample, tug }
 import ./load { Vector }
-import ./sheets
 
 test "the barge weighs what its counted items do" {
   expect barge().total.kg == 10_000
@@ -20,9 +19,7 @@ test "listing one part of an engine leaves the ship as heavy as it was" {
   expect tug().total.kg == 108_000
 }
 
-const sample_items: Str = embed "../sample/items.csv"
-
 test "the sample's starboard engine has parts that outweigh it, and so has no rest" {
-  ship = Ship.new(sheets.read_draft(sample_items).estimate(), Layout { rooms: [] })
+  ship = sample()
   expect ship.total.kg == 248_421 and ship.rests.is_empty()
 }

@@ -1,7 +1,5 @@
 // A Session runs the view with no terminal.
 import ./fixtures { barge, liner, rows_in, ship_of, total_in, tug }
-import ./layout { Layout }
-import ./sheets
 import ./ship { Ship }
 
 const down = "\x1b[B"
@@ -100,13 +98,12 @@ test "whatever is pressed or clicked, the rows add up to the total" (choices: Li
 }
 
 test "all of a long card can be read, even on a small screen" {
-  var items =
-    "id,name,system,part_of,kg,basis,x,y,z,x2,y2,z2\nA,Module,Hull,,900,weighed,0,0,0,,,\n"
+  var items = "A,Module,Hull,,900,weighed,0,0,0,,,\n"
   for part in 1..=40 {
     items.add("{part},{"Long ".repeat(20)}part,Hull,A,20,guessed,0,0,0,,,\n")
   }
 
-  ship = Ship.new(sheets.read_draft(items).estimate(), Layout { rooms: [] })
+  ship = ship_of(items, rooms: "")
   var browser = Browser.new(ship), session = ui.Session.new(each((80, 24), (60, 12)))
   session.send_keys("i\r{end}")
   expect render(edit session, edit browser).text().contains("(40),")

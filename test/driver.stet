@@ -7,6 +7,9 @@ import settings
 import tasks
 import extra/tui
 
+pub const item_header = "id,name,system,part_of,kg,basis,x,y,z,x2,y2,z2\n"
+pub const room_header = "compartment,x_min,x_max,y_min,y_max,z_min,z_max\n"
+
 const patience = 60s
 
 // Opens items.csv and rooms.csv. Each step has the keys to type, and the text that should then

@@ -9,7 +9,7 @@ const item_count = 100_000
 const bases = ["guessed", "calculated", "weighed"]
 
 fn save_rooms() {
-  var rooms = "compartment,x_min,x_max,y_min,y_max,z_min,z_max\n"
+  var rooms = Text(driver.room_header)
   for deck in 0..10 {
     for zone in 0..25 {
       for room in 0..4 {
@@ -25,7 +25,7 @@ fn save_rooms() {
 // Returns the kilograms that count, how many of those are guessed, and what a margin of 10% adds.
 fn save_items(file: Path, seed: u64) -> (Int, Int, Int) {
   var rng = random.new(seed), kg_counted = 0, kg_guessed = 0, kg_margin = 0
-  var items = "id,name,system,part_of,kg,basis,x,y,z,x2,y2,z2\n"
+  var items = Text(driver.item_header)
   for id in 0..item_count {
     // In each twenty, the first is a weighed assembly of the next three, the fifth is a guessed
     // assembly that outweighs its one part, and the last two are pipes.
