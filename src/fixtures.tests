@@ -3,7 +3,7 @@ import ./browser { Browser }
 import ./comparison { Comparison }
 import ./estimate { Basis, Estimate, Item, Percent }
 import ./layout { Layout, Room, Route }
-import ./listing { Row }
+import ./listing { Query, Row }
 import ./load { Kilograms }
 import ./margin
 import ./sheets
@@ -141,6 +141,13 @@ pub const engine_weighed = revised(trawler, ["E,Engine,Propulsion,,8300,weighed,
 
 pub fn comparison_of(earlier: Str, today: Str) -> Comparison {
   Comparison.new(Frozen.of(ship_of(earlier)), Frozen.of(ship_of(today)))
+}
+
+// Returns each row's name and kilograms. A group's name ends in a slash.
+pub fn listed(ship: Ship, query: Query) -> List<Text> {
+  query.rows(ship).map(row => {
+    "{row.subject.name(ship)}{if row.subject is :group(_) { "/" } else { "" }} {row.load.kg}"
+  })
 }
 
 pub fn rows_in(browser: Browser) -> List<Row> {

@@ -1,33 +1,22 @@
 import random
-import ./fixtures { barge, ship_of }
-
-fn listed(query: Query) -> Text { listed_in(barge(), query) }
-
-fn listed_in(ship: Ship, query: Query) -> Text {
-  query.rows(ship)
-    .map(row => match row.subject {
-      :group(name) => "{name}/ {row.load.kg}"
-      :item(at) => "{ship.item(at).name} {row.load.kg}"
-    })
-    .join(", ")
-}
+import ./fixtures { barge, listed, ship_of }
 
 test "a system that only has replaced parts isn't listed" {
-  expect listed(Query {}) == "Hull/ 7000, Machinery/ 3000"
+  expect listed(barge(), Query {}) == ["Hull/ 7000", "Machinery/ 3000"]
 }
 
 test "a group lists its own items beside the groups inside it" {
-  expect listed(Query { route: ["Machinery"] }) == "Engine 2000, Fuel/ 1000"
+  expect listed(barge(), Query { route: ["Machinery"] }) == ["Engine 2000", "Fuel/ 1000"]
 }
 
 test "rows are ranked by their pull, and not by their mass" {
-  expect listed(Query { way: :compartment })
-    == "Engine room/ 4250, Holds/ 4750, (in no compartment)/ 1000"
+  expect listed(barge(), Query { way: :compartment })
+    == ["Engine room/ 4250", "Holds/ 4750", "(in no compartment)/ 1000"]
 }
 
 test "a compartment lists only its share of a long item" {
-  expect listed(Query { way: :compartment, route: ["Holds", "Aft hold"] })
-    == "Plating 2000, Pipe 500"
+  expect listed(barge(), Query { way: :compartment, route: ["Holds", "Aft hold"] })
+    == ["Plating 2000", "Pipe 500"]
 }
 
 test "a row has its own center, its mix and the ship's shift without it" {
@@ -40,8 +29,8 @@ test "a row has its own center, its mix and the ship's shift without it" {
 }
 
 test "the filter for guesses leaves out those that a weighing has replaced" {
-  expect listed(Query { filter: :guessed }) == "Hull/ 1000, Machinery/ 1000"
-  expect listed(Query { route: ["Machinery"], filter: :guessed }) == "Fuel/ 1000"
+  expect listed(barge(), Query { filter: :guessed }) == ["Hull/ 1000", "Machinery/ 1000"]
+  expect listed(barge(), Query { route: ["Machinery"], filter: :guessed }) == ["Fuel/ 1000"]
 }
 
 test "each filter keeps its own bases" {
@@ -56,15 +45,15 @@ test "a filtered row's shift is still the whole ship's" {
 }
 
 test "a flat list has each counted item once, however it's divided" {
-  expect listed(Query { way: each(Way.all), is_flat: true })
-    == "Engine 2000, Plating 6000, Mast 1000, Pipe 1000"
-  expect listed(Query { way: :compartment, route: ["Holds"], is_flat: true })
-    == "Plating 4000, Pipe 750"
+  expect listed(barge(), Query { way: each(Way.all), is_flat: true })
+    == ["Engine 2000", "Plating 6000", "Mast 1000", "Pipe 1000"]
+  expect listed(barge(), Query { way: :compartment, route: ["Holds"], is_flat: true })
+    == ["Plating 4000", "Pipe 750"]
 }
 
 test "each ranking goes by the size of its own figure, whatever its sign" {
   initials = Ranking.all.map(ranking => {
-    listed(Query { ranking, is_flat: true }).split_text(", ").map(row => Text(row[..2])).join(" ")
+    listed(barge(), Query { ranking, is_flat: true }).map(row => Text(row[..2])).join(" ")
   })
 
   expect initials
@@ -79,30 +68,30 @@ fn galley_module(basis: Basis, oven_kg: Int, module_kg: Int = 1000) -> Ship {
     """)
 }
 
-fn items_in(ship: Ship, filter: Filter = :everything) -> Text {
-  listed_in(ship, Query { filter, ranking: :by_name, is_flat: true })
+fn items_in(ship: Ship, filter: Filter = :everything) -> List<Text> {
+  listed(ship, Query { filter, ranking: :by_name, is_flat: true })
 }
 
 test "an inner assembly's rest counts toward the one around it" {
   ship = galley_module(:guessed, 250)
-  expect items_in(ship) == "Oven 250, Rest of Galley 350, Rest of Module 400"
-  expect ship.total.kg == 1000 and items_in(ship, :guessed) == "Rest of Module 400"
+  expect items_in(ship) == ["Oven 250", "Rest of Galley 350", "Rest of Module 400"]
+  expect ship.total.kg == 1000 and items_in(ship, :guessed) == ["Rest of Module 400"]
 }
 
 test "a weighed assembly has no rest, and nor has anything inside it" {
-  expect items_in(galley_module(:weighed, 250)) == "Module 1000"
+  expect items_in(galley_module(:weighed, 250)) == ["Module 1000"]
 }
 
 test "there's no rest once the parts weigh as much as the assembly" {
-  expect items_in(galley_module(:guessed, 700)) == "Oven 700, Rest of Module 300"
+  expect items_in(galley_module(:guessed, 700)) == ["Oven 700", "Rest of Module 300"]
 
   oven_kg = each(1000, 1200)
   ship = galley_module(:guessed, oven_kg)
-  expect items_in(ship) == "Oven {oven_kg}" and ship.total.kg == oven_kg
+  expect items_in(ship) == ["Oven {oven_kg}"] and ship.total.kg == oven_kg
 }
 
 test "only the parts count in an assembly whose own mass is 0" {
-  expect items_in(galley_module(:guessed, 250, module_kg: 0)) == "Oven 250, Rest of Galley 350"
+  expect items_in(galley_module(:guessed, 250, module_kg: 0)) == ["Oven 250", "Rest of Galley 350"]
 }
 
 test "a long assembly's rest is divided like any other item" {
@@ -111,15 +100,15 @@ test "a long assembly's rest is divided like any other item" {
     V,Valve,Piping,F,100,weighed,5,0,1,,,
     """)
   by_room = Query { way: :compartment, ranking: :by_name }
-  expect listed_in(ship, by_room) == "Aft/ 400, Fore/ 601"
-  expect listed_in(ship, by_room.inside("Aft")) == "Rest of Fire main 300, Valve 100"
-  expect listed_in(ship, Query {}) == "Piping/ 1001" and ship.total.center()?.x == 14_000_999_001
+  expect listed(ship, by_room) == ["Aft/ 400", "Fore/ 601"]
+  expect listed(ship, by_room.inside("Aft")) == ["Rest of Fire main 300", "Valve 100"]
+  expect listed(ship, Query {}) == ["Piping/ 1001"] and ship.total.center()?.x == 14_000_999_001
 }
 
 test "a compartment gets its part of many light cables" {
   cables = List.filled_by(3000, id => "{id},Cable,Electrical,,1,guessed,0,0,1,30,,")
-  expect listed_in(ship_of(cables.join("\n")), Query { way: :compartment, ranking: :by_name })
-    == "Aft/ 1000, Fore/ 2000"
+  expect listed(ship_of(cables.join("\n")), Query { way: :compartment, ranking: :by_name })
+    == ["Aft/ 1000", "Fore/ 2000"]
 }
 
 // The items are alike but for their names, so they tie under every ranking.
@@ -157,8 +146,8 @@ test "numbered decks are listed in order" {
     Deck 1,0,30,-5,5,1,2
     """
   ship = ship_of(items, rooms: rooms)
-  expect listed_in(ship, Query { way: :compartment, ranking: :by_name })
-    == "Deck 1/ 10, Deck 2/ 20, Deck 10/ 30"
+  expect listed(ship, Query { way: :compartment, ranking: :by_name })
+    == ["Deck 1/ 10", "Deck 2/ 20", "Deck 10/ 30"]
 }
 
 test "systems whose names differ only in their capitals or their zeros stay apart" {
@@ -168,5 +157,6 @@ test "systems whose names differ only in their capitals or their zeros stay apar
     C,c,Bay 1,,3,guessed,1,0,1,,,
     D,d,Bay 01,,4,guessed,1,0,1,,,
     """)
-  expect listed_in(ship, Query { ranking: :by_name }) == "Bay 01/ 4, Bay 1/ 3, Hull/ 2, hull/ 1"
+  expect listed(ship, Query { ranking: :by_name })
+    == ["Bay 01/ 4", "Bay 1/ 3", "Hull/ 2", "hull/ 1"]
 }

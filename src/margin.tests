@@ -1,18 +1,16 @@
-import ./fixtures { drifter, estimate_of, revised, ship_of, trawler }
+import ./fixtures { drifter, estimate_of, listed, revised, ship_of, trawler }
 import ./listing { Query }
 
-// Returns each row's name and mass, in the order of their names.
-fn listed(rows: Str, query: Query = Query { is_flat: true }, percent: Percent = 10) -> List<Text> {
-  ship = ship_of(rows, percent)
-  Query { ..query, ranking: :by_name }.rows(ship)
-    .map(row => "{row.subject.name(ship)} {row.load.kg}")
-}
+const systems = Query { ranking: :by_name }
+const rooms = Query { ..systems, way: :compartment }
+const items = Query { ..systems, is_flat: true }
 
 test "only a guess that counts gets the margin" {
-  expect listed(drifter, Query {}) == ["Deck 2200", "Hull 90000", "Propulsion 8000"]
-  expect listed(drifter, Query { filter: :guessed, is_flat: true }) == ["Winch 2200"]
-  expect ship_of(drifter, 10).estimate.items.map(item => item.kg) == [90_000, 2200, 8000, 100]
-  expect listed(drifter, percent: 100) == ["Engine 8000", "Hull 90000", "Winch 4000"]
+  ship = ship_of(drifter, 10)
+  expect listed(ship, systems) == ["Deck/ 2200", "Hull/ 90000", "Propulsion/ 8000"]
+  expect listed(ship, Query { ..items, filter: :guessed }) == ["Winch 2200"]
+  expect ship.estimate.items.map(item => item.kg) == [90_000, 2200, 8000, 100]
+  expect listed(ship_of(drifter, 100), items) == ["Engine 8000", "Hull 90000", "Winch 4000"]
 }
 
 test "a margin of 0 leaves the estimate as it is" {
@@ -21,16 +19,17 @@ test "a margin of 0 leaves the estimate as it is" {
 
 test "each guess is rounded by itself, with a half going up" {
   rows = revised(drifter, [0, 4, 5, 14, 15].map(kg => "L{kg},L{kg},Lights,,{kg},guessed,5,0,1,,,"))
-  expect listed(rows, Query { route: ["Lights"] }) == ["L0 0", "L4 4", "L5 6", "L14 15", "L15 17"]
-  expect listed(rows, Query {}).has("Lights 42") and ship_of(rows, 10).total.kg == 100_242
+  ship = ship_of(rows, 10)
+  expect listed(ship, systems.inside("Lights")) == ["L0 0", "L4 4", "L5 6", "L14 15", "L15 17"]
+  expect listed(ship, systems).has("Lights/ 42") and ship.total.kg == 100_242
 }
 
 test "a long guess is divided after it gets the margin" {
-  rows = revised(drifter, ["P,Pipe,Piping,,364,guessed,5,0,3,25,,"])
-  expect listed(rows).has("Pipe 400") and ship_of(rows, 10).total.kg == 100_600
-  expect listed(rows, Query { way: :compartment }) == ["Aft 8100", "Fore 92500"]
-  expect listed(rows, Query { way: :compartment, route: ["Aft"] }).has("Pipe 100")
-  expect listed(rows, Query { way: :compartment, route: ["Fore"] }).has("Pipe 300")
+  ship = ship_of(revised(drifter, ["P,Pipe,Piping,,364,guessed,5,0,3,25,,"]), 10)
+  expect listed(ship, items).has("Pipe 400") and ship.total.kg == 100_600
+  expect listed(ship, rooms) == ["Aft/ 8100", "Fore/ 92500"]
+  expect listed(ship, rooms.inside("Aft")).has("Pipe 100")
+  expect listed(ship, rooms.inside("Fore")).has("Pipe 300")
 }
 
 test "the parts of an unweighed assembly go by their own bases" {
@@ -39,8 +38,9 @@ test "the parts of an unweighed assembly go by their own bases" {
     "M1,Pole,Rig,M,1000,guessed,15,0,4,,,",
     "M2,Radar,Rig,M,200,weighed,15,0,5,,,",
   ])
-  expect listed(rows, Query {}).has("Rig 1300")
-  expect listed(rows, Query { route: ["Rig"] }) == ["Pole 1100", "Radar 200"]
+  ship = ship_of(rows, 10)
+  expect listed(ship, systems).has("Rig/ 1300")
+  expect listed(ship, systems.inside("Rig")) == ["Pole 1100", "Radar 200"]
 }
 
 const guessed_engine = "E,Engine,Drive,,8000,guessed,5,0,1,,,"
@@ -53,7 +53,7 @@ test "listing a part of a guessed assembly takes none of its margin away" {
 
 test "a guessed assembly has a rest until its parts reach its figure with the margin" {
   [light, between, heavy] = [7000, 8300, 8800].map(kg => {
-    listed("{guessed_engine}\nB,Block,Drive,E,{kg},calculated,5,0,1,,,")
+    listed(ship_of("{guessed_engine}\nB,Block,Drive,E,{kg},calculated,5,0,1,,,", 10), items)
   }) else panic("there are three")
 
   expect light == ["Block 7000", "Rest of Engine 1800"]
@@ -62,9 +62,10 @@ test "a guessed assembly has a rest until its parts reach its figure with the ma
 
 test "a calculated assembly gets no heavier until its guessed parts outweigh it" {
   engine = "E,Engine,Drive,,8000,calculated,5,0,1,,,\n"
-  expect listed("{engine}S,Starter,Drive,E,100,guessed,5,0,1,,,")
+  expect listed(ship_of("{engine}S,Starter,Drive,E,100,guessed,5,0,1,,,", 10), items)
     == ["Rest of Engine 7890", "Starter 110"]
-  expect listed("{engine}B,Block,Drive,E,7500,guessed,5,0,1,,,") == ["Block 8250"]
+  expect listed(ship_of("{engine}B,Block,Drive,E,7500,guessed,5,0,1,,,", 10), items)
+    == ["Block 8250"]
 }
 
 fn fits(rows: Str) -> Bool { add(estimate_of(rows), 100) is not none }

@@ -1,7 +1,7 @@
 import random
 import ./changes
 import ./comparison { Comparison }
-import ./fixtures { comparison_of, ship_of }
+import ./fixtures { comparison_of, listed, ship_of }
 import ./listing { Filter, Query }
 import ./load { Load }
 import ./ship { Ship }
@@ -13,8 +13,8 @@ fn numbered(last: Int, lines: fn(Int) -> Text) -> Text {
   List.filled_by(last, at => lines(at + 1)).join("\n")
 }
 
-fn masses(ship: Ship, query: Query = by_room) -> List<Text> {
-  (query.rows(ship) + [query.total(ship)]).map(row => "{row.subject.name(ship)} {row.load.kg}")
+fn check_masses(ship: Ship, rows: [Text], total_kg: Int, query: Query = by_room) {
+  expect listed(ship, query) == rows and query.total(ship).load.kg == total_kg
 }
 
 fn risers(from: Str, to: Str) -> Ship {
@@ -27,9 +27,8 @@ fn risers(from: Str, to: Str) -> Ship {
 }
 
 test "a deck has its part of the risers, though each is in a cabin of its own" {
-  expect masses(each(risers("2", "4"), risers("4", "2")))
-    == ["Deck 1 150", "Deck 2 150", "Total 300"]
-  expect masses(risers("1.8", "3.8")) == ["Deck 1 180", "Deck 2 120", "Total 300"]
+  check_masses(each(risers("2", "4"), risers("4", "2")), ["Deck 1/ 150", "Deck 2/ 150"], 300)
+  check_masses(risers("1.8", "3.8"), ["Deck 1/ 180", "Deck 2/ 120"], 300)
 }
 
 fn bays() -> Text {
@@ -38,26 +37,27 @@ fn bays() -> Text {
 
 test "a cable through a hundred bays is half in the first fifty" {
   ship = ship_of("C,Cable,Electrical,,50,guessed,0,0,3,100,,", rooms: bays())
-  expect masses(ship) == ["Aft 25", "Fore 25", "Total 50"]
+  check_masses(ship, ["Aft/ 25", "Fore/ 25"], 50)
 }
 
 test "so is each of two such cables" {
   ship =
     ship_of(numbered(2, n => "{n},Cable {n},Electrical,,50,guessed,0,0,3,100,,"), rooms: bays())
-  expect masses(ship, Query { ..by_room.inside("Aft"), is_flat: true })
-    == ["Cable 1 25", "Cable 2 25", "Total 50"]
+  aft = Query { ..by_room.inside("Aft"), is_flat: true }
+  check_masses(ship, ["Cable 1 25", "Cable 2 25"], 50, aft)
+}
+
+fn lone_cable(kg: Int, from: Int, to: Int) -> Ship {
+  rooms = "Aft,0,10,-5,5,0,5\nMid,10,20,-5,5,0,5\nPeak,20,30,-5,5,0,5"
+  ship_of("C,Cable,S,,{kg},guessed,{from},0,1,{to},,", rooms: rooms)
 }
 
 test "a lone cable's shares are still at their nearest kilograms" {
-  rooms = "Aft,0,10,-5,5,0,5\nMid,10,20,-5,5,0,5\nPeak,20,30,-5,5,0,5"
-  expect masses(ship_of("C,Cable,S,,1,guessed,7,0,1,23,,", rooms: rooms))
-    == ["Aft 0", "Mid 1", "Peak 0", "Total 1"]
-  expect masses(ship_of("C,Cable,S,,10,guessed,7,0,1,24,,", rooms: rooms))
-    == ["Aft 2", "Mid 6", "Peak 2", "Total 10"]
+  check_masses(lone_cable(1, from: 7, to: 23), ["Aft/ 0", "Mid/ 1", "Peak/ 0"], 1)
+  check_masses(lone_cable(10, from: 7, to: 24), ["Aft/ 2", "Mid/ 6", "Peak/ 2"], 10)
 
   // These shares would be whole, but for the cut to a billionth of the length.
-  expect masses(ship_of("C,Cable,S,,170,guessed,22,0,1,5,,", rooms: rooms))
-    == ["Aft 50", "Mid 100", "Peak 20", "Total 170"]
+  check_masses(lone_cable(170, from: 22, to: 5), ["Aft/ 50", "Mid/ 100", "Peak/ 20"], 170)
 }
 
 test "the check refuses a kilogram too many of one basis, in a cabin or only in its deck" {
