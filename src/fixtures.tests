@@ -143,6 +143,10 @@ pub fn comparison_of(earlier: Str, today: Str) -> Comparison {
   Comparison.new(Frozen.of(ship_of(earlier)), Frozen.of(ship_of(today)))
 }
 
+pub fn browser_of(today: Str, earlier: Str? = none, percent: Percent = 0) -> Browser {
+  Browser.new(ship_of(today, percent), earlier.map(rows => ship_of(rows, percent)))
+}
+
 // Returns each row's name and kilograms. A group's name ends in a slash.
 pub fn listed(ship: Ship, query: Query) -> List<Text> {
   query.rows(ship).map(row => {

@@ -1,6 +1,5 @@
 // Presses keys on generated revisions, and checks both tables and the cards of changes against the
 // model.
-import extra/term_ui as ui
 import ./browser { Browser }
 import ./change_details
 import ./changes
@@ -8,7 +7,8 @@ import ./listing { Query, Ranking }
 import ./model { Line, Share, Sketch, whole_kg }
 import ./model_cards { top_of_card }
 import ./model_history { History, Plan, counted_of, refitted, tidied }
-import ./model_screens { Place, Press, Presses, Width, render, squeezed }
+import ./model_screens { Place, Press, Presses, Width }
+import ./screens { Screen, squeezed }
 
 // It has room for every part to be both gone and new, even if the help for keys wraps.
 const height = 44
@@ -50,12 +50,12 @@ fn check_rows(screen: [Str], history: History, place: Place) -> List<Line> {
 }
 
 fn check_presses(history: History, presses: [Press], width: Width) {
-  var browser = Browser.new(history.today_ship(), history.earlier.ship())
-  var session = ui.Session.new((width, height)), place = Place { can_compare: true }
+  browser = Browser.new(history.today_ship(), history.earlier.ship())
+  var terminal = Screen.new(browser, width, height), place = Place { can_compare: true }
   var ranked = List<Line>()
   for press in [Press.changes] + presses {
-    session.send_event(:key(press.key, :plain))
-    text = render(edit session, edit browser).text()
+    terminal.session.send_event(:key(press.key, :plain))
+    text = terminal.draw().text()
     left = place.press(press, ranked)
     if place.is_on_card {
       expect squeezed(text).contains("╭ {ranked[place.selected].name} ─")

@@ -1,22 +1,17 @@
 // Presses keys on generated ships, and checks all that's drawn against the model. Nothing is read
 // from the Browser, so a figure has to be right for the name and the heading that a user sees.
-import extra/term_ui as ui
 import extra/tui
 import ./browser { Browser }
 import ./estimate { Basis }
 import ./listing { Filter, Query, Ranking }
 import ./model { Line, Share, Sketch, Triple, micrograms, micrograms_with, whole_kg }
-import ./view
+import ./screens { Screen, squeezed }
 
 const axes: List<Text> = ["LCG", "TCG", "VCG"]
 const first_row = 6
 
 // It has room for the most rows that a sketch can have, even if the help for keys wraps.
 const height = 32
-
-pub fn render(edit session: ui.Session, edit browser: Browser) -> tui.Frame {
-  session.render((edit provider) => with ui.View = edit provider { view.show(edit browser) })
-}
 
 // `end` is the column after its last letter.
 data Word { text: Text, end: Int }
@@ -30,8 +25,6 @@ fn words_in(line: Str) -> List<Word> {
 
   words
 }
-
-pub fn squeezed(line: Str) -> Text { line.words().list().join(" ") }
 
 // The figure is `exact`, rounded to as many places as it has.
 fn is_rounded(figure: Str, exact: F64) -> Bool {
@@ -233,28 +226,20 @@ test "every figure that's drawn is the one for its row and its heading" (
   sketch: Sketch,
   width: Width,
 ) {
-  var browser = Browser.new(sketch.ship()), session = ui.Session.new((each(width, 120), height))
-  _ = check_screen(render(edit session, edit browser), sketch, Place {})
-  session.send_keys("i")
-  _ = check_screen(render(edit session, edit browser), sketch, Place {
-    query: Query { is_flat: true },
-  })
+  var screen = Screen.new(Browser.new(sketch.ship()), each(width, 120), height)
+  _ = check_screen(screen.draw(), sketch, Place {})
+  _ = check_screen(screen.draw("i"), sketch, Place { query: Query { is_flat: true } })
 
-  session.send_keys("iv")
-  _ = check_screen(render(edit session, edit browser), sketch, Place {
-    query: Query { way: :compartment },
-  })
+  _ = check_screen(screen.draw("iv"), sketch, Place { query: Query { way: :compartment } })
 }
 
 test "a crowded ship's figures are right at every width, however long they are" {
   sketch = model.crowded(zoom: each(0..=3))
-  var browser = Browser.new(sketch.ship()), session = ui.Session.new((80, height))
-  session.send_keys("i")
+  var screen = Screen.new(Browser.new(sketch.ship()), 80, height)
+  screen.session.send_keys("i")
   for width in 20..=140 {
-    session.resize((width, height))
-    _ = check_screen(render(edit session, edit browser), sketch, Place {
-      query: Query { is_flat: true },
-    })
+    screen.session.resize((width, height))
+    _ = check_screen(screen.draw(), sketch, Place { query: Query { is_flat: true } })
   }
 }
 
@@ -344,12 +329,12 @@ fn check_card(frame: tui.Frame, line: Line, is_new: Bool) {
 }
 
 fn check_presses(sketch: Sketch, presses: [Press], width: Width) {
-  var browser = Browser.new(sketch.ship()), session = ui.Session.new((width, height))
+  var screen = Screen.new(Browser.new(sketch.ship()), width, height)
   var place = Place {}
-  var ranked = check_screen(render(edit session, edit browser), sketch, place)
+  var ranked = check_screen(screen.draw(), sketch, place)
   for press in presses {
-    session.send_event(:key(press.key, :plain))
-    frame = render(edit session, edit browser)
+    screen.session.send_event(:key(press.key, :plain))
+    frame = screen.draw()
     was_on_card = place.is_on_card
     if place.press(press, ranked) is some(left) {
       above = check_table(frame.text().split('\n').list(), sketch.shares(), place.query)

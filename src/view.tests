@@ -1,25 +1,5 @@
-// A Session runs the view with no terminal.
-import ./fixtures { barge, liner, rows_in, ship_of, total_in, tug }
-import ./ship { Ship }
-
-const down = "\x1b[B"
-const left = "\x1b[D"
-const end = "\x1b[F"
-
-fn render(edit session: ui.Session, edit browser: Browser) -> tui.Frame {
-  session.render((edit provider) => with ui.View = edit provider { show(edit browser) })
-}
-
-fn frame_after(keys: Str, size: (Int, Int) = (80, 24), ship: Ship = barge()) -> tui.Frame {
-  var browser = Browser.new(ship), session = ui.Session.new(size)
-  session.send_keys(keys)
-  render(edit session, edit browser)
-}
-
-// Returns the screen's lines, with single spaces between their words.
-fn lines_after(keys: Str, size: (Int, Int) = (80, 24), ship: Ship = barge()) -> List<Text> {
-  frame_after(keys, size, ship).text().lines().map(line => line.words().list().join(" "))
-}
+import ./fixtures { barge, browser_of, liner, rows_in, total_in, tug }
+import ./screens { Screen, down, end, frame_after, left, lines_after, page_down, page_up }
 
 test "the first screen has the whole ship and its systems" {
   lines = lines_after("")
@@ -40,7 +20,7 @@ test "Enter descends, and Left comes back to the same row" {
 }
 
 test "a screen of any size can be drawn" (columns: u8, rows: u8) {
-  _ = frame_after("v\r", (Int(columns), Int(rows)))
+  _ = frame_after("v\r", width: columns, height: rows)
 }
 
 test "g isolates the guesses, and leaves the whole ship's figures alone" {
@@ -72,26 +52,29 @@ test "Enter on an item opens its card, and Left closes only that" {
 }
 
 test "q quits from a card too" {
-  var browser = Browser.new(barge()), session = ui.Session.new((80, 24))
-  session.send_keys("i\rq")
-  _ = render(edit session, edit browser)
-  expect browser.card is not none and session.has_quit()
+  var screen = Screen.new(Browser.new(barge()))
+  _ = screen.draw("i\rq")
+  expect screen.browser.card is not none and screen.session.has_quit()
 }
 
 test "a wide screen has a bar for each row's pull" {
-  bars =
-    frame_after("i", (120, 24)).text().lines().map(line => line.count("━")).filter(size => size > 0)
+  bars = frame_after("i", width: 120)
+    .text()
+    .lines()
+    .map(line => line.count("━"))
+    .filter(size => size > 0)
   expect bars == [16, 13, 12, 2]
   expect not frame_after("i").text().contains("━")
 }
 
 test "whatever is pressed or clicked, the rows add up to the total" (choices: List<u8>) {
-  var browser = Browser.new(barge()), session = ui.Session.new((100, 24))
-  _ = render(edit session, edit browser)
+  var screen = Screen.new(Browser.new(barge()), width: 100)
+  _ = screen.draw()
   for choice in choices.first_items(60) {
-    events = session.active_events()
-    session.send_event(events[choice % events.size])
-    _ = render(edit session, edit browser)
+    events = screen.session.active_events()
+    screen.session.send_event(events[choice % events.size])
+    _ = screen.draw()
+    browser = screen.browser
     expect rows_in(browser).is_empty() or browser.selected < rows_in(browser).size
     expect rows_in(browser).sum(row => row.load.kg) == total_in(browser).load.kg
   }
@@ -103,30 +86,29 @@ test "all of a long card can be read, even on a small screen" {
     items.add("{part},{"Long ".repeat(20)}part,Hull,A,20,guessed,0,0,0,,,\n")
   }
 
-  ship = ship_of(items, rooms: "")
-  var browser = Browser.new(ship), session = ui.Session.new(each((80, 24), (60, 12)))
-  session.send_keys("i\r{end}")
-  expect render(edit session, edit browser).text().contains("(40),")
+  (width, height) = each((80, 24), (60, 12))
+  expect frame_after("i\r{end}", browser_of(items), width, height).text().contains("(40),")
 }
 
 test "the rest of an engine is a row of its own, with a card" {
-  systems = lines_after("", ship: tug())
+  browser = Browser.new(tug())
+  systems = lines_after("", browser)
   expect systems[0] == "Whole ship 108,000 kg LCG 9.630 TCG 0.000 VCG 1.926 m"
   expect systems.any(line => line.starts_with("▸ Electrical 90 "))
 
-  lines = lines_after("{down}\r", ship: tug())
+  lines = lines_after("{down}\r", browser)
   expect lines[6..8] == ["Rest of Engine 7,910 calc. 5.00 0.00 1.00 +365.9 0.0 +73.2", ""]
   expect lines.has("Rest of Engine: 7% of the ship, calculated")
   expect lines.has("Without it the ship balances 365.9 mm forward, 73.17 mm up")
-  expect lines_after("{down}\r\r", ship: tug()).any(line => line.contains("╭ Rest of Engine ─"))
+  expect lines_after("{down}\r\r", browser).any(line => line.contains("╭ Rest of Engine ─"))
 }
 
-fn cabins_at(width: Int) -> List<Text> { lines_after("{down}\r", (width, 24), liner()) }
+fn cabins_at(width: Int) -> List<Text> { lines_after("{down}\r", Browser.new(liner()), width) }
 
 test "a large ship's figures, names and headings are whole at 80 columns" {
   lines = cabins_at(80)
   expect lines.has("Cabin 1 900 guessed 30.00 12.00 31.00 +4.038 -0.684 -1.010 ┃")
-  expect lines_after("{down}\r\x1b[F", ship: liner())
+  expect lines_after("{down}\r{end}", Browser.new(liner()))
     .any(line => line.starts_with("Cabin 2000 900 "))
   expect lines[4..6]
     == ["Its own center, m Shift without it, mm", "Name kg Guessed LCG TCG VCG LCG TCG VCG"]
@@ -164,49 +146,38 @@ test "columns go with their headings, and the name, the mass and the shifts go l
 }
 
 test "a guess whose share rounds to 0 kg still shows in the percentages" {
-  ship = ship_of("""
+  browser = browser_of("""
     T,Tank,Hull,,1000,weighed,5,0,1,,,
     C,Cable,Electrical,,1,guessed,0,0,1,30,,
     """)
-  everything = lines_after("v", ship: ship)
+  everything = lines_after("v", browser)
   expect everything.any(line => line.starts_with("▸ Aft 1,000 <1% "))
   expect everything.has("Aft: >99% of the ship, <1% guessed, >99% weighed")
 
-  guesses = lines_after("vg{down}", ship: ship)
+  guesses = lines_after("vg{down}", browser)
   expect guesses.any(line => line.starts_with("▸ Aft 0 100% "))
   expect guesses.has("Aft: <1% of the ship, 100% guessed")
 }
 
 test "millimeters aren't cut down to meters" {
-  expect lines_after("{down}\r", (41, 24), tug()).has("Without it the ship balances 365.9 mm fo…")
-  expect lines_after("{down}\r", (38, 24), tug()).has("Without it the ship balances 365.9 mm…")
-  expect lines_after("{down}\r", (37, 24), tug()).has("Without it the ship balances 365.9 …")
+  browser = Browser.new(tug())
+  expect lines_after("{down}\r", browser, 41).has("Without it the ship balances 365.9 mm fo…")
+  expect lines_after("{down}\r", browser, 38).has("Without it the ship balances 365.9 mm…")
+  expect lines_after("{down}\r", browser, 37).has("Without it the ship balances 365.9 …")
 }
 
-const page_up = "\x1b[5~"
-const page_down = "\x1b[6~"
-
-// A page is as long as the last frame's list, so this draws one after each key.
-fn pages_after(keys: [Str], take ship: Ship) -> List<Text> {
-  var browser = Browser.new(ship), session = ui.Session.new((80, 24))
-  var pages = List<Text>()
-  for key in keys {
-    session.send_keys(key)
-    pages.push(render(edit session, edit browser).text())
-  }
-
-  pages
-}
-
-fn module_with_parts(basis: Basis) -> Ship {
+fn module_with_parts(basis: Basis) -> Browser {
   parts = List.filled_by(40, id => "{id},Part {id} of 40,Hull,M,20,guessed,0,0,0,,,")
-  ship_of("M,Module,Hull,,800,{basis.name},0,0,0,,,\n{parts.join("\n")}")
+  browser_of("M,Module,Hull,,800,{basis.name},0,0,0,,,\n{parts.join("\n")}")
 }
 
 test "Page Down and Page Up pass every row, and every line of a card" {
   (basis, opening) = each((Basis.guessed, "i"), (Basis.weighed, "i\r"))
   keys: List<Str> = [opening] + List.filled(4, page_down) + List.filled(4, page_up)
-  pages = pages_after(keys, module_with_parts(basis))
+
+  // A page is as long as the last frame's list, so this draws one after each key.
+  var screen = Screen.new(module_with_parts(basis))
+  pages = keys.map(key => screen.draw(key).text())
   for id in 0..40 {
     expect pages[..5].any(page => page.contains("Part {id} of"))
     expect pages[4..].any(page => page.contains("Part {id} of"))

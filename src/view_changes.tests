@@ -1,27 +1,13 @@
 // The screens of a ship that has an earlier revision.
-import extra/term_ui as ui
 import ./browser { Browser }
-import ./fixtures { crane_for_winch, engine_weighed, revised, ship_of, trawler, winch_moved }
-import ./view
+import ./fixtures { browser_of, crane_for_winch, engine_weighed, revised, trawler, winch_moved }
+import ./screens { down, frame_after, left, lines_after, lines_of }
 
-const down = "\x1b[B"
-const left = "\x1b[D"
-
-fn screen_after(keys: Str, today: Str, earlier: Str? = trawler, width: Int = 80) -> Text {
-  var browser = Browser.new(ship_of(today), earlier.map(rows => ship_of(rows)))
-  var session = ui.Session.new((width, 24))
-  session.send_keys(keys)
-  session.render((edit provider) => with ui.View = edit provider { view.show(edit browser) }).text()
-}
-
-// Returns the screen's lines, with single spaces between their words.
-fn lines_after(keys: Str, today: Str, earlier: Str? = trawler, width: Int = 80) -> List<Text> {
-  screen_after(keys, today, earlier, width).lines().map(line => line.words().list().join(" "))
-}
+fn since_trawler(today: Str) -> Browser { browser_of(today, earlier: trawler) }
 
 test "c shows the changes, and the whole ship's on the second line" {
-  lines = lines_after("c", crane_for_winch)
-  expect lines[0] == lines_after("", crane_for_winch)[0]
+  lines = lines_after("c", since_trawler(crane_for_winch))
+  expect lines[0] == lines_after("", since_trawler(crane_for_winch))[0]
   expect lines[1] == "Change +1,000 kg LCG +231.7 TCG +59.41 VCG +49.90 mm"
   expect lines[3..8] == [
     "Changes by system ranked by pull",
@@ -38,33 +24,34 @@ test "c shows the changes, and the whole ship's on the second line" {
 }
 
 test "c inside a group shows that group in the other table" {
-  expect lines_after("c\r", crane_for_winch)[6..8]
+  expect lines_after("c\r", since_trawler(crane_for_winch))[6..8]
     == ["Crane +3,000 new +398.0 +59.4 +90.3", "Winch -2,000 gone -166.3 0.0 -40.4"]
 
-  lines = lines_after("c\rc", crane_for_winch)
+  lines = lines_after("c\rc", since_trawler(crane_for_winch))
   expect lines[3] == "By system > Deck ranked by pull" and lines[7] == ""
   expect lines[6].starts_with("Crane 3,000 guessed 25.00 2.00 5.00")
 }
 
 test "c keeps the view, the place, the filter, the ranking and the list of items" {
-  expect lines_after("cv\rgri", winch_moved)[3]
+  expect lines_after("cv\rgri", since_trawler(winch_moved))[3]
     == "Changes by compartment > Fore guesses only 1 item by LCG shift"
-  expect lines_after("cv\rgric", winch_moved)[3]
+  expect lines_after("cv\rgric", since_trawler(winch_moved))[3]
     == "By compartment > Fore guesses only 0 items by LCG shift"
 }
 
 test "a system that's gone has nothing to show in the ordinary table, and Left leaves it" {
-  expect lines_after("c\rc", winch_moved).has("Nothing to show here.")
-  expect lines_after("c\rc{left}", winch_moved) == lines_after("", winch_moved)
+  expect lines_after("c\rc", since_trawler(winch_moved)).has("Nothing to show here.")
+  expect lines_after("c\rc{left}", since_trawler(winch_moved))
+    == lines_after("", since_trawler(winch_moved))
 }
 
 test "the second line is the same under any filter and in any group" {
-  expect lines_after("c{each("", "ig", "iffff", "\r", "v\r")}", engine_weighed)[1]
+  expect lines_after("c{each("", "ig", "iffff", "\r", "v\r")}", since_trawler(engine_weighed))[1]
     == "Change +300 kg LCG -19.74 TCG 0.000 VCG -2.871 mm"
 }
 
 test "with no earlier mass, every effect is a dash" {
-  lines = lines_after("ci", trawler, earlier: "")
+  lines = lines_after("ci", browser_of(trawler, earlier: ""))
   expect lines[1] == "Change +100,000 kg LCG - TCG - VCG - mm"
   expect lines[6..11].all(line => line.ends_with(" new - - -"))
   expect lines.has("Total +100,000 5 items - - -")
@@ -80,7 +67,7 @@ test "the line below the table says how an item has changed" {
     ("ci{down}", trawler, engine_weighed),
     ("ci", revised(trawler, ["E,Engine,Propulsion,,0,guessed,5,0,1,,,"]), trawler),
     ("ci", revised(engine_weighed, ["W,Winch,Deck,E,2000,guessed,20,0,4,,,"]), engine_weighed),
-  ].map(((keys, today, earlier)) => lines_after(keys, today, earlier)[21])
+  ].map(((keys, today, earlier)) => lines_after(keys, browser_of(today, earlier))[21])
 
   expect lines_below == [
     "Crane: adds 3,000 kg, new in this revision",
@@ -94,35 +81,38 @@ test "the line below the table says how an item has changed" {
 }
 
 test "Enter opens a change's card, which fits on the screen, and c does nothing there" {
-  screen = screen_after("ci\r", engine_weighed)
+  screen = frame_after("ci\r", since_trawler(engine_weighed)).text()
   expect ["╭ Engine ─", "900 kg, guessed", "7,000 kg  Block", "100 kg  Starter"].all(
     text => screen.contains(text)
   )
-  expect lines_after("ci\rc{left}", engine_weighed) == lines_after("ci", engine_weighed)
+  expect lines_after("ci\rc{left}", since_trawler(engine_weighed))
+    == lines_after("ci", since_trawler(engine_weighed))
 }
 
 test "without an earlier revision, c does nothing and isn't offered" {
-  lines = lines_after("{down}c", trawler, earlier: none)
-  expect lines == lines_after(down, trawler, earlier: none)
+  lines = lines_after("{down}c", browser_of(trawler))
+  expect lines == lines_after(down, browser_of(trawler))
   expect lines[23] == "enter open left back v view i items r rank g guesses f filter q quit"
 }
 
 test "the ordinary table is the same with an earlier revision" {
   (keys, width) = (each("", "v\r", "ig"), each(80, 85, 86, 120))
-  expect screen_after("cc{keys}", winch_moved, width: width).lines()[..23]
-    == screen_after(keys, winch_moved, earlier: none, width: width).lines()[..23]
+  expect lines_of(frame_after("cc{keys}", since_trawler(winch_moved), width))[..23]
+    == lines_of(frame_after(keys, browser_of(winch_moved), width))[..23]
 }
 
 test "the help has every key on one line from 80 columns" {
   keys = each("", "c")
-  expect lines_after(keys, winch_moved, width: each(80, 85))[23]
+  expect lines_after(keys, since_trawler(winch_moved), width: each(80, 85))[23]
     == "enter open left back v view i list r rank g guess f filter c diff q quit"
-  expect lines_after(keys, winch_moved, width: 86)[23]
+  expect lines_after(keys, since_trawler(winch_moved), width: 86)[23]
     == "enter open left back v view i items r rank g guesses f filter c changes q quit"
 }
 
 // Returns the headings and the first row.
-fn crane_at(width: Int) -> List<Text> { lines_after("ci", crane_for_winch, width: width)[5..7] }
+fn crane_at(width: Int) -> List<Text> {
+  lines_after("ci", since_trawler(crane_for_winch), width)[5..7]
+}
 
 test "a narrow table gives up the status, then decimals, and then columns" {
   expect crane_at(50) == ["Name kg Status LCG TCG VCG", "Crane +3,000 new +398.0 +59.4 +90.3"]
@@ -137,7 +127,7 @@ test "names get the room that the centers had" {
   today = revised(trawler, ["W,{"n".repeat(100)},Deck,,9000,guessed,20,0,4,,,"])
   width = each(80, 100, 140)
   [ordinary, changed] = ["girrrr", "cgirrrr"].map(keys => {
-    screen_after(keys, today, width: width).lines()[6].count("nn")
+    lines_of(frame_after(keys, since_trawler(today), width))[6].count("nn")
   }) else panic("there are two")
 
   expect 2 * (changed - ordinary) >= 16
@@ -149,13 +139,13 @@ test "the longest effects that the files allow are shown whole, with their bars"
     F,Fore,S,,1,guessed,10000,10000,10000,,,
     """
   today = "F,Fore,S,,1,guessed,10000,10000,10000,,,"
-  expect lines_after("ci", today, earlier)[6]
+  expect lines_after("ci", browser_of(today, earlier))[6]
     == "Aft -999,999,999,999 gone +20,000,000 +20,000,000 +20,000,000"
 
   halves = """
     A,Aft,S,,500000000000,guessed,-10000,0,0,,,
     F,Fore,S,,500000000000,guessed,10000,0,0,,,
     """
-  expect lines_after("ci", "B,Bolt,S,,1,guessed,0,0,0,,,", halves, 160)[6]
+  expect lines_after("ci", browser_of("B,Bolt,S,,1,guessed,0,0,0,,,", halves), 160)[6]
     == "Aft -500,000,000,000 gone +5,000,000,000,000,000,000 0 0 {"━".repeat(16)}"
 }

@@ -1,20 +1,13 @@
 // Checks that no number or unit is shown in part, on generated ships and screens of any size.
 import unicode
-import extra/term_ui as ui
 import ./browser { Browser }
 import ./estimate { Basis, Percent }
 import ./figures { Places }
 import ./fixtures { liner, rows_in, sample, sample_earlier, ship_of, total_in }
 import ./load { Vector }
+import ./screens { Screen, down, end, frame_after, lines_of }
 import ./ship { Ship }
 import ./space { Axis }
-import ./view
-
-fn lines_of(edit session: ui.Session, edit browser: Browser) -> List<Text> {
-  frame =
-    session.render((edit provider) => with ui.View = edit provider { view.show(edit browser) })
-  frame.text().lines().map(line => Text(line))
-}
 
 // An ellipsis stays with a number that it touches, so that `Cabin 1…` isn't taken for Cabin 1.
 fn numbers_in(line: Str) -> List<Text> {
@@ -48,9 +41,9 @@ fn roundings(vector: Vector?, write: fn(i128, Places) -> Text) -> List<Text> {
 // Returns the figures that there are to show: those on a screen with room for everything, those in
 // the names and on the card, and the table's figures rounded to any number of places.
 fn whole_figures(browser: Browser) -> Set<Text> {
-  var uncovered = copy browser, session = ui.Session.new((300, 24))
+  var uncovered = copy browser
   uncovered.close_card()
-  var texts = lines_of(edit session, edit uncovered)
+  var texts = lines_of(frame_after("", uncovered, width: 300))
   if browser.card is some(card) { texts.extend(card.lines.value) }
   match browser.shown {
     :ordinary(rows, total) => for row in rows.value + [total] {
@@ -74,20 +67,19 @@ fn check_numbers(
   height: Int,
   take earlier: Ship? = none,
 ) {
-  var browser = Browser.new(ship, earlier), session = ui.Session.new((80, 24))
-  session.send_keys(keys)
-  _ = lines_of(edit session, edit browser)
-  whole = whole_figures(browser)
+  var screen = Screen.new(Browser.new(ship, earlier))
+  _ = screen.draw(keys)
+  whole = whole_figures(screen.browser)
   for width in widths {
-    session.resize((width, height))
-    lines = lines_of(edit session, edit browser)
+    screen.session.resize((width, height))
+    lines = lines_of(screen.draw())
     expect lines.filter(line => figures_in(line).any(figure => not whole.has(figure))) == []
   }
 }
 
 test "no number is cut short among a large ship's cabins, from 40 to 79 columns" {
   // The cabins with the longest numbers are at the end.
-  check_numbers(liner(), each("\x1b[B\r", "\x1b[B\r\x1b[F"), List.filled_by(40, at => 40 + at), 24)
+  check_numbers(liner(), each("{down}\r", "{down}\r{end}"), List.filled_by(40, at => 40 + at), 24)
 }
 
 table Name | text: Str {
@@ -106,7 +98,7 @@ test "no number is cut on a card or in its title, at any width" {
 
 table Press | keys: Str {
   open      | "\r"
-  down      | "\x1b[B"
+  down      | down
   way       | "v"
   items     | "i"
   filter    | "f"
@@ -162,7 +154,7 @@ test "no number is shown in part on a card or beside it" (
   widths: [Width; 4],
   height: Height,
 ) {
-  check_numbers(ship_with(parts), each("i\r", "i\r\x1b[F"), widths, height)
+  check_numbers(ship_with(parts), each("i\r", "i\r{end}"), widths, height)
 }
 
 test "no number is shown in part among the changes, or on their cards" (
@@ -180,9 +172,7 @@ test "the ellipsis that ends a short screen doesn't touch the margin" {
 }
 
 fn last_line(take today: Ship, take earlier: Ship, keys: Str, width: Int, height: Int) -> Text {
-  var browser = Browser.new(today, earlier), session = ui.Session.new((width, height))
-  session.send_keys(keys)
-  lines_of(edit session, edit browser)[height - 1]
+  lines_of(frame_after(keys, Browser.new(today, earlier), width, height))[height - 1]
 }
 
 test "the ellipsis that ends a short screen doesn't cut a unit" {
@@ -245,11 +235,11 @@ test "each row and the total have a figure under each heading" (
   press: Press,
   width: Width,
 ) {
-  var browser = Browser.new(ship_with(parts)), session = ui.Session.new((20 + width, 30))
-  session.send_keys(press.keys)
-  _ = lines_of(edit session, edit browser)
-  browser.close_card()
-  lines = lines_of(edit session, edit browser)
+  var screen = Screen.new(Browser.new(ship_with(parts)), 20 + width, 30)
+  _ = screen.draw(press.keys)
+  screen.browser.close_card()
+  lines = lines_of(screen.draw())
+  browser = screen.browser
   headings = cells_in(lines[5]).filter(heading => heading != "Name" and heading != "Pull")
   expect headings.all(heading => ["kg", "Guessed", "LCG", "TCG", "VCG"].has(heading))
   if 20 + width >= 80 {
