@@ -3,7 +3,7 @@
 import ./browser { Browser }
 import ./change_details
 import ./changes
-import ./listing { Query, Ranking }
+import ./listing { Query }
 import ./model { Line, Share, Sketch, whole_kg }
 import ./model_cards { top_of_card }
 import ./model_history { History, Plan, counted_of, refitted, tidied }
@@ -49,36 +49,29 @@ fn check_rows(screen: [Str], history: History, place: Place) -> List<Line> {
   model_screens.check_rows(screen, history.lines(query), history.total(query), query.ranking)
 }
 
-fn check_presses(history: History, presses: [Press], width: Width) {
-  browser = Browser.new(history.today_ship(), history.earlier.ship())
-  var terminal = Screen.new(browser, width, height), place = Place { can_compare: true }
-  var ranked = List<Line>()
-  for press in [Press.changes] + presses {
-    terminal.session.send_event(:key(press.key, :plain))
-    text = terminal.draw().text()
-    left = place.press(press, ranked)
-    if place.is_on_card {
-      expect squeezed(text).contains("╭ {ranked[place.selected].name} ─")
-      continue
-    }
-
-    screen = text.split('\n').list()
-    ranked = check_rows(screen, history, place)
-    model_screens.check_margin(screen, history.today)
-    if left is some(name) {
-      place.selected = ranked.find_where(line => line.name == name) else 0
-    }
-
-    // On a narrower screen, the lines around the table may be cut.
-    if width < 100 { continue }
-    model_screens.check_place_line(screen[3], place, ranked.size)
-    if not place.is_on_changes { continue }
-    check_second_line(screen[1], history)
-    if ranked.get(place.selected) is some(line) {
-      check_summary(screen[height - 3], line)
-      model_screens.check_sentence(screen[height - 2], line.shift, no_mass: "has no mass")
-    }
+fn check_around_table(screen: [Str], history: History, place: Place, ranked: [Line], width: Int) {
+  model_screens.check_margin(screen, history.today)
+  if width < model_screens.uncut_width { return }
+  model_screens.check_place_line(screen[3], place, ranked.size)
+  if not place.is_on_changes { return }
+  check_second_line(screen[1], history)
+  if ranked.get(place.selected) is some(line) {
+    check_summary(screen[height - 3], line)
+    model_screens.check_sentence(screen[height - 2], line.shift, no_mass: "has no mass")
   }
+}
+
+// The presses start from the table of changes.
+fn check_changes(history: History, presses: [Press], width: Width) {
+  model_screens.check_presses(
+    Screen.new(Browser.new(history.today_ship(), history.earlier.ship()), width, height),
+    [Press.changes] + presses,
+    can_compare: true,
+    check_listed: (screen, place) => check_rows(screen, history, place),
+    check_others: (screen, place, ranked) => {
+      check_around_table(screen, history, place, ranked, width)
+    },
+  )
 }
 
 test "whatever is pressed, both tables are the model's" (
@@ -86,34 +79,17 @@ test "whatever is pressed, both tables are the model's" (
   presses: Presses,
   width: Width,
 ) {
-  check_presses(each(plan, refitted()).history(), presses, each(width, 120))
+  check_changes(each(plan, refitted()).history(), presses, each(width, 120))
 }
 
 test "a crowded ship's changes are right at every width, however long they are" {
   history = refitted(zoom: each(0, 3)).history()
-  for width in 20..=140 { check_presses(history, [:items], width) }
+  for width in 20..=140 { check_changes(history, [:items], width) }
 }
 
 test "a tour of a crowded ship's changes, under every filter and ranking" {
-  descent: List<Press> = [
-    :enter,
-    :down,
-    :changes,
-    :changes,
-    :right,
-    :enter,
-    :left,
-    :escape,
-    :backspace,
-  ]
-  items: List<Press> = [:items, :end, :up, :enter, :changes, :enter, :home, :items]
-  var presses = List<Press>()
-  for _ in Ranking.all {
-    presses.append(descent + items + [:down, :enter, :way] + descent + items)
-    presses.append([:way, :left, :filter, :rank])
-  }
-
-  check_presses(refitted().history(), presses, each(120, 48))
+  presses = model_screens.tour(in_group: [:changes, :changes], on_card: :changes)
+  check_changes(refitted().history(), presses, each(120, 48))
 }
 
 // Returns what a card says of a part in one revision, below its heading.

@@ -13,6 +13,9 @@ const first_row = 6
 // It has room for the most rows that a sketch can have, even if the help for keys wraps.
 const height = 32
 
+// On a narrower screen, the lines around the table may be cut.
+pub const uncut_width = 100
+
 // `end` is the column after its last letter.
 data Word { text: Text, end: Int }
 
@@ -202,22 +205,22 @@ pub fn check_margin(screen: [Str], sketch: Sketch) {
     == if sketch.percent() == 0 { "" } else { "margin {sketch.percent()}%" }
 }
 
-fn check_screen(frame: tui.Frame, sketch: Sketch, place: Place) -> List<Line> {
-  (text, ship, query) = (frame.text(), sketch.shares(), place.query)
-  screen = text.split('\n').list()
-  ranked = check_table(screen, ship, query)
+fn check_around_table(screen: [Str], sketch: Sketch, place: Place, ranked: [Line], width: Int) {
   check_margin(screen, sketch)
-
-  // On a narrower screen, the lines around the table may be cut.
-  if frame.columns < 100 { return ranked }
-  check_top_lines(screen, ship)
+  if width < uncut_width { return }
+  check_top_lines(screen, sketch.shares())
   check_place_line(screen[3], place, ranked.size)
   if ranked.get(place.selected) is some(line) {
     expect squeezed(screen[height - 3]) == summary_of(sketch, line)
     check_sentence(screen[height - 2], line.shift)
   }
+}
 
-  ranked
+fn check_screen(frame: tui.Frame, sketch: Sketch, query: Query) {
+  text = frame.text()
+  screen = text.split('\n').list()
+  ranked = check_table(screen, sketch.shares(), query)
+  check_around_table(screen, sketch, Place { query }, ranked, frame.columns)
 }
 
 pub type Width = Int where 20 <= it <= 140
@@ -227,10 +230,10 @@ test "every figure that's drawn is the one for its row and its heading" (
   width: Width,
 ) {
   var screen = Screen.new(Browser.new(sketch.ship()), each(width, 120), height)
-  _ = check_screen(screen.draw(), sketch, Place {})
-  _ = check_screen(screen.draw("i"), sketch, Place { query: Query { is_flat: true } })
+  check_screen(screen.draw(), sketch, Query {})
+  check_screen(screen.draw("i"), sketch, Query { is_flat: true })
 
-  _ = check_screen(screen.draw("iv"), sketch, Place { query: Query { way: :compartment } })
+  check_screen(screen.draw("iv"), sketch, Query { way: :compartment })
 }
 
 test "a crowded ship's figures are right at every width, however long they are" {
@@ -239,7 +242,7 @@ test "a crowded ship's figures are right at every width, however long they are" 
   screen.session.send_keys("i")
   for width in 20..=140 {
     screen.session.resize((width, height))
-    _ = check_screen(screen.draw(), sketch, Place { query: Query { is_flat: true } })
+    check_screen(screen.draw(), sketch, Query { is_flat: true })
   }
 }
 
@@ -280,7 +283,7 @@ fn after<T: Plain + Equal>(choices: [T], choice: T) -> T {
 fn Place.show(edit self, take query: Query) { (@query, @selected) = (query, 0) }
 
 // `ranked` is what was on the screen. Returns the name of the group that was left, if any.
-pub fn Place.press(edit self, press: Press, ranked: [Line]) -> Text? {
+fn Place.press(edit self, press: Press, ranked: [Line]) -> Text? {
   if @is_on_card {
     @is_on_card = press is not (:enter | :left | :backspace | :escape)
     return none
@@ -321,32 +324,60 @@ pub fn Place.press(edit self, press: Press, ranked: [Line]) -> Text? {
   none
 }
 
-// model_cards.tests checks the rest of a card. Unless it's new, its id may have been scrolled away.
-fn check_card(frame: tui.Frame, line: Line, is_new: Bool) {
-  text = squeezed(frame.text())
-  expect text.contains("╭ {line.name} ─")
-  if is_new { expect text.contains("│ Id {line.shares[0].of.id} ") }
+// Other tests check the rest of a card. Its id is only looked for as it opens, before it can be
+// scrolled away, and only with one revision, where a part has just one id.
+fn check_card(frame: Str, line: Line, has_id: Bool) {
+  expect squeezed(frame).contains("╭ {line.name} ─")
+  if has_id {
+    expect squeezed(frame).contains("│ Id {line.shares[0].of.id} ")
+  }
 }
 
-fn check_presses(sketch: Sketch, presses: [Press], width: Width) {
-  var screen = Screen.new(Browser.new(sketch.ship()), width, height)
-  var place = Place {}
-  var ranked = check_screen(screen.draw(), sketch, place)
-  for press in presses {
-    screen.session.send_event(:key(press.key, :plain))
-    frame = screen.draw()
+// Checks the first screen, and the one after each press. `check_listed` returns the model's rows in
+// the order that they're drawn, and `check_others` is for the lines around them.
+pub fn check_presses(
+  take shown: Screen,
+  presses: [Press],
+  can_compare: Bool,
+  check_listed: fn([Str], Place) -> List<Line>,
+  check_others: fn([Str], Place, [Line]),
+) {
+  var place = Place { can_compare }, ranked = List<Line>()
+  for turn in 0..=presses.size {
     was_on_card = place.is_on_card
-    if place.press(press, ranked) is some(left) {
-      above = check_table(frame.text().split('\n').list(), sketch.shares(), place.query)
-      place.selected = above.find_where(line => line.name == left) else 0
+    var left: Text? = none
+    if presses.get(turn - 1) is some(press) {
+      shown.session.send_event(:key(press.key, :plain))
+      left = place.press(press, ranked)
     }
 
+    text = shown.draw().text()
     if place.is_on_card {
-      check_card(frame, ranked[place.selected], is_new: not was_on_card)
-    } else {
-      ranked = check_screen(frame, sketch, place)
+      check_card(text, ranked[place.selected], has_id: not was_on_card and not can_compare)
+      continue
     }
+
+    screen = text.split('\n').list()
+    ranked = check_listed(screen, place)
+    if left is some(name) {
+      place.selected = ranked.find_where(line => line.name == name) else 0
+    }
+
+    check_others(screen, place, ranked)
   }
+}
+
+fn check_ship(sketch: Sketch, presses: [Press], width: Width) {
+  shares = sketch.shares()
+  check_presses(
+    Screen.new(Browser.new(sketch.ship()), width, height),
+    presses,
+    can_compare: false,
+    check_listed: (screen, place) => check_table(screen, shares, place.query),
+    check_others: (screen, place, ranked) => check_around_table(
+      screen, sketch, place, ranked, width,
+    ),
+  )
 }
 
 pub type Presses = List<Press> where it.size <= 20
@@ -356,23 +387,24 @@ test "whatever is pressed, the screen is the model's" (
   presses: Presses,
   width: Width,
 ) {
-  check_presses(each(sketch, model.crowded()), presses, each(width, 120))
+  check_ship(each(sketch, model.crowded()), presses, each(width, 120))
 }
 
-test "a tour of a crowded ship, under every filter and ranking" {
-  descent: List<Press> = [:enter, :down, :right, :enter, :left, :escape, :backspace]
-
-  // The r is pressed on a card, where it does nothing.
-  items: List<Press> = [:items, :end, :up, :enter, :rank, :enter, :home, :items]
+// Goes through both views under every filter and ranking. `in_group` is pressed inside a group, and
+// `on_card` on a card, where it does nothing.
+pub fn tour(in_group: [Press], on_card: Press) -> List<Press> {
+  descent: List<Press> = [:enter, :down] + in_group + [:right, :enter, :left, :escape, :backspace]
+  items: List<Press> = [:items, :end, :up, :enter, on_card, :enter, :home, :items]
   var presses = List<Press>()
   for _ in Ranking.all {
     presses.append(descent + items + [:down, :enter, :way] + descent + items)
     presses.append([:way, :left, :filter, :rank])
   }
 
-  check_presses(
-    model.crowded(),
-    presses + [:guesses, :filter, :guesses, :guesses],
-    each(120, 80, 48),
-  )
+  presses
+}
+
+test "a tour of a crowded ship, under every filter and ranking" {
+  presses = tour(in_group: [], on_card: :rank) + [:guesses, :filter, :guesses, :guesses]
+  check_ship(model.crowded(), presses, each(120, 80, 48))
 }
