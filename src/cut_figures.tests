@@ -180,6 +180,28 @@ test "the ellipsis that ends a short screen doesn't cut a unit" {
     == "Change      +5,350 kg   LCG -71.56  TCG +51.38  VCG +96.55 ……"
 }
 
+fn last_line_of_sample(height: Int) -> Text {
+  last_line(sample(percent: 10), sample(sample_earlier, 10), "ci", 80, height)
+}
+
+test "a short screen ends where it runs out, with an ellipsis in its last cell" {
+  (height, start) = each(
+    (1, "Whole ship  253,160 kg   LCG 20.084  TCG -0.038  VCG 3.218 m"),
+    (2, "Change      +4,130 kg   LCG -59.34  TCG +51.68  VCG +87.56 mm"),
+    (3, "── margin 10% ──"),
+    (4, "Changes by system"),
+    (7, "Deck crane: adds 4,840 kg, new in this revision"),
+    (8, "It moves the ship's center 136.6 mm aft, 66.72 mm port, 81.62 mm up"),
+  )
+  line = last_line_of_sample(height)
+  expect line.starts_with(start) and line.ends_with("…") and line.char_count() == 80
+}
+
+test "a screen of nine rows has room for the help" {
+  line = last_line_of_sample(9)
+  expect line.starts_with("enter open") and not line.contains("…")
+}
+
 const loose_pump = """
   H,Hull,Hull,,90000,calculated,12,0,2,,,
   M,Module 150,Hull,,500,weighed,1,0,1,,,

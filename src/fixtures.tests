@@ -95,6 +95,8 @@ pub fn liner() -> Ship {
   ship_of(rows)
 }
 
+pub const hull = "H,Hull,Hull,,90000,calculated,12,0,2,,,"
+
 // An earlier revision, of 100,000 kg at x = 11.6 m, y = 0 and z = 1.96 m.
 pub const trawler = """
   H,Hull,Hull,,90000,calculated,12,0,2,,,

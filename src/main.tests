@@ -2,7 +2,7 @@
 import sockets { FakeSignals }
 import system { FakeDisk, FakeEnv, FakeLog, FakeStdin, FakeStdout }
 import unix { FakeTerminal }
-import ./fixtures { item_header, room_header, sample_earlier, sample_items, sample_rooms }
+import ./fixtures { hull, item_header, room_header, sample_earlier, sample_items, sample_rooms }
 
 fn disk_with_ship() -> FakeDisk {
   var disk = FakeDisk.new()
@@ -53,6 +53,29 @@ test "a mistake is reported with its file and line" {
   expect Log.lines == [`balance: rooms.csv:3: x_max is "bow", but should be a number of meters`]
 }
 
+fn hull_with_notes(headings: Str) -> List<u8> {
+  concat(["{item_header.trim()},{headings}\n{hull},,\n"])
+}
+
+test "two columns can't have the same name, even if they're ignored" {
+  run_as_written()
+  Fs.files["items.csv"] = hull_with_notes(each("note,note", "note,Note"))
+  expect main() == 1 and Log.lines == ["balance: items.csv:1: two columns have the same name"]
+}
+
+test "two columns may both have no name" {
+  run_as_written()
+  Fs.files["items.csv"] = hull_with_notes(",")
+  Stdin.after(1s, "q")
+  expect main() == 0 and Stdout.out.contains("90,000 kg")
+}
+
+test "one file isn't enough" {
+  run_as_written()
+  Env.arguments = ["items.csv"]
+  expect main() == 2 and Log.lines[0].contains("too few arguments")
+}
+
 test "ditto marks are reported like any other mistake" {
   run_as_written()
   Fs.files["items.csv"].extend("2,Stem,\",,90,guessed,0,0,0,,,\n3,Skeg,\",,70,guessed,0,0,0,,,\n")
@@ -64,11 +87,7 @@ test "ditto marks are reported like any other mistake" {
 }
 
 fn hull_and_engine(kg: Str) -> List<u8> {
-  concat([
-    item_header,
-    "H,Hull,Hull,,90000,calculated,12,0,2,,,\n",
-    "E,Engine,Propulsion,,{kg},weighed,5.000,0,1,,,\n",
-  ])
+  concat([item_header, "{hull}\n", "E,Engine,Propulsion,,{kg},weighed,5.000,0,1,,,\n"])
 }
 
 test "a mass whose point may mark the thousands is refused, and the message says what to write" {

@@ -1,7 +1,7 @@
 import random
 import ./changes
 import ./comparison { Comparison }
-import ./fixtures { comparison_of, listed, ship_of }
+import ./fixtures { comparison_of, hull, listed, ship_of }
 import ./listing { Filter, Query }
 import ./load { Load }
 import ./ship { Ship }
@@ -69,16 +69,24 @@ test "the check refuses a kilogram too many of one basis, in a cabin or only in 
 
   expect not check_even(pieces)
 
-  var hull =
+  var mixed =
     copy ship_of("H,Hull,Hull,,90,weighed,1,0,1,,,\nM,Mast,Hull,,9,guessed,1,0,1,,,").pieces
-  (hull[0].load.kg, hull[1].load.kg) = (91, 8)
-  expect not check_even(hull)
+  (mixed[0].load.kg, mixed[1].load.kg) = (91, 8)
+  expect not check_even(mixed)
 }
 
 fn changed_masses(compared: Comparison, query: Query = by_room) -> List<Text> {
   (changes.rows(query, compared) + [changes.total(query, compared)]).map(
     row => "{row.name(compared)} {row.load.kg}"
   )
+}
+
+test "five cables take turns at the odd kilogram, in a ship and among its changes" {
+  rows = numbered(5, n => "C{n},Cable {n},Electrical,,3,guessed,5,0,3,15,,")
+  in_aft: List<Text> = ["Cable 1 2", "Cable 2 1", "Cable 3 2", "Cable 4 1", "Cable 5 2"]
+  check_masses(ship_of(rows), ["Aft/ 8", "Fore/ 7"], 15)
+  check_masses(ship_of(rows), in_aft, 8, by_room.inside("Aft"))
+  expect changed_masses(comparison_of(hull, rows), by_room.inside("Aft")) == in_aft + ["Total 8"]
 }
 
 fn power_cable(n: Int) -> Text { "P{n},Power {n},Electrical,,3,guessed,5,0,3,15,," }

@@ -1,7 +1,9 @@
 // The screens of a ship that has an earlier revision.
 import ./browser { Browser }
-import ./fixtures { browser_of, crane_for_winch, engine_weighed, revised, trawler, winch_moved }
-import ./screens { down, frame_after, left, lines_after, lines_of }
+import ./fixtures {
+  browser_of, crane_for_winch, engine_weighed, hull, revised, trawler, winch_moved,
+}
+import ./screens { card_after, down, frame_after, left, lines_after, lines_of }
 
 fn since_trawler(today: Str) -> Browser { browser_of(today, earlier: trawler) }
 
@@ -87,6 +89,40 @@ test "Enter opens a change's card, which fits on the screen, and c does nothing 
   )
   expect lines_after("ci\rc{left}", since_trawler(engine_weighed))
     == lines_after("ci", since_trawler(engine_weighed))
+}
+
+test "a pipe that's gone has a row and a card, even if today's file has no rows" {
+  earlier = "P,Pipe,Piping,,400,calculated,5,0,3,25,,\n{hull}"
+  expect lines_after("ci", browser_of(hull, earlier))[6..8]
+    == ["Pipe -400 gone -13.27 0.00 -4.42", ""]
+
+  card = card_after("ci", browser_of(hull, earlier))
+  expect card.last_items(4) == ["Shares 100 kg Aft", "300 kg Fore", "", "Today: not in the file"]
+
+  all_gone = browser_of("", earlier)
+  expect lines_after("ci", all_gone)[6..9]
+    == ["Hull -90,000 gone - - -", "Pipe -400 gone - - -", ""]
+  expect card_after("ci{down}", all_gone) == card
+}
+
+test "a weighing takes away a long part and its margin in each compartment, as one item" {
+  earlier =
+    revised(hull, ["M,Module,Outfit,,0,guessed,5,0,1,,,", "P,Pipe,Piping,M,400,guessed,5,0,3,25,,"])
+  browser = browser_of(revised(earlier, ["M,Module,Outfit,,450,weighed,5,0,1,,,"]), earlier, 10)
+  lines = lines_after("cv", browser)
+  expect lines[6].starts_with("▸ Aft +340 1 item -29.41 ")
+  expect lines[7].starts_with("▸ Fore -330 1 item -20.01 ")
+  expect lines[19].starts_with("Total +10 1 item -49.42 ")
+
+  guesses = lines_after("cvg", browser)
+  expect guesses[6].starts_with("▸ Fore -330 ") and guesses[7].starts_with("▸ Aft -110 ")
+  expect guesses[19].starts_with("Total -440 ")
+}
+
+test "two revisions that are the same have no change to show" {
+  lines = lines_after("c", browser_of(hull, earlier: hull))
+  expect lines[1] == "Change 0 kg LCG 0.000 TCG 0.000 VCG 0.000 mm"
+  expect lines[6] == "Nothing to show here." and lines[19].starts_with("Total 0 0 items ")
 }
 
 test "without an earlier revision, c does nothing and isn't offered" {

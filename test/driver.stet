@@ -12,13 +12,23 @@ pub const room_header = "compartment,x_min,x_max,y_min,y_max,z_min,z_max\n"
 
 const patience = 60s
 
+// A command that has an option has to be written out whole, so the program gets a fixed name.
+fn link_program() {
+  program = settings.path("PROGRAM") else panic("PROGRAM isn't set")
+  if not io.exists("balance") { file_details.make_symlink(program, "balance") }
+}
+
+// Fails unless the program exits with 0.
+pub fn help() -> Text {
+  link_program()
+  exec.output("./balance --help", timeout: patience)
+}
+
 // Opens items.csv and rooms.csv. Each step has the keys to type, and the text that should then
 // appear. With `has_earlier`, they're compared with earlier.csv, and with `has_margin` too,
 // both get a margin of 10%.
 pub fn browse(steps: [(Str, Str)], has_earlier: Bool = false, has_margin: Bool = false) {
-  // A command that has an option has to be written out whole, so the program gets a fixed name.
-  program = settings.path("PROGRAM") else panic("PROGRAM isn't set")
-  if not io.exists("balance") { file_details.make_symlink(program, "balance") }
+  link_program()
   options = exec.Start {
     input: :terminal,
     output: :terminal,
