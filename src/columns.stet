@@ -1,14 +1,14 @@
 // Which columns the table has on a screen of some width, how wide they are, and their decimals.
-import ./changes { Change }
-import ./comparison { Comparison }
 import ./figures { Places }
-import ./listing { Row }
 import ./load { Vector }
-import ./ship { Ship }
 import ./space { Axis }
 
+// The numbers in one row. Its movement is of the whole ship's center: the shift without the row in
+// the ordinary table, and the row's effect in the table of changes.
+pub data Figures { kg: Int, center: Vector? = none, movement: Vector? }
+
 // The status of a change is a word for an item, and a count for a group.
-pub type Field = kg | guessed | status | center(Axis) | shift(Axis)
+pub type Field = kg | guessed | status | center(Axis) | movement(Axis)
 
 const ordinary_fields: List<Field> = [
   :kg,
@@ -16,35 +16,49 @@ const ordinary_fields: List<Field> = [
   :center(:x),
   :center(:y),
   :center(:z),
-  :shift(:x),
-  :shift(:y),
-  :shift(:z),
+  :movement(:x),
+  :movement(:y),
+  :movement(:z),
 ]
 
-const change_fields: List<Field> = [:kg, :status, :shift(:x), :shift(:y), :shift(:z)]
+const change_fields: List<Field> = [:kg, :status, :movement(:x), :movement(:y), :movement(:z)]
+
+// The table of changes has no centers, and their room is for its names and not for the bars. The
+// movements keep all their decimals until the column in `goes_first` has been left out.
+pub table Kind | fields: List<Field> | extra_name_width: Int | goes_first: Field? {
+  ordinary     | ordinary_fields     | 0                     | none
+  changes      | change_fields       | roomy_centers_width   | :status
+}
+
+pub fn Kind.kilograms(self, kg: Int) -> Text {
+  match self {
+    :ordinary => kg.with_commas()
+    :changes => figures.signed_kilograms(kg)
+  }
+}
 
 // The columns that matter least are left out first.
 table Field.importance(self) -> Int {
   :center(_)          => 1
   :guessed or :status => 2
-  :shift(:y)          => 3
-  :shift(:x)          => 4
-  :shift(:z)          => 5
+  :movement(:y)       => 3
+  :movement(:x)       => 4
+  :movement(:z)       => 5
   :kg                 => 6
 }
 
 pub table Field.heading(self) -> Str {
-  :kg                       => "kg"
-  :guessed                  => "Guessed"
-  :status                   => "Status"
-  :center(:x) or :shift(:x) => "LCG"
-  :center(:y) or :shift(:y) => "TCG"
-  :center(:z) or :shift(:z) => "VCG"
+  :kg                          => "kg"
+  :guessed                     => "Guessed"
+  :status                      => "Status"
+  :center(:x) or :movement(:x) => "LCG"
+  :center(:y) or :movement(:y) => "TCG"
+  :center(:z) or :movement(:z) => "VCG"
 }
 
 const center_places = 2
 const roomy_center_width = 5
-const roomy_shift_width = 6
+const roomy_movement_width = 6
 
 // The three centers and their gaps.
 const roomy_centers_width = 3 * roomy_center_width + 4
@@ -62,14 +76,15 @@ pub data Column { field: Field, width: Int, gap: Int, places: Places }
 
 // The figures get the widths that they need, and the names get what's left.
 pub data Columns {
+  kind: Kind,
   name: Int,
   figures: List<Column>,
-  // The shift that fills a bar, if there's room for bars.
+  // The movement that fills a bar, if there's room for bars.
   full_bar: Vector? = none,
 }
 
 // A roomy format has spare space, which keeps the columns from moving between screens.
-data Format { center_places: Places, shift_places: Places, is_roomy: Bool = false }
+data Format { center_places: Places, movement_places: Places, is_roomy: Bool = false }
 
 const zero = Vector { x: 0, y: 0, z: 0 }
 
@@ -86,101 +101,88 @@ fn Extremes.largest(self, axis: Axis) -> i128 { max(-@low.along(axis), @high.alo
 
 // What a table needs room for.
 pub type Contents {
-  fields: List<Field>,
+  kind: Kind,
   kg_width: Int,
   roomy_kg_width: Int,
-  status_width: Int = 0,
+  status_width: Int,
   centers: Extremes,
-  shifts: Extremes,
-  longest_shift: Vector,
-  total_center: Vector?,
-  total_shift: Vector?,
+  movements: Extremes,
+  longest_movement: Vector,
+  total: Figures,
 }
 
-pub fn Contents.of_rows(rows: [Row], total: Row, ship: Ship) -> Contents {
-  var centers = Extremes {}, shifts = Extremes {}, longest_shift = zero, longest: i128 = 0
+// A roomy format has space for `ship_kg`, whichever rows are listed.
+pub fn Contents.of<T>(
+  kind: Kind,
+  rows: [T],
+  total: Figures,
+  figures_of: fn(T) -> Figures,
+  ship_kg: Int,
+  status_width: Int = 0,
+) -> Contents {
+  var centers = Extremes {}, movements = Extremes {}, largest_kg = total.kg.abs()
+  var longest_movement = zero, longest = zero.wide_length_squared()
   for row in rows {
-    centers.add(row.center)
-    shifts.add(row.shift)
-    if row.shift is some(shift) and shift.length_squared() > longest {
-      (longest_shift, longest) = (shift, shift.length_squared())
+    Figures { kg, center, movement } = figures_of(row)
+    largest_kg = max(largest_kg, kg.abs())
+    centers.add(center)
+    movements.add(movement)
+    if movement is some(known) and known.wide_length_squared() > longest {
+      (longest_movement, longest) = (known, known.wide_length_squared())
     }
   }
 
   Contents {
-    fields: ordinary_fields,
-    kg_width: total.load.kg.with_commas().size,
-    roomy_kg_width: ship.total.kg.with_commas().size,
+    kind,
+    kg_width: kind.kilograms(largest_kg).size,
+    roomy_kg_width: kind.kilograms(ship_kg).size,
+    status_width,
     centers,
-    shifts,
-    longest_shift,
-    total_center: total.center,
-    total_shift: total.shift,
-  }
-}
-
-pub fn Contents.of_changes(rows: [Change], total: Change, compared: Comparison) -> Contents {
-  var effects = Extremes {}, longest_shift = zero, longest = zero.wide_length_squared()
-  var largest_kg = total.load.kg.abs()
-  for row in rows {
-    effects.add(row.effect)
-    largest_kg = max(largest_kg, row.load.kg.abs())
-    if row.effect is some(effect) and effect.wide_length_squared() > longest {
-      (longest_shift, longest) = (effect, effect.wide_length_squared())
-    }
-  }
-
-  heavier_kg = max(compared.earlier.ship.total.kg, compared.today.ship.total.kg)
-  Contents {
-    fields: change_fields,
-    kg_width: figures.signed_kilograms(largest_kg).size,
-    roomy_kg_width: figures.signed_kilograms(heavier_kg).size,
-    status_width: max("changed".size, total.items_text().size),
-    centers: Extremes {},
-    shifts: effects,
-    longest_shift,
-    total_center: none,
-    total_shift: total.effect,
+    movements,
+    longest_movement,
+    total,
   }
 }
 
 pub fn Columns.fitting(contents: Contents, width: Int) -> Columns {
   shown = most_that_fit(contents, width - min_name_width)
   spare = width - shown.sum(column => column.width)
-
-  // If a table has no centers, their room is for the names and not for the bars.
-  extra = if contents.fields.has(:center(:x)) { 0 } else { roomy_centers_width }
+  (kind, extra) = (contents.kind, contents.kind.extra_name_width)
   if spare >= roomy_name_width + extra + 2 + bar_width {
     Columns {
+      kind,
       name: min(spare - 2 - bar_width, max_name_width + extra),
       figures: shown,
-      full_bar: contents.longest_shift,
+      full_bar: contents.longest_movement,
     }
   } else {
-    Columns { name: min(spare, max_name_width + extra), figures: shown }
+    Columns { kind, name: min(spare, max_name_width + extra), figures: shown }
   }
 }
 
-// Gives up spare space, then the centers' decimals, then the shifts', and only then a column.
-// But a change's status goes before any decimals.
+// Gives up spare space, then the centers' decimals, then the movements', and only then a column.
 fn most_that_fit(contents: Contents, room: Int) -> List<Column> {
   claim result.is_empty() or result.sum(column => column.width) <= room
 
-  // The total's shift can dwarf the rows', so it has no say in how many places they get.
-  shifts = contents.shifts
-  most_places =
-    figures.places_for(max(shifts.largest(:x), max(shifts.largest(:y), shifts.largest(:z))))
-  var formats: List<Format> = [Format { center_places, shift_places: most_places, is_roomy: true }]
-  for shift_places in reverse 0..=most_places {
+  // The total's movement can dwarf the rows', so it has no say in how many places they get.
+  movements = contents.movements
+  most_places = figures.places_for(
+    max(movements.largest(:x), max(movements.largest(:y), movements.largest(:z)))
+  )
+  var formats: List<Format> = [
+    Format { center_places, movement_places: most_places, is_roomy: true },
+  ]
+  for movement_places in reverse 0..=most_places {
     for places in reverse 0..=center_places {
-      formats.push(Format { center_places: places, shift_places })
+      formats.push(Format { center_places: places, movement_places })
     }
   }
 
   for least in 1..=Field.kg.importance() {
-    kept = contents.fields.filter(field => field.importance() >= least)
+    kept = contents.kind.fields.filter(field => field.importance() >= least)
+    keeps_decimals = contents.kind.goes_first is some(field) and kept.has(field)
     for format in formats {
-      if kept.has(:status) and format.shift_places < most_places { break }
+      if keeps_decimals and format.movement_places < most_places { break }
       columns = kept.map(field => column_for(field, format, contents))
       if columns.sum(column => column.width) <= room { return columns }
     }
@@ -190,7 +192,7 @@ fn most_that_fit(contents: Contents, room: Int) -> List<Column> {
 }
 
 fn column_for(field: Field, format: Format, contents: Contents) -> Column {
-  Contents { centers, shifts, .. } = contents
+  Contents { centers, movements, .. } = contents
   var places: Places = 0, width = field.heading().size
   match field {
     :kg => width =
@@ -199,20 +201,22 @@ fn column_for(field: Field, format: Format, contents: Contents) -> Column {
     :status => width = max(width, contents.status_width)
     :center(axis) => {
       places = format.center_places
-      width = max(width, centers.width(axis, places, contents.total_center, figures.meters))
+      width = max(width, centers.width(axis, places, contents.total.center, figures.meters))
       if format.is_roomy {
         width = max(roomy_center_width, figures.meters(-centers.largest(axis), places).size)
       }
     }
-    :shift(axis) => {
-      places = format.shift_places
-      width =
-        max(width, shifts.width(axis, places, contents.total_shift, figures.signed_millimeters))
-      if format.is_roomy { width = max(width, roomy_shift_width) }
+    :movement(axis) => {
+      places = format.movement_places
+      width = max(
+        width,
+        movements.width(axis, places, contents.total.movement, figures.signed_millimeters),
+      )
+      if format.is_roomy { width = max(width, roomy_movement_width) }
     }
   }
 
-  gap = if field is :status | :center(:x) | :shift(:x) { 2 } else { 1 }
+  gap = if field is :status | :center(:x) | :movement(:x) { 2 } else { 1 }
   Column { field, width: gap + width, gap, places }
 }
 

@@ -3,7 +3,7 @@ import extra/term_ui as ui
 import extra/tui { Run, Style }
 import ./browser { Browser }
 import ./changes { Change }
-import ./columns { Column, Columns, Contents, bar_width }
+import ./columns { Column, Columns, Contents, Figures, bar_width }
 import ./comparison { Comparison }
 import ./estimate { Basis }
 import ./figures { Places }
@@ -27,16 +27,20 @@ pub table basis_style(basis: Basis) -> Style {
 }
 
 // One line of the table, before it's fitted to the columns.
-data Line { name: Text, is_group: Bool, kg: Text, word: Run, center: Vector?, shift: Vector? }
+data Line { name: Text, is_group: Bool, word: Run, figures: Figures }
+
+fn figures_of_row(row: Row) -> Figures {
+  Figures { kg: row.load.kg, center: row.center, movement: row.shift }
+}
+
+fn figures_of_change(row: Change) -> Figures { Figures { kg: row.load.kg, movement: row.effect } }
 
 fn Line.of_row(row: Row, ship: Ship) -> Line {
   Line {
     name: row.subject.name(ship),
     is_group: row.subject is :group(_),
-    kg: row.load.kg.with_commas(),
     word: guessed_cell(ship, row),
-    center: row.center,
-    shift: row.shift,
+    figures: figures_of_row(row),
   }
 }
 
@@ -44,13 +48,11 @@ fn Line.of_change(row: Change, compared: Comparison) -> Line {
   Line {
     name: row.name(compared),
     is_group: row.subject is :group(_),
-    kg: figures.signed_kilograms(row.load.kg),
     word: match row.subject {
       :group(_) => Run { text: row.items_text() }
       :item(number) => Run { text: compared.status(number).name }
     },
-    center: none,
-    shift: row.effect,
+    figures: figures_of_change(row),
   }
 }
 
@@ -60,7 +62,9 @@ pub fn show(edit browser: Browser, screen_width: Int) {
   ship = browser.ship.value
   selected = match browser.shown {
     :ordinary(rows, total) => {
-      columns = Columns.fitting(Contents.of_rows(rows.value, total, ship), width)
+      contents =
+        Contents.of(:ordinary, rows.value, figures_of_row(total), figures_of_row, ship.total.kg)
+      columns = Columns.fitting(contents, width)
       headings(columns, shift_captions, width)
       body(
         browser,
@@ -71,7 +75,15 @@ pub fn show(edit browser: Browser, screen_width: Int) {
       )
     }
     :changes(rows, total, compared) => {
-      columns = Columns.fitting(Contents.of_changes(rows.value, total, compared.value), width)
+      contents = Contents.of(
+        :changes,
+        rows.value,
+        figures_of_change(total),
+        figures_of_change,
+        max(compared.earlier.ship.total.kg, ship.total.kg),
+        max("changed".size, total.items_text().size),
+      )
+      columns = Columns.fitting(contents, width)
       headings(columns, effect_captions, width)
       body(
         browser,
@@ -107,12 +119,13 @@ fn body(
   selected
 }
 
-fn headings(columns: Columns, shift_titles: [Text], width: Int) {
+fn headings(columns: Columns, movement_captions: [Text], width: Int) {
   centers = columns.figures.filter(column => column.field is :center(_)).sum(column => column.width)
-  shifts = columns.figures.filter(column => column.field is :shift(_)).sum(column => column.width)
+  movements =
+    columns.figures.filter(column => column.field is :movement(_)).sum(column => column.width)
   titles = lines.fit("  Name", columns.name)
     + columns.figures.map(column => column.field.heading().pad_start(column.width)).join("")
-  captions = caption(center_captions, centers) + caption(shift_titles, shifts)
+  captions = caption(center_captions, centers) + caption(movement_captions, movements)
   lines.label(captions.pad_start(titles.char_count()), width, muted)
   bars = if columns.full_bar is none { "" } else { "  Pull".pad_end(2 + bar_width) }
   lines.label(titles + bars, width, Style { underline: true })
@@ -127,10 +140,11 @@ fn cells(columns: Columns, line: Line) -> List<Run> {
   var runs: List<Run> = [Run { text: lines.fit("{marker} {line.name}", columns.name) }]
   for column in columns.figures {
     run = match column.field {
-      :kg => Run { text: line.kg }
+      :kg => Run { text: columns.kind.kilograms(line.figures.kg) }
       :guessed | :status => line.word
-      :center(axis) => length_cell(column, line.center, axis, figures.meters)
-      :shift(axis) => length_cell(column, line.shift, axis, figures.signed_millimeters)
+      :center(axis) => length_cell(column, line.figures.center, axis, figures.meters)
+      :movement(axis) =>
+        length_cell(column, line.figures.movement, axis, figures.signed_millimeters)
     }
 
     runs.push(Run { text: run.text.pad_start(column.width), style: run.style })
@@ -139,15 +153,21 @@ fn cells(columns: Columns, line: Line) -> List<Run> {
   runs
 }
 
-// Draws the length of the row's shift beside the longest, in half cells.
+// A bar's length is worked out from a square times `4 * bar_width * bar_width`, which is 2^10. For
+// a movement of up to this many units that's at most 2^122, so it fits in an i128.
+const max_bar_units = 1 << 56
+
+// Draws the length of the row's movement beside the longest, in half cells.
 fn bar(columns: Columns, line: Line) -> Run {
-  (some(longest), some(shift)) = (columns.full_bar, line.shift) else return Run { text: "" }
+  (some(longest), some(movement)) = (columns.full_bar, line.figures.movement)
+    else return Run { text: "" }
 
   // The unit is a nanometer, unless an effect is too long to square.
-  unit = 1 + Axis.all.sum(axis => longest.along(axis).abs()) / (1 << 56)
+  unit = 1 + Axis.all.sum(axis => longest.along(axis).abs()) / max_bar_units
   full = longest.divided_by(unit).length_squared()
   if full == 0 { return Run { text: "" } }
-  halves = Int(shift.divided_by(unit).length_squared() * (4 * bar_width * bar_width) / full).isqrt()
+  halves =
+    Int(movement.divided_by(unit).length_squared() * (4 * bar_width * bar_width) / full).isqrt()
   Run { text: "  {"━".repeat(halves / 2)}{"╸".repeat(halves % 2)}", style: Style { color: :blue } }
 }
 
