@@ -45,14 +45,14 @@ fn whole_figures(browser: Browser) -> Set<Text> {
   uncovered.close_card()
   var texts = lines_of(frame_after("", uncovered, width: 300))
   if browser.card is some(card) { texts.extend(card.lines.value) }
-  match browser.shown {
+  match browser.shown.rows {
     :ordinary(rows, total) => for row in rows.value + [total] {
-      texts.push(row.subject.name(browser.ship.value))
+      texts.push(row.subject.name(browser.shown.ship.value))
       texts.append(roundings(row.center, figures.meters))
       texts.append(roundings(row.shift, figures.signed_millimeters))
     }
-    :changes(rows, total, compared) => for row in rows.value + [total] {
-      texts.push(row.name(compared.value))
+    :changes(rows, total) => for row in rows.value + [total] {
+      texts.push(row.name(browser.shown.compared()))
       texts.append(roundings(row.effect, figures.signed_millimeters))
     }
   }

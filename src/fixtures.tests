@@ -157,11 +157,11 @@ pub fn listed(ship: Ship, query: Query) -> List<Text> {
 }
 
 pub fn rows_in(browser: Browser) -> List<Row> {
-  :ordinary(rows, _) = browser.shown else panic("it shows the changes")
+  :ordinary(rows, _) = browser.shown.rows else panic("it shows the changes")
   rows.value
 }
 
 pub fn total_in(browser: Browser) -> Row {
-  :ordinary(_, total) = browser.shown else panic("it shows the changes")
+  :ordinary(_, total) = browser.shown.rows else panic("it shows the changes")
   total
 }

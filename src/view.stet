@@ -3,15 +3,14 @@ import unicode
 import extra/term_ui as ui
 import extra/tui { Run, Style }
 import ./browser { Browser }
-import ./change_details
 import ./comparison { Comparison }
-import ./details
 import ./estimate { Basis, Percent }
 import ./figures
 import ./lines
 import ./listing { Mix }
 import ./load { Vector }
 import ./row_table
+import ./tables { Description }
 
 const max_page_lines = 20
 
@@ -27,19 +26,19 @@ pub fn show(edit browser: Browser) {
 // A screen that's too short for everything gives the table one row, and ends where it runs out.
 fn show_within(edit browser: Browser, width: Size, height: Size) {
   ship_line(browser, width, is_last: height == 1)
-  match browser.shown {
-    :ordinary(_, _) => mix_line(browser.ship_mix, width, is_last: height == 2)
-    :changes(_, _, compared) => change_line(compared.value, width, is_last: height == 2)
+  match browser.shown.kind() {
+    :ordinary => mix_line(browser.ship_mix, width, is_last: height == 2)
+    :changes => change_line(browser.shown.compared(), width, is_last: height == 2)
   }
 
-  margin_rule(browser.ship.estimate.margin, width, is_last: height == 3)
+  margin_rule(browser.shown.ship.estimate.margin, width, is_last: height == 3)
   place_line(browser, width, is_last: height == 4)
   ui.column(height: :fill, () => row_table.show(edit browser, width))
   ui.separator()
   selection_lines(browser, width, rows_left: height - 6)
   ui.key_help()
 
-  can_compare = browser.comparison is not none
+  can_compare = browser.can_compare()
   (items, guesses, changes) = if can_compare and width < full_help_width {
     ("list", "guess", "diff")
   } else {
@@ -80,27 +79,13 @@ fn page(title: Str, body: [Text], width: Size) -> Bool {
 fn selection_lines(browser: Browser, width: Int, rows_left: Int) {
   ui.column(
     height: :fixed(2),
-    () => if describe_selection(browser) is some((name, summary, sentence)) {
+    () => if browser.shown.description(browser.selected)
+        is some(Description { name, summary, sentence }) {
       runs = [Run { text: name, style: bold }, Run { text: ": {summary}" }]
       lines.show(runs, width, is_last: rows_left == 1)
       lines.label(sentence, width, is_last: rows_left == 2)
     },
   )
-}
-
-// Returns the selected row's name, its summary and the sentence on how it moves the ship.
-fn describe_selection(browser: Browser) -> (Text, Text, Text)? {
-  match browser.shown {
-    :ordinary(rows, _) => {
-      (row, ship) = (try rows.value.get(browser.selected), browser.ship.value)
-      (row.subject.name(ship), details.summary(ship, row), details.shift_sentence(row.shift))
-    }
-    :changes(rows, _, compared) => {
-      row = try rows.value.get(browser.selected)
-      summary = change_details.summary(compared.value, row)
-      (row.name(compared.value), summary, change_details.effect_sentence(row.effect))
-    }
-  }
 }
 
 fn center_text(center: Vector?) -> Text {
@@ -109,7 +94,7 @@ fn center_text(center: Vector?) -> Text {
 }
 
 fn ship_line(browser: Browser, width: Int, is_last: Bool) {
-  total = browser.ship.total
+  total = browser.shown.ship.total
   lines.label(
     "Whole ship  {total.kg.with_commas()} kg   {center_text(total.center())}",
     width,
@@ -156,9 +141,9 @@ fn rule(length: Int) -> Run { Run { text: "─".repeat(length), style: Style { d
 
 // A long route is cut at its start, so that the filter is never pushed off the screen.
 fn place_line(browser: Browser, width: Int, is_last: Bool) {
-  query = browser.query
+  query = browser.query()
   filter = if query.filter == :everything { "" } else { " {query.filter.title} " }
-  heading = if browser.shown is :changes(_, _, _) { "Changes by" } else { "By" }
+  heading = if browser.shown.kind() == :changes { "Changes by" } else { "By" }
   route = (["{heading} {query.way.name}"] + query.route).join(" > ")
   listed = if query.is_flat { browser.shown.size().with_noun("item", "items") } else { "ranked" }
   ranking = "{listed} by {query.ranking.title}"
