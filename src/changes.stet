@@ -1,7 +1,9 @@
 // The rows that one screen of the table of changes lists.
+part proofs/changes
+
 import ./comparison { Comparison }
 import ./listing { Query, Ranking, Subject }
-import ./load { Load, Measure, Vector }
+import ./load { Load, Measure, Vector, zero_vector }
 import ./names
 import ./ship { Piece, amount_of }
 import ./space { Axis }
@@ -166,19 +168,12 @@ fn Change.of(subject: Subject, tally: Tally, compared: Comparison) -> Change {
   Change { subject, load: tally.load, items: tally.items.size, effect: compared.effect(tally.load) }
 }
 
-// A higher score ranks first. Either every row has an effect or none has.
+// A change ranks by its size, whichever way it goes. If one row has no effect, none has.
 fn score(ranking: Ranking, row: Change) -> (i128, i128) {
   claim result.0 * load.wide_base_squared + result.1 == size_of(ranking, row)
   claim result.0 >= 0 and 0 <= result.1 < load.wide_base_squared
 
-  match (ranking, row.effect) {
-    (:mass, _) => (0, row.load.kg.abs())
-    (:by_name, _) | (_, none) => (0, 0)
-    (:pull, some(effect)) => effect.wide_length_squared()
-    (:lengthwise, some(effect)) => (0, effect.x.abs())
-    (:sideways, some(effect)) => (0, effect.y.abs())
-    (:vertical, some(effect)) => (0, effect.z.abs())
-  }
+  ranking.score(row.load.kg.abs(), row.effect else zero_vector)
 }
 
 // Unfiltered, by system or by compartment, the changes add up to the difference between the ships.
@@ -244,13 +239,4 @@ pub proof fn effects_add_up(compared: Comparison, query: Query, axis: Axis) {
       cases axis
     }
   }
-}
-
-proof fn leverages_add_up(listed: [Change], whole: Load, axis: Axis) {
-  decreases listed.size
-  claim listed.sum(row => row.load.leverage(whole, axis))
-    == listed.sum(row => row.load.moment(axis)) * whole.micrograms
-      - listed.sum(row => row.load.micrograms) * whole.moment(axis)
-
-  if listed.size > 0 { leverages_add_up(listed[..listed.size - 1], whole, axis) }
 }

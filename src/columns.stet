@@ -1,6 +1,6 @@
 // Which columns the table has on a screen of some width, how wide they are, and their decimals.
 import ./figures { Places }
-import ./load { Vector }
+import ./load { Vector, zero_vector }
 import ./space { Axis }
 
 // The numbers in one row. Its movement is of the whole ship's center: the shift without the row in
@@ -86,10 +86,8 @@ pub data Columns {
 // A roomy format has spare space, which keeps the columns from moving between screens.
 data Format { center_places: Places, movement_places: Places, is_roomy: Bool = false }
 
-const zero = Vector { x: 0, y: 0, z: 0 }
-
 // The lowest and the highest figure on each axis.
-data Extremes { low: Vector = zero, high: Vector = zero }
+data Extremes { low: Vector = zero_vector, high: Vector = zero_vector }
 
 fn Extremes.add(edit self, vector: Vector?) {
   next = vector else return
@@ -121,7 +119,7 @@ pub fn Contents.of<T>(
   status_width: Int = 0,
 ) -> Contents {
   var centers = Extremes {}, movements = Extremes {}, largest_kg = total.kg.abs()
-  var longest_movement = zero, longest = zero.wide_length_squared()
+  var longest_movement = zero_vector, longest = zero_vector.wide_length_squared()
   for row in rows {
     Figures { kg, center, movement } = figures_of(row)
     largest_kg = max(largest_kg, kg.abs())

@@ -167,7 +167,7 @@ pub spec fn Query.lists(self, ship: Ship, subject: Subject) -> Bool {
 // The row with the larger figure comes first, and rows that tie are in the order of their names.
 pub spec fn Ranking.may_precede(self, first: Row, second: Row, ship: Ship) -> Bool {
   by_name = names.may_precede(first.subject.name(ship), second.subject.name(ship))
-  match (@figure(first), @figure(second)) {
+  match (@figure(first.load.kg, first.shift), @figure(second.load.kg, second.shift)) {
     (some(above), some(below)) => above > below or (above == below and by_name)
     (none, some(_)) => true
     (some(_), none) => false
@@ -176,10 +176,10 @@ pub spec fn Ranking.may_precede(self, first: Row, second: Row, ship: Ship) -> Bo
 }
 
 // A pull is squared. A row that's the whole ship has no shift to go by.
-pub spec fn Ranking.figure(self, row: Row) -> Int? {
+pub spec fn Ranking.figure(self, kg: Int, shift: Vector?) -> Int? {
   if self == :by_name { return 0 }
-  if self == :mass { return row.load.kg }
-  Vector { x, y, z } = try row.shift
+  if self == :mass { return kg }
+  Vector { x, y, z } = try shift
   match self {
     :lengthwise => max(x, -x)
     :sideways => max(y, -y)
@@ -231,8 +231,9 @@ pub fn Query.rows(self, ship: Ship) -> List<Row> {
   }
 
   rows.sort_by(row => {
+    (high, low) = @ranking.score(row.load.kg, row.shift)
     name = row.subject.name(ship)
-    (-@ranking.score(row), names.key_of(name), name)
+    (-high, -low, names.key_of(name), name)
   })
 
   prove every later, row in rows {
@@ -301,22 +302,30 @@ fn Row.of(subject: Subject, pieces: [Piece], ship: Ship) -> Row {
   }
 }
 
-// A higher score ranks first. A row that's the whole ship has no shift, and outranks any other.
-fn Ranking.score(self, row: Row) -> i128 {
-  claim if @figure(row) is some(figure) {
-    result == figure and result < i128.max_value()
+// Scores a row of either table, where a higher score ranks first. `movement` is its shift or its
+// effect. A row that's the whole ship has no shift, and outranks any other. An effect can be too
+// long to square in an i128, so a score has two digits, in the base `load.wide_base_squared`.
+pub fn Ranking.score(self, kg: Int, movement: Vector?) -> (i128, i128) {
+  claim if @figure(kg, movement) is some(figure) {
+    result.0 * load.wide_base_squared + result.1 == figure and result.0 < i128.max_value()
   } else {
-    result == i128.max_value()
+    result.0 == i128.max_value() and result.1 == 0
   }
 
-  match (self, row.shift) {
-    (:by_name, _) => 0
-    (:mass, _) => row.load.kg
-    (_, none) => i128.max_value()
-    (:pull, some(shift)) => shift.length_squared()
-    (:lengthwise, some(shift)) => shift.x.abs()
-    (:sideways, some(shift)) => shift.y.abs()
-    (:vertical, some(shift)) => shift.z.abs()
+  claim if self == :mass {
+    result.0 == 0
+  } else {
+    result.0 >= 0 and 0 <= result.1 < load.wide_base_squared
+  }
+
+  match (self, movement) {
+    (:by_name, _) => (0, 0)
+    (:mass, _) => (0, kg)
+    (_, none) => (i128.max_value(), 0)
+    (:pull, some(moved)) => moved.wide_length_squared()
+    (:lengthwise, some(moved)) => (0, moved.x.abs())
+    (:sideways, some(moved)) => (0, moved.y.abs())
+    (:vertical, some(moved)) => (0, moved.z.abs())
   }
 }
 

@@ -61,6 +61,8 @@ type Nanometers = i128 where -wide_base_squared < it < wide_base_squared
 // A position or a movement, in nanometers, since one bolt barely moves a ship.
 pub data Vector { x: Nanometers, y: Nanometers, z: Nanometers }
 
+pub const zero_vector = Vector { x: 0, y: 0, z: 0 }
+
 pub fn Vector.along(self, axis: Axis) -> i128 {
   match axis {
     :x => @x

@@ -67,7 +67,7 @@ fn Table.of_changes(ship: Frozen<Ship>, compared: Frozen<Comparison>, query: Que
 
 // Returns a table of the same ships. Without an earlier revision, there's only the ordinary one.
 pub fn Table.listing(self, kind: Kind, query: Query) -> Table {
-  claim identical(result.ship, @ship)
+  claim identical(result.ship, @ship) and identical(result.query, query)
 
   if kind == :changes and @comparison is some(compared) {
     Table.of_changes(@ship, compared, query)
