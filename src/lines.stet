@@ -46,21 +46,42 @@ pub fn cut_start(text: Str, width: Int) -> Text {
 // Cuts or pads the text to exactly this width.
 pub fn fit(text: Str, width: Int) -> Text { unicode.pad_end(cut_end(text, width), width) }
 
-// Draws one line, which ends in an ellipsis if it doesn't fit. With `is_last`, it's the last that a
-// short screen has room for. The widgets write an ellipsis over its last cell, so it's cut there.
-pub fn show(runs: [Run], width: Int, is_last: Bool = false) {
+// Draws one line, which ends in an ellipsis if it doesn't fit.
+pub fn show(runs: [Run], width: Int) {
   var text = "", styles = List<StyledRange>()
   for run in runs {
     styles.push(StyledRange { start: text.size, end: text.size + run.text.size, style: run.style })
     text.add(run.text)
   }
 
-  if is_last { text = unicode.pad_end(text, width + 1) }
   ui.styled_text(tui.styled_runs(cut_end(text, width), styles), wraps: false)
 }
 
-pub fn label(text: Str, width: Int, style: Style = Style {}, is_last: Bool = false) {
-  show([Run { text, style }], width, is_last)
+pub fn label(text: Str, width: Int, style: Style = Style {}) { show([Run { text, style }], width) }
+
+// Goes down the screen, and counts its rows as they're drawn. A screen that's too short ends where
+// it runs out, and the widgets write an ellipsis over its last cell, so that line is cut before it.
+pub type Cursor { width: Size, rows_left: Int }
+
+pub fn Cursor.new(width: Size, height: Size) -> Cursor { Cursor { width, rows_left: height } }
+
+pub fn Cursor.line(edit self, take runs: List<Run>) {
+  @rows_left -= 1
+
+  // Spaces make the last line too long to fit, however short it was.
+  if @rows_left == 0 { runs.push(Run { text: " ".repeat(@width + 1) }) }
+  show(runs, @width)
+}
+
+pub fn Cursor.separator(edit self) {
+  @rows_left -= 1
+  ui.separator()
+}
+
+// The children get the rows that the rest of the screen leaves, which on a short screen is one.
+pub fn Cursor.fill(edit self, children: fn()) {
+  @rows_left -= 1
+  ui.column(height: :fill, children)
 }
 
 // Draws text that wraps.

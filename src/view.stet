@@ -6,11 +6,11 @@ import ./browser { Browser }
 import ./comparison { Comparison }
 import ./estimate { Basis, Percent }
 import ./figures
-import ./lines
+import ./lines { Cursor }
 import ./listing { Mix }
-import ./load { Vector }
+import ./load { Load, Vector }
 import ./row_table
-import ./tables { Description }
+import ./tables { Description, Table }
 
 const max_page_lines = 20
 
@@ -23,19 +23,20 @@ pub fn show(edit browser: Browser) {
   ui.with_size((width, height) => show_within(edit browser, width, height))
 }
 
-// A screen that's too short for everything gives the table one row, and ends where it runs out.
 fn show_within(edit browser: Browser, width: Size, height: Size) {
-  ship_line(browser, width, is_last: height == 1)
-  match browser.shown.kind() {
-    :ordinary => mix_line(browser.ship_mix, width, is_last: height == 2)
-    :changes => change_line(browser.shown.compared(), width, is_last: height == 2)
-  }
+  var cursor = Cursor.new(width, height)
+  cursor.line(ship_line(browser.shown.ship.total))
+  cursor.line(match browser.shown.kind() {
+    :ordinary => mix_line(browser.ship_mix)
+    :changes => change_line(browser.shown.compared())
+  })
 
-  margin_rule(browser.shown.ship.estimate.margin, width, is_last: height == 3)
-  place_line(browser, width, is_last: height == 4)
-  ui.column(height: :fill, () => row_table.show(edit browser, width))
-  ui.separator()
-  selection_lines(browser, width, rows_left: height - 6)
+  margin = browser.shown.ship.estimate.margin
+  if margin == 0 { cursor.separator() } else { cursor.line(margin_rule(margin, width)) }
+  cursor.line(place_line(browser.shown, width))
+  cursor.fill(() => row_table.show(edit browser, width))
+  cursor.separator()
+  for line in selection_lines(browser) { cursor.line(line) }
   ui.key_help()
 
   can_compare = browser.can_compare()
@@ -76,16 +77,11 @@ fn page(title: Str, body: [Text], width: Size) -> Bool {
   is_done
 }
 
-fn selection_lines(browser: Browser, width: Int, rows_left: Int) {
-  ui.column(
-    height: :fixed(2),
-    () => if browser.shown.description(browser.selected)
-        is some(Description { name, summary, sentence }) {
-      runs = [Run { text: name, style: bold }, Run { text: ": {summary}" }]
-      lines.show(runs, width, is_last: rows_left == 1)
-      lines.label(sentence, width, is_last: rows_left == 2)
-    },
-  )
+// They're blank if there are no rows, so that the table stays the same height.
+fn selection_lines(browser: Browser) -> List<List<Run>> {
+  Description { name, summary, sentence } =
+    browser.shown.description(browser.selected) else return [[], []]
+  [[Run { text: name, style: bold }, Run { text: ": {summary}" }], [Run { text: sentence }]]
 }
 
 fn center_text(center: Vector?) -> Text {
@@ -93,23 +89,18 @@ fn center_text(center: Vector?) -> Text {
   "LCG {figures.meters(known.x, 3)}  TCG {figures.meters(known.y, 3)}  VCG {figures.meters(known.z, 3)} m"
 }
 
-fn ship_line(browser: Browser, width: Int, is_last: Bool) {
-  total = browser.shown.ship.total
-  lines.label(
-    "Whole ship  {total.kg.with_commas()} kg   {center_text(total.center())}",
-    width,
-    bold,
-    is_last,
-  )
+fn ship_line(total: Load) -> List<Run> {
+  text = "Whole ship  {total.kg.with_commas()} kg   {center_text(total.center())}"
+  [Run { text, style: bold }]
 }
 
-fn mix_line(mix: Mix, width: Int, is_last: Bool) {
+fn mix_line(mix: Mix) -> List<Run> {
   runs = Basis.all.map(basis => Run {
     text: "{figures.percent(mix.micrograms(basis), mix.total())} {basis.name}   ",
     style: row_table.basis_style(basis),
   })
 
-  lines.show([Run { text: " ".repeat(12) }] + runs, width, is_last)
+  [Run { text: " ".repeat(12) }] + runs
 }
 
 fn effect_text(nanometers: i128?) -> Text {
@@ -117,41 +108,35 @@ fn effect_text(nanometers: i128?) -> Text {
   figures.signed_millimeters(length, figures.places_for(length))
 }
 
-fn change_line(compared: Comparison, width: Int, is_last: Bool) {
+fn change_line(compared: Comparison) -> List<Run> {
   change = compared.today.ship.total.minus(compared.earlier.ship.total)
   effect = compared.effect(change)
   (x, y, z) = (effect_text(effect?.x), effect_text(effect?.y), effect_text(effect?.z))
-  lines.label(
-    "Change      {figures.signed_kilograms(change.kg)} kg   LCG {x}  TCG {y}  VCG {z} mm",
-    width,
-    Style { color: :magenta, bold: true },
-    is_last,
-  )
+  text = "Change      {figures.signed_kilograms(change.kg)} kg   LCG {x}  TCG {y}  VCG {z} mm"
+  [Run { text, style: Style { color: :magenta, bold: true } }]
 }
 
 // The margin is named in the rule, since long figures or names can fill any other line.
-fn margin_rule(margin: Percent, width: Int, is_last: Bool) {
-  if margin == 0 { return ui.separator() }
+fn margin_rule(margin: Percent, width: Int) -> List<Run> {
   label = " margin {margin}% "
   after = max(width - 2 - label.size, 0)
-  lines.show([rule(2), Run { text: label, style: flagged }, rule(after)], width, is_last)
+  [rule(2), Run { text: label, style: flagged }, rule(after)]
 }
 
 fn rule(length: Int) -> Run { Run { text: "─".repeat(length), style: Style { dim: true } } }
 
 // A long route is cut at its start, so that the filter is never pushed off the screen.
-fn place_line(browser: Browser, width: Int, is_last: Bool) {
-  query = browser.query()
+fn place_line(shown: Table, width: Int) -> List<Run> {
+  query = shown.query
   filter = if query.filter == :everything { "" } else { " {query.filter.title} " }
-  heading = if browser.shown.kind() == :changes { "Changes by" } else { "By" }
+  heading = if shown.kind() == :changes { "Changes by" } else { "By" }
   route = (["{heading} {query.way.name}"] + query.route).join(" > ")
-  listed = if query.is_flat { browser.shown.size().with_noun("item", "items") } else { "ranked" }
+  listed = if query.is_flat { shown.size().with_noun("item", "items") } else { "ranked" }
   ranking = "{listed} by {query.ranking.title}"
   room = width - filter.size - ranking.size - 2
-  runs = [
+  [
     Run { text: unicode.pad_end(lines.cut_start(route, room), room + 1), style: bold },
     Run { text: filter, style: flagged },
     Run { text: " {ranking}" },
   ]
-  lines.show(runs, width, is_last)
 }
