@@ -57,8 +57,8 @@ pub fn effect_sentence(effect: Vector?) -> Text {
 pub fn card(compared: Comparison, number: Size) -> List<Text> {
   id = compared.id(number)
   var lines: List<Text> = ["Id        {id}"]
-  lines.append(revision_lines("Earlier", compared.earlier, id, at => compared.lost_by(at)))
-  lines.append(revision_lines("Today", compared.today, id, at => compared.gained_by(at)))
+  lines.append(revision_lines("Earlier", compared.earlier, id, at => compared.taken_away_for(at)))
+  lines.append(revision_lines("Today", compared.today, id, at => compared.added_for(at)))
   parts: List<details.Entry> = compared.newly_replaced(number).map(at => {
     part = compared.earlier.ship.item(at)
     (part.kg, details.label_of(part))

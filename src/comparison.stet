@@ -24,7 +24,7 @@ pub spec fn is_unchanged(one: Estimate, at: Int, other: Estimate) -> Bool {
 
 // The earlier item at `at` is taken away in the row with this number. That's its own, unless it's
 // now replaced by an assembly that has changed.
-pub spec fn is_lost_in(earlier: Estimate, at: Int, today: Estimate, number: Int) -> Bool {
+pub spec fn is_taken_away_in(earlier: Estimate, at: Int, today: Estimate, number: Int) -> Bool {
   id = earlier.items.get(at)?.id else return false
   now = today.items.find_where(item => item.id == id) else return number == today.items.size + at
   if number != now {
@@ -104,28 +104,28 @@ pub type Comparison {
   // today, or if it's taken away, its earlier position counted on from the end of today's.
   pub readonly pieces: List<Piece>,
   // The row that takes away each earlier item, if any does.
-  losses: List<Size?>,
+  taken_in: List<Size?>,
 }
   claim every measure: Measure {
     amount_of(@pieces, measure)
       == @today.ship.total.amount(measure) - @earlier.ship.total.amount(measure)
   }
-  claim @losses.size == @earlier.ship.estimate.items.size and every at, loss in @losses {
-    is_loss(@earlier.ship.estimate, at, @today.ship.estimate, loss)
+  claim @taken_in.size == @earlier.ship.estimate.items.size and every at, row in @taken_in {
+    is_right_row(@earlier.ship.estimate, at, @today.ship.estimate, row)
   }
   claim are_changes(
     @pieces,
-    lost(@earlier.ship.pieces, @losses),
-    @losses,
+    taken_away(@earlier.ship.pieces, @taken_in),
+    @taken_in,
     @today.ship.estimate.items.size,
     added(@today.ship.value, @earlier.ship.estimate),
   )
   claim rounding.keeps_items_whole(@pieces) and rounding.is_even(@pieces)
 
 // An earlier item is taken away just if it counted and has changed.
-spec fn is_loss(earlier: Estimate, at: Int, today: Estimate, row: Size?) -> Bool {
+spec fn is_right_row(earlier: Estimate, at: Int, today: Estimate, row: Size?) -> Bool {
   (row is not none) == (counts(earlier, at) and not is_unchanged(earlier, at, today))
-    and if row is some(number) { is_lost_in(earlier, at, today, number) }
+    and if row is some(number) { is_taken_away_in(earlier, at, today, number) }
 }
 
 // The pieces undo each of `before` in turn, and then come those of `after`, but for which of an
@@ -133,29 +133,29 @@ spec fn is_loss(earlier: Estimate, at: Int, today: Estimate, row: Size?) -> Bool
 spec fn are_changes(
   pieces: [Piece],
   before: [Piece],
-  losses: [Size?],
+  taken_in: [Size?],
   first_source: Int,
   after: [Piece],
 ) -> Bool {
   pieces.size == before.size + after.size
-    and (every at, piece in before { undoes(pieces[at], piece, losses, first_source) })
+    and (every at, piece in before { undoes(pieces[at], piece, taken_in, first_source) })
     and every at, piece in after { rounding.is_same_but_for_kg(pieces[before.size + at], piece) }
 }
 
-spec fn undoes(loss: Piece, piece: Piece, losses: [Size?], first_source: Int) -> Bool {
-  piece.item < losses.size
-    and losses[piece.item] == loss.item
-    and loss.source == first_source + piece.item
-    and loss.system == piece.system
-    and loss.compartment == piece.compartment
-    and loss.basis == piece.basis
+spec fn undoes(negated: Piece, piece: Piece, taken_in: [Size?], first_source: Int) -> Bool {
+  piece.item < taken_in.size
+    and taken_in[piece.item] == negated.item
+    and negated.source == first_source + piece.item
+    and negated.system == piece.system
+    and negated.compartment == piece.compartment
+    and negated.basis == piece.basis
     and every measure: Measure {
-      measure == :kg or loss.load.amount(measure) == -piece.load.amount(measure)
+      measure == :kg or negated.load.amount(measure) == -piece.load.amount(measure)
     }
 }
 
-spec fn lost(pieces: [Piece], losses: [Size?]) -> List<Piece> {
-  pieces.filter(piece => piece.item < losses.size and losses[piece.item] is not none)
+spec fn taken_away(pieces: [Piece], taken_in: [Size?]) -> List<Piece> {
+  pieces.filter(piece => piece.item < taken_in.size and taken_in[piece.item] is not none)
 }
 
 spec fn added(today: Ship, earlier: Estimate) -> List<Piece> {
@@ -170,21 +170,22 @@ pub fn Comparison.new(
     and identical(result.today.ship, old today_ship)
 
   (earlier, today) = (Revision.new(earlier_ship), Revision.new(today_ship))
-  losses = List.filled_by(earlier.ship.estimate.items.size, at => row_for_loss(earlier, today, at))
+  taken_in =
+    List.filled_by(earlier.ship.estimate.items.size, at => row_taking_away(earlier, today, at))
   is_changed = changed_today(earlier, today)
-  var pieces = take_away(earlier.ship.pieces, losses, today.ship.estimate.items.size)
-  gains = today.ship.pieces.filter(piece => is_changed[piece.item])
-  prove identical(gains, added(today.ship.value, earlier.ship.estimate)) by {
-    gains_are_added(earlier, today, is_changed)
+  var pieces = take_away(earlier.ship.pieces, taken_in, today.ship.estimate.items.size)
+  additions = today.ship.pieces.filter(piece => is_changed[piece.item])
+  prove identical(additions, added(today.ship.value, earlier.ship.estimate)) by {
+    changed_pieces_are_added(earlier, today, is_changed)
   }
 
-  proof changes_add_up(earlier, today, losses)
-  proof changed_items_are_whole(earlier, today, losses)
-  pieces.append(gains)
+  proof changes_add_up(earlier, today, taken_in)
+  proof changed_items_are_whole(earlier, today, taken_in)
+  pieces.append(additions)
 
   // In their own ships, these were only even along with the pieces that haven't changed.
   rounding.even_out(edit pieces)
-  Comparison { earlier, today, pieces, losses }
+  Comparison { earlier, today, pieces, taken_in }
 }
 
 fn changed_today(earlier: Revision, today: Revision) -> List<Bool> {
@@ -198,33 +199,36 @@ fn changed_today(earlier: Revision, today: Revision) -> List<Bool> {
   today.ship.estimate.items.map(item => has_changed(earlier, today, item.id))
 }
 
-fn take_away(pieces: [Piece], losses: [Size?], first_source: Size) -> List<Piece> {
+fn take_away(pieces: [Piece], taken_in: [Size?], first_source: Size) -> List<Piece> {
   proved require every piece in pieces { piece.source == piece.item and piece.load.is_rounded() }
-  claim every loss in result { loss.load.is_rounded() }
+  claim every piece in result { piece.load.is_rounded() }
   claim every source: Int {
     rounding.lost_by(result, source)
-      == -rounding.lost_by(lost(pieces, losses), source - first_source)
+      == -rounding.lost_by(taken_away(pieces, taken_in), source - first_source)
   }
 
-  claim result.size == lost(pieces, losses).size
-    and every at, piece in lost(pieces, losses) { undoes(result[at], piece, losses, first_source) }
+  claim result.size == taken_away(pieces, taken_in).size
+    and every at, piece in taken_away(pieces, taken_in) {
+      undoes(result[at], piece, taken_in, first_source)
+    }
+
   claim every measure: Measure {
-    amount_of(result, measure) == -amount_of(lost(pieces, losses), measure)
+    amount_of(result, measure) == -amount_of(taken_away(pieces, taken_in), measure)
   }
 
   var negated = List<Piece>()
   for done, piece in pieces {
-    spec so_far = lost(pieces[..done], losses)
+    spec so_far = taken_away(pieces[..done], taken_in)
 
     invariant every source: Int {
       rounding.lost_by(negated, source) == -rounding.lost_by(so_far, source - first_source)
     }
 
     invariant negated.size == so_far.size
-      and every at, undone in so_far { undoes(negated[at], undone, losses, first_source) }
+      and every at, undone in so_far { undoes(negated[at], undone, taken_in, first_source) }
     invariant every measure: Measure { amount_of(negated, measure) == -amount_of(so_far, measure) }
 
-    item = losses[piece.item] else continue
+    item = taken_in[piece.item] else continue
     negated.push(Piece {
       ..piece,
       item,
@@ -238,8 +242,8 @@ fn take_away(pieces: [Piece], losses: [Size?], first_source: Size) -> List<Piece
 
 // A part that's now replaced goes in its assembly's row, unless that would blame an assembly that
 // hasn't changed.
-fn row_for_loss(earlier: Revision, today: Revision, at: Size) -> Size? {
-  claim is_loss(earlier.ship.estimate, at, today.ship.estimate, result)
+fn row_taking_away(earlier: Revision, today: Revision, at: Size) -> Size? {
+  claim is_right_row(earlier.ship.estimate, at, today.ship.estimate, result)
 
   id = earlier.ship.estimate.items[at].id
   if earlier.counted(id) is none or not has_changed(earlier, today, id) { return none }
@@ -272,14 +276,14 @@ pub fn Comparison.name(self, number: Size) -> Str {
 }
 
 // Returns the pieces that are taken away for the earlier item at this position, as they were then.
-pub fn Comparison.lost_by(self, at: Size) -> List<Piece> {
+pub fn Comparison.taken_away_for(self, at: Size) -> List<Piece> {
   @pieces
     .filter(piece => piece.source == @today.ship.estimate.items.size + at)
     .map(piece => Piece { ..piece, load: Load {}.minus(piece.load) })
 }
 
 // Returns the pieces that are added for today's item at this position.
-pub fn Comparison.gained_by(self, at: Size) -> List<Piece> {
+pub fn Comparison.added_for(self, at: Size) -> List<Piece> {
   @pieces.filter(piece => piece.source == at)
 }
 
@@ -295,7 +299,7 @@ pub fn Comparison.status(self, number: Size) -> Status {
 // assembly's row.
 pub fn Comparison.newly_replaced(self, assembly: Size) -> List<Size> {
   var parts = List<Size>()
-  for at, row in @losses {
+  for at, row in @taken_in {
     if row == assembly and @earlier.ship.estimate.items[at].id != @id(assembly) { parts.push(at) }
   }
 
@@ -308,13 +312,13 @@ pub proof fn every_change_is_accounted_for(compared: Comparison) {
   spec today = compared.today.ship.estimate
   claim every piece in compared.today.ship.pieces {
     is_unchanged(today, piece.item, earlier)
-      or any gain in compared.pieces { rounding.is_same_but_for_kg(gain, piece) }
+      or any addition in compared.pieces { rounding.is_same_but_for_kg(addition, piece) }
   }
 
   claim every piece in compared.earlier.ship.pieces {
-    is_unchanged(earlier, piece.item, today) or any loss in compared.pieces {
-      undoes(loss, piece, compared.losses, today.items.size)
-        and is_lost_in(earlier, piece.item, today, loss.item)
+    is_unchanged(earlier, piece.item, today) or any negated in compared.pieces {
+      undoes(negated, piece, compared.taken_in, today.items.size)
+        and is_taken_away_in(earlier, piece.item, today, negated.item)
     }
   }
 }

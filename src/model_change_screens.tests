@@ -111,9 +111,9 @@ fn check_card(card: [Text], line: Line, history: History) {
     == ["Id {if line.status == "gone" { "{part}" } else { history.id_today(part) }}"]
   expect sections[1][0].starts_with("Earlier: ") and sections[2][0].starts_with("Today: ")
   expect sections[1][1..]
-    == revision_lines(history.earlier, history.losses, part, line.status != "new")
+    == revision_lines(history.earlier, history.taken_away, part, line.status != "new")
   expect sections[2][1..]
-    == revision_lines(history.today, history.gains, part, line.status != "gone")
+    == revision_lines(history.today, history.added, part, line.status != "gone")
 
   replaced = history.earlier.counted()
     .filter(counted => counted.id != part and history.heir_of(counted.id)?.name == line.name)

@@ -21,15 +21,14 @@ pub type Edit =
 pub data Plan { sketch: Sketch, edits: List<(u8, Edit)>, is_backward: Bool }
 
 // A part has the same number in both sketches, and its id and name may be different today.
-// `losses` are the shares that are taken away, which are negative, and `gains` those that are
-// added.
+// The shares that are `taken_away` are negative.
 pub data History {
   earlier: Sketch,
   today: Sketch,
   new_ids: Set<Int>,
   new_names: Set<Int>,
-  losses: List<Share> = [],
-  gains: List<Share> = [],
+  taken_away: List<Share> = [],
+  added: List<Share> = [],
 }
 
 pub fn Plan.history(self) -> History {
@@ -72,25 +71,25 @@ fn kg_in(pieces: [Piece], room: [Text]) -> Int {
 // The odd kilograms are where the program put them, once that's checked.
 fn History.find_changes(edit self) {
   compared = @comparison()
-  @losses = @earlier.unrounded_shares()
+  @taken_away = @earlier.unrounded_shares()
     .filter(share => not @is_unchanged(share.of.id))
     .map(share => {
       at = compared.earlier.position("{share.of.id}") else panic("it's in the file")
       Share {
         ..share,
         of: Counted { ..share.of, kg: -share.of.kg },
-        whole_kg: -kg_in(compared.lost_by(at), share.room),
+        whole_kg: -kg_in(compared.taken_away_for(at), share.room),
         moment: per_axis(axis => -share.moment[axis]),
       }
     })
 
-  @gains = @today_shares().filter(share => not @is_unchanged(share.of.id)).map(share => {
+  @added = @today_shares().filter(share => not @is_unchanged(share.of.id)).map(share => {
     at = compared.today.position(@id_today(share.of.id)) else panic("it's in the file")
-    Share { ..share, whole_kg: kg_in(compared.gained_by(at), share.room) }
+    Share { ..share, whole_kg: kg_in(compared.added_for(at), share.room) }
   })
 
-  for shares in [@losses, @gains] { model.check_rounding(shares, share => share.of.id) }
-  model.check_rounding(@losses + @gains, share => Int(share.basis))
+  for shares in [@taken_away, @added] { model.check_rounding(shares, share => share.of.id) }
+  model.check_rounding(@taken_away + @added, share => Int(share.basis))
 }
 
 pub fn History.id_today(self, part: Int) -> Text {
@@ -154,11 +153,11 @@ pub fn History.heir_of(self, part: Int) -> Counted? {
 
 // Each share has the number and the name of the row that it's in.
 pub fn History.changes(self) -> List<Share> {
-  lost = @losses.map(share => {
+  in_rows = @taken_away.map(share => {
     Share { ..share, of: Counted { ..(@heir_of(share.of.id) else share.of), kg: share.of.kg } }
   })
 
-  lost + @gains
+  in_rows + @added
 }
 
 // In meters.

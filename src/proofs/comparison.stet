@@ -15,24 +15,24 @@ spec fn matched(one: Estimate, at: Int, other: Estimate, other_at: Int, measure:
   if is_same(one, at, other, other_at) { counted_amount(one, at, measure) } else { 0 }
 }
 
-proof fn changes_add_up(earlier: Revision, today: Revision, losses: [Size?]) {
+proof fn changes_add_up(earlier: Revision, today: Revision, taken_in: [Size?]) {
   spec one = earlier.ship.estimate
   spec other = today.ship.estimate
 
-  require losses.size == one.items.size
-    and every at, loss in losses { is_loss(one, at, other, loss) }
+  require taken_in.size == one.items.size
+    and every at, row in taken_in { is_right_row(one, at, other, row) }
 
   claim every measure: Measure {
     amount_of(added(today.ship.value, one), measure)
-        - amount_of(lost(earlier.ship.pieces, losses), measure)
+        - amount_of(taken_away(earlier.ship.pieces, taken_in), measure)
       == today.ship.total.amount(measure) - earlier.ship.total.amount(measure)
   } by {
     unchanged_items_cancel(earlier, today)
     prove every piece in earlier.ship.pieces {
-      (losses[piece.item] is none) == is_unchanged(one, piece.item, other)
+      (taken_in[piece.item] is none) == is_unchanged(one, piece.item, other)
     }
 
-    prove amount_of(lost(earlier.ship.pieces, losses), measure)
+    prove amount_of(taken_away(earlier.ship.pieces, taken_in), measure)
       == earlier.ship.total.amount(measure) - unchanged_amount(earlier.ship.value, other, measure)
     prove amount_of(added(today.ship.value, one), measure)
       == today.ship.total.amount(measure) - unchanged_amount(today.ship.value, one, measure)
@@ -132,7 +132,7 @@ proof fn one_item_replaces(estimate: Estimate, part: Int, standing: Standing) {
   }
 }
 
-proof fn gains_are_added(earlier: Revision, today: Revision, is_changed: [Bool]) {
+proof fn changed_pieces_are_added(earlier: Revision, today: Revision, is_changed: [Bool]) {
   spec estimate = today.ship.estimate
 
   require is_changed.size == estimate.items.size and every at, flag in is_changed {
@@ -154,11 +154,11 @@ proof fn gains_are_added(earlier: Revision, today: Revision, is_changed: [Bool])
 }
 
 // An item's pieces are all in the changes or all left out.
-proof fn changed_items_are_whole(earlier: Revision, today: Revision, losses: [Size?]) {
+proof fn changed_items_are_whole(earlier: Revision, today: Revision, taken_in: [Size?]) {
   claim every source: Int {
-    rounding.lost_by(lost(earlier.ship.pieces, losses), source) == 0
+    rounding.lost_by(taken_away(earlier.ship.pieces, taken_in), source) == 0
   } by {
-    cases 0 <= source < losses.size and losses[source] is not none
+    cases 0 <= source < taken_in.size and taken_in[source] is not none
   }
 
   claim every source: Int {
