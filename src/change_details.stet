@@ -4,7 +4,7 @@ import ./comparison { Comparison, Revision }
 import ./details
 import ./estimate { Item }
 import ./load { Vector }
-import ./ship { Piece }
+import ./ship { ItemKey, Piece }
 
 // Says what a row does to the ship's mass, and why.
 pub fn summary(compared: Comparison, row: Change) -> Text {
@@ -15,9 +15,9 @@ pub fn summary(compared: Comparison, row: Change) -> Text {
     else => "no net change in mass"
   }
 
-  :item(number) = row.subject else return "{mass}, from {row.items_text()}"
-  var text = "{mass}, {reason(compared, compared.id(number))}"
-  parts = compared.newly_replaced(number).size
+  :item(key) = row.subject else return "{mass}, from {row.items_text()}"
+  var text = "{mass}, {reason(compared, compared.id(key))}"
+  parts = compared.newly_replaced(key).size
   if parts > 0 {
     text.add(", newly replaces {parts.with_noun("part", "parts")}")
   }
@@ -54,12 +54,12 @@ pub fn effect_sentence(effect: Vector?) -> Text {
 }
 
 // Returns the lines of the card for an item that has changed.
-pub fn card(compared: Comparison, number: Size) -> List<Text> {
-  id = compared.id(number)
+pub fn card(compared: Comparison, key: ItemKey) -> List<Text> {
+  id = compared.id(key)
   var lines: List<Text> = ["Id        {id}"]
   lines.append(revision_lines("Earlier", compared.earlier, id, at => compared.taken_away_for(at)))
   lines.append(revision_lines("Today", compared.today, id, at => compared.added_for(at)))
-  parts: List<details.Entry> = compared.newly_replaced(number).map(at => {
+  parts: List<details.Entry> = compared.newly_replaced(key).map(at => {
     part = compared.earlier.ship.item(at)
     (part.kg, details.label_of(part))
   })

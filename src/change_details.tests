@@ -4,9 +4,9 @@ import ./listing { Query }
 fn card_of(name: Str, today: Str, earlier: Str = trawler) -> List<Text> {
   compared = comparison_of(earlier, today)
   rows = changes.rows(Query { is_flat: true }, compared)
-  some(:item(number)) =
+  some(:item(key)) =
     rows.first_where(row => row.name(compared) == name)?.subject else panic("it has no row")
-  card(compared, number)
+  card(compared, key)
 }
 
 test "a weighing's card has its earlier rest, and the parts that it replaces" {

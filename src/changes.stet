@@ -2,42 +2,57 @@
 part proofs/changes
 
 import ./comparison { Comparison }
-import ./listing { Query, Ranking, Subject }
+import ./listing { Query, Ranking }
 import ./load { Load, Measure, Vector, zero_vector }
 import ./names
-import ./ship { Piece, amount_of }
+import ./ship { ItemKey, Piece, amount_of }
 import ./space { Axis }
 
-// An item's subject has the number of its id. `items` is how many rows its list of items has.
-pub data Change { subject: Subject, load: Load, items: Size, effect: Vector? }
+// As in the ordinary table, but an item can be of either revision.
+pub type ChangeSubject = group(Text) | item(ItemKey)
+
+pub fn subject_of(query: Query, piece: Piece) -> ChangeSubject {
+  match take query.subject_of(piece) {
+    :group(name) => :group(name)
+    :item(_) => :item(piece.row())
+  }
+}
+
+// `items` is how many rows its list of items has.
+pub data Change { subject: ChangeSubject, load: Load, items: Size, effect: Vector? }
 
 pub fn Change.name(self, compared: Comparison) -> Str {
   match @subject {
     :group(name) => name
-    :item(number) => compared.name(number)
+    :item(key) => compared.name(key)
   }
 }
 
 pub fn Change.items_text(self) -> Text { @items.with_noun("item", "items") }
 
 // Pieces are added up where they are, since there can be twice as many as a ship has.
-data Tally { load: Load = Load {}, items: Set<Size> = Set() }
+data Tally { load: Load = Load {}, items: Set<ItemKey> = Set() }
 
 fn Tally.add(edit self, piece: Piece) {
   @load = @load.plus(piece.load)
-  @items.add(piece.item)
+  @items.add(piece.row())
 }
 
 pub spec fn amount(query: Query, pieces: [Piece], measure: Measure) -> Int {
   pieces.sum(piece => if query.includes(piece) { piece.load.amount(measure) } else { 0 })
 }
 
-pub spec fn amount_for(query: Query, pieces: [Piece], subject: Subject, measure: Measure) -> Int {
+pub spec fn amount_for(
+  query: Query,
+  pieces: [Piece],
+  subject: ChangeSubject,
+  measure: Measure,
+) -> Int {
   pieces.sum(piece => if is_in(query, piece, subject) { piece.load.amount(measure) } else { 0 })
 }
 
-pub spec fn is_in(query: Query, piece: Piece, subject: Subject) -> Bool {
-  query.includes(piece) and query.subject_of(piece) == subject
+pub spec fn is_in(query: Query, piece: Piece, subject: ChangeSubject) -> Bool {
+  query.includes(piece) and subject_of(query, piece) == subject
 }
 
 // What a row is ranked by, where a pull is squared.
@@ -72,7 +87,7 @@ pub fn rows(query: Query, compared: Comparison) -> List<Change> {
 
   // Each group or item that has a share has one row, and there are no others.
   claim result.all_distinct(row => row.subject)
-  claim every subject: Subject {
+  claim every subject: ChangeSubject {
     (any piece in pieces { is_in(query, piece, subject) })
       == any row in result { row.subject == subject }
   }
@@ -117,30 +132,30 @@ pub spec fn may_precede(
     or (above == below and names.may_precede(first.name(compared), second.name(compared)))
 }
 
-fn tallies(query: Query, pieces: [Piece]) -> Map<Subject, Tally> {
+fn tallies(query: Query, pieces: [Piece]) -> Map<ChangeSubject, Tally> {
   claim are_tallies(result, query, pieces)
 
-  var by_subject = Map<Subject, Tally>()
+  var by_subject = Map<ChangeSubject, Tally>()
   for done, piece in pieces {
     invariant are_tallies(by_subject, query, pieces[..done])
 
     if not query.includes(piece) { continue }
-    edit tally = by_subject.get_or_insert(query.subject_of(piece), Tally {})
+    edit tally = by_subject.get_or_insert(subject_of(query, piece), Tally {})
     tally.add(piece)
   }
 
   by_subject
 }
 
-spec fn are_tallies(by_subject: Map<Subject, Tally>, query: Query, pieces: [Piece]) -> Bool {
+spec fn are_tallies(by_subject: Map<ChangeSubject, Tally>, query: Query, pieces: [Piece]) -> Bool {
   (every measure: Measure {
     by_subject.entry_list().sum(entry => entry.value.load.amount(measure))
       == amount(query, pieces, measure)
   })
-    and (every subject: Subject {
+    and (every subject: ChangeSubject {
       by_subject.has(subject) == any piece in pieces { is_in(query, piece, subject) }
     })
-    and every subject: Subject {
+    and every subject: ChangeSubject {
       every measure: Measure {
         (by_subject.get(subject)?.load.amount(measure) else 0)
           == amount_for(query, pieces, subject, measure)
@@ -164,7 +179,7 @@ pub fn total(query: Query, compared: Comparison) -> Change {
   Change.of(:group("Total"), tally, compared)
 }
 
-fn Change.of(subject: Subject, tally: Tally, compared: Comparison) -> Change {
+fn Change.of(subject: ChangeSubject, tally: Tally, compared: Comparison) -> Change {
   Change { subject, load: tally.load, items: tally.items.size, effect: compared.effect(tally.load) }
 }
 

@@ -8,11 +8,7 @@ const by_room = Query { way: :compartment }
 
 // Gives the name, the word or the count, the kilograms and the effects in millimeters.
 fn described(row: Change, compared: Comparison) -> Text {
-  word: Text = if row.subject is :item(number) {
-    compared.status(number).name
-  } else {
-    "({row.items})"
-  }
+  word: Text = if row.subject is :item(key) { compared.status(key).name } else { "({row.items})" }
 
   effects = Axis.all.map(axis => {
     row.effect.map(effect => figures.signed_millimeters(effect.along(axis), 2)) else "-"

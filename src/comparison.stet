@@ -5,7 +5,7 @@ import ./estimate { Estimate, Item, Standing }
 import ./lemmas
 import ./load { Load, Measure, Vector }
 import ./rounding
-import ./ship { Piece, Ship, amount_from, amount_of, counted_amount, counts }
+import ./ship { ItemKey, Piece, Ship, amount_from, amount_of, counted_amount, counts }
 
 // The same id counts in both estimates, with the same mass, basis, system and ends.
 pub spec fn is_same(one: Estimate, at: Int, other: Estimate, other_at: Int) -> Bool {
@@ -22,15 +22,16 @@ pub spec fn is_unchanged(one: Estimate, at: Int, other: Estimate) -> Bool {
   any other_at in 0..other.items.size { is_same(one, at, other, other_at) }
 }
 
-// The earlier item at `at` is taken away in the row with this number. That's its own, unless it's
-// now replaced by an assembly that has changed.
-pub spec fn is_taken_away_in(earlier: Estimate, at: Int, today: Estimate, number: Int) -> Bool {
+// The earlier item at `at` is taken away in this row. That's its own, unless it's now replaced by
+// an assembly that has changed.
+pub spec fn is_taken_away_in(earlier: Estimate, at: Int, today: Estimate, row: ItemKey) -> Bool {
   id = earlier.items.get(at)?.id else return false
-  now = today.items.find_where(item => item.id == id) else return number == today.items.size + at
-  if number != now {
-    return 0 <= number < today.items.size
-      and today.stands(now, :replaced(number))
-      and not is_unchanged(today, number, earlier)
+  now = today.items.find_where(item => item.id == id) else return row is :earlier(own) and own == at
+  :today(holder) = row else return false
+  if holder != now {
+    return holder < today.items.size
+      and today.stands(now, :replaced(holder))
+      and not is_unchanged(today, holder, earlier)
   }
 
   every by in 0..today.items.size {
@@ -94,17 +95,14 @@ fn has_changed(earlier: Revision, today: Revision, id: Str) -> Bool {
     or before.run != after.run
 }
 
-// Each id has a number here. That's its position in today's estimate, or if it's gone, its earlier
-// position counted on from the end of today's.
+// A row goes by its item's key today, or by its earlier key if it's gone.
 pub type Comparison {
   pub readonly earlier: Revision,
   pub readonly today: Revision,
-  // The earlier pieces of whatever has changed, with their loads negated, and then today's. A
-  // piece's `item` is the number of the id whose row it's in. Its `source` is its item's position
-  // today, or if it's taken away, its earlier position counted on from the end of today's.
+  // The earlier pieces of whatever has changed, with their loads negated, and then today's.
   pub readonly pieces: List<Piece>,
   // The row that takes away each earlier item, if any does.
-  taken_in: List<Size?>,
+  taken_in: List<ItemKey?>,
 }
   claim every measure: Measure {
     amount_of(@pieces, measure)
@@ -117,15 +115,14 @@ pub type Comparison {
     @pieces,
     taken_away(@earlier.ship.pieces, @taken_in),
     @taken_in,
-    @today.ship.estimate.items.size,
     added(@today.ship.value, @earlier.ship.estimate),
   )
   claim rounding.keeps_items_whole(@pieces) and rounding.is_even(@pieces)
 
 // An earlier item is taken away just if it counted and has changed.
-spec fn is_right_row(earlier: Estimate, at: Int, today: Estimate, row: Size?) -> Bool {
+spec fn is_right_row(earlier: Estimate, at: Int, today: Estimate, row: ItemKey?) -> Bool {
   (row is not none) == (counts(earlier, at) and not is_unchanged(earlier, at, today))
-    and if row is some(number) { is_taken_away_in(earlier, at, today, number) }
+    and if row is some(key) { is_taken_away_in(earlier, at, today, key) }
 }
 
 // The pieces undo each of `before` in turn, and then come those of `after`, but for which of an
@@ -133,19 +130,19 @@ spec fn is_right_row(earlier: Estimate, at: Int, today: Estimate, row: Size?) ->
 spec fn are_changes(
   pieces: [Piece],
   before: [Piece],
-  taken_in: [Size?],
-  first_source: Int,
+  taken_in: [ItemKey?],
   after: [Piece],
 ) -> Bool {
   pieces.size == before.size + after.size
-    and (every at, piece in before { undoes(pieces[at], piece, taken_in, first_source) })
+    and (every at, piece in before { undoes(pieces[at], piece, taken_in) })
     and every at, piece in after { rounding.is_same_but_for_kg(pieces[before.size + at], piece) }
 }
 
-spec fn undoes(negated: Piece, piece: Piece, taken_in: [Size?], first_source: Int) -> Bool {
+spec fn undoes(negated: Piece, piece: Piece, taken_in: [ItemKey?]) -> Bool {
   piece.item < taken_in.size
-    and taken_in[piece.item] == negated.item
-    and negated.source == first_source + piece.item
+    and negated.item == piece.item
+    and negated.taken_away_in is some(row)
+    and taken_in[piece.item] == row
     and negated.system == piece.system
     and negated.compartment == piece.compartment
     and negated.basis == piece.basis
@@ -154,7 +151,7 @@ spec fn undoes(negated: Piece, piece: Piece, taken_in: [Size?], first_source: In
     }
 }
 
-spec fn taken_away(pieces: [Piece], taken_in: [Size?]) -> List<Piece> {
+spec fn taken_away(pieces: [Piece], taken_in: [ItemKey?]) -> List<Piece> {
   pieces.filter(piece => piece.item < taken_in.size and taken_in[piece.item] is not none)
 }
 
@@ -173,7 +170,7 @@ pub fn Comparison.new(
   taken_in =
     List.filled_by(earlier.ship.estimate.items.size, at => row_taking_away(earlier, today, at))
   is_changed = changed_today(earlier, today)
-  var pieces = take_away(earlier.ship.pieces, taken_in, today.ship.estimate.items.size)
+  var pieces = take_away(earlier.ship.pieces, taken_in)
   additions = today.ship.pieces.filter(piece => is_changed[piece.item])
   prove identical(additions, added(today.ship.value, earlier.ship.estimate)) by {
     changed_pieces_are_added(earlier, today, is_changed)
@@ -199,18 +196,12 @@ fn changed_today(earlier: Revision, today: Revision) -> List<Bool> {
   today.ship.estimate.items.map(item => has_changed(earlier, today, item.id))
 }
 
-fn take_away(pieces: [Piece], taken_in: [Size?], first_source: Size) -> List<Piece> {
-  proved require every piece in pieces { piece.source == piece.item and piece.load.is_rounded() }
+fn take_away(pieces: [Piece], taken_in: [ItemKey?]) -> List<Piece> {
+  proved require every piece in pieces { piece.taken_away_in is none and piece.load.is_rounded() }
   claim every piece in result { piece.load.is_rounded() }
-  claim every source: Int {
-    rounding.lost_by(result, source)
-      == -rounding.lost_by(taken_away(pieces, taken_in), source - first_source)
-  }
-
+  claim loses_the_opposite(result, taken_away(pieces, taken_in))
   claim result.size == taken_away(pieces, taken_in).size
-    and every at, piece in taken_away(pieces, taken_in) {
-      undoes(result[at], piece, taken_in, first_source)
-    }
+    and every at, piece in taken_away(pieces, taken_in) { undoes(result[at], piece, taken_in) }
 
   claim every measure: Measure {
     amount_of(result, measure) == -amount_of(taken_away(pieces, taken_in), measure)
@@ -220,21 +211,13 @@ fn take_away(pieces: [Piece], taken_in: [Size?], first_source: Size) -> List<Pie
   for done, piece in pieces {
     spec so_far = taken_away(pieces[..done], taken_in)
 
-    invariant every source: Int {
-      rounding.lost_by(negated, source) == -rounding.lost_by(so_far, source - first_source)
-    }
-
+    invariant loses_the_opposite(negated, so_far)
     invariant negated.size == so_far.size
-      and every at, undone in so_far { undoes(negated[at], undone, taken_in, first_source) }
+      and every at, undone in so_far { undoes(negated[at], undone, taken_in) }
     invariant every measure: Measure { amount_of(negated, measure) == -amount_of(so_far, measure) }
 
-    item = taken_in[piece.item] else continue
-    negated.push(Piece {
-      ..piece,
-      item,
-      source: first_source + piece.item,
-      load: Load {}.minus(piece.load),
-    })
+    row = taken_in[piece.item] else continue
+    negated.push(Piece { ..piece, load: Load {}.minus(piece.load), taken_away_in: row })
   }
 
   negated
@@ -242,18 +225,18 @@ fn take_away(pieces: [Piece], taken_in: [Size?], first_source: Size) -> List<Pie
 
 // A part that's now replaced goes in its assembly's row, unless that would blame an assembly that
 // hasn't changed.
-fn row_taking_away(earlier: Revision, today: Revision, at: Size) -> Size? {
+fn row_taking_away(earlier: Revision, today: Revision, at: Size) -> ItemKey? {
   claim is_right_row(earlier.ship.estimate, at, today.ship.estimate, result)
 
   id = earlier.ship.estimate.items[at].id
   if earlier.counted(id) is none or not has_changed(earlier, today, id) { return none }
-  now = today.position(id) else return today.ship.estimate.items.size + at
+  now = today.position(id) else return :earlier(at)
   proof one_item_replaces(today.ship.estimate, now, today.ship.standings[now])
   if today.ship.standings[now] is :replaced(by)
       and has_changed(earlier, today, today.ship.estimate.items[by].id) {
-    by
+    :today(by)
   } else {
-    now
+    :today(now)
   }
 }
 
@@ -261,43 +244,41 @@ pub fn Comparison.effect(self, change: Load) -> Vector? {
   change.effect(@earlier.ship.total, @today.ship.total)
 }
 
-pub fn Comparison.id(self, number: Size) -> Str {
-  items = @today.ship.estimate.items
-  if number < items.size {
-    items[number].id
-  } else {
-    @earlier.ship.estimate.items[number - items.size].id
+pub fn Comparison.id(self, key: ItemKey) -> Str {
+  match key {
+    :today(at) => @today.ship.estimate.items[at].id
+    :earlier(at) => @earlier.ship.estimate.items[at].id
   }
 }
 
-pub fn Comparison.name(self, number: Size) -> Str {
-  id = @id(number)
+pub fn Comparison.name(self, key: ItemKey) -> Str {
+  id = @id(key)
   (@today.counted(id) else @earlier.counted(id) else panic("what has a row counts somewhere")).name
 }
 
 // Returns the pieces that are taken away for the earlier item at this position, as they were then.
 pub fn Comparison.taken_away_for(self, at: Size) -> List<Piece> {
   @pieces
-    .filter(piece => piece.source == @today.ship.estimate.items.size + at)
+    .filter(piece => piece.source() == :earlier(at))
     .map(piece => Piece { ..piece, load: Load {}.minus(piece.load) })
 }
 
 // Returns the pieces that are added for today's item at this position.
 pub fn Comparison.added_for(self, at: Size) -> List<Piece> {
-  @pieces.filter(piece => piece.source == at)
+  @pieces.filter(piece => piece.source() == :today(at))
 }
 
 pub type Status = new | gone | changed
 
-pub fn Comparison.status(self, number: Size) -> Status {
-  id = @id(number)
+pub fn Comparison.status(self, key: ItemKey) -> Status {
+  id = @id(key)
   if @earlier.position(id) is none { return :new }
   if @today.position(id) is none { :gone } else { :changed }
 }
 
 // Returns the earlier positions of the parts that counted then, and are taken away in this
 // assembly's row.
-pub fn Comparison.newly_replaced(self, assembly: Size) -> List<Size> {
+pub fn Comparison.newly_replaced(self, assembly: ItemKey) -> List<Size> {
   var parts = List<Size>()
   for at, row in @taken_in {
     if row == assembly and @earlier.ship.estimate.items[at].id != @id(assembly) { parts.push(at) }
@@ -317,8 +298,8 @@ pub proof fn every_change_is_accounted_for(compared: Comparison) {
 
   claim every piece in compared.earlier.ship.pieces {
     is_unchanged(earlier, piece.item, today) or any negated in compared.pieces {
-      undoes(negated, piece, compared.taken_in, today.items.size)
-        and is_taken_away_in(earlier, piece.item, today, negated.item)
+      undoes(negated, piece, compared.taken_in)
+        and is_taken_away_in(earlier, piece.item, today, negated.row())
     }
   }
 }
@@ -329,10 +310,9 @@ pub proof fn nothing_unchanged_is_blamed(compared: Comparison, piece: Piece) {
 
   spec earlier = compared.earlier.ship.estimate
   spec today = compared.today.ship.estimate
-  spec id = if piece.item < today.items.size {
-    today.items.get(piece.item)?.id
-  } else {
-    earlier.items.get(piece.item - today.items.size)?.id
+  spec id = match piece.row() {
+    :today(at) => today.items.get(at)?.id
+    :earlier(at) => earlier.items.get(at)?.id
   }
 
   claim every at, item in earlier.items {
@@ -340,5 +320,5 @@ pub proof fn nothing_unchanged_is_blamed(compared: Comparison, piece: Piece) {
   }
 
   claim (any at, item in earlier.items { item.id == id and counts(earlier, at) })
-    or counts(today, piece.item)
+    or (piece.row() is :today(now) and counts(today, now))
 }

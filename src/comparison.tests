@@ -4,7 +4,7 @@ import ./fixtures { comparison_of, crane_for_winch, engine_weighed, revised, tra
 fn pieces_between(earlier: Str, today: Str) -> List<Text> {
   compared = comparison_of(earlier, today)
   compared.pieces.map(piece => {
-    "{compared.name(piece.item)} {compared.status(piece.item).name}: {piece.system[0]} {piece.load.kg}"
+    "{compared.name(piece.row())} {compared.status(piece.row()).name}: {piece.system[0]} {piece.load.kg}"
   })
 }
 
@@ -72,5 +72,6 @@ test "a newly replaced part is one that counted before, and is still in the file
   compared =
     comparison_of(trawler, revised(engine_weighed, ["S", "N,Nut,Hull,E,1,guessed,0,0,0,,,"]))
   engine = compared.today.position("E") else panic("it's in the file")
-  expect compared.newly_replaced(engine).map(at => compared.earlier.ship.item(at).name) == ["Block"]
+  expect compared.newly_replaced(:today(engine)).map(at => compared.earlier.ship.item(at).name)
+    == ["Block"]
 }

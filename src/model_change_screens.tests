@@ -131,9 +131,9 @@ test "every card of a change agrees with the model" (plan: Plan, is_backward: Bo
   query = Query { is_flat: true }
   lines = history.lines(query)
   for row in changes.rows(query, compared) {
-    :item(number) = row.subject else panic("the list only has items")
+    :item(key) = row.subject else panic("the list only has items")
     line =
       lines.first_where(each => each.name == row.name(compared)) else panic("it's in the model")
-    check_card(change_details.card(compared, number), line, history)
+    check_card(change_details.card(compared, key), line, history)
   }
 }

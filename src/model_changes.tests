@@ -13,7 +13,7 @@ fn check_row(row: Change, compared: Comparison, line: Line) {
   expect row.load.kg == whole_kg(line.shares) and agree(row.effect, line.shift)
   expect line.status == match row.subject {
     :group(_) => row.items.with_noun("item", "items")
-    :item(number) => compared.status(number).name
+    :item(key) => compared.status(key).name
   }
 }
 

@@ -5,17 +5,17 @@ import ./estimate { Basis }
 import ./flows { Network }
 import ./layout { Route }
 import ./load { Load, Measure, micrograms_per_kg }
-import ./ship { Piece, amount_of }
+import ./ship { ItemKey, Piece, amount_of }
 
 // The micrograms that rounding has cost the shares of one item.
-pub spec fn lost_by(pieces: [Piece], source: Int) -> Int {
-  pieces.sum(piece => if piece.source == source { piece.load.lost() } else { 0 })
+pub spec fn lost_by(pieces: [Piece], source: ItemKey) -> Int {
+  pieces.sum(piece => if piece.source() == source { piece.load.lost() } else { 0 })
 }
 
 // Each share is within a kilogram, and those of each item add up to it exactly.
 pub spec fn keeps_items_whole(pieces: [Piece]) -> Bool {
   (every piece in pieces { piece.load.is_rounded() })
-    and every source: Int { lost_by(pieces, source) == 0 }
+    and every source: ItemKey { lost_by(pieces, source) == 0 }
 }
 
 // The micrograms of one basis that rounding has cost a compartment, with all those inside it.
@@ -59,7 +59,7 @@ pub fn even_out(edit pieces: List<Piece>) {
 }
 
 fn move_kilogram(edit pieces: List<Piece>, giver: Size, taker: Size) {
-  require pieces[giver].source == pieces[taker].source
+  require pieces[giver].source() == pieces[taker].source()
   require pieces[giver].load.lost_to_rounding() < 0, pieces[taker].load.is_short()
   proved require keeps_items_whole(pieces)
   claim keeps_items_whole(pieces) and are_same_but_for_kg(pieces, old pieces)
@@ -115,7 +115,12 @@ fn moves(pieces: [Piece], basis: Basis) -> List<(Size, Size)> {
     if piece.basis == basis and piece.load.lost_to_rounding() != 0 { odd.push(at) }
   }
 
-  odd.sort_by_int(at => pieces[at].item)
+  // This brings each row's pieces together. The rows of items that are gone come last.
+  odd.sort_by(at => match pieces[at].row() {
+    :today(position) => (0, position)
+    :earlier(position) => (1, position)
+  })
+
   var givers = List<Size>(), takers = List<Size>()
   for turn, odd_kg in network_of(pieces, odd).rounded() {
     share = pieces[odd[turn]].load
@@ -134,9 +139,9 @@ fn moves(pieces: [Piece], basis: Basis) -> List<(Size, Size)> {
 // together.
 fn network_of(pieces: [Piece], positions: [Size]) -> Network {
   var network = Network.new(), compartments = Map<Route, Size>()
-  for row in positions.chunks_by(at => pieces[at].item) {
+  for row in positions.chunks_by(at => pieces[at].row()) {
     var of_row = Map<Size, Size>()
-    for shares in row.chunks_by(at => pieces[at].source) {
+    for shares in row.chunks_by(at => pieces[at].source()) {
       var of_item = Map<Size, Size>()
       for at in shares {
         compartment = group_for(pieces[at].compartment, edit compartments, edit network)

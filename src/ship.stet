@@ -8,17 +8,29 @@ import ./load { Load, Measure }
 import ./rounding
 import ./space { Run, steps_per_run }
 
-// What a counted item has in one compartment. `item` is its position in the estimate, and a
-// rest goes by its assembly's. `source` is the same in a ship. Among changes, where a row can have
-// several items' pieces, it says which are the shares of one item.
+// An item of one revision, by its position in that revision's estimate. A ship that's by itself is
+// today's.
+pub type ItemKey = today(Size) | earlier(Size)
+
+// What a counted item has in one compartment. `item` is its position in its own ship's estimate,
+// and a rest goes by its assembly's.
 pub data Piece {
   item: Size,
-  source: Size,
   system: Route,
   compartment: Route,
   basis: Basis,
   load: Load,
+  // Among changes, a piece of the earlier ship is negated, and is in the row of this item.
+  taken_away_in: ItemKey? = none,
 }
+
+// The item that this is a share of.
+pub fn Piece.source(self) -> ItemKey {
+  if @taken_away_in is none { :today(@item) } else { :earlier(@item) }
+}
+
+// The item whose row it's in. Among changes, an assembly's row can have its parts' pieces too.
+pub fn Piece.row(self) -> ItemKey { @taken_away_in else :today(@item) }
 
 pub spec fn amount_of(pieces: [Piece], measure: Measure) -> Int {
   pieces.sum(piece => piece.load.amount(measure))
@@ -77,7 +89,7 @@ pub spec fn micrograms_from(pieces: [Piece], at: Int) -> Int {
 // basis.
 pub spec fn is_piece_of(estimate: Estimate, piece: Piece) -> Bool {
   counts(estimate, piece.item)
-    and piece.source == piece.item
+    and piece.taken_away_in is none
     and piece.system == estimate.items[piece.item].system
     and piece.basis == estimate.items[piece.item].basis
 }
@@ -207,7 +219,7 @@ fn pieces_of(item: Item, at: Size, layout: Layout) -> List<Piece> {
 
   claim every piece in result {
     piece.item == at
-      and piece.source == at
+      and piece.taken_away_in is none
       and piece.system == item.system
       and piece.basis == item.basis
   }
@@ -216,7 +228,6 @@ fn pieces_of(item: Item, at: Size, layout: Layout) -> List<Piece> {
 
   layout.divide(item.kg, item.run).map(share => Piece {
     item: at,
-    source: at,
     system: item.system,
     compartment: share.compartment,
     basis: item.basis,

@@ -174,7 +174,7 @@ fn Line.of_change(row: Change, compared: Comparison) -> Line {
     is_group: row.subject is :group(_),
     word: match row.subject {
       :group(_) => Word { text: row.items_text() }
-      :item(number) => Word { text: compared.status(number).name }
+      :item(key) => Word { text: compared.status(key).name }
     },
     figures: figures_of_change(row),
   }
@@ -189,6 +189,6 @@ fn Description.of_change(row: Change, compared: Comparison) -> Description {
 }
 
 fn Card.of_change(row: Change, compared: Comparison) -> Card? {
-  :item(number) = row.subject else return none
-  Card { title: compared.name(number), lines: Frozen.of(change_details.card(compared, number)) }
+  :item(key) = row.subject else return none
+  Card { title: compared.name(key), lines: Frozen.of(change_details.card(compared, key)) }
 }

@@ -15,7 +15,7 @@ spec fn matched(one: Estimate, at: Int, other: Estimate, other_at: Int, measure:
   if is_same(one, at, other, other_at) { counted_amount(one, at, measure) } else { 0 }
 }
 
-proof fn changes_add_up(earlier: Revision, today: Revision, taken_in: [Size?]) {
+proof fn changes_add_up(earlier: Revision, today: Revision, taken_in: [ItemKey?]) {
   spec one = earlier.ship.estimate
   spec other = today.ship.estimate
 
@@ -153,18 +153,27 @@ proof fn changed_pieces_are_added(earlier: Revision, today: Revision, is_changed
   )
 }
 
+// Negating an item's pieces negates what they lost to rounding. In their own ship, they're today's.
+spec fn loses_the_opposite(negated: [Piece], pieces: [Piece]) -> Bool {
+  every source: ItemKey {
+    rounding.lost_by(negated, source)
+      == if source is :earlier(at) { -rounding.lost_by(pieces, :today(at)) } else { 0 }
+  }
+}
+
 // An item's pieces are all in the changes or all left out.
-proof fn changed_items_are_whole(earlier: Revision, today: Revision, taken_in: [Size?]) {
-  claim every source: Int {
+proof fn changed_items_are_whole(earlier: Revision, today: Revision, taken_in: [ItemKey?]) {
+  claim every source: ItemKey {
     rounding.lost_by(taken_away(earlier.ship.pieces, taken_in), source) == 0
   } by {
-    cases 0 <= source < taken_in.size and taken_in[source] is not none
+    prove rounding.lost_by(earlier.ship.pieces, source) == 0
+    cases source is :today(at) and at < taken_in.size and taken_in[at] is not none
   }
 
-  claim every source: Int {
+  claim every source: ItemKey {
     rounding.lost_by(added(today.ship.value, earlier.ship.estimate), source) == 0
   } by {
     prove rounding.lost_by(today.ship.pieces, source) == 0
-    cases is_unchanged(today.ship.estimate, source, earlier.ship.estimate)
+    cases source is :today(at) and is_unchanged(today.ship.estimate, at, earlier.ship.estimate)
   }
 }

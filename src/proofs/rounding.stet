@@ -2,7 +2,7 @@
 part of rounding
 
 pub spec fn amount_of_items(pieces: [Piece], is_wanted: fn(Int) -> Bool, measure: Measure) -> Int {
-  pieces.sum(piece => if is_wanted(piece.source) { piece.load.amount(measure) } else { 0 })
+  pieces.sum(piece => if is_wanted(piece.item) { piece.load.amount(measure) } else { 0 })
 }
 
 pub proof fn whole_items_are_the_same(
@@ -44,14 +44,15 @@ proof fn whole_items_lose_nothing(pieces: [Piece], is_wanted: fn(Int) -> Bool) {
   claim amount_of_items(pieces, is_wanted, :kg) * 1_000_000_000
     == amount_of_items(pieces, is_wanted, :micrograms)
 
-  nothing_is_lost_before(pieces, is_wanted, (1 << 56) + 1)
-  prove pieces.sum(piece => if is_wanted(piece.source) { piece.load.lost() } else { 0 }) == 0
+  // A position is a Size, so every item is before this one.
+  nothing_is_lost_before(pieces, is_wanted, Size.largest() + 1)
+  prove pieces.sum(piece => if is_wanted(piece.item) { piece.load.lost() } else { 0 }) == 0
 }
 
 proof fn nothing_is_lost_before(pieces: [Piece], is_wanted: fn(Int) -> Bool, end: Int) {
-  require keeps_items_whole(pieces), end >= 0
+  require keeps_items_whole(pieces), 0 <= end <= Size.largest() + 1
   decreases end
-  claim pieces.sum(piece => if piece.source < end and is_wanted(piece.source) {
+  claim pieces.sum(piece => if piece.item < end and is_wanted(piece.item) {
     piece.load.lost()
   } else {
     0
@@ -59,8 +60,9 @@ proof fn nothing_is_lost_before(pieces: [Piece], is_wanted: fn(Int) -> Bool, end
 
   if end > 0 {
     nothing_is_lost_before(pieces, is_wanted, end - 1)
-    prove lost_by(pieces, end - 1) == 0
-    prove pieces.sum(piece => if piece.source == end - 1 and is_wanted(piece.source) {
+    prove pieces.sum(piece => if piece.item == end - 1 { piece.load.lost() } else { 0 })
+      == lost_by(pieces, :today(end - 1)) + lost_by(pieces, :earlier(end - 1))
+    prove pieces.sum(piece => if piece.item == end - 1 and is_wanted(piece.item) {
       piece.load.lost()
     } else {
       0

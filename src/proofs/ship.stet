@@ -60,9 +60,11 @@ proof fn items_are_whole(estimate: Estimate, layout: Layout, pieces: [Piece]) {
   require every piece in pieces { is_piece_of(estimate, piece) }
   claim rounding.keeps_items_whole(pieces)
 
-  prove every source: Int { rounding.lost_by(pieces, source) == 0 } by {
-    prove rounding.lost_by(pieces, source)
-      == micrograms_from(pieces, source) - kg_from(pieces, source) * 1_000_000_000
+  prove every source: ItemKey { rounding.lost_by(pieces, source) == 0 } by {
+    if source is :today(at) {
+      prove rounding.lost_by(pieces, source)
+        == micrograms_from(pieces, at) - kg_from(pieces, at) * 1_000_000_000
+    }
   }
 }
 
@@ -95,9 +97,7 @@ proof fn item_is_the_same(estimate: Estimate, pieces: [Piece], uneven: [Piece], 
   claim kg_from(pieces, at) == kg_from(uneven, at)
     and micrograms_from(pieces, at) == micrograms_from(uneven, at)
 
-  prove every piece in pieces { piece.source == piece.item }
-
-  rounding.whole_items_are_the_same(pieces, uneven, source => source == at)
+  rounding.whole_items_are_the_same(pieces, uneven, item => item == at)
   prove amount_from(pieces, at, :kg) == amount_from(uneven, at, :kg)
   prove amount_from(pieces, at, :micrograms) == amount_from(uneven, at, :micrograms)
 }
@@ -107,8 +107,6 @@ proof fn assemblies_are_the_same(estimate: Estimate, pieces: [Piece], uneven: [P
   claim kg_inside(estimate, pieces, top) == kg_inside(estimate, uneven, top)
   claim kg_within(estimate, pieces, top) == kg_within(estimate, uneven, top)
 
-  prove every piece in pieces { piece.source == piece.item }
-
-  rounding.whole_items_are_the_same(pieces, uneven, source => estimate.is_inside(source, top))
-  rounding.whole_items_are_the_same(pieces, uneven, source => estimate.is_within(source, top))
+  rounding.whole_items_are_the_same(pieces, uneven, at => estimate.is_inside(at, top))
+  rounding.whole_items_are_the_same(pieces, uneven, at => estimate.is_within(at, top))
 }
