@@ -104,7 +104,7 @@ pub fn Layout.divide(self, kg: Kilograms, run: Run) -> List<Share> {
     from = to
   }
 
-  deal_kilograms(edit shares, kg)
+  round_in_turn(edit shares)
   shares
 }
 
@@ -119,12 +119,14 @@ fn Layout.crossings(self, run: Run) -> List<Crossing> {
   })
 }
 
-// Rounds each share down, and then up again in those that lost the most. This only suits an item by
-// itself, so `rounding.even_out` moves the odd kilograms once it has every item's shares.
-fn deal_kilograms(edit shares: List<Share>, kg: Kilograms) {
+// Rounds the running total, so that the shares add up to the item. That's only a start:
+// `rounding.even_out` decides where the odd kilograms fall, and its answer doesn't depend on this.
+fn round_in_turn(edit shares: List<Share>) {
   proved require every share in shares { share.load.micrograms >= 0 }
-  proved require total(shares, :micrograms) == kg * 1_000_000_000
-  claim total(shares, :kg) == kg and every share in shares { share.load.kg >= 0 }
+  claim -500_000_000
+    <= total(shares, :micrograms) - total(shares, :kg) * 1_000_000_000
+    < 500_000_000
+  claim every share in shares { share.load.kg >= 0 }
   claim every measure: Measure {
     measure == :kg or total(shares, measure) == total(old shares, measure)
   }
@@ -135,22 +137,15 @@ fn deal_kilograms(edit shares: List<Share>, kg: Kilograms) {
 
   claim every share in shares { share.load.is_rounded() }
 
-  var takers = List<Size>()
+  var carried: i128 = 0
   for at in 0..shares.size {
+    invariant carried == total(shares[..at], :micrograms) - total(shares[..at], :kg) * 1_000_000_000
+    invariant -500_000_000 <= carried < 500_000_000
     invariant every done in 0..at { shares[done].load.is_rounded() }
-    invariant takers.all_distinct(taker => taker)
-      and every taker in takers { taker < at and shares[taker].load.is_short() }
 
-    shares[at].load.kg = Int(shares[at].load.micrograms / micrograms_per_kg)
-    if shares[at].load.is_short() { takers.push(at) }
-  }
-
-  takers.sort_by(at => -shares[at].load.lost_to_rounding())
-  odd_kg = kg - shares.sum(share => share.load.kg)
-  for turn in 0..odd_kg {
-    invariant every later in turn..takers.size { shares[takers[later]].load.is_short() }
-
-    shares[takers[turn]].load.kg += 1
+    edit share = shares[at].load
+    share.kg = Int((carried + share.micrograms + micrograms_per_kg / 2) / micrograms_per_kg)
+    carried += share.lost_to_rounding()
   }
 }
 

@@ -27,11 +27,6 @@ test "a pipe is divided by the length in each compartment" {
   expect divided(holds(), 170, point(22, 3, 4), point(5, -3, 1)) == "fore 20, mid 100, aft 50"
 }
 
-test "the odd kilograms go to the shares that rounding cost the most" {
-  expect divided(holds(), 1, point(7, 0, 1), point(23, 0, 1)) == "aft 0, mid 1, fore 0"
-  expect divided(holds(), 10, point(7, 0, 1), point(24, 0, 1)) == "aft 2, mid 6, fore 2"
-}
-
 test "each share balances inside its own compartment, however light it is" {
   shares = holds().divide(1, Run { start: point(5, 0, 1), end: point(25, 0, 1) })
   expect shares.map(share => share.load.center()?.x else 0)
