@@ -17,7 +17,7 @@ fn Flow.micrograms(self) -> Int { @kg * micrograms_per_kg + @fraction }
 fn Flow.is_whole(self) -> Bool { @fraction == 0 or @fraction == micrograms_per_kg }
 
 // Groups and flows are numbered in the order that they're added.
-pub type Network { pub readonly parents: List<Size?> = [], flows: List<Flow> = [] }
+pub type Network { parents: List<Size?> = [], flows: List<Flow> = [] }
 
 pub fn Network.new() -> Network { Network {} }
 
@@ -76,52 +76,52 @@ fn Network.balance_groups(edit self) {
 }
 
 // The way from one group to the next, along a flow or against it.
-data Step { from: Size, to: Size, flow: Size, is_along: Bool }
+data Hop { from: Size, to: Size, flow: Size, is_along: Bool }
 
-fn Step.reversed(self) -> Step {
-  Step { from: @to, to: @from, flow: @flow, is_along: not @is_along }
+fn Hop.reversed(self) -> Hop {
+  Hop { from: @to, to: @from, flow: @flow, is_along: not @is_along }
 }
 
 // Takes the flows one at a time, and keeps those that aren't whole free of circles. So they form
-// trees, in which each group has a step toward its root.
+// trees, in which each group has a hop toward its root.
 fn Network.make_whole(edit self) {
   // It's quicker to finish with the earlier groups before going on to the later ones.
   var order = List.filled_by(@flows.size, at => at)
   order.sort_by_int(at => max(@flows[at].from, @flows[at].to))
-  var steps = List<Step?>.filled(@parents.size, none), path = List<Step>()
+  var hops = List<Hop?>.filled(@parents.size, none), path = List<Hop>()
   for flow in order {
     if @flows[flow].is_whole() { continue }
-    first = Step { from: @flows[flow].from, to: @flows[flow].to, flow, is_along: true }
-    make_root(edit steps, first.from)
-    steps[first.from] = first
+    first = Hop { from: @flows[flow].from, to: @flows[flow].to, flow, is_along: true }
+    make_root(edit hops, first.from)
+    hops[first.from] = first
     path.clear()
     path.push(first)
     var here = first.to
-    while here != first.from and steps[here] is some(step) {
-      path.push(step)
-      here = step.to
+    while here != first.from and hops[here] is some(hop) {
+      path.push(hop)
+      here = hop.to
     }
 
     if here != first.from { continue }
     @move_round(path)
-    for step in path {
-      if @flows[step.flow].is_whole() { steps[step.from] = none }
+    for hop in path {
+      if @flows[hop.flow].is_whole() { hops[hop.from] = none }
     }
   }
 }
 
-// Turns round the steps that lead from a group to its root.
-fn make_root(edit steps: List<Step?>, group: Size) {
-  var next = steps[group].take()
-  while next is some(step) { next = replace(edit steps[step.to], step.reversed()) }
+// Turns round the hops that lead from a group to its root.
+fn make_root(edit hops: List<Hop?>, group: Size) {
+  var next = hops[group].take()
+  while next is some(hop) { next = replace(edit hops[hop.to], hop.reversed()) }
 }
 
 // Goes whichever way makes a flow whole sooner, so that flows tend to their nearest kilogram.
-fn Network.move_round(edit self, circle: [Step]) {
+fn Network.move_round(edit self, circle: [Hop]) {
   var forward = micrograms_per_kg, backward = micrograms_per_kg
-  for step in circle {
-    fraction = @flows[step.flow].fraction
-    behind = if step.is_along { fraction } else { micrograms_per_kg - fraction }
+  for hop in circle {
+    fraction = @flows[hop.flow].fraction
+    behind = if hop.is_along { fraction } else { micrograms_per_kg - fraction }
     forward = min(forward, micrograms_per_kg - behind)
     backward = min(backward, behind)
   }
@@ -129,7 +129,7 @@ fn Network.move_round(edit self, circle: [Step]) {
   // A tie goes by sign, so that shares which are taken away round like the same ones added.
   is_forward = forward < backward or (forward == backward and @flows[circle[0].flow].kg < 0)
   moved = if is_forward { forward } else { -backward }
-  for step in circle {
-    @flows[step.flow].fraction += if step.is_along { moved } else { -moved }
+  for hop in circle {
+    @flows[hop.flow].fraction += if hop.is_along { moved } else { -moved }
   }
 }

@@ -133,21 +133,30 @@ fn moves(pieces: [Piece], basis: Basis) -> List<(Size, Size)> {
   List.filled_by(givers.size, turn => (givers[turn], takers[turn]))
 }
 
-// What's beyond the whole kilograms of each share flows from its item to its compartment. An item
-// has a group for each level of compartment too, so that its part of a whole deck is right. And a
-// compartment has a group for each row, so that what a change takes away there and adds is right
-// together.
+// Returns a network with a flow for each of these pieces, in the same order. What flows is the part
+// of a share that's beyond its whole kilograms.
+//
+// The net flow of every group ends up within a kilogram, so there's a group for each sum that has
+// to be right. For a cable's share in a cabin, with each group inside the one above it, those are:
+//
+//     the whole cable                  the whole ship
+//     its part of the deck             the deck
+//                                      the cabin
+//     its part of the cabin  -flow->   what its row has in the cabin
+//
+// The last is for a change, so that what it takes away there and what it adds are right together.
 fn network_of(pieces: [Piece], positions: [Size]) -> Network {
-  var network = Network.new(), compartments = Map<Route, Size>()
+  var network = Network.new(), ship_groups = Groups()
   for row in positions.chunks_by(at => pieces[at].row()) {
-    var of_row = Map<Size, Size>()
-    for shares in row.chunks_by(at => pieces[at].source()) {
-      var of_item = Map<Size, Size>()
-      for at in shares {
-        compartment = group_for(pieces[at].compartment, edit compartments, edit network)
-        from = twin_of(compartment, edit of_item, edit network)
-        to = of_row.get_or_insert_by(compartment, () => network.add_group(compartment))
-        network.add_flow(from, to, Int(pieces[at].load.micrograms % micrograms_per_kg))
+    var row_groups = Map<Size, Size>()
+    for item in row.chunks_by(at => pieces[at].source()) {
+      var item_groups = Groups()
+      for at in item {
+        piece = pieces[at]
+        compartment = group_for(piece.compartment, edit ship_groups, edit network)
+        from = group_for(piece.compartment, edit item_groups, edit network)
+        to = row_groups.get_or_insert_by(compartment, () => network.add_group(compartment))
+        network.add_flow(from, to, Int(piece.load.micrograms % micrograms_per_kg))
       }
     }
   }
@@ -155,7 +164,13 @@ fn network_of(pieces: [Piece], positions: [Size]) -> Network {
   network
 }
 
-fn group_for(compartment: [Text], edit groups: Map<Route, Size>, edit network: Network) -> Size {
+// The group that a ship or an item has for each compartment, at every level.
+type Groups = Map<[Text], Size>
+
+// Returns a compartment's group, and adds it and those around it if they're new.
+fn group_for(compartment: [Text], edit groups: Groups, edit network: Network) -> Size {
+  from compartment
+
   if groups.get(compartment) is some(group) { return group }
   var parent: Size? = none
   if not compartment.is_empty() {
@@ -163,19 +178,6 @@ fn group_for(compartment: [Text], edit groups: Map<Route, Size>, edit network: N
   }
 
   group = network.add_group(parent)
-  groups[copy compartment] = group
-  group
-}
-
-// Returns an item's own group for this compartment's.
-fn twin_of(compartment: Size, edit twins: Map<Size, Size>, edit network: Network) -> Size {
-  if twins.get(compartment) is some(group) { return group }
-  var parent: Size? = none
-  if network.parents[compartment] is some(outer) {
-    parent = twin_of(outer, edit twins, edit network)
-  }
-
-  group = network.add_group(parent)
-  twins[compartment] = group
+  groups[compartment] = group
   group
 }
