@@ -2,7 +2,7 @@
 part proofs/comparison
 
 import ./estimate { Estimate, Item, Standing }
-import ./lemmas
+import ./proofs/lemmas
 import ./load { Load, Measure, Vector }
 import ./rounding
 import ./ship { ItemKey, Piece, Ship, amount_from, amount_of, counted_amount, counts }

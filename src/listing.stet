@@ -6,7 +6,7 @@ import ./layout { Route }
 import ./load { Load, Measure, Vector }
 import ./names
 import ./rounding
-import ./ship { Piece, Ship, add_up, amount_of, counts, is_piece_of, kg_from, micrograms_from }
+import ./ship { Piece, Ship, add_up, amount_of, counts, is_piece_of, amount_from }
 
 pub type Way = system | compartment
 
@@ -429,7 +429,7 @@ pub proof fn a_filter_lists_just_its_items(ship: Ship, query: Query, at: Size) {
   prove query.lists(ship, :item(at))
     == (counts(ship.estimate, at) and query.filter.admits(ship.estimate.items[at].basis))
   prove if query.lists(ship, :item(at)) {
-    query.amount_for(ship, :item(at), :kg) == kg_from(ship.pieces, at)
+    query.amount_for(ship, :item(at), :kg) == amount_from(ship.pieces, at, :kg)
   }
 }
 

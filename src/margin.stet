@@ -2,9 +2,9 @@
 part proofs/margin
 
 import ./estimate { Estimate, Item, Percent, whole_ship }
-import ./lemmas
+import ./proofs/lemmas
 import ./load { Kilograms, max_kg }
-import ./ship { Ship, kg_from, micrograms_from }
+import ./ship { Ship, amount_from }
 
 // Each guess outside a weighed assembly has the margin, to the nearest kilogram with a half going
 // up. Every other mass is as it was, and nothing has another place, system, basis or assembly.
@@ -69,8 +69,8 @@ pub proof fn a_margin_does_no_harm(ship: Ship, bare: Ship, margin: Percent) {
   claim ship.total.kg >= bare.total.kg
   claim every at, item in bare.estimate.items {
     if item.basis == :weighed {
-      kg_from(ship.pieces, at) == kg_from(bare.pieces, at)
-        and micrograms_from(ship.pieces, at) == micrograms_from(bare.pieces, at)
+      amount_from(ship.pieces, at, :kg) == amount_from(bare.pieces, at, :kg)
+        and amount_from(ship.pieces, at, :micrograms) == amount_from(bare.pieces, at, :micrograms)
     }
   }
 

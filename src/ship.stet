@@ -3,7 +3,7 @@ part proofs/ship
 
 import ./estimate { Basis, Estimate, Item, Standing, holder_has_parts, whole_ship }
 import ./layout { Layout, Route }
-import ./lemmas
+import ./proofs/lemmas
 import ./load { Load, Measure }
 import ./rounding
 import ./space { Run, steps_per_run }
@@ -65,24 +65,13 @@ pub spec fn counts(estimate: Estimate, at: Int) -> Bool {
 }
 
 pub spec fn has_all_of(estimate: Estimate, pieces: [Piece], at: Int) -> Bool {
-  kg_from(pieces, at) == estimate.counted_kg(at)
-    and micrograms_from(pieces, at) == estimate.counted_kg(at) * 1_000_000_000
-    and (every measure: Measure {
-      amount_from(pieces, at, measure) == counted_amount(estimate, at, measure)
-    })
-    and (not counts(estimate, at) or any piece in pieces { piece.item == at })
+  (every measure: Measure {
+    amount_from(pieces, at, measure) == counted_amount(estimate, at, measure)
+  }) and (not counts(estimate, at) or any piece in pieces { piece.item == at })
 }
 
 pub spec fn amount_from(pieces: [Piece], at: Int, measure: Measure) -> Int {
   pieces.sum(piece => if piece.item == at { piece.load.amount(measure) } else { 0 })
-}
-
-pub spec fn kg_from(pieces: [Piece], at: Int) -> Int {
-  pieces.sum(piece => if piece.item == at { piece.load.kg } else { 0 })
-}
-
-pub spec fn micrograms_from(pieces: [Piece], at: Int) -> Int {
-  pieces.sum(piece => if piece.item == at { piece.load.micrograms } else { 0 })
 }
 
 // The piece comes from an item that counts or from an assembly's rest, and has its system and
@@ -265,7 +254,7 @@ pub proof fn a_new_row_never_lightens_the_ship(before: Ship, after: Ship, new: I
 // Whatever takes the place of a part puts some mass of its own on the ship.
 pub proof fn no_part_is_replaced_by_nothing(ship: Ship, part: Int, assembly: Size) {
   require ship.estimate.stands(part, :replaced(assembly))
-  claim kg_from(ship.pieces, assembly) > 0
+  claim amount_from(ship.pieces, assembly, :kg) > 0
 
   holder_has_parts(ship.estimate, part, assembly)
   lemmas.counts_in_full(ship.estimate, assembly)

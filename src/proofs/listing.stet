@@ -56,7 +56,8 @@ proof fn sum_by_items_before(ship: Ship, is_wanted: fn(Int) -> Bool, end: Int) {
 
   if end > 0 {
     sum_by_items_before(ship, is_wanted, end - 1)
-    prove micrograms_from(ship.pieces, end - 1) == ship.estimate.counted_kg(end - 1) * 1_000_000_000
+    prove amount_from(ship.pieces, end - 1, :micrograms)
+      == ship.estimate.counted_kg(end - 1) * 1_000_000_000
   }
 }
 

@@ -31,7 +31,6 @@ proof fn one_more_laid_out(
   require 0 <= at < estimate.items.size, is_laid_out_before(estimate, layout, pieces, at)
   require amount_of(added, :kg) == estimate.counted_kg(at),
     every piece in added { piece.item == at }
-  require amount_of(added, :micrograms) == estimate.counted_kg(at) * 1_000_000_000
   require every measure: Measure {
     amount_of(added, measure) == counted_amount(estimate, at, measure)
   }
@@ -44,13 +43,11 @@ proof fn one_more_laid_out(
 
   claim is_laid_out_before(estimate, layout, pieces + added, at + 1)
 
-  prove kg_from(pieces, at) == 0 and micrograms_from(pieces, at) == 0
   prove every measure: Measure { amount_from(pieces, at, measure) == 0 }
 
   // The new item has all of its pieces, and the earlier ones are as they were.
   prove has_all_of(estimate, pieces + added, at)
   prove every done in 0..at { has_all_of(estimate, pieces + added, done) } by {
-    prove kg_from(added, done) == 0 and micrograms_from(added, done) == 0
     prove every measure: Measure { amount_from(added, done, measure) == 0 }
   }
 }
@@ -63,7 +60,7 @@ proof fn items_are_whole(estimate: Estimate, layout: Layout, pieces: [Piece]) {
   prove every source: ItemKey { rounding.lost_by(pieces, source) == 0 } by {
     if source is :today(at) {
       prove rounding.lost_by(pieces, source)
-        == micrograms_from(pieces, at) - kg_from(pieces, at) * 1_000_000_000
+        == amount_from(pieces, at, :micrograms) - amount_from(pieces, at, :kg) * 1_000_000_000
     }
   }
 }
@@ -93,9 +90,6 @@ proof fn item_is_the_same(estimate: Estimate, pieces: [Piece], uneven: [Piece], 
   claim every measure: Measure {
     amount_from(pieces, at, measure) == amount_from(uneven, at, measure)
   }
-
-  claim kg_from(pieces, at) == kg_from(uneven, at)
-    and micrograms_from(pieces, at) == micrograms_from(uneven, at)
 
   rounding.whole_items_are_the_same(pieces, uneven, item => item == at)
   prove amount_from(pieces, at, :kg) == amount_from(uneven, at, :kg)

@@ -1,5 +1,6 @@
-// Facts about how much an estimate counts for, which the claims in ship.stet rest on.
-import ./estimate { Estimate, whole_ship }
+// Facts about how much an estimate counts for, which the proofs about a ship, its margin and its
+// comparison with an earlier revision all rest on.
+import ../estimate { Estimate, whole_ship }
 
 pub proof fn counts_in_full(estimate: Estimate, at: Int) {
   require estimate.stands(at, :counted)
