@@ -146,16 +146,31 @@ pub fn Ship.new(take estimate: Estimate, layout: Layout) -> Ship {
 
   standings = estimate.standings()
   rests = estimate.rests(standings)
+  var pieces = lay_out(estimate, standings, rests, layout)
+  spec uneven = pieces
+  rounding.even_out(edit pieces)
+  proof evened_pieces_make_a_ship(estimate, layout, pieces, uneven)
+  total = add_up(pieces)
+  Ship { estimate, standings, rests, pieces, total }
+}
+
+// Returns the item that counts at this position, which for an itemized assembly is its rest.
+pub fn Ship.item(self, at: Size) -> read Item { @rests.get(at) else @estimate.items[at] }
+
+// Divides each item and each rest that counts among the compartments.
+fn lay_out(
+  estimate: Estimate,
+  standings: [Standing],
+  rests: Map<Size, Item>,
+  layout: Layout,
+) -> List<Piece> {
+  proved require estimate.has_standings(standings) and estimate.has_rests(rests)
+  claim is_done_before(estimate, layout, result, estimate.items.size)
+  claim rounding.keeps_items_whole(result) by { items_are_whole(estimate, layout, result) }
+
   var pieces = List<Piece>()
   for at, standing in standings {
-    invariant every measure: Measure {
-      amount_of(pieces, measure)
-        == range_list(0, at).sum(done => counted_amount(estimate, done, measure))
-    }
-
-    invariant every top in 0..estimate.items.size { has_all_before(estimate, pieces, top, at) }
-    invariant is_laid_out_before(estimate, layout, pieces, at)
-    invariant every piece in pieces { is_piece_of(estimate, piece) }
+    invariant is_done_before(estimate, layout, pieces, at)
 
     added: List<Piece> = if standing == :counted {
       proof lemmas.counts_in_full(estimate, at)
@@ -166,40 +181,12 @@ pub fn Ship.new(take estimate: Estimate, layout: Layout) -> Ship {
       []
     }
 
-    prove every top in 0..estimate.items.size {
-      has_all_before(estimate, pieces + added, top, at + 1)
-    } by {
-      one_more_item(estimate, pieces, added, top, at)
-    }
-
-    proof one_more_laid_out(estimate, layout, pieces, added, at)
+    proof one_more_done(estimate, layout, pieces, added, at)
     pieces.append(added)
   }
 
-  spec uneven = pieces
-  proof items_are_whole(estimate, layout, pieces)
-  rounding.even_out(edit pieces)
-  proof still_laid_out(estimate, layout, pieces, uneven)
-  prove every top in 0..estimate.items.size {
-    has_all_before(estimate, pieces, top, estimate.items.size)
-  } by {
-    assemblies_are_the_same(estimate, pieces, uneven, top)
-  }
-
-  prove every top in 0..estimate.items.size {
-    kg_inside(estimate, pieces, top) == estimate.parts_kg(top, top + 1)
-  } by {
-    lemmas.parts_add_up(estimate, top)
-  }
-
-  proof lemmas.parts_add_up(estimate, whole_ship)
-  prove amount_of(pieces, :kg) == lemmas.counted_inside(estimate, whole_ship, estimate.items.size)
-  total = add_up(pieces)
-  Ship { estimate, standings, rests, pieces, total }
+  pieces
 }
-
-// Returns the item that counts at this position, which for an itemized assembly is its rest.
-pub fn Ship.item(self, at: Size) -> read Item { @rests.get(at) else @estimate.items[at] }
 
 fn pieces_of(item: Item, at: Size, layout: Layout) -> List<Piece> {
   claim every measure: Measure {
@@ -222,25 +209,6 @@ fn pieces_of(item: Item, at: Size, layout: Layout) -> List<Piece> {
     basis: item.basis,
     load: share.load,
   })
-}
-
-// The pieces have what the items before `end` add to the assembly at `top`.
-spec fn has_all_before(estimate: Estimate, pieces: [Piece], top: Int, end: Int) -> Bool {
-  own_kg = if top < end { estimate.counted_kg(top) } else { 0 }
-  kg_inside(estimate, pieces, top) == lemmas.counted_inside(estimate, top, end)
-    and kg_within(estimate, pieces, top) == kg_inside(estimate, pieces, top) + own_kg
-}
-
-proof fn one_more_item(estimate: Estimate, pieces: [Piece], added: [Piece], top: Int, at: Int) {
-  require top >= 0, at >= 0, has_all_before(estimate, pieces, top, at)
-  require amount_of(added, :kg) == estimate.counted_kg(at),
-    every piece in added { piece.item == at }
-  claim has_all_before(estimate, pieces + added, top, at + 1)
-
-  prove kg_inside(estimate, added, top)
-    == if estimate.is_inside(at, top) { estimate.counted_kg(at) } else { 0 }
-  prove kg_within(estimate, added, top)
-    == if estimate.is_within(at, top) { estimate.counted_kg(at) } else { 0 }
 }
 
 // Whatever the new row weighs, wherever it goes, and whichever assembly it's a part of.

@@ -1,4 +1,4 @@
-// What the loop in `Ship.new` knows about the pieces so far.
+// Why laying out the items one at a time, and then evening out their kilograms, makes a ship.
 part of ship
 
 // The pieces are the shares of one item.
@@ -21,6 +21,70 @@ spec fn is_laid_out_before(estimate: Estimate, layout: Layout, pieces: [Piece], 
     }
 }
 
+// The pieces have what the items before `end` add to the assembly at `top`.
+spec fn has_all_before(estimate: Estimate, pieces: [Piece], top: Int, end: Int) -> Bool {
+  own_kg = if top < end { estimate.counted_kg(top) } else { 0 }
+  kg_inside(estimate, pieces, top) == lemmas.counted_inside(estimate, top, end)
+    and kg_within(estimate, pieces, top) == kg_inside(estimate, pieces, top) + own_kg
+}
+
+proof fn one_more_item(estimate: Estimate, pieces: [Piece], added: [Piece], top: Int, at: Int) {
+  require top >= 0, at >= 0, has_all_before(estimate, pieces, top, at)
+  require amount_of(added, :kg) == estimate.counted_kg(at),
+    every piece in added { piece.item == at }
+  claim has_all_before(estimate, pieces + added, top, at + 1)
+
+  prove kg_inside(estimate, added, top)
+    == if estimate.is_inside(at, top) { estimate.counted_kg(at) } else { 0 }
+  prove kg_within(estimate, added, top)
+    == if estimate.is_within(at, top) { estimate.counted_kg(at) } else { 0 }
+}
+
+// What the loop in `lay_out` knows about the pieces of the items before `end`.
+spec fn is_done_before(estimate: Estimate, layout: Layout, pieces: [Piece], end: Int) -> Bool {
+  (every measure: Measure {
+    amount_of(pieces, measure)
+      == range_list(0, end).sum(at => counted_amount(estimate, at, measure))
+  })
+    and (every top in 0..estimate.items.size { has_all_before(estimate, pieces, top, end) })
+    and is_laid_out_before(estimate, layout, pieces, end)
+    and every piece in pieces { is_piece_of(estimate, piece) }
+}
+
+// These are the pieces of the item at `at`, and there are none if it doesn't count.
+spec fn are_pieces_of(estimate: Estimate, layout: Layout, added: [Piece], at: Int) -> Bool {
+  0 <= at < estimate.items.size
+    and (every piece in added { piece.item == at and is_piece_of(estimate, piece) })
+    and (every measure: Measure {
+      amount_of(added, measure) == counted_amount(estimate, at, measure)
+    })
+    and if counts(estimate, at) {
+      is_division(layout, added, estimate.counted_kg(at), estimate.items[at].run)
+    } else {
+      added.is_empty()
+    }
+}
+
+proof fn one_more_done(
+  estimate: Estimate,
+  layout: Layout,
+  pieces: [Piece],
+  added: [Piece],
+  at: Int,
+) {
+  require is_done_before(estimate, layout, pieces, at), are_pieces_of(estimate, layout, added, at)
+  claim is_done_before(estimate, layout, pieces + added, at + 1)
+
+  prove amount_of(added, :kg) == estimate.counted_kg(at)
+  prove every top in 0..estimate.items.size {
+    has_all_before(estimate, pieces + added, top, at + 1)
+  } by {
+    one_more_item(estimate, pieces, added, top, at)
+  }
+
+  one_more_laid_out(estimate, layout, pieces, added, at)
+}
+
 proof fn one_more_laid_out(
   estimate: Estimate,
   layout: Layout,
@@ -28,19 +92,8 @@ proof fn one_more_laid_out(
   added: [Piece],
   at: Int,
 ) {
-  require 0 <= at < estimate.items.size, is_laid_out_before(estimate, layout, pieces, at)
-  require amount_of(added, :kg) == estimate.counted_kg(at),
-    every piece in added { piece.item == at }
-  require every measure: Measure {
-    amount_of(added, measure) == counted_amount(estimate, at, measure)
-  }
-
-  require if counts(estimate, at) {
-    is_division(layout, added, estimate.counted_kg(at), estimate.items[at].run)
-  } else {
-    added.is_empty()
-  }
-
+  require is_laid_out_before(estimate, layout, pieces, at),
+    are_pieces_of(estimate, layout, added, at)
   claim is_laid_out_before(estimate, layout, pieces + added, at + 1)
 
   prove every measure: Measure { amount_from(pieces, at, measure) == 0 }
@@ -71,6 +124,35 @@ spec fn is_redealt(estimate: Estimate, pieces: [Piece], uneven: [Piece]) -> Bool
     and rounding.keeps_items_whole(pieces)
     and rounding.keeps_items_whole(uneven)
     and every piece in uneven { is_piece_of(estimate, piece) }
+}
+
+proof fn evened_pieces_make_a_ship(
+  estimate: Estimate,
+  layout: Layout,
+  pieces: [Piece],
+  uneven: [Piece],
+) {
+  require is_redealt(estimate, pieces, uneven),
+    is_done_before(estimate, layout, uneven, estimate.items.size)
+  require every measure: Measure { amount_of(pieces, measure) == amount_of(uneven, measure) }
+  claim is_done_before(estimate, layout, pieces, estimate.items.size)
+  claim every top in 0..estimate.items.size {
+    kg_inside(estimate, pieces, top) == estimate.parts_kg(top, top + 1)
+  } by {
+    lemmas.parts_add_up(estimate, top)
+  }
+
+  claim amount_of(pieces, :kg) == estimate.parts_kg(whole_ship, 0)
+
+  still_laid_out(estimate, layout, pieces, uneven)
+  prove every top in 0..estimate.items.size {
+    has_all_before(estimate, pieces, top, estimate.items.size)
+  } by {
+    assemblies_are_the_same(estimate, pieces, uneven, top)
+  }
+
+  lemmas.parts_add_up(estimate, whole_ship)
+  prove amount_of(pieces, :kg) == lemmas.counted_inside(estimate, whole_ship, estimate.items.size)
 }
 
 proof fn still_laid_out(estimate: Estimate, layout: Layout, pieces: [Piece], uneven: [Piece]) {
