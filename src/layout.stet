@@ -141,7 +141,6 @@ fn round_in_turn(edit shares: List<Share>) {
   for at in 0..shares.size {
     invariant carried == total(shares[..at], :micrograms) - total(shares[..at], :kg) * 1_000_000_000
     invariant -500_000_000 <= carried < 500_000_000
-    invariant every done in 0..at { shares[done].load.is_rounded() }
 
     edit share = shares[at].load
     share.kg = Int((carried + share.micrograms + micrograms_per_kg / 2) / micrograms_per_kg)

@@ -170,6 +170,7 @@ fn lay_out(
 
   var pieces = List<Piece>()
   for at, standing in standings {
+    // Each item adds its own pieces, and leaves those before it alone.
     invariant is_done_before(estimate, layout, pieces, at)
 
     added: List<Piece> = if standing == :counted {

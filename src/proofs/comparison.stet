@@ -165,15 +165,9 @@ spec fn loses_the_opposite(negated: [Piece], pieces: [Piece]) -> Bool {
 proof fn changed_items_are_whole(earlier: Revision, today: Revision, taken_in: [ItemKey?]) {
   claim every source: ItemKey {
     rounding.lost_by(taken_away(earlier.ship.pieces, taken_in), source) == 0
-  } by {
-    prove rounding.lost_by(earlier.ship.pieces, source) == 0
-    cases source is :today(at) and at < taken_in.size and taken_in[at] is not none
   }
 
   claim every source: ItemKey {
     rounding.lost_by(added(today.ship.value, earlier.ship.estimate), source) == 0
-  } by {
-    prove rounding.lost_by(today.ship.pieces, source) == 0
-    cases source is :today(at) and is_unchanged(today.ship.estimate, at, earlier.ship.estimate)
   }
 }

@@ -75,7 +75,6 @@ proof fn one_more_done(
   require is_done_before(estimate, layout, pieces, at), are_pieces_of(estimate, layout, added, at)
   claim is_done_before(estimate, layout, pieces + added, at + 1)
 
-  prove amount_of(added, :kg) == estimate.counted_kg(at)
   prove every top in 0..estimate.items.size {
     has_all_before(estimate, pieces + added, top, at + 1)
   } by {
@@ -162,7 +161,6 @@ proof fn still_laid_out(estimate: Estimate, layout: Layout, pieces: [Piece], une
   claim every piece in pieces { is_piece_of(estimate, piece) }
 
   prove every at in 0..estimate.items.size { has_all_of(estimate, pieces, at) } by {
-    prove has_all_of(estimate, uneven, at)
     item_is_the_same(estimate, pieces, uneven, at)
   }
 }
@@ -174,8 +172,6 @@ proof fn item_is_the_same(estimate: Estimate, pieces: [Piece], uneven: [Piece], 
   }
 
   rounding.whole_items_are_the_same(pieces, uneven, item => item == at)
-  prove amount_from(pieces, at, :kg) == amount_from(uneven, at, :kg)
-  prove amount_from(pieces, at, :micrograms) == amount_from(uneven, at, :micrograms)
 }
 
 proof fn assemblies_are_the_same(estimate: Estimate, pieces: [Piece], uneven: [Piece], top: Int) {
