@@ -1,11 +1,22 @@
 # Where the Ship Balances
 
-Drills into a ship's weight estimate by system or by compartment. Each row shows its own center of gravity, and how the whole ship's would shift without it. The rows that pull hardest come first.
+This is a terminal program for a naval architect who has a ship's weight estimate, and wants to know what decides where the ship balances. It reads the estimate's items and the ship's compartments from two CSV files. You browse them by system or by compartment, and the rows that move the center of gravity most come first.
+
+## The words that it uses
+- **LCG, TCG and VCG** are the longitudinal, transverse and vertical positions of a center of gravity. LCG runs forward, TCG to port and VCG up.
+- An item's **basis** says whether its mass was guessed, calculated or weighed.
+- A row's **shift** is how far the whole ship's center of gravity would move without that row. Its **pull** is the length of that shift, in any direction.
+- An **assembly** is an item that others are parts of. Once it's weighed, it counts in place of them.
+- A **rest** is what's left of an unweighed assembly's own figure after its parts. An engine of 8,000 kg whose only listed part is a block of 7,000 has a rest of 1,000.
+- A **share** is what an item or a rest has in one compartment. A long item, such as a pipe, has one in each compartment that it crosses.
+
+## Finding the guesses that matter
+Build the program, and open the sample ship:
 
     stet build
     tmp/main sample/items.csv sample/compartments.csv
 
-Press `i` and then `g`, to see which of the sample's remaining guesses matter most:
+Press `i` to list the items, and then `g` to keep only the guesses. A terminal of 80 columns by 24 rows then shows the first 13 of the 17:
 
     Whole ship  248,421 kg   LCG 20.146  TCG -0.031  VCG 3.187 m
                 18% guessed   63% calculated   19% weighed
@@ -13,17 +24,26 @@ Press `i` and then `g`, to see which of the sample's remaining guesses matter mo
     By system                                         guesses only  17 items by pull
                                            Its own center, m  Shift without it, mm
       Name                   kg Guessed     LCG   TCG    VCG     LCG    TCG    VCG
-      Stern A-frame       7,500 guessed    0.00  0.00   7.60  +627.2   -1.0 -137.4
-      Deck crane          4,400 guessed   13.00  3.40   7.40  +128.8  -61.9  -76.0
-      Insulation          4,700 guessed   28.00  0.00   5.20  -151.5   -0.6  -38.8
-      Ventilation ducts   2,100 guessed   27.00  0.80   6.40   -58.4   -7.1  -27.4
-      Mast                1,450 guessed   25.70  0.00  12.60   -32.6   -0.2  -55.3
-      Main cable run      3,850 guessed   19.50 -3.80   3.90   +10.2  +59.3  -11.2
+      Stern A-frame       7,500 guessed    0.00  0.00   7.60  +627.2   -1.0 -137.4 ┃
+      Deck crane          4,400 guessed   13.00  3.40   7.40  +128.8  -61.9  -76.0 ┃
+      Insulation          4,700 guessed   28.00  0.00   5.20  -151.5   -0.6  -38.8 ┃
+      Ventilation ducts   2,100 guessed   27.00  0.80   6.40   -58.4   -7.1  -27.4 ┃
+      Mast                1,450 guessed   25.70  0.00  12.60   -32.6   -0.2  -55.3 ┃
+      Main cable run      3,850 guessed   19.50 -3.80   3.90   +10.2  +59.3  -11.2 ┃
+      Gearbox starboard   1,400 guessed   10.00 -1.90   1.50   +57.5  +10.6   +9.6 ┃
+      Battery bank        3,600 guessed   20.00 -3.20   1.80    +2.1  +46.6  +20.4 ┃
+      Exhaust uptakes     1,900 guessed   15.75  0.00   7.00   +33.9   -0.2  -29.4 ┃
+      Multibeam sonar       780 guessed   31.00  0.00  -0.30   -34.2   -0.1  +11.0
+      Laboratory bench…   1,900 guessed   21.25 -1.00   4.90    -8.5   +7.5  -13.2
+      Bilge main          1,175 guessed   19.00  0.40   0.60    +5.4   -2.1  +12.3
+      Riser to wheelho…     430 guessed   25.00 -2.00   6.35    -8.4   +3.4   -5.5
       Total              44,770    100%   17.11 -0.32   5.05  +666.5  +63.2 -409.4
     ────────────────────────────────────────────────────────────────────────────────
     Stern A-frame: 3% of the ship, guessed
     Without it the ship balances 627.2 mm forward, 0.977 mm starboard, 137.4 mm down
     enter open  left back  v view  i items  r rank  g guesses  f filter  q quit
+
+The stern A-frame pulls hardest, so it's the first thing to weigh. Without it, the ship would balance 627 mm further forward.
 
 | Key | What it does |
 |-|-|
@@ -32,7 +52,7 @@ Press `i` and then `g`, to see which of the sample's remaining guesses matter mo
 | Left, Backspace, Esc | Go back |
 | `v` | View by system, or by compartment |
 | `i` | List every item below here, or go back to groups |
-| `r` | Rank by pull (the length of the shift), by the shift in LCG, TCG or VCG, by mass, or by name |
+| `r` | Rank by pull, by the shift in LCG, TCG or VCG, by mass, or by name |
 | `g` | Show only the guesses, or everything |
 | `f` | Go round all the filters: guessed, guessed or calculated, calculated, weighed, everything |
 | `c` | With `--since`, show the table of changes, or the ordinary one |
@@ -47,7 +67,7 @@ On a narrow screen the table shows fewer decimals, and then fewer columns. The n
 
     tmp/main sample/items.csv sample/compartments.csv --since sample/earlier.csv
 
-Press `c` and then `i`, to see why the sample got heavier and its center rose:
+Press `c` and then `i`, to see why the sample got heavier and its center rose. This is the same terminal:
 
     Whole ship  248,421 kg   LCG 20.146  TCG -0.031  VCG 3.187 m
     Change      +5,350 kg   LCG -71.56  TCG +51.38  VCG +96.55 mm
@@ -62,6 +82,12 @@ Press `c` and then `i`, to see why the sample got heavier and its center rose:
       Mast                                     +350  changed    +7.5   +0.1  +16.7
       Wheelhouse module                        +440  changed    +1.8   +0.1  +10.0
       Main engine port                         +330  changed    -9.7   +2.5   -0.9
+
+
+
+
+
+
       Total                                  +5,350  7 items   -71.6  +51.4  +96.5
     ────────────────────────────────────────────────────────────────────────────────
     Deck crane: adds 4,400 kg, new in this revision
@@ -71,7 +97,7 @@ Press `c` and then `i`, to see why the sample got heavier and its center rose:
 - Items are matched by id. One has changed if it counts in only one revision, or if what counts of it differs in mass, basis, system or the position of either end. A new name or a new order of rows is no change.
 - A changed item takes away its earlier shares and adds today's. A filter takes each by the basis that it had in its own revision, so under guesses, one that has since been weighed is a loss.
 - A weighing is one net figure, like the wheelhouse's. The parts that it newly replaces are taken away in its row, though under their own systems and compartments. A part that's moved into an assembly which hasn't changed keeps its own row.
-- A row's effect is its signed mass times its distance from the earlier ship's center, divided by today's whole mass. So the effects add up to the movement on the second line. They're dashes if either ship has no mass.
+- A row's **effect** is its signed mass times its distance from the earlier ship's center, divided by today's whole mass. So the effects add up to the movement on the second line, and here a pull is the length of an effect. They're dashes if either ship has no mass.
 - Every key works here too. Rows rank by the size of their change, whether it's a gain or a loss, and a card shows an item as it was and as it is.
 
 ## A margin on the guesses
@@ -79,7 +105,7 @@ Press `c` and then `i`, to see why the sample got heavier and its center rose:
 
     tmp/main sample/items.csv sample/compartments.csv --margin 10
 
-Every figure, percentage and ranking then goes by the heavier masses, and both tables say so:
+Every figure, percentage and ranking then goes by the heavier masses, and the third line of either table says so. The screen begins like this:
 
     Whole ship  253,160 kg   LCG 20.084  TCG -0.038  VCG 3.218 m
                 20% guessed   62% calculated   18% weighed
@@ -91,7 +117,7 @@ Every figure, percentage and ranking then goes by the heavier masses, and both t
 - Any other value is refused with exit code 2. A margin that would take a file's masses past 10^12 kg is refused with exit code 1.
 
 ## The two files
-Both are UTF-8 CSV with commas, and are only read. Positions are in meters from any origin: x (LCG) runs forward, y (TCG) to port and z (VCG) up. Every column below has to be there, in any order, and others are ignored. Put `>` between the levels of a system or a compartment.
+Both are UTF-8 CSV with commas, and are only read. Positions are in meters from any origin, with x forward, y to port and z up. Every column below has to be there, in any order. Other columns are ignored, but **two columns with the same name are refused,** even `note` and `Note`. Blank headings may repeat. Put `>` between the levels of a system or a compartment.
 
 Don't type a ditto mark ("), since CSV reads all that's between two of them as one cell. So in any column of either file, **a cell that holds a line break is a mistake** if either of these is true:
 - It begins, after any spaces, with a comma or a line break. So a real note of several lines can't begin that way.
@@ -106,7 +132,7 @@ A stray quote before a word can still pass for the start of a note, and then the
     E1,Starter motor,Electrical,E,90,guessed,11,2.3,1.4,,,
     P,Fire main,Piping,,1460,calculated,2,3.7,3.8,39,,
 
-- `kg` is a whole number, and `basis` is `guessed`, `calculated` or `weighed`.
+- `kg` is a whole number that isn't negative, and `basis` is `guessed`, `calculated` or `weighed`.
 - **A mass can't end in a point and exactly three digits,** since `8.000` is 8 in some countries and 8,000 in others. Write the kilograms without a point. In a position, a point always marks the decimals.
 - `part_of` is blank, or the id of the assembly that the item belongs to. A weighed assembly counts in place of everything inside it.
 - An assembly that isn't weighed never counts for less than its own figure. Its parts count, and if all that counts inside it weighs less, the difference counts too, as an item such as `Rest of Main engine`. That has the assembly's system, basis and position, and counts toward any assembly around it.
@@ -124,54 +150,35 @@ A stray quote before a word can still pass for the start of a note, and then the
 - Whatever is in no box is listed as `(in no compartment)`.
 
 ## What's proved
-The proofs start after the files are read, and stop at the rows, before anything is drawn. They cover calculations that finish. That none overflows is checked at run time, and tested at the largest values that the files allow.
+These hold for every ship that loads. The proofs start after the files are read, and stop before anything is drawn.
 
-Below, a *share* is what an item or a rest has in one compartment.
+- **The totals agree.** By system or by compartment, the rows add up to the same whole kilograms, which are those of the items and rests that count. A group's rows add up to that group.
+- **Nothing is counted twice or left out.** A weighed assembly replaces all that's inside it. Any other counts for at least its own figure, unless a weighed one replaces it.
+- **Listing one more item never makes the ship lighter,** so long as the others stay in their assemblies.
+- **Dividing a long item doesn't move the ship's center.** Before it's rounded, each share is just the part that lies in its compartment, to a billionth of the item's length.
+- **Centers, shifts and effects are right** to about a nanometer, under any filter.
+- **A list has the right rows, in the order of its ranking.** A filter keeps all the mass of its own bases, and nothing else. In the ordinary table, each row has the right mass of each basis.
+- **The changes explain the difference.** Unfiltered, they add up to the change in mass, and their unrounded effects to the movement of the center. Every changed item is accounted for, and no unchanged one is blamed.
+- **A margin adds its percentage to the file's guessed masses, and to no others,** leaving out those inside a weighed assembly. It never makes the ship lighter or alters a weighed mass, and all of the above still holds.
 
-**What counts**
-- The ship's whole number of kilograms is the sum of the items that count and the rests. The rows by system add up to it, and so do the rows by compartment. The rows inside a group add up to that group's row.
-- An item and a part inside it never both count in full. Nothing inside a weighed assembly counts. An item with no parts either counts, or is inside a weighed assembly that does.
-- A weighed assembly that replaces parts counts for its own mass, even if they came to more. That this mass isn't 0 kg is checked on every load.
-- An assembly never counts for less than its own figure, unless it's inside a weighed one. Its rest makes up the difference and no more, and has its system, basis and position.
-- Adding a new item never makes the ship lighter, whichever assembly it's a part of. That doesn't cover putting existing items inside the new one.
+## What's checked as the files load
+These aren't proved of every ship. The program checks them on yours, and stops if one fails. The proofs rely on that.
 
-**Long items**
-- Dividing an item doesn't move the ship's center of gravity. Centers, shifts and effects use the unrounded shares.
-- Whatever counts has one share in each compartment that it crosses, and none in any other. A share has the mass and the center of just the part that lies there, with the item cut to the nearest billionth of its length.
-- An item's shares are never negative, add up to its mass exactly, and are each changed by less than 1 kg by rounding. Odd kilograms are then moved between shares, and that each move keeps this true is checked on every load.
-- At every level, rounding changes a compartment's mass of each basis by less than 1 kg. **That's checked on every load,** and the program stops if it fails. It's proved from this that under any filter, a compartment's row is out by less than 3 kg.
+- Rounding to whole kilograms leaves each item its exact mass, and each share within 1 kg.
+- Rounding changes a compartment's mass of each basis by less than 1 kg. It's proved from this that a compartment's row is out by less than 3 kg, at any level and in either table.
+- No assembly is weighed at 0 kg, and no id is repeated.
 
-**The rows**
-- The rows are always those for the current place, filter and ranking. Each group or item with something to show has exactly one row, which holds just its own shares, and there are no other rows.
-- The rows are in the order of their ranking. Those that tie go by name, as in a dictionary, with numbers in order.
-- A row's guessed, calculated and weighed masses are those of its unrounded shares with that basis, and add up to its unrounded mass. By system, each is exactly what the row's items of that basis count for. The Total row and the whole ship get theirs from their shares in the same way.
-- A row's center is where its mass balances. Its shift leads from the whole ship's center to where the ship would balance without that row, under any filter. Both points are right to the nearest nanometer.
-- A filter lets no mass of another basis into any row. The whole ship's list of items has every item and rest that counts and passes the filter, with all that it counts for, even if that's 0 kg. Under guesses, the top rows add up to all the guesses that count.
-
-**Changes since an earlier revision**
-
-That each revision's ids are unique is checked whenever two are compared.
-- Unfiltered, by system or by compartment, the changes add up to today's whole kilograms less the earlier ship's. The rows inside a group add up to that group's row.
-- Before they're rounded, the unfiltered effects add up to how far the ship's center moved. Each row's effect is less than a nanometer from its exact value.
-- Each earlier share of a changed item is taken away once, and each of today's is added once, with its own system, compartment and basis. Nothing else is taken away or added.
-- Their odd kilograms are moved afresh, with the same checks on every load. So each item is taken away or added for exactly its mass, and at any level and under any filter, a compartment's change is less than 3 kg from what its unrounded shares come to.
-- Those shares go in the item's own row, or in that of the changed assembly that now replaces it. No unchanged item has a row.
-- As in the ordinary table, each group or item with something to show has one row of just its own shares, there are no others, and they're in order.
-
-**With a margin that's accepted**
-- Each guessed mass in the file is heavier by the percentage, to the nearest kilogram with a half going up, unless it's inside a weighed assembly. No other mass in the file changes, and nor does any position, system or basis.
-- All of the above then holds of the heavier masses, so adding a new item still never makes the ship lighter. Rests are worked out from those masses, so a guessed rest can grow by more than the percentage, and a calculated rest can shrink.
-- The ship is no lighter than without the margin, though it may be no heavier. Each weighed item counts for just what it did.
+The arithmetic is also checked for overflow, whenever it's done.
 
 ## What's only tested
-Most of this is compared with a separate model, on generated ships of up to 12 items, with positions to the millimeter, and with and without a margin.
-- Reading the files. Ships are written with their rows and columns shuffled, a mistake is put in each column, thousands are marked in five ways, ids are repeated, assemblies are put inside their own parts, and items are weighed at 0 kg. Ditto marks and stray quotes are put in each column of any two lines, ditto marks in every pattern over three rows and three columns and among inch marks and missing cells, and notes get up to 16 commas and two line breaks. Other faults in the CSV itself have only examples.
-- That a new row in the file leaves the other items in the same order, which the proof that it never lightens the ship relies on. The test is that the ship gets no lighter.
-- That the odd kilograms always pass those checks, and that an item's part of a whole deck is within a kilogram too. The ships have up to 255 cables in three levels of compartments, or 60 copies of each of the model's items, and the large ones below pass too. The model takes the odd kilograms from the program, after checking them against the rule.
-- All that's drawn: the names, each figure under its heading, its rounding, the percentages, the bars, the lines above and below the table, and the cards. These are read back from screens of 20 to 140 columns, except that the lines around the table are only compared from 100 columns, and a card's lines before they're wrapped.
-- For changes, which name a row has, whether it says `new`, `gone` or `changed`, a group's count of items, the second line and the cards. Revisions are generated by editing a ship's masses, bases, systems, ends, assemblies, names and ids, and dropping rows. The words on why an item has changed have only examples.
-- For a margin, that it leaves each weighed item's whole kilograms in the same compartments, its label and the mass in the file on a card. Which margins are refused, and that both revisions get the same one, have only examples.
-- What each key does, in generated sequences. Page Up, Page Down and the color of each basis have only examples, and the other colors aren't tested.
-- Which decimals and columns a narrow table gives up, on examples.
-- That no figure is shown in part. Every number, with any unit, is read back from generated screens of up to 140 columns. Screens of only a few rows are also read at the widths that their last line just fills, and the sample's at every width up to 100.
-- Size: 100,000 items in 1,000 compartments, a tenth of them long, load in about a second and 350 MB, and then take up to a quarter of a second for a key. If all of them run between random points of the ship, that's 6 seconds, 1.7 GB and 1.6 seconds. With an earlier revision of the same size in which everything differs, loading takes about twice as long, and 600 MB or 3 GB. Keys take no longer, unless the list of changes has more rows than the ship has items: with 200,000 it's 0.4 seconds. A margin adds nothing noticeable.
+Most of this is compared with a separate, simpler model of the program, on generated ships of up to 12 items.
+
+- The files are read correctly, and their mistakes are refused. A new row leaves the others in the same order, which the proof about listing one more item assumes.
+- The rounding always passes its checks, and an item's part of a whole deck is within 1 kg too.
+- The screens and cards show the right names, words and figures, and never show part of a figure. Of the colors, only those for the bases are tested.
+- Each key does what the table above says.
+- Both revisions get the same margin, and it moves no weighed kilogram to another compartment.
+- The largest masses and distances that the files allow don't overflow.
+- Large ships work. 100,000 items in 1,000 compartments, a tenth of them long, load in about a second and 350 MB, and a key takes under half a second. If all of them are long, that's 6 seconds, 1.7 GB and about 2 seconds. An earlier revision can double the loading time and the memory.
+
+NOTES.md has the finer rules, and AGENTS.md has a map of the code.
