@@ -18,47 +18,41 @@ None.
 12. A margin never makes the ship lighter, and never alters a weighed mass.
 
 ## Other rules
-- A mass that's a fraction or negative is refused.
-- An item that's weighed at 0 kg and has any part is a mistake, whatever the parts weigh, and even inside another weighed assembly. With no parts it loads. An assembly that's weighed above 0 replaces its parts, even weighed ones that come to more.
-- A weighed assembly is at its own position, and in its own system. Those of its parts are set aside along with their masses.
-- A deck or a bulkhead that lies exactly between two compartments goes to the first one listed.
-- A long item is cut at a wall to the nearest billionth of its length.
-- A divided item's shares are rounded up or down to whole kilograms, along with those of all the other items of its basis. At every level of compartment, an item's part is out by less than 1 kg, and so is the mass of each basis. So a compartment's row is out by less than 3 kg. Centers, shifts and percentages use the unrounded shares.
-- Within those limits, the odd kilograms may fall anywhere. So a light cable may show 0 kg in a compartment that it crosses, two alike may be divided differently, and adding or sorting rows can move a few kilograms between compartments.
-- Positions are rounded to the millimeter as they're read.
-- A position must be within 10 km of the origin, and the masses in a file may add up to 10^12 kg. That's what keeps the arithmetic exact.
-- Ids must be unique. A `part_of` that names no item, or leads round in a circle, is a mistake. Loading stops at the first mistake that it finds, and exits with 1. In the items and then in the compartments, it looks for bytes that aren't UTF-8, then at each row in turn, then for an unknown `part_of`, and then for a circle. Then it looks for the earliest line with an assembly that's weighed at 0 kg, and then at whether a margin takes the items past the limit. Last of all, an earlier revision is checked in the same way. Rows whose cells are all blank are passed over, however many cells they have. Any other row needs as many cells as the header, which can't repeat a name.
-- A cell that may have joined rows is reported before any other mistake in its row's cells, on the line where that row begins. The header's own cells are held to the same rules, and so is a row that's blank but for a line break in a cell. A CR by itself counts as a line break, and a tab or a no-break space as a space.
-- Names and ids are case-sensitive. Spaces, tabs and line breaks inside them count as one space.
-- Parts that were replaced are never rows, and an unweighed assembly with parts is a row only as its rest. They're on the cards of the items that count instead, which say which assemblies have a rest.
-- A rest's card gives its assembly's id, the assembly's own figure, and what its parts came to, which includes the rests of inner assemblies.
-- A system or a compartment with nothing to show under the current filter isn't listed.
-- Under a filter, a row's mass, center and shift are those of just the matching items. The two lines at the top always describe the whole ship, or its whole change.
-- A row with no mass has no center, and one that's the whole ship has no shift. Both show dashes, and the second ranks first by pull or by any shift. Ties are ranked by name.
-- Names rank as in a dictionary. They're compared from the left, with A to Z as small letters. Where both have a run of the digits 0 to 9, the runs compare as whole numbers, however long. All else goes by character codes, and a name that ends first comes first. Names that still tie go by character codes alone, so Hull comes before hull, and Cabin 02 before Cabin 2.
-- A percentage is 0% or 100% only when that's exact. Otherwise it's <1% or >99%. A group with no mass at all is 0% guessed.
-- While a card is open, the keys only scroll it, close it or quit.
-- Each view remembers the group that it was in. The filter, the ranking and the list of items carry over from one to the other.
-- Text that's too long for its place ends in an ellipsis, and loses the whole of any number that the cut would touch. That includes numbers in names, so Cabin 1000 becomes `Cabin …` and never `Cabin 1…`. A word of two letters after a number isn't cut either, so 137.4 mm never becomes `137.4 m…`.
-- A screen that's too short ends in an ellipsis, and its last line is cut before that in the same way.
-- A card is as wide as the screen, so that it can't hide part of a figure. Its lines wrap, and a number that's wider than a whole line is left out.
-- The Total row shows as many of the rows' decimals as fit in each column, and gets no extra room for them.
-- Names keep room for at least ten letters. If the figures don't fit beside that, the centers lose decimals, and then the shifts.
-- If that isn't enough, columns are left out with their headings, in this order: the three centers together, Guessed, the shifts in TCG, LCG and VCG, and the mass. Those that remain get back the decimals that then fit.
-- From about 110 columns, each row also has a bar for its pull.
-- Items are matched with an earlier revision's by id, and a rest by its assembly's. One has changed if it counts in only one revision, or if what counts of it differs in mass, basis, system or the position of either end, even if the ends are only swapped. Its name, its `part_of` and its place in the file make no difference by themselves.
-- A changed item takes away its earlier shares and adds today's, each under the system, compartment and basis that it had in its own revision. An unchanged item adds nothing, even if its odd kilograms now fall differently.
-- The shares that are taken away and added are rounded afresh, all together, and within the same limits. So a compartment's change is less than 3 kg from what its unrounded shares come to, and can be a few kilograms from the difference between its two ordinary rows. The card of a change has the same shares as its table, which can be a kilogram from those on the ordinary card.
-- A row of the changes can have the shares of many parts, if it's an assembly's. In the compartment that they're directly in, it's out by less than a kilogram of each basis. In the list of items for a whole deck, those errors can add up, though the deck's Total is right.
-- What a newly replaced part takes away goes in the row of the weighed assembly that now counts for it, unless that assembly is unchanged. Then the part keeps a row of its own, which says what replaces it.
-- The table of changes lists a group or an item wherever it has such a share, even if its figures come to zero. A group, and Total, say how many rows their list of items would have.
-- There an item has the name that it counts under today, or else the one that it counted under earlier. It's `new` or `gone` if its id is in only one file, and otherwise `changed`.
-- An effect is the sum, over a row's unrounded shares, of signed mass times distance from the earlier ship's center, divided by today's whole mass. If either ship has no mass, effects are dashes, and rank by name.
-- Changes rank by the size of their effect or of their mass, whether that's a gain or a loss.
-- `c` keeps the view, the place, the filter, the ranking and the list of items, even if the other table has nothing to show there. It selects the first row.
-- The table of changes gives the centers' room to the names. On a narrow screen it leaves out the word or count before any decimals, and then goes on as the ordinary table does.
-- With an earlier revision, the help has shorter words below 86 columns, so that it's still one line at 80.
-- A margin is added to each guessed figure in the file, an assembly's own too, and rounded, before rests are worked out and long items are divided. Revisions are compared after that, so a rest has changed if the margin on its parts has.
+These are the ones that neither SPEC.md nor README.md gives.
+
+**The files**
+- Positions are rounded to the millimeter, and must be within 10 km of the origin. A file's masses may add up to 10^12 kg.
+- Names and ids are case-sensitive, and headings aren't. In a name or an id, a run of spaces, tabs and line breaks counts as one space.
+- A row whose cells are all blank is passed over. Any other needs as many cells as the header.
+- A `part_of` that names no item, or leads round in a circle, is a mistake. So is an assembly that's weighed at 0 kg, even if its parts weigh nothing or it's inside another weighed one.
+- The rule on line breaks also covers the header, and a row that's otherwise blank. A CR by itself is a line break, and a tab or a no-break space is a space. That mistake is reported before any other in its row, on the line where the row begins.
+- Loading stops at the first mistake, and exits with 1. In the items and then in the compartments, it looks for bytes that aren't UTF-8, then at each row in turn, then for an unknown `part_of`, and then for a circle. Next come the earliest assembly that's weighed at 0 kg, and whether the margin passes the limit. An earlier revision is checked last, in the same order.
+
+**Masses**
+- A weighed assembly counts at its own position and in its own system, and replaces even weighed parts that come to more.
+- Within README.md's limits on rounding, the odd kilograms may fall anywhere, and centers, shifts, effects and percentages ignore them. So a light cable may show 0 kg in a compartment, two alike may be divided differently, and adding or sorting rows can move a few kilograms between compartments. The changes are rounded afresh, so a compartment's can be a few kilograms from the difference between its ordinary rows, and a change's card a kilogram from the ordinary card. The row of an assembly that newly replaces long parts is within a kilogram of each basis in a cabin, but in a whole deck's list of items those errors can add up, though the Total is right.
 - A guess that doesn't count gets no margin, on a card or toward the limit on a file's masses. That's one inside a weighed assembly, or an assembly whose parts come to at least its figure with the margin.
-- The margin is named in the rule below the two lines at the top. A tall card may cover it.
-- With a margin, a guess's card gives the mass in the file, even if the margin rounds to nothing. So does each revision on the card of a change. For a rest, that's its assembly's mass.
+
+**The rows**
+- Replaced parts are never rows, and an unweighed assembly with parts is a row only as its rest. A group with nothing to show under the filter isn't listed.
+- Under a filter, a row's mass, center and shift are those of just the matching items. The two lines at the top always describe the whole ship, or its whole change.
+- A row with no mass has no center, and one that's the whole ship has no shift. Both show dashes, and the second ranks first by pull or by any shift.
+- Names are compared from the left, with A to Z as small letters, runs of the digits 0 to 9 as whole numbers of any length, and all else by character codes. A name that ends first comes first. Those that still tie go by character codes alone, so Hull comes before hull, and Cabin 02 before Cabin 2.
+- A percentage is 0% or 100% only when that's exact, and is otherwise <1% or >99%. A group with no mass is 0% guessed.
+
+**The changes**
+- A rest is matched by its assembly's id. Revisions are compared after the margin, so a rest has changed if the margin on its parts has. Swapping an item's ends is a change, and a new `part_of` by itself isn't.
+- A group or an item is listed wherever it has a share that's taken away or added, even if its figures come to zero. A group, and Total, say how many rows their list of items would have.
+- An item has the name that it counts under today, or else the one that it counted under earlier. It's `new` or `gone` if its id is in only one file, and otherwise `changed`. A replaced part that keeps its own row says what replaces it.
+
+**Keys and cards**
+- Each view remembers the group that it was in. The filter, the ranking and the list of items carry over. `c` keeps all of these and the view, even if there's then nothing to show, and selects the first row.
+- While a card is open, the keys only scroll it, close it or quit.
+- A card lists the unweighed assemblies around its item, and says which have a rest. A rest's card gives its assembly's id and own figure, and what the parts came to, with any inner rests.
+- With a margin, a card gives a guess's mass in the file even if the margin rounds to nothing, and does so for each revision of a change. For a rest, that's its assembly's mass.
+
+**Fitting the screen**
+- Text that's too long ends in an ellipsis, and so does a screen that's too short. Either cut takes the whole of any number that it would touch, even in a name, and of a word of two letters after a number. So Cabin 1000 becomes `Cabin …`, and 137.4 mm never becomes `137.4 m…`. A card is as wide as the screen and its lines wrap, but it leaves out a number that's wider than a line. A tall one may cover the margin's label.
+- Names keep room for ten letters. If the figures don't fit beside that, the centers lose decimals, and then the shifts. Next, columns go with their headings, in this order: the three centers, Guessed, the shifts in TCG, LCG and VCG, and the mass. Those that remain get back the decimals that fit. Total shows as many of them as it has room for. The table of changes gives the centers' room to its names, and drops Status before any decimals.
+- From about 110 columns, each row has a bar for its pull.
+- With an earlier revision, the help has shorter words below 86 columns, so that it's one line at 80.
