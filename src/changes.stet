@@ -12,6 +12,11 @@ import ./space { Axis }
 pub type ChangeSubject = group(Text) | item(ItemKey)
 
 pub fn subject_of(query: Query, piece: Piece) -> ChangeSubject {
+  claim match result {
+    :group(name) => query.subject_of(piece) == :group(name)
+    :item(key) => query.subject_of(piece) is :item(_) and key == piece.row()
+  }
+
   match take query.subject_of(piece) {
     :group(name) => :group(name)
     :item(_) => :item(piece.row())

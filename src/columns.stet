@@ -99,7 +99,7 @@ fn Extremes.largest(self, axis: Axis) -> i128 { max(-@low.along(axis), @high.alo
 
 // What a table needs room for.
 pub type Contents {
-  pub readonly kind: Kind,
+  kind: Kind,
   kg_width: Int,
   roomy_kg_width: Int,
   status_width: Int,

@@ -32,6 +32,13 @@ pub fn Piece.source(self) -> ItemKey {
 // The item whose row it's in. Among changes, an assembly's row can have its parts' pieces too.
 pub fn Piece.row(self) -> ItemKey { @taken_away_in else :today(@item) }
 
+claim every piece: Piece {
+  match piece.taken_away_in {
+    none => piece.source() == :today(piece.item) and piece.row() == :today(piece.item)
+    some(row) => piece.source() == :earlier(piece.item) and piece.row() == row
+  }
+}
+
 pub spec fn amount_of(pieces: [Piece], measure: Measure) -> Int {
   pieces.sum(piece => piece.load.amount(measure))
 }

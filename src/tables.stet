@@ -76,7 +76,9 @@ pub fn Table.listing(self, kind: Kind, query: Query) -> Table {
   }
 }
 
-pub fn Table.kind(self) -> Kind { @contents.kind }
+pub fn Table.kind(self) -> Kind {
+  if @rows is :changes(_, _) { :changes } else { :ordinary }
+}
 
 pub fn Table.compared(self) -> read Comparison {
   (@comparison else panic("only a table with an earlier revision lists changes")).value
