@@ -17,7 +17,7 @@ fn Flow.micrograms(self) -> Int { @kg * micrograms_per_kg + @fraction }
 fn Flow.is_whole(self) -> Bool { @fraction == 0 or @fraction == micrograms_per_kg }
 
 // Groups and flows are numbered in the order that they're added.
-pub type Network { parents: List<Size?> = [], flows: List<Flow> = [] }
+pub type Network { pub readonly parents: List<Size?> = [], flows: List<Flow> = [] }
 
 pub fn Network.new() -> Network { Network {} }
 

@@ -146,17 +146,17 @@ fn moves(pieces: [Piece], basis: Basis) -> List<(Size, Size)> {
 //
 // The last is for a change, so that what it takes away there and what it adds are right together.
 fn network_of(pieces: [Piece], positions: [Size]) -> Network {
-  var network = Network.new(), ship_groups = Groups()
+  var network = Network.new(), ship_groups = Map<Route, Size>()
+  var item_groups = Map<Size, Size>(), row_groups = Map<Size, Size>()
   for row in positions.chunks_by(at => pieces[at].row()) {
-    var row_groups = Map<Size, Size>()
+    row_groups.clear()
     for item in row.chunks_by(at => pieces[at].source()) {
-      var item_groups = Groups()
+      item_groups.clear()
       for at in item {
-        piece = pieces[at]
-        compartment = group_for(piece.compartment, edit ship_groups, edit network)
-        from = group_for(piece.compartment, edit item_groups, edit network)
+        compartment = group_for(pieces[at].compartment, outer_route, edit ship_groups, edit network)
+        from = group_for(compartment, outer_group, edit item_groups, edit network)
         to = row_groups.get_or_insert_by(compartment, () => network.add_group(compartment))
-        network.add_flow(from, to, Int(piece.load.micrograms % micrograms_per_kg))
+        network.add_flow(from, to, Int(pieces[at].load.micrograms % micrograms_per_kg))
       }
     }
   }
@@ -164,20 +164,28 @@ fn network_of(pieces: [Piece], positions: [Size]) -> Network {
   network
 }
 
-// The group that a ship or an item has for each compartment, at every level.
-type Groups = Map<[Text], Size>
-
-// Returns a compartment's group, and adds it and those around it if they're new.
-fn group_for(compartment: [Text], edit groups: Groups, edit network: Network) -> Size {
-  from compartment
-
+// Returns the group for a compartment, and adds it and those around it if they're new. The ship's
+// groups go by a compartment's route. An item's go by the ship's group, which is quicker to look
+// up.
+fn group_for<K: Key + Copy + Owned>(
+  compartment: K,
+  outer_of: fn(K, Network) -> K?,
+  edit groups: Map<K, Size>,
+  edit network: Network,
+) -> Size {
   if groups.get(compartment) is some(group) { return group }
   var parent: Size? = none
-  if not compartment.is_empty() {
-    parent = group_for(compartment[..compartment.size - 1], edit groups, edit network)
+  if outer_of(compartment, network) is some(outer) {
+    parent = group_for(outer, outer_of, edit groups, edit network)
   }
 
   group = network.add_group(parent)
   groups[compartment] = group
   group
 }
+
+fn outer_route(route: Route, _network: Network) -> Route? {
+  if route.is_empty() { none } else { copy route[..route.size - 1] }
+}
+
+fn outer_group(group: Size, network: Network) -> Size? { network.parents[group] }
